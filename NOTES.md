@@ -1,0 +1,16 @@
+# Notes
+
+## Open questions about the spec
+- **Whose clock says that a note is late?** Time on the link has to count, so both ends are given times on one clock. Keeping two machines' clocks in step is left to the caller.
+- **Is a note "missed" if its own packet arrives, but slowly?** Taken as no: the newest packet's own events are always played, or a slow link would be a silent one. Only notes from the journal are held to the limit.
+- **Does each note have its own limit?** Taken as no: a receiver has one limit, counted from each note's press.
+- **How many keyboards does a stream carry?** One, as a MIDI channel does: 128 keys, three pedals and 128 knobs, with 7-bit values.
+
+## Rules that must always hold
+1. Once a newer packet has been processed, no key that I let go of is still held.
+2. Once a newer packet has been processed, the pedals and knobs are exactly where I left them.
+3. A missed note that's past its lateness limit is never started.
+4. A packet that's a duplicate, overtaken or damaged makes no sound and changes nothing.
+5. A repair is the smallest that will do: what's already right is left alone, and a missed note that's still held and in time is played.
+6. The journal has only what's unconfirmed, so it shrinks as confirmations return.
+7. No bytes from the link can crash either end.
