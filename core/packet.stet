@@ -1,0 +1,66 @@
+// The body of a packet. Fixed-width numbers have their lowest byte first, and varints are LEB128.
+//
+//   varint    sequence number, from 1
+//   8 bytes   time of sending, in microseconds since 1970, signed
+//   varint    number of events
+//   2 each    the events (events.stet)
+
+import cursor
+import leb128
+import ./events { Event }
+import ./frame { Damaged }
+
+// Packets are numbered from 1, so 0 stands for none. At a million a second, the numbers last for
+// 2,000 years, so they don't wrap.
+pub type Sequence = Size
+
+pub data Header { sequence: Sequence, sent_at: Moment }
+
+// A packet that has been checked. It borrows the bytes that it was read from.
+pub type Packet { pub readonly header: Header, event_bytes: [u8] }
+
+pub fn write(header: Header, played: [Event], edit out: List<u8>) {
+  frame.begin(:packet, edit out)
+  leb128.put(edit out, u64(header.sequence))
+  out.put_le64(u64.wrap(header.sent_at.micros()))
+
+  leb128.put(edit out, u64(played.size))
+  for event in played {
+    (first, second) = events.encode(event)
+    out.extend([first, second])
+  }
+
+  frame.seal(edit out)
+}
+
+pub fn read(message: [u8]) -> Packet fails Damaged {
+  packet = read_fields(frame.body(:packet, message)) catch cursor.Error(_) { fail :malformed }
+  for i in 0..packet.event_count() {
+    if packet.try_event(i) is none { fail :malformed }
+  }
+
+  packet
+}
+
+fn read_fields(body: [u8]) -> Packet {
+  var input = cursor.new(body)
+  sequence = input.varint_size()
+  sent_at = Moment.checked_from_micros(Int.wrap(input.le64())) else fail Damaged.malformed
+  event_bytes = input.bytes(2 * input.varint_size())
+  if sequence == 0 or not input.is_at_end() { fail Damaged.malformed }
+  Packet { header: Header { sequence, sent_at }, event_bytes }
+}
+
+pub fn Packet.event_count(self) -> Size { @event_bytes.size / 2 }
+
+pub fn Packet.event(self, i: Size) -> Event {
+  require i < @event_count()
+
+  @try_event(i) else panic("read has checked every event")
+}
+
+fn Packet.try_event(self, i: Size) -> Event? {
+  require i < @event_count()
+
+  events.decode(@event_bytes[2 * i], @event_bytes[2 * i + 1])
+}

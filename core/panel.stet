@@ -1,0 +1,36 @@
+// The keys, pedals and knobs as the synthesizer has them. Every event that a receiver gives out
+// passes through here, so the two can't disagree.
+
+import ./bitmap { Bitmap }
+import ./events { Event, Knob, Level, Note, Pedal }
+
+pub type Panel {
+  pub readonly held: Bitmap = Bitmap(),
+  pedals: [Level; 3] = [0; 3],
+  // A synthesizer has its own starting value for each knob, so none is assumed.
+  knobs: [Level?; 128] = [none; 128],
+}
+
+pub fn Panel.new() -> Panel { Panel {} }
+
+pub fn Panel.pedal(self, pedal: Pedal) -> Level { @pedals[Int(pedal)] }
+pub fn Panel.knob(self, knob: Knob) -> Level? { @knobs[knob] }
+
+// Some synthesizers give each press a voice that needs its own release, so a key's presses and
+// releases are made to alternate.
+pub fn Panel.play(edit self, event: Event, edit sounds: List<Event>) {
+  match event {
+    :press(note, _) => {
+      if @held.has(note) { sounds.push(:release(note)) }
+      @held.add(note)
+    }
+    :release(note) => {
+      if not @held.has(note) { return }
+      @held.remove(note)
+    }
+    :pedal(pedal, level) => @pedals[Int(pedal)] = level
+    :knob(knob, level) => @knobs[knob] = level
+  }
+
+  sounds.push(event)
+}
