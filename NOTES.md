@@ -14,3 +14,8 @@
 5. A repair is the smallest that will do: what's already right is left alone, and a missed note that's still held and in time is played.
 6. The journal has only what's unconfirmed, so it shrinks as confirmations return.
 7. No bytes from the link can crash either end.
+
+## Other rules
+- A note that's exactly at its limit is still started.
+- A missed note isn't started if it's already over, even if it's the repairing packet that ends it.
+- The synthesizer's presses and releases of a key always alternate: a second press gets a release first, and a release of a key that isn't held is dropped.

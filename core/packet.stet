@@ -4,11 +4,14 @@
 //   8 bytes   time of sending, in microseconds since 1970, signed
 //   varint    number of events
 //   2 each    the events (events.stet)
+//   the rest  the journal (journal.stet)
 
 import cursor
 import leb128
+import ./bitmap { Bitmap }
 import ./events { Event }
 import ./frame { Damaged }
+import ./journal { Journal }
 
 // Packets are numbered from 1, so 0 stands for none. At a million a second, the numbers last for
 // 2,000 years, so they don't wrap.
@@ -16,10 +19,11 @@ pub type Sequence = Size
 
 pub data Header { sequence: Sequence, sent_at: Moment }
 
-// A packet that has been checked. It borrows the bytes that it was read from.
-pub type Packet { pub readonly header: Header, event_bytes: [u8] }
+// A packet whose header and events have been checked. It borrows the bytes that it was read from.
+// The journal is only needed after a gap, so it isn't decoded until it's asked for.
+pub type Packet { pub readonly header: Header, event_bytes: [u8], journal_bytes: [u8] }
 
-pub fn write(header: Header, played: [Event], edit out: List<u8>) {
+pub fn write(header: Header, played: [Event], changes: Journal, edit out: List<u8>) {
   frame.begin(:packet, edit out)
   leb128.put(edit out, u64(header.sequence))
   out.put_le64(u64.wrap(header.sent_at.micros()))
@@ -30,6 +34,7 @@ pub fn write(header: Header, played: [Event], edit out: List<u8>) {
     out.extend([first, second])
   }
 
+  changes.write(header, edit out)
   frame.seal(edit out)
 }
 
@@ -47,9 +52,11 @@ fn read_fields(body: [u8]) -> Packet {
   sequence = input.varint_size()
   sent_at = Moment.checked_from_micros(Int.wrap(input.le64())) else fail Damaged.malformed
   event_bytes = input.bytes(2 * input.varint_size())
-  if sequence == 0 or not input.is_at_end() { fail Damaged.malformed }
-  Packet { header: Header { sequence, sent_at }, event_bytes }
+  if sequence == 0 { fail Damaged.malformed }
+  Packet { header: Header { sequence, sent_at }, event_bytes, journal_bytes: input.rest }
 }
+
+pub fn Packet.journal(self) -> Journal fails Damaged { journal.read(@journal_bytes, @header) }
 
 pub fn Packet.event_count(self) -> Size { @event_bytes.size / 2 }
 
@@ -63,4 +70,14 @@ fn Packet.try_event(self, i: Size) -> Event? {
   require i < @event_count()
 
   events.decode(@event_bytes[2 * i], @event_bytes[2 * i + 1])
+}
+
+// Returns the keys that the packet's own events press or release.
+pub fn Packet.keys(self) -> Bitmap {
+  var keys = Bitmap()
+  for i in 0..@event_count() {
+    if @event(i) is :press(note, _) | :release(note) { keys.add(note) }
+  }
+
+  keys
 }

@@ -4,18 +4,20 @@ import ./events { Event, Knob, Level, Note, Pedal }
 import ./frame { Damaged }
 import ./packet { Sequence }
 import ./panel { Panel }
+import ./repair { Gap }
 
 pub type Outcome =
   // The packet was the next one, and its events were played.
   | in_order
-  // Packets were missed before this one.
-  | after_gap
+  // Packets were missed. Any corrections were played, and then this one's events.
+  | repaired
   // It was a duplicate, or a newer one had overtaken it. Nothing was played.
   | stale
 
-pub type Receiver { latest: Sequence = 0, panel: Panel = Panel() }
+pub type Receiver { lateness_limit: Duration, latest: Sequence = 0, panel: Panel = Panel() }
 
-pub fn Receiver.new() -> Receiver { Receiver {} }
+// A missed note is started only if it was pressed at most `lateness_limit` ago.
+pub fn Receiver.new(lateness_limit: Duration = 40ms) -> Receiver { Receiver { lateness_limit } }
 
 pub fn Receiver.is_held(self, note: Note) -> Bool { @panel.held.has(note) }
 pub fn Receiver.pedal(self, pedal: Pedal) -> Level { @panel.pedal(pedal) }
@@ -24,16 +26,28 @@ pub fn Receiver.pedal(self, pedal: Pedal) -> Level { @panel.pedal(pedal) }
 pub fn Receiver.knob(self, knob: Knob) -> Level? { @panel.knob(knob) }
 
 // Replaces what's in `sounds` with the events to give the synthesizer, in order. A list that's
-// passed again keeps its memory.
-pub fn Receiver.receive(edit self, message: [u8], edit sounds: List<Event>) -> Outcome
+// passed again keeps its memory. `now` has to be on the same clock as the sender's times.
+pub fn Receiver.receive(edit self, message: [u8], now: Moment, edit sounds: List<Event>) -> Outcome
     fails Damaged {
   sounds.clear()
   arrived = packet.read(message)
-  sequence = arrived.header.sequence
-  if sequence <= @latest { return :stale }
+  header = arrived.header
+  if header.sequence <= @latest { return :stale }
 
-  is_next = sequence == @latest + 1
+  is_next = header.sequence == @latest + 1
+  if not is_next {
+    gap = Gap {
+      last_seen: @latest,
+      superseded: arrived.keys(),
+      // A packet can't arrive before it's sent, so a slow clock here mustn't make notes younger.
+      now: max(now, header.sent_at),
+      lateness_limit: @lateness_limit,
+    }
+
+    repair.repair(edit @panel, arrived.journal(), gap, edit sounds)
+  }
+
   for i in 0..arrived.event_count() { @panel.play(arrived.event(i), edit sounds) }
-  @latest = sequence
-  if is_next { :in_order } else { :after_gap }
+  @latest = header.sequence
+  if is_next { :in_order } else { :repaired }
 }

@@ -1,9 +1,10 @@
 // The keyboard's end of the link.
 
 import ./events { Event }
+import ./journal { Journal }
 import ./packet { Header, Sequence }
 
-pub type Sender { latest: Sequence = 0 }
+pub type Sender { latest: Sequence = 0, journal: Journal = Journal {} }
 
 pub fn Sender.new() -> Sender { Sender {} }
 
@@ -11,5 +12,7 @@ pub fn Sender.new() -> Sender { Sender {} }
 // A list that's passed again keeps its memory.
 pub fn Sender.send(edit self, played: [Event], now: Moment, edit out: List<u8>) {
   @latest += 1
-  packet.write(Header { sequence: @latest, sent_at: now }, played, edit out)
+  header = Header { sequence: @latest, sent_at: now }
+  packet.write(header, played, @journal, edit out)
+  for event in played { @journal.record(event, header) }
 }

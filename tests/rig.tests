@@ -19,7 +19,11 @@ pub fn Rig.send(edit self, played: [Event]) -> List<u8> {
   packet
 }
 
-pub fn Rig.receive(edit self, packet: [u8]) -> Outcome { @receiver.receive(packet, edit @sounds) }
+pub fn Rig.receive(edit self, packet: [u8]) -> Outcome {
+  @receiver.receive(packet, @now, edit @sounds)
+}
+
+pub fn Rig.lose(edit self, played: [Event]) { _ = @send(played) }
 
 // Sends a packet that arrives, and returns what the synthesizer is told.
 pub fn Rig.deliver(edit self, played: [Event]) -> List<Event> {

@@ -1,0 +1,98 @@
+// What has changed on the keyboard in the packets before this one. It has only the latest change
+// to each key, so its size doesn't depend on how much was played.
+//
+// It's written as a byte of flags, and then the chapters that the flags name:
+//
+//   bit 0  a bitmap of the keys that are now up
+//   bit 1  a bitmap of the keys that are now down, and for each of them, from the lowest:
+//            1 byte         velocity
+//            varint         how many packets ago it was pressed
+//            zigzag varint  how many microseconds ago
+
+import cursor { Cursor }
+import leb128
+import ./bitmap { Bitmap }
+import ./events { Event, Note, Velocity }
+import ./frame { Damaged }
+import ./packet { Header, Sequence }
+
+// The packet tells a receiver whether it has seen this press, which the key's being down doesn't:
+// it may have been released and pressed again.
+pub data Strike { velocity: Velocity = 1, packet: Sequence = 0, at: Moment = Moment.epoch() }
+
+pub data Journal {
+  released: Bitmap = Bitmap(),
+  pressed: Bitmap = Bitmap(),
+  // Only those of the pressed keys mean anything.
+  strikes: [Strike; 128] = [Strike {}; 128],
+}
+
+pub fn Journal.record(edit self, event: Event, header: Header) {
+  match event {
+    :press(note, velocity) => {
+      @released.remove(note)
+      @pressed.add(note)
+      @strikes[note] = Strike { velocity, packet: header.sequence, at: header.sent_at }
+    }
+    :release(note) => {
+      @pressed.remove(note)
+      @released.add(note)
+    }
+    :pedal(_, _) | :knob(_, _) => {}
+  }
+}
+
+const released_flag: u8 = 0b01
+const pressed_flag: u8 = 0b10
+const all_flags: u8 = 0b11
+
+pub fn Journal.write(self, header: Header, edit out: List<u8>) {
+  var flags = u8(0)
+  if not @released.is_empty() { flags |= released_flag }
+  if not @pressed.is_empty() { flags |= pressed_flag }
+  out.push(flags)
+
+  if flags & released_flag != 0 { @released.write(edit out) }
+  if flags & pressed_flag != 0 { @pressed.write(edit out) }
+  for note in copy @pressed {
+    strike = @strikes[note]
+    out.push(strike.velocity)
+    write_earlier_packet(strike.packet, header, edit out)
+    leb128.put_zigzag(edit out, (header.sent_at - strike.at).micros())
+  }
+}
+
+fn write_earlier_packet(earlier: Sequence, header: Header, edit out: List<u8>) {
+  distance = u64.of(header.sequence - earlier) else panic("a journal only has earlier packets")
+  leb128.put(edit out, distance)
+}
+
+pub fn read(bytes: [u8], header: Header) -> Journal fails Damaged {
+  var input = cursor.new(bytes), journal = Journal {}
+  journal.read_chapters(edit input, header) catch cursor.Error(_) { fail :malformed }
+  if not input.is_at_end() { fail :malformed }
+  journal
+}
+
+fn Journal.read_chapters(edit self, edit input: Cursor, header: Header) {
+  flags = input.u8()
+  if flags & ~all_flags != 0 { fail Damaged.malformed }
+
+  if flags & released_flag != 0 { @released = bitmap.read(edit input) }
+  if flags & pressed_flag != 0 { @pressed = bitmap.read(edit input) }
+  if not @released.intersection(@pressed).is_empty() { fail Damaged.malformed }
+  for note in copy @pressed { @strikes[note] = read_strike(edit input, header) }
+}
+
+fn read_strike(edit input: Cursor, header: Header) -> Strike {
+  velocity = Velocity.of(input.u8()) else fail Damaged.malformed
+  pressed_in = read_earlier_packet(edit input, header)
+  age = Duration.checked_from_micros(input.zigzag_varint()) else fail Damaged.malformed
+  Strike { velocity, packet: pressed_in, at: header.sent_at - age }
+}
+
+fn read_earlier_packet(edit input: Cursor, header: Header) -> Sequence {
+  distance = input.varint_size()
+  if not (1 <= distance < header.sequence) { fail Damaged.malformed }
+  header.sequence - distance
+}

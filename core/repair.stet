@@ -1,0 +1,42 @@
+// The smallest correction that brings a receiver up to date after a gap.
+
+import ./bitmap { Bitmap }
+import ./events { Event }
+import ./journal { Journal }
+import ./packet { Sequence }
+import ./panel { Panel }
+
+pub data Gap {
+  // The last packet that was processed before it.
+  last_seen: Sequence,
+  // The packet that ends it presses or releases these keys itself.
+  superseded: Bitmap,
+  // Lateness is measured up to here.
+  now: Moment,
+  lateness_limit: Duration,
+}
+
+pub fn repair(edit panel: Panel, journal: Journal, gap: Gap, edit sounds: List<Event>) {
+  release_keys(edit panel, journal, gap, edit sounds)
+  start_notes(edit panel, journal, gap, edit sounds)
+}
+
+// A key that was pressed again in the gap has to be released too, since its old note has ended
+// whether or not the new one is in time.
+fn release_keys(edit panel: Panel, journal: Journal, gap: Gap, edit sounds: List<Event>) {
+  for note in copy panel.held {
+    was_struck_again = journal.pressed.has(note) and journal.strikes[note].packet > gap.last_seen
+    if journal.released.has(note) or was_struck_again { panel.play(:release(note), edit sounds) }
+  }
+}
+
+fn start_notes(edit panel: Panel, journal: Journal, gap: Gap, edit sounds: List<Event>) {
+  for note in copy journal.pressed {
+    strike = journal.strikes[note]
+    was_missed = strike.packet > gap.last_seen
+    is_in_time = gap.now - strike.at <= gap.lateness_limit
+    if was_missed and is_in_time and not gap.superseded.has(note) {
+      panel.play(:press(note, strike.velocity), edit sounds)
+    }
+  }
+}
