@@ -23,3 +23,4 @@ pub type Sender = sender.Sender
 pub type Receiver = receiver.Receiver
 pub type Outcome = receiver.Outcome
 pub type Damaged = frame.Damaged
+pub type NeverSent = sender.NeverSent

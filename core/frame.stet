@@ -18,6 +18,7 @@ pub Damaged is Shown {
 
 pub table Kind | tag: u8 {
   packet       | 0xf4
+  confirmation | 0xf5
 }
 
 const checksum_size = 4

@@ -1,5 +1,5 @@
-// What has changed on the keyboard in the packets before this one. It has only the latest change
-// to each key, so its size doesn't depend on how much was played.
+// What has changed on the keyboard after the last confirmed packet, and before the one that carries
+// it. It has only the latest change to each key, so its size doesn't depend on how much was played.
 //
 // It's written as a byte of flags, and then the chapters that the flags name:
 //

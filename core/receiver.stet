@@ -1,5 +1,6 @@
 // The synthesizer's end of the link.
 
+import ./confirmation { Confirmation }
 import ./events { Event, Knob, Level, Note, Pedal }
 import ./frame { Damaged }
 import ./packet { Sequence }
@@ -50,4 +51,10 @@ pub fn Receiver.receive(edit self, message: [u8], now: Moment, edit sounds: List
   for i in 0..arrived.event_count() { @panel.play(arrived.event(i), edit sounds) }
   @latest = header.sequence
   if is_next { :in_order } else { :repaired }
+}
+
+// Replaces what's in `out` with a message for `Sender.confirm`. Send one after each packet, even a
+// stale one, or less often in return for larger journals.
+pub fn Receiver.write_confirmation(self, edit out: List<u8>) {
+  Confirmation { sequence: @latest }.write(edit out)
 }

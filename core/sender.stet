@@ -1,18 +1,44 @@
 // The keyboard's end of the link.
 
+import ./confirmation
 import ./events { Event }
-import ./journal { Journal }
+import ./frame { Damaged }
+import ./history { History }
 import ./packet { Header, Sequence }
 
-pub type Sender { latest: Sequence = 0, journal: Journal = Journal {} }
+pub type Sender {
+  latest: Sequence = 0,
+  // Heartbeats are needed until this packet, or a later one, is confirmed.
+  awaited: Sequence = 0,
+  history: History = History(),
+}
+
+// A confirmation named a packet that this sender hasn't sent.
+pub data NeverSent { sequence: Sequence }
+
+pub NeverSent is Shown {
+  fn text(self) -> Text { "packet {@sequence} was confirmed, but it hasn't been sent" }
+}
 
 pub fn Sender.new() -> Sender { Sender {} }
 
 // Replaces what's in `out` with the next packet, which has the events that were played at `now`.
-// A list that's passed again keeps its memory.
+// A list that's passed again keeps its memory. A packet with no events is a heartbeat.
 pub fn Sender.send(edit self, played: [Event], now: Moment, edit out: List<u8>) {
   @latest += 1
   header = Header { sequence: @latest, sent_at: now }
-  packet.write(header, played, @journal, edit out)
-  for event in played { @journal.record(event, header) }
+  packet.write(header, played, @history.journal, edit out)
+  for event in played { @history.record(event, header) }
+  if not played.is_empty() { @awaited = @latest }
+}
+
+// A loss is only repaired by a later packet. So while this is true, send a heartbeat whenever
+// nothing has been played for a few milliseconds, or the last release of a song could be lost.
+pub fn Sender.needs_heartbeat(self) -> Bool { @history.checkpoint < @awaited }
+
+// Takes what `Receiver.write_confirmation` wrote. Confirmations may be lost, repeated or reordered.
+pub fn Sender.confirm(edit self, message: [u8]) fails Damaged | NeverSent {
+  sequence = confirmation.read(message).sequence
+  if sequence > @latest { fail NeverSent { sequence } }
+  @history.trim(sequence)
 }

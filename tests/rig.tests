@@ -30,3 +30,17 @@ pub fn Rig.deliver(edit self, played: [Event]) -> List<Event> {
   _ = @receive(@send(played))
   @sounds
 }
+
+pub fn Rig.confirmation(self) -> List<u8> {
+  var message = List<u8>()
+  @receiver.write_confirmation(edit message)
+  message
+}
+
+pub fn Rig.confirm(edit self) { @sender.confirm(@confirmation()) }
+
+// Returns how many more bytes the next heartbeat would take than one with an empty journal.
+pub fn Rig.journal_size(self) -> Int {
+  var same = copy self, fresh = Rig {}
+  same.send([]).size - fresh.send([]).size
+}

@@ -1,0 +1,27 @@
+// What a receiver sends back. Its body is:
+//
+//   varint   the sequence number of the newest packet that has been processed
+
+import cursor
+import leb128
+import ./frame { Damaged }
+import ./packet { Sequence }
+
+pub data Confirmation { sequence: Sequence }
+
+pub fn Confirmation.write(self, edit out: List<u8>) {
+  frame.begin(:confirmation, edit out)
+  leb128.put(edit out, u64(@sequence))
+  frame.seal(edit out)
+}
+
+pub fn read(message: [u8]) -> Confirmation fails Damaged {
+  read_fields(frame.body(:confirmation, message)) catch cursor.Error(_) { fail :malformed }
+}
+
+fn read_fields(body: [u8]) -> Confirmation {
+  var input = cursor.new(body)
+  sequence = input.varint_size()
+  if not input.is_at_end() { fail Damaged.malformed }
+  Confirmation { sequence }
+}
