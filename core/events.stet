@@ -4,11 +4,19 @@
 pub type Note = u8 where it <= 127
 pub type Velocity = u8 where 1 <= it <= 127
 
-pub type Pedal = sustain | sostenuto | soft
+pub table Pedal | holds_notes: Bool {
+  sustain       | true
+  sostenuto     | true
+  soft          | false
+}
+
 pub type Knob = u8 where it <= 127
 
 // The position of a pedal or a knob.
 pub type Level = u8 where it <= 127
+
+// As in MIDI, a pedal counts as down from half way.
+pub fn is_down(level: Level) -> Bool { level >= 64 }
 
 pub type Event = press(Note, Velocity) | release(Note) | pedal(Pedal, Level) | knob(Knob, Level)
 

@@ -1,8 +1,8 @@
 // The sender's journal, and what it takes to trim it: the packet in which each thing last changed.
 
 import ./bitmap { Bitmap }
-import ./events { Event }
-import ./journal { Journal }
+import ./events { Event, Level, is_down }
+import ./journal { Journal, PedalMove, Strike }
 import ./packet { Header, Sequence }
 
 pub type History {
@@ -10,15 +10,47 @@ pub type History {
   // The journal has the changes that came after this packet.
   pub readonly checkpoint: Sequence = 0,
   key_changed_in: [Sequence; 128] = [0; 128],
+  knob_changed_in: [Sequence; 128] = [0; 128],
+  pedals: [PedalHistory; 3] = [PedalHistory {}; 3],
+}
+
+data PedalHistory { level: Level = 0, changed_in: Sequence = 0, lifted_in: Sequence = 0 }
+
+fn PedalHistory.move_after(self, checkpoint: Sequence) -> PedalMove? {
+  if @changed_in <= checkpoint { return none }
+  PedalMove { level: @level, lifted_in: if @lifted_in > checkpoint { @lifted_in } else { none } }
 }
 
 pub fn History.new() -> History { History {} }
 
 pub fn History.record(edit self, event: Event, header: Header) {
-  @journal.record(event, header)
   match event {
-    :press(note, _) | :release(note) => @key_changed_in[note] = header.sequence
-    :pedal(_, _) | :knob(_, _) => {}
+    :press(note, velocity) => {
+      @journal.released.remove(note)
+      @journal.pressed.add(note)
+      @journal.strikes[note] = Strike { velocity, packet: header.sequence, at: header.sent_at }
+      @key_changed_in[note] = header.sequence
+    }
+    :release(note) => {
+      @journal.pressed.remove(note)
+      @journal.released.add(note)
+      @key_changed_in[note] = header.sequence
+    }
+    :knob(knob, level) => {
+      @journal.turned.add(knob)
+      @journal.knobs[knob] = level
+      @knob_changed_in[knob] = header.sequence
+    }
+    :pedal(pedal, level) => {
+      edit past = @pedals[Int(pedal)]
+      if pedal.holds_notes and is_down(past.level) and not is_down(level) {
+        past.lifted_in = header.sequence
+      }
+
+      past.level = level
+      past.changed_in = header.sequence
+      @journal.pedals[Int(pedal)] = past.move_after(@checkpoint)
+    }
   }
 }
 
@@ -28,6 +60,8 @@ pub fn History.trim(edit self, confirmed: Sequence) {
   @checkpoint = confirmed
   @journal.released = changed_after(confirmed, @journal.released, @key_changed_in)
   @journal.pressed = changed_after(confirmed, @journal.pressed, @key_changed_in)
+  @journal.turned = changed_after(confirmed, @journal.turned, @knob_changed_in)
+  for i in 0..3 { @journal.pedals[i] = @pedals[i].move_after(confirmed) }
 }
 
 fn changed_after(checkpoint: Sequence, among: Bitmap, changed_in: [Sequence; 128]) -> Bitmap {

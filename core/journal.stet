@@ -1,5 +1,5 @@
 // What has changed on the keyboard after the last confirmed packet, and before the one that carries
-// it. It has only the latest change to each key, so its size doesn't depend on how much was played.
+// it. It has only the latest change to each key, pedal and knob, so it can't grow without limit.
 //
 // It's written as a byte of flags, and then the chapters that the flags name:
 //
@@ -8,11 +8,15 @@
 //            1 byte         velocity
 //            varint         how many packets ago it was pressed
 //            zigzag varint  how many microseconds ago
+//   bit 2  a bitmap of the knobs that were turned, and then a byte with each one's level
+//   bits 3, 4 and 5, for the sustain, sostenuto and soft pedals:
+//            1 byte         level, plus 128 if the pedal has been lifted
+//            varint         if it has, how many packets ago it last was
 
 import cursor { Cursor }
 import leb128
 import ./bitmap { Bitmap }
-import ./events { Event, Note, Velocity }
+import ./events { Level, Pedal, Velocity }
 import ./frame { Damaged }
 import ./packet { Header, Sequence }
 
@@ -20,36 +24,37 @@ import ./packet { Header, Sequence }
 // it may have been released and pressed again.
 pub data Strike { velocity: Velocity = 1, packet: Sequence = 0, at: Moment = Moment.epoch() }
 
+// A lift that was lost matters even if the pedal is down again, since it ended the notes that the
+// pedal was holding.
+pub data PedalMove { level: Level, lifted_in: Sequence? }
+
 pub data Journal {
   released: Bitmap = Bitmap(),
   pressed: Bitmap = Bitmap(),
   // Only those of the pressed keys mean anything.
   strikes: [Strike; 128] = [Strike {}; 128],
+  turned: Bitmap = Bitmap(),
+  // Only those of the turned knobs mean anything.
+  knobs: [Level; 128] = [0; 128],
+  pedals: [PedalMove?; 3] = [none; 3],
 }
 
-pub fn Journal.record(edit self, event: Event, header: Header) {
-  match event {
-    :press(note, velocity) => {
-      @released.remove(note)
-      @pressed.add(note)
-      @strikes[note] = Strike { velocity, packet: header.sequence, at: header.sent_at }
-    }
-    :release(note) => {
-      @pressed.remove(note)
-      @released.add(note)
-    }
-    :pedal(_, _) | :knob(_, _) => {}
-  }
-}
+const released_flag: u8 = 0b001
+const pressed_flag: u8 = 0b010
+const turned_flag: u8 = 0b100
+const all_flags: u8 = 0b111_111
 
-const released_flag: u8 = 0b01
-const pressed_flag: u8 = 0b10
-const all_flags: u8 = 0b11
+fn pedal_flag(pedal: Pedal) -> u8 { u8(0b1_000) << Int(pedal) }
 
 pub fn Journal.write(self, header: Header, edit out: List<u8>) {
   var flags = u8(0)
   if not @released.is_empty() { flags |= released_flag }
   if not @pressed.is_empty() { flags |= pressed_flag }
+  if not @turned.is_empty() { flags |= turned_flag }
+  for pedal in Pedal.all {
+    if @pedals[Int(pedal)] is not none { flags |= pedal_flag(pedal) }
+  }
+
   out.push(flags)
 
   if flags & released_flag != 0 { @released.write(edit out) }
@@ -59,6 +64,15 @@ pub fn Journal.write(self, header: Header, edit out: List<u8>) {
     out.push(strike.velocity)
     write_earlier_packet(strike.packet, header, edit out)
     leb128.put_zigzag(edit out, (header.sent_at - strike.at).micros())
+  }
+
+  if flags & turned_flag != 0 { @turned.write(edit out) }
+  for knob in copy @turned { out.push(@knobs[knob]) }
+
+  for entry in @pedals {
+    move = entry else continue
+    out.push(if move.lifted_in is none { move.level } else { 128 + move.level })
+    if move.lifted_in is some(lifted_in) { write_earlier_packet(lifted_in, header, edit out) }
   }
 }
 
@@ -82,6 +96,15 @@ fn Journal.read_chapters(edit self, edit input: Cursor, header: Header) {
   if flags & pressed_flag != 0 { @pressed = bitmap.read(edit input) }
   if not @released.intersection(@pressed).is_empty() { fail Damaged.malformed }
   for note in copy @pressed { @strikes[note] = read_strike(edit input, header) }
+
+  if flags & turned_flag != 0 { @turned = bitmap.read(edit input) }
+  for knob in copy @turned {
+    @knobs[knob] = Level.of(input.u8()) else fail Damaged.malformed
+  }
+
+  for pedal in Pedal.all {
+    if flags & pedal_flag(pedal) != 0 { @pedals[Int(pedal)] = read_pedal_move(edit input, header) }
+  }
 }
 
 fn read_strike(edit input: Cursor, header: Header) -> Strike {
@@ -89,6 +112,12 @@ fn read_strike(edit input: Cursor, header: Header) -> Strike {
   pressed_in = read_earlier_packet(edit input, header)
   age = Duration.checked_from_micros(input.zigzag_varint()) else fail Damaged.malformed
   Strike { velocity, packet: pressed_in, at: header.sent_at - age }
+}
+
+fn read_pedal_move(edit input: Cursor, header: Header) -> PedalMove {
+  byte = input.u8()
+  if byte < 128 { return PedalMove { level: byte, lifted_in: none } }
+  PedalMove { level: byte - 128, lifted_in: read_earlier_packet(edit input, header) }
 }
 
 fn read_earlier_packet(edit input: Cursor, header: Header) -> Sequence {

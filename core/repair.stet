@@ -1,7 +1,7 @@
 // The smallest correction that brings a receiver up to date after a gap.
 
 import ./bitmap { Bitmap }
-import ./events { Event }
+import ./events { Event, Pedal, is_down }
 import ./journal { Journal }
 import ./packet { Sequence }
 import ./panel { Panel }
@@ -16,8 +16,12 @@ pub data Gap {
   lateness_limit: Duration,
 }
 
+// The order matters. Releases come before the pedals, so that a pedal can't catch a note that ended
+// before it went down. Notes start last, so that they have the right knobs and pedals.
 pub fn repair(edit panel: Panel, journal: Journal, gap: Gap, edit sounds: List<Event>) {
   release_keys(edit panel, journal, gap, edit sounds)
+  turn_knobs(edit panel, journal, edit sounds)
+  for pedal in Pedal.all { move_pedal(edit panel, pedal, journal, gap, edit sounds) }
   start_notes(edit panel, journal, gap, edit sounds)
 }
 
@@ -28,6 +32,29 @@ fn release_keys(edit panel: Panel, journal: Journal, gap: Gap, edit sounds: List
     was_struck_again = journal.pressed.has(note) and journal.strikes[note].packet > gap.last_seen
     if journal.released.has(note) or was_struck_again { panel.play(:release(note), edit sounds) }
   }
+}
+
+fn turn_knobs(edit panel: Panel, journal: Journal, edit sounds: List<Event>) {
+  for knob in copy journal.turned {
+    level = journal.knobs[knob]
+    if panel.knob(knob) != level { panel.play(:knob(knob, level), edit sounds) }
+  }
+}
+
+fn move_pedal(
+  edit panel: Panel,
+  pedal: Pedal,
+  journal: Journal,
+  gap: Gap,
+  edit sounds: List<Event>,
+) {
+  move = journal.pedals[Int(pedal)] else return
+  missed_a_lift = move.lifted_in is some(lifted_in) and lifted_in > gap.last_seen
+  if missed_a_lift and is_down(panel.pedal(pedal)) and is_down(move.level) {
+    panel.play(:pedal(pedal, 0), edit sounds)
+  }
+
+  if panel.pedal(pedal) != move.level { panel.play(:pedal(pedal, move.level), edit sounds) }
 }
 
 fn start_notes(edit panel: Panel, journal: Journal, gap: Gap, edit sounds: List<Event>) {
