@@ -22,3 +22,4 @@
 - A repair releases keys, then sets knobs, then pedals, and then starts notes. So a note that was released in a gap may be cut short, but a pedal never catches one that it shouldn't.
 - If the sustain or sostenuto pedal was lifted and pressed again in a gap, the repair lifts it to 0 and presses it again. A pedal is down from 64.
 - Pedals start at 0. A knob has no level until it's first turned.
+- The first packet of a later session releases every key and lifts every pedal before anything else. Knobs keep their levels until the new session turns them.

@@ -9,6 +9,7 @@ must only panic explicitly
 
 import ./core/events
 import ./core/frame
+import ./core/packet
 import ./core/receiver
 import ./core/sender
 
@@ -19,6 +20,7 @@ pub type Knob = events.Knob
 pub type Level = events.Level
 pub type Event = events.Event
 
+pub type Session = packet.Session
 pub type Sender = sender.Sender
 pub type Receiver = receiver.Receiver
 pub type Outcome = receiver.Outcome

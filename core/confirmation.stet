@@ -1,16 +1,18 @@
 // What a receiver sends back. Its body is:
 //
-//   varint   the sequence number of the newest packet that has been processed
+//   varint   the session of the newest packet that has been processed
+//   varint   its sequence number
 
 import cursor
 import leb128
 import ./frame { Damaged }
-import ./packet { Sequence }
+import ./packet { Sequence, Session }
 
-pub data Confirmation { sequence: Sequence }
+pub data Confirmation { session: Session, sequence: Sequence }
 
 pub fn Confirmation.write(self, edit out: List<u8>) {
   frame.begin(:confirmation, edit out)
+  leb128.put(edit out, @session)
   leb128.put(edit out, u64(@sequence))
   frame.seal(edit out)
 }
@@ -21,7 +23,8 @@ pub fn read(message: [u8]) -> Confirmation fails Damaged {
 
 fn read_fields(body: [u8]) -> Confirmation {
   var input = cursor.new(body)
+  session = u32.of(input.varint()) else fail Damaged.malformed
   sequence = input.varint_size()
   if not input.is_at_end() { fail Damaged.malformed }
-  Confirmation { sequence }
+  Confirmation { session, sequence }
 }

@@ -1,5 +1,6 @@
 // The body of a packet. Fixed-width numbers have their lowest byte first, and varints are LEB128.
 //
+//   varint    session
 //   varint    sequence number, from 1
 //   8 bytes   time of sending, in microseconds since 1970, signed
 //   varint    number of events
@@ -17,7 +18,10 @@ import ./journal { Journal }
 // 2,000 years, so they don't wrap.
 pub type Sequence = Size
 
-pub data Header { sequence: Sequence, sent_at: Moment }
+// Tells one run of a keyboard from the next, since each numbers its packets from 1.
+pub type Session = u32
+
+pub data Header { session: Session, sequence: Sequence, sent_at: Moment }
 
 // A packet whose header and events have been checked. It borrows the bytes that it was read from.
 // The journal is only needed after a gap, so it isn't decoded until it's asked for.
@@ -25,6 +29,7 @@ pub type Packet { pub readonly header: Header, event_bytes: [u8], journal_bytes:
 
 pub fn write(header: Header, played: [Event], changes: Journal, edit out: List<u8>) {
   frame.begin(:packet, edit out)
+  leb128.put(edit out, header.session)
   leb128.put(edit out, u64(header.sequence))
   out.put_le64(u64.wrap(header.sent_at.micros()))
 
@@ -49,11 +54,12 @@ pub fn read(message: [u8]) -> Packet fails Damaged {
 
 fn read_fields(body: [u8]) -> Packet {
   var input = cursor.new(body)
+  session = u32.of(input.varint()) else fail Damaged.malformed
   sequence = input.varint_size()
   sent_at = Moment.checked_from_micros(Int.wrap(input.le64())) else fail Damaged.malformed
   event_bytes = input.bytes(2 * input.varint_size())
   if sequence == 0 { fail Damaged.malformed }
-  Packet { header: Header { sequence, sent_at }, event_bytes, journal_bytes: input.rest }
+  Packet { header: Header { session, sequence, sent_at }, event_bytes, journal_bytes: input.rest }
 }
 
 pub fn Packet.journal(self) -> Journal fails Damaged { journal.read(@journal_bytes, @header) }

@@ -34,3 +34,11 @@ pub fn Panel.play(edit self, event: Event, edit sounds: List<Event>) {
 
   sounds.push(event)
 }
+
+// Releases every key and lifts every pedal. Knobs make no sound, so they stay where they are.
+pub fn Panel.silence(edit self, edit sounds: List<Event>) {
+  for note in copy @held { @play(:release(note), edit sounds) }
+  for pedal in Pedal.all {
+    if @pedal(pedal) != 0 { @play(:pedal(pedal, 0), edit sounds) }
+  }
+}

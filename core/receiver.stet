@@ -3,7 +3,7 @@
 import ./confirmation { Confirmation }
 import ./events { Event, Knob, Level, Note, Pedal }
 import ./frame { Damaged }
-import ./packet { Sequence }
+import ./packet { Sequence, Session }
 import ./panel { Panel }
 import ./repair { Gap }
 
@@ -14,8 +14,16 @@ pub type Outcome =
   | repaired
   // It was a duplicate, or a newer one had overtaken it. Nothing was played.
   | stale
+  // It's from a sender that a later session has replaced. Nothing was played.
+  | earlier_session
 
-pub type Receiver { lateness_limit: Duration, latest: Sequence = 0, panel: Panel = Panel() }
+pub type Receiver {
+  lateness_limit: Duration,
+  // These two name the newest packet that has been processed.
+  session: Session = 0,
+  latest: Sequence = 0,
+  panel: Panel = Panel(),
+}
 
 // A missed note is started only if it was pressed at most `lateness_limit` ago.
 pub fn Receiver.new(lateness_limit: Duration = 40ms) -> Receiver { Receiver { lateness_limit } }
@@ -33,22 +41,31 @@ pub fn Receiver.receive(edit self, message: [u8], now: Moment, edit sounds: List
   sounds.clear()
   arrived = packet.read(message)
   header = arrived.header
-  if header.sequence <= @latest { return :stale }
+  if header.session < @session { return :earlier_session }
+  is_new_session = header.session > @session
+  last_seen = if is_new_session { 0 } else { @latest }
+  if header.sequence <= last_seen { return :stale }
 
-  is_next = header.sequence == @latest + 1
-  if not is_next {
+  is_next = header.sequence == last_seen + 1
+  if is_next {
+    if is_new_session { @panel.silence(edit sounds) }
+  } else {
+    // A journal that's malformed has to be found before anything changes.
+    journal = arrived.journal()
+    if is_new_session { @panel.silence(edit sounds) }
     gap = Gap {
-      last_seen: @latest,
+      last_seen,
       superseded: arrived.keys(),
       // A packet can't arrive before it's sent, so a slow clock here mustn't make notes younger.
       now: max(now, header.sent_at),
       lateness_limit: @lateness_limit,
     }
 
-    repair.repair(edit @panel, arrived.journal(), gap, edit sounds)
+    repair.repair(edit @panel, journal, gap, edit sounds)
   }
 
   for i in 0..arrived.event_count() { @panel.play(arrived.event(i), edit sounds) }
+  @session = header.session
   @latest = header.sequence
   if is_next { :in_order } else { :repaired }
 }
@@ -56,5 +73,5 @@ pub fn Receiver.receive(edit self, message: [u8], now: Moment, edit sounds: List
 // Replaces what's in `out` with a message for `Sender.confirm`. Send one after each packet, even a
 // stale one, or less often in return for larger journals.
 pub fn Receiver.write_confirmation(self, edit out: List<u8>) {
-  Confirmation { sequence: @latest }.write(edit out)
+  Confirmation { session: @session, sequence: @latest }.write(edit out)
 }

@@ -1,32 +1,36 @@
 // The keyboard's end of the link.
 
-import ./confirmation
+import ./confirmation { Confirmation }
 import ./events { Event }
 import ./frame { Damaged }
 import ./history { History }
-import ./packet { Header, Sequence }
+import ./packet { Header, Sequence, Session }
 
 pub type Sender {
+  session: Session,
   latest: Sequence = 0,
-  // Heartbeats are needed until this packet, or a later one, is confirmed.
-  awaited: Sequence = 0,
+  // Heartbeats are needed until this packet, or a later one, is confirmed. Even the first packet
+  // has news, since it ends the notes of the session before.
+  awaited: Sequence = 1,
   history: History = History(),
 }
 
-// A confirmation named a packet that this sender hasn't sent.
+// A confirmation named a packet that this sender hasn't sent. Its session was probably used before.
 pub data NeverSent { sequence: Sequence }
 
 pub NeverSent is Shown {
   fn text(self) -> Text { "packet {@sequence} was confirmed, but it hasn't been sent" }
 }
 
-pub fn Sender.new() -> Sender { Sender {} }
+// `session` has to be greater than that of any earlier sender to the same receiver. A count of the
+// keyboard's starts will do, and so will the time in seconds.
+pub fn Sender.new(session: Session) -> Sender { Sender { session } }
 
 // Replaces what's in `out` with the next packet, which has the events that were played at `now`.
 // A list that's passed again keeps its memory. A packet with no events is a heartbeat.
 pub fn Sender.send(edit self, played: [Event], now: Moment, edit out: List<u8>) {
   @latest += 1
-  header = Header { sequence: @latest, sent_at: now }
+  header = Header { session: @session, sequence: @latest, sent_at: now }
   packet.write(header, played, @history.journal, edit out)
   for event in played { @history.record(event, header) }
   if not played.is_empty() { @awaited = @latest }
@@ -38,7 +42,8 @@ pub fn Sender.needs_heartbeat(self) -> Bool { @history.checkpoint < @awaited }
 
 // Takes what `Receiver.write_confirmation` wrote. Confirmations may be lost, repeated or reordered.
 pub fn Sender.confirm(edit self, message: [u8]) fails Damaged | NeverSent {
-  sequence = confirmation.read(message).sequence
+  Confirmation { session, sequence } = confirmation.read(message)
+  if session != @session { return }
   if sequence > @latest { fail NeverSent { sequence } }
   @history.trim(sequence)
 }

@@ -7,7 +7,7 @@ pub const e = 64
 pub const g = 67
 
 pub data Rig {
-  sender: Sender = Sender(),
+  sender: Sender = Sender(session: 1),
   receiver: Receiver = Receiver(),
   now: Moment = Moment.epoch(),
   sounds: List<Event> = [],
