@@ -11,6 +11,8 @@ pub type Bitmap { low: u64 = 0, high: u64 = 0 }
 
 pub fn Bitmap.new() -> Bitmap { Bitmap {} }
 
+pub fn Bitmap.full() -> Bitmap { Bitmap { low: u64.max_value(), high: u64.max_value() } }
+
 pub fn Bitmap.is_empty(self) -> Bool { @low | @high == 0 }
 
 pub fn Bitmap.has(self, member: Member) -> Bool {
@@ -27,6 +29,10 @@ pub fn Bitmap.remove(edit self, member: Member) {
 
 pub fn Bitmap.intersection(self, other: Bitmap) -> Bitmap {
   Bitmap { low: @low & other.low, high: @high & other.high }
+}
+
+pub fn Bitmap.difference(self, other: Bitmap) -> Bitmap {
+  Bitmap { low: @low & ~other.low, high: @high & ~other.high }
 }
 
 // A loop over a bitmap visits its members from the lowest up.

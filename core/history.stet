@@ -1,4 +1,5 @@
-// The sender's journal, and what it takes to trim it: the packet in which each thing last changed.
+// The sender's journal, and what it takes to trim it or start it over: the packet in which each
+// key, knob and pedal last changed.
 
 import ./bitmap { Bitmap }
 import ./events { Event, Level, is_down }
@@ -9,6 +10,7 @@ pub type History {
   pub readonly journal: Journal = Journal {},
   // The journal has the changes that came after this packet.
   pub readonly checkpoint: Sequence = 0,
+  held: Bitmap = Bitmap(),
   key_changed_in: [Sequence; 128] = [0; 128],
   knob_changed_in: [Sequence; 128] = [0; 128],
   pedals: [PedalHistory; 3] = [PedalHistory {}; 3],
@@ -26,12 +28,14 @@ pub fn History.new() -> History { History {} }
 pub fn History.record(edit self, event: Event, header: Header) {
   match event {
     :press(note, velocity) => {
+      @held.add(note)
       @journal.released.remove(note)
       @journal.pressed.add(note)
       @journal.strikes[note] = Strike { velocity, packet: header.sequence, at: header.sent_at }
       @key_changed_in[note] = header.sequence
     }
     :release(note) => {
+      @held.remove(note)
       @journal.pressed.remove(note)
       @journal.released.add(note)
       @key_changed_in[note] = header.sequence
@@ -62,6 +66,15 @@ pub fn History.trim(edit self, confirmed: Sequence) {
   @journal.pressed = changed_after(confirmed, @journal.pressed, @key_changed_in)
   @journal.turned = changed_after(confirmed, @journal.turned, @knob_changed_in)
   for i in 0..3 { @journal.pedals[i] = @pedals[i].move_after(confirmed) }
+}
+
+// Puts back everything that has been trimmed.
+pub fn History.rewind(edit self) {
+  @checkpoint = 0
+  @journal.released = changed_after(0, Bitmap.full().difference(@held), @key_changed_in)
+  @journal.pressed = @held
+  @journal.turned = changed_after(0, Bitmap.full(), @knob_changed_in)
+  for i in 0..3 { @journal.pedals[i] = @pedals[i].move_after(0) }
 }
 
 fn changed_after(checkpoint: Sequence, among: Bitmap, changed_in: [Sequence; 128]) -> Bitmap {

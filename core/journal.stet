@@ -122,6 +122,6 @@ fn read_pedal_move(edit input: Cursor, header: Header) -> PedalMove {
 
 fn read_earlier_packet(edit input: Cursor, header: Header) -> Sequence {
   distance = input.varint_size()
-  if not (1 <= distance < header.sequence) { fail Damaged.malformed }
+  if not (1 <= distance < header.sequence - header.checkpoint) { fail Damaged.malformed }
   header.sequence - distance
 }

@@ -2,6 +2,7 @@
 //
 //   varint    session
 //   varint    sequence number, from 1
+//   varint    how many packets ago the checkpoint was
 //   8 bytes   time of sending, in microseconds since 1970, signed
 //   varint    number of events
 //   2 each    the events (events.stet)
@@ -21,7 +22,9 @@ pub type Sequence = Size
 // Tells one run of a keyboard from the next, since each numbers its packets from 1.
 pub type Session = u32
 
-pub data Header { session: Session, sequence: Sequence, sent_at: Moment }
+// The journal has the changes after the checkpoint, so with a checkpoint of 0 it has them all.
+pub data Header { session: Session, sequence: Sequence, checkpoint: Sequence, sent_at: Moment }
+  where checkpoint < sequence
 
 // A packet whose header and events have been checked. It borrows the bytes that it was read from.
 // The journal is only needed after a gap, so it isn't decoded until it's asked for.
@@ -31,6 +34,7 @@ pub fn write(header: Header, played: [Event], changes: Journal, edit out: List<u
   frame.begin(:packet, edit out)
   leb128.put(edit out, header.session)
   leb128.put(edit out, u64(header.sequence))
+  leb128.put(edit out, u64(header.sequence - header.checkpoint))
   out.put_le64(u64.wrap(header.sent_at.micros()))
 
   leb128.put(edit out, u64(played.size))
@@ -56,10 +60,12 @@ fn read_fields(body: [u8]) -> Packet {
   var input = cursor.new(body)
   session = u32.of(input.varint()) else fail Damaged.malformed
   sequence = input.varint_size()
+  distance = input.varint_size()
+  if not (1 <= distance <= sequence) { fail Damaged.malformed }
   sent_at = Moment.checked_from_micros(Int.wrap(input.le64())) else fail Damaged.malformed
   event_bytes = input.bytes(2 * input.varint_size())
-  if sequence == 0 { fail Damaged.malformed }
-  Packet { header: Header { session, sequence, sent_at }, event_bytes, journal_bytes: input.rest }
+  header = Header { session, sequence, checkpoint: sequence - distance, sent_at }
+  Packet { header, event_bytes, journal_bytes: input.rest }
 }
 
 pub fn Packet.journal(self) -> Journal fails Damaged { journal.read(@journal_bytes, @header) }

@@ -16,12 +16,16 @@ pub type Outcome =
   | stale
   // It's from a sender that a later session has replaced. Nothing was played.
   | earlier_session
+  // This receiver is new or has been silenced, and needs more than the packet's journal has.
+  // Nothing was played. Its next confirmation asks the sender for the rest.
+  | needs_whole_state
 
 pub type Receiver {
   lateness_limit: Duration,
   // These two name the newest packet that has been processed.
   session: Session = 0,
   latest: Sequence = 0,
+  needs_whole_state: Bool = false,
   panel: Panel = Panel(),
 }
 
@@ -46,7 +50,12 @@ pub fn Receiver.receive(edit self, message: [u8], now: Moment, edit sounds: List
   last_seen = if is_new_session { 0 } else { @latest }
   if header.sequence <= last_seen { return :stale }
 
-  is_next = header.sequence == last_seen + 1
+  if header.checkpoint > (if @needs_whole_state { 0 } else { last_seen }) {
+    @needs_whole_state = true
+    return :needs_whole_state
+  }
+
+  is_next = header.sequence == last_seen + 1 and not @needs_whole_state
   if is_next {
     if is_new_session { @panel.silence(edit sounds) }
   } else {
@@ -67,11 +76,22 @@ pub fn Receiver.receive(edit self, message: [u8], now: Moment, edit sounds: List
   for i in 0..arrived.event_count() { @panel.play(arrived.event(i), edit sounds) }
   @session = header.session
   @latest = header.sequence
+  @needs_whole_state = false
   if is_next { :in_order } else { :repaired }
 }
 
 // Replaces what's in `out` with a message for `Sender.confirm`. Send one after each packet, even a
 // stale one, or less often in return for larger journals.
 pub fn Receiver.write_confirmation(self, edit out: List<u8>) {
-  Confirmation { session: @session, sequence: @latest }.write(edit out)
+  sequence = if @needs_whole_state { 0 } else { @latest }
+  Confirmation { session: @session, sequence }.write(edit out)
+}
+
+// Replaces what's in `sounds` with the events that release every key and lift every pedal. It's for
+// a link that has gone dead, where no packet will come to do that. If the link comes back, the
+// pedals are restored, but the notes that this ended stay ended.
+pub fn Receiver.silence(edit self, edit sounds: List<Event>) {
+  sounds.clear()
+  @panel.silence(edit sounds)
+  @needs_whole_state = true
 }

@@ -30,7 +30,13 @@ pub fn Sender.new(session: Session) -> Sender { Sender { session } }
 // A list that's passed again keeps its memory. A packet with no events is a heartbeat.
 pub fn Sender.send(edit self, played: [Event], now: Moment, edit out: List<u8>) {
   @latest += 1
-  header = Header { session: @session, sequence: @latest, sent_at: now }
+  header = Header {
+    session: @session,
+    sequence: @latest,
+    checkpoint: @history.checkpoint,
+    sent_at: now,
+  }
+
   packet.write(header, played, @history.journal, edit out)
   for event in played { @history.record(event, header) }
   if not played.is_empty() { @awaited = @latest }
@@ -43,6 +49,12 @@ pub fn Sender.needs_heartbeat(self) -> Bool { @history.checkpoint < @awaited }
 // Takes what `Receiver.write_confirmation` wrote. Confirmations may be lost, repeated or reordered.
 pub fn Sender.confirm(edit self, message: [u8]) fails Damaged | NeverSent {
   Confirmation { session, sequence } = confirmation.read(message)
+  if sequence == 0 {
+    @history.rewind()
+    @awaited = @latest + 1
+    return
+  }
+
   if session != @session { return }
   if sequence > @latest { fail NeverSent { sequence } }
   @history.trim(sequence)

@@ -1,4 +1,4 @@
-import notewire { Sender }
+import notewire { Receiver, Sender }
 import ./rig { Rig, c, e }
 
 test "a keyboard that restarts in the middle of a note ends it" {
@@ -31,4 +31,49 @@ test "packets and confirmations from before a restart do nothing" {
   expect rig.deliver([]) == [:release(c), :knob(1, 5)]
   expect rig.receive(old_packet) == :earlier_session
   expect rig.sounds.is_empty()
+}
+
+test "a receiver that joins late asks for what has left the journal" {
+  var rig = Rig {}
+  _ = rig.deliver([:press(c, 80), :pedal(:sustain, 127), :knob(7, 99)])
+  rig.confirm()
+  rig.now += 1s
+
+  rig.receiver = Receiver()
+  expect rig.receive(rig.send([:press(e, 80)])) == :needs_whole_state
+  expect rig.sounds.is_empty()
+  rig.confirm()
+  expect rig.deliver([]) == [:knob(7, 99), :pedal(:sustain, 127), :press(e, 80)]
+  rig.confirm()
+  expect rig.journal_size() == 0 and not rig.sender.needs_heartbeat()
+}
+
+test "a request for the whole state outlasts a confirmation that it overtook" {
+  var rig = Rig {}
+  _ = rig.deliver([:knob(7, 99)])
+  overtaken = rig.confirmation()
+  rig.receiver = Receiver()
+  rig.confirm()
+  rig.sender.confirm(overtaken)
+
+  for _ in 0..2 {
+    expect rig.sender.needs_heartbeat()
+    _ = rig.deliver([])
+    rig.confirm()
+  }
+
+  expect rig.receiver.knob(7) == 99 and not rig.sender.needs_heartbeat()
+}
+
+test "a silenced receiver gets its pedals back, and still ignores duplicates" {
+  var rig = Rig {}
+  packet = rig.send([:press(c, 80), :pedal(:sustain, 127), :knob(7, 99)])
+  _ = rig.receive(packet)
+  rig.confirm()
+
+  rig.receiver.silence(edit rig.sounds)
+  expect rig.sounds == [:release(c), :pedal(:sustain, 0)]
+  expect rig.receive(packet) == :stale
+  rig.confirm()
+  expect rig.deliver([]) == [:pedal(:sustain, 127)]
 }
