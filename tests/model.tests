@@ -1,0 +1,159 @@
+// Compares the package with a plain version that needs no journal, since it can read the lost
+// packets themselves.
+
+import notewire { Event, Knob, Level, Note, Pedal, Receiver }
+import random
+import ./rig { Rig }
+
+const limit = 30ms
+
+data Sent { played: List<Event>, at: Moment }
+
+data Model {
+  sent: List<Sent> = [],
+  processed: Size = 0,
+  // Everything that the synthesizer has been told.
+  heard: List<Event> = [],
+}
+
+fn key_of(event: Event) -> Note? {
+  if event is :press(note, _) | :release(note) { note } else { none }
+}
+
+fn is_held(events: [Event], note: Note) -> Bool {
+  events.last_where(event => key_of(event) == note) is some(:press(_, _))
+}
+
+fn knob_levels(events: [Event], knob: Knob) -> List<Level> {
+  events.filter_map(event => if event is :knob(k, level) and k == knob { level } else { none })
+}
+
+fn pedal_levels(events: [Event], pedal: Pedal) -> List<Level> {
+  events.filter_map(event => if event is :pedal(p, level) and p == pedal { level } else { none })
+}
+
+fn Model.receive(edit self, index: Size, now: Moment) -> List<Event> {
+  if index < @processed { return [] }
+  start = @heard.size
+  own = copy @sent[index].played
+  @correct(copy @sent[@processed..index], own, now)
+  for event in own {
+    if key_of(event) is some(note) and is_held(@heard, note) { @heard.push(:release(note)) }
+    if event is not :release(_) { @heard.push(event) }
+  }
+
+  @processed = index + 1
+  copy @heard[start..]
+}
+
+fn Model.correct(edit self, lost: [Sent], own: [Event], now: Moment) {
+  missed = lost.flat_map(sent => sent.played)
+  var notes = missed.filter_map(key_of).sorted()
+  notes.dedup()
+  for note in notes {
+    if is_held(@heard, note) { @heard.push(:release(note)) }
+  }
+
+  for knob in missed.filter_map(event => if event is :knob(k, _) { k } else { none }).sorted() {
+    if knob_levels(missed, knob).last() is some(level)
+        and knob_levels(@heard, knob).last() != level {
+      @heard.push(:knob(knob, level))
+    }
+  }
+
+  for pedal in Pedal.all {
+    levels = pedal_levels(missed, pedal)
+    level = levels.last() else continue
+    var current = pedal_levels(@heard, pedal).last() else 0
+    if pedal != :soft and current >= 64 and level >= 64 and levels.any(each => each < 64) {
+      @heard.push(:pedal(pedal, 0))
+      current = 0
+    }
+
+    if current != level { @heard.push(:pedal(pedal, level)) }
+  }
+
+  for note in notes {
+    if own.any(event => key_of(event) == note) { continue }
+    sent = lost.last_where(each => each.played.any(event => key_of(event) == note)) else continue
+    event = sent.played.last_where(each => key_of(each) == note) else continue
+    if event is :press(_, _) and now - sent.at <= limit { @heard.push(event) }
+  }
+}
+
+// There are only a few of each, so that steps often touch the same one. They're at the ends of a
+// bitmap's two words, and on each side of a pedal's half way.
+table Few    | value: u8 {
+  lowest     | 0
+  below_half | 63
+  half       | 64
+  highest    | 127
+}
+
+type Move = press(Few, Few) | release(Few) | pedal(Pedal, Few) | knob(Few, Few)
+type Moves = List<Move> where it.size <= 4
+
+// A number picks a message, counting back from the newest. Those that aren't picked are lost.
+type Step = send(Moves) | deliver(u8) | write_confirmation | deliver_confirmation(u8) | wait
+
+fn Move.event(self) -> Event {
+  match self {
+    :press(note, velocity) => :press(note.value, max(velocity.value, 1))
+    :release(note) => :release(note.value)
+    :pedal(pedal, level) => :pedal(pedal, level.value)
+    :knob(knob, level) => :knob(knob.value, level.value)
+  }
+}
+
+fn check_steps(steps: [Step]) {
+  var rig = Rig { receiver: Receiver(limit) }, model = Model {}
+  var packets = List<List<u8>>(), confirmations = List<List<u8>>()
+  for step in steps {
+    match step {
+      :send(moves) => {
+        played = moves.map(move => move.event())
+        packets.push(rig.send(played))
+        model.sent.push(Sent { played, at: rig.now })
+      }
+      :deliver(pick) => if not packets.is_empty() {
+        index = packets.size - 1 - Int(pick) % packets.size
+        outcome = rig.receive(packets[index])
+        expect (outcome == :stale) == (index < model.processed)
+        expect (outcome == :in_order) == (index == model.processed)
+        expect rig.sounds == model.receive(index, rig.now)
+      }
+      :write_confirmation => confirmations.push(rig.confirmation())
+      :deliver_confirmation(pick) => if not confirmations.is_empty() {
+        rig.sender.confirm(confirmations[confirmations.size - 1 - Int(pick) % confirmations.size])
+      }
+      :wait => rig.now += 15ms
+    }
+  }
+}
+
+test "the synthesizer is told just what the plain version tells it" (steps: List<Step>) {
+  check_steps(steps)
+}
+
+// Generated lists are mostly too short for a confirmation, a gap and a repair to meet.
+test "the same, over long runs" (seed: u64) {
+  var rng = random.new(seed)
+  check_steps(List.filled_by(200, _ => match rng.below(8) {
+    0 | 1 | 2 => :send(List.filled_by(rng.below(4), _ => random_move(edit rng)))
+    3 | 4 => :deliver(u8(rng.below(3)))
+    5 => :write_confirmation
+    6 => :deliver_confirmation(u8(rng.below(3)))
+    else => :wait
+  }))
+}
+
+fn random_move(edit rng: random.Rng) -> Move {
+  which = Few.all[rng.below(4)]
+  level = Few.all[rng.below(4)]
+  match rng.below(4) {
+    0 => :press(which, level)
+    1 => :release(which)
+    2 => :pedal(Pedal.all[rng.below(3)], level)
+    else => :knob(which, level)
+  }
+}
