@@ -19,7 +19,7 @@
 - A note that's exactly at its limit is still started.
 - A missed note isn't started if it's already over, even if it's the repairing packet that ends it.
 - The synthesizer's presses and releases of a key always alternate: a second press gets a release first, and a release of a key that isn't held is dropped.
-- A repair releases keys, then sets knobs, then pedals, and then starts notes. So a note that was released in a gap may be cut short, but a pedal never catches one that it shouldn't.
+- A repair releases keys, sets knobs, lifts pedals, sets pedals and starts notes, in that order. So a note that was released in a gap may be cut short, but a pedal never catches one that it shouldn't.
 - If the sustain or sostenuto pedal was lifted and pressed again in a gap, the repair lifts it to 0 and presses it again. A pedal is down from 64.
 - Pedals start at 0. A knob has no level until it's first turned.
 - The first packet of a later session releases every key and lifts every pedal before anything else. Knobs keep their levels until the new session turns them.

@@ -16,12 +16,13 @@ pub data Gap {
   lateness_limit: Duration,
 }
 
-// The order matters. Releases come before the pedals, so that a pedal can't catch a note that ended
-// before it went down. Notes start last, so that they have the right knobs and pedals.
+// The order matters. Keys and pedals all come up before any pedal goes down, so that it can't catch
+// a note that had already ended. Notes start last, so that they have the right knobs and pedals.
 pub fn repair(edit panel: Panel, journal: Journal, gap: Gap, edit sounds: List<Event>) {
   release_keys(edit panel, journal, gap, edit sounds)
   turn_knobs(edit panel, journal, edit sounds)
-  for pedal in Pedal.all { move_pedal(edit panel, pedal, journal, gap, edit sounds) }
+  for pedal in Pedal.all { lift_pedal(edit panel, pedal, journal, gap, edit sounds) }
+  for pedal in Pedal.all { set_pedal(edit panel, pedal, journal, edit sounds) }
   start_notes(edit panel, journal, gap, edit sounds)
 }
 
@@ -41,7 +42,7 @@ fn turn_knobs(edit panel: Panel, journal: Journal, edit sounds: List<Event>) {
   }
 }
 
-fn move_pedal(
+fn lift_pedal(
   edit panel: Panel,
   pedal: Pedal,
   journal: Journal,
@@ -50,10 +51,13 @@ fn move_pedal(
 ) {
   move = journal.pedals[Int(pedal)] else return
   missed_a_lift = move.lifted_in is some(lifted_in) and lifted_in > gap.last_seen
-  if missed_a_lift and is_down(panel.pedal(pedal)) and is_down(move.level) {
-    panel.play(:pedal(pedal, 0), edit sounds)
+  if missed_a_lift and is_down(panel.pedal(pedal)) {
+    panel.play(:pedal(pedal, if is_down(move.level) { 0 } else { move.level }), edit sounds)
   }
+}
 
+fn set_pedal(edit panel: Panel, pedal: Pedal, journal: Journal, edit sounds: List<Event>) {
+  move = journal.pedals[Int(pedal)] else return
   if panel.pedal(pedal) != move.level { panel.play(:pedal(pedal, move.level), edit sounds) }
 }
 

@@ -57,3 +57,11 @@ test "confirmed pedals and knobs leave the journal" {
   rig.confirm()
   expect rig.journal_size() == 0
 }
+
+test "one pedal doesn't catch the notes that the other let go of in the gap" {
+  (first, second) = each((Pedal.sostenuto, Pedal.sustain), (:sustain, :sostenuto))
+  var rig = Rig {}
+  _ = rig.deliver([:press(c, 80), :pedal(first, 127), :release(c)])
+  rig.lose([:pedal(first, 0), :pedal(second, 127)])
+  expect rig.deliver([]) == [:pedal(first, 0), :pedal(second, 127)]
+}

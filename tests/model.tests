@@ -61,16 +61,17 @@ fn Model.correct(edit self, lost: [Sent], own: [Event], now: Moment) {
     }
   }
 
-  for pedal in Pedal.all {
+  for pedal in [Pedal.sustain, :sostenuto] {
     levels = pedal_levels(missed, pedal)
     level = levels.last() else continue
-    var current = pedal_levels(@heard, pedal).last() else 0
-    if pedal != :soft and current >= 64 and level >= 64 and levels.any(each => each < 64) {
-      @heard.push(:pedal(pedal, 0))
-      current = 0
+    if (pedal_levels(@heard, pedal).last() else 0) >= 64 and levels.any(each => each < 64) {
+      @heard.push(:pedal(pedal, if level < 64 { level } else { 0 }))
     }
+  }
 
-    if current != level { @heard.push(:pedal(pedal, level)) }
+  for pedal in Pedal.all {
+    level = pedal_levels(missed, pedal).last() else continue
+    if (pedal_levels(@heard, pedal).last() else 0) != level { @heard.push(:pedal(pedal, level)) }
   }
 
   for note in notes {

@@ -1,0 +1,178 @@
+// Plays at random over a bad link, and watches for what a player would complain of. It knows
+// nothing of journals, and only compares a piano at each end.
+
+import notewire { Event, Level, Note, Pedal, Receiver, Sender }
+import random
+import ../link { Conditions, Link }
+
+const limit = 20ms
+
+data Piano {
+  held: Set<Note> = Set(),
+  ringing: Set<Note> = Set(),
+  caught_by_sostenuto: Set<Note> = Set(),
+  pedals: [Level; 3] = [0; 3],
+  knobs: Map<u8, Level> = Map(),
+  pressed_at: Map<Note, Moment> = Map(),
+}
+
+fn Piano.is_down(self, pedal: Pedal) -> Bool { @pedals[Int(pedal)] >= 64 }
+
+fn Piano.play(edit self, event: Event, now: Moment) {
+  match event {
+    :press(note, _) => {
+      @held.add(note)
+      @ringing.add(note)
+      @pressed_at[note] = now
+    }
+    :release(note) => @held.retain(each => each != note)
+    :pedal(pedal, level) => {
+      if pedal == :sostenuto and @is_down(pedal) != (level >= 64) {
+        @caught_by_sostenuto = if level >= 64 { @held } else { Set() }
+      }
+
+      @pedals[Int(pedal)] = level
+    }
+    :knob(knob, level) => @knobs[knob] = level
+  }
+
+  if not @is_down(:sustain) {
+    @ringing = @ringing.intersection(@held.union(@caught_by_sostenuto))
+  }
+}
+
+// A packet, and the keyboard as it was just after sending it.
+data Sent { packet: List<u8>, played: List<Event>, keyboard: Piano }
+
+data Stage {
+  out: Link,
+  back: Link,
+  session: u32 = 0,
+  sender: Sender = Sender(0),
+  receiver: Receiver = Receiver(limit),
+  keyboard: Piano = Piano {},
+  synthesizer: Piano = Piano {},
+  sent: List<Sent> = [],
+  processed: Size = 0,
+  repairs: Size = 0,
+  now: Moment = Moment.epoch(),
+}
+
+fn Stage.tick(edit self, played: [Event]) {
+  @now += 2ms
+  if not played.is_empty() or @sender.needs_heartbeat() {
+    var packet = List<u8>()
+    @sender.send(played, @now, edit packet)
+    for event in played { @keyboard.play(event, @now) }
+    @out.send(packet, @now)
+    @sent.push(Sent { packet, played, keyboard: @keyboard })
+  }
+
+  while @out.next(@now) is some(packet) {
+    @receive(packet)
+    @send_confirmation()
+  }
+
+  while @back.next(@now) is some(message) {
+    @sender.confirm(message) catch :bad_checksum {}
+  }
+}
+
+fn Stage.send_confirmation(edit self) {
+  var message = List<u8>()
+  @receiver.write_confirmation(edit message)
+  @back.send(message, @now)
+}
+
+fn Stage.receive(edit self, packet: [u8]) {
+  var sounds = List<Event>()
+  outcome = @receiver.receive(packet, @now, edit sounds) catch :bad_checksum {
+    expect sounds.is_empty() and not @sent.any(sent => sent.packet == packet)
+    return
+  }
+
+  index = @sent.find_last_where(sent => sent.packet == packet) else panic("damage got through")
+  expect (outcome is :stale | :earlier_session) == (index < @processed)
+  if outcome is not (:in_order | :repaired) {
+    expect sounds.is_empty()
+    return
+  }
+
+  sent = copy @sent[index]
+  for event in sounds {
+    if event is :press(note, _) and not sent.played.has(event) {
+      expect @now - sent.keyboard.pressed_at[note] <= limit
+    }
+
+    @synthesizer.play(event, @now)
+  }
+
+  @expect_match(sent.keyboard)
+  @processed = index + 1
+  if outcome == :repaired { @repairs += 1 }
+}
+
+fn Stage.expect_match(self, keyboard: Piano) {
+  expect keyboard.held.has_all(@synthesizer.held)
+  expect keyboard.ringing.has_all(@synthesizer.ringing)
+  expect @synthesizer.pedals == keyboard.pedals
+  expect keyboard.knobs.all((knob, level) => @synthesizer.knobs.get(knob) == level)
+}
+
+type Mishap = keyboard_restarts | synthesizer_restarts | silenced
+
+fn Stage.suffer(edit self, mishap: Mishap) {
+  match mishap {
+    :keyboard_restarts => {
+      @session += 1
+      @sender = Sender(@session)
+      @keyboard = Piano {}
+    }
+    :synthesizer_restarts => {
+      @receiver = Receiver(limit)
+      @synthesizer = Piano {}
+      @processed = 0
+    }
+    :silenced => {
+      var sounds = List<Event>()
+      @receiver.silence(edit sounds)
+      for event in sounds { @synthesizer.play(event, @now) }
+      expect @synthesizer.ringing.is_empty()
+    }
+  }
+}
+
+fn improvise(edit rng: random.Rng) -> Event {
+  note = u8(60 + rng.below(8))
+  level = u8(rng.below(128))
+  match rng.below(6) {
+    0 | 1 => :press(note, max(level, 1))
+    2 | 3 => :release(note)
+    4 => :pedal(Pedal.all[rng.below(3)], level)
+    else => :knob(note, level)
+  }
+}
+
+test "nothing sticks, and the link goes quiet when the playing stops" (seed: u64) {
+  has_mishaps = each(false, true)
+  bad = Conditions {
+    loss: 0.2,
+    burst: 0.6,
+    duplication: 0.2,
+    damage: 0.05,
+    delay: 2ms,
+    jitter: 20ms,
+  }
+
+  var rng = random.new(seed)
+  var stage = Stage { out: Link(bad, rng.next()), back: Link(bad, rng.next()) }
+  for _ in 0..300 {
+    if has_mishaps and rng.chance(0.02) { stage.suffer(Mishap.all[rng.below(3)]) }
+    stage.tick(List.filled_by(rng.below(3), _ => improvise(edit rng)))
+  }
+
+  stage.tick([:release(60)])
+  for _ in 0..1000 { stage.tick([]) }
+  expect not stage.sender.needs_heartbeat() and stage.repairs > 0
+  stage.expect_match(stage.keyboard)
+}
