@@ -1,0 +1,141 @@
+// Tests the bytes themselves, including those that no Sender would write.
+
+import crc
+import notewire { Event, Pedal, Receiver }
+import ./rig { Rig, c, e, g }
+
+fn sealed(bytes: [u8]) -> List<u8> { concat([bytes, crc.crc32c(0, bytes).le_bytes()]) }
+
+// The third packet of a session, with every chapter in its journal.
+const third: List<u8> = [
+  // A packet, of session 1, number 3, whose checkpoint is 2 packets ago.
+  0xf4,
+  1,
+  3,
+  2,
+  // It was sent at 100 us,
+  100,
+  0,
+  0,
+  0,
+  0,
+  0,
+  0,
+  0,
+  // and has two events: press G, and soft pedal to 5.
+  2,
+  67,
+  70,
+  0x82,
+  0x85,
+  0b001_111,  // The journal has three chapters and the sustain pedal.
+  // C is up.
+  0x80,
+  0x00,
+  0x10,
+  // E is down, with velocity 90, since 1 packet and 30 us ago.
+  0x00,
+  0x01,
+  0x01,
+  90,
+  1,
+  2 * 30,
+  // Knob 7 is at 99.
+  0x01,
+  0x00,
+  0x80,
+  99,
+  // The sustain pedal is at 120, and was lifted 1 packet ago.
+  128 + 120,
+  1,
+]
+
+// Returns a rig that has confirmed the first packet of that session, and lost the second.
+fn before_third() -> Rig {
+  var rig = Rig {}
+  _ = rig.deliver([:press(c, 80), :pedal(:sustain, 127)])
+  rig.confirm()
+  rig.now += 70us
+  rig.lose([:release(c), :press(e, 90), :knob(7, 99), :pedal(:sustain, 0), :pedal(:sustain, 120)])
+  rig.now += 30us
+  rig
+}
+
+test "the format, worked by hand" {
+  var rig = before_third()
+  expect rig.send([:press(g, 70), :pedal(:soft, 5)]) == sealed(third)
+  expect rig.receive(sealed(third)) == :repaired
+  expect rig.sounds == [
+    :release(c),
+    :knob(7, 99),
+    :pedal(:sustain, 0),
+    :pedal(:sustain, 120),
+    :press(e, 90),
+    :press(g, 70),
+    :pedal(:soft, 5),
+  ]
+
+  expect rig.confirmation() == sealed([0xf5, 1, 3])
+}
+
+fn expect_malformed(bytes: [u8]) {
+  var rig = before_third()
+  before = rig.receiver
+  expect rig.receive(sealed(bytes)) fails :malformed
+  expect rig.sounds.is_empty() and rig.receiver == before
+}
+
+test "a packet that ends early or late is refused whole" {
+  for size in 1..third.size { expect_malformed(third[..size]) }
+  expect_malformed(third + [0])
+}
+
+test "a packet with an impossible field is refused whole" {
+  for (at, byte) in [
+    (2, 0),             // Packet 0.
+    (3, 0),             // It's its own checkpoint.
+    (3, 4),             // The checkpoint is before the start.
+    (11, 0x7f),         // A time out of range.
+    (14, 128),          // A velocity out of range.
+    (15, 0x83),         // A fourth pedal.
+    (17, 0b1_001_111),  // An unknown chapter.
+    (24, 0),            // A press with no velocity.
+    (25, 0),            // A press in this packet.
+    (25, 2),            // A press that has been confirmed.
+    (30, 128),          // A level out of range.
+    (32, 2),            // A lift that has been confirmed.
+  ] {
+    var bytes = third
+    bytes[at] = u8(byte)
+    expect_malformed(bytes)
+  }
+
+  // E is both up and down.
+  expect_malformed(concat([third[..18], [0x00, 0x01, 0x01], third[21..]]))
+}
+
+test "no bytes with a good checksum crash either end" (changes: List<(u8, u8)>, tail: List<u8>) {
+  var rig = before_third(), bytes = third
+  for (at, byte) in changes { bytes[Int(at) % bytes.size] = byte }
+  before = rig.receiver
+  _ = rig.receive(sealed(bytes + tail)) catch _ {
+    expect rig.sounds.is_empty() and rig.receiver == before
+  }
+
+  rig.sender.confirm(sealed(concat([[0xf5], tail]))) catch _ {}
+}
+
+test "a full journal fits in one datagram after an hour's outage, and is all repaired" {
+  var rig = Rig { receiver: Receiver(lateness_limit: 1h) }
+  knobs = List.filled_by(128, i => Event.knob(u8(i), u8(127 - i)))
+  pedals = Pedal.all.map(pedal => Event.pedal(pedal, 127))
+  presses = List.filled_by(128, i => Event.press(u8(i), u8(max(i, 1))))
+  rig.lose(pedals + Pedal.all.map(pedal => Event.pedal(pedal, 0)) + knobs + pedals + presses)
+  for _ in 0..20_000 { rig.lose([]) }
+  rig.now += 1h
+
+  packet = rig.send([])
+  expect packet.size <= 1400
+  expect rig.receive(packet) == :repaired
+  expect rig.sounds == knobs + pedals + presses
+}
