@@ -7,48 +7,16 @@ import ./rig { Rig, c, e, g }
 fn sealed(bytes: [u8]) -> List<u8> { concat([bytes, crc.crc32c(0, bytes).le_bytes()]) }
 
 // The third packet of a session, with every chapter in its journal.
-const third: List<u8> = [
-  // A packet, of session 1, number 3, whose checkpoint is 2 packets ago.
-  0xf4,
-  1,
-  3,
-  2,
-  // It was sent at 100 us,
-  100,
-  0,
-  0,
-  0,
-  0,
-  0,
-  0,
-  0,
-  // and has two events: press G, and soft pedal to 5.
-  2,
-  67,
-  70,
-  0x82,
-  0x85,
-  0b001_111,  // The journal has three chapters and the sustain pedal.
-  // C is up.
-  0x80,
-  0x00,
-  0x10,
-  // E is down, with velocity 90, since 1 packet and 30 us ago.
-  0x00,
-  0x01,
-  0x01,
-  90,
-  1,
-  2 * 30,
-  // Knob 7 is at 99.
-  0x01,
-  0x00,
-  0x80,
-  99,
-  // The sustain pedal is at 120, and was lifted 1 packet ago.
-  128 + 120,
-  1,
-]
+const third = concat([
+  [0xf4, 1, 3, 2],  // A packet, of session 1, number 3, whose checkpoint is 2 packets ago.
+  [100, 0, 0, 0, 0, 0, 0, 0],  // It was sent at 100 us.
+  [2, 67, 70, 0x82, 0x85],  // It has two events: press G, and soft pedal to 5.
+  [0b001_111],  // The journal has three chapters and the sustain pedal.
+  [0x80, 0x00, 0x10],  // C is up.
+  [0x00, 0x01, 0x01, 90, 1, 2 * 30],  // E went down with velocity 90, 1 packet and 30 us ago.
+  [0x01, 0x00, 0x80, 99],  // Knob 7 is at 99.
+  [128 + 120, 1],  // The sustain pedal is at 120, and was lifted 1 packet ago.
+])
 
 // Returns a rig that has confirmed the first packet of that session, and lost the second.
 fn before_third() -> Rig {
