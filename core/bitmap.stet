@@ -9,9 +9,17 @@ pub type Member = u8 where it <= 127
 
 pub type Bitmap { low: u64 = 0, high: u64 = 0 }
 
-pub fn Bitmap.new() -> Bitmap { Bitmap {} }
+pub fn Bitmap.new() -> Bitmap {
+  claim every member: Member { not result.has(member) }
 
-pub fn Bitmap.full() -> Bitmap { Bitmap { low: u64.max_value(), high: u64.max_value() } }
+  Bitmap {}
+}
+
+pub fn Bitmap.full() -> Bitmap {
+  claim every member: Member { result.has(member) }
+
+  Bitmap { low: u64.max_value(), high: u64.max_value() }
+}
 
 pub fn Bitmap.is_empty(self) -> Bool { @low | @high == 0 }
 
@@ -20,10 +28,14 @@ pub fn Bitmap.has(self, member: Member) -> Bool {
 }
 
 pub fn Bitmap.add(edit self, member: Member) {
+  claim every other: Member { @has(other) == ((old self).has(other) or other == member) }
+
   if member < 64 { @low |= u64(1) << member } else { @high |= u64(1) << (member - 64) }
 }
 
 pub fn Bitmap.remove(edit self, member: Member) {
+  claim every other: Member { @has(other) == ((old self).has(other) and other != member) }
+
   if member < 64 { @low &= ~(u64(1) << member) } else { @high &= ~(u64(1) << (member - 64)) }
 }
 
@@ -32,12 +44,22 @@ pub fn Bitmap.intersection(self, other: Bitmap) -> Bitmap {
 }
 
 pub fn Bitmap.difference(self, other: Bitmap) -> Bitmap {
+  claim every member: Member {
+    result.has(member) == (@has(member) and not other.has(member))
+  }
+
   Bitmap { low: @low & ~other.low, high: @high & ~other.high }
 }
 
 // A loop over a bitmap visits its members from the lowest up.
 pub Bitmap is Iterator {
   fn next(edit self) -> Member? {
+    claim if result is some(member) { (old self).has(member) }
+    claim every other: Member { @has(other) == ((old self).has(other) and result != other) }
+    claim if result is none {
+      every member: Member { not (old self).has(member) }
+    }
+
     if @is_empty() { return none }
     lowest = u8(if @low != 0 { @low.trailing_zeros() } else { 64 + @high.trailing_zeros() })
     @remove(lowest)

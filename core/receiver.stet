@@ -3,7 +3,7 @@
 import ./confirmation { Confirmation }
 import ./events { Event, Knob, Level, Note, Pedal }
 import ./frame { Damaged }
-import ./packet { Sequence, Session }
+import ./packet { Header, Sequence, Session }
 import ./panel { Panel }
 import ./repair { Gap }
 
@@ -42,6 +42,24 @@ pub fn Receiver.knob(self, knob: Knob) -> Level? { @panel.knob(knob) }
 // passed again keeps its memory. `now` has to be on the same clock as the sender's times.
 pub fn Receiver.receive(edit self, message: [u8], now: Moment, edit sounds: List<Event>) -> Outcome
     fails Damaged {
+  claim never panics
+
+  // A damaged packet, a duplicate and one that was overtaken make no sound, and change nothing.
+  claim if fails or result is :stale | :earlier_session {
+    sounds.is_empty() and identical(self, old self)
+  }
+
+  claim if succeeds {
+    (result is :stale | :earlier_session) == (old self).has_passed(packet.read(message).header)
+  }
+
+  // A packet that has been played counts as a duplicate from then on.
+  claim if succeeds and result is :in_order | :repaired { @has_passed(packet.read(message).header) }
+  claim if succeeds and result is :needs_whole_state { sounds.is_empty() }
+  claim every header: Header {
+    if (old self).has_passed(header) { @has_passed(header) }
+  }
+
   sounds.clear()
   arrived = packet.read(message)
   header = arrived.header
@@ -94,4 +112,9 @@ pub fn Receiver.silence(edit self, edit sounds: List<Event>) {
   sounds.clear()
   @panel.silence(edit sounds)
   @needs_whole_state = true
+}
+
+// Whether this packet, or one that was sent after it, has been processed.
+spec fn Receiver.has_passed(self, header: Header) -> Bool {
+  header.session < @session or header.session == @session and header.sequence <= @latest
 }

@@ -9,11 +9,12 @@ import ./packet { Header, Sequence, Session }
 pub type Sender {
   session: Session,
   latest: Sequence = 0,
-  // Heartbeats are needed until this packet, or a later one, is confirmed. Even the first packet
-  // has news, since it ends the notes of the session before.
-  awaited: Sequence = 1,
+  // Heartbeats are needed until a packet after this one is confirmed. Even the first packet has
+  // news, since it ends the notes of the session before.
+  news_after: Sequence = 0,
   history: History = History(),
 }
+  claim @history.checkpoint <= @latest
 
 // A confirmation named a packet that this sender hasn't sent. Its session was probably used before.
 pub data NeverSent { sequence: Sequence }
@@ -39,19 +40,22 @@ pub fn Sender.send(edit self, played: [Event], now: Moment, edit out: List<u8>) 
 
   packet.write(header, played, @history.journal, edit out)
   for event in played { @history.record(event, header) }
-  if not played.is_empty() { @awaited = @latest }
+  if not played.is_empty() { @news_after = @latest - 1 }
 }
 
 // A loss is only repaired by a later packet. So while this is true, send a heartbeat whenever
 // nothing has been played for a few milliseconds, or the last release of a song could be lost.
-pub fn Sender.needs_heartbeat(self) -> Bool { @history.checkpoint < @awaited }
+pub fn Sender.needs_heartbeat(self) -> Bool { @history.checkpoint <= @news_after }
 
 // Takes what `Receiver.write_confirmation` wrote. Confirmations may be lost, repeated or reordered.
 pub fn Sender.confirm(edit self, message: [u8]) fails Damaged | NeverSent {
+  claim never panics
+  claim if fails { identical(self, old self) }
+
   Confirmation { session, sequence } = confirmation.read(message)
   if sequence == 0 {
     @history.rewind()
-    @awaited = @latest + 1
+    @news_after = @latest
     return
   }
 
