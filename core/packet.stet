@@ -93,3 +93,7 @@ pub fn Packet.keys(self) -> Bitmap {
 
   keys
 }
+
+pub spec fn Packet.has_event(self, event: Event) -> Bool {
+  any i in 0..@event_count() { @try_event(i) == event }
+}

@@ -6,9 +6,9 @@ import ./events { Event, Knob, Level, Note, Pedal }
 
 pub type Panel {
   pub readonly held: Bitmap = Bitmap(),
-  pedals: [Level; 3] = [0; 3],
+  pub readonly pedals: [Level; 3] = [0; 3],
   // A synthesizer has its own starting value for each knob, so none is assumed.
-  knobs: [Level?; 128] = [none; 128],
+  pub readonly knobs: [Level?; 128] = [none; 128],
 }
 
 pub fn Panel.new() -> Panel { Panel {} }
@@ -19,6 +19,10 @@ pub fn Panel.knob(self, knob: Knob) -> Level? { @knobs[knob] }
 // Some synthesizers give each press a voice that needs its own release, so a key's presses and
 // releases are made to alternate.
 pub fn Panel.play(edit self, event: Event, edit sounds: List<Event>) {
+  claim every sound in sounds {
+    sound is :release(_) or sound == event or (old sounds).has(sound)
+  }
+
   match event {
     :press(note, _) => {
       if @held.has(note) { sounds.push(:release(note)) }
@@ -37,8 +41,21 @@ pub fn Panel.play(edit self, event: Event, edit sounds: List<Event>) {
 
 // Releases every key and lifts every pedal. Knobs make no sound, so they stay where they are.
 pub fn Panel.silence(edit self, edit sounds: List<Event>) {
-  for note in copy @held { @play(:release(note), edit sounds) }
+  claim every note: Note { not @held.has(note) }
+  claim every pedal: Pedal { @pedal(pedal) == 0 }
+  claim starts_no_note(old sounds, sounds)
+
+  for note in copy @held {
+    invariant _rest == @held
+
+    @play(:release(note), edit sounds)
+  }
+
   for pedal in Pedal.all {
     if @pedal(pedal) != 0 { @play(:pedal(pedal, 0), edit sounds) }
   }
+}
+
+pub spec fn starts_no_note(before: [Event], after: [Event]) -> Bool {
+  every sound in after { sound is not :press(_, _) or before.has(sound) }
 }

@@ -53,6 +53,16 @@ pub fn Receiver.receive(edit self, message: [u8], now: Moment, edit sounds: List
     (result is :stale | :earlier_session) == (old self).has_passed(packet.read(message).header)
   }
 
+  // A note is only started if it's one of the packet's own events, or is in time.
+  claim if succeeds {
+    every sound in sounds {
+      if sound is :press(note, _) and not packet.read(message).has_event(sound) {
+        result is :repaired
+          and now - packet.read(message).journal().strikes[note].at <= @lateness_limit
+      }
+    }
+  }
+
   // A packet that has been played counts as a duplicate from then on.
   claim if succeeds and result is :in_order | :repaired { @has_passed(packet.read(message).header) }
   claim if succeeds and result is :needs_whole_state { sounds.is_empty() }

@@ -1,10 +1,10 @@
 // The smallest correction that brings a receiver up to date after a gap.
 
 import ./bitmap { Bitmap }
-import ./events { Event, Pedal, is_down }
+import ./events { Event, Knob, Note, Pedal, is_down }
 import ./journal { Journal }
 import ./packet { Sequence }
-import ./panel { Panel }
+import ./panel { Panel, starts_no_note }
 
 pub data Gap {
   // The last packet that was processed before it.
@@ -19,50 +19,107 @@ pub data Gap {
 // The order matters. Keys and pedals all come up before any pedal goes down, so that it can't catch
 // a note that had already ended. Notes start last, so that they have the right knobs and pedals.
 pub fn repair(edit panel: Panel, journal: Journal, gap: Gap, edit sounds: List<Event>) {
+  claim every note: Note {
+    panel.held.has(note)
+      == ((old panel).held.has(note) and not has_ended(note, journal, gap)
+        or is_due(note, journal, gap))
+  }
+
+  claim every knob: Knob {
+    panel.knob(knob)
+      == if journal.turned.has(knob) { some(journal.knobs[knob]) } else { (old panel).knob(knob) }
+  }
+
+  claim every pedal: Pedal {
+    panel.pedal(pedal) == (journal.pedals[Int(pedal)]?.level else (old panel).pedal(pedal))
+  }
+
+  claim every event in sounds {
+    if event is :press(note, _) { (old sounds).has(event) or is_due(note, journal, gap) }
+  }
+
   release_keys(edit panel, journal, gap, edit sounds)
   turn_knobs(edit panel, journal, edit sounds)
-  for pedal in Pedal.all { lift_pedal(edit panel, pedal, journal, gap, edit sounds) }
-  for pedal in Pedal.all { set_pedal(edit panel, pedal, journal, edit sounds) }
+  move_pedals(edit panel, journal, gap, edit sounds)
   start_notes(edit panel, journal, gap, edit sounds)
 }
 
 // A key that was pressed again in the gap has to be released too, since its old note has ended
 // whether or not the new one is in time.
 fn release_keys(edit panel: Panel, journal: Journal, gap: Gap, edit sounds: List<Event>) {
+  claim panel.knobs == old panel.knobs and panel.pedals == old panel.pedals
+  claim starts_no_note(old sounds, sounds)
+
   for note in copy panel.held {
+    invariant every other: Note {
+      if _rest.has(other) {
+        (old panel).held.has(other) and panel.held.has(other)
+      } else {
+        panel.held.has(other)
+          == ((old panel).held.has(other) and not has_ended(other, journal, gap))
+      }
+    }
+
     was_struck_again = journal.pressed.has(note) and journal.strikes[note].packet > gap.last_seen
     if journal.released.has(note) or was_struck_again { panel.play(:release(note), edit sounds) }
   }
 }
 
 fn turn_knobs(edit panel: Panel, journal: Journal, edit sounds: List<Event>) {
+  claim panel.held == old panel.held and panel.pedals == old panel.pedals
+  claim starts_no_note(old sounds, sounds)
+
   for knob in copy journal.turned {
+    invariant every other: Knob {
+      (if _rest.has(other) { journal.turned.has(other) })
+        and panel.knob(other)
+          == if journal.turned.has(other) and not _rest.has(other) {
+            some(journal.knobs[other])
+          } else {
+            (old panel).knob(other)
+          }
+    }
+
     level = journal.knobs[knob]
     if panel.knob(knob) != level { panel.play(:knob(knob, level), edit sounds) }
   }
 }
 
-fn lift_pedal(
-  edit panel: Panel,
-  pedal: Pedal,
-  journal: Journal,
-  gap: Gap,
-  edit sounds: List<Event>,
-) {
-  move = journal.pedals[Int(pedal)] else return
-  missed_a_lift = move.lifted_in is some(lifted_in) and lifted_in > gap.last_seen
-  if missed_a_lift and is_down(panel.pedal(pedal)) {
-    panel.play(:pedal(pedal, if is_down(move.level) { 0 } else { move.level }), edit sounds)
+fn move_pedals(edit panel: Panel, journal: Journal, gap: Gap, edit sounds: List<Event>) {
+  claim every pedal: Pedal {
+    panel.pedal(pedal) == (journal.pedals[Int(pedal)]?.level else (old panel).pedal(pedal))
+  }
+
+  claim panel.held == old panel.held and panel.knobs == old panel.knobs
+  claim starts_no_note(old sounds, sounds)
+
+  for pedal in Pedal.all {
+    move = journal.pedals[Int(pedal)] else continue
+    missed_a_lift = move.lifted_in is some(lifted_in) and lifted_in > gap.last_seen
+    if missed_a_lift and is_down(panel.pedal(pedal)) {
+      panel.play(:pedal(pedal, if is_down(move.level) { 0 } else { move.level }), edit sounds)
+    }
+  }
+
+  for pedal in Pedal.all {
+    move = journal.pedals[Int(pedal)] else continue
+    if panel.pedal(pedal) != move.level { panel.play(:pedal(pedal, move.level), edit sounds) }
   }
 }
 
-fn set_pedal(edit panel: Panel, pedal: Pedal, journal: Journal, edit sounds: List<Event>) {
-  move = journal.pedals[Int(pedal)] else return
-  if panel.pedal(pedal) != move.level { panel.play(:pedal(pedal, move.level), edit sounds) }
-}
-
 fn start_notes(edit panel: Panel, journal: Journal, gap: Gap, edit sounds: List<Event>) {
+  claim panel.knobs == old panel.knobs and panel.pedals == old panel.pedals
+
   for note in copy journal.pressed {
+    invariant every other: Note {
+      if _rest.has(other) { journal.pressed.has(other) }
+    }
+
+    invariant every other: Note {
+      panel.held.has(other)
+        == ((old panel).held.has(other) or is_due(other, journal, gap) and not _rest.has(other))
+    }
+
     strike = journal.strikes[note]
     was_missed = strike.packet > gap.last_seen
     is_in_time = gap.now - strike.at <= gap.lateness_limit
@@ -70,4 +127,20 @@ fn start_notes(edit panel: Panel, journal: Journal, gap: Gap, edit sounds: List<
       panel.play(:press(note, strike.velocity), edit sounds)
     }
   }
+}
+
+spec fn was_pressed_in(gap: Gap, note: Note, journal: Journal) -> Bool {
+  journal.pressed.has(note) and journal.strikes[note].packet > gap.last_seen
+}
+
+// Whether the note that a key was playing before the gap is over.
+pub spec fn has_ended(note: Note, journal: Journal, gap: Gap) -> Bool {
+  journal.released.has(note) or was_pressed_in(gap, note, journal)
+}
+
+// Whether a missed note should be started.
+pub spec fn is_due(note: Note, journal: Journal, gap: Gap) -> Bool {
+  was_pressed_in(gap, note, journal)
+    and not gap.superseded.has(note)
+    and gap.now.micros() - journal.strikes[note].at.micros() <= gap.lateness_limit.micros()
 }
