@@ -1,8 +1,8 @@
 // The sender's journal, and what it takes to trim it or start it over: the packet in which each
 // key, knob and pedal last changed.
 
-import ./bitmap { Bitmap }
-import ./events { Event, Level, is_down }
+import ./bitmap { Bitmap, Member }
+import ./events { Event, Knob, Level, Note, is_down }
 import ./journal { Journal, PedalMove, Strike }
 import ./packet { Header, Sequence }
 
@@ -10,13 +10,26 @@ pub type History {
   pub readonly journal: Journal = Journal {},
   // The journal has the changes that came after this packet.
   pub readonly checkpoint: Sequence = 0,
-  held: Bitmap = Bitmap(),
-  key_changed_in: [Sequence; 128] = [0; 128],
-  knob_changed_in: [Sequence; 128] = [0; 128],
-  pedals: [PedalHistory; 3] = [PedalHistory {}; 3],
+  pub readonly held: Bitmap = Bitmap(),
+  pub readonly key_changed_in: [Sequence; 128] = [0; 128],
+  pub readonly knob_changed_in: [Sequence; 128] = [0; 128],
+  pub readonly pedals: [PedalHistory; 3] = [PedalHistory {}; 3],
 }
+  // The journal has everything that has changed since the checkpoint, and nothing else.
+  claim every note: Note {
+    is_recent = @key_changed_in[note] > @checkpoint
+    @journal.pressed.has(note) == (is_recent and @held.has(note))
+      and @journal.released.has(note) == (is_recent and not @held.has(note))
+  }
+  claim every knob: Knob {
+    @journal.turned.has(knob) == (@knob_changed_in[knob] > @checkpoint)
+  }
+  claim every i in 0..3 { @journal.pedals[i] == @pedals[i].move_after(@checkpoint) }
+  claim every note: Note {
+    if @held.has(note) { @key_changed_in[note] > 0 }
+  }
 
-data PedalHistory { level: Level = 0, changed_in: Sequence = 0, lifted_in: Sequence = 0 }
+pub data PedalHistory { level: Level = 0, changed_in: Sequence = 0, lifted_in: Sequence = 0 }
 
 fn PedalHistory.move_after(self, checkpoint: Sequence) -> PedalMove? {
   if @changed_in <= checkpoint { return none }
@@ -26,6 +39,8 @@ fn PedalHistory.move_after(self, checkpoint: Sequence) -> PedalMove? {
 pub fn History.new() -> History { History {} }
 
 pub fn History.record(edit self, event: Event, header: Header) {
+  require header.sequence > @checkpoint
+
   match event {
     :press(note, velocity) => {
       @held.add(note)
@@ -78,8 +93,21 @@ pub fn History.rewind(edit self) {
 }
 
 fn changed_after(checkpoint: Sequence, among: Bitmap, changed_in: [Sequence; 128]) -> Bitmap {
+  claim every member: Member {
+    result.has(member) == (among.has(member) and changed_in[member] > checkpoint)
+  }
+
   var changed = Bitmap()
   for member in copy among {
+    invariant every other: Member {
+      if _rest.has(other) { among.has(other) }
+    }
+
+    invariant every other: Member {
+      changed.has(other)
+        == (among.has(other) and not _rest.has(other) and changed_in[other] > checkpoint)
+    }
+
     if changed_in[member] > checkpoint { changed.add(member) }
   }
 
