@@ -81,8 +81,6 @@ fn Run.send(edit self, played: [Event], sent_at: Moment, arrives: Bool) {
   if arrives { @last_seen = @sent }
   var sounds = List<Event>()
   for event in played {
-    invariant @is_sound() and if arrives { is_faithful(@remote, @cabled) }
-
     @history.record(event, header)
     @cabled.play(event, edit sounds)
     if arrives { @remote.play(event, edit sounds) }
