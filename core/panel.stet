@@ -19,6 +19,15 @@ pub fn Panel.knob(self, knob: Knob) -> Level? { @knobs[knob] }
 // Some synthesizers give each press a voice that needs its own release, so a key's presses and
 // releases are made to alternate.
 pub fn Panel.play(edit self, event: Event, edit sounds: List<Event>) {
+  claim match event {
+    :press(note, _) => @held.has(note)
+    :release(note) => not @held.has(note)
+    :pedal(pedal, level) => @pedal(pedal) == level
+    :knob(knob, level) => @knob(knob) == level
+  }
+
+  // The synthesizer is told of every change, and no other note is started.
+  claim identical(self, old self) or sounds.last() == event
   claim every sound in sounds {
     sound is :release(_) or sound == event or (old sounds).has(sound)
   }

@@ -78,6 +78,10 @@ test "a packet with an impossible field is refused whole" {
     expect_malformed(bytes)
   }
 
+  // The session is too large, and then E's age is.
+  expect_malformed(concat([third[..1], [0xff, 0xff, 0xff, 0xff, 0x10], third[2..]]))
+  expect_malformed(concat([third[..26], List.filled(9, u8(0xfe)), [1], third[27..]]))
+
   // E is both up and down.
   expect_malformed(concat([third[..18], [0x00, 0x01, 0x01], third[21..]]))
 }
