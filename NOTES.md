@@ -23,3 +23,6 @@
 - If the sustain or sostenuto pedal was lifted and pressed again in a gap, the repair lifts it to 0 and presses it again. A pedal is down from 64.
 - Pedals start at 0. A knob has no level until it's first turned.
 - The first packet of a later session releases every key and lifts every pedal before anything else. Knobs keep their levels until the new session turns them.
+- A packet that's dropped as `:needs_whole_state` doesn't count as processed. Its notes count as missed.
+- A confirmation from another session is ignored, and one for a packet that hasn't been sent fails with `NeverSent`.
+- A journal is only decoded after a gap, so a malformed one in the very next packet goes unnoticed.
