@@ -81,6 +81,9 @@ fn Run.send(edit self, played: [Event], sent_at: Moment, arrives: Bool) {
   if arrives { @last_seen = @sent }
   var sounds = List<Event>()
   for event in played {
+    // An event that reaches both synthesizers keeps them in step.
+    invariant @is_sound() and if arrives { is_faithful(@remote, @cabled) }
+
     @history.record(event, header)
     @cabled.play(event, edit sounds)
     if arrives { @remote.play(event, edit sounds) }

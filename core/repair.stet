@@ -47,6 +47,10 @@ pub fn repair(edit panel: Panel, journal: Journal, gap: Gap, edit sounds: List<E
 // A key that was pressed again in the gap has to be released too, since its old note has ended
 // whether or not the new one is in time.
 fn release_keys(edit panel: Panel, journal: Journal, gap: Gap, edit sounds: List<Event>) {
+  claim every note: Note {
+    panel.held.has(note) == ((old panel).held.has(note) and not has_ended(note, journal, gap))
+  }
+
   claim panel.knobs == old panel.knobs and panel.pedals == old panel.pedals
   claim starts_no_note(old sounds, sounds)
 
@@ -66,6 +70,11 @@ fn release_keys(edit panel: Panel, journal: Journal, gap: Gap, edit sounds: List
 }
 
 fn turn_knobs(edit panel: Panel, journal: Journal, edit sounds: List<Event>) {
+  claim every knob: Knob {
+    panel.knob(knob)
+      == if journal.turned.has(knob) { some(journal.knobs[knob]) } else { (old panel).knob(knob) }
+  }
+
   claim panel.held == old panel.held and panel.pedals == old panel.pedals
   claim starts_no_note(old sounds, sounds)
 
@@ -108,6 +117,14 @@ fn move_pedals(edit panel: Panel, journal: Journal, gap: Gap, edit sounds: List<
 }
 
 fn start_notes(edit panel: Panel, journal: Journal, gap: Gap, edit sounds: List<Event>) {
+  claim every note: Note {
+    panel.held.has(note) == ((old panel).held.has(note) or is_due(note, journal, gap))
+  }
+
+  claim every event in sounds {
+    if event is :press(note, _) { (old sounds).has(event) or is_due(note, journal, gap) }
+  }
+
   claim panel.knobs == old panel.knobs and panel.pedals == old panel.pedals
 
   for note in copy journal.pressed {
