@@ -3,6 +3,7 @@
 ## Open questions about the spec
 - **Whose clock says that a note is late?** Time on the link has to count, so both ends are given times on one clock. Keeping two machines' clocks in step is left to the caller.
 - **Is a note "missed" if its own packet arrives, but slowly?** Taken as no: the newest packet's own events are always played, or a slow link would be a silent one. Only notes from the journal are held to the limit.
+- **Is an old packet a duplicate to a receiver that has restarted?** Taken as no: the receiver remembers nothing, and can't tell it from a first packet on a slow link. So if its journal goes back to the start, its notes are played. They're ended two round trips after a confirmation gets through. Ruling them out would take a handshake before the first note.
 - **Does each note have its own limit?** Taken as no: a receiver has one limit, counted from each note's press.
 - **How many keyboards does a stream carry?** One, as a MIDI channel does: 128 keys, three pedals and 128 knobs, with 7-bit values.
 
@@ -14,6 +15,7 @@
 5. A repair is the smallest that will do: what's already right is left alone, and a missed note that's still held and in time is played.
 6. The journal has only what's unconfirmed, so it shrinks as confirmations return.
 7. No bytes from the link can crash either end.
+8. Heartbeats go on until the last change is confirmed, and start again if a confirmation shows that the receiver is behind. So once they stop, nothing is left sounding that I let go of.
 
 ## Other rules
 - A note that's exactly at its limit is still started.
@@ -24,5 +26,6 @@
 - Pedals start at 0. A knob has no level until it's first turned.
 - The first packet of a later session releases every key and lifts every pedal before anything else. Knobs keep their levels until the new session turns them.
 - A packet that's dropped as `:needs_whole_state` doesn't count as processed. Its notes count as missed.
-- A confirmation from another session is ignored, and one for a packet that hasn't been sent fails with `NeverSent`.
+- A confirmation from a later session is ignored, and one for a packet that hasn't been sent fails with `NeverSent`.
+- A confirmation from an earlier session, or one that lacks changes that were already confirmed, leaves the journal alone. It calls for heartbeats until a new packet is confirmed, even if it was only overtaken.
 - A journal is only decoded after a gap, so a malformed one in the very next packet goes unnoticed.

@@ -39,7 +39,7 @@ An `Event` is `:press(note, velocity)`, `:release(note)`, `:pedal(pedal, level)`
 | `sender.confirm(message)` | A confirmation arrives. The journal shrinks. |
 | `Receiver(lateness_limit)` | The synthesizer starts. The limit is 40 ms if you leave it out. |
 | `receiver.receive(packet, now, edit sounds)` | A packet arrives. Play `sounds` in order. The result says whether it was in order, repaired or dropped. |
-| `receiver.write_confirmation(edit message)` | After each packet, and after starting or `silence`, when it asks for the keyboard's whole state. Until that comes, packets are dropped as `:needs_whole_state`. |
+| `receiver.write_confirmation(edit message)` | After each packet, **and every 100 ms or so while none arrives,** since that's how a quiet keyboard learns that the receiver has restarted. After starting or `silence`, it asks for the keyboard's whole state. Until that comes, packets are dropped as `:needs_whole_state`. |
 | `receiver.silence(edit sounds)` | You've decided that the link is dead. It releases every key and pedal. |
 | `receiver.is_held(note)`, `pedal(pedal)`, `knob(knob)` | You want the synthesizer's state. |
 

@@ -109,7 +109,8 @@ pub fn Receiver.receive(edit self, message: [u8], now: Moment, edit sounds: List
 }
 
 // Replaces what's in `out` with a message for `Sender.confirm`. Send one after each packet, even a
-// stale one, or less often in return for larger journals.
+// stale one, or less often in return for larger journals. Also send one every 100 ms or so while
+// nothing arrives: a sender that has gone quiet has no other way to learn of a restart here.
 pub fn Receiver.write_confirmation(self, edit out: List<u8>) {
   sequence = if @needs_whole_state { 0 } else { @latest }
   Confirmation { session: @session, sequence }.write(edit out)

@@ -9,6 +9,8 @@ import ./packet { Header, Sequence, Session }
 pub type Sender {
   session: Session,
   latest: Sequence = 0,
+  // The last packet that had events.
+  last_played: Sequence = 0,
   // Heartbeats are needed until a packet after this one is confirmed. Even the first packet has
   // news, since it ends the notes of the session before.
   news_after: Sequence = 0,
@@ -40,7 +42,10 @@ pub fn Sender.send(edit self, played: [Event], now: Moment, edit out: List<u8>) 
 
   packet.write(header, played, @history.journal, edit out)
   for event in played { @history.record(event, header) }
-  if not played.is_empty() { @news_after = @latest - 1 }
+  if not played.is_empty() {
+    @last_played = @latest
+    @news_after = @latest - 1
+  }
 }
 
 // A loss is only repaired by a later packet. So while this is true, send a heartbeat whenever
@@ -59,7 +64,12 @@ pub fn Sender.confirm(edit self, message: [u8]) fails Damaged | NeverSent {
     return
   }
 
-  if session != @session { return }
-  if sequence > @latest { fail NeverSent { sequence } }
-  @history.trim(sequence)
+  if session > @session { return }
+  if session == @session and sequence > @latest { fail NeverSent { sequence } }
+
+  // The receiver seems to have lost changes that it had confirmed. Usually this confirmation was
+  // just overtaken. But a receiver that has restarted can't tell an old packet from a new one, and
+  // may be holding its notes, so it has to be heard from again.
+  has_gone_back = session < @session or sequence < min(@history.checkpoint, @last_played)
+  if has_gone_back { @news_after = @latest } else { @history.trim(sequence) }
 }

@@ -8,6 +8,7 @@ import ../link { Conditions, Link }
 
 const bad_day = Conditions { loss: 0.25, burst: 0.5, duplication: 0.1, delay: 3ms, jitter: 4ms }
 const heartbeat_ms = 5
+const reminder_ms = 100
 const beat_ms = 400
 const column_ms = 100
 
@@ -80,6 +81,11 @@ fn main() -> u8 {
     while out.next(now) is some(packet) {
       if receiver.receive(packet, now, edit sounds) == :repaired { gaps += 1 }
       repaired.play(sounds)
+      receiver.write_confirmation(edit message)
+      back.send(message, now)
+    }
+
+    if ms % reminder_ms == 0 {
       receiver.write_confirmation(edit message)
       back.send(message, now)
     }

@@ -73,6 +73,7 @@ fn Stage.tick(edit self, played: [Event]) {
     @send_confirmation()
   }
 
+  if @now.ms() % 100 == 0 { @send_confirmation() }
   while @back.next(@now) is some(message) {
     @sender.confirm(message) catch :bad_checksum {}
   }
@@ -153,17 +154,17 @@ fn improvise(edit rng: random.Rng) -> Event {
   }
 }
 
+const bad = Conditions {
+  loss: 0.2,
+  burst: 0.6,
+  duplication: 0.2,
+  damage: 0.05,
+  delay: 2ms,
+  jitter: 20ms,
+}
+
 test "nothing sticks, and the link goes quiet when the playing stops" (seed: u64) {
   has_mishaps = each(false, true)
-  bad = Conditions {
-    loss: 0.2,
-    burst: 0.6,
-    duplication: 0.2,
-    damage: 0.05,
-    delay: 2ms,
-    jitter: 20ms,
-  }
-
   var rng = random.new(seed)
   var stage = Stage { out: Link(bad, rng.next()), back: Link(bad, rng.next()) }
   for _ in 0..300 {
@@ -175,4 +176,25 @@ test "nothing sticks, and the link goes quiet when the playing stops" (seed: u64
   for _ in 0..1000 { stage.tick([]) }
   expect not stage.sender.needs_heartbeat() and stage.repairs > 0
   stage.expect_match(stage.keyboard)
+}
+
+test "nothing sticks when old packets turn up after the link has gone quiet" (seed: u64) {
+  var rng = random.new(seed)
+  var stage = Stage { out: Link(bad, rng.next()), back: Link(bad, rng.next()) }
+  for _ in 0..4 {
+    for _ in 0..10 {
+      stage.tick(List.filled_by(rng.below(3), _ => improvise(edit rng)))
+    }
+
+    for _ in 0..200 { stage.tick([]) }
+
+    stage.suffer(Mishap.all[rng.below(3)])
+    for _ in 0..3 {
+      stage.out.send(stage.sent[rng.below(stage.sent.size)].packet, stage.now)
+    }
+
+    for _ in 0..3000 { stage.tick([]) }
+    expect not stage.sender.needs_heartbeat()
+    stage.expect_match(stage.keyboard)
+  }
 }

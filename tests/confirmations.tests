@@ -17,9 +17,23 @@ test "the journal shrinks with each confirmation, down to nothing" {
 
   expect rig.journal_size() == 0 and not rig.sender.needs_heartbeat()
 
-  // One that was overtaken on its way back changes nothing.
+  // One that was overtaken on its way back leaves the journal alone. It's just what a restarted
+  // receiver would send after an old packet, so it costs one heartbeat.
   rig.sender.confirm(confirmations[0])
+  expect rig.journal_size() == 0 and rig.sender.needs_heartbeat()
+  expect rig.deliver([]) == []
+  rig.confirm()
   expect rig.journal_size() == 0 and not rig.sender.needs_heartbeat()
+}
+
+test "a repeated or overtaken confirmation that has every change calls for no heartbeat" {
+  var rig = Rig {}
+  _ = rig.deliver([:press(c, 80)])
+  overtaken = rig.confirmation()
+  _ = rig.deliver([])
+  for _ in 0..2 { rig.confirm() }
+  rig.sender.confirm(overtaken)
+  expect not rig.sender.needs_heartbeat()
 }
 
 test "a trill doesn't make the journal grow" {

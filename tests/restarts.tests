@@ -77,3 +77,35 @@ test "a silenced receiver gets its pedals back, and still ignores duplicates" {
   rig.confirm()
   expect rig.deliver([]) == [:pedal(:sustain, 127)]
 }
+
+// Returns a rig whose receiver has restarted and then played a very late copy of a press, though
+// the release had been confirmed. Its request for the whole state was lost.
+fn with_old_press_played(keyboard_restarts: Bool) -> Rig {
+  var rig = Rig {}
+  press = rig.send([:press(c, 80), :pedal(:sustain, 127)])
+  _ = rig.receive(press)
+  if keyboard_restarts { rig.sender = Sender(session: 2) }
+  _ = rig.deliver([:release(c), :pedal(:sustain, 0)])
+  rig.confirm()
+  expect not rig.sender.needs_heartbeat()
+
+  rig.receiver = Receiver()
+  rig.now += 5s
+  _ = rig.receive(press)
+  expect rig.receiver.is_held(c)
+  rig
+}
+
+test "a note that an old packet starts in a restarted receiver is ended" {
+  var rig = with_old_press_played(keyboard_restarts: each(false, true))
+  rig.confirm()
+  expect rig.settle() == [:release(c), :pedal(:sustain, 0)]
+}
+
+test "a late confirmation from before the restart doesn't call that off" {
+  var rig = with_old_press_played(keyboard_restarts: false), before = Rig {}
+  for _ in 0..2 { _ = before.deliver([]) }
+  rig.confirm()
+  rig.sender.confirm(before.confirmation())
+  expect rig.settle() == [:release(c), :pedal(:sustain, 0)]
+}

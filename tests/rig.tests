@@ -39,6 +39,19 @@ pub fn Rig.confirmation(self) -> List<u8> {
 
 pub fn Rig.confirm(edit self) { @sender.confirm(@confirmation()) }
 
+// Sends the heartbeats that are needed over a good link, and returns what the synthesizer is told.
+pub fn Rig.settle(edit self) -> List<Event> {
+  var heard = List<Event>()
+  for _ in 0..2 {
+    if not @sender.needs_heartbeat() { break }
+    heard.append(@deliver([]))
+    @confirm()
+  }
+
+  expect not @sender.needs_heartbeat()
+  heard
+}
+
 // Returns how many more bytes the next heartbeat would take than one with an empty journal.
 pub fn Rig.journal_size(self) -> Int {
   var same = copy self, fresh = Rig {}
