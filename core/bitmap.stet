@@ -68,11 +68,17 @@ pub Bitmap is Iterator {
 }
 
 pub fn Bitmap.write(self, edit out: List<u8>) {
+  claim out == old out + @bytes()
+
   mask_at = out.size
   out.put_le16(0)
   var mask = u16(0)
   for i in 0..16 {
-    byte = u8.wrap(if i < 8 { @low >> (8 * i) } else { @high >> (8 * (i - 8)) })
+    invariant out + @bytes_from(i) == old out + [0, 0] + @bytes_from(0)
+    invariant out.size >= mask_at + 2
+    invariant mask == @mask_below(i)
+
+    byte = @byte(i)
     if byte != 0 {
       mask |= u16(1) << i
       out.push(byte)
@@ -83,13 +89,93 @@ pub fn Bitmap.write(self, edit out: List<u8>) {
 }
 
 pub fn read(edit input: Cursor) -> Bitmap {
+  claim every written: Bitmap {
+    if (old input.rest).starts_with(written.bytes()) {
+      succeeds and result == written and old input.rest == written.bytes() + input.rest
+    }
+  }
+
   mask = input.le16()
   var bitmap = Bitmap {}
   for i in 0..16 {
+    invariant every written: Bitmap {
+      if (old input.rest).starts_with(written.bytes()) {
+        mask == written.mask_below(16)
+          and bitmap == written.first_bytes(i)
+          and input.rest == written.bytes_from(i) + (old input.rest)[written.bytes().size..]
+      }
+    }
+
     if (mask >> i) & 1 == 0 { continue }
     byte = u64(input.u8())
     if i < 8 { bitmap.low |= byte << (8 * i) } else { bitmap.high |= byte << (8 * (i - 8)) }
   }
 
   bitmap
+}
+
+fn Bitmap.byte(self, i: Int) -> u8 {
+  require 0 <= i < 16
+
+  u8.wrap(if i < 8 { @low >> (8 * i) } else { @high >> (8 * (i - 8)) })
+}
+
+pub spec fn Bitmap.bytes(self) -> List<u8> {
+  opaque
+  mask = @mask_below(16)
+  [u8.wrap(mask), u8.wrap(mask >> 8)] + @bytes_from(0)
+}
+
+spec fn Bitmap.bytes_from(self, i: Int) -> List<u8> {
+  decreases 16 - i
+
+  if not (0 <= i < 16) { return [] }
+  if @byte(i) == 0 { @bytes_from(i + 1) } else { [@byte(i)] + @bytes_from(i + 1) }
+}
+
+spec fn Bitmap.mask_below(self, end: Int) -> u16 {
+  require 0 <= end <= 16
+  claim every i in 0..16 { ((result >> i) & 1 == 1) == (i < end and @byte(i) != 0) }
+
+  if end == 0 { return 0 }
+  last = end - 1
+  if @byte(last) == 0 { @mask_below(last) } else { @mask_below(last) | u16(1) << last }
+}
+
+// The members that are in the first `count` bytes.
+spec fn Bitmap.first_bytes(self, count: Int) -> Bitmap {
+  Bitmap { low: low_bytes(@low, count), high: low_bytes(@high, count - 8) }
+}
+
+spec fn low_bytes(word: u64, count: Int) -> u64 {
+  opaque
+  if count <= 0 { return 0 }
+  if count >= 8 { word } else { word & ~(u64.max_value() <<% (8 * count)) }
+}
+
+proof fn one_more_byte(word: u64, i: Int) {
+  require 0 <= i < 8
+  claim low_bytes(word, i + 1) == low_bytes(word, i) | u64(u8.wrap(word >> (8 * i))) << (8 * i) by {
+    cases i
+  }
+}
+
+proof fn one_more_byte_of(bitmap: Bitmap, i: Int) {
+  about bitmap.first_bytes(i), bitmap.byte(i)
+
+  require 0 <= i < 16
+
+  spec before = bitmap.first_bytes(i)
+  spec after = bitmap.first_bytes(i + 1)
+  spec byte = u64(bitmap.byte(i))
+  claim if byte == 0 { after == before }
+  claim if i < 8 {
+    after.low == before.low | byte << (8 * i) and after.high == before.high
+  }
+
+  claim if i >= 8 {
+    after.high == before.high | byte << (8 * (i - 8)) and after.low == before.low
+  }
+
+  if i < 8 { one_more_byte(bitmap.low, i) } else { one_more_byte(bitmap.high, i - 8) }
 }
