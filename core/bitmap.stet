@@ -21,7 +21,12 @@ pub fn Bitmap.full() -> Bitmap {
   Bitmap { low: u64.max_value(), high: u64.max_value() }
 }
 
-pub fn Bitmap.is_empty(self) -> Bool { @low | @high == 0 }
+pub fn Bitmap.is_empty(self) -> Bool {
+  claim result == (self == Bitmap())
+  claim result or @has(@lowest())
+
+  @low | @high == 0
+}
 
 pub fn Bitmap.has(self, member: Member) -> Bool {
   if member < 64 { (@low >> member) & 1 == 1 } else { (@high >> (member - 64)) & 1 == 1 }
@@ -40,6 +45,8 @@ pub fn Bitmap.remove(edit self, member: Member) {
 }
 
 pub fn Bitmap.intersection(self, other: Bitmap) -> Bitmap {
+  claim every member: Member { result.has(member) == (@has(member) and other.has(member)) }
+
   Bitmap { low: @low & other.low, high: @high & other.high }
 }
 
@@ -60,11 +67,33 @@ pub Bitmap is Iterator {
       every member: Member { not (old self).has(member) }
     }
 
+    claim (old self).remaining()
+      == if result is some(member) { [member] + @remaining() } else { [] }
+
     if @is_empty() { return none }
-    lowest = u8(if @low != 0 { @low.trailing_zeros() } else { 64 + @high.trailing_zeros() })
+    lowest = @lowest()
     @remove(lowest)
     lowest
   }
+}
+
+fn Bitmap.lowest(self) -> Member {
+  require @low != 0 or @high != 0
+
+  u8(if @low != 0 { @low.trailing_zeros() } else { 64 + @high.trailing_zeros() })
+}
+
+// The members that a loop would visit, in order.
+pub spec fn Bitmap.remaining(self) -> List<Member> {
+  decreases @low + @high
+  claim if @is_empty() { result == [] }
+
+  if @is_empty() { [] } else { [@lowest()] + @without(@lowest()).remaining() }
+}
+
+fn Bitmap.without(take self, member: Member) -> Bitmap {
+  @remove(member)
+  self
 }
 
 pub fn Bitmap.write(self, edit out: List<u8>) {

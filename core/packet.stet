@@ -26,6 +26,9 @@ pub type Session = u32
 pub data Header { session: Session, sequence: Sequence, checkpoint: Sequence, sent_at: Moment }
   where checkpoint < sequence
 
+// Whether the changes in that packet belong in this one's journal.
+pub spec fn Header.spans(self, earlier: Sequence) -> Bool { @checkpoint < earlier < @sequence }
+
 // A packet whose header and events have been checked. It borrows the bytes that it was read from.
 // The journal is only needed after a gap, so it isn't decoded until it's asked for.
 pub type Packet { pub readonly header: Header, event_bytes: [u8], journal_bytes: [u8] }
