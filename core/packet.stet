@@ -8,7 +8,7 @@
 //   2 each    the events (events.stet)
 //   the rest  the journal (journal.stet)
 
-import cursor
+import cursor { Cursor }
 import leb128
 import ./bitmap { Bitmap }
 import ./events { Event }
@@ -33,24 +33,40 @@ pub spec fn Header.spans(self, earlier: Sequence) -> Bool { @checkpoint < earlie
 // The journal is only needed after a gap, so it isn't decoded until it's asked for.
 pub type Packet { pub readonly header: Header, event_bytes: [u8], journal_bytes: [u8] }
 
+// What a sender puts in a packet.
+pub data Contents { header: Header, played: List<Event>, journal: Journal }
+
+pub spec fn Contents.bytes(self) -> List<u8> {
+  opaque
+  frame.bytes(:packet, @body())
+}
+
+spec fn Contents.body(self) -> List<u8> {
+  @header.bytes() + events_bytes(@played) + @journal.bytes(@header)
+}
+
+// Whether this is what was written.
+pub spec fn Packet.has(self, written: Contents) -> Bool {
+  @header == written.header
+    and @event_bytes == written.played.flat_map(event_bytes)
+    and @journal_bytes == written.journal.bytes(@header)
+}
+
 pub fn write(header: Header, played: [Event], changes: Journal, edit out: List<u8>) {
+  claim out == Contents { header, played, journal: changes }.bytes()
+
   frame.begin(:packet, edit out)
-  leb128.put(edit out, header.session)
-  leb128.put(edit out, u64(header.sequence))
-  leb128.put(edit out, u64(header.sequence - header.checkpoint))
-  out.put_le64(u64.wrap(header.sent_at.micros()))
-
-  leb128.put(edit out, u64(played.size))
-  for event in played {
-    (first, second) = events.encode(event)
-    out.extend([first, second])
-  }
-
+  header.write(edit out)
+  write_events(played, edit out)
   changes.write(header, edit out)
   frame.seal(edit out)
 }
 
 pub fn read(message: [u8]) -> Packet fails Damaged {
+  claim every written: Contents {
+    if message == written.bytes() { succeeds and result.has(written) }
+  }
+
   packet = read_fields(frame.body(:packet, message)) catch cursor.Error(_) { fail :malformed }
   for i in 0..packet.event_count() {
     if packet.try_event(i) is none { fail :malformed }
@@ -60,18 +76,135 @@ pub fn read(message: [u8]) -> Packet fails Damaged {
 }
 
 fn read_fields(body: [u8]) -> Packet {
+  claim every written: Contents {
+    if body == written.body() { succeeds and result.has(written) }
+  }
+
   var input = cursor.new(body)
+  header = read_header(edit input)
+  event_bytes = read_event_bytes(edit input)
+  Packet { header, event_bytes, journal_bytes: input.rest }
+}
+
+pub fn Packet.journal(self) -> Journal fails Damaged {
+  claim every written: Contents {
+    if @has(written) and written.journal.fits(@header) {
+      succeeds and result.says_same_as(written.journal)
+    }
+  }
+
+  journal.read(@journal_bytes, @header)
+}
+
+// ## The header
+
+spec fn Header.bytes(self) -> List<u8> {
+  opaque
+  leb128.encoding(@session)
+    + leb128.encoding(@sequence)
+    + leb128.encoding(@sequence - @checkpoint)
+    + time_bytes(@sent_at)
+}
+
+fn Header.write(self, edit out: List<u8>) {
+  claim out == old out + @bytes()
+
+  leb128.put(edit out, @session)
+  leb128.put(edit out, u64(@sequence))
+  leb128.put(edit out, u64(@sequence - @checkpoint))
+  out.put_le64(u64.wrap(@sent_at.micros()))
+}
+
+fn read_header(edit input: Cursor) -> Header {
+  claim every written: Header {
+    if (old input.rest).starts_with(written.bytes()) {
+      succeeds and result == written and old input.rest == written.bytes() + input.rest
+    }
+  }
+
   session = u32.of(input.varint()) else fail Damaged.malformed
   sequence = input.varint_size()
   distance = input.varint_size()
   if not (1 <= distance <= sequence) { fail Damaged.malformed }
-  sent_at = Moment.checked_from_micros(Int.wrap(input.le64())) else fail Damaged.malformed
-  event_bytes = input.bytes(2 * input.varint_size())
-  header = Header { session, sequence, checkpoint: sequence - distance, sent_at }
-  Packet { header, event_bytes, journal_bytes: input.rest }
+  Header { session, sequence, checkpoint: sequence - distance, sent_at: read_time(edit input) }
 }
 
-pub fn Packet.journal(self) -> Journal fails Damaged { journal.read(@journal_bytes, @header) }
+spec fn time_bytes(time: Moment) -> List<u8> { u64.wrap(time.micros()).le_bytes()[..] }
+
+fn read_time(edit input: Cursor) -> Moment {
+  claim every written: Moment {
+    if (old input.rest).starts_with(time_bytes(written)) {
+      succeeds and result == written and old input.rest == time_bytes(written) + input.rest
+    }
+  }
+
+  Moment.checked_from_micros(Int.wrap(input.le64())) else fail Damaged.malformed
+}
+
+// ## The events
+
+spec fn events_bytes(played: [Event]) -> List<u8> {
+  opaque
+
+  leb128.encoding(played.size) + played.flat_map(event_bytes)
+}
+
+spec fn event_bytes(event: Event) -> List<u8> {
+  (first, second) = events.encode(event)
+  [first, second]
+}
+
+proof fn each_event_has_two_bytes(played: [Event]) {
+  spec bytes = played.flat_map(event_bytes)
+  claim bytes.size == 2 * played.size
+  claim every i, event in played { events.decode(bytes[2 * i], bytes[2 * i + 1]) == event }
+}
+
+pub proof fn has_its_events(packet: Packet, written: Contents) {
+  about packet.has(written)
+  claim if packet.has(written) {
+    packet.event_count() == written.played.size
+      and every i, event in written.played { packet.try_event(i) == event }
+  }
+
+  each_event_has_two_bytes(written.played)
+}
+
+fn write_events(played: [Event], edit out: List<u8>) {
+  claim out == old out + events_bytes(played)
+
+  leb128.put(edit out, u64(played.size))
+  for i, event in played {
+    invariant out == old out + leb128.encoding(played.size) + played[..i].flat_map(event_bytes)
+
+    (first, second) = events.encode(event)
+    out.extend([first, second])
+  }
+}
+
+fn read_event_bytes(edit input: Cursor) -> [u8] {
+  claim every written: List<Event> {
+    if (old input.rest).starts_with(events_bytes(written)) {
+      succeeds
+        and result == written.flat_map(event_bytes)
+        and old input.rest == events_bytes(written) + input.rest
+    }
+  }
+
+  count = input.varint_size()
+  prove every written: List<Event> {
+    if (old input.rest).starts_with(events_bytes(written)) {
+      count == written.size
+        and old input.rest == leb128.encoding(count) + input.rest
+        and written.flat_map(event_bytes).size == 2 * count
+        and input.rest.size >= 2 * count
+    }
+  } by {
+    each_event_has_two_bytes(written)
+  }
+
+  input.bytes(2 * count)
+}
 
 pub fn Packet.event_count(self) -> Size { @event_bytes.size / 2 }
 
