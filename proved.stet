@@ -84,7 +84,7 @@ fn Run.send(edit self, played: [Event], sent_at: Moment, arrives: Bool) {
     // An event that reaches both synthesizers keeps them in step.
     invariant @is_sound() and if arrives { is_faithful(@remote, @cabled) }
 
-    @history.record(event, header)
+    @history.record_event(event, header)
     @cabled.play(event, edit sounds)
     if arrives { @remote.play(event, edit sounds) }
   }

@@ -2,9 +2,10 @@
 // key, knob and pedal last changed.
 
 import ./bitmap { Bitmap, Member }
-import ./events { Event, Knob, Level, Note, is_down }
+import ./events { Event, Knob, Level, Note, Pedal, is_down }
 import ./journal { Journal, PedalMove, Strike }
 import ./packet { Header, Sequence }
+import ./score { Bar, Change, Control }
 
 pub type History {
   pub readonly journal: Journal = Journal {},
@@ -26,7 +27,7 @@ pub type History {
   }
   claim every i in 0..3 { @journal.pedals[i] == @pedals[i].move_after(@checkpoint) }
   claim every note: Note {
-    if @held.has(note) { @key_changed_in[note] > 0 }
+    if @held.has(note) { @journal.strikes[note].packet == @key_changed_in[note] > 0 }
   }
 
 pub data PedalHistory { level: Level = 0, changed_in: Sequence = 0, lifted_in: Sequence = 0 }
@@ -36,10 +37,119 @@ fn PedalHistory.move_after(self, checkpoint: Sequence) -> PedalMove? {
   PedalMove { level: @level, lifted_in: if @lifted_in > checkpoint { @lifted_in } else { none } }
 }
 
-pub fn History.new() -> History { History {} }
+// The last thing that happened to a key, pedal or knob, as far as the history knows.
+pub spec fn History.last_change(self, control: Control) -> Change? {
+  match control {
+    :key(note) => {
+      packet = @key_changed_in[note]
+      strike = @journal.strikes[note]
+      if packet == 0 { return none }
+      if not @held.has(note) {
+        return Change { event: :release(note), packet, pressed_at: none }
+      }
 
-pub fn History.record(edit self, event: Event, header: Header) {
+      Change { event: :press(note, strike.velocity), packet, pressed_at: strike.at }
+    }
+    :knob(knob) => {
+      packet = @knob_changed_in[knob]
+      if packet == 0 { return none }
+      Change { event: :knob(knob, @journal.knobs[knob]), packet, pressed_at: none }
+    }
+    :pedal(pedal) => {
+      past = @pedals[Int(pedal)]
+      if past.changed_in == 0 { return none }
+      Change { event: :pedal(pedal, past.level), packet: past.changed_in, pressed_at: none }
+    }
+  }
+}
+
+// Whether it knows the last change to everything in the score.
+pub spec fn History.remembers(self, played: [Bar]) -> Bool {
+  (every control: Control { @last_change(control) == score.last_change(played, control) })
+    and @has_no_lift_after(played.size)
+}
+
+pub spec fn History.knows_same_as(self, other: History) -> Bool {
+  (every control: Control { @last_change(control) == other.last_change(control) })
+    and @pedals == other.pedals
+}
+
+pub spec fn History.has_no_lift_after(self, packet: Int) -> Bool {
+  every i in 0..3 { @pedals[i].lifted_in <= packet }
+}
+
+pub proof fn journal_is_true(history: History, played: [Bar], header: Header) {
+  require history.remembers(played)
+  require header.checkpoint == history.checkpoint, header.sequence == played.size + 1
+  claim history.journal.sums_up(played, history.checkpoint)
+  claim history.journal.fits(header)
+
+  prove every note: Note {
+    history.last_change(:key(note)) == score.last_change(played, :key(note))
+  }
+
+  prove every knob: Knob {
+    history.last_change(:knob(knob)) == score.last_change(played, :knob(knob))
+  }
+
+  prove every pedal: Pedal {
+    history.last_change(:pedal(pedal)) == score.last_change(played, :pedal(pedal))
+  }
+}
+
+pub fn History.new() -> History {
+  claim result.remembers([]) and result.checkpoint == 0
+
+  History {}
+}
+
+// Adds the events of the next packet.
+pub fn History.record(edit self, played: [Event], header: Header) {
   require header.sequence > @checkpoint
+  claim @checkpoint == old @checkpoint
+  claim every control: Control {
+    @last_change(control)
+      == if score.last_event(played, control) is some(event) {
+        some(score.change(event, header.sequence, header.sent_at))
+      } else {
+        (old self).last_change(control)
+      }
+  }
+
+  claim if (old self).has_no_lift_after(header.sequence) { @has_no_lift_after(header.sequence) }
+
+  for i, event in played {
+    invariant @checkpoint == old @checkpoint
+    invariant every control: Control {
+      @last_change(control)
+        == if score.last_event(played[..i], control) is some(last) {
+          some(score.change(last, header.sequence, header.sent_at))
+        } else {
+          (old self).last_change(control)
+        }
+    }
+
+    invariant if (old self).has_no_lift_after(header.sequence) {
+      @has_no_lift_after(header.sequence)
+    }
+
+    @record_event(event, header)
+  }
+}
+
+pub fn History.record_event(edit self, event: Event, header: Header) {
+  require header.sequence > @checkpoint
+  claim @checkpoint == old @checkpoint
+  claim every control: Control {
+    @last_change(control)
+      == if control == score.control_of(event) {
+        some(score.change(event, header.sequence, header.sent_at))
+      } else {
+        (old self).last_change(control)
+      }
+  }
+
+  claim if (old self).has_no_lift_after(header.sequence) { @has_no_lift_after(header.sequence) }
 
   match event {
     :press(note, velocity) => {
@@ -75,6 +185,9 @@ pub fn History.record(edit self, event: Event, header: Header) {
 
 // Drops the changes that a receiver has once it has processed this packet.
 pub fn History.trim(edit self, confirmed: Sequence) {
+  claim @checkpoint == max(old @checkpoint, confirmed)
+  claim @knows_same_as(old self)
+
   if confirmed <= @checkpoint { return }
   @checkpoint = confirmed
   @journal.released = changed_after(confirmed, @journal.released, @key_changed_in)
@@ -85,6 +198,9 @@ pub fn History.trim(edit self, confirmed: Sequence) {
 
 // Puts back everything that has been trimmed.
 pub fn History.rewind(edit self) {
+  claim @checkpoint == 0
+  claim @knows_same_as(old self)
+
   @checkpoint = 0
   @journal.released = changed_after(0, Bitmap.full().difference(@held), @key_changed_in)
   @journal.pressed = @held

@@ -16,9 +16,10 @@
 import cursor { Cursor }
 import leb128
 import ./bitmap { Bitmap }
-import ./events { Knob, Level, Note, Pedal, Velocity }
+import ./events { Event, Knob, Level, Note, Pedal, Velocity }
 import ./frame { Damaged }
 import ./packet { Header, Sequence }
+import ./score { Bar, Change }
 
 // The packet tells a receiver whether it has seen this press, which the key's being down doesn't:
 // it may have been released and pressed again.
@@ -45,6 +46,39 @@ const turned_flag: u8 = 0b100
 const all_flags: u8 = 0b111_111
 
 fn pedal_flag(pedal: Pedal) -> u8 { u8(0b1_000) << Int(pedal) }
+
+// Whether it has the last change to everything that has changed since the checkpoint, and nothing
+// else. A press has its true velocity, packet and time.
+pub spec fn Journal.sums_up(self, played: [Bar], checkpoint: Int) -> Bool {
+  opaque
+  (every note: Note {
+    @tells_of_key(note, score.change_after(checkpoint, played, :key(note)))
+  })
+    and (every knob: Knob {
+      change = score.change_after(checkpoint, played, :knob(knob))
+      change?.event == if @turned.has(knob) { some(Event.knob(knob, @knobs[knob])) } else { none }
+    })
+    and every pedal: Pedal {
+      change = score.change_after(checkpoint, played, :pedal(pedal))
+      change?.event
+        == if @pedals[Int(pedal)] is some(move) {
+          some(Event.pedal(pedal, move.level))
+        } else {
+          none
+        }
+    }
+}
+
+spec fn Journal.tells_of_key(self, note: Note, last: Change?) -> Bool {
+  change = last else return not @released.has(note) and not @pressed.has(note)
+  :press(_, velocity) = change.event else return @released.has(note) and not @pressed.has(note)
+  strike = @strikes[note]
+  @pressed.has(note)
+    and not @released.has(note)
+    and strike.velocity == velocity
+    and strike.packet == change.packet
+    and strike.at == change.pressed_at
+}
 
 // Whether this packet can carry the journal: each change came between its checkpoint and itself.
 pub spec fn Journal.fits(self, header: Header) -> Bool {

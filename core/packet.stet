@@ -14,6 +14,7 @@ import ./bitmap { Bitmap }
 import ./events { Event }
 import ./frame { Damaged }
 import ./journal { Journal }
+import ./score { Bar }
 
 // Packets are numbered from 1, so 0 stands for none. At a million a second, the numbers last for
 // 2,000 years, so they don't wrap.
@@ -35,6 +36,14 @@ pub type Packet { pub readonly header: Header, event_bytes: [u8], journal_bytes:
 
 // What a sender puts in a packet.
 pub data Contents { header: Header, played: List<Event>, journal: Journal }
+
+// Whether it has the score's last events, and a true journal of those before them.
+pub spec fn Contents.ends(self, score: [Bar]) -> Bool {
+  @header.sequence == score.size
+    and score.last() == Bar { played: @played, at: @header.sent_at }
+    and @journal.sums_up(score[..score.size - 1], @header.checkpoint)
+    and @journal.fits(@header)
+}
 
 pub spec fn Contents.bytes(self) -> List<u8> {
   opaque

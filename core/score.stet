@@ -1,0 +1,49 @@
+// What was played, in the plainest terms, for claims to compare the code with. None of it is built,
+// and it knows nothing of journals or bitmaps.
+
+import ./events { Event, Knob, Note, Pedal }
+
+// Something that an event moves.
+pub type Control = key(Note) | pedal(Pedal) | knob(Knob)
+
+pub spec fn control_of(event: Event) -> Control {
+  match event {
+    :press(note, _) | :release(note) => :key(note)
+    :pedal(pedal, _) => :pedal(pedal)
+    :knob(knob, _) => :knob(knob)
+  }
+}
+
+// The last of these events that moves the control.
+pub spec fn last_event(played: [Event], control: Control) -> Event? {
+  claim if result is some(event) { control_of(event) == control }
+
+  last = played.last() else return none
+  if control_of(last) == control { last } else { last_event(played[..played.size - 1], control) }
+}
+
+// What one call of `send` was given. A score is a list of these, one for each packet of a session.
+pub data Bar { played: List<Event>, at: Moment }
+
+// An event and the packet that it was sent in. Only a press needs its time.
+pub spec data Change { event: Event, packet: Int, pressed_at: Moment? }
+
+pub spec fn change(event: Event, packet: Int, at: Moment) -> Change {
+  Change { event, packet, pressed_at: if event is :press(_, _) { at } else { none } }
+}
+
+pub spec fn last_change(score: [Bar], control: Control) -> Change? {
+  claim if result is some(found) {
+    control_of(found.event) == control and 1 <= found.packet <= score.size
+  }
+
+  bar = score.last() else return none
+  if last_event(bar.played, control) is some(event) { return change(event, score.size, bar.at) }
+
+  last_change(score[..score.size - 1], control)
+}
+
+// The same, if it was in a later packet than this one.
+pub spec fn change_after(packet: Int, score: [Bar], control: Control) -> Change? {
+  if last_change(score, control) is some(found) and found.packet > packet { found } else { none }
+}
