@@ -78,11 +78,19 @@ pub spec fn History.has_no_lift_after(self, packet: Int) -> Bool {
   every i in 0..3 { @pedals[i].lifted_in <= packet }
 }
 
-pub proof fn journal_is_true(history: History, played: [Bar], header: Header) {
+pub proof fn journal_fits(history: History, played: [Bar], header: Header) {
   require history.remembers(played)
   require header.checkpoint == history.checkpoint, header.sequence == played.size + 1
-  claim history.journal.sums_up(played, history.checkpoint)
   claim history.journal.fits(header)
+
+  prove every note: Note {
+    history.last_change(:key(note)) == score.last_change(played, :key(note))
+  }
+}
+
+pub proof fn journal_is_true(history: History, played: [Bar]) {
+  require history.remembers(played)
+  claim history.journal.sums_up(played, history.checkpoint)
 
   prove every note: Note {
     history.last_change(:key(note)) == score.last_change(played, :key(note))

@@ -25,6 +25,13 @@ pub spec fn last_event(played: [Event], control: Control) -> Event? {
 // What one call of `send` was given. A score is a list of these, one for each packet of a session.
 pub data Bar { played: List<Event>, at: Moment }
 
+// Whether every packet after this one was a heartbeat.
+pub spec fn is_quiet_after(packet: Int, score: [Bar]) -> Bool {
+  every i, bar in score {
+    if i >= packet { bar.played.is_empty() }
+  }
+}
+
 // An event and the packet that it was sent in. Only a press needs its time.
 pub spec data Change { event: Event, packet: Int, pressed_at: Moment? }
 

@@ -5,7 +5,7 @@ import ./events { Event }
 import ./frame { Damaged }
 import ./history { History }
 import ./packet { Contents, Header, Sequence, Session }
-import ./score { Bar }
+import ./score { Bar, is_quiet_after }
 
 pub type Sender {
   session: Session,
@@ -19,8 +19,9 @@ pub type Sender {
   // Everything that `send` has been given. It's only for proofs, and takes no memory.
   bars: ProofOnly<List<Bar>> = proof_only([]),
 }
-  claim @history.checkpoint <= @latest
+  claim @history.checkpoint <= @latest and @news_after <= @latest
   claim @bars.size == @latest and @history.remembers(@bars)
+  claim @last_played <= min(@latest, @news_after + 1) and is_quiet_after(@last_played, @bars)
 
 // A confirmation named a packet that this sender hasn't sent. Its session was probably used before.
 pub data NeverSent { sequence: Sequence }
@@ -32,7 +33,7 @@ pub NeverSent is Shown {
 // `session` has to be greater than that of any earlier sender to the same receiver. A count of the
 // keyboard's starts will do, and so will the time in seconds.
 pub fn Sender.new(session: Session) -> Sender {
-  claim result.session == session and result.bars == []
+  claim result.session == session and result.bars == [] and result.needs_heartbeat()
 
   Sender { session }
 }
@@ -44,7 +45,11 @@ pub fn Sender.send(edit self, played: [Event], now: Moment, edit out: List<u8>) 
   spec sent = next_packet(old self, played, now)
   claim @bars == old @bars + [Bar { played, at: now }]
   claim out == sent.bytes() and sent.ends(@bars)
-  claim @session == old @session
+  claim @session == old @session and @history.checkpoint == old @history.checkpoint
+
+  // Every event calls for heartbeats, and sending never ends them. Confirming this packet would.
+  claim @needs_heartbeat() == (not played.is_empty() or (old self).needs_heartbeat())
+  claim @news_after < @latest
 
   @latest += 1
   header = Header {
@@ -54,7 +59,8 @@ pub fn Sender.send(edit self, played: [Event], now: Moment, edit out: List<u8>) 
     sent_at: now,
   }
 
-  proof history.journal_is_true(@history, @bars, header)
+  proof history.journal_is_true(@history, @bars)
+  proof history.journal_fits(@history, @bars, header)
   packet.write(header, played, @history.journal, edit out)
   @bars = proof_only(@bars + [Bar { played, at: now }])
   @history.record(played, header)
@@ -66,12 +72,62 @@ pub fn Sender.send(edit self, played: [Event], now: Moment, edit out: List<u8>) 
 
 // A loss is only repaired by a later packet. So while this is true, send a heartbeat whenever
 // nothing has been played for a few milliseconds, or the last release of a song could be lost.
-pub fn Sender.needs_heartbeat(self) -> Bool { @history.checkpoint <= @news_after }
+pub fn Sender.needs_heartbeat(self) -> Bool {
+  // It's true until a packet has been confirmed, and nothing has been played after that one.
+  claim result or @history.checkpoint > 0 and is_quiet_after(@history.checkpoint, @bars)
+
+  @history.checkpoint <= @news_after
+}
 
 // Takes what `Receiver.write_confirmation` wrote. Confirmations may be lost, repeated or reordered.
 pub fn Sender.confirm(edit self, message: [u8]) fails Damaged | NeverSent {
   claim never panics
   claim if fails { identical(self, old self) }
+  claim @session == old @session and @bars == old @bars
+
+  // A confirmation moves the checkpoint, and the journal is left with just the changes after that.
+  claim every sent: Confirmation {
+    if message == sent.bytes() and sent.session == @session and 1 <= sent.sequence <= @latest {
+      succeeds and @history.checkpoint == max(old @history.checkpoint, sent.sequence)
+    }
+  }
+
+  claim @history.journal.sums_up(@bars, @history.checkpoint) by {
+    history.journal_is_true(@history, @bars)
+  }
+
+  // Nothing else shrinks the journal, or ends the heartbeats.
+  claim if @history.checkpoint > old @history.checkpoint {
+    confirmation.read(message) == Confirmation { session: @session, sequence: @history.checkpoint }
+  }
+
+  claim if (old self).needs_heartbeat() and not @needs_heartbeat() {
+    @history.checkpoint > old @history.checkpoint
+  }
+
+  // A receiver that lacks any change gets heartbeats, even if they had stopped.
+  claim every sent: Confirmation {
+    if message == sent.bytes()
+        and succeeds
+        and sent.session <= @session
+        and not @needs_heartbeat() {
+      sent.session == @session and sent.sequence > 0 and is_quiet_after(sent.sequence, @bars)
+    }
+  }
+
+  // They stop when the newest packet is confirmed, if it was sent after they were called for.
+  claim if message == Confirmation { session: @session, sequence: @latest }.bytes()
+      and old @news_after < @latest {
+    not @needs_heartbeat()
+  }
+
+  // A request for the whole state is always granted, and an earlier session's is never refused.
+  claim every sent: Confirmation {
+    if message == sent.bytes() {
+      (if sent.sequence == 0 { succeeds and @history.checkpoint == 0 })
+        and if sent.session != @session { succeeds }
+    }
+  }
 
   Confirmation { session, sequence } = confirmation.read(message)
   if sequence == 0 {
