@@ -3,6 +3,7 @@
 
 import ./bitmap { Bitmap }
 import ./events { Event, Knob, Level, Note, Pedal }
+import ./score { Control, level_after }
 
 pub type Panel {
   pub readonly held: Bitmap = Bitmap(),
@@ -28,6 +29,16 @@ pub fn Panel.play(edit self, event: Event, edit sounds: List<Event>) {
 
   // The synthesizer is told of every change, and no other note is started.
   claim identical(self, old self) or sounds.last() == event
+  claim tells_all(old self, old sounds, self, sounds)
+  claim every control: Control {
+    @level(control)
+      == if control == score.control_of(event) {
+        some(score.level_of(event))
+      } else {
+        (old self).level(control)
+      }
+  }
+
   claim every sound in sounds {
     sound is :release(_) or sound == event or (old sounds).has(sound)
   }
@@ -53,6 +64,7 @@ pub fn Panel.silence(edit self, edit sounds: List<Event>) {
   claim every note: Note { not @held.has(note) }
   claim every pedal: Pedal { @pedal(pedal) == 0 }
   claim starts_no_note(old sounds, sounds)
+  claim tells_all(old self, old sounds, self, sounds)
 
   for note in copy @held {
     invariant _rest == @held
@@ -67,4 +79,27 @@ pub fn Panel.silence(edit self, edit sounds: List<Event>) {
 
 pub spec fn starts_no_note(before: [Event], after: [Event]) -> Bool {
   every sound in after { sound is not :press(_, _) or before.has(sound) }
+}
+
+pub spec fn Panel.level(self, control: Control) -> Level? {
+  match control {
+    :key(note) => if @held.has(note) { 127 } else { 0 }
+    :pedal(pedal) => @pedal(pedal)
+    :knob(knob) => @knob(knob)
+  }
+}
+
+// Whether a synthesizer that was as `start` is, and was then told these sounds, would be like this.
+pub spec fn Panel.follows(self, start: Panel, sounds: [Event]) -> Bool {
+  opaque
+  every control: Control {
+    @level(control) == level_after(sounds, control, start.level(control))
+  }
+}
+
+// Whether the sounds that were added make just the same changes as were made to the panel.
+pub spec fn tells_all(before: Panel, told: [Event], after: Panel, sounds: [Event]) -> Bool {
+  every start: Panel {
+    if before.follows(start, told) { after.follows(start, sounds) }
+  }
 }

@@ -70,6 +70,9 @@ pub fn Receiver.receive(edit self, message: [u8], now: Moment, edit sounds: List
     if (old self).has_passed(header) { @has_passed(header) }
   }
 
+  // The sounds bring the synthesizer to just the state that's recorded here.
+  claim @panel.follows(old @panel, sounds)
+
   sounds.clear()
   arrived = packet.read(message)
   header = arrived.header
@@ -120,6 +123,8 @@ pub fn Receiver.write_confirmation(self, edit out: List<u8>) {
 // a link that has gone dead, where no packet will come to do that. If the link comes back, the
 // pedals are restored, but the notes that this ended stay ended.
 pub fn Receiver.silence(edit self, edit sounds: List<Event>) {
+  claim @panel.follows(old @panel, sounds)
+
   sounds.clear()
   @panel.silence(edit sounds)
   @needs_whole_state = true

@@ -4,7 +4,7 @@ import ./bitmap { Bitmap }
 import ./events { Event, Knob, Note, Pedal, is_down }
 import ./journal { Journal }
 import ./packet { Sequence }
-import ./panel { Panel, starts_no_note }
+import ./panel { Panel, starts_no_note, tells_all }
 
 pub data Gap {
   // The last packet that was processed before it.
@@ -35,8 +35,13 @@ pub fn repair(edit panel: Panel, journal: Journal, gap: Gap, edit sounds: List<E
   }
 
   claim every event in sounds {
-    if event is :press(note, _) { (old sounds).has(event) or is_due(note, journal, gap) }
+    if event is :press(note, velocity) {
+      (old sounds).has(event)
+        or is_due(note, journal, gap) and velocity == journal.strikes[note].velocity
+    }
   }
+
+  claim tells_all(old panel, old sounds, panel, sounds)
 
   release_keys(edit panel, journal, gap, edit sounds)
   turn_knobs(edit panel, journal, edit sounds)
@@ -53,6 +58,7 @@ fn release_keys(edit panel: Panel, journal: Journal, gap: Gap, edit sounds: List
 
   claim panel.knobs == old panel.knobs and panel.pedals == old panel.pedals
   claim starts_no_note(old sounds, sounds)
+  claim tells_all(old panel, old sounds, panel, sounds)
 
   for note in copy panel.held {
     invariant every other: Note {
@@ -77,6 +83,7 @@ fn turn_knobs(edit panel: Panel, journal: Journal, edit sounds: List<Event>) {
 
   claim panel.held == old panel.held and panel.pedals == old panel.pedals
   claim starts_no_note(old sounds, sounds)
+  claim tells_all(old panel, old sounds, panel, sounds)
 
   for knob in copy journal.turned {
     invariant every other: Knob {
@@ -101,6 +108,7 @@ fn move_pedals(edit panel: Panel, journal: Journal, gap: Gap, edit sounds: List<
 
   claim panel.held == old panel.held and panel.knobs == old panel.knobs
   claim starts_no_note(old sounds, sounds)
+  claim tells_all(old panel, old sounds, panel, sounds)
 
   for pedal in Pedal.all {
     move = journal.pedals[Int(pedal)] else continue
@@ -122,8 +130,13 @@ fn start_notes(edit panel: Panel, journal: Journal, gap: Gap, edit sounds: List<
   }
 
   claim every event in sounds {
-    if event is :press(note, _) { (old sounds).has(event) or is_due(note, journal, gap) }
+    if event is :press(note, velocity) {
+      (old sounds).has(event)
+        or is_due(note, journal, gap) and velocity == journal.strikes[note].velocity
+    }
   }
+
+  claim tells_all(old panel, old sounds, panel, sounds)
 
   claim panel.knobs == old panel.knobs and panel.pedals == old panel.pedals
 

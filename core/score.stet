@@ -1,7 +1,7 @@
 // What was played, in the plainest terms, for claims to compare the code with. None of it is built,
 // and it knows nothing of journals or bitmaps.
 
-import ./events { Event, Knob, Note, Pedal }
+import ./events { Event, Knob, Level, Note, Pedal }
 
 // Something that an event moves.
 pub type Control = key(Note) | pedal(Pedal) | knob(Knob)
@@ -20,6 +20,20 @@ pub spec fn last_event(played: [Event], control: Control) -> Event? {
 
   last = played.last() else return none
   if control_of(last) == control { last } else { last_event(played[..played.size - 1], control) }
+}
+
+// Where an event leaves its control. A key counts as a control with two levels.
+pub spec fn level_of(event: Event) -> Level {
+  match event {
+    :press(_, _) => 127
+    :release(_) => 0
+    :pedal(_, level) | :knob(_, level) => level
+  }
+}
+
+// Where a control is once these events have been played.
+pub spec fn level_after(played: [Event], control: Control, before: Level?) -> Level? {
+  if last_event(played, control) is some(event) { level_of(event) } else { before }
 }
 
 // What one call of `send` was given. A score is a list of these, one for each packet of a session.
