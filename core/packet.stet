@@ -11,10 +11,10 @@
 import cursor { Cursor }
 import leb128
 import ./bitmap { Bitmap }
-import ./events { Event }
+import ./events { Event, Note }
 import ./frame { Damaged }
 import ./journal { Journal }
-import ./score { Bar }
+import ./score { Bar, last_event }
 
 // Packets are numbered from 1, so 0 stands for none. At a million a second, the numbers last for
 // 2,000 years, so they don't wrap.
@@ -43,6 +43,10 @@ pub spec fn Contents.ends(self, score: [Bar]) -> Bool {
     and score.last() == Bar { played: @played, at: @header.sent_at }
     and @journal.sums_up(score[..score.size - 1], @header.checkpoint)
     and @journal.fits(@header)
+}
+
+pub spec fn Contents.is_written_in(self, message: [u8]) -> Bool {
+  message == @bytes() and @journal.fits(@header)
 }
 
 pub spec fn Contents.bytes(self) -> List<u8> {
@@ -231,8 +235,24 @@ fn Packet.try_event(self, i: Size) -> Event? {
 
 // Returns the keys that the packet's own events press or release.
 pub fn Packet.keys(self) -> Bitmap {
+  claim every written: Contents {
+    if @has(written) {
+      every note: Note {
+        result.has(note) == (last_event(written.played, :key(note)) is not none)
+      }
+    }
+  }
+
   var keys = Bitmap()
   for i in 0..@event_count() {
+    invariant every written: Contents {
+      if @has(written) {
+        every note: Note {
+          keys.has(note) == (last_event(written.played[..i], :key(note)) is not none)
+        }
+      }
+    }
+
     if @event(i) is :press(note, _) | :release(note) { keys.add(note) }
   }
 

@@ -63,6 +63,7 @@ pub fn Panel.play(edit self, event: Event, edit sounds: List<Event>) {
 pub fn Panel.silence(edit self, edit sounds: List<Event>) {
   claim every note: Note { not @held.has(note) }
   claim every pedal: Pedal { @pedal(pedal) == 0 }
+  claim @knobs == old @knobs
   claim starts_no_note(old sounds, sounds)
   claim tells_all(old self, old sounds, self, sounds)
 

@@ -1,11 +1,13 @@
 // The synthesizer's end of the link.
 
+import ./bitmap { Bitmap }
 import ./confirmation { Confirmation }
 import ./events { Event, Knob, Level, Note, Pedal }
 import ./frame { Damaged }
-import ./packet { Header, Sequence, Session }
-import ./panel { Panel }
+import ./packet { Contents, Header, Packet, Sequence, Session }
+import ./panel { Panel, tells_all }
 import ./repair { Gap }
+import ./score { Control, level_after }
 
 pub type Outcome =
   // The packet was the next one, and its events were played.
@@ -73,7 +75,25 @@ pub fn Receiver.receive(edit self, message: [u8], now: Moment, edit sounds: List
   // The sounds bring the synthesizer to just the state that's recorded here.
   claim @panel.follows(old @panel, sounds)
 
+  // Whatever a sender writes is accepted, and has just the effect that the specs below give it.
+  claim every sent: Contents {
+    if sent.is_written_in(message) { succeeds and result == outcome_of(old self, sent.header) }
+  }
+
+  claim every sent: Contents {
+    if sent.is_written_in(message) and succeeds and result is :in_order | :repaired {
+      has_played(old self, sent, now, self, sounds)
+    }
+  }
+
+  claim if succeeds and result is :needs_whole_state {
+    identical(self, Receiver { ..old self, needs_whole_state: true })
+  }
+
   sounds.clear()
+
+  // Each step below keeps this true. Starting from it makes the proof much quicker.
+  prove @panel.follows(old @panel, sounds)
   arrived = packet.read(message)
   header = arrived.header
   if header.session < @session { return :earlier_session }
@@ -104,11 +124,31 @@ pub fn Receiver.receive(edit self, message: [u8], now: Moment, edit sounds: List
     repair.repair(edit @panel, journal, gap, edit sounds)
   }
 
-  for i in 0..arrived.event_count() { @panel.play(arrived.event(i), edit sounds) }
+  play_events(edit @panel, arrived, edit sounds)
   @session = header.session
   @latest = header.sequence
   @needs_whole_state = false
   if is_next { :in_order } else { :repaired }
+}
+
+fn play_events(edit panel: Panel, arrived: Packet, edit sounds: List<Event>) {
+  claim every sent: Contents {
+    if arrived.has(sent) { panel.follows(old panel, sent.played) }
+  }
+
+  claim every sound in sounds {
+    sound is :release(_) or arrived.has_event(sound) or (old sounds).has(sound)
+  }
+
+  claim tells_all(old panel, old sounds, panel, sounds)
+
+  for i in 0..arrived.event_count() {
+    invariant every sent: Contents {
+      if arrived.has(sent) { panel.follows(old panel, sent.played[..i]) }
+    }
+
+    panel.play(arrived.event(i), edit sounds)
+  }
 }
 
 // Replaces what's in `out` with a message for `Sender.confirm`. Send one after each packet, even a
@@ -133,4 +173,66 @@ pub fn Receiver.silence(edit self, edit sounds: List<Event>) {
 // Whether this packet, or one that was sent after it, has been processed.
 spec fn Receiver.has_passed(self, header: Header) -> Bool {
   header.session < @session or header.session == @session and header.sequence <= @latest
+}
+
+// The last packet of this one's session that has been processed, or 0.
+pub spec fn last_seen_by(receiver: Receiver, header: Header) -> Sequence {
+  if header.session == receiver.session { receiver.latest } else { 0 }
+}
+
+pub spec fn outcome_of(receiver: Receiver, header: Header) -> Outcome {
+  last_seen = last_seen_by(receiver, header)
+  if header.session < receiver.session { return :earlier_session }
+  if header.sequence <= last_seen { return :stale }
+  if receiver.needs_whole_state {
+    return if header.checkpoint == 0 { :repaired } else { :needs_whole_state }
+  }
+
+  if header.checkpoint > last_seen { return :needs_whole_state }
+  if header.sequence == last_seen + 1 { :in_order } else { :repaired }
+}
+
+// Whether `after` and `sounds` are what comes of playing the packet.
+pub spec fn has_played(
+  before: Receiver,
+  sent: Contents,
+  now: Moment,
+  after: Receiver,
+  sounds: [Event],
+) -> Bool {
+  after == Receiver {
+    lateness_limit: before.lateness_limit,
+    session: sent.header.session,
+    latest: sent.header.sequence,
+    panel: after.panel,
+  }
+    and (every control: Control {
+      after.panel.level(control)
+        == level_after(sent.played, control, caught_up(before, sent, now, control))
+    })
+    and every sound in sounds {
+      if sound is :press(note, velocity) and not sent.played.has(sound) {
+        strike = sent.journal.strikes[note]
+        sent.journal.pressed.has(note)
+          and strike.packet > last_seen_by(before, sent.header)
+          and strike.velocity == velocity
+          and now - strike.at <= before.lateness_limit
+      }
+    }
+}
+
+// Where a control is after any repair, if the packet's own events leave it alone.
+spec fn caught_up(receiver: Receiver, sent: Contents, now: Moment, control: Control) -> Level? {
+  is_silenced = sent.header.session > receiver.session and control is not :knob(_)
+  before = if is_silenced { some(0) } else { receiver.panel.level(control) }
+  if outcome_of(receiver, sent.header) == :in_order { return before }
+
+  gap = Gap {
+    last_seen: last_seen_by(receiver, sent.header),
+    superseded: Bitmap(),
+    now: max(now, sent.header.sent_at),
+    lateness_limit: receiver.lateness_limit,
+  }
+
+  repair.level_after_repair(control, before, sent.journal, gap)
 }

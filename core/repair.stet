@@ -1,10 +1,11 @@
 // The smallest correction that brings a receiver up to date after a gap.
 
 import ./bitmap { Bitmap }
-import ./events { Event, Knob, Note, Pedal, is_down }
+import ./events { Event, Knob, Level, Note, Pedal, is_down }
 import ./journal { Journal }
 import ./packet { Sequence }
 import ./panel { Panel, starts_no_note, tells_all }
+import ./score { Control }
 
 pub data Gap {
   // The last packet that was processed before it.
@@ -173,4 +174,23 @@ pub spec fn is_due(note: Note, journal: Journal, gap: Gap) -> Bool {
   was_pressed_in(gap, note, journal)
     and not gap.superseded.has(note)
     and gap.now.micros() - journal.strikes[note].at.micros() <= gap.lateness_limit.micros()
+}
+
+pub spec fn level_after_repair(
+  control: Control,
+  before: Level?,
+  journal: Journal,
+  gap: Gap,
+) -> Level? {
+  match control {
+    :key(note) => if is_due(note, journal, gap) {
+      127
+    } else if has_ended(note, journal, gap) {
+      0
+    } else {
+      before
+    }
+    :pedal(pedal) => journal.pedals[Int(pedal)]?.level else before
+    :knob(knob) => if journal.turned.has(knob) { journal.knobs[knob] } else { before }
+  }
 }
