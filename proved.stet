@@ -1,116 +1,146 @@
-// This file is only here for its proof, which is that journals and repairs fit together. It hands
-// each journal straight to the repair, so it says nothing about how packets are written or read.
+// The package's promises, proved of the calls that a user makes and the bytes that they write.
+//
+// A Stage is a Sender and a Receiver with the worst of links between them. Its methods are all that
+// can happen, and they may be called in any order, so its claims hold after any run.
 
-import ./core/bitmap { Bitmap }
-import ./core/events { Event, Knob, Note, Pedal }
-import ./core/history { History }
-import ./core/packet { Header, Sequence }
+part proofs/stage
+
+import ./core/events { Event, Knob, Level, Note, Pedal }
+import ./core/packet { Contents, Session }
 import ./core/panel { Panel }
-import ./core/repair { Gap }
-
-// A packet that's overtaken is dropped when it arrives, so here it counts as lost.
-pub type Step =
-  | lose(List<Event>, Moment)
-  | deliver(List<Event>, Moment, Arrival)
-  | confirm(Sequence)
-  | ask_for_whole_state
-
-pub data Arrival { now: Moment, lateness_limit: Duration, superseded: Bitmap }
-
-// One synthesizer is on a cable and gets every event, and the other is across the link.
-data Run {
-  history: History = History(),
-  cabled: Panel = Panel(),
-  remote: Panel = Panel(),
-  sent: Sequence = 0,
-  last_seen: Sequence = 0,
+import ./core/receiver {
+  Outcome, Receiver, has_played, last_seen_by, limit_of, newest_of, outcome_of, panel_of,
+  wants_whole_state,
 }
+import ./core/score { Bar, Control, change_after, last_change, level_after, level_in }
+import ./core/sender { Sender, next_packet, score_of, session_of }
 
-// Returns the two synthesizers after any steps, from the start of a session.
-pub fn play_both(steps: [Step]) -> (Panel, Panel) {
-  claim if steps.last() is some(:deliver(_, _, _)) { is_faithful(result.1, result.0) }
-
-  var run = Run {}
-  for at, step in steps {
-    invariant run.is_sound()
-    invariant if steps[..at].last() is some(:deliver(_, _, _)) {
-      is_faithful(run.remote, run.cabled)
-    }
-
-    match step {
-      :lose(played, sent_at) => run.send(played, sent_at, arrives: false)
-      :deliver(played, sent_at, arrival) => {
-        run.catch_up(arrival)
-        run.send(played, sent_at, arrives: true)
-      }
-      // A receiver only confirms what it has seen.
-      :confirm(sequence) => if sequence <= run.last_seen { run.history.trim(sequence) }
-      :ask_for_whole_state => run.history.rewind()
-    }
+pub type Stage {
+  sender: Sender,
+  receiver: Receiver,
+  // Every packet of every session, since any of them may still arrive.
+  pub readonly sent: List<Sent> = [],
+  // Everything that the synthesizer has been told since it started.
+  pub readonly heard: List<Event> = [],
+  // The score as far as the last packet that the receiver played.
+  seen: ProofOnly<List<Bar>> = proof_only([]),
+}
+  claim panel_of(@receiver).follows(Panel(), @heard)
+  claim has_kept_up(@receiver, @seen)
+  claim comes_before(newest_of(@receiver).session, @seen, session_of(@sender), score_of(@sender))
+  claim every each in @sent {
+    comes_before(each.session(), each.score, session_of(@sender), score_of(@sender))
+      and agree(newest_of(@receiver).session, @seen, each.session(), each.score)
+  }
+  claim every a in @sent {
+    every b in @sent { agree(a.session(), a.score, b.session(), b.score) }
   }
 
-  (run.cabled, run.remote)
-}
+// A packet, and what had been played in its session when it was sent.
+pub type Sent { bytes: List<u8>, contents: ProofOnly<Contents>, score: ProofOnly<List<Bar>> }
+  claim @contents.is_written_in(@bytes) and @contents.ends(@score)
 
-// No key is held that the player has released, and the pedals and knobs match exactly.
-pub spec fn is_faithful(remote: Panel, cabled: Panel) -> Bool {
+spec fn Sent.session(self) -> Session { @contents.header.session }
+
+// The main promise: no key is held that the player has released, every pedal is exactly where the
+// player left it, and so is every knob that has been turned.
+pub spec fn is_faithful(heard: [Event], score: [Bar]) -> Bool {
   (every note: Note {
-    if remote.held.has(note) { cabled.held.has(note) }
+    if is_held(heard, note) { last_change(score, :key(note))?.event is some(:press(_, _)) }
   })
-    and (every pedal: Pedal { remote.pedal(pedal) == cabled.pedal(pedal) })
-    and every knob: Knob { remote.knob(knob) == cabled.knob(knob) }
-}
-
-fn Run.catch_up(edit self, arrival: Arrival) {
-  proved require @is_sound()
-  claim @is_sound() and is_faithful(@remote, @cabled)
-
-  if @last_seen == @sent { return }
-  Arrival { now, lateness_limit, superseded } = arrival
-  gap = Gap { last_seen: @last_seen, superseded, now, lateness_limit }
-  var sounds = List<Event>()
-  repair.repair(edit @remote, @history.journal, gap, edit sounds)
-}
-
-fn Run.send(edit self, played: [Event], sent_at: Moment, arrives: Bool) {
-  proved require @is_sound() and if arrives { is_faithful(@remote, @cabled) }
-  claim @is_sound() and if arrives { is_faithful(@remote, @cabled) }
-
-  @sent += 1
-  header = Header { session: 0, sequence: @sent, checkpoint: @history.checkpoint, sent_at }
-  if arrives { @last_seen = @sent }
-  var sounds = List<Event>()
-  for event in played {
-    // An event that reaches both synthesizers keeps them in step.
-    invariant @is_sound() and if arrives { is_faithful(@remote, @cabled) }
-
-    @history.record_event(event, header)
-    @cabled.play(event, edit sounds)
-    if arrives { @remote.play(event, edit sounds) }
-  }
-}
-
-// The history describes the cabled synthesizer, and the remote one is right about everything that
-// hasn't changed since the last packet that it saw.
-spec fn Run.is_sound(self) -> Bool {
-  @history.checkpoint <= @last_seen <= @sent
-    and (every note: Note {
-      @history.held.has(note) == @cabled.held.has(note)
-        and @history.key_changed_in[note] <= @sent
-        and if @history.key_changed_in[note] <= @last_seen and @remote.held.has(note) {
-          @cabled.held.has(note)
-        }
+    and (every pedal: Pedal {
+      level(heard, :pedal(pedal)) == (level_in(score, :pedal(pedal)) else 0)
     })
-    and (every knob: Knob {
-      changed_in = @history.knob_changed_in[knob]
-      changed_in <= @sent
-        and (if changed_in > 0 { @cabled.knob(knob) == @history.journal.knobs[knob] })
-        and if changed_in <= @last_seen { @remote.knob(knob) == @cabled.knob(knob) }
-    })
-    and every pedal: Pedal {
-      past = @history.pedals[Int(pedal)]
-      past.changed_in <= @sent
-        and @cabled.pedal(pedal) == past.level
-        and if past.changed_in <= @last_seen { @remote.pedal(pedal) == past.level }
+    and every knob: Knob {
+      if level_in(score, :knob(knob)) is some(turned_to) { level(heard, :knob(knob)) == turned_to }
     }
+}
+
+pub spec fn is_held(heard: [Event], note: Note) -> Bool {
+  score.last_event(heard, :key(note)) is some(:press(_, _))
+}
+
+// Where a synthesizer has a control. Keys and pedals start at 0, and a knob has no level.
+pub spec fn level(heard: [Event], control: Control) -> Level? {
+  level_after(heard, control, if control is :knob(_) { none } else { 0 })
+}
+
+spec fn is_untouched(control: Control, receiver: Receiver, arrived: Sent) -> Bool {
+  change_after(last_seen_by(receiver, arrived.contents.header), arrived.score, control) is none
+    and (control is :knob(_)
+      or control is :key(_) and arrived.session() == newest_of(receiver).session)
+}
+
+pub fn Stage.new(session: Session, lateness_limit: Duration) -> Stage {
+  Stage { sender: Sender(session), receiver: Receiver(lateness_limit) }
+}
+
+pub fn Stage.send(edit self, played: [Event], now: Moment) {
+  spec before = @sender
+  var bytes = List<u8>()
+  @sender.send(played, now, edit bytes)
+  @sent.push(Sent {
+    bytes,
+    contents: proof_only(next_packet(before, played, now)),
+    score: proof_only(score_of(@sender)),
+  })
+}
+
+// Any packet may arrive, at any time and any number of times. One that never does is lost.
+pub fn Stage.deliver(edit self, index: Size, now: Moment) -> Outcome {
+  require index < @sent.size
+  spec arrived = (old @sent)[index]
+  claim succeeds
+  claim if succeeds and result is :in_order | :repaired { is_faithful(@heard, arrived.score) }
+
+  // A key or knob that the player hasn't touched since the last packet is left alone, except that
+  // a new session ends the old one's notes.
+  claim every control: Control {
+    if is_untouched(control, old @receiver, arrived) {
+      level(@heard, control) == level(old @heard, control)
+    }
+  }
+
+  spec before = @receiver
+  var receiver = @receiver, sounds = List<Event>()
+  outcome = receiver.receive(@sent[index].bytes, now, edit sounds)
+  proof sounds_add_up(panel_of(before), panel_of(receiver), @heard, sounds)
+  @heard.extend(sounds)
+  @receiver = receiver
+  if outcome is :in_order | :repaired {
+    proof playing_keeps_up(before, @seen, arrived, now, receiver, sounds)
+    proof playing_is_exact(before, @seen, arrived, now, receiver, sounds)
+    @seen = proof_only(arrived.score)
+    proof keeping_up_is_faithful(receiver, @seen, @heard)
+  }
+
+  outcome
+}
+
+// Any bytes at all may come back: a confirmation that's late or repeated, or even a forged one.
+pub fn Stage.confirm(edit self, message: [u8]) {
+  @sender.confirm(message) catch _ {}
+}
+
+pub fn Stage.restart_keyboard(edit self, session: Session) {
+  proved require session > session_of(@sender)
+
+  @sender = Sender(session)
+}
+
+pub fn Stage.restart_synthesizer(edit self, lateness_limit: Duration) {
+  @receiver = Receiver(lateness_limit)
+  @heard = []
+  @seen = proof_only([])
+}
+
+pub fn Stage.silence(edit self) {
+  claim every note: Note { not is_held(@heard, note) }
+  claim every pedal: Pedal { level(@heard, :pedal(pedal)) == 0 }
+
+  spec before = @receiver
+  var sounds = List<Event>()
+  @receiver.silence(edit sounds)
+  proof sounds_add_up(panel_of(before), panel_of(@receiver), @heard, sounds)
+  @heard.extend(sounds)
 }

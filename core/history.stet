@@ -145,7 +145,7 @@ pub fn History.record(edit self, played: [Event], header: Header) {
   }
 }
 
-pub fn History.record_event(edit self, event: Event, header: Header) {
+fn History.record_event(edit self, event: Event, header: Header) {
   require header.sequence > @checkpoint
   claim @checkpoint == old @checkpoint
   claim every control: Control {

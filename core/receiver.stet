@@ -175,6 +175,18 @@ spec fn Receiver.has_passed(self, header: Header) -> Bool {
   header.session < @session or header.session == @session and header.sequence <= @latest
 }
 
+// ## For proofs
+// These aren't methods, so that they stay out of the package's interface.
+
+pub spec fn panel_of(receiver: Receiver) -> Panel { receiver.panel }
+pub spec fn limit_of(receiver: Receiver) -> Duration { receiver.lateness_limit }
+pub spec fn wants_whole_state(receiver: Receiver) -> Bool { receiver.needs_whole_state }
+
+// The newest packet that has been processed.
+pub spec fn newest_of(receiver: Receiver) -> Confirmation {
+  Confirmation { session: receiver.session, sequence: receiver.latest }
+}
+
 // The last packet of this one's session that has been processed, or 0.
 pub spec fn last_seen_by(receiver: Receiver, header: Header) -> Sequence {
   if header.session == receiver.session { receiver.latest } else { 0 }

@@ -68,3 +68,26 @@ pub spec fn last_change(score: [Bar], control: Control) -> Change? {
 pub spec fn change_after(packet: Int, score: [Bar], control: Control) -> Change? {
   if last_change(score, control) is some(found) and found.packet > packet { found } else { none }
 }
+
+// Where the score leaves a control, if it ever moves it.
+pub spec fn level_in(score: [Bar], control: Control) -> Level? {
+  if last_change(score, control) is some(found) { level_of(found.event) } else { none }
+}
+
+pub proof fn quiet_bars_change_nothing(start: [Bar], score: [Bar], control: Control) {
+  require start.is_prefix_of(score)
+  claim if change_after(start.size, score, control) is none {
+    last_change(score, control) == last_change(start, control)
+  }
+
+  if start.size < score.size {
+    quiet_bars_change_nothing(start, score[..score.size - 1], control)
+  }
+}
+
+pub proof fn later_events_win(first: [Event], then: [Event], control: Control) {
+  claim last_event(first + then, control)
+    == (last_event(then, control) else last_event(first, control))
+
+  if then.size > 0 { later_events_win(first, then[..then.size - 1], control) }
+}

@@ -1,0 +1,144 @@
+// Why a Stage's claims hold.
+
+part of proved
+
+// Whether the first is an earlier point in the keyboard's life than the second, or the same one.
+spec fn comes_before(session: Session, start: [Bar], later_session: Session, whole: [Bar]) -> Bool {
+  session < later_session or session == later_session and start.is_prefix_of(whole)
+}
+
+// Within a session, a shorter score is the start of a longer one.
+spec fn agree(session: Session, start: [Bar], other_session: Session, whole: [Bar]) -> Bool {
+  if session == other_session and start.size <= whole.size { start.is_prefix_of(whole) }
+}
+
+// The receiver is faithful to the score that it has seen, except that `silence` lifts the pedals.
+spec fn has_kept_up(receiver: Receiver, seen: [Bar]) -> Bool {
+  opaque
+  seen.size == newest_of(receiver).sequence
+    and every control: Control { has_kept_up_with(control, receiver, seen) }
+}
+
+spec fn has_kept_up_with(control: Control, receiver: Receiver, seen: [Bar]) -> Bool {
+  at = panel_of(receiver).level(control)
+  played = level_in(seen, control)
+  match control {
+    :key(_) => at == 0 or at == played
+    :pedal(_) => at == (played else 0) or at == 0 and wants_whole_state(receiver)
+    :knob(_) => played is none or at == played
+  }
+}
+
+proof fn sounds_add_up(before: Panel, after: Panel, heard: [Event], sounds: [Event]) {
+  require before.follows(Panel(), heard), after.follows(before, sounds)
+  claim after.follows(Panel(), heard + sounds)
+
+  prove every control: Control {
+    after.level(control) == level_after(heard + sounds, control, Panel().level(control))
+  } by {
+    score.later_events_win(heard, sounds, control)
+  }
+}
+
+proof fn keeping_up_is_faithful(receiver: Receiver, seen: [Bar], heard: [Event]) {
+  require has_kept_up(receiver, seen), not wants_whole_state(receiver)
+  require panel_of(receiver).follows(Panel(), heard)
+  claim is_faithful(heard, seen)
+
+  prove every note: Note { has_kept_up_with(:key(note), receiver, seen) }
+  prove every pedal: Pedal { has_kept_up_with(:pedal(pedal), receiver, seen) }
+  prove every knob: Knob { has_kept_up_with(:knob(knob), receiver, seen) }
+}
+
+// Whether `before` took this packet, and played it to become `after`.
+spec fn has_taken(
+  before: Receiver,
+  seen: [Bar],
+  arrived: Sent,
+  now: Moment,
+  after: Receiver,
+  sounds: [Event],
+) -> Bool {
+  has_kept_up(before, seen)
+    and agree(newest_of(before).session, seen, arrived.session(), arrived.score)
+    and outcome_of(before, arrived.contents.header) is :in_order | :repaired
+    and has_played(before, arrived.contents, now, after, sounds)
+}
+
+proof fn playing_keeps_up(
+  before: Receiver,
+  seen: [Bar],
+  arrived: Sent,
+  now: Moment,
+  after: Receiver,
+  sounds: [Event],
+) {
+  require has_taken(before, seen, arrived, now, after, sounds)
+  claim has_kept_up(after, arrived.score)
+
+  prove every control: Control { has_kept_up_with(control, after, arrived.score) } by {
+    playing_keeps_up_with(control, before, seen, arrived, now, after, sounds)
+  }
+}
+
+// Either the packet moves the control, or its journal has the last change, or that change was no
+// later than the checkpoint, and so the receiver had it already.
+proof fn playing_keeps_up_with(
+  control: Control,
+  before: Receiver,
+  seen: [Bar],
+  arrived: Sent,
+  now: Moment,
+  after: Receiver,
+  sounds: [Event],
+) {
+  require has_taken(before, seen, arrived, now, after, sounds)
+  claim has_kept_up_with(control, after, arrived.score) by { cases control }
+
+  earlier = arrived.score[..arrived.score.size - 1]
+  prove has_kept_up_with(control, before, seen)
+  if arrived.session() == newest_of(before).session {
+    score.quiet_bars_change_nothing(seen, earlier, control)
+  }
+}
+
+proof fn playing_is_exact(
+  before: Receiver,
+  seen: [Bar],
+  arrived: Sent,
+  now: Moment,
+  after: Receiver,
+  sounds: [Event],
+) {
+  require has_taken(before, seen, arrived, now, after, sounds)
+  claim every control: Control {
+    if is_untouched(control, before, arrived) {
+      panel_of(after).level(control) == panel_of(before).level(control)
+    }
+  } by {
+    untouched_is_left(control, before, seen, arrived, now, after, sounds)
+  }
+}
+
+proof fn untouched_is_left(
+  control: Control,
+  before: Receiver,
+  seen: [Bar],
+  arrived: Sent,
+  now: Moment,
+  after: Receiver,
+  sounds: [Event],
+) {
+  require has_taken(before, seen, arrived, now, after, sounds)
+  claim if is_untouched(control, before, arrived) {
+    panel_of(after).level(control) == panel_of(before).level(control)
+  } by {
+    cases control
+  }
+
+  earlier = arrived.score[..arrived.score.size - 1]
+  prove has_kept_up_with(control, before, seen)
+  if arrived.session() == newest_of(before).session {
+    score.quiet_bars_change_nothing(seen, earlier, control)
+  }
+}
