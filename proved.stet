@@ -5,6 +5,7 @@
 
 part proofs/stage
 
+import ./core/confirmation { Confirmation }
 import ./core/events { Event, Knob, Level, Note, Pedal }
 import ./core/packet { Contents, Session }
 import ./core/panel { Panel }
@@ -22,6 +23,8 @@ pub type Stage {
   pub readonly sent: List<Sent> = [],
   // Everything that the synthesizer has been told since it started.
   pub readonly heard: List<Event> = [],
+  // The newest packet that it has played is the last of this many.
+  pub readonly processed: Size = 0,
   // The score as far as the last packet that the receiver played.
   seen: ProofOnly<List<Bar>> = proof_only([]),
 }
@@ -32,6 +35,11 @@ pub type Stage {
     comes_before(each.session(), each.score, session_of(@sender), score_of(@sender))
       and agree(newest_of(@receiver).session, @seen, each.session(), each.score)
   }
+  claim @processed <= @sent.size
+  claim every i, each in @sent { (i < @processed) == not is_newer(each, newest_of(@receiver)) }
+  claim every j, b in @sent {
+    every i in 0..j { is_newer(b, @sent[i].name()) }
+  }
   claim every a in @sent {
     every b in @sent { agree(a.session(), a.score, b.session(), b.score) }
   }
@@ -41,6 +49,15 @@ pub type Sent { bytes: List<u8>, contents: ProofOnly<Contents>, score: ProofOnly
   claim @contents.is_written_in(@bytes) and @contents.ends(@score)
 
 spec fn Sent.session(self) -> Session { @contents.header.session }
+
+spec fn Sent.name(self) -> Confirmation {
+  Confirmation { session: @session(), sequence: @contents.header.sequence }
+}
+
+spec fn is_newer(packet: Sent, than: Confirmation) -> Bool {
+  packet.session() > than.session
+    or packet.session() == than.session and packet.score.size > than.sequence
+}
 
 // The main promise: no key is held that the player has released, every pedal is exactly where the
 // player left it, and so is every knob that has been turned.
@@ -69,6 +86,28 @@ spec fn is_untouched(control: Control, receiver: Receiver, arrived: Sent) -> Boo
   change_after(last_seen_by(receiver, arrived.contents.header), arrived.score, control) is none
     and (control is :knob(_)
       or control is :key(_) and arrived.session() == newest_of(receiver).session)
+}
+
+// Whether this press was the last thing to happen to its key before the packet, the receiver hadn't
+// had it, and it's within the limit.
+spec fn is_missed_in_time(
+  press: Event,
+  note: Note,
+  receiver: Receiver,
+  arrived: Sent,
+  now: Moment,
+) -> Bool {
+  earlier = arrived.score[..arrived.score.size - 1]
+  change_after(last_seen_by(receiver, arrived.contents.header), earlier, :key(note)) is some(missed)
+    and missed.event == press
+    and now - earlier[missed.packet - 1].at <= limit_of(receiver)
+}
+
+spec fn is_due(note: Note, receiver: Receiver, arrived: Sent, now: Moment) -> Bool {
+  header = arrived.contents.header
+  change_after(last_seen_by(receiver, header), arrived.score, :key(note)) is some(change)
+    and change.pressed_at is some(at)
+    and (change.packet == header.sequence or max(now, header.sent_at) - at <= limit_of(receiver))
 }
 
 pub fn Stage.new(session: Session, lateness_limit: Duration) -> Stage {
@@ -101,6 +140,35 @@ pub fn Stage.deliver(edit self, index: Size, now: Moment) -> Outcome {
     }
   }
 
+  // A note is only started if it's one of the packet's own, or was missed and is still in time by
+  // the moment that the player really pressed it.
+  claim (old @heard).is_prefix_of(@heard)
+  claim every sound in @heard[old @heard.size..] {
+    if sound is :press(note, _) {
+      arrived.contents.played.has(sound)
+        or is_missed_in_time(sound, note, old @receiver, arrived, now)
+    }
+  }
+
+  // A key that was pressed since the last packet and is still down sounds, unless it's too late.
+  claim if succeeds and result is :in_order | :repaired {
+    every note: Note {
+      if is_due(note, old @receiver, arrived, now) { is_held(@heard, note) }
+    }
+  }
+
+  // Packets are only ever played in the order that they were sent, and so at most once. A newer
+  // one is only dropped if its journal is too short.
+  claim if succeeds {
+    (result is :stale | :earlier_session) == (index < old @processed)
+      and @processed == if result is :in_order | :repaired { index + 1 } else { old @processed }
+      and (result is :in_order | :repaired or @heard == old @heard)
+  }
+
+  claim if index >= old @processed and arrived.contents.header.checkpoint == 0 {
+    succeeds and result is :in_order | :repaired
+  }
+
   spec before = @receiver
   var receiver = @receiver, sounds = List<Event>()
   outcome = receiver.receive(@sent[index].bytes, now, edit sounds)
@@ -108,8 +176,10 @@ pub fn Stage.deliver(edit self, index: Size, now: Moment) -> Outcome {
   @heard.extend(sounds)
   @receiver = receiver
   if outcome is :in_order | :repaired {
-    proof playing_keeps_up(before, @seen, arrived, now, receiver, sounds)
-    proof playing_is_exact(before, @seen, arrived, now, receiver, sounds)
+    spec delivery = Delivery { before, seen: @seen, arrived, now, after: receiver, sounds }
+    proof playing_is_right(delivery)
+    proof no_late_note_starts(delivery)
+    @processed = index + 1
     @seen = proof_only(arrived.score)
     proof keeping_up_is_faithful(receiver, @seen, @heard)
   }
@@ -131,6 +201,7 @@ pub fn Stage.restart_keyboard(edit self, session: Session) {
 pub fn Stage.restart_synthesizer(edit self, lateness_limit: Duration) {
   @receiver = Receiver(lateness_limit)
   @heard = []
+  @processed = 0
   @seen = proof_only([])
 }
 

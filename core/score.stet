@@ -55,7 +55,9 @@ pub spec fn change(event: Event, packet: Int, at: Moment) -> Change {
 
 pub spec fn last_change(score: [Bar], control: Control) -> Change? {
   claim if result is some(found) {
-    control_of(found.event) == control and 1 <= found.packet <= score.size
+    control_of(found.event) == control
+      and 1 <= found.packet <= score.size
+      and found == change(found.event, found.packet, score[found.packet - 1].at)
   }
 
   bar = score.last() else return none

@@ -50,95 +50,58 @@ proof fn keeping_up_is_faithful(receiver: Receiver, seen: [Bar], heard: [Event])
   prove every knob: Knob { has_kept_up_with(:knob(knob), receiver, seen) }
 }
 
-// Whether `before` took this packet, and played it to become `after`.
-spec fn has_taken(
+// A receiver that has kept up with `seen` takes a packet, and plays it.
+spec data Delivery {
   before: Receiver,
-  seen: [Bar],
+  seen: List<Bar>,
   arrived: Sent,
   now: Moment,
   after: Receiver,
-  sounds: [Event],
-) -> Bool {
-  has_kept_up(before, seen)
-    and agree(newest_of(before).session, seen, arrived.session(), arrived.score)
-    and outcome_of(before, arrived.contents.header) is :in_order | :repaired
-    and has_played(before, arrived.contents, now, after, sounds)
+  sounds: List<Event>,
 }
 
-proof fn playing_keeps_up(
-  before: Receiver,
-  seen: [Bar],
-  arrived: Sent,
-  now: Moment,
-  after: Receiver,
-  sounds: [Event],
-) {
-  require has_taken(before, seen, arrived, now, after, sounds)
-  claim has_kept_up(after, arrived.score)
+spec fn Delivery.is_real(self) -> Bool {
+  has_kept_up(@before, @seen)
+    and agree(newest_of(@before).session, @seen, @arrived.session(), @arrived.score)
+    and outcome_of(@before, @arrived.contents.header) is :in_order | :repaired
+    and has_played(@before, @arrived.contents, @now, @after, @sounds)
+}
 
-  prove every control: Control { has_kept_up_with(control, after, arrived.score) } by {
-    playing_keeps_up_with(control, before, seen, arrived, now, after, sounds)
+spec fn Delivery.is_right_about(self, control: Control) -> Bool {
+  at = panel_of(@after).level(control)
+  has_kept_up_with(control, @after, @arrived.score)
+    and (if is_untouched(control, @before, @arrived) { at == panel_of(@before).level(control) })
+    and if control is :key(note) and is_due(note, @before, @arrived, @now) { at == 127 }
+}
+
+proof fn playing_is_right(delivery: Delivery) {
+  require delivery.is_real()
+  claim every control: Control { delivery.is_right_about(control) } by {
+    playing_is_right_about(control, delivery)
   }
+
+  claim has_kept_up(delivery.after, delivery.arrived.score)
 }
 
 // Either the packet moves the control, or its journal has the last change, or that change was no
 // later than the checkpoint, and so the receiver had it already.
-proof fn playing_keeps_up_with(
-  control: Control,
-  before: Receiver,
-  seen: [Bar],
-  arrived: Sent,
-  now: Moment,
-  after: Receiver,
-  sounds: [Event],
-) {
-  require has_taken(before, seen, arrived, now, after, sounds)
-  claim has_kept_up_with(control, after, arrived.score) by { cases control }
+proof fn playing_is_right_about(control: Control, delivery: Delivery) {
+  require delivery.is_real()
+  claim delivery.is_right_about(control) by { cases control }
 
-  earlier = arrived.score[..arrived.score.size - 1]
+  Delivery { before, seen, arrived, .. } = delivery
   prove has_kept_up_with(control, before, seen)
   if arrived.session() == newest_of(before).session {
-    score.quiet_bars_change_nothing(seen, earlier, control)
+    score.quiet_bars_change_nothing(seen, arrived.score[..arrived.score.size - 1], control)
   }
 }
 
-proof fn playing_is_exact(
-  before: Receiver,
-  seen: [Bar],
-  arrived: Sent,
-  now: Moment,
-  after: Receiver,
-  sounds: [Event],
-) {
-  require has_taken(before, seen, arrived, now, after, sounds)
-  claim every control: Control {
-    if is_untouched(control, before, arrived) {
-      panel_of(after).level(control) == panel_of(before).level(control)
+proof fn no_late_note_starts(delivery: Delivery) {
+  require delivery.is_real()
+  claim every sound in delivery.sounds {
+    if sound is :press(note, _) {
+      delivery.arrived.contents.played.has(sound)
+        or is_missed_in_time(sound, note, delivery.before, delivery.arrived, delivery.now)
     }
-  } by {
-    untouched_is_left(control, before, seen, arrived, now, after, sounds)
-  }
-}
-
-proof fn untouched_is_left(
-  control: Control,
-  before: Receiver,
-  seen: [Bar],
-  arrived: Sent,
-  now: Moment,
-  after: Receiver,
-  sounds: [Event],
-) {
-  require has_taken(before, seen, arrived, now, after, sounds)
-  claim if is_untouched(control, before, arrived) {
-    panel_of(after).level(control) == panel_of(before).level(control)
-  } by {
-    cases control
-  }
-
-  earlier = arrived.score[..arrived.score.size - 1]
-  prove has_kept_up_with(control, before, seen)
-  if arrived.session() == newest_of(before).session {
-    score.quiet_bars_change_nothing(seen, earlier, control)
   }
 }
