@@ -14,7 +14,7 @@ import ./core/receiver {
   wants_whole_state,
 }
 import ./core/score { Bar, Control, change_after, last_change, level_after, level_in }
-import ./core/sender { Sender, next_packet, score_of, session_of }
+import ./core/sender { Sender, checkpoint_of, next_packet, score_of, session_of }
 
 pub type Stage {
   sender: Sender,
@@ -190,6 +190,44 @@ pub fn Stage.deliver(edit self, index: Size, now: Moment) -> Outcome {
 // Any bytes at all may come back: a confirmation that's late or repeated, or even a forged one.
 pub fn Stage.confirm(edit self, message: [u8]) {
   @sender.confirm(message) catch _ {}
+}
+
+// The receiver writes a confirmation, and it gets through.
+pub fn Stage.report(edit self) {
+  claim succeeds
+
+  // Whatever has happened, the sender then only stays quiet if the synthesizer is up to date.
+  claim if not @sender.needs_heartbeat() { is_faithful(@heard, score_of(@sender)) }
+
+  var message = List<u8>()
+  @receiver.write_confirmation(edit message)
+  @sender.confirm(message)
+  if not @sender.needs_heartbeat() {
+    proof keeping_up_is_faithful(@receiver, @seen, @heard)
+    proof heartbeats_change_nothing(@heard, @seen, score_of(@sender))
+  }
+}
+
+// The player stops, and the link works. One confirmation and two heartbeats put anything right.
+pub fn Stage.settle(edit self, now: Moment) {
+  claim succeeds and not @sender.needs_heartbeat() and is_faithful(@heard, score_of(@sender))
+
+  @report()
+  if @sender.needs_heartbeat() { @beat(now) }
+  if @sender.needs_heartbeat() { @beat(now) }
+}
+
+fn Stage.beat(edit self, now: Moment) {
+  claim succeeds
+  claim if @sender.needs_heartbeat() {
+    checkpoint_of(@sender) == 0 and checkpoint_of(old @sender) > 0
+  } else {
+    is_faithful(@heard, score_of(@sender))
+  }
+
+  @send([], now)
+  _ = @deliver(@sent.size - 1, now)
+  @report()
 }
 
 pub fn Stage.restart_keyboard(edit self, session: Session) {

@@ -155,6 +155,8 @@ fn play_events(edit panel: Panel, arrived: Packet, edit sounds: List<Event>) {
 // stale one, or less often in return for larger journals. Also send one every 100 ms or so while
 // nothing arrives: a sender that has gone quiet has no other way to learn of a restart here.
 pub fn Receiver.write_confirmation(self, edit out: List<u8>) {
+  claim out == confirmation_of(self).bytes()
+
   sequence = if @needs_whole_state { 0 } else { @latest }
   Confirmation { session: @session, sequence }.write(edit out)
 }
@@ -185,6 +187,11 @@ pub spec fn wants_whole_state(receiver: Receiver) -> Bool { receiver.needs_whole
 // The newest packet that has been processed.
 pub spec fn newest_of(receiver: Receiver) -> Confirmation {
   Confirmation { session: receiver.session, sequence: receiver.latest }
+}
+
+pub spec fn confirmation_of(receiver: Receiver) -> Confirmation {
+  newest = newest_of(receiver)
+  if receiver.needs_whole_state { Confirmation { ..newest, sequence: 0 } } else { newest }
 }
 
 // The last packet of this one's session that has been processed, or 0.

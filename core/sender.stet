@@ -150,6 +150,7 @@ pub fn Sender.confirm(edit self, message: [u8]) fails Damaged | NeverSent {
 // These aren't methods, so that they stay out of the package's interface.
 
 pub spec fn session_of(sender: Sender) -> Session { sender.session }
+pub spec fn checkpoint_of(sender: Sender) -> Sequence { sender.history.checkpoint }
 pub spec fn score_of(sender: Sender) -> List<Bar> { sender.bars }
 
 pub spec fn next_packet(sender: Sender, played: List<Event>, now: Moment) -> Contents {

@@ -50,6 +50,15 @@ proof fn keeping_up_is_faithful(receiver: Receiver, seen: [Bar], heard: [Event])
   prove every knob: Knob { has_kept_up_with(:knob(knob), receiver, seen) }
 }
 
+proof fn heartbeats_change_nothing(heard: [Event], seen: [Bar], whole: [Bar]) {
+  require is_faithful(heard, seen), seen.is_prefix_of(whole), score.is_quiet_after(seen.size, whole)
+  claim is_faithful(heard, whole)
+
+  if seen.size < whole.size {
+    heartbeats_change_nothing(heard, seen, whole[..whole.size - 1])
+  }
+}
+
 // A receiver that has kept up with `seen` takes a packet, and plays it.
 spec data Delivery {
   before: Receiver,
