@@ -119,6 +119,7 @@ pub spec fn Journal.bytes(self, header: Header) -> List<u8> {
 }
 
 pub fn Journal.write(self, header: Header, edit out: List<u8>) {
+  proved require @fits(header)
   claim out == old out + @bytes(header)
 
   out.push(@flags())
@@ -214,9 +215,14 @@ spec fn Journal.strikes_bytes(self, keys: Bitmap, header: Header) -> List<u8> {
 }
 
 fn Journal.write_strikes(self, header: Header, edit out: List<u8>) {
+  proved require @fits(header)
   claim out == old out + @strikes_bytes(@pressed, header)
 
   for note in copy @pressed {
+    invariant every other: Note {
+      if _rest.has(other) { @pressed.has(other) }
+    }
+
     invariant out + @strikes_bytes(_rest, header) == old out + @strikes_bytes(@pressed, header)
 
     write_strike(@strikes[note], header, edit out)
@@ -264,6 +270,7 @@ spec fn strike_bytes(strike: Strike, header: Header) -> List<u8> {
 }
 
 fn write_strike(strike: Strike, header: Header, edit out: List<u8>) {
+  proved require header.spans(strike.packet)
   claim out == old out + strike_bytes(strike, header)
 
   out.push(strike.velocity)
@@ -336,6 +343,7 @@ spec fn Journal.pedals_bytes(self, header: Header) -> List<u8> {
 }
 
 fn Journal.write_pedals(self, header: Header, edit out: List<u8>) {
+  proved require @fits(header)
   claim out == old out + @pedals_bytes(header)
 
   for move in @pedals { write_move(move, header, edit out) }
@@ -369,6 +377,7 @@ spec fn move_bytes(entry: PedalMove?, header: Header) -> List<u8> {
 }
 
 fn write_move(entry: PedalMove?, header: Header, edit out: List<u8>) {
+  proved require move_fits(entry, header)
   claim out == old out + move_bytes(entry, header)
 
   move = entry else return
@@ -399,6 +408,7 @@ spec fn earlier_packet_bytes(earlier: Sequence, header: Header) -> List<u8> {
 }
 
 fn write_earlier_packet(earlier: Sequence, header: Header, edit out: List<u8>) {
+  proved require header.spans(earlier)
   claim out == old out + earlier_packet_bytes(earlier, header)
 
   distance = u64.of(header.sequence - earlier) else panic("a journal only has earlier packets")

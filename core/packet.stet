@@ -66,6 +66,7 @@ pub spec fn Packet.has(self, written: Contents) -> Bool {
 }
 
 pub fn write(header: Header, played: [Event], changes: Journal, edit out: List<u8>) {
+  proved require changes.fits(header)
   claim out == Contents { header, played, journal: changes }.bytes()
 
   frame.begin(:packet, edit out)

@@ -41,6 +41,8 @@ pub fn Sender.new(session: Session) -> Sender {
 // Replaces what's in `out` with the next packet, which has the events that were played at `now`.
 // A list that's passed again keeps its memory. A packet with no events is a heartbeat.
 pub fn Sender.send(edit self, played: [Event], now: Moment, edit out: List<u8>) {
+  claim never panics except [run_out_of_numbers]
+
   // The packet has these events and a true journal, including the time of each press.
   spec sent = next_packet(old self, played, now)
   claim @bars == old @bars + [Bar { played, at: now }]
@@ -51,7 +53,7 @@ pub fn Sender.send(edit self, played: [Event], now: Moment, edit out: List<u8>) 
   claim @needs_heartbeat() == (not played.is_empty() or (old self).needs_heartbeat())
   claim @news_after < @latest
 
-  @latest += 1
+  @latest = Sequence.of(@latest + 1) else run_out_of_numbers()
   header = Header {
     session: @session,
     sequence: @latest,
@@ -69,6 +71,8 @@ pub fn Sender.send(edit self, played: [Event], now: Moment, edit out: List<u8>) 
     @news_after = @latest - 1
   }
 }
+
+fn run_out_of_numbers() -> never { panic("a session has at most 2^56 packets") }
 
 // A loss is only repaired by a later packet. So while this is true, send a heartbeat whenever
 // nothing has been played for a few milliseconds, or the last release of a song could be lost.
