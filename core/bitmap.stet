@@ -72,7 +72,7 @@ pub Bitmap is Iterator {
 
     if @is_empty() { return none }
     lowest = @lowest()
-    @remove(lowest)
+    if @low != 0 { @low &= @low - 1 } else { @high &= @high - 1 }
     lowest
   }
 }
