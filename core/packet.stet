@@ -120,7 +120,7 @@ spec fn Header.bytes(self) -> List<u8> {
     + time_bytes(@sent_at)
 }
 
-fn Header.write(self, edit out: List<u8>) {
+inline fn Header.write(self, edit out: List<u8>) {
   claim out == old out + @bytes()
 
   leb128.put(edit out, @session)
