@@ -86,6 +86,23 @@ test "a packet with an impossible field is refused whole" {
   expect_malformed(concat([third[..18], [0x00, 0x01, 0x01], third[21..]]))
 }
 
+test "a new session's packet with a malformed journal doesn't end the old session's notes" {
+  // It's the third packet of session 2, and its journal has an unknown chapter.
+  expect_malformed(concat([[0xf4, 2, 3, 3], third[4..17], [0b1_000_000]]))
+}
+
+test "a malformed confirmation is refused, and trims nothing" {
+  var rig = Rig {}
+  rig.lose([:press(c, 80)])
+  size = rig.journal_size()
+  expect rig.sender.confirm(sealed([0xf5, 1])) fails :malformed
+  expect rig.sender.confirm(sealed([0xf5, 1, 1, 0])) fails :malformed
+
+  // This session would be 1 if it were cut to 32 bits.
+  expect rig.sender.confirm(sealed([0xf5, 0x81, 0x80, 0x80, 0x80, 0x10, 1])) fails :malformed
+  expect rig.journal_size() == size
+}
+
 test "no bytes with a good checksum crash either end" (changes: List<(u8, u8)>, tail: List<u8>) {
   var rig = before_third(), bytes = third
   for (at, byte) in changes { bytes[Int(at) % bytes.size] = byte }

@@ -83,3 +83,12 @@ test "a missed note that's already over isn't played" {
   rig.lose([:release(c)])
   expect rig.deliver([:release(e), :press(g, 99)]) == [:press(g, 99)]
 }
+
+test "the limit is 40 ms unless it's given" {
+  var rig = Rig {}
+  rig.lose([:press(c, 80)])
+  rig.now += 1us
+  rig.lose([:press(e, 90)])
+  rig.now += 40ms
+  expect rig.deliver([]) == [:press(e, 90)]
+}

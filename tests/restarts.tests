@@ -33,6 +33,18 @@ test "packets and confirmations from before a restart do nothing" {
   expect rig.sounds.is_empty()
 }
 
+test "a keyboard that has been replaced ignores its successor's confirmations" {
+  var rig = Rig {}, successor = Rig { sender: Sender(session: 2) }
+  _ = rig.deliver([:press(c, 80)])
+  _ = successor.deliver([])
+  rig.sender.confirm(successor.confirmation())
+  expect rig.journal_size() > 0 and rig.sender.needs_heartbeat()
+
+  rig.confirm()
+  rig.sender.confirm(successor.confirmation())
+  expect not rig.sender.needs_heartbeat()
+}
+
 test "a receiver that joins late asks for what has left the journal" {
   var rig = Rig {}
   _ = rig.deliver([:press(c, 80), :pedal(:sustain, 127), :knob(7, 99)])
