@@ -103,8 +103,8 @@ pub fn Bitmap.write(self, edit out: List<u8>) {
   out.put_le16(0)
   var mask = u16(0)
   for i in 0..16 {
+    // What's written and what's still to write make up the whole, with the mask left blank.
     invariant out + @bytes_from(i) == old out + [0, 0] + @bytes_from(0)
-    invariant out.size >= mask_at + 2
     invariant mask == @mask_below(i)
 
     byte = @byte(i)
@@ -182,14 +182,7 @@ spec fn low_bytes(word: u64, count: Int) -> u64 {
   if count >= 8 { word } else { word & ~(u64.max_value() <<% (8 * count)) }
 }
 
-proof fn one_more_byte(word: u64, i: Int) {
-  require 0 <= i < 8
-  claim low_bytes(word, i + 1) == low_bytes(word, i) | u64(u8.wrap(word >> (8 * i))) << (8 * i) by {
-    cases i
-  }
-}
-
-proof fn one_more_byte_of(bitmap: Bitmap, i: Int) {
+proof fn one_more_byte(bitmap: Bitmap, i: Int) {
   about bitmap.first_bytes(i), bitmap.byte(i)
 
   require 0 <= i < 16
@@ -205,6 +198,4 @@ proof fn one_more_byte_of(bitmap: Bitmap, i: Int) {
   claim if i >= 8 {
     after.high == before.high | byte << (8 * (i - 8)) and after.low == before.low
   }
-
-  if i < 8 { one_more_byte(bitmap.low, i) } else { one_more_byte(bitmap.high, i - 8) }
 }

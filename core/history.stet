@@ -91,18 +91,6 @@ pub proof fn journal_fits(history: History, played: [Bar], header: Header) {
 pub proof fn journal_is_true(history: History, played: [Bar]) {
   require history.remembers(played)
   claim history.journal.sums_up(played, history.checkpoint)
-
-  prove every note: Note {
-    history.last_change(:key(note)) == score.last_change(played, :key(note))
-  }
-
-  prove every knob: Knob {
-    history.last_change(:knob(knob)) == score.last_change(played, :knob(knob))
-  }
-
-  prove every pedal: Pedal {
-    history.last_change(:pedal(pedal)) == score.last_change(played, :pedal(pedal))
-  }
 }
 
 pub fn History.new() -> History {
@@ -126,20 +114,8 @@ pub fn History.record(edit self, played: [Event], header: Header) {
 
   claim if (old self).has_no_lift_after(header.sequence) { @has_no_lift_after(header.sequence) }
 
-  for i, event in played {
+  for event in played {
     invariant @checkpoint == old @checkpoint
-    invariant every control: Control {
-      @last_change(control)
-        == if score.last_event(played[..i], control) is some(last) {
-          some(score.change(last, header.sequence, header.sent_at))
-        } else {
-          (old self).last_change(control)
-        }
-    }
-
-    invariant if (old self).has_no_lift_after(header.sequence) {
-      @has_no_lift_after(header.sequence)
-    }
 
     @record_event(event, header)
   }

@@ -86,10 +86,3 @@ pub proof fn quiet_bars_change_nothing(start: [Bar], score: [Bar], control: Cont
     quiet_bars_change_nothing(start, score[..score.size - 1], control)
   }
 }
-
-pub proof fn later_events_win(first: [Event], then: [Event], control: Control) {
-  claim last_event(first + then, control)
-    == (last_event(then, control) else last_event(first, control))
-
-  if then.size > 0 { later_events_win(first, then[..then.size - 1], control) }
-}

@@ -62,6 +62,8 @@ pub fn Sender.send(edit self, played: [Event], now: Moment, edit out: List<u8>) 
   }
 
   proof history.journal_is_true(@history, @bars)
+
+  // Every change in the journal was in an earlier packet, which is why writing it can't panic.
   proof history.journal_fits(@history, @bars, header)
   packet.write(header, played, @history.journal, edit out)
   @bars = proof_only(@bars + [Bar { played, at: now }])
