@@ -15,7 +15,7 @@
 5. A repair is the smallest that will do: what's already right is left alone, and a missed note that's still held and in time is played.
 6. The journal has only what's unconfirmed, so it shrinks as confirmations return.
 7. No bytes from the link can crash either end.
-8. Heartbeats go on until the last change is confirmed, and start again if a confirmation shows that the receiver is behind. So once they stop, nothing is left sounding that I let go of.
+8. Heartbeats go on until the last change is confirmed, and start again if a confirmation shows that the receiver is behind. So if they stay stopped after the receiver has been heard from, nothing is left sounding that I let go of.
 
 ## Other rules
 - A note that's exactly at its limit is still started.

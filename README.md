@@ -72,13 +72,30 @@ Part of what it draws:
 A packet with one event and an empty journal usually takes 20 to 26 bytes. With every key, pedal and knob unconfirmed for an hour, a heartbeat is still under 1,400. In bench/main.stet, sending, receiving and confirming a packet takes about 60 ns, and a packet with every key and knob in its journal averages about 1.5 µs.
 
 ## What's proved
-- No bytes can make `receive` or `confirm` panic.
-- A packet that's a duplicate, overtaken or refused as damaged makes no sound and changes nothing.
-- `receive` only starts a note that's one of the packet's own events, or whose press, as the journal dates it, is within the limit.
-- After any run of losses and confirmations in a session, repairing from the sender's journal leaves no key held that the player has released, and the pedals and knobs exactly as a cable would (proved.stet). That proof hands the journal straight to the repair, and is about the receiver's record of the synthesizer.
-- The journal lists exactly the keys and knobs whose last recorded change is after its checkpoint. That confirmations move the checkpoint, and so shrink the journal, is only tested.
+These are proved of the real `send`, `receive`, `write_confirmation` and `confirm`, through the bytes that they write (proved.stet). They compare the events given to the synthesizer with those given to `send`. They hold however packets are lost, repeated, delayed or reordered, whatever bytes come back as confirmations, and across `silence` and restarts of either end.
+
+- **Nothing sticks.** Once a packet has been played, no key is held that the player had released by then. The pedals are exactly where the player left them, and so is each knob that the session has turned.
+- **No late note starts.** A note only starts if it's one of the packet's own events, or was missed and is within the limit, counted from the time that `send` was given for its press.
+- **No good note is dropped.** Once a packet has been played, a key that was pressed since the last one and is still down is held, unless it was missed and is too late. Keys and knobs that the player didn't touch stay as they were, except that a new session ends the old one's notes.
+- **Duplicates are silent.** A receiver never plays a packet twice, or after a newer one. A receiver that has restarted is a new one, and may play an old packet.
+- **A good packet is never refused as damaged.** A newer one is played unless the receiver needs the whole state, and one that has the whole state is always played.
+- **Quiet means up to date.** If the sender needs no heartbeat just after taking the receiver's current confirmation, then nothing is stuck, as above. From any state, one confirmation and two confirmed heartbeats get there.
+- After `silence`, every key and pedal is up.
+
+And of each call by itself:
+- No bytes can make `receive` or `confirm` panic, and `send` only panics after 2^56 packets.
+- A message that's refused as damaged makes no sound and changes nothing, and nor does a duplicate or overtaken packet.
+- The journal has the last change to each key, pedal and knob since the checkpoint, and no others. A confirmation of a later packet moves the checkpoint up to it, and so drops those changes.
+- Playing anything calls for heartbeats, and only a confirmation that covers the last change ends them.
+
+Where the proofs stop:
+- A packet that arrives has to be one that a sender wrote, or else be refused. Damage that gets past the checksum, or a forged packet, can stick a note.
+- Each session's number has to be greater than the last, and you have to play all of `sounds`.
+- Lateness is by the times that you pass, so it's only as good as your clocks.
+- Nothing can be repaired until messages get through. If a restarted receiver's confirmations are all lost, or you don't send them while the link is idle, an old packet's note stays held.
+- They don't show that a call ends, or that memory doesn't run out.
 
 ## What's only tested
-- The bytes of packets and journals, including the dates of presses and the checksum, that good packets are accepted, and that `send` and `receive` take the steps that proved.stet does.
-- That the events given out are the smallest correction, in the right order. They're compared with a plain version that reads the lost packets.
-- That no note rings on under a pedal, that restarts and `silence` recover, and that heartbeats stop. These are tried on a model piano over the simulated link.
+- That the bytes are those of the documented format, that the checksum catches damage, that malformed messages are refused, and the sizes of packets. Only reading back what was written is proved.
+- That the events given out are the smallest correction, in the right order, and include all of a packet's own. The proofs say where they leave the synthesizer, and which notes may start. They're compared with a plain version that reads the lost packets.
+- That a lost lift of a pedal is made up, so that no note rings on under it, and that the link goes quiet while it's still losing messages. These are tried on a model piano over the simulated link.

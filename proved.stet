@@ -1,7 +1,9 @@
 // The package's promises, proved of the calls that a user makes and the bytes that they write.
 //
 // A Stage is a Sender and a Receiver with the worst of links between them. Its methods are all that
-// can happen, and they may be called in any order, so its claims hold after any run.
+// can happen, and they may be called in any order, so its claims hold after any run. The promises
+// are the claims of `deliver`, `report`, `settle` and `silence`. They compare the events that the
+// synthesizer has heard with the score (core/score.stet), which is what `send` was given.
 
 part proofs/stage
 
@@ -28,8 +30,10 @@ pub type Stage {
   // The score as far as the last packet that the receiver played.
   seen: ProofOnly<List<Bar>> = proof_only([]),
 }
+  // The receiver's record is true of the synthesizer, and of what it has seen of the score.
   claim panel_of(@receiver).follows(Panel(), @heard)
   claim has_kept_up(@receiver, @seen)
+  // The rest say that the packets and both ends are all at points along one performance.
   claim comes_before(newest_of(@receiver).session, @seen, session_of(@sender), score_of(@sender))
   claim every each in @sent {
     comes_before(each.session(), each.score, session_of(@sender), score_of(@sender))
@@ -157,14 +161,14 @@ pub fn Stage.deliver(edit self, index: Size, now: Moment) -> Outcome {
     }
   }
 
-  // Packets are only ever played in the order that they were sent, and so at most once. A newer
-  // one is only dropped if its journal is too short.
+  // Packets are only ever played in the order that they were sent, and so at most once.
   claim if succeeds {
     (result is :stale | :earlier_session) == (index < old @processed)
       and @processed == if result is :in_order | :repaired { index + 1 } else { old @processed }
       and (result is :in_order | :repaired or @heard == old @heard)
   }
 
+  // A newer packet with the whole state is always played. `outcome_of` covers the others.
   claim if index >= old @processed and arrived.contents.header.checkpoint == 0 {
     succeeds and result is :in_order | :repaired
   }
