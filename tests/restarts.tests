@@ -121,3 +121,12 @@ test "a late confirmation from before the restart doesn't call that off" {
   rig.sender.confirm(before.confirmation())
   expect rig.settle() == [:release(c), :pedal(:sustain, 0)]
 }
+
+test "a newer packet ends that note, though no confirmation gets through" {
+  var rig = with_old_press_played(keyboard_restarts: each(false, true))
+  expect rig.receive(rig.send([:release(c)])) == :needs_whole_state
+  expect rig.sounds == [:release(c), :pedal(:sustain, 0)]
+
+  rig.confirm()
+  expect rig.settle() == []
+}
