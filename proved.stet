@@ -63,12 +63,21 @@ spec fn is_newer(packet: Sent, than: Confirmation) -> Bool {
     or packet.session() == than.session and packet.score.size > than.sequence
 }
 
-// The main promise: no key is held that the player has released, every pedal is exactly where the
-// player left it, and so is every knob that has been turned.
-pub spec fn is_faithful(heard: [Event], score: [Bar]) -> Bool {
+// No key is held that the player has released, and each pedal is up or where the player left it.
+pub spec fn has_nothing_stuck(heard: [Event], score: [Bar]) -> Bool {
   (every note: Note {
     if is_held(heard, note) { last_change(score, :key(note))?.event is some(:press(_, _)) }
   })
+    and every pedal: Pedal {
+      at = level(heard, :pedal(pedal))
+      at == 0 or at == level_in(score, :pedal(pedal))
+    }
+}
+
+// The main promise: nothing is stuck, every pedal is exactly where the player left it, and so is
+// every knob that has been turned.
+pub spec fn is_faithful(heard: [Event], score: [Bar]) -> Bool {
+  has_nothing_stuck(heard, score)
     and (every pedal: Pedal {
       level(heard, :pedal(pedal)) == (level_in(score, :pedal(pedal)) else 0)
     })
@@ -135,6 +144,9 @@ pub fn Stage.deliver(edit self, index: Size, now: Moment) -> Outcome {
   spec arrived = (old @sent)[index]
   claim succeeds
   claim if succeeds and result is :in_order | :repaired { is_faithful(@heard, arrived.score) }
+
+  // Nothing stays stuck once a newer packet has arrived, whatever the receiver makes of it.
+  claim if index >= old @processed { has_nothing_stuck(@heard, arrived.score) }
 
   // A key or knob that the player hasn't touched since the last packet is left alone, except that
   // a new session ends the old one's notes.

@@ -94,7 +94,7 @@ fn Stage.receive(edit self, packet: [u8]) {
 
   index = @sent.find_last_where(sent => sent.packet == packet) else panic("damage got through")
   expect (outcome is :stale | :earlier_session) == (index < @processed)
-  if outcome is not (:in_order | :repaired) {
+  if outcome is :stale | :earlier_session {
     expect sounds.is_empty()
     return
   }
@@ -108,14 +108,24 @@ fn Stage.receive(edit self, packet: [u8]) {
     @synthesizer.play(event, @now)
   }
 
+  if outcome == :needs_whole_state {
+    expect sounds.all(event => event is :release(_) | :pedal(_, 0))
+    @expect_nothing_stuck(sent.keyboard)
+    return
+  }
+
   @expect_match(sent.keyboard)
   @processed = index + 1
   if outcome == :repaired { @repairs += 1 }
 }
 
-fn Stage.expect_match(self, keyboard: Piano) {
+fn Stage.expect_nothing_stuck(self, keyboard: Piano) {
   expect keyboard.held.has_all(@synthesizer.held)
   expect keyboard.ringing.has_all(@synthesizer.ringing)
+}
+
+fn Stage.expect_match(self, keyboard: Piano) {
+  @expect_nothing_stuck(keyboard)
   expect @synthesizer.pedals == keyboard.pedals
   expect keyboard.knobs.all((knob, level) => @synthesizer.knobs.get(knob) == level)
 }
