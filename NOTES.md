@@ -3,13 +3,13 @@
 ## Open questions about the spec
 - **Whose clock says that a note is late?** Time on the link has to count, so both ends are given times on one clock. Keeping two machines' clocks in step is left to the caller.
 - **Is a note "missed" if its own packet arrives, but slowly?** Taken as no: the newest packet's own events are always played, or a slow link would be a silent one. Only notes from the journal are held to the limit.
-- **Is an old packet a duplicate to a receiver that has restarted?** Taken as no: the receiver remembers nothing, and can't tell it from a first packet on a slow link. So if its journal goes back to the start, its notes are played. They're ended two round trips after a confirmation gets through. Ruling them out would take a handshake before the first note.
+- **Is an old packet a duplicate to a receiver that has restarted?** Taken as no: the receiver remembers nothing, and can't tell it from a first packet on a slow link. So if its journal goes back to the start, its notes are played. If the player has let go of them, the next newer packet ends them. Ruling them out would take a handshake before the first note.
 - **Does each note have its own limit?** Taken as no: a receiver has one limit, counted from each note's press.
 - **How many keyboards does a stream carry?** One, as a MIDI channel does: 128 keys, three pedals and 128 knobs, with 7-bit values.
 
 ## Rules that must always hold
-1. Once a newer packet has been processed, no key that I let go of is still held.
-2. Once a newer packet has been processed, the pedals and knobs are exactly where I left them.
+1. Once a newer packet has arrived, no key that I let go of is still held.
+2. Once a newer packet has been played, the pedals and knobs are exactly where I left them.
 3. A missed note that's past its lateness limit is never started.
 4. A packet that's a duplicate, overtaken or damaged makes no sound and changes nothing.
 5. A repair is the smallest that will do: what's already right is left alone, and a missed note that's still held and in time is played.
@@ -25,7 +25,7 @@
 - If the sustain or sostenuto pedal was lifted and pressed again in a gap, the repair lifts it to 0 and presses it again. A pedal is down from 64.
 - Pedals start at 0. A knob has no level until it's first turned.
 - The first packet of a later session releases every key and lifts every pedal before anything else. Knobs keep their levels until the new session turns them.
-- A packet that's dropped as `:needs_whole_state` doesn't count as processed. Its notes count as missed.
+- A packet that's dropped as `:needs_whole_state` releases every key and lifts every pedal, since any of them may have come up. The whole state brings the pedals back, but not those notes. The packet's own notes count as missed.
 - A confirmation from a later session is ignored, and one for a packet that hasn't been sent fails with `NeverSent`.
 - A confirmation from an earlier session, or one that lacks changes that were already confirmed, leaves the journal alone. It calls for heartbeats until a new packet is confirmed, even if it was only overtaken.
 - A journal is only decoded after a gap, so a malformed one in the very next packet goes unnoticed.

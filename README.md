@@ -38,8 +38,8 @@ An `Event` is `:press(note, velocity)`, `:release(note)`, `:pedal(pedal, level)`
 | `sender.needs_heartbeat()` | While it's true, send a packet with no events every few milliseconds. **Only a later packet can repair a loss.** |
 | `sender.confirm(message)` | A confirmation arrives. The journal shrinks. |
 | `Receiver(lateness_limit)` | The synthesizer starts. The limit is 40 ms if you leave it out. |
-| `receiver.receive(packet, now, edit sounds)` | A packet arrives. Play `sounds` in order. The result says whether it was in order, repaired or dropped. |
-| `receiver.write_confirmation(edit message)` | After each packet, **and every 100 ms or so while none arrives,** since that's how a quiet keyboard learns that the receiver has restarted. After starting or `silence`, it asks for the keyboard's whole state. Until that comes, packets are dropped as `:needs_whole_state`. |
+| `receiver.receive(packet, now, edit sounds)` | A packet arrives. Play `sounds` in order, whatever the result. That says whether it was in order, repaired or dropped. |
+| `receiver.write_confirmation(edit message)` | After each packet, **and every 100 ms or so while none arrives,** since that's how a quiet keyboard learns that the receiver has restarted. After starting or `silence`, it asks for the keyboard's whole state. Until that comes, packets are dropped as `:needs_whole_state`, and only end what's sounding. |
 | `receiver.silence(edit sounds)` | You've decided that the link is dead. It releases every key and pedal. |
 | `receiver.is_held(note)`, `pedal(pedal)`, `knob(knob)` | You want the synthesizer's state. |
 
@@ -74,9 +74,9 @@ A packet with one event and an empty journal usually takes 20 to 26 bytes. With 
 ## What's proved
 These are proved of the real `send`, `receive`, `write_confirmation` and `confirm`, through the bytes that they write (proved.stet). They compare the events given to the synthesizer with those given to `send`. They hold however packets are lost, repeated, delayed or reordered, whatever bytes come back as confirmations, and across `silence` and restarts of either end.
 
-- **Nothing sticks.** Once a packet has been played, no key is held that the player had released by then. The pedals are exactly where the player left them, and so is each knob that the session has turned.
+- **Nothing sticks.** Once a newer packet has arrived, no key or pedal is down that the player had let go of by then. If it's played, the pedals are exactly where the player left them, and so is each knob that the session has turned.
 - **No late note starts.** A note only starts if it's one of the packet's own events, or was missed and is within the limit, counted from the time that `send` was given for its press.
-- **No good note is dropped.** Once a packet has been played, a key that was pressed since the last one and is still down is held, unless it was missed and is too late. Keys and knobs that the player didn't touch stay as they were, except that a new session ends the old one's notes.
+- **No good note is dropped.** Once a packet has been played, a key that was pressed since the last one and is still down is held, unless it was missed and is too late. Keys and knobs that the player didn't touch stay as they were, except that a new session ends the old one's notes, and so does needing the whole state.
 - **Duplicates are silent.** A receiver never plays a packet twice, or after a newer one. A receiver that has restarted is a new one, and may play an old packet.
 - **A good packet is never refused as damaged.** A newer one is played unless the receiver needs the whole state, and one that has the whole state is always played.
 - **Quiet means up to date.** If the sender needs no heartbeat just after taking the receiver's current confirmation, then nothing is stuck, as above. From any state, one confirmation and two confirmed heartbeats get there.
@@ -92,7 +92,7 @@ Where the proofs stop:
 - A packet that arrives has to be one that a sender wrote, or else be refused. Damage that gets past the checksum, or a forged packet, can stick a note.
 - Each session's number has to be greater than the last, and you have to play all of `sounds`.
 - Lateness is by the times that you pass, so it's only as good as your clocks.
-- Nothing can be repaired until messages get through. If a restarted receiver's confirmations are all lost, or you don't send them while the link is idle, an old packet's note stays held.
+- Nothing can be repaired until messages get through. If a restarted receiver plays an old packet while the keyboard is quiet, its note is held until a confirmation gets back or the player plays again.
 - They don't show that a call ends, or that memory doesn't run out.
 
 ## What's only tested

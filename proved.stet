@@ -10,7 +10,7 @@ part proofs/stage
 import ./core/confirmation { Confirmation }
 import ./core/events { Event, Knob, Level, Note, Pedal }
 import ./core/packet { Contents, Session }
-import ./core/panel { Panel }
+import ./core/panel { Panel, starts_no_note }
 import ./core/receiver {
   Outcome, Receiver, has_played, last_seen_by, limit_of, newest_of, outcome_of, panel_of,
   wants_whole_state,
@@ -149,9 +149,11 @@ pub fn Stage.deliver(edit self, index: Size, now: Moment) -> Outcome {
   claim if index >= old @processed { has_nothing_stuck(@heard, arrived.score) }
 
   // A key or knob that the player hasn't touched since the last packet is left alone, except that
-  // a new session ends the old one's notes.
+  // a new session ends the old one's notes, and so does needing the whole state.
   claim every control: Control {
-    if is_untouched(control, old @receiver, arrived) {
+    if succeeds
+        and result is not :needs_whole_state
+        and is_untouched(control, old @receiver, arrived) {
       level(@heard, control) == level(old @heard, control)
     }
   }
@@ -177,7 +179,13 @@ pub fn Stage.deliver(edit self, index: Size, now: Moment) -> Outcome {
   claim if succeeds {
     (result is :stale | :earlier_session) == (index < old @processed)
       and @processed == if result is :in_order | :repaired { index + 1 } else { old @processed }
-      and (result is :in_order | :repaired or @heard == old @heard)
+      and if result is :stale | :earlier_session { @heard == old @heard }
+  }
+
+  // One that can't be played only releases keys and lifts pedals.
+  claim if succeeds and result is :needs_whole_state {
+    starts_no_note([], @heard[old @heard.size..])
+      and every knob: Knob { level(@heard, :knob(knob)) == level(old @heard, :knob(knob)) }
   }
 
   // A newer packet with the whole state is always played. `outcome_of` covers the others.

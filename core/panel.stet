@@ -61,9 +61,7 @@ pub fn Panel.play(edit self, event: Event, edit sounds: List<Event>) {
 
 // Releases every key and lifts every pedal. Knobs make no sound, so they stay where they are.
 pub fn Panel.silence(edit self, edit sounds: List<Event>) {
-  claim every note: Note { not @held.has(note) }
-  claim every pedal: Pedal { @pedal(pedal) == 0 }
-  claim @knobs == old @knobs
+  claim @is_silent() and @knobs == old @knobs
   claim starts_no_note(old sounds, sounds)
   claim tells_all(old self, old sounds, self, sounds)
 
@@ -76,6 +74,10 @@ pub fn Panel.silence(edit self, edit sounds: List<Event>) {
   for pedal in Pedal.all {
     if @pedal(pedal) != 0 { @play(:pedal(pedal, 0), edit sounds) }
   }
+}
+
+pub spec fn Panel.is_silent(self) -> Bool {
+  (every note: Note { not @held.has(note) }) and every pedal: Pedal { @pedal(pedal) == 0 }
 }
 
 pub spec fn starts_no_note(before: [Event], after: [Event]) -> Bool {

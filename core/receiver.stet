@@ -18,8 +18,8 @@ pub type Outcome =
   | stale
   // It's from a sender that a later session has replaced. Nothing was played.
   | earlier_session
-  // This receiver is new or has been silenced, and needs more than the packet's journal has.
-  // Nothing was played. Its next confirmation asks the sender for the rest.
+  // This receiver is new or has been silenced, and needs more than the packet's journal has. The
+  // sounds only end whatever was held. Its next confirmation asks the sender for the rest.
   | needs_whole_state
 
 pub type Receiver {
@@ -67,7 +67,6 @@ pub fn Receiver.receive(edit self, message: [u8], now: Moment, edit sounds: List
 
   // A packet that has been played counts as a duplicate from then on.
   claim if succeeds and result is :in_order | :repaired { @has_passed(packet.read(message).header) }
-  claim if succeeds and result is :needs_whole_state { sounds.is_empty() }
   claim every header: Header {
     if (old self).has_passed(header) { @has_passed(header) }
   }
@@ -87,7 +86,10 @@ pub fn Receiver.receive(edit self, message: [u8], now: Moment, edit sounds: List
   }
 
   claim if succeeds and result is :needs_whole_state {
-    identical(self, Receiver { ..old self, needs_whole_state: true })
+    identical(self, Receiver { ..old self, needs_whole_state: true, panel: @panel })
+      and @panel.is_silent()
+      and @panel.knobs == old @panel.knobs
+      and panel.starts_no_note([], sounds)
   }
 
   sounds.clear()
@@ -102,6 +104,8 @@ pub fn Receiver.receive(edit self, message: [u8], now: Moment, edit sounds: List
   if header.sequence <= last_seen { return :stale }
 
   if header.checkpoint > (if @needs_whole_state { 0 } else { last_seen }) {
+    // Any key or pedal may have come up in the packets that the journal no longer covers.
+    @panel.silence(edit sounds)
     @needs_whole_state = true
     return :needs_whole_state
   }
