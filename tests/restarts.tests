@@ -130,3 +130,22 @@ test "a newer packet ends that note, though no confirmation gets through" {
   rig.confirm()
   expect rig.settle() == []
 }
+
+test "a packet that was dropped still outdates its duplicates, and the packets that it overtook" {
+  var rig = Rig {}
+  _ = rig.deliver([])
+  overtaken = rig.send([:press(c, 80)])
+  rig.confirm()
+  if each(false, true) { rig.receiver = Receiver() } else { rig.receiver.silence(edit rig.sounds) }
+  dropped = rig.send([:release(c), :press(e, 80)])
+  expect rig.receive(dropped) == :needs_whole_state
+
+  rig.now += 5s
+  for packet in [overtaken, dropped] {
+    outcome = rig.receive(packet)
+    expect rig.sounds == [] and outcome == :stale
+  }
+
+  rig.confirm()
+  expect rig.settle() == []
+}
