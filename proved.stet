@@ -25,7 +25,7 @@ pub type Stage {
   pub readonly sent: List<Sent> = [],
   // Everything that the synthesizer has been told since it started.
   pub readonly heard: List<Event> = [],
-  // The newest packet that it has played is the last of this many.
+  // The newest packet that has reached it is the last of this many.
   pub readonly processed: Size = 0,
   // The score as far as the last packet that the receiver played.
   seen: ProofOnly<List<Bar>> = proof_only([]),
@@ -175,10 +175,10 @@ pub fn Stage.deliver(edit self, index: Size, now: Moment) -> Outcome {
     }
   }
 
-  // Packets are only ever played in the order that they were sent, and so at most once.
+  // A packet makes no sound if it has arrived before, or a newer one has. All others count.
   claim if succeeds {
     (result is :stale | :earlier_session) == (index < old @processed)
-      and @processed == if result is :in_order | :repaired { index + 1 } else { old @processed }
+      and @processed == max(old @processed, index + 1)
       and if result is :stale | :earlier_session { @heard == old @heard }
   }
 
@@ -199,11 +199,11 @@ pub fn Stage.deliver(edit self, index: Size, now: Moment) -> Outcome {
   proof sounds_add_up(panel_of(before), panel_of(receiver), @heard, sounds)
   @heard.extend(sounds)
   @receiver = receiver
+  @processed = max(@processed, index + 1)
   if outcome is :in_order | :repaired {
     spec delivery = Delivery { before, seen: @seen, arrived, now, after: receiver, sounds }
     proof playing_is_right(delivery)
     proof no_late_note_starts(delivery)
-    @processed = index + 1
     @seen = proof_only(arrived.score)
     proof keeping_up_is_faithful(receiver, @seen, @heard)
   }

@@ -99,6 +99,7 @@ fn Stage.receive(edit self, packet: [u8]) {
     return
   }
 
+  @processed = index + 1
   sent = copy @sent[index]
   for event in sounds {
     if event is :press(note, _) and not sent.played.has(event) {
@@ -115,7 +116,6 @@ fn Stage.receive(edit self, packet: [u8]) {
   }
 
   @expect_match(sent.keyboard)
-  @processed = index + 1
   if outcome == :repaired { @repairs += 1 }
 }
 
