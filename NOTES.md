@@ -25,7 +25,7 @@
 - If the sustain or sostenuto pedal was lifted and pressed again in a gap, the repair lifts it to 0 and presses it again. A pedal is down from 64.
 - Pedals start at 0. A knob has no level until it's first turned.
 - The first packet of a later session releases every key and lifts every pedal before anything else. Knobs keep their levels until the new session turns them.
-- A packet that's dropped as `:needs_whole_state` releases every key and lifts every pedal, since any of them may have come up. The whole state brings the pedals back, but not those notes. The packet's own notes count as missed.
+- A packet that's dropped as `:needs_whole_state` releases every key and lifts every pedal, since any of them may have come up. The whole state brings the pedals back, but not those notes. The packet's own notes count as missed, and its duplicates and older packets are stale.
 - A confirmation from a later session is ignored, and one for a packet that hasn't been sent fails with `NeverSent`.
 - A confirmation from an earlier session, or one that lacks changes that were already confirmed, leaves the journal alone. It calls for heartbeats until a new packet is confirmed, even if it was only overtaken.
 - A journal is only decoded after a gap, so a malformed one in the very next packet goes unnoticed.

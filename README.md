@@ -77,7 +77,7 @@ These are proved of the real `send`, `receive`, `write_confirmation` and `confir
 - **Nothing sticks.** Once a newer packet has arrived, no key or pedal is down that the player had let go of by then. If it's played, the pedals are exactly where the player left them, and so is each knob that the session has turned.
 - **No late note starts.** A note only starts if it's one of the packet's own events, or was missed and is within the limit, counted from the time that `send` was given for its press.
 - **No good note is dropped.** Once a packet has been played, a key that was pressed since the last one and is still down is held, unless it was missed and is too late. Keys and knobs that the player didn't touch stay as they were, except that a new session ends the old one's notes, and so does needing the whole state.
-- **Duplicates are silent.** A receiver never plays a packet twice, or after a newer one. A receiver that has restarted is a new one, and may play an old packet.
+- **Duplicates are silent.** A packet makes no sound if it has arrived before, or a newer one has. A receiver that has restarted is a new one, and may play an old packet.
 - **A good packet is never refused as damaged.** A newer one is played unless the receiver needs the whole state, and one that has the whole state is always played.
 - **Quiet means up to date.** If the sender needs no heartbeat just after taking the receiver's current confirmation, then nothing is stuck, as above. From any state, one confirmation and two confirmed heartbeats get there.
 - After `silence`, every key and pedal is up.

@@ -12,8 +12,8 @@ import ./core/events { Event, Knob, Level, Note, Pedal }
 import ./core/packet { Contents, Session }
 import ./core/panel { Panel, starts_no_note }
 import ./core/receiver {
-  Outcome, Receiver, has_played, last_seen_by, limit_of, newest_of, outcome_of, panel_of,
-  wants_whole_state,
+  Outcome, Receiver, has_played, last_seen_by, last_seen_of, limit_of, newest_of, outcome_of,
+  panel_of, wants_whole_state,
 }
 import ./core/score { Bar, Control, change_after, last_change, level_after, level_in }
 import ./core/sender { Sender, checkpoint_of, next_packet, score_of, session_of }
@@ -27,7 +27,7 @@ pub type Stage {
   pub readonly heard: List<Event> = [],
   // The newest packet that has reached it is the last of this many.
   pub readonly processed: Size = 0,
-  // The score as far as the last packet that the receiver played.
+  // The score of that packet's session, as far as the last one that the receiver played.
   seen: ProofOnly<List<Bar>> = proof_only([]),
 }
   // The receiver's record is true of the synthesizer, and of what it has seen of the score.
@@ -35,6 +35,9 @@ pub type Stage {
   claim has_kept_up(@receiver, @seen)
   // The rest say that the packets and both ends are all at points along one performance.
   claim comes_before(newest_of(@receiver).session, @seen, session_of(@sender), score_of(@sender))
+  claim if newest_of(@receiver).session == session_of(@sender) {
+    newest_of(@receiver).sequence <= score_of(@sender).size
+  }
   claim every each in @sent {
     comes_before(each.session(), each.score, session_of(@sender), score_of(@sender))
       and agree(newest_of(@receiver).session, @seen, each.session(), each.score)
@@ -206,6 +209,8 @@ pub fn Stage.deliver(edit self, index: Size, now: Moment) -> Outcome {
     proof no_late_note_starts(delivery)
     @seen = proof_only(arrived.score)
     proof keeping_up_is_faithful(receiver, @seen, @heard)
+  } else {
+    @seen = proof_only(if arrived.session() > newest_of(before).session { [] } else { @seen })
   }
 
   outcome

@@ -1,6 +1,6 @@
 // What a receiver sends back. Its body is:
 //
-//   varint   the session of the newest packet that has been processed
+//   varint   the session of the newest packet that has arrived
 //   varint   its sequence number, or 0 to ask any sender for the keyboard's whole state
 
 import cursor

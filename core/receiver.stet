@@ -24,12 +24,15 @@ pub type Outcome =
 
 pub type Receiver {
   lateness_limit: Duration,
-  // These two name the newest packet that has been processed.
+  // These two name the newest packet that has arrived.
   session: Session = 0,
   latest: Sequence = 0,
+  // The last packet of that session that was played, or 0.
+  last_seen: Sequence = 0,
   needs_whole_state: Bool = false,
   panel: Panel = Panel(),
 }
+  claim @last_seen == @latest or @last_seen < @latest and @needs_whole_state
 
 // A missed note is started only if it was pressed at most `lateness_limit` ago.
 pub fn Receiver.new(lateness_limit: Duration = 40ms) -> Receiver { Receiver { lateness_limit } }
@@ -65,8 +68,8 @@ pub fn Receiver.receive(edit self, message: [u8], now: Moment, edit sounds: List
     }
   }
 
-  // A packet that has been played counts as a duplicate from then on.
-  claim if succeeds and result is :in_order | :repaired { @has_passed(packet.read(message).header) }
+  // A packet that has arrived counts as a duplicate from then on, even if it wasn't played.
+  claim if succeeds { @has_passed(packet.read(message).header) }
   claim every header: Header {
     if (old self).has_passed(header) { @has_passed(header) }
   }
@@ -85,11 +88,10 @@ pub fn Receiver.receive(edit self, message: [u8], now: Moment, edit sounds: List
     }
   }
 
-  claim if succeeds and result is :needs_whole_state {
-    identical(self, Receiver { ..old self, needs_whole_state: true, panel: @panel })
-      and @panel.is_silent()
-      and @panel.knobs == old @panel.knobs
-      and panel.starts_no_note([], sounds)
+  claim every sent: Contents {
+    if sent.is_written_in(message) and succeeds and result is :needs_whole_state {
+      has_dropped(old self, sent.header, self, sounds)
+    }
   }
 
   sounds.clear()
@@ -100,12 +102,15 @@ pub fn Receiver.receive(edit self, message: [u8], now: Moment, edit sounds: List
   header = arrived.header
   if header.session < @session { return :earlier_session }
   is_new_session = header.session > @session
-  last_seen = if is_new_session { 0 } else { @latest }
-  if header.sequence <= last_seen { return :stale }
+  if not is_new_session and header.sequence <= @latest { return :stale }
 
+  last_seen = if is_new_session { 0 } else { @last_seen }
   if header.checkpoint > (if @needs_whole_state { 0 } else { last_seen }) {
     // Any key or pedal may have come up in the packets that the journal no longer covers.
     @panel.silence(edit sounds)
+    @session = header.session
+    @latest = header.sequence
+    @last_seen = last_seen
     @needs_whole_state = true
     return :needs_whole_state
   }
@@ -131,6 +136,7 @@ pub fn Receiver.receive(edit self, message: [u8], now: Moment, edit sounds: List
   play_events(edit @panel, arrived, edit sounds)
   @session = header.session
   @latest = header.sequence
+  @last_seen = header.sequence
   @needs_whole_state = false
   if is_next { :in_order } else { :repaired }
 }
@@ -176,7 +182,7 @@ pub fn Receiver.silence(edit self, edit sounds: List<Event>) {
   @needs_whole_state = true
 }
 
-// Whether this packet, or one that was sent after it, has been processed.
+// Whether this packet, or one that was sent after it, has arrived.
 spec fn Receiver.has_passed(self, header: Header) -> Bool {
   header.session < @session or header.session == @session and header.sequence <= @latest
 }
@@ -186,9 +192,10 @@ spec fn Receiver.has_passed(self, header: Header) -> Bool {
 
 pub spec fn panel_of(receiver: Receiver) -> Panel { receiver.panel }
 pub spec fn limit_of(receiver: Receiver) -> Duration { receiver.lateness_limit }
+pub spec fn last_seen_of(receiver: Receiver) -> Sequence { receiver.last_seen }
 pub spec fn wants_whole_state(receiver: Receiver) -> Bool { receiver.needs_whole_state }
 
-// The newest packet that has been processed.
+// The newest packet that has arrived.
 pub spec fn newest_of(receiver: Receiver) -> Confirmation {
   Confirmation { session: receiver.session, sequence: receiver.latest }
 }
@@ -198,15 +205,15 @@ pub spec fn confirmation_of(receiver: Receiver) -> Confirmation {
   if receiver.needs_whole_state { Confirmation { ..newest, sequence: 0 } } else { newest }
 }
 
-// The last packet of this one's session that has been processed, or 0.
+// The last packet of this one's session that was played, or 0.
 pub spec fn last_seen_by(receiver: Receiver, header: Header) -> Sequence {
-  if header.session == receiver.session { receiver.latest } else { 0 }
+  if header.session == receiver.session { receiver.last_seen } else { 0 }
 }
 
 pub spec fn outcome_of(receiver: Receiver, header: Header) -> Outcome {
   last_seen = last_seen_by(receiver, header)
   if header.session < receiver.session { return :earlier_session }
-  if header.sequence <= last_seen { return :stale }
+  if receiver.has_passed(header) { return :stale }
   if receiver.needs_whole_state {
     return if header.checkpoint == 0 { :repaired } else { :needs_whole_state }
   }
@@ -227,6 +234,7 @@ pub spec fn has_played(
     lateness_limit: before.lateness_limit,
     session: sent.header.session,
     latest: sent.header.sequence,
+    last_seen: sent.header.sequence,
     panel: after.panel,
   }
     and (every control: Control {
@@ -242,6 +250,21 @@ pub spec fn has_played(
           and now - strike.at <= before.lateness_limit
       }
     }
+}
+
+// Whether `after` and `sounds` are what comes of a packet that needs the whole state.
+spec fn has_dropped(before: Receiver, header: Header, after: Receiver, sounds: [Event]) -> Bool {
+  after == Receiver {
+    lateness_limit: before.lateness_limit,
+    session: header.session,
+    latest: header.sequence,
+    last_seen: last_seen_by(before, header),
+    needs_whole_state: true,
+    panel: after.panel,
+  }
+    and after.panel.is_silent()
+    and after.panel.knobs == before.panel.knobs
+    and panel.starts_no_note([], sounds)
 }
 
 // Where a control is after any repair, if the packet's own events leave it alone.

@@ -8,7 +8,7 @@ import ./panel { Panel, starts_no_note, tells_all }
 import ./score { Control }
 
 pub data Gap {
-  // The last packet that was processed before it.
+  // The last packet that was played before it.
   last_seen: Sequence,
   // The packet that ends it presses or releases these keys itself.
   superseded: Bitmap,

@@ -15,7 +15,7 @@ spec fn agree(session: Session, start: [Bar], other_session: Session, whole: [Ba
 // The receiver is faithful to the score that it has seen, except that `silence` lifts the pedals.
 spec fn has_kept_up(receiver: Receiver, seen: [Bar]) -> Bool {
   opaque
-  seen.size == newest_of(receiver).sequence
+  seen.size == last_seen_of(receiver)
     and every control: Control { has_kept_up_with(control, receiver, seen) }
 }
 
