@@ -114,11 +114,7 @@ pub fn History.record(edit self, played: [Event], header: Header) {
 
   claim if (old self).has_no_lift_after(header.sequence) { @has_no_lift_after(header.sequence) }
 
-  for event in played {
-    invariant @checkpoint == old @checkpoint
-
-    @record_event(event, header)
-  }
+  for event in played { @record_event(event, header) }
 }
 
 fn History.record_event(edit self, event: Event, header: Header) {

@@ -61,8 +61,6 @@ pub fn Sender.send(edit self, played: [Event], now: Moment, edit out: List<u8>) 
     sent_at: now,
   }
 
-  proof history.journal_is_true(@history, @bars)
-
   // Every change in the journal was in an earlier packet, which is why writing it can't panic.
   proof history.journal_fits(@history, @bars, header)
   packet.write(header, played, @history.journal, edit out)
