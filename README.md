@@ -8,7 +8,8 @@ Add the package with `stet add DIR music/notewire`, where DIR is this folder. It
 import music/notewire { Event, Receiver, Sender }
 
 fn main() {
-  var sender = Sender(session: 1), receiver = Receiver(lateness_limit: 40ms)
+  starts: u32 = 1  // A real keyboard saves this count, and adds one each time that it starts.
+  var sender = Sender(session: starts), receiver = Receiver(lateness_limit: 40ms)
   var packet = List<u8>(), confirmation = List<u8>(), sounds = List<Event>()
 
   sender.send([:press(60, 100)], Clock.now(), edit packet)
@@ -33,7 +34,7 @@ An `Event` is `:press(note, velocity)`, `:release(note)`, `:pedal(pedal, level)`
 
 | Call | When |
 |-|-|
-| `Sender(session)` | The keyboard starts. The number has to be greater each time, and the receiver then ends the last session's notes. |
+| `Sender(session)` | The keyboard starts. **The number has to be greater each time,** so save a count of starts. The receiver then ends the last session's notes. A number that's used again can stick a note, and a lower one isn't heard. |
 | `sender.send(events, now, edit packet)` | Something is played. |
 | `sender.needs_heartbeat()` | While it's true, send a packet with no events every few milliseconds. **Only a later packet can repair a loss.** |
 | `sender.confirm(message)` | A confirmation arrives. The journal shrinks. |

@@ -30,8 +30,9 @@ pub NeverSent is Shown {
   fn text(self) -> Text { "packet {@sequence} was confirmed, but it hasn't been sent" }
 }
 
-// `session` has to be greater than that of any earlier sender to the same receiver. A count of the
-// keyboard's starts will do, and so will the time in seconds.
+// `session` has to be greater than that of any earlier sender to the same receiver. Use a count of
+// the keyboard's starts, saved before the first packet. The time in seconds won't do if the
+// keyboard can start twice in a second, or its clock can be reset.
 pub fn Sender.new(session: Session) -> Sender {
   claim result.session == session and result.bars == [] and result.needs_heartbeat()
 
