@@ -41,10 +41,10 @@ An `Event` is `:press(note, velocity)`, `:release(note)`, `:pedal(pedal, level)`
 | `Receiver(lateness_limit)` | The synthesizer starts. The limit is 40 ms if you leave it out. |
 | `receiver.receive(packet, now, edit sounds)` | A packet arrives. Play `sounds` in order, whatever the result. That says whether it was in order, repaired or dropped. |
 | `receiver.write_confirmation(edit message)` | After each packet, **and every 100 ms or so while none arrives,** since that's how a quiet keyboard learns that the receiver has restarted. After starting or `silence`, it asks for the keyboard's whole state. Until that comes, packets are dropped as `:needs_whole_state`, and only end what's sounding. |
-| `receiver.silence(edit sounds)` | You've decided that the link is dead. It releases every key and pedal. |
+| `receiver.silence(edit sounds)` | You've decided that the link is dead. It releases every key and pedal. A keyboard that's holding a chord sends nothing, so to tell the two apart, have it send a heartbeat now and then even when none is needed. |
 | `receiver.is_held(note)`, `pedal(pedal)`, `knob(knob)` | You want the synthesizer's state. |
 
-**Give both ends times on the same clock,** since time on the link counts toward lateness. If the receiver's clock is ahead, more missed notes are skipped. If it's behind, that much of the link's delay goes uncounted. Releases, pedals and knobs never depend on the time.
+**Give both ends times on the same clock,** since time on the link counts toward lateness. If the receiver's clock is ahead, more missed notes are skipped. If it's behind, that much of the link's delay goes uncounted. If the sender's clock is set back, a note that was missed before then looks that much younger. Releases, pedals and knobs never depend on the time.
 
 A checksum catches damage, but not forgery, so use a link that only your keyboard can write to. The format is described at the top of frame.stet, packet.stet, journal.stet and confirmation.stet, in core/.
 
@@ -70,13 +70,13 @@ Part of what it draws:
       C ................................###.###.............................
 
 ## Size and speed
-A packet with one event and an empty journal usually takes 20 to 26 bytes. With every key, pedal and knob unconfirmed for an hour, a heartbeat is still under 1,400. In bench/main.stet, sending, receiving and confirming a packet takes about 60 ns, and a packet with every key and knob in its journal averages about 1.5 µs.
+A packet with one event and an empty journal usually takes 20 to 26 bytes. With every key, pedal and knob unconfirmed for an hour, a heartbeat is still under 1,400, or under 1,500 if one was sent every millisecond. In bench/main.stet, sending, receiving and confirming a packet takes about 60 ns, and a packet with every key and knob in its journal averages about 1.5 µs.
 
 ## What's proved
 These are proved of the real `send`, `receive`, `write_confirmation` and `confirm`, through the bytes that they write (proved.stet). They compare the events given to the synthesizer with those given to `send`. They hold however packets are lost, repeated, delayed or reordered, whatever bytes come back as confirmations, and across `silence` and restarts of either end.
 
 - **Nothing sticks.** Once a newer packet has arrived, no key or pedal is down that the player had let go of by then. If it's played, the pedals are exactly where the player left them, and so is each knob that the session has turned.
-- **No late note starts.** A note only starts if it's one of the packet's own events, or was missed and is within the limit, counted from the time that `send` was given for its press.
+- **No missed note starts late.** It only starts within the limit, counted from the time that `send` was given for its press. A packet's own notes have no limit, so they're played however long it took to arrive.
 - **No good note is dropped.** Once a packet has been played, a key that was pressed since the last one and is still down is held, unless it was missed and is too late. Keys and knobs that the player didn't touch stay as they were, except that a new session ends the old one's notes, and so does needing the whole state.
 - **Duplicates are silent.** A packet makes no sound if it has arrived before, or a newer one has. A receiver that has restarted is a new one, and may play an old packet.
 - **A good packet is never refused as damaged.** A newer one is played unless the receiver needs the whole state, and one that has the whole state is always played.
@@ -99,4 +99,5 @@ Where the proofs stop:
 ## What's only tested
 - That the bytes are those of the documented format, that the checksum catches damage, that malformed messages are refused, and the sizes of packets. Only reading back what was written is proved.
 - That the events given out are the smallest correction, in the right order, and include all of a packet's own. The proofs say where they leave the synthesizer, and which notes may start. They're compared with a plain version that reads the lost packets.
+- That loss alone never makes a receiver need the whole state.
 - That a lost lift of a pedal is made up, so that no note rings on under it, and that the link goes quiet while it's still losing messages. These are tried on a model piano over the simulated link.
