@@ -24,6 +24,7 @@ pub type Outcome =
 
 pub type Receiver {
   lateness_limit: Duration,
+  timeout: Duration,
   // These two name the newest packet that has arrived.
   session: Session = 0,
   latest: Sequence = 0,
@@ -35,7 +36,9 @@ pub type Receiver {
   claim @last_seen == @latest or @last_seen < @latest and @needs_whole_state
 
 // A missed note is started only if it was pressed at most `lateness_limit` ago.
-pub fn Receiver.new(lateness_limit: Duration = 40ms) -> Receiver { Receiver { lateness_limit } }
+pub fn Receiver.new(lateness_limit: Duration = 40ms, timeout: Duration = 1s) -> Receiver {
+  Receiver { lateness_limit, timeout }
+}
 
 pub fn Receiver.is_held(self, note: Note) -> Bool { @panel.held.has(note) }
 pub fn Receiver.pedal(self, pedal: Pedal) -> Level { @panel.pedal(pedal) }
@@ -182,6 +185,8 @@ pub fn Receiver.silence(edit self, edit sounds: List<Event>) {
   @needs_whole_state = true
 }
 
+pub fn Receiver.check_timeout(edit self, _now: Moment, edit sounds: List<Event>) { sounds.clear() }
+
 // Whether this packet, or one that was sent after it, has arrived.
 spec fn Receiver.has_passed(self, header: Header) -> Bool {
   header.session < @session or header.session == @session and header.sequence <= @latest
@@ -232,6 +237,7 @@ pub spec fn has_played(
 ) -> Bool {
   after == Receiver {
     lateness_limit: before.lateness_limit,
+    timeout: before.timeout,
     session: sent.header.session,
     latest: sent.header.sequence,
     last_seen: sent.header.sequence,
@@ -256,6 +262,7 @@ pub spec fn has_played(
 spec fn has_dropped(before: Receiver, header: Header, after: Receiver, sounds: [Event]) -> Bool {
   after == Receiver {
     lateness_limit: before.lateness_limit,
+    timeout: before.timeout,
     session: header.session,
     latest: header.sequence,
     last_seen: last_seen_by(before, header),

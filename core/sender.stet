@@ -84,6 +84,8 @@ pub fn Sender.needs_heartbeat(self) -> Bool {
   @history.checkpoint <= @news_after
 }
 
+pub fn Sender.needs_keep_alive(self, _now: Moment) -> Bool { false }
+
 // Takes what `Receiver.write_confirmation` wrote. Confirmations may be lost, repeated or reordered.
 pub fn Sender.confirm(edit self, message: [u8]) fails Damaged | NeverSent {
   claim never panics

@@ -31,6 +31,13 @@ pub fn Rig.deliver(edit self, played: [Event]) -> List<Event> {
   @sounds
 }
 
+// Sets the clock, and returns what the synthesizer is told when the timeout is checked.
+pub fn Rig.check_timeout_at(edit self, ms: u32) -> List<Event> {
+  @now = Moment.from_ms(ms)
+  @receiver.check_timeout(@now, edit @sounds)
+  @sounds
+}
+
 pub fn Rig.confirmation(self) -> List<u8> {
   var message = List<u8>()
   @receiver.write_confirmation(edit message)

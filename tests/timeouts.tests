@@ -1,0 +1,84 @@
+import notewire { Pedal, Receiver, Sender }
+import ./rig { Rig, c, e }
+
+test "a keyboard that dies in the middle of a chord is silenced, and can come back" {
+  var rig = Rig {}
+  _ = rig.deliver([:pedal(:sustain, 127), :press(c, 80), :knob(7, 90)])
+  rig.confirm()
+  expect not rig.sender.needs_heartbeat()
+  expect not rig.sender.needs_keep_alive(Moment.from_ms(99))
+  expect rig.sender.needs_keep_alive(Moment.from_ms(100))
+
+  expect rig.check_timeout_at(1000) == []
+  expect rig.check_timeout_at(1001) == [:release(c), :pedal(:sustain, 0)]
+  expect rig.receiver.knob(7) == 90
+  expect rig.check_timeout_at(1002) == []
+
+  rig.confirm()
+  rig.now = Moment.from_ms(1500)
+  expect rig.receive(rig.send([])) == :repaired
+  expect rig.sounds == [:pedal(:sustain, 127)] and not rig.receiver.is_held(c)
+}
+
+test "one keep-alive in five holds a note, and a rest needs none" {
+  var rig = Rig {}, keep_alives = 0
+  _ = rig.deliver([:press(c, 80)])
+  for ms in 10..=60_000 by 10 {
+    expect rig.check_timeout_at(u32(ms)) == []
+    if not rig.sender.needs_keep_alive(rig.now) { continue }
+    keep_alives += 1
+    if keep_alives % 5 == 0 { expect rig.deliver([]) == [] } else { rig.lose([]) }
+  }
+
+  expect keep_alives == 600
+  expect rig.deliver([:release(c)]) == [:release(c)]
+  rig.confirm()
+
+  expect rig.check_timeout_at(120_000) == []
+  expect not rig.sender.needs_keep_alive(rig.now)
+  expect rig.receive(rig.send([:press(62, 80)])) == :in_order
+  expect rig.sounds == [:press(62, 80)]
+}
+
+test "a duplicate, a damaged packet and an earlier session's don't restart the wait" {
+  var rig = Rig {}, earlier = Rig { sender: Sender(session: 0) }
+  packet = rig.send([:press(c, 80)])
+  _ = rig.receive(packet)
+  rig.now = Moment.from_ms(900)
+  expect rig.receive(packet) == :stale
+  rig.now = Moment.from_ms(950)
+  expect rig.receive(rig.send([])[1..]) fails :bad_checksum
+  expect rig.receive(earlier.send([])) == :earlier_session
+  expect rig.check_timeout_at(1001) == [:release(c)]
+}
+
+test "a pedal that's barely pressed is kept alive, and times out when the caller says" {
+  pedal = each(Pedal.all)
+  var rig = Rig { receiver: Receiver(timeout: 250ms) }
+  _ = rig.deliver([:pedal(pedal, 1)])
+  expect rig.sender.needs_keep_alive(rig.now + 100ms)
+  expect rig.check_timeout_at(250) == []
+  expect rig.check_timeout_at(251) == [:pedal(pedal, 0)]
+}
+
+test "the wait is by the receiver's clock, whatever the sender's says" {
+  var rig = Rig { now: Moment.epoch() + each(-1h, 1h) }
+  packet = rig.send([:press(c, 80)])
+  rig.now = Moment.epoch()
+  _ = rig.receive(packet)
+  expect rig.check_timeout_at(1000) == []
+  expect rig.check_timeout_at(1001) == [:release(c)]
+}
+
+test "when the clock is set back, a keep-alive is due at once, and the wait starts from it" {
+  var rig = Rig { now: Moment.from_ms(100_000) }
+  _ = rig.deliver([:press(e, 80)])
+  expect not rig.sender.needs_keep_alive(rig.now)
+  expect rig.sender.needs_keep_alive(rig.now - 1us)
+
+  expect rig.check_timeout_at(40_000) == []
+  expect rig.deliver([]) == []
+  expect not rig.sender.needs_keep_alive(rig.now)
+  expect rig.check_timeout_at(41_000) == []
+  expect rig.check_timeout_at(41_001) == [:release(e)]
+}
