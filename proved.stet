@@ -2,8 +2,9 @@
 //
 // A Stage is a Sender and a Receiver with the worst of links between them. Its methods are all that
 // can happen, and they may be called in any order, so its claims hold after any run. The promises
-// are the claims of `deliver`, `report`, `settle` and `silence`. They compare the events that the
-// synthesizer has heard with the score (core/score.stet), which is what `send` was given.
+// are the claims of `deliver`, `report`, `settle`, `silence` and `check_timeout`. They compare the
+// events that the synthesizer has heard with the score (core/score.stet), which is what `send` was
+// given.
 
 part proofs/stage
 
@@ -13,7 +14,7 @@ import ./core/packet { Contents, Session }
 import ./core/panel { Panel, starts_no_note }
 import ./core/receiver {
   Outcome, Receiver, has_played, last_seen_by, last_seen_of, limit_of, newest_of, outcome_of,
-  panel_of, wants_whole_state,
+  panel_of, timeout_of, wants_whole_state,
 }
 import ./core/score { Bar, Control, change_after, last_change, level_after, level_in }
 import ./core/sender { Sender, checkpoint_of, next_packet, score_of, session_of }
@@ -27,6 +28,8 @@ pub type Stage {
   pub readonly heard: List<Event> = [],
   // The newest packet that has reached it is the last of this many.
   pub readonly processed: Size = 0,
+  // When that packet first arrived.
+  pub readonly arrived_at: Moment = Moment.epoch(),
   // The score of that packet's session, as far as the last one that the receiver played.
   seen: ProofOnly<List<Bar>> = proof_only([]),
 }
@@ -89,6 +92,11 @@ pub spec fn is_faithful(heard: [Event], score: [Bar]) -> Bool {
     }
 }
 
+pub spec fn has_nothing_down(heard: [Event]) -> Bool {
+  (every note: Note { not is_held(heard, note) })
+    and every pedal: Pedal { level(heard, :pedal(pedal)) == 0 }
+}
+
 pub spec fn is_held(heard: [Event], note: Note) -> Bool {
   score.last_event(heard, :key(note)) is some(:press(_, _))
 }
@@ -126,8 +134,8 @@ spec fn is_due(note: Note, receiver: Receiver, arrived: Sent, now: Moment) -> Bo
     and (change.packet == header.sequence or max(now, header.sent_at) - at <= limit_of(receiver))
 }
 
-pub fn Stage.new(session: Session, lateness_limit: Duration) -> Stage {
-  Stage { sender: Sender(session), receiver: Receiver(lateness_limit) }
+pub fn Stage.new(session: Session, lateness_limit: Duration, timeout: Duration = 1s) -> Stage {
+  Stage { sender: Sender(session), receiver: Receiver(lateness_limit, timeout) }
 }
 
 pub fn Stage.send(edit self, played: [Event], now: Moment) {
@@ -202,6 +210,7 @@ pub fn Stage.deliver(edit self, index: Size, now: Moment) -> Outcome {
   proof sounds_add_up(panel_of(before), panel_of(receiver), @heard, sounds)
   @heard.extend(sounds)
   @receiver = receiver
+  if index >= @processed { @arrived_at = now }
   @processed = max(@processed, index + 1)
   if outcome is :in_order | :repaired {
     spec delivery = Delivery { before, seen: @seen, arrived, now, after: receiver, sounds }
@@ -265,20 +274,37 @@ pub fn Stage.restart_keyboard(edit self, session: Session) {
   @sender = Sender(session)
 }
 
-pub fn Stage.restart_synthesizer(edit self, lateness_limit: Duration) {
-  @receiver = Receiver(lateness_limit)
+pub fn Stage.restart_synthesizer(edit self, lateness_limit: Duration, timeout: Duration = 1s) {
+  @receiver = Receiver(lateness_limit, timeout)
+  @arrived_at = Moment.epoch()
   @heard = []
   @processed = 0
   @seen = proof_only([])
 }
 
 pub fn Stage.silence(edit self) {
-  claim every note: Note { not is_held(@heard, note) }
-  claim every pedal: Pedal { level(@heard, :pedal(pedal)) == 0 }
+  claim has_nothing_down(@heard)
 
   spec before = @receiver
   var sounds = List<Event>()
   @receiver.silence(edit sounds)
+  proof sounds_add_up(panel_of(before), panel_of(@receiver), @heard, sounds)
+  @heard.extend(sounds)
+}
+
+// The caller gives the receiver the time, whether or not the keyboard is still there.
+pub fn Stage.check_timeout(edit self, now: Moment) {
+  spec has_waited = now - old @arrived_at > timeout_of(old @receiver)
+
+  // However the keyboard went away, nothing is left down.
+  claim if has_waited { has_nothing_down(@heard) }
+
+  // No note is ended while newer packets keep arriving, and a rest of any length is harmless.
+  claim if not has_waited or has_nothing_down(old @heard) { identical(self, old self) }
+
+  spec before = @receiver
+  var sounds = List<Event>()
+  @receiver.check_timeout(now, edit sounds)
   proof sounds_add_up(panel_of(before), panel_of(@receiver), @heard, sounds)
   @heard.extend(sounds)
 }

@@ -37,6 +37,8 @@ pub type Receiver {
 
 // A missed note is started only if it was pressed at most `lateness_limit` ago.
 pub fn Receiver.new(lateness_limit: Duration = 40ms, timeout: Duration = 1s) -> Receiver {
+  claim limit_of(result) == lateness_limit and timeout_of(result) == timeout
+
   Receiver { lateness_limit, timeout }
 }
 
@@ -197,6 +199,7 @@ spec fn Receiver.has_passed(self, header: Header) -> Bool {
 
 pub spec fn panel_of(receiver: Receiver) -> Panel { receiver.panel }
 pub spec fn limit_of(receiver: Receiver) -> Duration { receiver.lateness_limit }
+pub spec fn timeout_of(receiver: Receiver) -> Duration { receiver.timeout }
 pub spec fn last_seen_of(receiver: Receiver) -> Sequence { receiver.last_seen }
 pub spec fn wants_whole_state(receiver: Receiver) -> Bool { receiver.needs_whole_state }
 

@@ -76,6 +76,12 @@ pub spec fn level_in(score: [Bar], control: Control) -> Level? {
   if last_change(score, control) is some(found) { level_of(found.event) } else { none }
 }
 
+// Whether the score leaves every key and pedal up.
+pub spec fn is_at_rest(score: [Bar]) -> Bool {
+  (every note: Note { (level_in(score, :key(note)) else 0) == 0 })
+    and every pedal: Pedal { (level_in(score, :pedal(pedal)) else 0) == 0 }
+}
+
 pub proof fn quiet_bars_change_nothing(start: [Bar], score: [Bar], control: Control) {
   require start.is_prefix_of(score)
   claim if change_after(start.size, score, control) is none {

@@ -5,7 +5,7 @@ import ./events { Event }
 import ./frame { Damaged }
 import ./history { History }
 import ./packet { Contents, Header, Sequence, Session }
-import ./score { Bar, is_quiet_after }
+import ./score { Bar, is_at_rest, is_quiet_after }
 
 pub type Sender {
   session: Session,
@@ -84,7 +84,14 @@ pub fn Sender.needs_heartbeat(self) -> Bool {
   @history.checkpoint <= @news_after
 }
 
-pub fn Sender.needs_keep_alive(self, _now: Moment) -> Bool { false }
+pub fn Sender.needs_keep_alive(self, now: Moment) -> Bool {
+  claim result
+    == (not is_at_rest(@bars)
+      and @bars.last() is some(last)
+      and (now - last.at >= 100ms or last.at > now))
+
+  false
+}
 
 // Takes what `Receiver.write_confirmation` wrote. Confirmations may be lost, repeated or reordered.
 pub fn Sender.confirm(edit self, message: [u8]) fails Damaged | NeverSent {

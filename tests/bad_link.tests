@@ -18,6 +18,8 @@ data Piano {
 
 fn Piano.is_down(self, pedal: Pedal) -> Bool { @pedals[Int(pedal)] >= 64 }
 
+fn Piano.is_at_rest(self) -> Bool { @ringing.is_empty() and @pedals == [0; 3] }
+
 fn Piano.play(edit self, event: Event, now: Moment) {
   match event {
     :press(note, _) => {
@@ -54,13 +56,17 @@ data Stage {
   synthesizer: Piano = Piano {},
   sent: List<Sent> = [],
   processed: Size = 0,
+  arrived_at: Moment = Moment.epoch(),
   repairs: Size = 0,
+  // Keep-alives would hide a heartbeat that's missing, so most tests go without the timers.
+  has_timers: Bool = false,
   now: Moment = Moment.epoch(),
 }
 
 fn Stage.tick(edit self, played: [Event]) {
   @now += 2ms
-  if not played.is_empty() or @sender.needs_heartbeat() {
+  keeps_alive = @has_timers and @sender.needs_keep_alive(@now)
+  if not played.is_empty() or @sender.needs_heartbeat() or keeps_alive {
     var packet = List<u8>()
     @sender.send(played, @now, edit packet)
     for event in played { @keyboard.play(event, @now) }
@@ -73,10 +79,18 @@ fn Stage.tick(edit self, played: [Event]) {
     @send_confirmation()
   }
 
+  if @has_timers { @check_timeout() }
   if @now.ms() % 100 == 0 { @send_confirmation() }
   while @back.next(@now) is some(message) {
     @sender.confirm(message) catch :bad_checksum {}
   }
+}
+
+fn Stage.check_timeout(edit self) {
+  var sounds = List<Event>()
+  @receiver.check_timeout(@now, edit sounds)
+  for event in sounds { @synthesizer.play(event, @now) }
+  if @now - @arrived_at > 1s { expect @synthesizer.is_at_rest() } else { expect sounds.is_empty() }
 }
 
 fn Stage.send_confirmation(edit self) {
@@ -100,6 +114,7 @@ fn Stage.receive(edit self, packet: [u8]) {
   }
 
   @processed = index + 1
+  @arrived_at = @now
   sent = copy @sent[index]
   for event in sounds {
     if event is :press(note, _) and not sent.played.has(event) {
@@ -206,5 +221,27 @@ test "nothing sticks when old packets turn up after the link has gone quiet" (se
     for _ in 0..3000 { stage.tick([]) }
     expect not stage.sender.needs_heartbeat()
     stage.expect_match(stage.keyboard)
+  }
+}
+
+test "nothing sounds on through an outage, and the pedals come back after it" (seed: u64) {
+  var rng = random.new(seed)
+  var stage = Stage { out: Link(bad, rng.next()), back: Link(bad, rng.next()), has_timers: true }
+  for _ in 0..2 {
+    for _ in 0..30 {
+      if rng.chance(0.02) { stage.suffer(Mishap.all[rng.below(3)]) }
+      stage.tick(List.filled_by(rng.below(3), _ => improvise(edit rng)))
+    }
+
+    for _ in 0..rng.below(700) { stage.tick([]) }
+
+    stage.out.conditions = Conditions { loss: 1.0 }
+    for _ in 0..550 { stage.tick([]) }
+    expect stage.synthesizer.is_at_rest()
+
+    stage.out.conditions = Conditions {}
+    for _ in 0..1000 { stage.tick([]) }
+    stage.expect_match(stage.keyboard)
+    stage.out.conditions = bad
   }
 }
