@@ -1,11 +1,11 @@
 # Notes
 
 ## Open questions about the spec
+- **Should the timeout notice that the receiver's clock was set back?** Taken as no, since `check_timeout` changes nothing until the timeout has passed. The next packet starts the wait on the new time. But if the keyboard dies and then the clock goes back a minute, its chord is held a minute longer. The alternative is to restart the wait whenever the time is before the last arrival.
 - **Whose clock says that a note is late?** Time on the link has to count, so both ends are given times on one clock. Keeping two machines' clocks in step is left to the caller. If the sender's is set back a minute, a missed note that's ten seconds old is started. Skipping a press that's dated after its packet would stop that one, but not a smaller step.
 - **Is a note "missed" if its own packet arrives, but slowly?** Taken as no: the newest packet's own events are always played, or a slow link would be a silent one. Only notes from the journal are held to the limit. So a link that stalls for five seconds and then delivers plays its notes five seconds late. The alternative is a limit for those too, which would mute a receiver whose clock is ahead.
 - **Is an old packet a duplicate to a receiver that has restarted?** Taken as no: the receiver remembers nothing, and can't tell it from a first packet on a slow link. So if its journal goes back to the start, its notes are played. If the player has let go of them, the next newer packet ends them. Ruling them out would take a handshake before the first note.
 - **Should a keyboard that reuses a session number be safe?** Taken as no: it has to save a count. If it doesn't, the last run's notes stay held and its first changes are lost, and `NeverSent` is the only warning. With a lower number, it isn't heard until the receiver restarts, even after `silence`. The alternative is a random number for each run and a handshake, which changes the format.
-- **Who notices that the keyboard has died?** Taken as the caller, who calls `silence`. Until then, a held key stays held. The alternative is heartbeats for as long as a key or pedal is down, and a timeout in the receiver.
 - **Does each note have its own limit?** Taken as no: a receiver has one limit, counted from each note's press.
 - **How many keyboards does a stream carry?** One, as a MIDI channel does: 128 keys, three pedals and 128 knobs, with 7-bit values.
 
@@ -18,6 +18,8 @@
 6. The journal has only what's unconfirmed, so it shrinks as confirmations return.
 7. No bytes from the link can crash either end.
 8. Heartbeats go on until the last change is confirmed, and start again if a confirmation shows that the receiver is behind. So if they stay stopped after the receiver has been heard from, nothing is left sounding that I let go of.
+9. However the keyboard goes away, nothing is still down once I've given `check_timeout` a time past the timeout.
+10. The timeout never ends a note while newer packets keep arriving within it.
 
 ## Other rules
 - A note that's exactly at its limit is still started.

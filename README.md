@@ -7,25 +7,39 @@ Add the package with `stet add DIR music/notewire`, where DIR is this folder. It
 ```stet
 import music/notewire { Event, Receiver, Sender }
 
+fn play(sounds: [Event]) {
+  if not sounds.is_empty() { Console.print("{sounds}") }
+}
+
 fn main() {
   starts: u32 = 1  // A real keyboard saves this count, and adds one each time that it starts.
   var sender = Sender(session: starts), receiver = Receiver(lateness_limit: 40ms)
   var packet = List<u8>(), confirmation = List<u8>(), sounds = List<Event>()
+  var now = Clock.now()
 
-  sender.send([:press(60, 100)], Clock.now(), edit packet)
-  _ = receiver.receive(packet, Clock.now(), edit sounds)
-  Console.print("{sounds}")  // [press(60, 100)]
+  sender.send([:press(60, 100), :press(64, 100)], now, edit packet)
+  _ = receiver.receive(packet, now, edit sounds)
+  play(sounds)  // [press(60, 100), press(64, 100)]
 
-  sender.send([:release(60)], Clock.now(), edit packet)  // This packet is lost.
+  sender.send([:release(60)], now, edit packet)  // This packet is lost.
 
-  while sender.needs_heartbeat() {
-    sender.send([], Clock.now(), edit packet)
-    // A real link can damage a packet, which is no worse than losing it.
-    _ = receiver.receive(packet, Clock.now(), edit sounds) catch _ { continue }
-    Console.print("{sounds}")  // [release(60)]
+  // Each end does its part every few milliseconds, for as long as it runs.
+  for tick in 0..1000 {
+    now += 5ms  // A real program reads its clock.
+    has_battery = tick < 500
 
-    receiver.write_confirmation(edit confirmation)
-    sender.confirm(confirmation) catch e { Log.line("ignored a confirmation: {e}") }
+    if has_battery and (sender.needs_heartbeat() or sender.needs_keep_alive(now)) {
+      sender.send([], now, edit packet)
+      // A real link can damage a packet, which is no worse than losing it.
+      _ = receiver.receive(packet, now, edit sounds) catch e { Log.line("ignored a packet: {e}") }
+      play(sounds)  // [release(60)]
+
+      receiver.write_confirmation(edit confirmation)
+      sender.confirm(confirmation) catch e { Log.line("ignored a confirmation: {e}") }
+    }
+
+    receiver.check_timeout(now, edit sounds)
+    play(sounds)  // [release(64)], a second after the last packet
   }
 }
 ```
@@ -37,14 +51,16 @@ An `Event` is `:press(note, velocity)`, `:release(note)`, `:pedal(pedal, level)`
 | `Sender(session)` | The keyboard starts. **The number has to be greater each time,** so save a count of starts. The receiver then ends the last session's notes. A number that's used again can stick a note, and a lower one isn't heard. |
 | `sender.send(events, now, edit packet)` | Something is played. |
 | `sender.needs_heartbeat()` | While it's true, send a packet with no events every few milliseconds. **Only a later packet can repair a loss.** |
+| `sender.needs_keep_alive(now)` | When it's true, send a packet with no events too, **or the timeout will end a long chord.** It's true if a key is held or a pedal is above 0, and the last packet was sent 100 ms ago or more, or later than `now`. |
 | `sender.confirm(message)` | A confirmation arrives. The journal shrinks. |
-| `Receiver(lateness_limit)` | The synthesizer starts. The limit is 40 ms if you leave it out. |
+| `Receiver(lateness_limit, timeout)` | The synthesizer starts. If you leave them out, the limit for missed notes is 40 ms, and the timeout is 1 s. |
 | `receiver.receive(packet, now, edit sounds)` | A packet arrives. Play `sounds` in order, whatever the result. That says whether it was in order, repaired or dropped. |
 | `receiver.write_confirmation(edit message)` | After each packet, **and every 100 ms or so while none arrives,** since that's how a quiet keyboard learns that the receiver has restarted. After starting or `silence`, it asks for the keyboard's whole state. Until that comes, packets are dropped as `:needs_whole_state`, and only end what's sounding. |
-| `receiver.silence(edit sounds)` | You've decided that the link is dead. It releases every key and pedal. A keyboard that's holding a chord sends nothing, so to tell the two apart, have it send a heartbeat now and then even when none is needed. |
+| `receiver.check_timeout(now, edit sounds)` | Every few milliseconds, **or a keyboard that dies will drone.** If a key is held or a pedal is above 0, and more than the timeout has passed since a newer packet arrived, it does what `silence` does. Otherwise it does nothing. Stale, damaged and earlier sessions' packets don't restart the wait. |
+| `receiver.silence(edit sounds)` | You've decided that the link is dead. It releases every key and pedal. If the keyboard comes back, so do its pedals, but not those notes. |
 | `receiver.is_held(note)`, `pedal(pedal)`, `knob(knob)` | You want the synthesizer's state. |
 
-**Give both ends times on the same clock,** since time on the link counts toward lateness. If the receiver's clock is ahead, more missed notes are skipped. If it's behind, that much of the link's delay goes uncounted. If the sender's clock is set back, a note that was missed before then looks that much younger. Releases, pedals and knobs never depend on the time.
+**Give both ends times on the same clock,** since time on the link counts toward lateness. If the receiver's clock is ahead, more missed notes are skipped. If it's behind, that much of the link's delay goes uncounted. If the sender's clock is set back, a note that was missed before then looks that much younger. A packet's releases, pedals and knobs never depend on the time. The timeout goes only by the times that the receiver is given, so setting its clock back delays the timeout, and setting it forward can end a chord.
 
 A checksum catches damage, but not forgery, so use a link that only your keyboard can write to. The format is described at the top of frame.stet, packet.stet, journal.stet and confirmation.stet, in core/.
 
@@ -73,7 +89,7 @@ Part of what it draws:
 A packet with one event and an empty journal usually takes 20 to 26 bytes. With every key, pedal and knob unconfirmed for an hour, a heartbeat is still under 1,400, or under 1,500 if one was sent every millisecond. In bench/main.stet, sending, receiving and confirming a packet takes about 60 ns, and a packet with every key and knob in its journal averages about 1.5 µs.
 
 ## What's proved
-These are proved of the real `send`, `receive`, `write_confirmation` and `confirm`, through the bytes that they write (proved.stet). They compare the events given to the synthesizer with those given to `send`. They hold however packets are lost, repeated, delayed or reordered, whatever bytes come back as confirmations, and across `silence` and restarts of either end.
+These are proved of the real `send`, `receive`, `write_confirmation` and `confirm`, through the bytes that they write (proved.stet). They compare the events given to the synthesizer with those given to `send`. They hold however packets are lost, repeated, delayed or reordered, whatever bytes come back as confirmations, and across `silence`, timeouts and restarts of either end.
 
 - **Nothing sticks.** Once a newer packet has arrived, no key or pedal is down that the player had let go of by then. If it's played, the pedals are exactly where the player left them, and so is each knob that the session has turned.
 - **No missed note starts late.** It only starts within the limit, counted from the time that `send` was given for its press. A packet's own notes have no limit, so they're played however long it took to arrive.
@@ -81,13 +97,14 @@ These are proved of the real `send`, `receive`, `write_confirmation` and `confir
 - **Duplicates are silent.** A packet makes no sound if it has arrived before, or a newer one has. A receiver that has restarted is a new one, and may play an old packet.
 - **A good packet is never refused as damaged.** A newer one is played unless the receiver needs the whole state, and one that has the whole state is always played.
 - **Quiet means up to date.** If the sender needs no heartbeat just after taking the receiver's current confirmation, then nothing is stuck, as above. From any state, one confirmation and two confirmed heartbeats get there.
-- After `silence`, every key and pedal is up.
+- **A dead keyboard doesn't drone.** Every key and pedal is up after `silence`, and after `check_timeout` is given a time that's more than the timeout after the newest packet first arrived. Until then, or if nothing is down, `check_timeout` makes no sound and changes nothing.
 
 And of each call by itself:
 - No bytes can make `receive` or `confirm` panic, and `send` only panics after 2^56 packets.
 - A message that's refused as damaged makes no sound and changes nothing, and nor does a duplicate or overtaken packet.
 - The journal has the last change to each key, pedal and knob since the checkpoint, and no others. A confirmation of a later packet moves the checkpoint up to it, and so drops those changes.
 - Playing anything calls for heartbeats, and only a confirmation that covers the last change ends them.
+- A keep-alive is due just when the table above says, going by the events and times that `send` was given.
 
 Where the proofs stop:
 - A packet that arrives has to be one that a sender wrote, or else be refused. Damage that gets past the checksum, or a forged packet, can stick a note.

@@ -13,8 +13,8 @@ import ./core/events { Event, Knob, Level, Note, Pedal }
 import ./core/packet { Contents, Session }
 import ./core/panel { Panel, starts_no_note }
 import ./core/receiver {
-  Outcome, Receiver, has_played, last_seen_by, last_seen_of, limit_of, newest_of, outcome_of,
-  panel_of, timeout_of, wants_whole_state,
+  Outcome, Receiver, arrival_of, has_played, last_seen_by, last_seen_of, limit_of, newest_of,
+  outcome_of, panel_of, timeout_of, wants_whole_state,
 }
 import ./core/score { Bar, Control, change_after, last_change, level_after, level_in }
 import ./core/sender { Sender, checkpoint_of, next_packet, score_of, session_of }
@@ -36,6 +36,7 @@ pub type Stage {
   // The receiver's record is true of the synthesizer, and of what it has seen of the score.
   claim panel_of(@receiver).follows(Panel(), @heard)
   claim has_kept_up(@receiver, @seen)
+  claim arrival_of(@receiver) == @arrived_at
   // The rest say that the packets and both ends are all at points along one performance.
   claim comes_before(newest_of(@receiver).session, @seen, session_of(@sender), score_of(@sender))
   claim if newest_of(@receiver).session == session_of(@sender) {

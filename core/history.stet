@@ -26,6 +26,7 @@ pub type History {
     @journal.turned.has(knob) == (@knob_changed_in[knob] > @checkpoint)
   }
   claim every i in 0..3 { @journal.pedals[i] == @pedals[i].move_after(@checkpoint) }
+  claim every i in 0..3 { @pedals[i].changed_in > 0 or @pedals[i].level == 0 }
   claim every note: Note {
     if @held.has(note) { @journal.strikes[note].packet == @key_changed_in[note] > 0 }
   }
@@ -93,10 +94,31 @@ pub proof fn journal_is_true(history: History, played: [Bar]) {
   claim history.journal.sums_up(played, history.checkpoint)
 }
 
+pub proof fn knows_what_is_down(history: History, played: [Bar]) {
+  require history.remembers(played)
+  claim history.has_any_down() == not score.is_at_rest(played)
+
+  prove every note: Note {
+    history.last_change(:key(note)) == score.last_change(played, :key(note))
+  }
+
+  prove every pedal: Pedal {
+    history.pedals[Int(pedal)].level == (score.level_in(played, :pedal(pedal)) else 0)
+  }
+}
+
 pub fn History.new() -> History {
   claim result.remembers([]) and result.checkpoint == 0
 
   History {}
+}
+
+// Whether a key is held, or a pedal is above 0.
+pub fn History.has_any_down(self) -> Bool {
+  claim result
+    == ((any note: Note { @held.has(note) }) or any pedal: Pedal { @pedals[Int(pedal)].level > 0 })
+
+  not @held.is_empty() or @pedals.any(pedal => pedal.level > 0)
 }
 
 // Adds the events of the next packet.

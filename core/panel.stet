@@ -17,6 +17,13 @@ pub fn Panel.new() -> Panel { Panel {} }
 pub fn Panel.pedal(self, pedal: Pedal) -> Level { @pedals[Int(pedal)] }
 pub fn Panel.knob(self, knob: Knob) -> Level? { @knobs[knob] }
 
+// Whether a key is held, or a pedal is above 0.
+pub fn Panel.has_any_down(self) -> Bool {
+  claim result == not @is_silent()
+
+  not @held.is_empty() or @pedals.any(level => level > 0)
+}
+
 // Some synthesizers give each press a voice that needs its own release, so a key's presses and
 // releases are made to alternate.
 pub fn Panel.play(edit self, event: Event, edit sounds: List<Event>) {

@@ -25,9 +25,10 @@ pub type Outcome =
 pub type Receiver {
   lateness_limit: Duration,
   timeout: Duration,
-  // These two name the newest packet that has arrived.
+  // These three say which is the newest packet that has arrived, and when it did.
   session: Session = 0,
   latest: Sequence = 0,
+  arrived_at: Moment = Moment.epoch(),
   // The last packet of that session that was played, or 0.
   last_seen: Sequence = 0,
   needs_whole_state: Bool = false,
@@ -35,7 +36,9 @@ pub type Receiver {
 }
   claim @last_seen == @latest or @last_seen < @latest and @needs_whole_state
 
-// A missed note is started only if it was pressed at most `lateness_limit` ago.
+// A missed note is started only if it was pressed at most `lateness_limit` ago. `timeout` is how
+// long `check_timeout` waits for a packet. It should be long enough for several keep-alives, which
+// come every 100 ms.
 pub fn Receiver.new(lateness_limit: Duration = 40ms, timeout: Duration = 1s) -> Receiver {
   claim limit_of(result) == lateness_limit and timeout_of(result) == timeout
 
@@ -95,7 +98,7 @@ pub fn Receiver.receive(edit self, message: [u8], now: Moment, edit sounds: List
 
   claim every sent: Contents {
     if sent.is_written_in(message) and succeeds and result is :needs_whole_state {
-      has_dropped(old self, sent.header, self, sounds)
+      has_dropped(old self, sent.header, now, self, sounds)
     }
   }
 
@@ -115,6 +118,7 @@ pub fn Receiver.receive(edit self, message: [u8], now: Moment, edit sounds: List
     @panel.silence(edit sounds)
     @session = header.session
     @latest = header.sequence
+    @arrived_at = now
     @last_seen = last_seen
     @needs_whole_state = true
     return :needs_whole_state
@@ -141,6 +145,7 @@ pub fn Receiver.receive(edit self, message: [u8], now: Moment, edit sounds: List
   play_events(edit @panel, arrived, edit sounds)
   @session = header.session
   @latest = header.sequence
+  @arrived_at = now
   @last_seen = header.sequence
   @needs_whole_state = false
   if is_next { :in_order } else { :repaired }
@@ -187,7 +192,18 @@ pub fn Receiver.silence(edit self, edit sounds: List<Event>) {
   @needs_whole_state = true
 }
 
-pub fn Receiver.check_timeout(edit self, _now: Moment, edit sounds: List<Event>) { sounds.clear() }
+// Call this every few milliseconds, and play `sounds`. If a key or pedal is down, and no newer
+// packet has arrived for longer than the timeout, it does what `silence` does. Otherwise it empties
+// `sounds` and changes nothing, since a keyboard at rest has no need to send.
+pub fn Receiver.check_timeout(edit self, now: Moment, edit sounds: List<Event>) {
+  claim @panel.follows(old @panel, sounds)
+
+  if now - @arrived_at > @timeout and @panel.has_any_down() {
+    @silence(edit sounds)
+  } else {
+    sounds.clear()
+  }
+}
 
 // Whether this packet, or one that was sent after it, has arrived.
 spec fn Receiver.has_passed(self, header: Header) -> Bool {
@@ -200,6 +216,7 @@ spec fn Receiver.has_passed(self, header: Header) -> Bool {
 pub spec fn panel_of(receiver: Receiver) -> Panel { receiver.panel }
 pub spec fn limit_of(receiver: Receiver) -> Duration { receiver.lateness_limit }
 pub spec fn timeout_of(receiver: Receiver) -> Duration { receiver.timeout }
+pub spec fn arrival_of(receiver: Receiver) -> Moment { receiver.arrived_at }
 pub spec fn last_seen_of(receiver: Receiver) -> Sequence { receiver.last_seen }
 pub spec fn wants_whole_state(receiver: Receiver) -> Bool { receiver.needs_whole_state }
 
@@ -243,6 +260,7 @@ pub spec fn has_played(
     timeout: before.timeout,
     session: sent.header.session,
     latest: sent.header.sequence,
+    arrived_at: now,
     last_seen: sent.header.sequence,
     panel: after.panel,
   }
@@ -262,12 +280,19 @@ pub spec fn has_played(
 }
 
 // Whether `after` and `sounds` are what comes of a packet that needs the whole state.
-spec fn has_dropped(before: Receiver, header: Header, after: Receiver, sounds: [Event]) -> Bool {
+spec fn has_dropped(
+  before: Receiver,
+  header: Header,
+  now: Moment,
+  after: Receiver,
+  sounds: [Event],
+) -> Bool {
   after == Receiver {
     lateness_limit: before.lateness_limit,
     timeout: before.timeout,
     session: header.session,
     latest: header.sequence,
+    arrived_at: now,
     last_seen: last_seen_by(before, header),
     needs_whole_state: true,
     panel: after.panel,

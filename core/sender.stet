@@ -7,9 +7,12 @@ import ./history { History }
 import ./packet { Contents, Header, Sequence, Session }
 import ./score { Bar, is_at_rest, is_quiet_after }
 
+const keep_alive_interval = 100ms
+
 pub type Sender {
   session: Session,
   latest: Sequence = 0,
+  latest_sent_at: Moment = Moment.epoch(),
   // The last packet that had events.
   last_played: Sequence = 0,
   // Heartbeats are needed until a packet after this one is confirmed. Even the first packet has
@@ -21,6 +24,7 @@ pub type Sender {
 }
   claim @history.checkpoint <= @latest and @news_after <= @latest
   claim @bars.size == @latest and @history.remembers(@bars)
+  claim if @bars.last() is some(last) { last.at == @latest_sent_at }
   claim @last_played <= min(@latest, @news_after + 1) and is_quiet_after(@last_played, @bars)
 
 // A confirmation named a packet that this sender hasn't sent. Its session was probably used before.
@@ -55,6 +59,7 @@ pub fn Sender.send(edit self, played: [Event], now: Moment, edit out: List<u8>) 
   claim @news_after < @latest
 
   @latest = Sequence.of(@latest + 1) else run_out_of_numbers()
+  @latest_sent_at = now
   header = Header {
     session: @session,
     sequence: @latest,
@@ -84,13 +89,19 @@ pub fn Sender.needs_heartbeat(self) -> Bool {
   @history.checkpoint <= @news_after
 }
 
+// While a key or pedal is down, the receiver takes a long silence for a dead keyboard. So whenever
+// this is true, send a heartbeat.
 pub fn Sender.needs_keep_alive(self, now: Moment) -> Bool {
   claim result
     == (not is_at_rest(@bars)
       and @bars.last() is some(last)
       and (now - last.at >= 100ms or last.at > now))
 
-  false
+  proof history.knows_what_is_down(@history, @bars)
+
+  // If the clock has been set back, there's no telling how long it has been.
+  @history.has_any_down()
+    and (now - @latest_sent_at >= keep_alive_interval or now < @latest_sent_at)
 }
 
 // Takes what `Receiver.write_confirmation` wrote. Confirmations may be lost, repeated or reordered.
