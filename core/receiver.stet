@@ -25,6 +25,7 @@ pub type Outcome =
 pub type Receiver {
   lateness_limit: Duration,
   timeout: Duration,
+  delay_limit: Duration?,
   // These three say which is the newest packet that has arrived, and when it did.
   session: Session = 0,
   latest: Sequence = 0,
@@ -39,10 +40,14 @@ pub type Receiver {
 // A missed note is started only if it was pressed at most `lateness_limit` ago. `timeout` is how
 // long `check_timeout` waits for a packet. It should be long enough for several keep-alives, which
 // come every 100 ms.
-pub fn Receiver.new(lateness_limit: Duration = 40ms, timeout: Duration = 1s) -> Receiver {
+pub fn Receiver.new(
+  lateness_limit: Duration = 40ms,
+  timeout: Duration = 1s,
+  delay_limit: Duration? = none,
+) -> Receiver {
   claim limit_of(result) == lateness_limit and timeout_of(result) == timeout
 
-  Receiver { lateness_limit, timeout }
+  Receiver { lateness_limit, timeout, delay_limit }
 }
 
 pub fn Receiver.is_held(self, note: Note) -> Bool { @panel.held.has(note) }
@@ -258,6 +263,7 @@ pub spec fn has_played(
   after == Receiver {
     lateness_limit: before.lateness_limit,
     timeout: before.timeout,
+    delay_limit: before.delay_limit,
     session: sent.header.session,
     latest: sent.header.sequence,
     arrived_at: now,
@@ -290,6 +296,7 @@ spec fn has_dropped(
   after == Receiver {
     lateness_limit: before.lateness_limit,
     timeout: before.timeout,
+    delay_limit: before.delay_limit,
     session: header.session,
     latest: header.sequence,
     arrived_at: now,
