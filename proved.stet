@@ -13,8 +13,8 @@ import ./core/events { Event, Knob, Level, Note, Pedal }
 import ./core/packet { Contents, Session }
 import ./core/panel { Panel, starts_no_note }
 import ./core/receiver {
-  Outcome, Receiver, arrival_of, has_played, last_seen_by, last_seen_of, limit_of, newest_of,
-  outcome_of, panel_of, timeout_of, wants_whole_state,
+  Outcome, Receiver, arrival_of, delay_limit_of, has_played, last_seen_by, last_seen_of, limit_of,
+  newest_of, outcome_of, panel_of, timeout_of, wants_whole_state,
 }
 import ./core/score { Bar, Control, change_after, last_change, level_after, level_in }
 import ./core/sender { Sender, checkpoint_of, next_packet, score_of, session_of }
@@ -30,7 +30,9 @@ pub type Stage {
   pub readonly processed: Size = 0,
   // When that packet first arrived.
   pub readonly arrived_at: Moment = Moment.epoch(),
-  // The score of that packet's session, as far as the last one that the receiver played.
+  // The packets that were past the delay limit when they arrived as the newest.
+  too_late: ProofOnly<List<Sent>> = proof_only([]),
+  // The score of the newest packet's session, as far as the last one that the receiver played.
   seen: ProofOnly<List<Bar>> = proof_only([]),
 }
   // The receiver's record is true of the synthesizer, and of what it has seen of the score.
@@ -113,30 +115,67 @@ spec fn is_untouched(control: Control, receiver: Receiver, arrived: Sent) -> Boo
       or control is :key(_) and arrived.session() == newest_of(receiver).session)
 }
 
+spec fn was_played_within(limit: Duration, now: Moment, event: Event, score: [Bar]) -> Bool {
+  any bar in score { bar.played.has(event) and now - bar.at <= limit }
+}
+
+spec fn is_past_delay_limit(receiver: Receiver, arrived: Sent, now: Moment) -> Bool {
+  delay_limit_of(receiver) is some(limit) and now - arrived.contents.header.sent_at > limit
+}
+
+// Whether one of these is the packet with that name, and plays that key.
+spec fn is_among(packets: [Sent], session: Session, sequence: Int, note: Note) -> Bool {
+  any each in packets {
+    each.session() == session and each.score.size == sequence and each.plays(note)
+  }
+}
+
+spec fn Sent.plays(self, note: Note) -> Bool {
+  score.last_event(@contents.played, :key(note)) is not none
+}
+
 // Whether this press was the last thing to happen to its key before the packet, the receiver hadn't
-// had it, and it's within the limit.
+// played it or had it too late, and it's within the limit.
 spec fn is_missed_in_time(
   press: Event,
   note: Note,
   receiver: Receiver,
+  too_late: [Sent],
   arrived: Sent,
   now: Moment,
 ) -> Bool {
   earlier = arrived.score[..arrived.score.size - 1]
   change_after(last_seen_by(receiver, arrived.contents.header), earlier, :key(note)) is some(missed)
     and missed.event == press
+    and not is_among(too_late, arrived.session(), missed.packet, note)
     and now - earlier[missed.packet - 1].at <= limit_of(receiver)
 }
 
-spec fn is_due(note: Note, receiver: Receiver, arrived: Sent, now: Moment) -> Bool {
+spec fn is_due(
+  note: Note,
+  receiver: Receiver,
+  too_late: [Sent],
+  arrived: Sent,
+  now: Moment,
+) -> Bool {
   header = arrived.contents.header
   change_after(last_seen_by(receiver, header), arrived.score, :key(note)) is some(change)
     and change.pressed_at is some(at)
-    and (change.packet == header.sequence or max(now, header.sent_at) - at <= limit_of(receiver))
+    and if change.packet == header.sequence {
+      not is_past_delay_limit(receiver, arrived, now)
+    } else {
+      max(now, header.sent_at) - at <= limit_of(receiver)
+        and not is_among(too_late, arrived.session(), change.packet, note)
+    }
 }
 
-pub fn Stage.new(session: Session, lateness_limit: Duration, timeout: Duration = 1s) -> Stage {
-  Stage { sender: Sender(session), receiver: Receiver(lateness_limit, timeout) }
+pub fn Stage.new(
+  session: Session,
+  lateness_limit: Duration,
+  timeout: Duration = 1s,
+  delay_limit: Duration? = none,
+) -> Stage {
+  Stage { sender: Sender(session), receiver: Receiver(lateness_limit, timeout, delay_limit) }
 }
 
 pub fn Stage.send(edit self, played: [Event], now: Moment) {
@@ -170,20 +209,27 @@ pub fn Stage.deliver(edit self, index: Size, now: Moment) -> Outcome {
     }
   }
 
-  // A note is only started if it's one of the packet's own, or was missed and is still in time by
-  // the moment that the player really pressed it.
+  // A note is only started if it's one of the packet's own and the packet is in time, or it was
+  // missed and is still in time by the moment that the player really pressed it.
   claim (old @heard).is_prefix_of(@heard)
   claim every sound in @heard[old @heard.size..] {
     if sound is :press(note, _) {
-      arrived.contents.played.has(sound)
-        or is_missed_in_time(sound, note, old @receiver, arrived, now)
+      arrived.contents.played.has(sound) and not is_past_delay_limit(old @receiver, arrived, now)
+        or is_missed_in_time(sound, note, old @receiver, old @too_late, arrived, now)
+    }
+  }
+
+  // With both limits, the player made each press that's heard no longer ago than the greater.
+  claim every sound in @heard[old @heard.size..] {
+    if sound is :press(_, _) and delay_limit_of(old @receiver) is some(delay_limit) {
+      was_played_within(max(delay_limit, limit_of(old @receiver)), now, sound, arrived.score)
     }
   }
 
   // A key that was pressed since the last packet and is still down sounds, unless it's too late.
   claim if succeeds and result is :in_order | :repaired {
     every note: Note {
-      if is_due(note, old @receiver, arrived, now) { is_held(@heard, note) }
+      if is_due(note, old @receiver, old @too_late, arrived, now) { is_held(@heard, note) }
     }
   }
 
@@ -211,10 +257,26 @@ pub fn Stage.deliver(edit self, index: Size, now: Moment) -> Outcome {
   proof sounds_add_up(panel_of(before), panel_of(receiver), @heard, sounds)
   @heard.extend(sounds)
   @receiver = receiver
-  if index >= @processed { @arrived_at = now }
+  spec too_late = @too_late
+  if index >= @processed {
+    @arrived_at = now
+    @too_late = proof_only(
+      if is_past_delay_limit(before, arrived, now) { too_late + [arrived] } else { too_late }
+    )
+  }
+
   @processed = max(@processed, index + 1)
   if outcome is :in_order | :repaired {
-    spec delivery = Delivery { before, seen: @seen, arrived, now, after: receiver, sounds }
+    spec delivery = Delivery {
+      before,
+      seen: @seen,
+      too_late,
+      arrived,
+      now,
+      after: receiver,
+      sounds,
+    }
+
     proof playing_is_right(delivery)
     proof no_late_note_starts(delivery)
     @seen = proof_only(arrived.score)
@@ -275,11 +337,17 @@ pub fn Stage.restart_keyboard(edit self, session: Session) {
   @sender = Sender(session)
 }
 
-pub fn Stage.restart_synthesizer(edit self, lateness_limit: Duration, timeout: Duration = 1s) {
-  @receiver = Receiver(lateness_limit, timeout)
+pub fn Stage.restart_synthesizer(
+  edit self,
+  lateness_limit: Duration,
+  timeout: Duration = 1s,
+  delay_limit: Duration? = none,
+) {
+  @receiver = Receiver(lateness_limit, timeout, delay_limit)
   @arrived_at = Moment.epoch()
   @heard = []
   @processed = 0
+  @too_late = proof_only([])
   @seen = proof_only([])
 }
 

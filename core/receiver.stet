@@ -46,6 +46,7 @@ pub fn Receiver.new(
   delay_limit: Duration? = none,
 ) -> Receiver {
   claim limit_of(result) == lateness_limit and timeout_of(result) == timeout
+  claim delay_limit_of(result) == delay_limit
 
   Receiver { lateness_limit, timeout, delay_limit }
 }
@@ -220,6 +221,7 @@ spec fn Receiver.has_passed(self, header: Header) -> Bool {
 
 pub spec fn panel_of(receiver: Receiver) -> Panel { receiver.panel }
 pub spec fn limit_of(receiver: Receiver) -> Duration { receiver.lateness_limit }
+pub spec fn delay_limit_of(receiver: Receiver) -> Duration? { receiver.delay_limit }
 pub spec fn timeout_of(receiver: Receiver) -> Duration { receiver.timeout }
 pub spec fn arrival_of(receiver: Receiver) -> Moment { receiver.arrived_at }
 pub spec fn last_seen_of(receiver: Receiver) -> Sequence { receiver.last_seen }

@@ -53,6 +53,7 @@ proof fn heartbeats_change_nothing(heard: [Event], seen: [Bar], whole: [Bar]) {
 spec data Delivery {
   before: Receiver,
   seen: List<Bar>,
+  too_late: List<Sent>,
   arrived: Sent,
   now: Moment,
   after: Receiver,
@@ -70,7 +71,7 @@ spec fn Delivery.is_right_about(self, control: Control) -> Bool {
   at = panel_of(@after).level(control)
   has_kept_up_with(control, @after, @arrived.score)
     and (if is_untouched(control, @before, @arrived) { at == panel_of(@before).level(control) })
-    and if control is :key(note) and is_due(note, @before, @arrived, @now) { at == 127 }
+    and if control is :key(note) and is_due(note, @before, @too_late, @arrived, @now) { at == 127 }
 }
 
 proof fn playing_is_right(delivery: Delivery) {
@@ -97,10 +98,14 @@ proof fn playing_is_right_about(control: Control, delivery: Delivery) {
 
 proof fn no_late_note_starts(delivery: Delivery) {
   require delivery.is_real()
+
+  spec before = delivery.before
+  spec arrived = delivery.arrived
+  spec now = delivery.now
   claim every sound in delivery.sounds {
     if sound is :press(note, _) {
-      delivery.arrived.contents.played.has(sound)
-        or is_missed_in_time(sound, note, delivery.before, delivery.arrived, delivery.now)
+      arrived.contents.played.has(sound) and not is_past_delay_limit(before, arrived, now)
+        or is_missed_in_time(sound, note, before, delivery.too_late, arrived, now)
     }
   }
 }

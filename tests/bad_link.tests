@@ -51,6 +51,7 @@ data Stage {
   back: Link,
   session: u32 = 0,
   sender: Sender = Sender(0),
+  delay_limit: Duration? = none,
   receiver: Receiver = Receiver(limit),
   keyboard: Piano = Piano {},
   synthesizer: Piano = Piano {},
@@ -121,6 +122,10 @@ fn Stage.receive(edit self, packet: [u8]) {
       expect @now - sent.keyboard.pressed_at[note] <= limit
     }
 
+    if event is :press(note, _) and @delay_limit is some(delay_limit) {
+      expect @now - sent.keyboard.pressed_at[note] <= max(limit, delay_limit)
+    }
+
     @synthesizer.play(event, @now)
   }
 
@@ -155,7 +160,7 @@ fn Stage.suffer(edit self, mishap: Mishap) {
       @keyboard = Piano {}
     }
     :synthesizer_restarts => {
-      @receiver = Receiver(limit)
+      @receiver = Receiver(limit, delay_limit: @delay_limit)
       @synthesizer = Piano {}
       @processed = 0
     }
@@ -244,4 +249,25 @@ test "nothing sounds on through an outage, and the pedals come back after it" (s
     stage.expect_match(stage.keyboard)
     stage.out.conditions = bad
   }
+}
+
+test "with both limits, a radio that stalls starts no note late, and sticks none" (seed: u64) {
+  delay_limit = each(limit / 2, limit * 2)
+  var rng = random.new(seed)
+  var stage = Stage {
+    out: Link(bad, rng.next()),
+    back: Link(bad, rng.next()),
+    delay_limit,
+    receiver: Receiver(limit, delay_limit: delay_limit),
+  }
+
+  for tick in 0..300 {
+    // Every 200 ms, it holds all that it's given for 100 ms.
+    stage.out.conditions.delay = max(50 - tick % 100, 1) * 2ms
+    if rng.chance(0.02) { stage.suffer(Mishap.all[rng.below(3)]) }
+    stage.tick(List.filled_by(rng.below(3), _ => improvise(edit rng)))
+  }
+
+  for _ in 0..1000 { stage.tick([]) }
+  stage.expect_match(stage.keyboard)
 }

@@ -10,6 +10,7 @@ const limit = 30ms
 data Sent { played: List<Event>, at: Moment }
 
 data Model {
+  delay_limit: Duration?,
   sent: List<Sent> = [],
   processed: Size = 0,
   // Everything that the synthesizer has been told.
@@ -37,9 +38,11 @@ fn Model.receive(edit self, index: Size, now: Moment) -> List<Event> {
   start = @heard.size
   own = copy @sent[index].played
   @correct(copy @sent[@processed..index], own, now)
+  is_late = @delay_limit is some(most) and now - @sent[index].at > most
   for event in own {
     if key_of(event) is some(note) and is_held(@heard, note) { @heard.push(:release(note)) }
-    if event is not :release(_) { @heard.push(event) }
+    is_skipped = is_late and event is :press(_, _)
+    if event is not :release(_) and not is_skipped { @heard.push(event) }
   }
 
   @processed = index + 1
@@ -107,7 +110,9 @@ fn Move.event(self) -> Event {
 }
 
 fn check_steps(steps: [Step]) {
-  var rig = Rig { receiver: Receiver(limit) }, model = Model {}
+  delay_limit = each(none, some(limit - 15ms), some(limit + 15ms))
+  var rig = Rig { receiver: Receiver(limit, delay_limit: delay_limit) }
+  var model = Model { delay_limit }
   var packets = List<List<u8>>(), confirmations = List<List<u8>>()
   for step in steps {
     match step {
