@@ -3,7 +3,6 @@
 ## Open questions about the spec
 - **Should the timeout notice that the receiver's clock was set back?** Taken as no, since `check_timeout` changes nothing until the timeout has passed. The next packet starts the wait on the new time. But if the keyboard dies and then the clock goes back a minute, its chord is held a minute longer. The alternative is to restart the wait whenever the time is before the last arrival.
 - **Whose clock says that a note is late?** Time on the link has to count, so both ends are given times on one clock. Keeping two machines' clocks in step is left to the caller. If the sender's is set back a minute, a missed note that's ten seconds old is started. Skipping a press that's dated after its packet would stop that one, but not a smaller step.
-- **Is a note "missed" if its own packet arrives, but slowly?** Taken as no: the newest packet's own events are always played, or a slow link would be a silent one. Only notes from the journal are held to the limit. So a link that stalls for five seconds and then delivers plays its notes five seconds late. The alternative is a limit for those too, which would mute a receiver whose clock is ahead.
 - **Is an old packet a duplicate to a receiver that has restarted?** Taken as no: the receiver remembers nothing, and can't tell it from a first packet on a slow link. So if its journal goes back to the start, its notes are played. If the player has let go of them, the next newer packet ends them. Ruling them out would take a handshake before the first note.
 - **Should a keyboard that reuses a session number be safe?** Taken as no: it has to save a count. If it doesn't, the last run's notes stay held and its first changes are lost, and `NeverSent` is the only warning. With a lower number, it isn't heard until the receiver restarts, even after `silence`. The alternative is a random number for each run and a handshake, which changes the format.
 - **Does each note have its own limit?** Taken as no: a receiver has one limit, counted from each note's press.
@@ -20,16 +19,18 @@
 8. Heartbeats go on until the last change is confirmed, and start again if a confirmation shows that the receiver is behind. So if they stay stopped after the receiver has been heard from, nothing is left sounding that I let go of.
 9. However the keyboard goes away, nothing is still down once I've given `check_timeout` a time past the timeout.
 10. The timeout never ends a note while newer packets keep arriving within it.
+11. With both limits given, no note starts later than the greater of them after its press.
 
 ## Other rules
-- A note that's exactly at its limit is still started.
+- A note that's exactly at its limit is still started, and so are those of a packet that's exactly at the delay limit.
 - A missed note isn't started if it's already over, even if it's the repairing packet that ends it.
 - The synthesizer's presses and releases of a key always alternate: a second press gets a release first, and a release of a key that isn't held is dropped.
 - A repair releases keys, sets knobs, lifts pedals, sets pedals and starts notes, in that order. So a note that was released in a gap may be cut short, and a sostenuto pedal that went down in a gap doesn't catch a missed note. But a pedal never catches one that it shouldn't.
 - If the sustain or sostenuto pedal was lifted and pressed again in a gap, the repair lifts it to 0 and presses it again. A pedal is down from 64.
 - Pedals start at 0. A knob has no level until it's first turned.
 - The first packet of a later session releases every key and lifts every pedal before anything else. Knobs keep their levels until the new session turns them.
-- A packet that's dropped as `:needs_whole_state` releases every key and lifts every pedal, since any of them may have come up. The whole state brings the pedals back, but not those notes. The packet's own notes count as missed, and its duplicates and older packets are stale.
+- A packet that's dropped as `:needs_whole_state` releases every key and lifts every pedal, since any of them may have come up. The whole state brings the pedals back, but not those notes. The packet's own notes count as missed, unless it was past the delay limit, when they're never started. Its duplicates and older packets are stale.
+- A stale packet changes nothing, even if it's past the delay limit. Its notes were missed, and are judged by the lateness limit alone.
 - A confirmation from a later session is ignored, unless it asks for the whole state. One for a packet that hasn't been sent fails with `NeverSent`.
 - A confirmation from an earlier session, or one that lacks changes that were already confirmed, leaves the journal alone. It calls for heartbeats until a new packet is confirmed, even if it was only overtaken.
 - A journal is only decoded after a gap, so a malformed one in the very next packet goes unnoticed.

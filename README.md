@@ -53,14 +53,16 @@ An `Event` is `:press(note, velocity)`, `:release(note)`, `:pedal(pedal, level)`
 | `sender.needs_heartbeat()` | While it's true, send a packet with no events every few milliseconds. **Only a later packet can repair a loss.** |
 | `sender.needs_keep_alive(now)` | When it's true, send a packet with no events too, **or the timeout will end a long chord.** It's true if a key is held or a pedal is above 0, and the last packet was sent 100 ms ago or more, or later than `now`. |
 | `sender.confirm(message)` | A confirmation arrives. The journal shrinks. |
-| `Receiver(lateness_limit, timeout)` | The synthesizer starts. If you leave them out, the limit for missed notes is 40 ms, and the timeout is 1 s. |
+| `Receiver(lateness_limit, timeout, delay_limit)` | The synthesizer starts. If you leave them out, the limit for missed notes is 40 ms, the timeout is 1 s, and there's no delay limit. |
 | `receiver.receive(packet, now, edit sounds)` | A packet arrives. Play `sounds` in order, whatever the result. That says whether it was in order, repaired or dropped. |
 | `receiver.write_confirmation(edit message)` | After each packet, **and every 100 ms or so while none arrives,** since that's how a quiet keyboard learns that the receiver has restarted. After starting or `silence`, it asks for the keyboard's whole state. Until that comes, packets are dropped as `:needs_whole_state`, and only end what's sounding. |
 | `receiver.check_timeout(now, edit sounds)` | Every few milliseconds, **or a keyboard that dies will drone.** If a key is held or a pedal is above 0, and more than the timeout has passed since a newer packet arrived, it does what `silence` does. Otherwise it does nothing. Stale, damaged and earlier sessions' packets don't restart the wait. |
 | `receiver.silence(edit sounds)` | You've decided that the link is dead. It releases every key and pedal. If the keyboard comes back, so do its pedals, but not those notes. |
 | `receiver.is_held(note)`, `pedal(pedal)`, `knob(knob)` | You want the synthesizer's state. |
 
-**Give both ends times on the same clock,** since time on the link counts toward lateness. If the receiver's clock is ahead, more missed notes are skipped. If it's behind, that much of the link's delay goes uncounted. If the sender's clock is set back, a note that was missed before then looks that much younger. A packet's releases, pedals and knobs never depend on the time. The timeout goes only by the times that the receiver is given, so setting its clock back delays the timeout, and setting it forward can end a chord.
+**If your radio can stall, give a delay limit,** as in `Receiver(delay_limit: 200ms)`, or its backlog is played however late. A packet that arrives more than that long after it was sent starts none of its own notes, then or later, though each such press still ends the note that its key was playing. The rest of the packet counts as usual, and missed notes keep their own limit.
+
+**Give both ends times on the same clock,** since time on the link counts toward lateness. If the receiver's clock is ahead, more missed notes are skipped, and if it's ahead by more than the delay limit, so is every packet's own. If it's behind, that much of the link's delay goes uncounted. If the sender's clock is set back, a note that was missed before then looks that much younger. A packet's releases, pedals and knobs never depend on the time. The timeout goes only by the times that the receiver is given, so setting its clock back delays the timeout, and setting it forward can end a chord.
 
 A checksum catches damage, but not forgery, so use a link that only your keyboard can write to. The format is described at the top of frame.stet, packet.stet, journal.stet and confirmation.stet, in core/.
 
@@ -92,8 +94,9 @@ A packet with one event and an empty journal usually takes 20 to 26 bytes. With 
 These are proved of the real `send`, `receive`, `write_confirmation` and `confirm`, through the bytes that they write (proved.stet). They compare the events given to the synthesizer with those given to `send`. They hold however packets are lost, repeated, delayed or reordered, whatever bytes come back as confirmations, and across `silence`, timeouts and restarts of either end.
 
 - **Nothing sticks.** Once a newer packet has arrived, no key or pedal is down that the player had let go of by then. If it's played, the pedals are exactly where the player left them, and so is each knob that the session has turned.
-- **No missed note starts late.** It only starts within the limit, counted from the time that `send` was given for its press. A packet's own notes have no limit, so they're played however long it took to arrive.
-- **No good note is dropped.** Once a packet has been played, a key that was pressed since the last one and is still down is held, unless it was missed and is too late. Keys and knobs that the player didn't touch stay as they were, except that a new session ends the old one's notes, and so does needing the whole state.
+- **No missed note starts late.** It only starts within the limit, counted from the time that `send` was given for its press.
+- **A stalled packet's notes never start.** If a newer packet arrives past the delay limit, neither it nor a later repair starts its presses. So with both limits, no note starts later than the greater of them after its press.
+- **No good note is dropped.** Once a packet has been played, a key that was pressed since the last one and is still down is held, unless it was missed and is too late, or its packet was past the delay limit. Keys and knobs that the player didn't touch stay as they were, except that a new session ends the old one's notes, and so does needing the whole state.
 - **Duplicates are silent.** A packet makes no sound if it has arrived before, or a newer one has. A receiver that has restarted is a new one, and may play an old packet.
 - **A good packet is never refused as damaged.** A newer one is played unless the receiver needs the whole state, and one that has the whole state is always played.
 - **Quiet means up to date.** If the sender needs no heartbeat just after taking the receiver's current confirmation, then nothing is stuck, as above. From any state, one confirmation and two confirmed heartbeats get there.
@@ -115,6 +118,6 @@ Where the proofs stop:
 
 ## What's only tested
 - That the bytes are those of the documented format, that the checksum catches damage, that malformed messages are refused, and the sizes of packets. Only reading back what was written is proved.
-- That the events given out are the smallest correction, in the right order, and include all of a packet's own. The proofs say where they leave the synthesizer, and which notes may start. They're compared with a plain version that reads the lost packets.
+- That the events given out are the smallest correction, in the right order, and include all of a packet's own but its late presses. The proofs say where they leave the synthesizer, and which notes may start. They're compared with a plain version that reads the lost packets.
 - That loss alone never makes a receiver need the whole state.
 - That a lost lift of a pedal is made up, so that no note rings on under it, and that the link goes quiet while it's still losing messages. These are tried on a model piano over the simulated link.

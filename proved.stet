@@ -13,8 +13,9 @@ import ./core/events { Event, Knob, Level, Note, Pedal }
 import ./core/packet { Contents, Session }
 import ./core/panel { Panel, starts_no_note }
 import ./core/receiver {
-  Outcome, Receiver, arrival_of, delay_limit_of, has_played, last_seen_by, last_seen_of, limit_of,
-  newest_of, outcome_of, panel_of, timeout_of, wants_whole_state,
+  Outcome, Receiver, arrival_of, delay_limit_of, has_dropped, has_played, last_seen_by,
+  last_seen_of, limit_of, newest_of, outcome_of, panel_of, skipped_of, timeout_of,
+  wants_whole_state,
 }
 import ./core/score { Bar, Control, change_after, last_change, level_after, level_in }
 import ./core/sender { Sender, checkpoint_of, next_packet, score_of, session_of }
@@ -39,6 +40,8 @@ pub type Stage {
   claim panel_of(@receiver).follows(Panel(), @heard)
   claim has_kept_up(@receiver, @seen)
   claim arrival_of(@receiver) == @arrived_at
+  claim remembers_skips(@receiver, @too_late)
+  claim every each in @too_late { @sent.has(each) }
   // The rest say that the packets and both ends are all at points along one performance.
   claim comes_before(newest_of(@receiver).session, @seen, session_of(@sender), score_of(@sender))
   claim if newest_of(@receiver).session == session_of(@sender) {
@@ -121,6 +124,15 @@ spec fn was_played_within(limit: Duration, now: Moment, event: Event, score: [Ba
 
 spec fn is_past_delay_limit(receiver: Receiver, arrived: Sent, now: Moment) -> Bool {
   delay_limit_of(receiver) is some(limit) and now - arrived.contents.header.sent_at > limit
+}
+
+spec fn too_late_after(
+  earlier: [Sent],
+  receiver: Receiver,
+  arrived: Sent,
+  now: Moment,
+) -> List<Sent> {
+  if is_past_delay_limit(receiver, arrived, now) { earlier + [arrived] } else { earlier }
 }
 
 // Whether one of these is the packet with that name, and plays that key.
@@ -260,9 +272,7 @@ pub fn Stage.deliver(edit self, index: Size, now: Moment) -> Outcome {
   spec too_late = @too_late
   if index >= @processed {
     @arrived_at = now
-    @too_late = proof_only(
-      if is_past_delay_limit(before, arrived, now) { too_late + [arrived] } else { too_late }
-    )
+    @too_late = proof_only(too_late_after(too_late, before, arrived, now))
   }
 
   @processed = max(@processed, index + 1)
@@ -279,9 +289,22 @@ pub fn Stage.deliver(edit self, index: Size, now: Moment) -> Outcome {
 
     proof playing_is_right(delivery)
     proof no_late_note_starts(delivery)
+    proof playing_remembers_skips(delivery)
     @seen = proof_only(arrived.score)
     proof keeping_up_is_faithful(receiver, @seen, @heard)
   } else {
+    if outcome == :needs_whole_state {
+      proof dropping_remembers_skips(Delivery {
+        before,
+        seen: @seen,
+        too_late,
+        arrived,
+        now,
+        after: receiver,
+        sounds,
+      })
+    }
+
     @seen = proof_only(if arrived.session() > newest_of(before).session { [] } else { @seen })
   }
 

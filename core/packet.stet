@@ -81,6 +81,10 @@ pub fn read(message: [u8]) -> Packet fails Damaged {
     if message == written.bytes() { succeeds and result.has(written) }
   }
 
+  claim if succeeds {
+    every i in 0..result.event_count() { result.try_event(i) is not none }
+  }
+
   packet = read_fields(frame.body(:packet, message)) catch cursor.Error(_) { fail :malformed }
   for i in 0..packet.event_count() {
     if packet.try_event(i) is none { fail :malformed }

@@ -5,9 +5,9 @@ import ./confirmation { Confirmation }
 import ./events { Event, Knob, Level, Note, Pedal }
 import ./frame { Damaged }
 import ./packet { Contents, Header, Packet, Sequence, Session }
-import ./panel { Panel, tells_all }
+import ./panel { Panel, starts_no_note, tells_all }
 import ./repair { Gap }
-import ./score { Control, level_after }
+import ./score { Control, last_event, level_after }
 
 pub type Outcome =
   // The packet was the next one, and its events were played.
@@ -33,13 +33,17 @@ pub type Receiver {
   // The last packet of that session that was played, or 0.
   last_seen: Sequence = 0,
   needs_whole_state: Bool = false,
+  // For each key, the last packet of that session that played it, and was both dropped and past the
+  // delay limit. The whole state will report that press, and it mustn't be taken for a missed one.
+  skipped_in: [Sequence; 128] = [0; 128],
   panel: Panel = Panel(),
 }
   claim @last_seen == @latest or @last_seen < @latest and @needs_whole_state
 
 // A missed note is started only if it was pressed at most `lateness_limit` ago. `timeout` is how
 // long `check_timeout` waits for a packet. It should be long enough for several keep-alives, which
-// come every 100 ms.
+// come every 100 ms. A packet that takes longer than `delay_limit` to arrive starts none of its own
+// notes. There's none by default, since it would mute a receiver whose clock is ahead.
 pub fn Receiver.new(
   lateness_limit: Duration = 40ms,
   timeout: Duration = 1s,
@@ -104,7 +108,7 @@ pub fn Receiver.receive(edit self, message: [u8], now: Moment, edit sounds: List
 
   claim every sent: Contents {
     if sent.is_written_in(message) and succeeds and result is :needs_whole_state {
-      has_dropped(old self, sent.header, now, self, sounds)
+      has_dropped(old self, sent, now, self, sounds)
     }
   }
 
@@ -119,9 +123,11 @@ pub fn Receiver.receive(edit self, message: [u8], now: Moment, edit sounds: List
   if not is_new_session and header.sequence <= @latest { return :stale }
 
   last_seen = if is_new_session { 0 } else { @last_seen }
+  is_late = @delay_limit is some(limit) and now - header.sent_at > limit
   if header.checkpoint > (if @needs_whole_state { 0 } else { last_seen }) {
     // Any key or pedal may have come up in the packets that the journal no longer covers.
-    @panel.silence(edit sounds)
+    if is_new_session { @end_session(edit sounds) } else { @panel.silence(edit sounds) }
+    if is_late { skip(arrived.keys(), header.sequence, edit @skipped_in) }
     @session = header.session
     @latest = header.sequence
     @arrived_at = now
@@ -132,14 +138,15 @@ pub fn Receiver.receive(edit self, message: [u8], now: Moment, edit sounds: List
 
   is_next = header.sequence == last_seen + 1 and not @needs_whole_state
   if is_next {
-    if is_new_session { @panel.silence(edit sounds) }
+    if is_new_session { @end_session(edit sounds) }
   } else {
     // A journal that's malformed has to be found before anything changes.
     journal = arrived.journal()
-    if is_new_session { @panel.silence(edit sounds) }
+    if is_new_session { @end_session(edit sounds) }
     gap = Gap {
       last_seen,
       superseded: arrived.keys(),
+      skipped_in: @skipped_in,
       // A packet can't arrive before it's sent, so a slow clock here mustn't make notes younger.
       now: max(now, header.sent_at),
       lateness_limit: @lateness_limit,
@@ -148,7 +155,7 @@ pub fn Receiver.receive(edit self, message: [u8], now: Moment, edit sounds: List
     repair.repair(edit @panel, journal, gap, edit sounds)
   }
 
-  play_events(edit @panel, arrived, edit sounds)
+  play_events(edit @panel, arrived, is_late, edit sounds)
   @session = header.session
   @latest = header.sequence
   @arrived_at = now
@@ -157,23 +164,64 @@ pub fn Receiver.receive(edit self, message: [u8], now: Moment, edit sounds: List
   if is_next { :in_order } else { :repaired }
 }
 
-fn play_events(edit panel: Panel, arrived: Packet, edit sounds: List<Event>) {
+fn Receiver.end_session(edit self, edit sounds: List<Event>) {
+  @panel.silence(edit sounds)
+  @skipped_in = [0; 128]
+}
+
+fn skip(keys: Bitmap, sequence: Sequence, edit skipped_in: [Sequence; 128]) {
+  claim every note: Note {
+    skipped_in[note] == if keys.has(note) { sequence } else { (old skipped_in)[note] }
+  }
+
+  for note in copy keys {
+    invariant every other: Note {
+      (if _rest.has(other) { keys.has(other) })
+        and skipped_in[other]
+          == if keys.has(other) and not _rest.has(other) {
+            sequence
+          } else {
+            (old skipped_in)[other]
+          }
+    }
+
+    skipped_in[note] = sequence
+  }
+}
+
+fn play_events(edit panel: Panel, arrived: Packet, is_late: Bool, edit sounds: List<Event>) {
   claim every sent: Contents {
-    if arrived.has(sent) { panel.follows(old panel, sent.played) }
+    if arrived.has(sent) {
+      every control: Control {
+        panel.level(control)
+          == level_after_own(sent.played, is_late, control, (old panel).level(control))
+      }
+    }
   }
 
   claim every sound in sounds {
     sound is :release(_) or arrived.has_event(sound) or (old sounds).has(sound)
   }
 
+  claim if is_late { starts_no_note(old sounds, sounds) }
   claim tells_all(old panel, old sounds, panel, sounds)
 
   for i in 0..arrived.event_count() {
     invariant every sent: Contents {
-      if arrived.has(sent) { panel.follows(old panel, sent.played[..i]) }
+      if arrived.has(sent) {
+        every control: Control {
+          panel.level(control)
+            == level_after_own(sent.played[..i], is_late, control, (old panel).level(control))
+        }
+      }
     }
 
-    panel.play(arrived.event(i), edit sounds)
+    // A press that's too late to start a note still ends the one that its key was playing.
+    event = arrived.event(i)
+    panel.play(
+      if is_late and event is :press(note, _) { :release(note) } else { event },
+      edit sounds,
+    )
   }
 }
 
@@ -225,6 +273,7 @@ pub spec fn delay_limit_of(receiver: Receiver) -> Duration? { receiver.delay_lim
 pub spec fn timeout_of(receiver: Receiver) -> Duration { receiver.timeout }
 pub spec fn arrival_of(receiver: Receiver) -> Moment { receiver.arrived_at }
 pub spec fn last_seen_of(receiver: Receiver) -> Sequence { receiver.last_seen }
+pub spec fn skipped_of(receiver: Receiver, note: Note) -> Sequence { receiver.skipped_in[note] }
 pub spec fn wants_whole_state(receiver: Receiver) -> Bool { receiver.needs_whole_state }
 
 // The newest packet that has arrived.
@@ -240,6 +289,15 @@ pub spec fn confirmation_of(receiver: Receiver) -> Confirmation {
 // The last packet of this one's session that was played, or 0.
 pub spec fn last_seen_by(receiver: Receiver, header: Header) -> Sequence {
   if header.session == receiver.session { receiver.last_seen } else { 0 }
+}
+
+// The last dropped packet of this one's session that played each key, and was past the delay limit.
+spec fn skipped_before(receiver: Receiver, header: Header) -> [Sequence; 128] {
+  if header.session == receiver.session { receiver.skipped_in } else { [0; 128] }
+}
+
+spec fn arrives_late(receiver: Receiver, header: Header, now: Moment) -> Bool {
+  receiver.delay_limit is some(limit) and now - header.sent_at > limit
 }
 
 pub spec fn outcome_of(receiver: Receiver, header: Header) -> Outcome {
@@ -262,6 +320,7 @@ pub spec fn has_played(
   after: Receiver,
   sounds: [Event],
 ) -> Bool {
+  is_late = arrives_late(before, sent.header, now)
   after == Receiver {
     lateness_limit: before.lateness_limit,
     timeout: before.timeout,
@@ -270,17 +329,19 @@ pub spec fn has_played(
     latest: sent.header.sequence,
     arrived_at: now,
     last_seen: sent.header.sequence,
+    skipped_in: skipped_before(before, sent.header),
     panel: after.panel,
   }
     and (every control: Control {
       after.panel.level(control)
-        == level_after(sent.played, control, caught_up(before, sent, now, control))
+        == level_after_own(sent.played, is_late, control, caught_up(before, sent, now, control))
     })
     and every sound in sounds {
-      if sound is :press(note, velocity) and not sent.played.has(sound) {
+      if sound is :press(note, velocity) and (is_late or not sent.played.has(sound)) {
         strike = sent.journal.strikes[note]
         sent.journal.pressed.has(note)
           and strike.packet > last_seen_by(before, sent.header)
+          and strike.packet > skipped_before(before, sent.header)[note]
           and strike.velocity == velocity
           and now - strike.at <= before.lateness_limit
       }
@@ -288,13 +349,14 @@ pub spec fn has_played(
 }
 
 // Whether `after` and `sounds` are what comes of a packet that needs the whole state.
-spec fn has_dropped(
+pub spec fn has_dropped(
   before: Receiver,
-  header: Header,
+  sent: Contents,
   now: Moment,
   after: Receiver,
   sounds: [Event],
 ) -> Bool {
+  header = sent.header
   after == Receiver {
     lateness_limit: before.lateness_limit,
     timeout: before.timeout,
@@ -304,11 +366,29 @@ spec fn has_dropped(
     arrived_at: now,
     last_seen: last_seen_by(before, header),
     needs_whole_state: true,
+    skipped_in: after.skipped_in,
     panel: after.panel,
   }
     and after.panel.is_silent()
     and after.panel.knobs == before.panel.knobs
-    and panel.starts_no_note([], sounds)
+    and starts_no_note([], sounds)
+    and every note: Note {
+      is_skipped =
+        arrives_late(before, header, now) and last_event(sent.played, :key(note)) is not none
+      after.skipped_in[note]
+        == if is_skipped { header.sequence } else { skipped_before(before, header)[note] }
+    }
+}
+
+// Where a packet's own events leave a control. If the packet is late, a key that they play is up.
+spec fn level_after_own(
+  played: [Event],
+  is_late: Bool,
+  control: Control,
+  before: Level?,
+) -> Level? {
+  if is_late and control is :key(_) and last_event(played, control) is not none { return 0 }
+  level_after(played, control, before)
 }
 
 // Where a control is after any repair, if the packet's own events leave it alone.
@@ -320,6 +400,7 @@ spec fn caught_up(receiver: Receiver, sent: Contents, now: Moment, control: Cont
   gap = Gap {
     last_seen: last_seen_by(receiver, sent.header),
     superseded: Bitmap(),
+    skipped_in: skipped_before(receiver, sent.header),
     now: max(now, sent.header.sent_at),
     lateness_limit: receiver.lateness_limit,
   }

@@ -12,6 +12,8 @@ pub data Gap {
   last_seen: Sequence,
   // The packet that ends it presses or releases these keys itself.
   superseded: Bitmap,
+  // For each key, the last packet in the gap that played it and came too late, if there was one.
+  skipped_in: [Sequence; 128],
   // Lateness is measured up to here.
   now: Moment,
   lateness_limit: Duration,
@@ -152,7 +154,7 @@ fn start_notes(edit panel: Panel, journal: Journal, gap: Gap, edit sounds: List<
     }
 
     strike = journal.strikes[note]
-    was_missed = strike.packet > gap.last_seen
+    was_missed = strike.packet > gap.last_seen and strike.packet > gap.skipped_in[note]
     is_in_time = gap.now - strike.at <= gap.lateness_limit
     if was_missed and is_in_time and not gap.superseded.has(note) {
       panel.play(:press(note, strike.velocity), edit sounds)
@@ -172,6 +174,7 @@ pub spec fn has_ended(note: Note, journal: Journal, gap: Gap) -> Bool {
 // Whether a missed note should be started.
 pub spec fn is_due(note: Note, journal: Journal, gap: Gap) -> Bool {
   was_pressed_in(gap, note, journal)
+    and journal.strikes[note].packet > gap.skipped_in[note]
     and not gap.superseded.has(note)
     and gap.now.micros() - journal.strikes[note].at.micros() <= gap.lateness_limit.micros()
 }

@@ -16,7 +16,7 @@ pub spec fn control_of(event: Event) -> Control {
 
 // The last of these events that moves the control.
 pub spec fn last_event(played: [Event], control: Control) -> Event? {
-  claim if result is some(event) { control_of(event) == control }
+  claim if result is some(event) { control_of(event) == control and played.has(event) }
 
   last = played.last() else return none
   if control_of(last) == control { last } else { last_event(played[..played.size - 1], control) }
@@ -57,6 +57,7 @@ pub spec fn last_change(score: [Bar], control: Control) -> Change? {
   claim if result is some(found) {
     control_of(found.event) == control
       and 1 <= found.packet <= score.size
+      and score[found.packet - 1].played.has(found.event)
       and found == change(found.event, found.packet, score[found.packet - 1].at)
   }
 
@@ -90,5 +91,14 @@ pub proof fn quiet_bars_change_nothing(start: [Bar], score: [Bar], control: Cont
 
   if start.size < score.size {
     quiet_bars_change_nothing(start, score[..score.size - 1], control)
+  }
+}
+
+pub proof fn nothing_follows_last_change(score: [Bar], control: Control, packet: Int) {
+  require 1 <= packet <= score.size and last_event(score[packet - 1].played, control) is not none
+  claim last_change(score, control) is some(found) and packet <= found.packet
+
+  if packet < score.size {
+    nothing_follows_last_change(score[..score.size - 1], control, packet)
   }
 }

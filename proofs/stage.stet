@@ -29,6 +29,24 @@ spec fn has_kept_up_with(control: Control, receiver: Receiver, seen: [Bar]) -> B
   }
 }
 
+// The receiver knows each key's last press that came too late, unless it has played a packet since.
+spec fn remembers_skips(receiver: Receiver, too_late: [Sent]) -> Bool {
+  opaque
+  newest = newest_of(receiver)
+  (every each in too_late { not is_newer(each, newest) })
+    and (every each in too_late {
+      every note: Note {
+        if each.session() == newest.session and each.plays(note) {
+          each.score.size <= max(last_seen_of(receiver), skipped_of(receiver, note))
+        }
+      }
+    })
+    and every note: Note {
+      skipped = skipped_of(receiver, note)
+      skipped == 0 or is_among(too_late, newest.session, skipped, note)
+    }
+}
+
 proof fn sounds_add_up(before: Panel, after: Panel, heard: [Event], sounds: [Event]) {
   require before.follows(Panel(), heard), after.follows(before, sounds)
   claim after.follows(Panel(), heard + sounds)
@@ -63,6 +81,10 @@ spec data Delivery {
 spec fn Delivery.is_real(self) -> Bool {
   has_kept_up(@before, @seen)
     and agree(newest_of(@before).session, @seen, @arrived.session(), @arrived.score)
+    and remembers_skips(@before, @too_late)
+    and (every each in @too_late {
+      agree(each.session(), each.score, @arrived.session(), @arrived.score)
+    })
     and outcome_of(@before, @arrived.contents.header) is :in_order | :repaired
     and has_played(@before, @arrived.contents, @now, @after, @sounds)
 }
@@ -91,6 +113,7 @@ proof fn playing_is_right_about(control: Control, delivery: Delivery) {
 
   Delivery { before, seen, arrived, .. } = delivery
   prove has_kept_up_with(control, before, seen)
+  if control is :key(note) { only_late_presses_are_skipped(note, delivery) }
   if arrived.session() == newest_of(before).session {
     score.quiet_bars_change_nothing(seen, arrived.score[..arrived.score.size - 1], control)
   }
@@ -108,4 +131,44 @@ proof fn no_late_note_starts(delivery: Delivery) {
         or is_missed_in_time(sound, note, before, delivery.too_late, arrived, now)
     }
   }
+}
+
+// A press that's newer than every late one of its key isn't taken for one of them.
+proof fn only_late_presses_are_skipped(note: Note, delivery: Delivery) {
+  require delivery.is_real()
+
+  spec arrived = delivery.arrived
+  spec earlier = arrived.score[..arrived.score.size - 1]
+  spec skipped = skipped_of(delivery.before, note)
+  claim if arrived.session() == newest_of(delivery.before).session
+      and last_change(earlier, :key(note)) is some(change) {
+    skipped < change.packet or is_among(delivery.too_late, arrived.session(), change.packet, note)
+  }
+
+  if skipped > 0 and arrived.session() == newest_of(delivery.before).session {
+    prove skipped <= earlier.size
+      and score.last_event(earlier[skipped - 1].played, :key(note)) is not none
+    score.nothing_follows_last_change(earlier, :key(note), skipped)
+  }
+}
+
+proof fn playing_remembers_skips(delivery: Delivery) {
+  require delivery.is_real()
+  claim remembers_skips(
+    delivery.after,
+    too_late_after(delivery.too_late, delivery.before, delivery.arrived, delivery.now),
+  )
+}
+
+proof fn dropping_remembers_skips(delivery: Delivery) {
+  spec before = delivery.before
+  spec arrived = delivery.arrived
+
+  require remembers_skips(before, delivery.too_late), is_newer(arrived, newest_of(before))
+  require has_dropped(before, arrived.contents, delivery.now, delivery.after, delivery.sounds)
+
+  claim remembers_skips(
+    delivery.after,
+    too_late_after(delivery.too_late, before, arrived, delivery.now),
+  )
 }
