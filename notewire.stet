@@ -26,3 +26,4 @@ pub type Receiver = receiver.Receiver
 pub type Outcome = receiver.Outcome
 pub type Damaged = frame.Damaged
 pub type NeverSent = sender.NeverSent
+pub type LaterSession = sender.LaterSession

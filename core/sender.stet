@@ -34,6 +34,16 @@ pub NeverSent is Shown {
   fn text(self) -> Text { "packet {@sequence} was confirmed, but it hasn't been sent" }
 }
 
+// A confirmation came from a receiver that has heard this later session, so it drops every packet
+// of this sender's. Only a sender with a greater number than this will be heard.
+pub data LaterSession { session: Session }
+
+pub LaterSession is Shown {
+  fn text(self) -> Text {
+    "the receiver has heard session {@session}, and ignores earlier ones"
+  }
+}
+
 // `session` has to be greater than that of any earlier sender to the same receiver. Use a count of
 // the keyboard's starts, saved before the first packet. The time in seconds won't do if the
 // keyboard can start twice in a second, or its clock can be reset.
@@ -105,7 +115,7 @@ pub fn Sender.needs_keep_alive(self, now: Moment) -> Bool {
 }
 
 // Takes what `Receiver.write_confirmation` wrote. Confirmations may be lost, repeated or reordered.
-pub fn Sender.confirm(edit self, message: [u8]) fails Damaged | NeverSent {
+pub fn Sender.confirm(edit self, message: [u8]) fails Damaged | NeverSent | LaterSession {
   claim never panics
   claim if fails { identical(self, old self) }
   claim @session == old @session and @bars == old @bars

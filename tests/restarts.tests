@@ -1,4 +1,4 @@
-import notewire { Receiver, Sender }
+import notewire { LaterSession, Receiver, Sender }
 import ./rig { Rig, c, e }
 
 test "a keyboard that restarts in the middle of a note ends it" {
@@ -33,16 +33,18 @@ test "packets and confirmations from before a restart do nothing" {
   expect rig.sounds.is_empty()
 }
 
-test "a keyboard that has been replaced ignores its successor's confirmations" {
+test "a keyboard that has been replaced refuses its successor's confirmations, and is unchanged" {
   var rig = Rig {}, successor = Rig { sender: Sender(session: 2) }
   _ = rig.deliver([:press(c, 80)])
   _ = successor.deliver([])
-  rig.sender.confirm(successor.confirmation())
+  asks_for_whole_state = each(false, true)
+  if asks_for_whole_state { successor.receiver.silence(edit successor.sounds) }
+  expect rig.sender.confirm(successor.confirmation()) fails LaterSession { session: 2 }
   expect rig.journal_size() > 0 and rig.sender.needs_heartbeat()
 
   rig.confirm()
-  rig.sender.confirm(successor.confirmation())
-  expect not rig.sender.needs_heartbeat()
+  expect rig.sender.confirm(successor.confirmation()) fails LaterSession { session: 2 }
+  expect rig.journal_size() == 0 and not rig.sender.needs_heartbeat()
 }
 
 test "a receiver that joins late asks for what has left the journal" {
@@ -148,4 +150,19 @@ test "a packet that was dropped still outdates its duplicates, and the packets t
 
   rig.confirm()
   expect rig.settle() == []
+}
+
+test "a spare keyboard with a lower number is told which session is ahead of it" {
+  var rig = Rig { sender: Sender(session: 9) }
+  _ = rig.deliver([:press(c, 80)])
+  rig.sender = Sender(session: 3)
+  expect rig.receive(rig.send([:press(62, 80)])) == :earlier_session
+  expect rig.confirm() fails LaterSession { session: 9 }
+
+  var silenced = copy rig
+  silenced.receiver.silence(edit silenced.sounds)
+  expect silenced.confirm() fails LaterSession { session: 9 }
+
+  rig.sender = Sender(session: 10)
+  expect rig.deliver([:press(62, 80)]) == [:release(c), :press(62, 80)]
 }
