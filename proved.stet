@@ -18,7 +18,7 @@ import ./core/receiver {
   wants_whole_state,
 }
 import ./core/score { Bar, Control, change_after, last_change, level_after, level_in }
-import ./core/sender { Sender, checkpoint_of, next_packet, score_of, session_of }
+import ./core/sender { LaterSession, Sender, checkpoint_of, next_packet, score_of, session_of }
 
 pub type Stage {
   sender: Sender,
@@ -399,4 +399,31 @@ pub fn Stage.check_timeout(edit self, now: Moment) {
   @receiver.check_timeout(now, edit sounds)
   proof sounds_add_up(panel_of(before), panel_of(@receiver), @heard, sounds)
   @heard.extend(sounds)
+}
+
+// A packet goes out and its confirmation comes back. Unlike a Stage's, these two ends may have had
+// any past, as when a spare keyboard is switched on.
+pub fn exchange(
+  edit keyboard: Sender,
+  edit synthesizer: Receiver,
+  played: [Event],
+  now: Moment,
+) -> Outcome {
+  // A keyboard that's ignored for its number is told so, with the number that it has to beat.
+  spec ahead = newest_of(old synthesizer).session
+  claim if succeeds { result != :earlier_session }
+  claim if session_of(old keyboard) < ahead {
+    fails LaterSession { session } and session == ahead
+  } else {
+    never fails LaterSession
+  }
+
+  spec before = keyboard
+  var message = List<u8>(), sounds = List<Event>()
+  keyboard.send(played, now, edit message)
+  prove next_packet(before, played, now).is_written_in(message)
+  outcome = synthesizer.receive(message, now, edit sounds)
+  synthesizer.write_confirmation(edit message)
+  keyboard.confirm(message)
+  outcome
 }
