@@ -4,7 +4,6 @@
 - **Should the timeout notice that the receiver's clock was set back?** Taken as no, since `check_timeout` changes nothing until the timeout has passed. The next packet starts the wait on the new time. But if the keyboard dies and then the clock goes back a minute, its chord is held a minute longer. The alternative is to restart the wait whenever the time is before the last arrival.
 - **Whose clock says that a note is late?** Time on the link has to count, so both ends are given times on one clock. Keeping two machines' clocks in step is left to the caller. If the sender's is set back a minute, a missed note that's ten seconds old is started. Skipping a press that's dated after its packet would stop that one, but not a smaller step.
 - **Is an old packet a duplicate to a receiver that has restarted?** Taken as no: the receiver remembers nothing, and can't tell it from a first packet on a slow link. So if its journal goes back to the start, its notes are played. If the player has let go of them, the next newer packet ends them. Ruling them out would take a handshake before the first note.
-- **Should a keyboard that reuses a session number be safe?** Taken as no: it has to save a count. If it doesn't, the last run's notes stay held and its first changes are lost, and `NeverSent` is the only warning. With a lower number, it isn't heard until the receiver restarts, even after `silence`. The alternative is a random number for each run and a handshake, which changes the format.
 - **Does each note have its own limit?** Taken as no: a receiver has one limit, counted from each note's press.
 - **How many keyboards does a stream carry?** One, as a MIDI channel does: 128 keys, three pedals and 128 knobs, with 7-bit values.
 
@@ -31,6 +30,6 @@
 - The first packet of a later session releases every key and lifts every pedal before anything else. Knobs keep their levels until the new session turns them.
 - A packet that's dropped as `:needs_whole_state` releases every key and lifts every pedal, since any of them may have come up. The whole state brings the pedals back, but not those notes. The packet's own notes count as missed, unless it was past the delay limit, when they're never started. Its duplicates and older packets are stale.
 - A stale packet changes nothing, even if it's past the delay limit. Its notes were missed, and are judged by the lateness limit alone.
-- A confirmation from a later session is ignored, unless it asks for the whole state. One for a packet that hasn't been sent fails with `NeverSent`.
+- A receiver that has heard a session ignores lower ones until it restarts, even after `silence` or a timeout.
 - A confirmation from an earlier session, or one that lacks changes that were already confirmed, leaves the journal alone. It calls for heartbeats until a new packet is confirmed, even if it was only overtaken.
 - A journal is only decoded after a gap, so a malformed one in the very next packet goes unnoticed.

@@ -48,11 +48,11 @@ An `Event` is `:press(note, velocity)`, `:release(note)`, `:pedal(pedal, level)`
 
 | Call | When |
 |-|-|
-| `Sender(session)` | The keyboard starts. **The number has to be greater each time,** so save a count of starts. The receiver then ends the last session's notes. A number that's used again can stick a note, and a lower one isn't heard. |
+| `Sender(session)` | The keyboard starts. **The number has to be greater each time,** so save a count of starts. The receiver then ends the last session's notes. A number that's used again can stick a note, and a lower one isn't heard (see below). |
 | `sender.send(events, now, edit packet)` | Something is played. |
 | `sender.needs_heartbeat()` | While it's true, send a packet with no events every few milliseconds. **Only a later packet can repair a loss.** |
 | `sender.needs_keep_alive(now)` | When it's true, send a packet with no events too, **or the timeout will end a long chord.** It's true if a key is held or a pedal is above 0, and the last packet was sent 100 ms ago or more, or later than `now`. |
-| `sender.confirm(message)` | A confirmation arrives. The journal shrinks. |
+| `sender.confirm(message)` | A confirmation arrives. The journal shrinks. If it fails, with `Damaged`, `LaterSession` or `NeverSent`, nothing changes. |
 | `Receiver(lateness_limit, timeout, delay_limit)` | The synthesizer starts. If you leave them out, the limit for missed notes is 40 ms, the timeout is 1 s, and there's no delay limit. |
 | `receiver.receive(packet, now, edit sounds)` | A packet arrives. Play `sounds` in order, whatever the result. That says whether it was in order, repaired or dropped. |
 | `receiver.write_confirmation(edit message)` | After each packet, **and every 100 ms or so while none arrives,** since that's how a quiet keyboard learns that the receiver has restarted. After starting or `silence`, it asks for the keyboard's whole state. Until that comes, packets are dropped as `:needs_whole_state`, and only end what's sounding. |
@@ -65,6 +65,35 @@ An `Event` is `:press(note, velocity)`, `:release(note)`, `:pedal(pedal, level)`
 **Give both ends times on the same clock,** since time on the link counts toward lateness. If the receiver's clock is ahead, more missed notes are skipped, and if it's ahead by more than the delay limit, so is every packet's own. If it's behind, that much of the link's delay goes uncounted. If the sender's clock is set back, a note that was missed before then looks that much younger. A packet's releases, pedals and knobs never depend on the time. The timeout goes only by the times that the receiver is given, so setting its clock back delays the timeout, and setting it forward can end a chord.
 
 A checksum catches damage, but not forgery, so use a link that only your keyboard can write to. The format is described at the top of frame.stet, packet.stet, journal.stet and confirmation.stet, in core/.
+
+## When a session number is taken
+A receiver that has heard session 9 drops the packets of a spare keyboard on session 3. The spare's `confirm` then fails with `LaterSession { session: 9 }`, even if the confirmation asks for the whole state. If it fails with `NeverSent`, the receiver has confirmed a packet that this sender hasn't sent, so its number has been used before. To recover from either, start a sender with a greater number:
+
+```stet
+import music/notewire { Damaged, LaterSession, NeverSent, Sender, Session }
+
+fn confirm_or_restart(edit sender: Sender, edit session: Session, confirmation: [u8]) {
+  sender.confirm(confirmation) catch e {
+    taken = match e {
+      LaterSession(later) => later.session
+      NeverSent(_) => session
+      Damaged(_) => return
+    }
+
+    session = taken.checked_add(1) else {
+      Log.line("there's no greater session number, so restart the receiver")
+      return
+    }
+
+    // Save the new number here, before its first packet.
+    sender = Sender(session)
+  }
+}
+```
+
+The new sender starts with nothing down, so send it the pedals and knobs again. Switch the other keyboard off, or the two will keep taking the receiver from each other.
+
+**A reused number isn't always noticed.** `NeverSent` only comes while the new run has sent fewer packets than the receiver had from the old one, and only if a confirmation gets back by then. Otherwise its first changes are lost, and the old run's notes can stay held, with no warning. So still save a count.
 
 ## The simulated link and the demo
 `music/notewire/link` is a link with seeded loss, bursts, duplicates, damage, delay and jitter. The demo plays a tune over one, and takes a seed if you want other faults:
@@ -107,6 +136,7 @@ And of each call by itself:
 - A message that's refused as damaged makes no sound and changes nothing, and nor does a duplicate or overtaken packet.
 - The journal has the last change to each key, pedal and knob since the checkpoint, and no others. A confirmation of a later packet moves the checkpoint up to it, and so drops those changes.
 - Playing anything calls for heartbeats, and only a confirmation that covers the last change ends them.
+- A keyboard whose packet is dropped as `:earlier_session` is told so by the receiver's next confirmation, with the session to beat. That holds of any sender and receiver, whatever their numbers.
 - A keep-alive is due just when the table above says, going by the events and times that `send` was given.
 
 Where the proofs stop:

@@ -1,7 +1,7 @@
 // What a receiver sends back. Its body is:
 //
 //   varint   the session of the newest packet that has arrived
-//   varint   its sequence number, or 0 to ask any sender for the keyboard's whole state
+//   varint   its sequence number, or 0 to ask for the keyboard's whole state
 
 import cursor
 import leb128

@@ -142,10 +142,7 @@ pub fn Sender.confirm(edit self, message: [u8]) fails Damaged | NeverSent | Late
 
   // A receiver that lacks any change gets heartbeats, even if they had stopped.
   claim every sent: Confirmation {
-    if message == sent.bytes()
-        and succeeds
-        and sent.session <= @session
-        and not @needs_heartbeat() {
+    if message == sent.bytes() and succeeds and not @needs_heartbeat() {
       sent.session == @session and sent.sequence > 0 and is_quiet_after(sent.sequence, @bars)
     }
   }
@@ -156,22 +153,33 @@ pub fn Sender.confirm(edit self, message: [u8]) fails Damaged | NeverSent | Late
     not @needs_heartbeat()
   }
 
-  // A request for the whole state is always granted, and an earlier session's is never refused.
+  // A later session's confirmation is always refused, and no other is taken for one.
   claim every sent: Confirmation {
     if message == sent.bytes() {
+      if sent.session > @session {
+        fails LaterSession { session } and session == sent.session
+      } else {
+        never fails LaterSession
+      }
+    }
+  }
+
+  // Any other request for the whole state is granted, and an earlier session's is never refused.
+  claim every sent: Confirmation {
+    if message == sent.bytes() and sent.session <= @session {
       (if sent.sequence == 0 { succeeds and @history.checkpoint == 0 })
         and if sent.session != @session { succeeds }
     }
   }
 
   Confirmation { session, sequence } = confirmation.read(message)
+  if session > @session { fail LaterSession { session } }
   if sequence == 0 {
     @history.rewind()
     @news_after = @latest
     return
   }
 
-  if session > @session { return }
   if session == @session and sequence > @latest { fail NeverSent { sequence } }
 
   // The receiver seems to have lost changes that it had confirmed. Usually this confirmation was

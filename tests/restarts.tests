@@ -1,4 +1,4 @@
-import notewire { LaterSession, Receiver, Sender }
+import notewire { LaterSession, NeverSent, Receiver, Sender }
 import ./rig { Rig, c, e }
 
 test "a keyboard that restarts in the middle of a note ends it" {
@@ -165,4 +165,16 @@ test "a spare keyboard with a lower number is told which session is ahead of it"
 
   rig.sender = Sender(session: 10)
   expect rig.deliver([:press(62, 80)]) == [:release(c), :press(62, 80)]
+}
+
+test "a keyboard that reuses its number may be told, and is heard with the next one" {
+  var rig = Rig {}
+  _ = rig.deliver([:press(c, 80)])
+  _ = rig.deliver([])
+  rig.sender = Sender(session: 1)
+  expect rig.receive(rig.send([:press(e, 80)])) == :stale
+  expect rig.confirm() fails NeverSent { sequence: 2 }
+
+  rig.sender = Sender(session: 2)
+  expect rig.deliver([:press(e, 80)]) == [:release(c), :press(e, 80)]
 }
