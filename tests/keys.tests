@@ -92,3 +92,27 @@ test "the limit is 40 ms unless it's given" {
   rig.now += 40ms
   expect rig.deliver([]) == [:press(e, 90)]
 }
+
+test "a missed note from before the clock was set back isn't started, but ends the old one" {
+  var rig = Rig { now: Moment.from_ms(99_000) }
+  _ = rig.deliver([:press(c, 80)])
+  rig.now = Moment.from_ms(100_000)
+  rig.lose([:release(c), :press(c, 80)])
+  rig.now = Moment.from_ms(50_000)
+  expect rig.receive(rig.send([])) == :repaired
+  expect rig.sounds == [:release(c)]
+}
+
+test "a missed note may be dated with the packet that reports it, and not after" {
+  var rig = Rig {}
+  rig.now += 1us
+  rig.lose([:press(c, 80)])
+  rig.now -= 1us
+  rig.lose([:press(e, 80)])
+  packet = rig.send([])
+
+  // It's the packet's date that counts, even if both presses are in the past when it arrives.
+  rig.now += each(0ms, 10ms)
+  _ = rig.receive(packet)
+  expect rig.sounds == [:press(e, 80)]
+}
