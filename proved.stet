@@ -147,7 +147,8 @@ spec fn Sent.plays(self, note: Note) -> Bool {
 }
 
 // Whether this press was the last thing to happen to its key before the packet, the receiver hadn't
-// played it or had it too late, and it's within the limit.
+// played it or had it too late, and it's within the limit. If it's dated after the packet, the
+// clock has been set back, and it could be any age.
 spec fn is_missed_in_time(
   press: Event,
   note: Note,
@@ -160,6 +161,7 @@ spec fn is_missed_in_time(
   change_after(last_seen_by(receiver, arrived.contents.header), earlier, :key(note)) is some(missed)
     and missed.event == press
     and not is_among(too_late, arrived.session(), missed.packet, note)
+    and earlier[missed.packet - 1].at <= arrived.contents.header.sent_at
     and now - earlier[missed.packet - 1].at <= limit_of(receiver)
 }
 
@@ -176,7 +178,8 @@ spec fn is_due(
     and if change.packet == header.sequence {
       not is_past_delay_limit(receiver, arrived, now)
     } else {
-      max(now, header.sent_at) - at <= limit_of(receiver)
+      at <= header.sent_at
+        and max(now, header.sent_at) - at <= limit_of(receiver)
         and not is_among(too_late, arrived.session(), change.packet, note)
     }
 }

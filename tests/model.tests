@@ -37,7 +37,7 @@ fn Model.receive(edit self, index: Size, now: Moment) -> List<Event> {
   if index < @processed { return [] }
   start = @heard.size
   own = copy @sent[index].played
-  @correct(copy @sent[@processed..index], own, now)
+  @correct(copy @sent[@processed..index], own, @sent[index].at, now)
   is_late = @delay_limit is some(most) and now - @sent[index].at > most
   for event in own {
     if key_of(event) is some(note) and is_held(@heard, note) { @heard.push(:release(note)) }
@@ -49,7 +49,7 @@ fn Model.receive(edit self, index: Size, now: Moment) -> List<Event> {
   copy @heard[start..]
 }
 
-fn Model.correct(edit self, lost: [Sent], own: [Event], now: Moment) {
+fn Model.correct(edit self, lost: [Sent], own: [Event], reported_at: Moment, now: Moment) {
   missed = lost.flat_map(sent => sent.played)
   var notes = missed.filter_map(key_of).sorted()
   notes.dedup()
@@ -81,7 +81,8 @@ fn Model.correct(edit self, lost: [Sent], own: [Event], now: Moment) {
     if own.any(event => key_of(event) == note) { continue }
     sent = lost.last_where(each => each.played.any(event => key_of(event) == note)) else continue
     event = sent.played.last_where(each => key_of(each) == note) else continue
-    if event is :press(_, _) and now - sent.at <= limit { @heard.push(event) }
+    is_in_time = sent.at <= reported_at <= sent.at + limit and now <= sent.at + limit
+    if event is :press(_, _) and is_in_time { @heard.push(event) }
   }
 }
 
@@ -98,7 +99,13 @@ type Move = press(Few, Few) | release(Few) | pedal(Pedal, Few) | knob(Few, Few)
 type Moves = List<Move> where it.size <= 4
 
 // A number picks a message, counting back from the newest. Those that aren't picked are lost.
-type Step = send(Moves) | deliver(u8) | write_confirmation | deliver_confirmation(u8) | wait
+type Step =
+  | send(Moves)
+  | deliver(u8)
+  | write_confirmation
+  | deliver_confirmation(u8)
+  | wait
+  | set_clock_back
 
 fn Move.event(self) -> Event {
   match self {
@@ -133,6 +140,7 @@ fn check_steps(steps: [Step]) {
         rig.sender.confirm(confirmations[confirmations.size - 1 - Int(pick) % confirmations.size])
       }
       :wait => rig.now += 15ms
+      :set_clock_back => rig.now -= 30ms
     }
   }
 }
@@ -149,7 +157,7 @@ test "the same, over long runs" (seed: u64) {
     3 | 4 => :deliver(u8(rng.below(3)))
     5 => :write_confirmation
     6 => :deliver_confirmation(u8(rng.below(3)))
-    else => :wait
+    else => if rng.chance(0.2) { :set_clock_back } else { :wait }
   }))
 }
 
