@@ -2,7 +2,6 @@
 
 ## Open questions about the spec
 - **Should the timeout notice that the receiver's clock was set back?** Taken as no, since `check_timeout` changes nothing until the timeout has passed. The next packet starts the wait on the new time. But if the keyboard dies and then the clock goes back a minute, its chord is held a minute longer. The alternative is to restart the wait whenever the time is before the last arrival.
-- **Whose clock says that a note is late?** Time on the link has to count, so both ends are given times on one clock. Keeping two machines' clocks in step is left to the caller. If the sender's is set back a minute, a missed note that's ten seconds old is started. Skipping a press that's dated after its packet would stop that one, but not a smaller step.
 - **Is an old packet a duplicate to a receiver that has restarted?** Taken as no: the receiver remembers nothing, and can't tell it from a first packet on a slow link. So if its journal goes back to the start, its notes are played. If the player has let go of them, the next newer packet ends them. Ruling them out would take a handshake before the first note.
 - **Does each note have its own limit?** Taken as no: a receiver has one limit, counted from each note's press.
 - **How many keyboards does a stream carry?** One, as a MIDI channel does: 128 keys, three pedals and 128 knobs, with 7-bit values.
@@ -10,7 +9,7 @@
 ## Rules that must always hold
 1. Once a newer packet has arrived, no key that I let go of is still held.
 2. Once a newer packet has been played, the pedals and knobs are exactly where I left them.
-3. A missed note that's past its lateness limit is never started.
+3. A missed note that's past its lateness limit is never started, and nor is one that's dated after the packet that reports it.
 4. A packet that's a duplicate, overtaken or damaged makes no sound and changes nothing.
 5. A repair is the smallest that will do: what's already right is left alone, and a missed note that's still held and in time is played.
 6. The journal has only what's unconfirmed, so it shrinks as confirmations return.
@@ -21,6 +20,7 @@
 11. With both limits given, no note starts later than the greater of them after its press.
 
 ## Other rules
+- Both ends share a clock for lateness, since time on the link counts. Keeping two machines' clocks in step is left to the caller.
 - A note that's exactly at its limit is still started, and so are those of a packet that's exactly at the delay limit.
 - A missed note isn't started if it's already over, even if it's the repairing packet that ends it.
 - The synthesizer's presses and releases of a key always alternate: a second press gets a release first, and a release of a key that isn't held is dropped.

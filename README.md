@@ -62,7 +62,9 @@ An `Event` is `:press(note, velocity)`, `:release(note)`, `:pedal(pedal, level)`
 
 **If your radio can stall, give a delay limit,** as in `Receiver(delay_limit: 200ms)`, or its backlog is played however late. A packet that arrives more than that long after it was sent starts none of its own notes, then or later, though each such press still ends the note that its key was playing. The rest of the packet counts as usual, and missed notes keep their own limit.
 
-**Give both ends times on the same clock,** since time on the link counts toward lateness. If the receiver's clock is ahead, more missed notes are skipped, and if it's ahead by more than the delay limit, so is every packet's own. If it's behind, that much of the link's delay goes uncounted. If the sender's clock is set back, a note that was missed before then looks that much younger. A packet's releases, pedals and knobs never depend on the time. The timeout goes only by the times that the receiver is given, so setting its clock back delays the timeout, and setting it forward can end a chord.
+**Give both ends times on the same clock,** since time on the link counts toward lateness. If the receiver's clock is ahead, more missed notes are skipped, and if it's ahead by more than the delay limit, so is every packet's own. If it's behind, that much of the link's delay goes uncounted. If the sender's clock is set back, a missed press that's dated after the packet that reports it isn't started, though it still ends its key's old note. **A smaller step back can go unnoticed:** if the clock has passed the press's date again by the time that packet is sent, the note just looks that much younger. So does a packet that's on its way when the receiver's clock is set back.
+
+A packet's releases, pedals and knobs never depend on the time. The timeout goes only by the times that the receiver is given, so setting its clock back delays the timeout, and setting it forward can end a chord.
 
 A checksum catches damage, but not forgery, so use a link that only your keyboard can write to. The format is described at the top of frame.stet, packet.stet, journal.stet and confirmation.stet, in core/.
 
@@ -123,9 +125,9 @@ A packet with one event and an empty journal usually takes 20 to 26 bytes. With 
 These are proved of the real `send`, `receive`, `write_confirmation` and `confirm`, through the bytes that they write (proved.stet). They compare the events given to the synthesizer with those given to `send`. They hold however packets are lost, repeated, delayed or reordered, whatever bytes come back as confirmations, and across `silence`, timeouts and restarts of either end.
 
 - **Nothing sticks.** Once a newer packet has arrived, no key or pedal is down that the player had let go of by then. If it's played, the pedals are exactly where the player left them, and so is each knob that the session has turned.
-- **No missed note starts late.** It only starts within the limit, counted from the time that `send` was given for its press.
+- **No missed note starts late.** It only starts within the limit, counted from the time that `send` was given for its press, and never if that's after the time of the packet that reports it.
 - **A stalled packet's notes never start.** If a newer packet arrives past the delay limit, neither it nor a later repair starts its presses. So with both limits, no note starts later than the greater of them after its press.
-- **No good note is dropped.** Once a packet has been played, a key that was pressed since the last one and is still down is held, unless it was missed and is too late, or its packet was past the delay limit. Keys and knobs that the player didn't touch stay as they were, except that a new session ends the old one's notes, and so does needing the whole state.
+- **No good note is dropped.** Once a packet has been played, a key that was pressed since the last one and is still down is held, unless its packet was past the delay limit, or it was missed and is too late or dated after the packet. Keys and knobs that the player didn't touch stay as they were, except that a new session ends the old one's notes, and so does needing the whole state.
 - **Duplicates are silent.** A packet makes no sound if it has arrived before, or a newer one has. A receiver that has restarted is a new one, and may play an old packet.
 - **A good packet is never refused as damaged.** A newer one is played unless the receiver needs the whole state, and one that has the whole state is always played.
 - **Quiet means up to date.** If the sender needs no heartbeat just after taking the receiver's current confirmation, then nothing is stuck, as above. From any state, one confirmation and two confirmed heartbeats get there.

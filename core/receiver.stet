@@ -147,6 +147,7 @@ pub fn Receiver.receive(edit self, message: [u8], now: Moment, edit sounds: List
       last_seen,
       superseded: arrived.keys(),
       skipped_in: @skipped_in,
+      sent_at: header.sent_at,
       // A packet can't arrive before it's sent, so a slow clock here mustn't make notes younger.
       now: max(now, header.sent_at),
       lateness_limit: @lateness_limit,
@@ -343,6 +344,7 @@ pub spec fn has_played(
           and strike.packet > last_seen_by(before, sent.header)
           and strike.packet > skipped_before(before, sent.header)[note]
           and strike.velocity == velocity
+          and strike.at <= sent.header.sent_at
           and now - strike.at <= before.lateness_limit
       }
     }
@@ -401,6 +403,7 @@ spec fn caught_up(receiver: Receiver, sent: Contents, now: Moment, control: Cont
     last_seen: last_seen_by(receiver, sent.header),
     superseded: Bitmap(),
     skipped_in: skipped_before(receiver, sent.header),
+    sent_at: sent.header.sent_at,
     now: max(now, sent.header.sent_at),
     lateness_limit: receiver.lateness_limit,
   }

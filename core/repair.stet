@@ -14,6 +14,9 @@ pub data Gap {
   superseded: Bitmap,
   // For each key, the last packet in the gap that played it and came too late, if there was one.
   skipped_in: [Sequence; 128],
+  // When the packet that ends it was sent. A press with a later date came before the clock was set
+  // back, so it could be any age.
+  sent_at: Moment,
   // Lateness is measured up to here.
   now: Moment,
   lateness_limit: Duration,
@@ -155,7 +158,7 @@ fn start_notes(edit panel: Panel, journal: Journal, gap: Gap, edit sounds: List<
 
     strike = journal.strikes[note]
     was_missed = strike.packet > gap.last_seen and strike.packet > gap.skipped_in[note]
-    is_in_time = gap.now - strike.at <= gap.lateness_limit
+    is_in_time = strike.at <= gap.sent_at and gap.now - strike.at <= gap.lateness_limit
     if was_missed and is_in_time and not gap.superseded.has(note) {
       panel.play(:press(note, strike.velocity), edit sounds)
     }
@@ -176,6 +179,7 @@ pub spec fn is_due(note: Note, journal: Journal, gap: Gap) -> Bool {
   was_pressed_in(gap, note, journal)
     and journal.strikes[note].packet > gap.skipped_in[note]
     and not gap.superseded.has(note)
+    and journal.strikes[note].at <= gap.sent_at
     and gap.now.micros() - journal.strikes[note].at.micros() <= gap.lateness_limit.micros()
 }
 
