@@ -2,9 +2,6 @@
 
 ## Open questions about the spec
 - **Should the timeout notice that the receiver's clock was set back?** Taken as no, since `check_timeout` changes nothing until the timeout has passed. The next packet starts the wait on the new time. But if the keyboard dies and then the clock goes back a minute, its chord is held a minute longer. The alternative is to restart the wait whenever the time is before the last arrival.
-- **Is an old packet a duplicate to a receiver that has restarted?** Taken as no: the receiver remembers nothing, and can't tell it from a first packet on a slow link. So if its journal goes back to the start, its notes are played. If the player has let go of them, the next newer packet ends them. Ruling them out would take a handshake before the first note.
-- **Does each note have its own limit?** Taken as no: a receiver has one limit, counted from each note's press.
-- **How many keyboards does a stream carry?** One, as a MIDI channel does: 128 keys, three pedals and 128 knobs, with 7-bit values.
 
 ## Rules that must always hold
 1. Once a newer packet has arrived, no key that I let go of is still held.
@@ -21,6 +18,9 @@
 
 ## Other rules
 - Both ends share a clock for lateness, since time on the link counts. Keeping two machines' clocks in step is left to the caller.
+- A restarted receiver may play an old packet, since it remembers nothing and can't tell it from a first packet on a slow link. If the player has let go of its notes, the next newer packet or the timeout ends them.
+- No note has a limit of its own. The limits are the receiver's, and are counted from each note's press.
+- A stream carries one keyboard, as a MIDI channel does: 128 keys, three pedals and 128 knobs, with 7-bit values.
 - A note that's exactly at its limit is still started, and so are those of a packet that's exactly at the delay limit.
 - A missed note isn't started if it's already over, even if it's the repairing packet that ends it.
 - The synthesizer's presses and releases of a key always alternate: a second press gets a release first, and a release of a key that isn't held is dropped.

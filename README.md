@@ -145,7 +145,7 @@ Where the proofs stop:
 - A packet that arrives has to be one that a sender wrote, or else be refused. Damage that gets past the checksum, or a forged packet, can stick a note.
 - Each session's number has to be greater than the last, and you have to play all of `sounds`.
 - Lateness is by the times that you pass, so it's only as good as your clocks.
-- Nothing can be repaired until messages get through. If a restarted receiver plays an old packet while the keyboard is quiet, its note is held until a confirmation gets back or the player plays again.
+- Nothing can be repaired until messages get through. If a restarted receiver plays an old packet while the keyboard is quiet, its note is held until a confirmation gets back, the player plays again or the timeout passes.
 - They don't show that a call ends, or that memory doesn't run out.
 
 ## What's only tested
