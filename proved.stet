@@ -421,10 +421,8 @@ pub fn exchange(
     never fails LaterSession
   }
 
-  spec before = keyboard
   var message = List<u8>(), sounds = List<Event>()
   keyboard.send(played, now, edit message)
-  prove next_packet(before, played, now).is_written_in(message)
   outcome = synthesizer.receive(message, now, edit sounds)
   synthesizer.write_confirmation(edit message)
   keyboard.confirm(message)

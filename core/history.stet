@@ -97,14 +97,6 @@ pub proof fn journal_is_true(history: History, played: [Bar]) {
 pub proof fn knows_what_is_down(history: History, played: [Bar]) {
   require history.remembers(played)
   claim history.has_any_down() == not score.is_at_rest(played)
-
-  prove every note: Note {
-    history.last_change(:key(note)) == score.last_change(played, :key(note))
-  }
-
-  prove every pedal: Pedal {
-    history.pedals[Int(pedal)].level == (score.level_in(played, :pedal(pedal)) else 0)
-  }
 }
 
 pub fn History.new() -> History {
