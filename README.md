@@ -126,7 +126,7 @@ These are proved of the real `send`, `receive`, `write_confirmation` and `confir
 
 - **Nothing sticks.** Once a newer packet has arrived, no key or pedal is down that the player had let go of by then. If it's played, the pedals are exactly where the player left them, and so is each knob that the session has turned.
 - **No missed note starts late.** It only starts within the limit, counted from the time that `send` was given for its press, and never if that's after the time of the packet that reports it.
-- **A stalled packet's notes never start.** If a newer packet arrives past the delay limit, neither it nor a later repair starts its presses. So with both limits, no note starts later than the greater of them after its press.
+- **A stalled packet's notes never start.** If a newer packet arrives past the delay limit, neither it nor a later repair by that receiver starts its presses. So with both limits, no note starts later than the greater of them after its press.
 - **No good note is dropped.** Once a packet has been played, a key that was pressed since the last one and is still down is held, unless its packet was past the delay limit, or it was missed and is too late or dated after the packet. Keys and knobs that the player didn't touch stay as they were, except that a new session ends the old one's notes, and so does needing the whole state.
 - **Duplicates are silent.** A packet makes no sound if it has arrived before, or a newer one has. A receiver that has restarted is a new one, and may play an old packet.
 - **A good packet is never refused as damaged.** A newer one is played unless the receiver needs the whole state, and one that has the whole state is always played.

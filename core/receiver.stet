@@ -39,6 +39,12 @@ pub type Receiver {
   panel: Panel = Panel(),
 }
   claim @last_seen == @latest or @last_seen < @latest and @needs_whole_state
+  // Other claims read the limits from here, so they have to stay as the caller gave them.
+  claim every method {
+    @lateness_limit == old @lateness_limit
+      and @timeout == old @timeout
+      and @delay_limit == old @delay_limit
+  }
 
 // A missed note is started only if it was pressed at most `lateness_limit` ago. `timeout` is how
 // long `check_timeout` waits for a packet. It should be long enough for several keep-alives, which
@@ -219,10 +225,8 @@ fn play_events(edit panel: Panel, arrived: Packet, is_late: Bool, edit sounds: L
 
     // A press that's too late to start a note still ends the one that its key was playing.
     event = arrived.event(i)
-    panel.play(
-      if is_late and event is :press(note, _) { :release(note) } else { event },
-      edit sounds,
-    )
+    played = if is_late and event is :press(note, _) { Event.release(note) } else { event }
+    panel.play(played, edit sounds)
   }
 }
 

@@ -12,7 +12,7 @@ pub data Gap {
   last_seen: Sequence,
   // The packet that ends it presses or releases these keys itself.
   superseded: Bitmap,
-  // For each key, the last packet in the gap that played it and came too late, if there was one.
+  // For each key, the last dropped packet that played it and was past the delay limit, or 0.
   skipped_in: [Sequence; 128],
   // When the packet that ends it was sent. A press with a later date came before the clock was set
   // back, so it could be any age.
