@@ -153,3 +153,4 @@ Where the proofs stop:
 - That the events given out are the smallest correction, in the right order, and include all of a packet's own but its late presses. The proofs say where they leave the synthesizer, and which notes may start. They're compared with a plain version that reads the lost packets.
 - That loss alone never makes a receiver need the whole state.
 - That a lost lift of a pedal is made up, so that no note rings on under it, and that the link goes quiet while it's still losing messages. These are tried on a model piano over the simulated link.
+- That keep-alives hold a long note over a link that loses most of them, and that the timeout leaves the knobs alone. When a keep-alive is due, and when the timeout acts, are proved.
