@@ -1,35 +1,47 @@
 # Notes
 
 ## Open questions about the spec
-- **Should the timeout notice that the receiver's clock was set back?** Taken as no, since `check_timeout` changes nothing until the timeout has passed. The next packet starts the wait on the new time. But if the keyboard dies and then the clock goes back a minute, its chord is held a minute longer. The alternative is to restart the wait whenever the time is before the last arrival.
+- **What if a journal outgrows the link's largest message?** One channel's fits in a datagram, but those of several busy channels may not after a long outage. The ticket only asks for the size, so a packet is never split or cut short, and carrying it is left to the caller. On a link that drops large packets, nothing would be heard again until a new session. The timeout still ends what's down.
 
 ## Rules that must always hold
+Each holds on every channel. "Down" covers a held key, a pedal above 0, an off-center bend and any pressure.
+
 1. Once a newer packet has arrived, no key that I let go of is still held.
 2. Once a newer packet has been played, the pedals and knobs are exactly where I left them.
 3. A missed note that's past its lateness limit is never started, and nor is one that's dated after the packet that reports it.
 4. A packet that's a duplicate, overtaken or damaged makes no sound and changes nothing.
-5. A repair is the smallest that will do: what's already right is left alone, and a missed note that's still held and in time is played.
+5. A repair is the smallest that will do: what's already right is left alone, but for a bank knob that has to move to set a sound, and a missed note that's still held and in time is played.
 6. The journal has only what's unconfirmed, so it shrinks as confirmations return.
 7. No bytes from the link can crash either end.
 8. Heartbeats go on until the last change is confirmed, and start again if a confirmation shows that the receiver is behind. So if they stay stopped after the receiver has been heard from, nothing is left sounding that I let go of.
 9. However the keyboard goes away, nothing is still down once I've given `check_timeout` a time past the timeout.
 10. The timeout never ends a note while newer packets keep arriving within it.
 11. With both limits given, no note starts later than the greater of them after its press.
+12. Once a newer packet has been played, every channel's bend, pressure and chosen sound are exactly as I left them, and a repair sets them before it starts that channel's notes.
+13. Playing on one channel never changes another.
+14. However MIDI bytes are split up, the events are the same, and no bytes cause a crash.
+15. A session with only keys, pedals and knobs, on channel 1, has the bytes that it had before there were channels.
 
 ## Other rules
 - Both ends share a clock for lateness, since time on the link counts. Keeping two machines' clocks in step is left to the caller.
 - A restarted receiver may play an old packet, since it remembers nothing and can't tell it from a first packet on a slow link. If the player has let go of its notes, the next newer packet or the timeout ends them.
 - No note has a limit of its own. The limits are the receiver's, and are counted from each note's press.
-- A stream carries one keyboard, as a MIDI channel does: 128 keys, three pedals and 128 knobs, with 7-bit values.
+- A stream carries 16 channels, which share its session, packets and timeout. Each has 128 keys, three pedals, 128 knobs, a bend, a pressure and a sound. A packet's own events keep their order across channels.
+- Only a press can be too late.
+- Setting the receiver's clock back delays the timeout.
 - A note that's exactly at its limit is still started, and so are those of a packet that's exactly at the delay limit.
 - A missed note isn't started if it's already over, even if it's the repairing packet that ends it.
 - The synthesizer's presses and releases of a key always alternate: a second press gets a release first, and a release of a key that isn't held is dropped.
-- A repair releases keys, sets knobs, lifts pedals, sets pedals and starts notes, in that order. So a note that was released in a gap may be cut short, and a sostenuto pedal that went down in a gap doesn't catch a missed note. But a pedal never catches one that it shouldn't.
+- A repair goes channel by channel, from the lowest. On each it releases keys, sets the sound, sets knobs, lifts pedals, sets pedals, sets the bend, sets the pressure and starts notes, in that order. So a note that was released in a gap may be cut short, and a sostenuto pedal that went down in a gap doesn't catch a missed note. But a pedal never catches one that it shouldn't.
 - If the sustain or sostenuto pedal was lifted and pressed again in a gap, the repair lifts it to 0 and presses it again. A pedal is down from 64.
-- Pedals start at 0. A knob has no level until it's first turned.
-- The first packet of a later session releases every key and lifts every pedal before anything else. Knobs keep their levels until the new session turns them.
-- A packet that's dropped as `:needs_whole_state` releases every key and lifts every pedal, since any of them may have come up. The whole state brings the pedals back, but not those notes. The packet's own notes count as missed, unless it was past the delay limit, when they're never started. Its duplicates and older packets are stale.
+- Pedals and pressure start at 0, and the bend at 8,192. A knob has no level until it's first turned, and there's no program until one is chosen.
+- A sound is a program with the levels that knobs 0 and 32 had when it was chosen, ignoring one that the session hadn't turned by then. If the synthesizer's differs, a repair moves those knobs that aren't there already, and then gives the program.
+- Putting everything at rest goes channel by channel, from the lowest: keys, pedals, bend to center and pressure to 0, leaving alone what's at rest already. Knobs and sounds stay.
+- The first packet of a later session puts everything at rest before anything else. Knobs and sounds stay until the new session changes them.
+- A packet that's dropped as `:needs_whole_state` puts everything at rest, since any of it may have been let go. The whole state brings back the pedals, bend and pressure, but not those notes. The packet's own notes count as missed, unless it was past the delay limit, when they're never started. Its duplicates and older packets are stale.
 - A stale packet changes nothing, even if it's past the delay limit. Its notes were missed, and are judged by the lateness limit alone.
 - A receiver that has heard a session ignores lower ones until it restarts, even after `silence` or a timeout.
 - A confirmation from an earlier session, or one that lacks changes that were already confirmed, leaves the journal alone. It calls for heartbeats until a new packet is confirmed, even if it was only overtaken.
 - A journal is only decoded after a gap, so a malformed one in the very next packet goes unnoticed.
+- MIDI's controllers 120 and 123 put their channel at rest, going by what that reader has read, and 121 does so but for the keys. Their values are ignored.
+- The MIDI reader gives every note-on and note-off as it comes, even a second press or the release of a key that isn't held. It's the receiver that makes them alternate.
