@@ -2,6 +2,7 @@
 
 import crc
 import notewire { Event, Pedal, Receiver }
+import random
 import ./rig { Rig, c, e, g }
 
 fn sealed(bytes: [u8]) -> List<u8> { concat([bytes, crc.crc32c(0, bytes).le_bytes()]) }
@@ -44,6 +45,31 @@ test "the format, worked by hand" {
   ]
 
   expect rig.confirmation() == sealed([0xf5, 1, 3])
+}
+
+// The sum was taken from the version that had only these events, and no channels.
+test "a long session of keys, pedals and knobs keeps its bytes" {
+  var rig = Rig {}, rng = random.new(1), sum = u32(0)
+  for _ in 0..3000 {
+    rig.now += rng.below(30_000) * 1us
+    packet = rig.send(List.filled_by(rng.below(4), _ => match rng.below(4) {
+      0 => Event.press(u8(rng.below(128)), u8(1 + rng.below(127)))
+      1 => :release(u8(rng.below(128)))
+      2 => :pedal(Pedal.all[rng.below(3)], u8(rng.below(128)))
+      else => :knob(u8(rng.below(128)), u8(rng.below(128)))
+    }))
+
+    if rng.chance(0.5) { _ = rig.receive(packet) }
+    if rng.chance(0.01) { rig.receiver = Receiver() }
+    if rng.chance(0.2) { rig.confirm() }
+
+    // A sum that took in a message's own checksum would hardly depend on the message.
+    for message in [packet, rig.confirmation()] {
+      sum = crc.crc32c(sum, message[..message.size - 4])
+    }
+  }
+
+  expect sum == 2_053_050_580
 }
 
 fn expect_malformed(bytes: [u8]) {
