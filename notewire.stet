@@ -18,6 +18,7 @@ pub type Velocity = events.Velocity
 pub type Pedal = events.Pedal
 pub type Knob = events.Knob
 pub type Level = events.Level
+pub type Bend = events.Bend
 pub type Event = events.Event
 
 pub type Session = packet.Session

@@ -9,7 +9,7 @@
 part proofs/stage
 
 import ./core/confirmation { Confirmation }
-import ./core/events { Event, Knob, Level, Note, Pedal }
+import ./core/events { Event, Note }
 import ./core/packet { Contents, Session }
 import ./core/panel { Panel, starts_no_note }
 import ./core/receiver {
@@ -17,7 +17,7 @@ import ./core/receiver {
   last_seen_of, limit_of, newest_of, outcome_of, panel_of, skipped_of, timeout_of,
   wants_whole_state,
 }
-import ./core/score { Bar, Control, change_after, last_change, level_after, level_in }
+import ./core/score { Bar, Control, change_after, last_change, level_after, level_in, rest_of }
 import ./core/sender { LaterSession, Sender, checkpoint_of, next_packet, score_of, session_of }
 
 pub type Stage {
@@ -75,41 +75,38 @@ spec fn is_newer(packet: Sent, than: Confirmation) -> Bool {
     or packet.session() == than.session and packet.score.size > than.sequence
 }
 
-// No key is held that the player has released, and each pedal is up or where the player left it.
+// Each key, pedal, bend and pressure is at rest, or where the player left it.
 pub spec fn has_nothing_stuck(heard: [Event], score: [Bar]) -> Bool {
-  (every note: Note {
-    if is_held(heard, note) { last_change(score, :key(note))?.event is some(:press(_, _)) }
-  })
-    and every pedal: Pedal {
-      at = level(heard, :pedal(pedal))
-      at == 0 or at == level_in(score, :pedal(pedal))
-    }
+  every control: Control {
+    at = level(heard, control)
+    if rest_of(control) is some(rest) { at == rest or at == level_in(score, control) }
+  }
 }
 
-// The main promise: nothing is stuck, every pedal is exactly where the player left it, and so is
-// every knob that has been turned.
+// The main promise: nothing is stuck, and every control but the keys is exactly where the player
+// left it. That leaves out a knob that has never been turned.
 pub spec fn is_faithful(heard: [Event], score: [Bar]) -> Bool {
-  has_nothing_stuck(heard, score)
-    and (every pedal: Pedal {
-      level(heard, :pedal(pedal)) == (level_in(score, :pedal(pedal)) else 0)
-    })
-    and every knob: Knob {
-      if level_in(score, :knob(knob)) is some(turned_to) { level(heard, :knob(knob)) == turned_to }
+  has_nothing_stuck(heard, score) and every control: Control {
+    if control is not :key(_)
+        and (level_in(score, control) else rest_of(control)) is some(left_at) {
+      level(heard, control) == left_at
     }
+  }
 }
 
 pub spec fn has_nothing_down(heard: [Event]) -> Bool {
-  (every note: Note { not is_held(heard, note) })
-    and every pedal: Pedal { level(heard, :pedal(pedal)) == 0 }
+  every control: Control {
+    if rest_of(control) is some(rest) { level(heard, control) == rest }
+  }
 }
 
 pub spec fn is_held(heard: [Event], note: Note) -> Bool {
   score.last_event(heard, :key(note)) is some(:press(_, _))
 }
 
-// Where a synthesizer has a control. Keys and pedals start at 0, and a knob has no level.
-pub spec fn level(heard: [Event], control: Control) -> Level? {
-  level_after(heard, control, if control is :knob(_) { none } else { 0 })
+// Where a synthesizer has a control.
+pub spec fn level(heard: [Event], control: Control) -> Int? {
+  level_after(heard, control, rest_of(control))
 }
 
 spec fn is_untouched(control: Control, receiver: Receiver, arrived: Sent) -> Bool {
@@ -255,10 +252,11 @@ pub fn Stage.deliver(edit self, index: Size, now: Moment) -> Outcome {
       and if result is :stale | :earlier_session { @heard == old @heard }
   }
 
-  // One that can't be played only releases keys and lifts pedals.
+  // One that can't be played only lets go of what's down.
   claim if succeeds and result is :needs_whole_state {
-    starts_no_note([], @heard[old @heard.size..])
-      and every knob: Knob { level(@heard, :knob(knob)) == level(old @heard, :knob(knob)) }
+    starts_no_note([], @heard[old @heard.size..]) and every control: Control {
+      if rest_of(control) is none { level(@heard, control) == level(old @heard, control) }
+    }
   }
 
   // A newer packet with the whole state is always played. `outcome_of` covers the others.

@@ -12,37 +12,65 @@ pub table Pedal | holds_notes: Bool {
 
 pub type Knob = u8 where it <= 127
 
-// The position of a pedal or a knob.
+// The position of a pedal or a knob, or how hard the keys are leaned on.
 pub type Level = u8 where it <= 127
 
 // As in MIDI, a pedal counts as down from half way.
 pub fn is_down(level: Level) -> Bool { level >= 64 }
 
-pub type Event = press(Note, Velocity) | release(Note) | pedal(Pedal, Level) | knob(Knob, Level)
+// The position of the pitch wheel.
+pub type Bend = u16 where it <= 16_383
 
-// An event takes two bytes, whose top bits say what kind it is:
+pub const center: Bend = 8192
+
+pub type Event =
+  | press(Note, Velocity)
+  | release(Note)
+  | pedal(Pedal, Level)
+  | knob(Knob, Level)
+  | bend(Bend)
+  | pressure(Level)
+
+// An event takes a label and two bytes:
 //
-//   press    0 note    0 velocity
-//   release  0 note    0 zero
-//   knob     1 knob    0 level
-//   pedal    1 pedal   1 level
+//             label  first          second
+//   press     0x00   0 note         0 velocity
+//   release   0x00   0 note         0 zero
+//   knob      0x00   1 knob         0 level
+//   pedal     0x00   1 pedal        1 level
+//   bend      0x10   0 low 7 bits   0 high 7 bits
+//   pressure  0x20   0 level        0 zero
 pub fn encode(event: Event) -> (u8, u8) {
-  claim decode(result.0, result.1) == event
+  claim decode(label_of(event), result.0, result.1) == event
 
   match event {
     :press(note, velocity) => (note, velocity)
     :release(note) => (note, 0)
     :knob(knob, level) => (128 + knob, level)
     :pedal(pedal, level) => (128 + u8(Int(pedal)), 128 + level)
+    :bend(bend) => (u8(bend % 128), u8(bend / 128))
+    :pressure(level) => (level, 0)
   }
 }
 
-pub fn decode(first: u8, second: u8) -> Event? {
-  if first < 128 {
-    if second >= 128 { return none }
-    return if second == 0 { :release(first) } else { :press(first, second) }
+pub fn label_of(event: Event) -> u8 {
+  match event {
+    :press(_, _) | :release(_) | :knob(_, _) | :pedal(_, _) => 0x00
+    :bend(_) => 0x10
+    :pressure(_) => 0x20
   }
+}
 
-  if second < 128 { return :knob(first - 128, second) }
-  :pedal(try Pedal.all.get(first - 128), second - 128)
+pub fn decode(label: u8, first: u8, second: u8) -> Event? {
+  match label {
+    0x00 if first < 128 => {
+      if second >= 128 { return none }
+      if second == 0 { :release(first) } else { :press(first, second) }
+    }
+    0x00 if second < 128 => :knob(first - 128, second)
+    0x00 => :pedal(try Pedal.all.get(first - 128), second - 128)
+    0x10 if first < 128 and second < 128 => :bend(u16(second) * 128 + first)
+    0x20 if first < 128 and second == 0 => :pressure(first)
+    else => none
+  }
 }

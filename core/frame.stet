@@ -16,9 +16,10 @@ pub Damaged is Shown {
   }
 }
 
-pub table Kind | tag: u8 {
-  packet       | 0xf4
-  confirmation | 0xf5
+pub table Kind   | tag: u8 {
+  packet         | 0xf4
+  confirmation   | 0xf5
+  labeled_packet | 0xf6
 }
 
 const checksum_size = 4

@@ -1,11 +1,12 @@
 // The sender's journal, and what it takes to trim it or start it over: the packet in which each
-// key, knob and pedal last changed.
+// control last changed.
 
 import ./bitmap { Bitmap, Member }
-import ./events { Event, Knob, Level, Note, Pedal, is_down }
+import ./events { Bend, Event, Knob, Level, Note, Pedal, center, is_down }
 import ./journal { Journal, PedalMove, Strike }
 import ./packet { Header, Sequence }
 import ./score { Bar, Change, Control }
+import ./tone { Tone }
 
 pub type History {
   pub readonly journal: Journal = Journal {},
@@ -15,6 +16,7 @@ pub type History {
   pub readonly key_changed_in: [Sequence; 128] = [0; 128],
   pub readonly knob_changed_in: [Sequence; 128] = [0; 128],
   pub readonly pedals: [PedalHistory; 3] = [PedalHistory {}; 3],
+  pub readonly tone: ToneHistory = ToneHistory {},
 }
   // The journal has everything that has changed since the checkpoint, and nothing else.
   claim every note: Note {
@@ -27,6 +29,9 @@ pub type History {
   }
   claim every i in 0..3 { @journal.pedals[i] == @pedals[i].move_after(@checkpoint) }
   claim every i in 0..3 { @pedals[i].changed_in > 0 or @pedals[i].level == 0 }
+  claim @journal.tone == @tone.changes_after(@checkpoint)
+  claim @tone.bend_changed_in > 0 or @tone.bend == center
+  claim @tone.pressure_changed_in > 0 or @tone.pressure == 0
   claim every note: Note {
     if @held.has(note) { @journal.strikes[note].packet == @key_changed_in[note] > 0 }
   }
@@ -38,7 +43,21 @@ fn PedalHistory.move_after(self, checkpoint: Sequence) -> PedalMove? {
   PedalMove { level: @level, lifted_in: if @lifted_in > checkpoint { @lifted_in } else { none } }
 }
 
-// The last thing that happened to a key, pedal or knob, as far as the history knows.
+pub data ToneHistory {
+  bend: Bend = center,
+  bend_changed_in: Sequence = 0,
+  pressure: Level = 0,
+  pressure_changed_in: Sequence = 0,
+}
+
+fn ToneHistory.changes_after(self, checkpoint: Sequence) -> Tone {
+  Tone {
+    bend: if @bend_changed_in > checkpoint { @bend } else { none },
+    pressure: if @pressure_changed_in > checkpoint { @pressure } else { none },
+  }
+}
+
+// The last thing that happened to a control, as far as the history knows.
 pub spec fn History.last_change(self, control: Control) -> Change? {
   match control {
     :key(note) => {
@@ -60,6 +79,16 @@ pub spec fn History.last_change(self, control: Control) -> Change? {
       past = @pedals[Int(pedal)]
       if past.changed_in == 0 { return none }
       Change { event: :pedal(pedal, past.level), packet: past.changed_in, pressed_at: none }
+    }
+    :bend => {
+      packet = @tone.bend_changed_in
+      if packet == 0 { return none }
+      Change { event: :bend(@tone.bend), packet, pressed_at: none }
+    }
+    :pressure => {
+      packet = @tone.pressure_changed_in
+      if packet == 0 { return none }
+      Change { event: :pressure(@tone.pressure), packet, pressed_at: none }
     }
   }
 }
@@ -105,12 +134,17 @@ pub fn History.new() -> History {
   History {}
 }
 
-// Whether a key is held, or a pedal is above 0.
 pub fn History.has_any_down(self) -> Bool {
   claim result
-    == ((any note: Note { @held.has(note) }) or any pedal: Pedal { @pedals[Int(pedal)].level > 0 })
+    == ((any note: Note { @held.has(note) })
+      or (any pedal: Pedal { @pedals[Int(pedal)].level > 0 })
+      or @tone.bend != center
+      or @tone.pressure > 0)
 
-  not @held.is_empty() or @pedals.any(pedal => pedal.level > 0)
+  not @held.is_empty()
+    or @pedals.any(pedal => pedal.level > 0)
+    or @tone.bend != center
+    or @tone.pressure > 0
 }
 
 // Adds the events of the next packet.
@@ -174,6 +208,16 @@ fn History.record_event(edit self, event: Event, header: Header) {
       past.changed_in = header.sequence
       @journal.pedals[Int(pedal)] = past.move_after(@checkpoint)
     }
+    :bend(bend) => {
+      @tone.bend = bend
+      @tone.bend_changed_in = header.sequence
+      @journal.tone.bend = bend
+    }
+    :pressure(level) => {
+      @tone.pressure = level
+      @tone.pressure_changed_in = header.sequence
+      @journal.tone.pressure = level
+    }
   }
 }
 
@@ -188,6 +232,7 @@ pub fn History.trim(edit self, confirmed: Sequence) {
   @journal.pressed = changed_after(confirmed, @journal.pressed, @key_changed_in)
   @journal.turned = changed_after(confirmed, @journal.turned, @knob_changed_in)
   for i in 0..3 { @journal.pedals[i] = @pedals[i].move_after(confirmed) }
+  @journal.tone = @tone.changes_after(confirmed)
 }
 
 // Puts back everything that has been trimmed.
@@ -200,6 +245,7 @@ pub fn History.rewind(edit self) {
   @journal.pressed = @held
   @journal.turned = changed_after(0, Bitmap.full(), @knob_changed_in)
   for i in 0..3 { @journal.pedals[i] = @pedals[i].move_after(0) }
+  @journal.tone = @tone.changes_after(0)
 }
 
 fn changed_after(checkpoint: Sequence, among: Bitmap, changed_in: [Sequence; 128]) -> Bitmap {

@@ -1,5 +1,5 @@
 // What has changed on the keyboard after the last confirmed packet, and before the one that carries
-// it. It has only the latest change to each key, pedal and knob, so it can't grow without limit.
+// it. It has only the latest change to each control, so it can't grow without limit.
 //
 // It's written as a byte of flags, and then the chapters that the flags name:
 //
@@ -12,6 +12,7 @@
 //   bits 3, 4 and 5, for the sustain, sostenuto and soft pedals:
 //            1 byte         level, plus 128 if the pedal has been lifted
 //            varint         if it has, how many packets ago it last was
+//   bit 7  the bend and the pressure (tone.stet)
 
 import cursor { Cursor }
 import leb128
@@ -19,7 +20,8 @@ import ./bitmap { Bitmap }
 import ./events { Event, Knob, Level, Note, Pedal, Velocity }
 import ./frame { Damaged }
 import ./packet { Header, Sequence }
-import ./score { Bar, Change }
+import ./score { Bar, Change, level_since }
+import ./tone { Tone }
 
 // The packet tells a receiver whether it has seen this press, which the key's being down doesn't:
 // it may have been released and pressed again.
@@ -38,12 +40,14 @@ pub data Journal {
   // Only those of the turned knobs mean anything.
   knobs: [Level; 128] = [0; 128],
   pedals: [PedalMove?; 3] = [none; 3],
+  tone: Tone = Tone {},
 }
 
 const released_flag: u8 = 0b001
 const pressed_flag: u8 = 0b010
 const turned_flag: u8 = 0b100
-const all_flags: u8 = 0b111_111
+const tone_flag: u8 = 0b10_000_000
+const all_flags: u8 = 0b10_111_111
 
 fn pedal_flag(pedal: Pedal) -> u8 { u8(0b1_000) << Int(pedal) }
 
@@ -58,6 +62,8 @@ pub spec fn Journal.sums_up(self, played: [Bar], checkpoint: Int) -> Bool {
       change = score.change_after(checkpoint, played, :knob(knob))
       change?.event == if @turned.has(knob) { some(Event.knob(knob, @knobs[knob])) } else { none }
     })
+    and level_since(checkpoint, played, :bend) == @tone.bend
+    and level_since(checkpoint, played, :pressure) == @tone.pressure
     and every pedal: Pedal {
       change = score.change_after(checkpoint, played, :pedal(pedal))
       change?.event
@@ -101,6 +107,7 @@ pub spec fn Journal.says_same_as(self, other: Journal) -> Bool {
       if @turned.has(knob) { @knobs[knob] == other.knobs[knob] }
     })
     and @pedals == other.pedals
+    and @tone == other.tone
 }
 
 // ## The whole journal
@@ -116,6 +123,7 @@ pub spec fn Journal.bytes(self, header: Header) -> List<u8> {
     + chapter_bytes(@turned)
     + @knobs_bytes(@turned)
     + @pedals_bytes(header)
+    + @tone.bytes()
 }
 
 pub fn Journal.write(self, header: Header, edit out: List<u8>) {
@@ -129,6 +137,7 @@ pub fn Journal.write(self, header: Header, edit out: List<u8>) {
   write_chapter(@turned, edit out)
   @write_knobs(edit out)
   @write_pedals(header, edit out)
+  @tone.write(edit out)
 }
 
 pub fn read(bytes: [u8], header: Header) -> Journal fails Damaged {
@@ -162,6 +171,7 @@ fn Journal.read_chapters(edit self, edit input: Cursor, header: Header) {
   @turned = read_chapter(edit input, is_there: flags & turned_flag != 0)
   read_knobs(edit input, @turned, edit @knobs)
   @pedals = read_pedals(edit input, flags, header)
+  @tone = tone.read(edit input, is_there: flags & tone_flag != 0)
 }
 
 fn Journal.flags(self) -> u8 {
@@ -169,6 +179,7 @@ fn Journal.flags(self) -> u8 {
   claim (result & released_flag == 0) == @released.is_empty()
   claim (result & pressed_flag == 0) == @pressed.is_empty()
   claim (result & turned_flag == 0) == @turned.is_empty()
+  claim (result & tone_flag == 0) == @tone.is_empty()
   claim every pedal: Pedal {
     (result & pedal_flag(pedal) == 0) == (@pedals[Int(pedal)] is none)
   }
@@ -177,6 +188,7 @@ fn Journal.flags(self) -> u8 {
   if not @released.is_empty() { flags |= released_flag }
   if not @pressed.is_empty() { flags |= pressed_flag }
   if not @turned.is_empty() { flags |= turned_flag }
+  if not @tone.is_empty() { flags |= tone_flag }
   for pedal in Pedal.all {
     if @pedals[Int(pedal)] is not none { flags |= pedal_flag(pedal) }
   }
@@ -353,8 +365,10 @@ fn read_pedals(edit input: Cursor, flags: u8, header: Header) -> [PedalMove?; 3]
   claim every written: Journal {
     if flags == written.flags()
         and written.fits(header)
-        and old input.rest == written.pedals_bytes(header) {
-      succeeds and result == written.pedals and input.rest.size == 0
+        and (old input.rest).starts_with(written.pedals_bytes(header)) {
+      succeeds
+        and result == written.pedals
+        and old input.rest == written.pedals_bytes(header) + input.rest
     }
   }
 

@@ -6,13 +6,16 @@
 //   8 bytes   time of sending, in microseconds since 1970, signed
 //   varint    number of events
 //   2 each    the events (events.stet)
+//   1 each    their labels, if its kind is `labeled_packet`
 //   the rest  the journal (journal.stet)
+//
+// If every label is 0, they're left out, and its kind is `packet`.
 
 import cursor { Cursor }
 import leb128
 import ./bitmap { Bitmap }
 import ./events { Event, Note }
-import ./frame { Damaged }
+import ./frame { Damaged, Kind }
 import ./journal { Journal }
 import ./score { Bar, last_event }
 
@@ -32,7 +35,12 @@ pub spec fn Header.spans(self, earlier: Sequence) -> Bool { @checkpoint < earlie
 
 // A packet whose header and events have been checked. It borrows the bytes that it was read from.
 // The journal is only needed after a gap, so it isn't decoded until it's asked for.
-pub type Packet { pub readonly header: Header, event_bytes: [u8], journal_bytes: [u8] }
+pub type Packet {
+  pub readonly header: Header,
+  event_bytes: [u8],
+  labels: [u8],
+  journal_bytes: [u8],
+}
 
 // What a sender puts in a packet.
 pub data Contents { header: Header, played: List<Event>, journal: Journal }
@@ -51,17 +59,18 @@ pub spec fn Contents.is_written_in(self, message: [u8]) -> Bool {
 
 pub spec fn Contents.bytes(self) -> List<u8> {
   opaque
-  frame.bytes(:packet, @body())
+  frame.bytes(kind_for(needs_labels(@played)), @body())
 }
 
 spec fn Contents.body(self) -> List<u8> {
-  @header.bytes() + events_bytes(@played) + @journal.bytes(@header)
+  @header.bytes() + events_bytes(@played) + labels_bytes(@played) + @journal.bytes(@header)
 }
 
 // Whether this is what was written.
 pub spec fn Packet.has(self, written: Contents) -> Bool {
   @header == written.header
     and @event_bytes == written.played.flat_map(event_bytes)
+    and @labels == labels_bytes(written.played)
     and @journal_bytes == written.journal.bytes(@header)
 }
 
@@ -69,9 +78,11 @@ pub fn write(header: Header, played: [Event], changes: Journal, edit out: List<u
   proved require changes.fits(header)
   claim out == Contents { header, played, journal: changes }.bytes()
 
-  frame.begin(:packet, edit out)
+  is_labeled = played.any(event => events.label_of(event) != 0)
+  frame.begin(kind_for(is_labeled), edit out)
   header.write(edit out)
   write_events(played, edit out)
+  if is_labeled { write_labels(played, edit out) }
   changes.write(header, edit out)
   frame.seal(edit out)
 }
@@ -85,7 +96,9 @@ pub fn read(message: [u8]) -> Packet fails Damaged {
     every i in 0..result.event_count() { result.try_event(i) is not none }
   }
 
-  packet = read_fields(frame.body(:packet, message)) catch cursor.Error(_) { fail :malformed }
+  is_labeled = message.first() == Kind.labeled_packet.tag
+  body = frame.body(kind_for(is_labeled), message)
+  packet = read_fields(body, is_labeled) catch cursor.Error(_) { fail :malformed }
   for i in 0..packet.event_count() {
     if packet.try_event(i) is none { fail :malformed }
   }
@@ -93,15 +106,22 @@ pub fn read(message: [u8]) -> Packet fails Damaged {
   packet
 }
 
-fn read_fields(body: [u8]) -> Packet {
+fn kind_for(is_labeled: Bool) -> Kind {
+  if is_labeled { :labeled_packet } else { :packet }
+}
+
+fn read_fields(body: [u8], is_labeled: Bool) -> Packet {
   claim every written: Contents {
-    if body == written.body() { succeeds and result.has(written) }
+    if body == written.body() and is_labeled == needs_labels(written.played) {
+      succeeds and result.has(written)
+    }
   }
 
   var input = cursor.new(body)
   header = read_header(edit input)
   event_bytes = read_event_bytes(edit input)
-  Packet { header, event_bytes, journal_bytes: input.rest }
+  labels = input.bytes(if is_labeled { event_bytes.size / 2 } else { 0 })
+  Packet { header, event_bytes, labels, journal_bytes: input.rest }
 }
 
 pub fn Packet.journal(self) -> Journal fails Damaged {
@@ -175,7 +195,9 @@ spec fn event_bytes(event: Event) -> List<u8> {
 proof fn each_event_has_two_bytes(played: [Event]) {
   spec bytes = played.flat_map(event_bytes)
   claim bytes.size == 2 * played.size
-  claim every i, event in played { events.decode(bytes[2 * i], bytes[2 * i + 1]) == event }
+  claim every i, event in played {
+    events.decode(events.label_of(event), bytes[2 * i], bytes[2 * i + 1]) == event
+  }
 }
 
 pub proof fn has_its_events(packet: Packet, written: Contents) {
@@ -224,6 +246,20 @@ fn read_event_bytes(edit input: Cursor) -> [u8] {
   input.bytes(2 * count)
 }
 
+spec fn needs_labels(played: [Event]) -> Bool {
+  any event in played { events.label_of(event) != 0 }
+}
+
+spec fn labels_bytes(played: [Event]) -> List<u8> {
+  if needs_labels(played) { played.map(events.label_of) } else { [] }
+}
+
+fn write_labels(played: [Event], edit out: List<u8>) {
+  claim out == old out + played.map(events.label_of)
+
+  for event in played { out.push(events.label_of(event)) }
+}
+
 pub fn Packet.event_count(self) -> Size { @event_bytes.size / 2 }
 
 pub fn Packet.event(self, i: Size) -> Event {
@@ -235,7 +271,7 @@ pub fn Packet.event(self, i: Size) -> Event {
 fn Packet.try_event(self, i: Size) -> Event? {
   require i < @event_count()
 
-  events.decode(@event_bytes[2 * i], @event_bytes[2 * i + 1])
+  events.decode(@labels.get(i) else 0, @event_bytes[2 * i], @event_bytes[2 * i + 1])
 }
 
 // Returns the keys that the packet's own events press or release.

@@ -1,8 +1,8 @@
-// The keys, pedals and knobs as the synthesizer has them. Every event that a receiver gives out
+// The keys and controls as the synthesizer has them. Every event that a receiver gives out
 // passes through here, so the two can't disagree.
 
 import ./bitmap { Bitmap }
-import ./events { Event, Knob, Level, Note, Pedal }
+import ./events { Bend, Event, Knob, Level, Note, Pedal, center }
 import ./score { Control, level_after }
 
 pub type Panel {
@@ -10,6 +10,8 @@ pub type Panel {
   pub readonly pedals: [Level; 3] = [0; 3],
   // A synthesizer has its own starting value for each knob, so none is assumed.
   pub readonly knobs: [Level?; 128] = [none; 128],
+  pub readonly bend: Bend = center,
+  pub readonly pressure: Level = 0,
 }
 
 pub fn Panel.new() -> Panel { Panel {} }
@@ -17,11 +19,10 @@ pub fn Panel.new() -> Panel { Panel {} }
 pub fn Panel.pedal(self, pedal: Pedal) -> Level { @pedals[Int(pedal)] }
 pub fn Panel.knob(self, knob: Knob) -> Level? { @knobs[knob] }
 
-// Whether a key is held, or a pedal is above 0.
 pub fn Panel.has_any_down(self) -> Bool {
   claim result == not @is_silent()
 
-  not @held.is_empty() or @pedals.any(level => level > 0)
+  not @held.is_empty() or @pedals.any(level => level > 0) or @bend != center or @pressure > 0
 }
 
 // Some synthesizers give each press a voice that needs its own release, so a key's presses and
@@ -32,6 +33,8 @@ pub fn Panel.play(edit self, event: Event, edit sounds: List<Event>) {
     :release(note) => not @held.has(note)
     :pedal(pedal, level) => @pedal(pedal) == level
     :knob(knob, level) => @knob(knob) == level
+    :bend(bend) => @bend == bend
+    :pressure(level) => @pressure == level
   }
 
   // The synthesizer is told of every change, and no other note is started.
@@ -61,12 +64,14 @@ pub fn Panel.play(edit self, event: Event, edit sounds: List<Event>) {
     }
     :pedal(pedal, level) => @pedals[Int(pedal)] = level
     :knob(knob, level) => @knobs[knob] = level
+    :bend(bend) => @bend = bend
+    :pressure(level) => @pressure = level
   }
 
   sounds.push(event)
 }
 
-// Releases every key and lifts every pedal. Knobs make no sound, so they stay where they are.
+// Lets go of all that's down. Knobs make no sound, so they stay where they are.
 pub fn Panel.silence(edit self, edit sounds: List<Event>) {
   claim @is_silent() and @knobs == old @knobs
   claim starts_no_note(old sounds, sounds)
@@ -81,21 +86,29 @@ pub fn Panel.silence(edit self, edit sounds: List<Event>) {
   for pedal in Pedal.all {
     if @pedal(pedal) != 0 { @play(:pedal(pedal, 0), edit sounds) }
   }
+
+  if @bend != center { @play(:bend(center), edit sounds) }
+  if @pressure != 0 { @play(:pressure(0), edit sounds) }
 }
 
 pub spec fn Panel.is_silent(self) -> Bool {
-  (every note: Note { not @held.has(note) }) and every pedal: Pedal { @pedal(pedal) == 0 }
+  (every note: Note { not @held.has(note) })
+    and (every pedal: Pedal { @pedal(pedal) == 0 })
+    and @bend == center
+    and @pressure == 0
 }
 
 pub spec fn starts_no_note(before: [Event], after: [Event]) -> Bool {
   every sound in after { sound is not :press(_, _) or before.has(sound) }
 }
 
-pub spec fn Panel.level(self, control: Control) -> Level? {
+pub spec fn Panel.level(self, control: Control) -> Int? {
   match control {
     :key(note) => if @held.has(note) { 127 } else { 0 }
     :pedal(pedal) => @pedal(pedal)
     :knob(knob) => @knob(knob)
+    :bend => @bend
+    :pressure => @pressure
   }
 }
 

@@ -2,12 +2,12 @@
 
 import ./bitmap { Bitmap }
 import ./confirmation { Confirmation }
-import ./events { Event, Knob, Level, Note, Pedal }
+import ./events { Bend, Event, Knob, Level, Note, Pedal }
 import ./frame { Damaged }
 import ./packet { Contents, Header, Packet, Sequence, Session }
 import ./panel { Panel, starts_no_note, tells_all }
 import ./repair { Gap }
-import ./score { Control, last_event, level_after }
+import ./score { Control, last_event, level_after, rest_of }
 
 pub type Outcome =
   // The packet was the next one, and its events were played.
@@ -63,6 +63,8 @@ pub fn Receiver.new(
 
 pub fn Receiver.is_held(self, note: Note) -> Bool { @panel.held.has(note) }
 pub fn Receiver.pedal(self, pedal: Pedal) -> Level { @panel.pedal(pedal) }
+pub fn Receiver.bend(self) -> Bend { @panel.bend }
+pub fn Receiver.pressure(self) -> Level { @panel.pressure }
 
 // Returns none until the knob has been turned.
 pub fn Receiver.knob(self, knob: Knob) -> Level? { @panel.knob(knob) }
@@ -131,7 +133,7 @@ pub fn Receiver.receive(edit self, message: [u8], now: Moment, edit sounds: List
   last_seen = if is_new_session { 0 } else { @last_seen }
   is_late = @delay_limit is some(limit) and now - header.sent_at > limit
   if header.checkpoint > (if @needs_whole_state { 0 } else { last_seen }) {
-    // Any key or pedal may have come up in the packets that the journal no longer covers.
+    // Anything may have been let go in the packets that the journal no longer covers.
     if is_new_session { @end_session(edit sounds) } else { @panel.silence(edit sounds) }
     if is_late { skip(arrived.keys(), header.sequence, edit @skipped_in) }
     @session = header.session
@@ -240,9 +242,9 @@ pub fn Receiver.write_confirmation(self, edit out: List<u8>) {
   Confirmation { session: @session, sequence }.write(edit out)
 }
 
-// Replaces what's in `sounds` with the events that release every key and lift every pedal. It's for
-// a link that has gone dead, where no packet will come to do that. If the link comes back, the
-// pedals are restored, but the notes that this ended stay ended.
+// Replaces what's in `sounds` with the events that release every key, lift every pedal, center the
+// bend and end the pressure. It's for a link that has gone dead, where no packet will come to do
+// that. If the link comes back, the others are restored, but the notes that this ended stay ended.
 pub fn Receiver.silence(edit self, edit sounds: List<Event>) {
   claim @panel.follows(old @panel, sounds)
 
@@ -251,7 +253,7 @@ pub fn Receiver.silence(edit self, edit sounds: List<Event>) {
   @needs_whole_state = true
 }
 
-// Call this every few milliseconds, and play `sounds`. If a key or pedal is down, and no newer
+// Call this every few milliseconds, and play `sounds`. If anything is down, and no newer
 // packet has arrived for longer than the timeout, it does what `silence` does. Otherwise it empties
 // `sounds` and changes nothing, since a keyboard at rest has no need to send.
 pub fn Receiver.check_timeout(edit self, now: Moment, edit sounds: List<Event>) {
@@ -387,20 +389,15 @@ pub spec fn has_dropped(
 }
 
 // Where a packet's own events leave a control. If the packet is late, a key that they play is up.
-spec fn level_after_own(
-  played: [Event],
-  is_late: Bool,
-  control: Control,
-  before: Level?,
-) -> Level? {
+spec fn level_after_own(played: [Event], is_late: Bool, control: Control, before: Int?) -> Int? {
   if is_late and control is :key(_) and last_event(played, control) is not none { return 0 }
   level_after(played, control, before)
 }
 
 // Where a control is after any repair, if the packet's own events leave it alone.
-spec fn caught_up(receiver: Receiver, sent: Contents, now: Moment, control: Control) -> Level? {
-  is_silenced = sent.header.session > receiver.session and control is not :knob(_)
-  before = if is_silenced { some(0) } else { receiver.panel.level(control) }
+spec fn caught_up(receiver: Receiver, sent: Contents, now: Moment, control: Control) -> Int? {
+  is_silenced = sent.header.session > receiver.session and rest_of(control) is not none
+  before = if is_silenced { rest_of(control) } else { receiver.panel.level(control) }
   if outcome_of(receiver, sent.header) == :in_order { return before }
 
   gap = Gap {

@@ -1,11 +1,12 @@
 // The smallest correction that brings a receiver up to date after a gap.
 
 import ./bitmap { Bitmap }
-import ./events { Event, Knob, Level, Note, Pedal, is_down }
+import ./events { Event, Knob, Note, Pedal, is_down }
 import ./journal { Journal }
 import ./packet { Sequence }
 import ./panel { Panel, starts_no_note, tells_all }
 import ./score { Control }
+import ./tone { Tone }
 
 pub data Gap {
   // The last packet that was played before it.
@@ -23,7 +24,7 @@ pub data Gap {
 }
 
 // The order matters. Keys and pedals all come up before any pedal goes down, so that it can't catch
-// a note that had already ended. Notes start last, so that they have the right knobs and pedals.
+// a note that had already ended. Notes start last, so that they have the right controls.
 pub fn repair(edit panel: Panel, journal: Journal, gap: Gap, edit sounds: List<Event>) {
   claim every note: Note {
     panel.held.has(note)
@@ -40,6 +41,9 @@ pub fn repair(edit panel: Panel, journal: Journal, gap: Gap, edit sounds: List<E
     panel.pedal(pedal) == (journal.pedals[Int(pedal)]?.level else (old panel).pedal(pedal))
   }
 
+  claim panel.bend == (journal.tone.bend else old panel.bend)
+  claim panel.pressure == (journal.tone.pressure else old panel.pressure)
+
   claim every event in sounds {
     if event is :press(note, velocity) {
       (old sounds).has(event)
@@ -52,6 +56,7 @@ pub fn repair(edit panel: Panel, journal: Journal, gap: Gap, edit sounds: List<E
   release_keys(edit panel, journal, gap, edit sounds)
   turn_knobs(edit panel, journal, edit sounds)
   move_pedals(edit panel, journal, gap, edit sounds)
+  set_bend_and_pressure(edit panel, journal.tone, edit sounds)
   start_notes(edit panel, journal, gap, edit sounds)
 }
 
@@ -63,6 +68,7 @@ fn release_keys(edit panel: Panel, journal: Journal, gap: Gap, edit sounds: List
   }
 
   claim panel.knobs == old panel.knobs and panel.pedals == old panel.pedals
+  claim panel.bend == old panel.bend and panel.pressure == old panel.pressure
   claim starts_no_note(old sounds, sounds)
   claim tells_all(old panel, old sounds, panel, sounds)
 
@@ -88,6 +94,7 @@ fn turn_knobs(edit panel: Panel, journal: Journal, edit sounds: List<Event>) {
   }
 
   claim panel.held == old panel.held and panel.pedals == old panel.pedals
+  claim panel.bend == old panel.bend and panel.pressure == old panel.pressure
   claim starts_no_note(old sounds, sounds)
   claim tells_all(old panel, old sounds, panel, sounds)
 
@@ -113,6 +120,7 @@ fn move_pedals(edit panel: Panel, journal: Journal, gap: Gap, edit sounds: List<
   }
 
   claim panel.held == old panel.held and panel.knobs == old panel.knobs
+  claim panel.bend == old panel.bend and panel.pressure == old panel.pressure
   claim starts_no_note(old sounds, sounds)
   claim tells_all(old panel, old sounds, panel, sounds)
 
@@ -127,6 +135,18 @@ fn move_pedals(edit panel: Panel, journal: Journal, gap: Gap, edit sounds: List<
   for pedal in Pedal.all {
     move = journal.pedals[Int(pedal)] else continue
     if panel.pedal(pedal) != move.level { panel.play(:pedal(pedal, move.level), edit sounds) }
+  }
+}
+
+fn set_bend_and_pressure(edit panel: Panel, tone: Tone, edit sounds: List<Event>) {
+  claim panel.bend == (tone.bend else old panel.bend)
+  claim panel.pressure == (tone.pressure else old panel.pressure)
+  claim starts_no_note(old sounds, sounds)
+  claim tells_all(old panel, old sounds, panel, sounds)
+
+  if tone.bend is some(bend) and panel.bend != bend { panel.play(:bend(bend), edit sounds) }
+  if tone.pressure is some(level) and panel.pressure != level {
+    panel.play(:pressure(level), edit sounds)
   }
 }
 
@@ -145,6 +165,7 @@ fn start_notes(edit panel: Panel, journal: Journal, gap: Gap, edit sounds: List<
   claim tells_all(old panel, old sounds, panel, sounds)
 
   claim panel.knobs == old panel.knobs and panel.pedals == old panel.pedals
+  claim panel.bend == old panel.bend and panel.pressure == old panel.pressure
 
   for note in copy journal.pressed {
     invariant every other: Note {
@@ -183,12 +204,7 @@ pub spec fn is_due(note: Note, journal: Journal, gap: Gap) -> Bool {
     and gap.now.micros() - journal.strikes[note].at.micros() <= gap.lateness_limit.micros()
 }
 
-pub spec fn level_after_repair(
-  control: Control,
-  before: Level?,
-  journal: Journal,
-  gap: Gap,
-) -> Level? {
+pub spec fn level_after_repair(control: Control, before: Int?, journal: Journal, gap: Gap) -> Int? {
   match control {
     :key(note) => if is_due(note, journal, gap) {
       127
@@ -199,5 +215,7 @@ pub spec fn level_after_repair(
     }
     :pedal(pedal) => journal.pedals[Int(pedal)]?.level else before
     :knob(knob) => if journal.turned.has(knob) { journal.knobs[knob] } else { before }
+    :bend => if journal.tone.bend is some(bend) { bend } else { before }
+    :pressure => if journal.tone.pressure is some(level) { level } else { before }
   }
 }

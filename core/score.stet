@@ -1,16 +1,27 @@
 // What was played, in the plainest terms, for claims to compare the code with. None of it is built,
 // and it knows nothing of journals or bitmaps.
 
-import ./events { Event, Knob, Level, Note, Pedal }
+import ./events { Event, Knob, Note, Pedal }
 
 // Something that an event moves.
-pub type Control = key(Note) | pedal(Pedal) | knob(Knob)
+pub type Control = key(Note) | pedal(Pedal) | knob(Knob) | bend | pressure
+
+// Where a control starts, and goes back to when it's let go. A knob has no such place.
+pub spec fn rest_of(control: Control) -> Int? {
+  match control {
+    :key(_) | :pedal(_) | :pressure => 0
+    :bend => 8192
+    :knob(_) => none
+  }
+}
 
 pub spec fn control_of(event: Event) -> Control {
   match event {
     :press(note, _) | :release(note) => :key(note)
     :pedal(pedal, _) => :pedal(pedal)
     :knob(knob, _) => :knob(knob)
+    :bend(_) => :bend
+    :pressure(_) => :pressure
   }
 }
 
@@ -23,16 +34,17 @@ pub spec fn last_event(played: [Event], control: Control) -> Event? {
 }
 
 // Where an event leaves its control. A key counts as a control with two levels.
-pub spec fn level_of(event: Event) -> Level {
+pub spec fn level_of(event: Event) -> Int {
   match event {
     :press(_, _) => 127
     :release(_) => 0
-    :pedal(_, level) | :knob(_, level) => level
+    :pedal(_, level) | :knob(_, level) | :pressure(level) => level
+    :bend(bend) => bend
   }
 }
 
 // Where a control is once these events have been played.
-pub spec fn level_after(played: [Event], control: Control, before: Level?) -> Level? {
+pub spec fn level_after(played: [Event], control: Control, before: Int?) -> Int? {
   if last_event(played, control) is some(event) { level_of(event) } else { before }
 }
 
@@ -73,14 +85,20 @@ pub spec fn change_after(packet: Int, score: [Bar], control: Control) -> Change?
 }
 
 // Where the score leaves a control, if it ever moves it.
-pub spec fn level_in(score: [Bar], control: Control) -> Level? {
+pub spec fn level_in(score: [Bar], control: Control) -> Int? {
   if last_change(score, control) is some(found) { level_of(found.event) } else { none }
 }
 
-// Whether the score leaves every key and pedal up.
+// The same, if it has moved since this packet.
+pub spec fn level_since(packet: Int, score: [Bar], control: Control) -> Int? {
+  if change_after(packet, score, control) is some(found) { level_of(found.event) } else { none }
+}
+
+// Whether the score leaves nothing down.
 pub spec fn is_at_rest(score: [Bar]) -> Bool {
-  (every note: Note { (level_in(score, :key(note)) else 0) == 0 })
-    and every pedal: Pedal { (level_in(score, :pedal(pedal)) else 0) == 0 }
+  every control: Control {
+    if rest_of(control) is some(rest) { (level_in(score, control) else rest) == rest }
+  }
 }
 
 pub proof fn quiet_bars_change_nothing(start: [Bar], score: [Bar], control: Control) {

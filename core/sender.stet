@@ -99,8 +99,8 @@ pub fn Sender.needs_heartbeat(self) -> Bool {
   @history.checkpoint <= @news_after
 }
 
-// While a key or pedal is down, the receiver takes a long silence for a dead keyboard. So whenever
-// this is true, send a heartbeat.
+// While a key or pedal is down, or there's any bend or pressure, the receiver takes a long silence
+// for a dead keyboard. So whenever this is true, send a heartbeat.
 pub fn Sender.needs_keep_alive(self, now: Moment) -> Bool {
   claim result
     == (not is_at_rest(@bars)

@@ -30,7 +30,7 @@ fn Roll.play(edit self, events: [Event]) {
     match event {
       :press(note, _) => @held.add(note)
       :release(note) => _ = @held.swap_remove(note)
-      :pedal(_, _) | :knob(_, _) => {}
+      else => {}
     }
   }
 }

@@ -12,7 +12,7 @@ spec fn agree(session: Session, start: [Bar], other_session: Session, whole: [Ba
   if session == other_session and start.size <= whole.size { start.is_prefix_of(whole) }
 }
 
-// The receiver is faithful to the score that it has seen, except that `silence` lifts the pedals.
+// The receiver is faithful to the score that it has seen, except that `silence` lets go of things.
 spec fn has_kept_up(receiver: Receiver, seen: [Bar]) -> Bool {
   opaque
   seen.size == last_seen_of(receiver)
@@ -24,7 +24,8 @@ spec fn has_kept_up_with(control: Control, receiver: Receiver, seen: [Bar]) -> B
   played = level_in(seen, control)
   match control {
     :key(_) => at == 0 or at == played
-    :pedal(_) => at == (played else 0) or at == 0 and wants_whole_state(receiver)
+    :pedal(_) | :bend | :pressure =>
+      at == (played else rest_of(control)) or at == rest_of(control) and wants_whole_state(receiver)
     :knob(_) => played is none or at == played
   }
 }

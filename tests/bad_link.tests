@@ -1,7 +1,7 @@
 // Plays at random over a bad link, and watches for what a player would complain of. It knows
 // nothing of journals, and only compares a piano at each end.
 
-import notewire { Event, Level, Note, Pedal, Receiver, Sender }
+import notewire { Bend, Event, Level, Note, Pedal, Receiver, Sender }
 import random
 import ../link { Conditions, Link }
 
@@ -13,12 +13,16 @@ data Piano {
   caught_by_sostenuto: Set<Note> = Set(),
   pedals: [Level; 3] = [0; 3],
   knobs: Map<u8, Level> = Map(),
+  bend: Bend = 8192,
+  pressure: Level = 0,
   pressed_at: Map<Note, Moment> = Map(),
 }
 
 fn Piano.is_down(self, pedal: Pedal) -> Bool { @pedals[Int(pedal)] >= 64 }
 
-fn Piano.is_at_rest(self) -> Bool { @ringing.is_empty() and @pedals == [0; 3] }
+fn Piano.is_at_rest(self) -> Bool {
+  @ringing.is_empty() and @pedals == [0; 3] and @bend == 8192 and @pressure == 0
+}
 
 fn Piano.play(edit self, event: Event, now: Moment) {
   match event {
@@ -36,6 +40,8 @@ fn Piano.play(edit self, event: Event, now: Moment) {
       @pedals[Int(pedal)] = level
     }
     :knob(knob, level) => @knobs[knob] = level
+    :bend(bend) => @bend = bend
+    :pressure(level) => @pressure = level
   }
 
   if not @is_down(:sustain) {
@@ -130,7 +136,7 @@ fn Stage.receive(edit self, packet: [u8]) {
   }
 
   if outcome == :needs_whole_state {
-    expect sounds.all(event => event is :release(_) | :pedal(_, 0))
+    expect sounds.all(event => event is :release(_) | :pedal(_, 0) | :bend(8192) | :pressure(0))
     @expect_nothing_stuck(sent.keyboard)
     return
   }
@@ -147,6 +153,7 @@ fn Stage.expect_nothing_stuck(self, keyboard: Piano) {
 fn Stage.expect_match(self, keyboard: Piano) {
   @expect_nothing_stuck(keyboard)
   expect @synthesizer.pedals == keyboard.pedals
+  expect @synthesizer.bend == keyboard.bend and @synthesizer.pressure == keyboard.pressure
   expect keyboard.knobs.all((knob, level) => @synthesizer.knobs.get(knob) == level)
 }
 
@@ -176,10 +183,12 @@ fn Stage.suffer(edit self, mishap: Mishap) {
 fn improvise(edit rng: random.Rng) -> Event {
   note = u8(60 + rng.below(8))
   level = u8(rng.below(128))
-  match rng.below(6) {
+  match rng.below(8) {
     0 | 1 => :press(note, max(level, 1))
     2 | 3 => :release(note)
     4 => :pedal(Pedal.all[rng.below(3)], level)
+    5 => :bend(u16(rng.below(16_384)))
+    6 => :pressure(level)
     else => :knob(note, level)
   }
 }

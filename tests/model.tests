@@ -1,7 +1,7 @@
 // Compares the package with a plain version that needs no journal, since it can read the lost
 // packets themselves.
 
-import notewire { Event, Knob, Level, Note, Pedal, Receiver }
+import notewire { Bend, Event, Knob, Level, Note, Pedal, Receiver }
 import random
 import ./rig { Rig }
 
@@ -31,6 +31,14 @@ fn knob_levels(events: [Event], knob: Knob) -> List<Level> {
 
 fn pedal_levels(events: [Event], pedal: Pedal) -> List<Level> {
   events.filter_map(event => if event is :pedal(p, level) and p == pedal { level } else { none })
+}
+
+fn last_bend(events: [Event]) -> Bend? {
+  events.filter_map(event => if event is :bend(bend) { bend } else { none }).last()
+}
+
+fn last_pressure(events: [Event]) -> Level? {
+  events.filter_map(event => if event is :pressure(level) { level } else { none }).last()
 }
 
 fn Model.receive(edit self, index: Size, now: Moment) -> List<Event> {
@@ -77,6 +85,14 @@ fn Model.correct(edit self, lost: [Sent], own: [Event], reported_at: Moment, now
     if (pedal_levels(@heard, pedal).last() else 0) != level { @heard.push(:pedal(pedal, level)) }
   }
 
+  if last_bend(missed) is some(bend) and (last_bend(@heard) else 8192) != bend {
+    @heard.push(:bend(bend))
+  }
+
+  if last_pressure(missed) is some(level) and (last_pressure(@heard) else 0) != level {
+    @heard.push(:pressure(level))
+  }
+
   for note in notes {
     if own.any(event => key_of(event) == note) { continue }
     sent = lost.last_where(each => each.played.any(event => key_of(event) == note)) else continue
@@ -95,7 +111,14 @@ table Few    | value: u8 {
   highest    | 127
 }
 
-type Move = press(Few, Few) | release(Few) | pedal(Pedal, Few) | knob(Few, Few)
+type Move =
+  | press(Few, Few)
+  | release(Few)
+  | pedal(Pedal, Few)
+  | knob(Few, Few)
+  | bend(Few)
+  | pressure(Few)
+
 type Moves = List<Move> where it.size <= 4
 
 // A number picks a message, counting back from the newest. Those that aren't picked are lost.
@@ -113,6 +136,8 @@ fn Move.event(self) -> Event {
     :release(note) => :release(note.value)
     :pedal(pedal, level) => :pedal(pedal, level.value)
     :knob(knob, level) => :knob(knob.value, level.value)
+    :bend(bend) => :bend(u16(bend.value) * 128)
+    :pressure(level) => :pressure(level.value)
   }
 }
 
@@ -164,10 +189,12 @@ test "the same, over long runs" (seed: u64) {
 fn random_move(edit rng: random.Rng) -> Move {
   which = Few.all[rng.below(4)]
   level = Few.all[rng.below(4)]
-  match rng.below(4) {
+  match rng.below(6) {
     0 => :press(which, level)
     1 => :release(which)
     2 => :pedal(Pedal.all[rng.below(3)], level)
+    3 => :bend(level)
+    4 => :pressure(level)
     else => :knob(which, level)
   }
 }
