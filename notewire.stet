@@ -19,6 +19,7 @@ pub type Pedal = events.Pedal
 pub type Knob = events.Knob
 pub type Level = events.Level
 pub type Bend = events.Bend
+pub type Program = events.Program
 pub type Event = events.Event
 
 pub type Session = packet.Session

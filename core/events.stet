@@ -23,6 +23,9 @@ pub type Bend = u16 where it <= 16_383
 
 pub const center: Bend = 8192
 
+// The number of a sound in its bank.
+pub type Program = u8 where it <= 127
+
 pub type Event =
   | press(Note, Velocity)
   | release(Note)
@@ -30,6 +33,7 @@ pub type Event =
   | knob(Knob, Level)
   | bend(Bend)
   | pressure(Level)
+  | program(Program)
 
 // An event takes a label and two bytes:
 //
@@ -40,6 +44,7 @@ pub type Event =
 //   pedal     0x00   1 pedal        1 level
 //   bend      0x10   0 low 7 bits   0 high 7 bits
 //   pressure  0x20   0 level        0 zero
+//   program   0x30   0 program      0 zero
 pub fn encode(event: Event) -> (u8, u8) {
   claim decode(label_of(event), result.0, result.1) == event
 
@@ -50,6 +55,7 @@ pub fn encode(event: Event) -> (u8, u8) {
     :pedal(pedal, level) => (128 + u8(Int(pedal)), 128 + level)
     :bend(bend) => (u8(bend % 128), u8(bend / 128))
     :pressure(level) => (level, 0)
+    :program(program) => (program, 0)
   }
 }
 
@@ -58,6 +64,7 @@ pub fn label_of(event: Event) -> u8 {
     :press(_, _) | :release(_) | :knob(_, _) | :pedal(_, _) => 0x00
     :bend(_) => 0x10
     :pressure(_) => 0x20
+    :program(_) => 0x30
   }
 }
 
@@ -71,6 +78,7 @@ pub fn decode(label: u8, first: u8, second: u8) -> Event? {
     0x00 => :pedal(try Pedal.all.get(first - 128), second - 128)
     0x10 if first < 128 and second < 128 => :bend(u16(second) * 128 + first)
     0x20 if first < 128 and second == 0 => :pressure(first)
+    0x30 if first < 128 and second == 0 => :program(first)
     else => none
   }
 }

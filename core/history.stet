@@ -5,7 +5,8 @@ import ./bitmap { Bitmap, Member }
 import ./events { Bend, Event, Knob, Level, Note, Pedal, center, is_down }
 import ./journal { Journal, PedalMove, Strike }
 import ./packet { Header, Sequence }
-import ./score { Bar, Change, Control }
+import ./patch { Bank, Patch, coarse_bank_knob, fine_bank_knob }
+import ./score { Bar, Change, Control, Selection }
 import ./tone { Tone }
 
 pub type History {
@@ -32,6 +33,7 @@ pub type History {
   claim @journal.tone == @tone.changes_after(@checkpoint)
   claim @tone.bend_changed_in > 0 or @tone.bend == center
   claim @tone.pressure_changed_in > 0 or @tone.pressure == 0
+  claim (@tone.patch_changed_in == 0) == (@tone.patch is none)
   claim every note: Note {
     if @held.has(note) { @journal.strikes[note].packet == @key_changed_in[note] > 0 }
   }
@@ -48,12 +50,15 @@ pub data ToneHistory {
   bend_changed_in: Sequence = 0,
   pressure: Level = 0,
   pressure_changed_in: Sequence = 0,
+  patch: Patch? = none,
+  patch_changed_in: Sequence = 0,
 }
 
 fn ToneHistory.changes_after(self, checkpoint: Sequence) -> Tone {
   Tone {
     bend: if @bend_changed_in > checkpoint { @bend } else { none },
     pressure: if @pressure_changed_in > checkpoint { @pressure } else { none },
+    patch: if @patch_changed_in > checkpoint { @patch } else { none },
   }
 }
 
@@ -90,18 +95,26 @@ pub spec fn History.last_change(self, control: Control) -> Change? {
       if packet == 0 { return none }
       Change { event: :pressure(@tone.pressure), packet, pressed_at: none }
     }
+    :program => {
+      chosen = @tone.patch else return none
+      Change { event: :program(chosen.program), packet: @tone.patch_changed_in, pressed_at: none }
+    }
   }
 }
+
+pub spec fn History.selection(self) -> Selection { Selection { bank: @bank(), patch: @tone.patch } }
 
 // Whether it knows the last change to everything in the score.
 pub spec fn History.remembers(self, played: [Bar]) -> Bool {
   (every control: Control { @last_change(control) == score.last_change(played, control) })
+    and @selection() == score.selection_in(played)
     and @has_no_lift_after(played.size)
 }
 
 pub spec fn History.knows_same_as(self, other: History) -> Bool {
   (every control: Control { @last_change(control) == other.last_change(control) })
     and @pedals == other.pedals
+    and @selection() == other.selection()
 }
 
 pub spec fn History.has_no_lift_after(self, packet: Int) -> Bool {
@@ -147,6 +160,14 @@ pub fn History.has_any_down(self) -> Bool {
     or @tone.pressure > 0
 }
 
+fn History.bank(self) -> Bank {
+  Bank { coarse: @knob(coarse_bank_knob), fine: @knob(fine_bank_knob) }
+}
+
+fn History.knob(self, knob: Knob) -> Level? {
+  if @knob_changed_in[knob] > 0 { @journal.knobs[knob] } else { none }
+}
+
 // Adds the events of the next packet.
 pub fn History.record(edit self, played: [Event], header: Header) {
   require header.sequence > @checkpoint
@@ -161,6 +182,7 @@ pub fn History.record(edit self, played: [Event], header: Header) {
   }
 
   claim if (old self).has_no_lift_after(header.sequence) { @has_no_lift_after(header.sequence) }
+  claim @selection() == score.selection_after(played, (old self).selection())
 
   for event in played { @record_event(event, header) }
 }
@@ -178,6 +200,7 @@ fn History.record_event(edit self, event: Event, header: Header) {
   }
 
   claim if (old self).has_no_lift_after(header.sequence) { @has_no_lift_after(header.sequence) }
+  claim @selection() == (old self).selection().after(event)
 
   match event {
     :press(note, velocity) => {
@@ -217,6 +240,11 @@ fn History.record_event(edit self, event: Event, header: Header) {
       @tone.pressure = level
       @tone.pressure_changed_in = header.sequence
       @journal.tone.pressure = level
+    }
+    :program(program) => {
+      @tone.patch = Patch { program, bank: @bank() }
+      @tone.patch_changed_in = header.sequence
+      @journal.tone.patch = @tone.patch
     }
   }
 }

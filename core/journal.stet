@@ -12,7 +12,7 @@
 //   bits 3, 4 and 5, for the sustain, sostenuto and soft pedals:
 //            1 byte         level, plus 128 if the pedal has been lifted
 //            varint         if it has, how many packets ago it last was
-//   bit 7  the bend and the pressure (tone.stet)
+//   bit 7  the bend, the pressure and the patch (tone.stet)
 
 import cursor { Cursor }
 import leb128
@@ -64,6 +64,7 @@ pub spec fn Journal.sums_up(self, played: [Bar], checkpoint: Int) -> Bool {
     })
     and level_since(checkpoint, played, :bend) == @tone.bend
     and level_since(checkpoint, played, :pressure) == @tone.pressure
+    and score.patch_since(checkpoint, played) == @tone.patch
     and every pedal: Pedal {
       change = score.change_after(checkpoint, played, :pedal(pedal))
       change?.event

@@ -3,7 +3,8 @@
 
 import ./bitmap { Bitmap }
 import ./events { Bend, Event, Knob, Level, Note, Pedal, center }
-import ./score { Control, level_after }
+import ./patch { Bank, Patch, coarse_bank_knob, fine_bank_knob }
+import ./score { Control, Selection, level_after, selection_after }
 
 pub type Panel {
   pub readonly held: Bitmap = Bitmap(),
@@ -12,12 +13,17 @@ pub type Panel {
   pub readonly knobs: [Level?; 128] = [none; 128],
   pub readonly bend: Bend = center,
   pub readonly pressure: Level = 0,
+  pub readonly patch: Patch? = none,
 }
 
 pub fn Panel.new() -> Panel { Panel {} }
 
 pub fn Panel.pedal(self, pedal: Pedal) -> Level { @pedals[Int(pedal)] }
 pub fn Panel.knob(self, knob: Knob) -> Level? { @knobs[knob] }
+
+fn Panel.bank(self) -> Bank {
+  Bank { coarse: @knob(coarse_bank_knob), fine: @knob(fine_bank_knob) }
+}
 
 pub fn Panel.has_any_down(self) -> Bool {
   claim result == not @is_silent()
@@ -35,6 +41,7 @@ pub fn Panel.play(edit self, event: Event, edit sounds: List<Event>) {
     :knob(knob, level) => @knob(knob) == level
     :bend(bend) => @bend == bend
     :pressure(level) => @pressure == level
+    :program(program) => @patch?.program == program
   }
 
   // The synthesizer is told of every change, and no other note is started.
@@ -49,6 +56,7 @@ pub fn Panel.play(edit self, event: Event, edit sounds: List<Event>) {
       }
   }
 
+  claim @selection() == (old self).selection().after(event)
   claim every sound in sounds {
     sound is :release(_) or sound == event or (old sounds).has(sound)
   }
@@ -66,14 +74,15 @@ pub fn Panel.play(edit self, event: Event, edit sounds: List<Event>) {
     :knob(knob, level) => @knobs[knob] = level
     :bend(bend) => @bend = bend
     :pressure(level) => @pressure = level
+    :program(program) => @patch = Patch { program, bank: @bank() }
   }
 
   sounds.push(event)
 }
 
-// Lets go of all that's down. Knobs make no sound, so they stay where they are.
+// Lets go of all that's down. Knobs and the patch make no sound, so they stay where they are.
 pub fn Panel.silence(edit self, edit sounds: List<Event>) {
-  claim @is_silent() and @knobs == old @knobs
+  claim @is_silent() and @knobs == old @knobs and @patch == old @patch
   claim starts_no_note(old sounds, sounds)
   claim tells_all(old self, old sounds, self, sounds)
 
@@ -109,13 +118,16 @@ pub spec fn Panel.level(self, control: Control) -> Int? {
     :knob(knob) => @knob(knob)
     :bend => @bend
     :pressure => @pressure
+    :program => @patch?.program
   }
 }
+
+pub spec fn Panel.selection(self) -> Selection { Selection { bank: @bank(), patch: @patch } }
 
 // Whether a synthesizer that was as `start` is, and was then told these sounds, would be like this.
 pub spec fn Panel.follows(self, start: Panel, sounds: [Event]) -> Bool {
   opaque
-  every control: Control {
+  @selection() == selection_after(sounds, start.selection()) and every control: Control {
     @level(control) == level_after(sounds, control, start.level(control))
   }
 }

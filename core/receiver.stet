@@ -2,12 +2,12 @@
 
 import ./bitmap { Bitmap }
 import ./confirmation { Confirmation }
-import ./events { Bend, Event, Knob, Level, Note, Pedal }
+import ./events { Bend, Event, Knob, Level, Note, Pedal, Program }
 import ./frame { Damaged }
 import ./packet { Contents, Header, Packet, Sequence, Session }
 import ./panel { Panel, starts_no_note, tells_all }
 import ./repair { Gap }
-import ./score { Control, last_event, level_after, rest_of }
+import ./score { Control, Selection, last_event, level_after, rest_of, selection_after }
 
 pub type Outcome =
   // The packet was the next one, and its events were played.
@@ -68,6 +68,9 @@ pub fn Receiver.pressure(self) -> Level { @panel.pressure }
 
 // Returns none until the knob has been turned.
 pub fn Receiver.knob(self, knob: Knob) -> Level? { @panel.knob(knob) }
+
+// Returns none until one has been chosen.
+pub fn Receiver.program(self) -> Program? { @panel.patch?.program }
 
 // Replaces what's in `sounds` with the events to give the synthesizer, in order. A list that's
 // passed again keeps its memory. `now` has to be on the same clock as the sender's times.
@@ -201,10 +204,11 @@ fn skip(keys: Bitmap, sequence: Sequence, edit skipped_in: [Sequence; 128]) {
 fn play_events(edit panel: Panel, arrived: Packet, is_late: Bool, edit sounds: List<Event>) {
   claim every sent: Contents {
     if arrived.has(sent) {
-      every control: Control {
-        panel.level(control)
-          == level_after_own(sent.played, is_late, control, (old panel).level(control))
-      }
+      panel.selection() == selection_after(sent.played, (old panel).selection())
+        and every control: Control {
+          panel.level(control)
+            == level_after_own(sent.played, is_late, control, (old panel).level(control))
+        }
     }
   }
 
@@ -218,10 +222,11 @@ fn play_events(edit panel: Panel, arrived: Packet, is_late: Bool, edit sounds: L
   for i in 0..arrived.event_count() {
     invariant every sent: Contents {
       if arrived.has(sent) {
-        every control: Control {
-          panel.level(control)
-            == level_after_own(sent.played[..i], is_late, control, (old panel).level(control))
-        }
+        panel.selection() == selection_after(sent.played[..i], (old panel).selection())
+          and every control: Control {
+            panel.level(control)
+              == level_after_own(sent.played[..i], is_late, control, (old panel).level(control))
+          }
       }
     }
 
@@ -343,6 +348,7 @@ pub spec fn has_played(
       after.panel.level(control)
         == level_after_own(sent.played, is_late, control, caught_up(before, sent, now, control))
     })
+    and after.panel.selection() == selection_after(sent.played, caught_up_selection(before, sent))
     and every sound in sounds {
       if sound is :press(note, velocity) and (is_late or not sent.played.has(sound)) {
         strike = sent.journal.strikes[note]
@@ -379,6 +385,7 @@ pub spec fn has_dropped(
   }
     and after.panel.is_silent()
     and after.panel.knobs == before.panel.knobs
+    and after.panel.patch == before.panel.patch
     and starts_no_note([], sounds)
     and every note: Note {
       is_skipped =
@@ -409,5 +416,12 @@ spec fn caught_up(receiver: Receiver, sent: Contents, now: Moment, control: Cont
     lateness_limit: receiver.lateness_limit,
   }
 
-  repair.level_after_repair(control, before, sent.journal, gap)
+  repair.level_after_repair(control, before, receiver.panel.patch, sent.journal, gap)
+}
+
+// The bank and the patch after any repair.
+spec fn caught_up_selection(receiver: Receiver, sent: Contents) -> Selection {
+  before = receiver.panel.selection()
+  if outcome_of(receiver, sent.header) == :in_order { return before }
+  repair.selection_after_repair(before, sent.journal)
 }

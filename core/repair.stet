@@ -1,11 +1,12 @@
 // The smallest correction that brings a receiver up to date after a gap.
 
 import ./bitmap { Bitmap }
-import ./events { Event, Knob, Note, Pedal, is_down }
+import ./events { Event, Knob, Level, Note, Pedal, is_down }
 import ./journal { Journal }
 import ./packet { Sequence }
 import ./panel { Panel, starts_no_note, tells_all }
-import ./score { Control }
+import ./patch { Bank, Patch, coarse_bank_knob, fine_bank_knob }
+import ./score { Control, Selection }
 import ./tone { Tone }
 
 pub data Gap {
@@ -33,10 +34,10 @@ pub fn repair(edit panel: Panel, journal: Journal, gap: Gap, edit sounds: List<E
   }
 
   claim every knob: Knob {
-    panel.knob(knob)
-      == if journal.turned.has(knob) { some(journal.knobs[knob]) } else { (old panel).knob(knob) }
+    panel.knob(knob) == (repaired_knob(knob, old panel.patch, journal) else (old panel).knob(knob))
   }
 
+  claim panel.patch == patch_after_repair((old panel).selection(), journal)
   claim every pedal: Pedal {
     panel.pedal(pedal) == (journal.pedals[Int(pedal)]?.level else (old panel).pedal(pedal))
   }
@@ -54,6 +55,7 @@ pub fn repair(edit panel: Panel, journal: Journal, gap: Gap, edit sounds: List<E
   claim tells_all(old panel, old sounds, panel, sounds)
 
   release_keys(edit panel, journal, gap, edit sounds)
+  set_patch(edit panel, journal, edit sounds)
   turn_knobs(edit panel, journal, edit sounds)
   move_pedals(edit panel, journal, gap, edit sounds)
   set_bend_and_pressure(edit panel, journal.tone, edit sounds)
@@ -69,6 +71,7 @@ fn release_keys(edit panel: Panel, journal: Journal, gap: Gap, edit sounds: List
 
   claim panel.knobs == old panel.knobs and panel.pedals == old panel.pedals
   claim panel.bend == old panel.bend and panel.pressure == old panel.pressure
+  claim panel.patch == old panel.patch
   claim starts_no_note(old sounds, sounds)
   claim tells_all(old panel, old sounds, panel, sounds)
 
@@ -87,6 +90,33 @@ fn release_keys(edit panel: Panel, journal: Journal, gap: Gap, edit sounds: List
   }
 }
 
+// If the player has turned a bank knob since choosing the patch, the journal has that too, so
+// `turn_knobs` puts it back.
+fn set_patch(edit panel: Panel, journal: Journal, edit sounds: List<Event>) {
+  claim panel.patch == patch_after_repair((old panel).selection(), journal)
+  claim every knob: Knob {
+    panel.knob(knob) == (bank_level(knob, old panel.patch, journal) else (old panel).knob(knob))
+  }
+
+  claim panel.held == old panel.held and panel.pedals == old panel.pedals
+  claim panel.bend == old panel.bend and panel.pressure == old panel.pressure
+  claim starts_no_note(old sounds, sounds)
+  claim tells_all(old panel, old sounds, panel, sounds)
+
+  chosen = journal.tone.patch else return
+  if panel.patch is some(current) and current.serves_as(chosen) { return }
+  if chosen.bank.coarse is some(level) {
+    turn_knob(edit panel, coarse_bank_knob, level, edit sounds)
+  }
+
+  if chosen.bank.fine is some(level) { turn_knob(edit panel, fine_bank_knob, level, edit sounds) }
+  panel.play(:program(chosen.program), edit sounds)
+}
+
+fn turn_knob(edit panel: Panel, knob: Knob, level: Level, edit sounds: List<Event>) {
+  if panel.knob(knob) != level { panel.play(:knob(knob, level), edit sounds) }
+}
+
 fn turn_knobs(edit panel: Panel, journal: Journal, edit sounds: List<Event>) {
   claim every knob: Knob {
     panel.knob(knob)
@@ -95,6 +125,7 @@ fn turn_knobs(edit panel: Panel, journal: Journal, edit sounds: List<Event>) {
 
   claim panel.held == old panel.held and panel.pedals == old panel.pedals
   claim panel.bend == old panel.bend and panel.pressure == old panel.pressure
+  claim panel.patch == old panel.patch
   claim starts_no_note(old sounds, sounds)
   claim tells_all(old panel, old sounds, panel, sounds)
 
@@ -109,8 +140,7 @@ fn turn_knobs(edit panel: Panel, journal: Journal, edit sounds: List<Event>) {
           }
     }
 
-    level = journal.knobs[knob]
-    if panel.knob(knob) != level { panel.play(:knob(knob, level), edit sounds) }
+    turn_knob(edit panel, knob, journal.knobs[knob], edit sounds)
   }
 }
 
@@ -121,6 +151,7 @@ fn move_pedals(edit panel: Panel, journal: Journal, gap: Gap, edit sounds: List<
 
   claim panel.held == old panel.held and panel.knobs == old panel.knobs
   claim panel.bend == old panel.bend and panel.pressure == old panel.pressure
+  claim panel.patch == old panel.patch
   claim starts_no_note(old sounds, sounds)
   claim tells_all(old panel, old sounds, panel, sounds)
 
@@ -166,6 +197,7 @@ fn start_notes(edit panel: Panel, journal: Journal, gap: Gap, edit sounds: List<
 
   claim panel.knobs == old panel.knobs and panel.pedals == old panel.pedals
   claim panel.bend == old panel.bend and panel.pressure == old panel.pressure
+  claim panel.patch == old panel.patch
 
   for note in copy journal.pressed {
     invariant every other: Note {
@@ -204,7 +236,43 @@ pub spec fn is_due(note: Note, journal: Journal, gap: Gap) -> Bool {
     and gap.now.micros() - journal.strikes[note].at.micros() <= gap.lateness_limit.micros()
 }
 
-pub spec fn level_after_repair(control: Control, before: Int?, journal: Journal, gap: Gap) -> Int? {
+// The patch that a repair sets, if the synthesizer's differs.
+spec fn missed_patch(current: Patch?, journal: Journal) -> Patch? {
+  chosen = journal.tone.patch else return none
+  if current is some(has) and has.serves_as(chosen) { none } else { chosen }
+}
+
+// Where that patch needs a knob to be.
+spec fn bank_level(knob: Knob, current: Patch?, journal: Journal) -> Level? {
+  missed = missed_patch(current, journal) else return none
+  if knob == 0 { missed.bank.coarse } else if knob == 32 { missed.bank.fine } else { none }
+}
+
+// Where a repair puts a knob, unless it leaves it alone.
+spec fn repaired_knob(knob: Knob, current: Patch?, journal: Journal) -> Level? {
+  if journal.turned.has(knob) { journal.knobs[knob] } else { bank_level(knob, current, journal) }
+}
+
+pub spec fn patch_after_repair(before: Selection, journal: Journal) -> Patch? {
+  missed = missed_patch(before.patch, journal) else return before.patch
+  coarse = missed.bank.coarse else before.bank.coarse
+  fine = missed.bank.fine else before.bank.fine
+  Patch { program: missed.program, bank: Bank { coarse, fine } }
+}
+
+pub spec fn selection_after_repair(before: Selection, journal: Journal) -> Selection {
+  coarse = repaired_knob(0, before.patch, journal) else before.bank.coarse
+  fine = repaired_knob(32, before.patch, journal) else before.bank.fine
+  Selection { bank: Bank { coarse, fine }, patch: patch_after_repair(before, journal) }
+}
+
+pub spec fn level_after_repair(
+  control: Control,
+  before: Int?,
+  current: Patch?,
+  journal: Journal,
+  gap: Gap,
+) -> Int? {
   match control {
     :key(note) => if is_due(note, journal, gap) {
       127
@@ -214,8 +282,9 @@ pub spec fn level_after_repair(control: Control, before: Int?, journal: Journal,
       before
     }
     :pedal(pedal) => journal.pedals[Int(pedal)]?.level else before
-    :knob(knob) => if journal.turned.has(knob) { journal.knobs[knob] } else { before }
-    :bend => if journal.tone.bend is some(bend) { bend } else { before }
-    :pressure => if journal.tone.pressure is some(level) { level } else { before }
+    :knob(knob) => repaired_knob(knob, current, journal) else before
+    :bend => journal.tone.bend else before
+    :pressure => journal.tone.pressure else before
+    :program => journal.tone.patch?.program else before
   }
 }

@@ -2,16 +2,17 @@
 // and it knows nothing of journals or bitmaps.
 
 import ./events { Event, Knob, Note, Pedal }
+import ./patch { Bank, Patch }
 
 // Something that an event moves.
-pub type Control = key(Note) | pedal(Pedal) | knob(Knob) | bend | pressure
+pub type Control = key(Note) | pedal(Pedal) | knob(Knob) | bend | pressure | program
 
-// Where a control starts, and goes back to when it's let go. A knob has no such place.
+// Where a control starts, and goes back to when it's let go. A knob or a program has none.
 pub spec fn rest_of(control: Control) -> Int? {
   match control {
     :key(_) | :pedal(_) | :pressure => 0
     :bend => 8192
-    :knob(_) => none
+    :knob(_) | :program => none
   }
 }
 
@@ -22,6 +23,7 @@ pub spec fn control_of(event: Event) -> Control {
     :knob(knob, _) => :knob(knob)
     :bend(_) => :bend
     :pressure(_) => :pressure
+    :program(_) => :program
   }
 }
 
@@ -40,12 +42,30 @@ pub spec fn level_of(event: Event) -> Int {
     :release(_) => 0
     :pedal(_, level) | :knob(_, level) | :pressure(level) => level
     :bend(bend) => bend
+    :program(program) => program
   }
 }
 
 // Where a control is once these events have been played.
 pub spec fn level_after(played: [Event], control: Control, before: Int?) -> Int? {
   if last_event(played, control) is some(event) { level_of(event) } else { before }
+}
+
+// The patch that has been chosen, and the bank that the next one will come from.
+pub data Selection { bank: Bank = Bank {}, patch: Patch? = none }
+
+pub spec fn Selection.after(self, event: Event) -> Selection {
+  match event {
+    :knob(0, level) => Selection { ..self, bank: Bank { ..@bank, coarse: level } }
+    :knob(32, level) => Selection { ..self, bank: Bank { ..@bank, fine: level } }
+    :program(program) => Selection { ..self, patch: Patch { program, bank: @bank } }
+    else => self
+  }
+}
+
+pub spec fn selection_after(played: [Event], before: Selection) -> Selection {
+  last = played.last() else return before
+  selection_after(played[..played.size - 1], before).after(last)
 }
 
 // What one call of `send` was given. A score is a list of these, one for each packet of a session.
@@ -92,6 +112,16 @@ pub spec fn level_in(score: [Bar], control: Control) -> Int? {
 // The same, if it has moved since this packet.
 pub spec fn level_since(packet: Int, score: [Bar], control: Control) -> Int? {
   if change_after(packet, score, control) is some(found) { level_of(found.event) } else { none }
+}
+
+pub spec fn selection_in(score: [Bar]) -> Selection {
+  bar = score.last() else return Selection {}
+  selection_after(bar.played, selection_in(score[..score.size - 1]))
+}
+
+// The patch that the score leaves, if it was chosen in a later packet than this one.
+pub spec fn patch_since(packet: Int, score: [Bar]) -> Patch? {
+  if change_after(packet, score, :program) is none { none } else { selection_in(score).patch }
 }
 
 // Whether the score leaves nothing down.

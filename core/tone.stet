@@ -3,23 +3,37 @@
 //
 //   bit 0  2 bytes  the bend, lowest byte first
 //   bit 1  1 byte   the pressure
+//   bit 2  1 byte   the program
+//   bit 3  1 byte   knob 0's level when that program was chosen
+//   bit 4  1 byte   knob 32's
 
 import cursor { Cursor }
 import ./events { Bend, Level }
 import ./frame { Damaged }
+import ./patch { Bank, Patch }
 
 // A part is none if it hasn't changed.
-pub data Tone { bend: Bend? = none, pressure: Level? = none }
+pub data Tone { bend: Bend? = none, pressure: Level? = none, patch: Patch? = none }
 
-const bend_flag: u8 = 0b01
-const pressure_flag: u8 = 0b10
+const bend_flag: u8 = 0b00001
+const pressure_flag: u8 = 0b00010
+const program_flag: u8 = 0b00100
+const coarse_flag: u8 = 0b01000
+const fine_flag: u8 = 0b10000
 
-pub fn Tone.is_empty(self) -> Bool { @bend is none and @pressure is none }
+pub fn Tone.is_empty(self) -> Bool { @bend is none and @pressure is none and @patch is none }
+
+fn Tone.bank(self) -> Bank { @patch?.bank else Bank {} }
 
 pub spec fn Tone.bytes(self) -> List<u8> {
   opaque
   if @is_empty() { return [] }
-  [@flags()] + bend_bytes(@bend) + level_bytes(@pressure)
+  [@flags()]
+    + bend_bytes(@bend)
+    + level_bytes(@pressure)
+    + level_bytes(@patch?.program)
+    + level_bytes(@bank().coarse)
+    + level_bytes(@bank().fine)
 }
 
 pub fn Tone.write(self, edit out: List<u8>) {
@@ -29,6 +43,9 @@ pub fn Tone.write(self, edit out: List<u8>) {
   out.push(@flags())
   write_bend(@bend, edit out)
   write_level(@pressure, edit out)
+  write_level(@patch?.program, edit out)
+  write_level(@bank().coarse, edit out)
+  write_level(@bank().fine, edit out)
 }
 
 pub fn read(edit input: Cursor, is_there: Bool) -> Tone {
@@ -42,7 +59,13 @@ pub fn read(edit input: Cursor, is_there: Bool) -> Tone {
   flags = input.u8()
   bend = read_bend(edit input, is_there: flags & bend_flag != 0)
   pressure = read_level(edit input, is_there: flags & pressure_flag != 0)
-  tone = Tone { bend, pressure }
+  program = read_level(edit input, is_there: flags & program_flag != 0)
+  coarse = read_level(edit input, is_there: flags & coarse_flag != 0)
+  fine = read_level(edit input, is_there: flags & fine_flag != 0)
+  chosen = program.map(number => Patch { program: number, bank: Bank { coarse, fine } })
+  tone = Tone { bend, pressure, patch: chosen }
+
+  // This refuses an unknown flag, and a bank with no program.
   if flags != tone.flags() { fail Damaged.malformed }
   tone
 }
@@ -50,10 +73,16 @@ pub fn read(edit input: Cursor, is_there: Bool) -> Tone {
 fn Tone.flags(self) -> u8 {
   claim (result & bend_flag == 0) == (@bend is none)
   claim (result & pressure_flag == 0) == (@pressure is none)
+  claim (result & program_flag == 0) == (@patch is none)
+  claim (result & coarse_flag == 0) == (@bank().coarse is none)
+  claim (result & fine_flag == 0) == (@bank().fine is none)
 
   var flags = u8(0)
   if @bend is not none { flags |= bend_flag }
   if @pressure is not none { flags |= pressure_flag }
+  if @patch is not none { flags |= program_flag }
+  if @bank().coarse is not none { flags |= coarse_flag }
+  if @bank().fine is not none { flags |= fine_flag }
   flags
 }
 

@@ -26,7 +26,7 @@ spec fn has_kept_up_with(control: Control, receiver: Receiver, seen: [Bar]) -> B
     :key(_) => at == 0 or at == played
     :pedal(_) | :bend | :pressure =>
       at == (played else rest_of(control)) or at == rest_of(control) and wants_whole_state(receiver)
-    :knob(_) => played is none or at == played
+    :knob(_) | :program => played is none or at == played
   }
 }
 

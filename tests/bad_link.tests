@@ -15,6 +15,8 @@ data Piano {
   knobs: Map<u8, Level> = Map(),
   bend: Bend = 8192,
   pressure: Level = 0,
+  // The events that would choose its sound again.
+  sound: List<Event> = [],
   pressed_at: Map<Note, Moment> = Map(),
 }
 
@@ -42,6 +44,10 @@ fn Piano.play(edit self, event: Event, now: Moment) {
     :knob(knob, level) => @knobs[knob] = level
     :bend(bend) => @bend = bend
     :pressure(level) => @pressure = level
+    :program(_) => {
+      bank = [u8(0), 32].filter_map(knob => some(Event.knob(knob, try @knobs.get(knob))))
+      @sound = bank + [event]
+    }
   }
 
   if not @is_down(:sustain) {
@@ -154,6 +160,7 @@ fn Stage.expect_match(self, keyboard: Piano) {
   @expect_nothing_stuck(keyboard)
   expect @synthesizer.pedals == keyboard.pedals
   expect @synthesizer.bend == keyboard.bend and @synthesizer.pressure == keyboard.pressure
+  expect keyboard.sound.all(event => @synthesizer.sound.has(event))
   expect keyboard.knobs.all((knob, level) => @synthesizer.knobs.get(knob) == level)
 }
 
@@ -183,12 +190,14 @@ fn Stage.suffer(edit self, mishap: Mishap) {
 fn improvise(edit rng: random.Rng) -> Event {
   note = u8(60 + rng.below(8))
   level = u8(rng.below(128))
-  match rng.below(8) {
+  match rng.below(10) {
     0 | 1 => :press(note, max(level, 1))
     2 | 3 => :release(note)
     4 => :pedal(Pedal.all[rng.below(3)], level)
     5 => :bend(u16(rng.below(16_384)))
     6 => :pressure(level)
+    7 => :knob(u8(32 * rng.below(2)), level % 3)
+    8 => :program(level % 3)
     else => :knob(note, level)
   }
 }

@@ -1,7 +1,7 @@
 // Compares the package with a plain version that needs no journal, since it can read the lost
 // packets themselves.
 
-import notewire { Bend, Event, Knob, Level, Note, Pedal, Receiver }
+import notewire { Bend, Event, Knob, Level, Note, Pedal, Program, Receiver }
 import random
 import ./rig { Rig }
 
@@ -41,6 +41,16 @@ fn last_pressure(events: [Event]) -> Level? {
   events.filter_map(event => if event is :pressure(level) { level } else { none }).last()
 }
 
+// The last program, and each bank knob that had been turned before it, with its level then.
+fn last_sound(events: [Event]) -> (Program, List<(Knob, Level)>)? {
+  at = try events.find_last_where(event => event is :program(_))
+  :program(program) = events[at] else panic("it was just found")
+  (
+    program,
+    [Knob(0), 32].filter_map(knob => some((knob, try knob_levels(events[..at], knob).last()))),
+  )
+}
+
 fn Model.receive(edit self, index: Size, now: Moment) -> List<Event> {
   if index < @processed { return [] }
   start = @heard.size
@@ -63,6 +73,20 @@ fn Model.correct(edit self, lost: [Sent], own: [Event], reported_at: Moment, now
   notes.dedup()
   for note in notes {
     if is_held(@heard, note) { @heard.push(:release(note)) }
+  }
+
+  so_far = @sent[..@processed].flat_map(sent => sent.played) + missed
+  if last_sound(so_far) is some((program, bank)) {
+    is_set = last_sound(@heard) is some((has, has_bank))
+      and has == program
+      and bank.all(turn => has_bank.has(turn))
+    if not is_set {
+      for (knob, level) in bank {
+        if knob_levels(@heard, knob).last() != level { @heard.push(:knob(knob, level)) }
+      }
+
+      @heard.push(:program(program))
+    }
   }
 
   for knob in missed.filter_map(event => if event is :knob(k, _) { k } else { none }).sorted() {
@@ -118,6 +142,8 @@ type Move =
   | knob(Few, Few)
   | bend(Few)
   | pressure(Few)
+  | bank(Bool, Few)
+  | program(Bool)
 
 type Moves = List<Move> where it.size <= 4
 
@@ -138,6 +164,8 @@ fn Move.event(self) -> Event {
     :knob(knob, level) => :knob(knob.value, level.value)
     :bend(bend) => :bend(u16(bend.value) * 128)
     :pressure(level) => :pressure(level.value)
+    :bank(is_fine, level) => :knob(if is_fine { 32 } else { 0 }, level.value)
+    :program(is_last) => :program(if is_last { 127 } else { 0 })
   }
 }
 
@@ -189,12 +217,14 @@ test "the same, over long runs" (seed: u64) {
 fn random_move(edit rng: random.Rng) -> Move {
   which = Few.all[rng.below(4)]
   level = Few.all[rng.below(4)]
-  match rng.below(6) {
+  match rng.below(8) {
     0 => :press(which, level)
     1 => :release(which)
     2 => :pedal(Pedal.all[rng.below(3)], level)
     3 => :bend(level)
     4 => :pressure(level)
+    5 => :bank(rng.chance(0.5), level)
+    6 => :program(rng.chance(0.5))
     else => :knob(which, level)
   }
 }
