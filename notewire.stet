@@ -13,6 +13,7 @@ import ./core/packet
 import ./core/receiver
 import ./core/sender
 
+pub type Channel = events.Channel
 pub type Note = events.Note
 pub type Velocity = events.Velocity
 pub type Pedal = events.Pedal
@@ -20,6 +21,7 @@ pub type Knob = events.Knob
 pub type Level = events.Level
 pub type Bend = events.Bend
 pub type Program = events.Program
+pub type Action = events.Action
 pub type Event = events.Event
 
 pub type Session = packet.Session

@@ -9,7 +9,7 @@
 part proofs/stage
 
 import ./core/confirmation { Confirmation }
-import ./core/events { Event, Note }
+import ./core/events { Channel, Event, Note }
 import ./core/packet { Contents, Session }
 import ./core/panel { Panel, starts_no_note }
 import ./core/receiver {
@@ -37,7 +37,7 @@ pub type Stage {
   seen: ProofOnly<List<Bar>> = proof_only([]),
 }
   // The receiver's record is true of the synthesizer, and of what it has seen of the score.
-  claim panel_of(@receiver).follows(Panel(), @heard)
+  claim panel_of(@receiver).follows(Panel(), @heard, 1)
   claim has_kept_up(@receiver, @seen)
   claim arrival_of(@receiver) == @arrived_at
   claim remembers_skips(@receiver, @too_late)
@@ -77,40 +77,46 @@ spec fn is_newer(packet: Sent, than: Confirmation) -> Bool {
 
 // Each key, pedal, bend and pressure is at rest, or where the player left it.
 pub spec fn has_nothing_stuck(heard: [Event], score: [Bar]) -> Bool {
-  every control: Control {
-    at = level(heard, control)
-    if rest_of(control) is some(rest) { at == rest or at == level_in(score, control) }
+  every channel: Channel, control: Control {
+    at = level(heard, channel, control)
+    if rest_of(control) is some(rest) { at == rest or at == level_in(score, channel, control) }
   }
 }
 
 // The main promise: nothing is stuck, and every control but the keys is exactly where the player
 // left it. That leaves out a knob that has never been turned.
 pub spec fn is_faithful(heard: [Event], score: [Bar]) -> Bool {
-  has_nothing_stuck(heard, score) and every control: Control {
+  has_nothing_stuck(heard, score) and every channel: Channel, control: Control {
     if control is not :key(_)
-        and (level_in(score, control) else rest_of(control)) is some(left_at) {
-      level(heard, control) == left_at
+        and (level_in(score, channel, control) else rest_of(control)) is some(left_at) {
+      level(heard, channel, control) == left_at
     }
   }
 }
 
 pub spec fn has_nothing_down(heard: [Event]) -> Bool {
-  every control: Control {
-    if rest_of(control) is some(rest) { level(heard, control) == rest }
+  every channel: Channel, control: Control {
+    if rest_of(control) is some(rest) { level(heard, channel, control) == rest }
   }
 }
 
-pub spec fn is_held(heard: [Event], note: Note) -> Bool {
-  score.last_event(heard, :key(note)) is some(:press(_, _))
+pub spec fn is_held(heard: [Event], channel: Channel, note: Note) -> Bool {
+  score.last_action(heard, channel, :key(note)) is some(:press(_, _))
 }
 
 // Where a synthesizer has a control.
-pub spec fn level(heard: [Event], control: Control) -> Int? {
-  level_after(heard, control, rest_of(control))
+pub spec fn level(heard: [Event], channel: Channel, control: Control) -> Int? {
+  level_after(heard, channel, control, rest_of(control))
 }
 
-spec fn is_untouched(control: Control, receiver: Receiver, arrived: Sent) -> Bool {
-  change_after(last_seen_by(receiver, arrived.contents.header), arrived.score, control) is none
+spec fn is_untouched(
+  channel: Channel,
+  control: Control,
+  receiver: Receiver,
+  arrived: Sent,
+) -> Bool {
+  change_after(last_seen_by(receiver, arrived.contents.header), arrived.score, channel, control)
+      is none
     and (control is :knob(_)
       or control is :key(_) and arrived.session() == newest_of(receiver).session)
 }
@@ -133,14 +139,20 @@ spec fn too_late_after(
 }
 
 // Whether one of these is the packet with that name, and plays that key.
-spec fn is_among(packets: [Sent], session: Session, sequence: Int, note: Note) -> Bool {
+spec fn is_among(
+  packets: [Sent],
+  session: Session,
+  sequence: Int,
+  channel: Channel,
+  note: Note,
+) -> Bool {
   any each in packets {
-    each.session() == session and each.score.size == sequence and each.plays(note)
+    each.session() == session and each.score.size == sequence and each.plays(channel, note)
   }
 }
 
-spec fn Sent.plays(self, note: Note) -> Bool {
-  score.last_event(@contents.played, :key(note)) is not none
+spec fn Sent.plays(self, channel: Channel, note: Note) -> Bool {
+  score.last_action(@contents.played, channel, :key(note)) is not none
 }
 
 // Whether this press was the last thing to happen to its key before the packet, the receiver hadn't
@@ -154,15 +166,18 @@ spec fn is_missed_in_time(
   arrived: Sent,
   now: Moment,
 ) -> Bool {
+  channel = press.channel
   earlier = arrived.score[..arrived.score.size - 1]
-  change_after(last_seen_by(receiver, arrived.contents.header), earlier, :key(note)) is some(missed)
-    and missed.event == press
-    and not is_among(too_late, arrived.session(), missed.packet, note)
+  change_after(last_seen_by(receiver, arrived.contents.header), earlier, channel, :key(note))
+      is some(missed)
+    and missed.action == press.action
+    and not is_among(too_late, arrived.session(), missed.packet, channel, note)
     and earlier[missed.packet - 1].at <= arrived.contents.header.sent_at
     and now - earlier[missed.packet - 1].at <= limit_of(receiver)
 }
 
 spec fn is_due(
+  channel: Channel,
   note: Note,
   receiver: Receiver,
   too_late: [Sent],
@@ -170,14 +185,14 @@ spec fn is_due(
   now: Moment,
 ) -> Bool {
   header = arrived.contents.header
-  change_after(last_seen_by(receiver, header), arrived.score, :key(note)) is some(change)
+  change_after(last_seen_by(receiver, header), arrived.score, channel, :key(note)) is some(change)
     and change.pressed_at is some(at)
     and if change.packet == header.sequence {
       not is_past_delay_limit(receiver, arrived, now)
     } else {
       at <= header.sent_at
         and max(now, header.sent_at) - at <= limit_of(receiver)
-        and not is_among(too_late, arrived.session(), change.packet, note)
+        and not is_among(too_late, arrived.session(), change.packet, channel, note)
     }
 }
 
@@ -213,11 +228,11 @@ pub fn Stage.deliver(edit self, index: Size, now: Moment) -> Outcome {
 
   // A key or knob that the player hasn't touched since the last packet is left alone, except that
   // a new session ends the old one's notes, and so does needing the whole state.
-  claim every control: Control {
+  claim every channel: Channel, control: Control {
     if succeeds
         and result is not :needs_whole_state
-        and is_untouched(control, old @receiver, arrived) {
-      level(@heard, control) == level(old @heard, control)
+        and is_untouched(channel, control, old @receiver, arrived) {
+      level(@heard, channel, control) == level(old @heard, channel, control)
     }
   }
 
@@ -225,7 +240,7 @@ pub fn Stage.deliver(edit self, index: Size, now: Moment) -> Outcome {
   // missed and is still in time by the moment that the player really pressed it.
   claim (old @heard).is_prefix_of(@heard)
   claim every sound in @heard[old @heard.size..] {
-    if sound is :press(note, _) {
+    if sound.action is :press(note, _) {
       arrived.contents.played.has(sound) and not is_past_delay_limit(old @receiver, arrived, now)
         or is_missed_in_time(sound, note, old @receiver, old @too_late, arrived, now)
     }
@@ -233,15 +248,17 @@ pub fn Stage.deliver(edit self, index: Size, now: Moment) -> Outcome {
 
   // With both limits, the player made each press that's heard no longer ago than the greater.
   claim every sound in @heard[old @heard.size..] {
-    if sound is :press(_, _) and delay_limit_of(old @receiver) is some(delay_limit) {
+    if sound.action is :press(_, _) and delay_limit_of(old @receiver) is some(delay_limit) {
       was_played_within(max(delay_limit, limit_of(old @receiver)), now, sound, arrived.score)
     }
   }
 
   // A key that was pressed since the last packet and is still down sounds, unless it's too late.
   claim if succeeds and result is :in_order | :repaired {
-    every note: Note {
-      if is_due(note, old @receiver, old @too_late, arrived, now) { is_held(@heard, note) }
+    every channel: Channel, note: Note {
+      if is_due(channel, note, old @receiver, old @too_late, arrived, now) {
+        is_held(@heard, channel, note)
+      }
     }
   }
 
@@ -254,8 +271,10 @@ pub fn Stage.deliver(edit self, index: Size, now: Moment) -> Outcome {
 
   // One that can't be played only lets go of what's down.
   claim if succeeds and result is :needs_whole_state {
-    starts_no_note([], @heard[old @heard.size..]) and every control: Control {
-      if rest_of(control) is none { level(@heard, control) == level(old @heard, control) }
+    starts_no_note([], @heard[old @heard.size..]) and every channel: Channel, control: Control {
+      if rest_of(control) is none {
+        level(@heard, channel, control) == level(old @heard, channel, control)
+      }
     }
   }
 

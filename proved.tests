@@ -2,16 +2,17 @@
 test "a stage goes through a loss, a restart and a very late packet" {
   start = Moment.epoch()
   var stage = Stage(session: 1, lateness_limit: 40ms)
-  stage.send([:press(60, 80)], start)
+  stage.send([Event(1, :press(60, 80))], start)
   stage.send([], start)
   expect stage.deliver(1, start) == :repaired
-  stage.send([:release(60)], start)
+  stage.send([Event(1, :release(60))], start)
   expect stage.deliver(2, start) == :in_order
   stage.report()
-  expect stage.heard == [:press(60, 80), :release(60)] and not stage.sender.needs_heartbeat()
+  expect stage.heard == [Event(1, :press(60, 80)), Event(1, :release(60))]
+    and not stage.sender.needs_heartbeat()
 
   stage.restart_synthesizer(40ms)
   expect stage.deliver(0, start + 5s) == :in_order
   stage.settle(start + 5s)
-  expect stage.heard == [:press(60, 80), :release(60)]
+  expect stage.heard == [Event(1, :press(60, 80)), Event(1, :release(60))]
 }

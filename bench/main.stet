@@ -14,7 +14,11 @@ fn run(title: Str, opening: [Event], arrive_every: Int, confirms: Bool) {
   for i in 0..packets {
     now += 1ms
     note = u8(21 + i / 2 * 7 % 88)
-    sender.send([if i % 2 == 0 { :press(note, 80) } else { :release(note) }], now, edit packet)
+    sender.send(
+      [Event(1, if i % 2 == 0 { :press(note, 80) } else { :release(note) })],
+      now,
+      edit packet,
+    )
     bytes += packet.size
     if i % arrive_every != 0 { continue }
 
@@ -31,8 +35,8 @@ fn run(title: Str, opening: [Event], arrive_every: Int, confirms: Bool) {
 }
 
 fn main() {
-  everything = List.filled_by(128, i => Event.press(u8(i), 80))
-    + List.filled_by(128, i => Event.knob(u8(i), 80))
+  everything = List.filled_by(128, i => Event(1, :press(u8(i), 80)))
+    + List.filled_by(128, i => Event(1, :knob(u8(i), 80)))
 
   run("no loss", [], arrive_every: 1, confirms: true)
   run("two in three lost", [], arrive_every: 3, confirms: true)

@@ -1,5 +1,8 @@
 // What a player does, with MIDI's ranges.
 
+// Each channel has its own keys and controls.
+pub type Channel = u8 where 1 <= it <= 1
+
 // A key's number. Middle C is 60.
 pub type Note = u8 where it <= 127
 pub type Velocity = u8 where 1 <= it <= 127
@@ -26,7 +29,7 @@ pub const center: Bend = 8192
 // The number of a sound in its bank.
 pub type Program = u8 where it <= 127
 
-pub type Event =
+pub type Action =
   | press(Note, Velocity)
   | release(Note)
   | pedal(Pedal, Level)
@@ -34,6 +37,10 @@ pub type Event =
   | bend(Bend)
   | pressure(Level)
   | program(Program)
+
+pub data Event { channel: Channel, action: Action }
+
+pub fn Event.new(channel: Channel, action: Action) -> Event { Event { channel, action } }
 
 // An event takes a label and two bytes:
 //
@@ -48,7 +55,7 @@ pub type Event =
 pub fn encode(event: Event) -> (u8, u8) {
   claim decode(label_of(event), result.0, result.1) == event
 
-  match event {
+  match event.action {
     :press(note, velocity) => (note, velocity)
     :release(note) => (note, 0)
     :knob(knob, level) => (128 + knob, level)
@@ -60,7 +67,7 @@ pub fn encode(event: Event) -> (u8, u8) {
 }
 
 pub fn label_of(event: Event) -> u8 {
-  match event {
+  match event.action {
     :press(_, _) | :release(_) | :knob(_, _) | :pedal(_, _) => 0x00
     :bend(_) => 0x10
     :pressure(_) => 0x20
@@ -69,6 +76,10 @@ pub fn label_of(event: Event) -> u8 {
 }
 
 pub fn decode(label: u8, first: u8, second: u8) -> Event? {
+  Event(1, try decode_action(label, first, second))
+}
+
+fn decode_action(label: u8, first: u8, second: u8) -> Action? {
   match label {
     0x00 if first < 128 => {
       if second >= 128 { return none }

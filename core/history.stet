@@ -2,7 +2,7 @@
 // control last changed.
 
 import ./bitmap { Bitmap, Member }
-import ./events { Bend, Event, Knob, Level, Note, Pedal, center, is_down }
+import ./events { Action, Bend, Channel, Event, Knob, Level, Note, Pedal, center, is_down }
 import ./journal { Journal, PedalMove, Strike }
 import ./packet { Header, Sequence }
 import ./patch { Bank, Patch, coarse_bank_knob, fine_bank_knob }
@@ -70,34 +70,34 @@ pub spec fn History.last_change(self, control: Control) -> Change? {
       strike = @journal.strikes[note]
       if packet == 0 { return none }
       if not @held.has(note) {
-        return Change { event: :release(note), packet, pressed_at: none }
+        return Change { action: :release(note), packet, pressed_at: none }
       }
 
-      Change { event: :press(note, strike.velocity), packet, pressed_at: strike.at }
+      Change { action: :press(note, strike.velocity), packet, pressed_at: strike.at }
     }
     :knob(knob) => {
       packet = @knob_changed_in[knob]
       if packet == 0 { return none }
-      Change { event: :knob(knob, @journal.knobs[knob]), packet, pressed_at: none }
+      Change { action: :knob(knob, @journal.knobs[knob]), packet, pressed_at: none }
     }
     :pedal(pedal) => {
       past = @pedals[Int(pedal)]
       if past.changed_in == 0 { return none }
-      Change { event: :pedal(pedal, past.level), packet: past.changed_in, pressed_at: none }
+      Change { action: :pedal(pedal, past.level), packet: past.changed_in, pressed_at: none }
     }
     :bend => {
       packet = @tone.bend_changed_in
       if packet == 0 { return none }
-      Change { event: :bend(@tone.bend), packet, pressed_at: none }
+      Change { action: :bend(@tone.bend), packet, pressed_at: none }
     }
     :pressure => {
       packet = @tone.pressure_changed_in
       if packet == 0 { return none }
-      Change { event: :pressure(@tone.pressure), packet, pressed_at: none }
+      Change { action: :pressure(@tone.pressure), packet, pressed_at: none }
     }
     :program => {
       chosen = @tone.patch else return none
-      Change { event: :program(chosen.program), packet: @tone.patch_changed_in, pressed_at: none }
+      Change { action: :program(chosen.program), packet: @tone.patch_changed_in, pressed_at: none }
     }
   }
 }
@@ -105,9 +105,11 @@ pub spec fn History.last_change(self, control: Control) -> Change? {
 pub spec fn History.selection(self) -> Selection { Selection { bank: @bank(), patch: @tone.patch } }
 
 // Whether it knows the last change to everything in the score.
-pub spec fn History.remembers(self, played: [Bar]) -> Bool {
-  (every control: Control { @last_change(control) == score.last_change(played, control) })
-    and @selection() == score.selection_in(played)
+pub spec fn History.remembers(self, played: [Bar], channel: Channel) -> Bool {
+  (every control: Control {
+    @last_change(control) == score.last_change(played, channel, control)
+  })
+    and @selection() == score.selection_in(played, channel)
     and @has_no_lift_after(played.size)
 }
 
@@ -121,28 +123,28 @@ pub spec fn History.has_no_lift_after(self, packet: Int) -> Bool {
   every i in 0..3 { @pedals[i].lifted_in <= packet }
 }
 
-pub proof fn journal_fits(history: History, played: [Bar], header: Header) {
-  require history.remembers(played)
+pub proof fn journal_fits(history: History, played: [Bar], channel: Channel, header: Header) {
+  require history.remembers(played, channel)
   require header.checkpoint == history.checkpoint, header.sequence == played.size + 1
   claim history.journal.fits(header)
 
   prove every note: Note {
-    history.last_change(:key(note)) == score.last_change(played, :key(note))
+    history.last_change(:key(note)) == score.last_change(played, channel, :key(note))
   }
 }
 
-pub proof fn journal_is_true(history: History, played: [Bar]) {
-  require history.remembers(played)
-  claim history.journal.sums_up(played, history.checkpoint)
+pub proof fn journal_is_true(history: History, played: [Bar], channel: Channel) {
+  require history.remembers(played, channel)
+  claim history.journal.sums_up(played, channel, history.checkpoint)
 }
 
-pub proof fn knows_what_is_down(history: History, played: [Bar]) {
-  require history.remembers(played)
-  claim history.has_any_down() == not score.is_at_rest(played)
+pub proof fn knows_what_is_down(history: History, played: [Bar], channel: Channel) {
+  require history.remembers(played, channel)
+  claim history.has_any_down() == not score.is_at_rest(played, channel)
 }
 
 pub fn History.new() -> History {
-  claim result.remembers([]) and result.checkpoint == 0
+  claim (every channel: Channel { result.remembers([], channel) }) and result.checkpoint == 0
 
   History {}
 }
@@ -174,35 +176,35 @@ pub fn History.record(edit self, played: [Event], header: Header) {
   claim @checkpoint == old @checkpoint
   claim every control: Control {
     @last_change(control)
-      == if score.last_event(played, control) is some(event) {
-        some(score.change(event, header.sequence, header.sent_at))
+      == if score.last_action(played, 1, control) is some(action) {
+        some(score.change(action, header.sequence, header.sent_at))
       } else {
         (old self).last_change(control)
       }
   }
 
   claim if (old self).has_no_lift_after(header.sequence) { @has_no_lift_after(header.sequence) }
-  claim @selection() == score.selection_after(played, (old self).selection())
+  claim @selection() == score.selection_after(played, 1, (old self).selection())
 
-  for event in played { @record_event(event, header) }
+  for event in played { @record_action(event.action, header) }
 }
 
-fn History.record_event(edit self, event: Event, header: Header) {
+fn History.record_action(edit self, action: Action, header: Header) {
   require header.sequence > @checkpoint
   claim @checkpoint == old @checkpoint
   claim every control: Control {
     @last_change(control)
-      == if control == score.control_of(event) {
-        some(score.change(event, header.sequence, header.sent_at))
+      == if control == score.control_of(action) {
+        some(score.change(action, header.sequence, header.sent_at))
       } else {
         (old self).last_change(control)
       }
   }
 
   claim if (old self).has_no_lift_after(header.sequence) { @has_no_lift_after(header.sequence) }
-  claim @selection() == (old self).selection().after(event)
+  claim @selection() == (old self).selection().after(action)
 
-  match event {
+  match action {
     :press(note, velocity) => {
       @held.add(note)
       @journal.released.remove(note)

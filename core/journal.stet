@@ -17,7 +17,7 @@
 import cursor { Cursor }
 import leb128
 import ./bitmap { Bitmap }
-import ./events { Event, Knob, Level, Note, Pedal, Velocity }
+import ./events { Action, Channel, Knob, Level, Note, Pedal, Velocity }
 import ./frame { Damaged }
 import ./packet { Header, Sequence }
 import ./score { Bar, Change, level_since }
@@ -53,23 +53,23 @@ fn pedal_flag(pedal: Pedal) -> u8 { u8(0b1_000) << Int(pedal) }
 
 // Whether it has the last change to everything that has changed since the checkpoint, and nothing
 // else. A press has its true velocity, packet and time.
-pub spec fn Journal.sums_up(self, played: [Bar], checkpoint: Int) -> Bool {
+pub spec fn Journal.sums_up(self, played: [Bar], channel: Channel, checkpoint: Int) -> Bool {
   opaque
   (every note: Note {
-    @tells_of_key(note, score.change_after(checkpoint, played, :key(note)))
+    @tells_of_key(note, score.change_after(checkpoint, played, channel, :key(note)))
   })
     and (every knob: Knob {
-      change = score.change_after(checkpoint, played, :knob(knob))
-      change?.event == if @turned.has(knob) { some(Event.knob(knob, @knobs[knob])) } else { none }
+      change = score.change_after(checkpoint, played, channel, :knob(knob))
+      change?.action == if @turned.has(knob) { some(Action.knob(knob, @knobs[knob])) } else { none }
     })
-    and level_since(checkpoint, played, :bend) == @tone.bend
-    and level_since(checkpoint, played, :pressure) == @tone.pressure
-    and score.patch_since(checkpoint, played) == @tone.patch
+    and level_since(checkpoint, played, channel, :bend) == @tone.bend
+    and level_since(checkpoint, played, channel, :pressure) == @tone.pressure
+    and score.patch_since(checkpoint, played, channel) == @tone.patch
     and every pedal: Pedal {
-      change = score.change_after(checkpoint, played, :pedal(pedal))
-      change?.event
+      change = score.change_after(checkpoint, played, channel, :pedal(pedal))
+      change?.action
         == if @pedals[Int(pedal)] is some(move) {
-          some(Event.pedal(pedal, move.level))
+          some(Action.pedal(pedal, move.level))
         } else {
           none
         }
@@ -78,7 +78,7 @@ pub spec fn Journal.sums_up(self, played: [Bar], checkpoint: Int) -> Bool {
 
 spec fn Journal.tells_of_key(self, note: Note, last: Change?) -> Bool {
   change = last else return not @released.has(note) and not @pressed.has(note)
-  :press(_, velocity) = change.event else return @released.has(note) and not @pressed.has(note)
+  :press(_, velocity) = change.action else return @released.has(note) and not @pressed.has(note)
   strike = @strikes[note]
   @pressed.has(note)
     and not @released.has(note)

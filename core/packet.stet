@@ -14,10 +14,10 @@
 import cursor { Cursor }
 import leb128
 import ./bitmap { Bitmap }
-import ./events { Event, Note }
+import ./events { Channel, Event, Note }
 import ./frame { Damaged, Kind }
 import ./journal { Journal }
-import ./score { Bar, last_event }
+import ./score { Bar, last_action }
 
 // Packets are numbered from 1, so 0 stands for none. At a million a second, the numbers last for
 // 2,000 years, so they don't wrap.
@@ -49,7 +49,7 @@ pub data Contents { header: Header, played: List<Event>, journal: Journal }
 pub spec fn Contents.ends(self, score: [Bar]) -> Bool {
   @header.sequence == score.size
     and score.last() == Bar { played: @played, at: @header.sent_at }
-    and @journal.sums_up(score[..score.size - 1], @header.checkpoint)
+    and @journal.sums_up(score[..score.size - 1], 1, @header.checkpoint)
     and @journal.fits(@header)
 }
 
@@ -274,12 +274,12 @@ fn Packet.try_event(self, i: Size) -> Event? {
   events.decode(@labels.get(i) else 0, @event_bytes[2 * i], @event_bytes[2 * i + 1])
 }
 
-// Returns the keys that the packet's own events press or release.
-pub fn Packet.keys(self) -> Bitmap {
+// Returns the channel's keys that the packet's own events press or release.
+pub fn Packet.keys(self, channel: Channel) -> Bitmap {
   claim every written: Contents {
     if @has(written) {
       every note: Note {
-        result.has(note) == (last_event(written.played, :key(note)) is not none)
+        result.has(note) == (last_action(written.played, channel, :key(note)) is not none)
       }
     }
   }
@@ -289,12 +289,15 @@ pub fn Packet.keys(self) -> Bitmap {
     invariant every written: Contents {
       if @has(written) {
         every note: Note {
-          keys.has(note) == (last_event(written.played[..i], :key(note)) is not none)
+          keys.has(note) == (last_action(written.played[..i], channel, :key(note)) is not none)
         }
       }
     }
 
-    if @event(i) is :press(note, _) | :release(note) { keys.add(note) }
+    event = @event(i)
+    if event.channel == channel and event.action is :press(note, _) | :release(note) {
+      keys.add(note)
+    }
   }
 
   keys

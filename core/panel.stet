@@ -1,8 +1,8 @@
-// The keys and controls as the synthesizer has them. Every event that a receiver gives out
-// passes through here, so the two can't disagree.
+// One channel's keys and controls as the synthesizer has them. Every event that a receiver gives
+// out passes through here, so the two can't disagree.
 
 import ./bitmap { Bitmap }
-import ./events { Bend, Event, Knob, Level, Note, Pedal, center }
+import ./events { Action, Bend, Channel, Event, Knob, Level, Note, Pedal, center }
 import ./patch { Bank, Patch, coarse_bank_knob, fine_bank_knob }
 import ./score { Control, Selection, level_after, selection_after }
 
@@ -33,8 +33,8 @@ pub fn Panel.has_any_down(self) -> Bool {
 
 // Some synthesizers give each press a voice that needs its own release, so a key's presses and
 // releases are made to alternate.
-pub fn Panel.play(edit self, event: Event, edit sounds: List<Event>) {
-  claim match event {
+pub fn Panel.play(edit self, channel: Channel, action: Action, edit sounds: List<Event>) {
+  claim match action {
     :press(note, _) => @held.has(note)
     :release(note) => not @held.has(note)
     :pedal(pedal, level) => @pedal(pedal) == level
@@ -45,25 +45,25 @@ pub fn Panel.play(edit self, event: Event, edit sounds: List<Event>) {
   }
 
   // The synthesizer is told of every change, and no other note is started.
-  claim identical(self, old self) or sounds.last() == event
-  claim tells_all(old self, old sounds, self, sounds)
+  claim identical(self, old self) or sounds.last() == Event(channel, action)
+  claim tells_all(channel, old self, old sounds, self, sounds)
   claim every control: Control {
     @level(control)
-      == if control == score.control_of(event) {
-        some(score.level_of(event))
+      == if control == score.control_of(action) {
+        some(score.level_of(action))
       } else {
         (old self).level(control)
       }
   }
 
-  claim @selection() == (old self).selection().after(event)
+  claim @selection() == (old self).selection().after(action)
   claim every sound in sounds {
-    sound is :release(_) or sound == event or (old sounds).has(sound)
+    sound.action is :release(_) or sound == Event(channel, action) or (old sounds).has(sound)
   }
 
-  match event {
+  match action {
     :press(note, _) => {
-      if @held.has(note) { sounds.push(:release(note)) }
+      if @held.has(note) { sounds.push(Event(channel, :release(note))) }
       @held.add(note)
     }
     :release(note) => {
@@ -77,27 +77,27 @@ pub fn Panel.play(edit self, event: Event, edit sounds: List<Event>) {
     :program(program) => @patch = Patch { program, bank: @bank() }
   }
 
-  sounds.push(event)
+  sounds.push(Event(channel, action))
 }
 
 // Lets go of all that's down. Knobs and the patch make no sound, so they stay where they are.
-pub fn Panel.silence(edit self, edit sounds: List<Event>) {
+pub fn Panel.silence(edit self, channel: Channel, edit sounds: List<Event>) {
   claim @is_silent() and @knobs == old @knobs and @patch == old @patch
   claim starts_no_note(old sounds, sounds)
-  claim tells_all(old self, old sounds, self, sounds)
+  claim tells_all(channel, old self, old sounds, self, sounds)
 
   for note in copy @held {
     invariant _rest == @held
 
-    @play(:release(note), edit sounds)
+    @play(channel, :release(note), edit sounds)
   }
 
   for pedal in Pedal.all {
-    if @pedal(pedal) != 0 { @play(:pedal(pedal, 0), edit sounds) }
+    if @pedal(pedal) != 0 { @play(channel, :pedal(pedal, 0), edit sounds) }
   }
 
-  if @bend != center { @play(:bend(center), edit sounds) }
-  if @pressure != 0 { @play(:pressure(0), edit sounds) }
+  if @bend != center { @play(channel, :bend(center), edit sounds) }
+  if @pressure != 0 { @play(channel, :pressure(0), edit sounds) }
 }
 
 pub spec fn Panel.is_silent(self) -> Bool {
@@ -108,7 +108,7 @@ pub spec fn Panel.is_silent(self) -> Bool {
 }
 
 pub spec fn starts_no_note(before: [Event], after: [Event]) -> Bool {
-  every sound in after { sound is not :press(_, _) or before.has(sound) }
+  every sound in after { sound.action is not :press(_, _) or before.has(sound) }
 }
 
 pub spec fn Panel.level(self, control: Control) -> Int? {
@@ -125,16 +125,22 @@ pub spec fn Panel.level(self, control: Control) -> Int? {
 pub spec fn Panel.selection(self) -> Selection { Selection { bank: @bank(), patch: @patch } }
 
 // Whether a synthesizer that was as `start` is, and was then told these sounds, would be like this.
-pub spec fn Panel.follows(self, start: Panel, sounds: [Event]) -> Bool {
+pub spec fn Panel.follows(self, start: Panel, sounds: [Event], channel: Channel) -> Bool {
   opaque
-  @selection() == selection_after(sounds, start.selection()) and every control: Control {
-    @level(control) == level_after(sounds, control, start.level(control))
+  @selection() == selection_after(sounds, channel, start.selection()) and every control: Control {
+    @level(control) == level_after(sounds, channel, control, start.level(control))
   }
 }
 
 // Whether the sounds that were added make just the same changes as were made to the panel.
-pub spec fn tells_all(before: Panel, told: [Event], after: Panel, sounds: [Event]) -> Bool {
+pub spec fn tells_all(
+  channel: Channel,
+  before: Panel,
+  told: [Event],
+  after: Panel,
+  sounds: [Event],
+) -> Bool {
   every start: Panel {
-    if before.follows(start, told) { after.follows(start, sounds) }
+    if before.follows(start, told, channel) { after.follows(start, sounds, channel) }
   }
 }

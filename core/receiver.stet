@@ -2,12 +2,12 @@
 
 import ./bitmap { Bitmap }
 import ./confirmation { Confirmation }
-import ./events { Bend, Event, Knob, Level, Note, Pedal, Program }
+import ./events { Action, Bend, Event, Knob, Level, Note, Pedal, Program }
 import ./frame { Damaged }
 import ./packet { Contents, Header, Packet, Sequence, Session }
 import ./panel { Panel, starts_no_note, tells_all }
 import ./repair { Gap }
-import ./score { Control, Selection, last_event, level_after, rest_of, selection_after }
+import ./score { Control, Selection, last_action, level_after, rest_of, selection_after }
 
 pub type Outcome =
   // The packet was the next one, and its events were played.
@@ -90,7 +90,7 @@ pub fn Receiver.receive(edit self, message: [u8], now: Moment, edit sounds: List
   // A note is only started if it's one of the packet's own events, or is in time.
   claim if succeeds {
     every sound in sounds {
-      if sound is :press(note, _) and not packet.read(message).has_event(sound) {
+      if sound.action is :press(note, _) and not packet.read(message).has_event(sound) {
         result is :repaired
           and now - packet.read(message).journal().strikes[note].at <= @lateness_limit
       }
@@ -104,7 +104,7 @@ pub fn Receiver.receive(edit self, message: [u8], now: Moment, edit sounds: List
   }
 
   // The sounds bring the synthesizer to just the state that's recorded here.
-  claim @panel.follows(old @panel, sounds)
+  claim @panel.follows(old @panel, sounds, 1)
 
   // Whatever a sender writes is accepted, and has just the effect that the specs below give it.
   claim every sent: Contents {
@@ -126,7 +126,7 @@ pub fn Receiver.receive(edit self, message: [u8], now: Moment, edit sounds: List
   sounds.clear()
 
   // Each step below keeps this true. Starting from it makes the proof much quicker.
-  prove @panel.follows(old @panel, sounds)
+  prove @panel.follows(old @panel, sounds, 1)
   arrived = packet.read(message)
   header = arrived.header
   if header.session < @session { return :earlier_session }
@@ -137,8 +137,8 @@ pub fn Receiver.receive(edit self, message: [u8], now: Moment, edit sounds: List
   is_late = @delay_limit is some(limit) and now - header.sent_at > limit
   if header.checkpoint > (if @needs_whole_state { 0 } else { last_seen }) {
     // Anything may have been let go in the packets that the journal no longer covers.
-    if is_new_session { @end_session(edit sounds) } else { @panel.silence(edit sounds) }
-    if is_late { skip(arrived.keys(), header.sequence, edit @skipped_in) }
+    if is_new_session { @end_session(edit sounds) } else { @panel.silence(1, edit sounds) }
+    if is_late { skip(arrived.keys(1), header.sequence, edit @skipped_in) }
     @session = header.session
     @latest = header.sequence
     @arrived_at = now
@@ -156,7 +156,7 @@ pub fn Receiver.receive(edit self, message: [u8], now: Moment, edit sounds: List
     if is_new_session { @end_session(edit sounds) }
     gap = Gap {
       last_seen,
-      superseded: arrived.keys(),
+      superseded: arrived.keys(1),
       skipped_in: @skipped_in,
       sent_at: header.sent_at,
       // A packet can't arrive before it's sent, so a slow clock here mustn't make notes younger.
@@ -164,7 +164,7 @@ pub fn Receiver.receive(edit self, message: [u8], now: Moment, edit sounds: List
       lateness_limit: @lateness_limit,
     }
 
-    repair.repair(edit @panel, journal, gap, edit sounds)
+    repair.repair(edit @panel, 1, journal, gap, edit sounds)
   }
 
   play_events(edit @panel, arrived, is_late, edit sounds)
@@ -177,7 +177,7 @@ pub fn Receiver.receive(edit self, message: [u8], now: Moment, edit sounds: List
 }
 
 fn Receiver.end_session(edit self, edit sounds: List<Event>) {
-  @panel.silence(edit sounds)
+  @panel.silence(1, edit sounds)
   @skipped_in = [0; 128]
 }
 
@@ -204,7 +204,7 @@ fn skip(keys: Bitmap, sequence: Sequence, edit skipped_in: [Sequence; 128]) {
 fn play_events(edit panel: Panel, arrived: Packet, is_late: Bool, edit sounds: List<Event>) {
   claim every sent: Contents {
     if arrived.has(sent) {
-      panel.selection() == selection_after(sent.played, (old panel).selection())
+      panel.selection() == selection_after(sent.played, 1, (old panel).selection())
         and every control: Control {
           panel.level(control)
             == level_after_own(sent.played, is_late, control, (old panel).level(control))
@@ -213,16 +213,16 @@ fn play_events(edit panel: Panel, arrived: Packet, is_late: Bool, edit sounds: L
   }
 
   claim every sound in sounds {
-    sound is :release(_) or arrived.has_event(sound) or (old sounds).has(sound)
+    sound.action is :release(_) or arrived.has_event(sound) or (old sounds).has(sound)
   }
 
   claim if is_late { starts_no_note(old sounds, sounds) }
-  claim tells_all(old panel, old sounds, panel, sounds)
+  claim tells_all(1, old panel, old sounds, panel, sounds)
 
   for i in 0..arrived.event_count() {
     invariant every sent: Contents {
       if arrived.has(sent) {
-        panel.selection() == selection_after(sent.played[..i], (old panel).selection())
+        panel.selection() == selection_after(sent.played[..i], 1, (old panel).selection())
           and every control: Control {
             panel.level(control)
               == level_after_own(sent.played[..i], is_late, control, (old panel).level(control))
@@ -231,9 +231,9 @@ fn play_events(edit panel: Panel, arrived: Packet, is_late: Bool, edit sounds: L
     }
 
     // A press that's too late to start a note still ends the one that its key was playing.
-    event = arrived.event(i)
-    played = if is_late and event is :press(note, _) { Event.release(note) } else { event }
-    panel.play(played, edit sounds)
+    Event { channel, action } = arrived.event(i)
+    played = if is_late and action is :press(note, _) { Action.release(note) } else { action }
+    panel.play(channel, played, edit sounds)
   }
 }
 
@@ -251,10 +251,10 @@ pub fn Receiver.write_confirmation(self, edit out: List<u8>) {
 // bend and end the pressure. It's for a link that has gone dead, where no packet will come to do
 // that. If the link comes back, the others are restored, but the notes that this ended stay ended.
 pub fn Receiver.silence(edit self, edit sounds: List<Event>) {
-  claim @panel.follows(old @panel, sounds)
+  claim @panel.follows(old @panel, sounds, 1)
 
   sounds.clear()
-  @panel.silence(edit sounds)
+  @panel.silence(1, edit sounds)
   @needs_whole_state = true
 }
 
@@ -262,7 +262,7 @@ pub fn Receiver.silence(edit self, edit sounds: List<Event>) {
 // packet has arrived for longer than the timeout, it does what `silence` does. Otherwise it empties
 // `sounds` and changes nothing, since a keyboard at rest has no need to send.
 pub fn Receiver.check_timeout(edit self, now: Moment, edit sounds: List<Event>) {
-  claim @panel.follows(old @panel, sounds)
+  claim @panel.follows(old @panel, sounds, 1)
 
   if now - @arrived_at > @timeout and @panel.has_any_down() {
     @silence(edit sounds)
@@ -348,9 +348,10 @@ pub spec fn has_played(
       after.panel.level(control)
         == level_after_own(sent.played, is_late, control, caught_up(before, sent, now, control))
     })
-    and after.panel.selection() == selection_after(sent.played, caught_up_selection(before, sent))
+    and after.panel.selection()
+      == selection_after(sent.played, 1, caught_up_selection(before, sent))
     and every sound in sounds {
-      if sound is :press(note, velocity) and (is_late or not sent.played.has(sound)) {
+      if sound.action is :press(note, velocity) and (is_late or not sent.played.has(sound)) {
         strike = sent.journal.strikes[note]
         sent.journal.pressed.has(note)
           and strike.packet > last_seen_by(before, sent.header)
@@ -389,7 +390,7 @@ pub spec fn has_dropped(
     and starts_no_note([], sounds)
     and every note: Note {
       is_skipped =
-        arrives_late(before, header, now) and last_event(sent.played, :key(note)) is not none
+        arrives_late(before, header, now) and last_action(sent.played, 1, :key(note)) is not none
       after.skipped_in[note]
         == if is_skipped { header.sequence } else { skipped_before(before, header)[note] }
     }
@@ -397,8 +398,8 @@ pub spec fn has_dropped(
 
 // Where a packet's own events leave a control. If the packet is late, a key that they play is up.
 spec fn level_after_own(played: [Event], is_late: Bool, control: Control, before: Int?) -> Int? {
-  if is_late and control is :key(_) and last_event(played, control) is not none { return 0 }
-  level_after(played, control, before)
+  if is_late and control is :key(_) and last_action(played, 1, control) is not none { return 0 }
+  level_after(played, 1, control, before)
 }
 
 // Where a control is after any repair, if the packet's own events leave it alone.

@@ -1,7 +1,7 @@
 // The smallest correction that brings a receiver up to date after a gap.
 
 import ./bitmap { Bitmap }
-import ./events { Event, Knob, Level, Note, Pedal, is_down }
+import ./events { Channel, Event, Knob, Level, Note, Pedal, is_down }
 import ./journal { Journal }
 import ./packet { Sequence }
 import ./panel { Panel, starts_no_note, tells_all }
@@ -26,7 +26,13 @@ pub data Gap {
 
 // The order matters. Keys and pedals all come up before any pedal goes down, so that it can't catch
 // a note that had already ended. Notes start last, so that they have the right controls.
-pub fn repair(edit panel: Panel, journal: Journal, gap: Gap, edit sounds: List<Event>) {
+pub fn repair(
+  edit panel: Panel,
+  channel: Channel,
+  journal: Journal,
+  gap: Gap,
+  edit sounds: List<Event>,
+) {
   claim every note: Note {
     panel.held.has(note)
       == ((old panel).held.has(note) and not has_ended(note, journal, gap)
@@ -46,25 +52,33 @@ pub fn repair(edit panel: Panel, journal: Journal, gap: Gap, edit sounds: List<E
   claim panel.pressure == (journal.tone.pressure else old panel.pressure)
 
   claim every event in sounds {
-    if event is :press(note, velocity) {
+    if event.action is :press(note, velocity) {
       (old sounds).has(event)
-        or is_due(note, journal, gap) and velocity == journal.strikes[note].velocity
+        or event.channel == channel
+          and is_due(note, journal, gap)
+          and velocity == journal.strikes[note].velocity
     }
   }
 
-  claim tells_all(old panel, old sounds, panel, sounds)
+  claim tells_all(channel, old panel, old sounds, panel, sounds)
 
-  release_keys(edit panel, journal, gap, edit sounds)
-  set_patch(edit panel, journal, edit sounds)
-  turn_knobs(edit panel, journal, edit sounds)
-  move_pedals(edit panel, journal, gap, edit sounds)
-  set_bend_and_pressure(edit panel, journal.tone, edit sounds)
-  start_notes(edit panel, journal, gap, edit sounds)
+  release_keys(edit panel, channel, journal, gap, edit sounds)
+  set_patch(edit panel, channel, journal, edit sounds)
+  turn_knobs(edit panel, channel, journal, edit sounds)
+  move_pedals(edit panel, channel, journal, gap, edit sounds)
+  set_bend_and_pressure(edit panel, channel, journal.tone, edit sounds)
+  start_notes(edit panel, channel, journal, gap, edit sounds)
 }
 
 // A key that was pressed again in the gap has to be released too, since its old note has ended
 // whether or not the new one is in time.
-fn release_keys(edit panel: Panel, journal: Journal, gap: Gap, edit sounds: List<Event>) {
+fn release_keys(
+  edit panel: Panel,
+  channel: Channel,
+  journal: Journal,
+  gap: Gap,
+  edit sounds: List<Event>,
+) {
   claim every note: Note {
     panel.held.has(note) == ((old panel).held.has(note) and not has_ended(note, journal, gap))
   }
@@ -73,7 +87,7 @@ fn release_keys(edit panel: Panel, journal: Journal, gap: Gap, edit sounds: List
   claim panel.bend == old panel.bend and panel.pressure == old panel.pressure
   claim panel.patch == old panel.patch
   claim starts_no_note(old sounds, sounds)
-  claim tells_all(old panel, old sounds, panel, sounds)
+  claim tells_all(channel, old panel, old sounds, panel, sounds)
 
   for note in copy panel.held {
     invariant every other: Note {
@@ -86,13 +100,15 @@ fn release_keys(edit panel: Panel, journal: Journal, gap: Gap, edit sounds: List
     }
 
     was_struck_again = journal.pressed.has(note) and journal.strikes[note].packet > gap.last_seen
-    if journal.released.has(note) or was_struck_again { panel.play(:release(note), edit sounds) }
+    if journal.released.has(note) or was_struck_again {
+      panel.play(channel, :release(note), edit sounds)
+    }
   }
 }
 
 // If the player has turned a bank knob since choosing the patch, the journal has that too, so
 // `turn_knobs` puts it back.
-fn set_patch(edit panel: Panel, journal: Journal, edit sounds: List<Event>) {
+fn set_patch(edit panel: Panel, channel: Channel, journal: Journal, edit sounds: List<Event>) {
   claim panel.patch == patch_after_repair((old panel).selection(), journal)
   claim every knob: Knob {
     panel.knob(knob) == (bank_level(knob, old panel.patch, journal) else (old panel).knob(knob))
@@ -101,23 +117,32 @@ fn set_patch(edit panel: Panel, journal: Journal, edit sounds: List<Event>) {
   claim panel.held == old panel.held and panel.pedals == old panel.pedals
   claim panel.bend == old panel.bend and panel.pressure == old panel.pressure
   claim starts_no_note(old sounds, sounds)
-  claim tells_all(old panel, old sounds, panel, sounds)
+  claim tells_all(channel, old panel, old sounds, panel, sounds)
 
   chosen = journal.tone.patch else return
   if panel.patch is some(current) and current.serves_as(chosen) { return }
   if chosen.bank.coarse is some(level) {
-    turn_knob(edit panel, coarse_bank_knob, level, edit sounds)
+    turn_knob(edit panel, channel, coarse_bank_knob, level, edit sounds)
   }
 
-  if chosen.bank.fine is some(level) { turn_knob(edit panel, fine_bank_knob, level, edit sounds) }
-  panel.play(:program(chosen.program), edit sounds)
+  if chosen.bank.fine is some(level) {
+    turn_knob(edit panel, channel, fine_bank_knob, level, edit sounds)
+  }
+
+  panel.play(channel, :program(chosen.program), edit sounds)
 }
 
-fn turn_knob(edit panel: Panel, knob: Knob, level: Level, edit sounds: List<Event>) {
-  if panel.knob(knob) != level { panel.play(:knob(knob, level), edit sounds) }
+fn turn_knob(
+  edit panel: Panel,
+  channel: Channel,
+  knob: Knob,
+  level: Level,
+  edit sounds: List<Event>,
+) {
+  if panel.knob(knob) != level { panel.play(channel, :knob(knob, level), edit sounds) }
 }
 
-fn turn_knobs(edit panel: Panel, journal: Journal, edit sounds: List<Event>) {
+fn turn_knobs(edit panel: Panel, channel: Channel, journal: Journal, edit sounds: List<Event>) {
   claim every knob: Knob {
     panel.knob(knob)
       == if journal.turned.has(knob) { some(journal.knobs[knob]) } else { (old panel).knob(knob) }
@@ -127,7 +152,7 @@ fn turn_knobs(edit panel: Panel, journal: Journal, edit sounds: List<Event>) {
   claim panel.bend == old panel.bend and panel.pressure == old panel.pressure
   claim panel.patch == old panel.patch
   claim starts_no_note(old sounds, sounds)
-  claim tells_all(old panel, old sounds, panel, sounds)
+  claim tells_all(channel, old panel, old sounds, panel, sounds)
 
   for knob in copy journal.turned {
     invariant every other: Knob {
@@ -140,11 +165,17 @@ fn turn_knobs(edit panel: Panel, journal: Journal, edit sounds: List<Event>) {
           }
     }
 
-    turn_knob(edit panel, knob, journal.knobs[knob], edit sounds)
+    turn_knob(edit panel, channel, knob, journal.knobs[knob], edit sounds)
   }
 }
 
-fn move_pedals(edit panel: Panel, journal: Journal, gap: Gap, edit sounds: List<Event>) {
+fn move_pedals(
+  edit panel: Panel,
+  channel: Channel,
+  journal: Journal,
+  gap: Gap,
+  edit sounds: List<Event>,
+) {
   claim every pedal: Pedal {
     panel.pedal(pedal) == (journal.pedals[Int(pedal)]?.level else (old panel).pedal(pedal))
   }
@@ -153,47 +184,69 @@ fn move_pedals(edit panel: Panel, journal: Journal, gap: Gap, edit sounds: List<
   claim panel.bend == old panel.bend and panel.pressure == old panel.pressure
   claim panel.patch == old panel.patch
   claim starts_no_note(old sounds, sounds)
-  claim tells_all(old panel, old sounds, panel, sounds)
+  claim tells_all(channel, old panel, old sounds, panel, sounds)
 
   for pedal in Pedal.all {
     move = journal.pedals[Int(pedal)] else continue
     missed_a_lift = move.lifted_in is some(lifted_in) and lifted_in > gap.last_seen
     if missed_a_lift and is_down(panel.pedal(pedal)) {
-      panel.play(:pedal(pedal, if is_down(move.level) { 0 } else { move.level }), edit sounds)
+      panel.play(
+        channel,
+        :pedal(pedal, if is_down(move.level) { 0 } else { move.level }),
+        edit sounds,
+      )
     }
   }
 
   for pedal in Pedal.all {
     move = journal.pedals[Int(pedal)] else continue
-    if panel.pedal(pedal) != move.level { panel.play(:pedal(pedal, move.level), edit sounds) }
+    if panel.pedal(pedal) != move.level {
+      panel.play(channel, :pedal(pedal, move.level), edit sounds)
+    }
   }
 }
 
-fn set_bend_and_pressure(edit panel: Panel, tone: Tone, edit sounds: List<Event>) {
+fn set_bend_and_pressure(
+  edit panel: Panel,
+  channel: Channel,
+  tone: Tone,
+  edit sounds: List<Event>,
+) {
   claim panel.bend == (tone.bend else old panel.bend)
   claim panel.pressure == (tone.pressure else old panel.pressure)
   claim starts_no_note(old sounds, sounds)
-  claim tells_all(old panel, old sounds, panel, sounds)
+  claim tells_all(channel, old panel, old sounds, panel, sounds)
 
-  if tone.bend is some(bend) and panel.bend != bend { panel.play(:bend(bend), edit sounds) }
+  if tone.bend is some(bend) and panel.bend != bend {
+    panel.play(channel, :bend(bend), edit sounds)
+  }
+
   if tone.pressure is some(level) and panel.pressure != level {
-    panel.play(:pressure(level), edit sounds)
+    panel.play(channel, :pressure(level), edit sounds)
   }
 }
 
-fn start_notes(edit panel: Panel, journal: Journal, gap: Gap, edit sounds: List<Event>) {
+fn start_notes(
+  edit panel: Panel,
+  channel: Channel,
+  journal: Journal,
+  gap: Gap,
+  edit sounds: List<Event>,
+) {
   claim every note: Note {
     panel.held.has(note) == ((old panel).held.has(note) or is_due(note, journal, gap))
   }
 
   claim every event in sounds {
-    if event is :press(note, velocity) {
+    if event.action is :press(note, velocity) {
       (old sounds).has(event)
-        or is_due(note, journal, gap) and velocity == journal.strikes[note].velocity
+        or event.channel == channel
+          and is_due(note, journal, gap)
+          and velocity == journal.strikes[note].velocity
     }
   }
 
-  claim tells_all(old panel, old sounds, panel, sounds)
+  claim tells_all(channel, old panel, old sounds, panel, sounds)
 
   claim panel.knobs == old panel.knobs and panel.pedals == old panel.pedals
   claim panel.bend == old panel.bend and panel.pressure == old panel.pressure
@@ -213,7 +266,7 @@ fn start_notes(edit panel: Panel, journal: Journal, gap: Gap, edit sounds: List<
     was_missed = strike.packet > gap.last_seen and strike.packet > gap.skipped_in[note]
     is_in_time = strike.at <= gap.sent_at and gap.now - strike.at <= gap.lateness_limit
     if was_missed and is_in_time and not gap.superseded.has(note) {
-      panel.play(:press(note, strike.velocity), edit sounds)
+      panel.play(channel, :press(note, strike.velocity), edit sounds)
     }
   }
 }

@@ -23,7 +23,7 @@ pub type Sender {
   bars: ProofOnly<List<Bar>> = proof_only([]),
 }
   claim @history.checkpoint <= @latest and @news_after <= @latest
-  claim @bars.size == @latest and @history.remembers(@bars)
+  claim @bars.size == @latest and @history.remembers(@bars, 1)
   claim if @bars.last() is some(last) { last.at == @latest_sent_at }
   claim @last_played <= min(@latest, @news_after + 1) and is_quiet_after(@last_played, @bars)
 
@@ -78,7 +78,7 @@ pub fn Sender.send(edit self, played: [Event], now: Moment, edit out: List<u8>) 
   }
 
   // Every change in the journal was in an earlier packet, which is why writing it can't panic.
-  proof history.journal_fits(@history, @bars, header)
+  proof history.journal_fits(@history, @bars, 1, header)
   packet.write(header, played, @history.journal, edit out)
   @bars = proof_only(@bars + [Bar { played, at: now }])
   @history.record(played, header)
@@ -103,11 +103,11 @@ pub fn Sender.needs_heartbeat(self) -> Bool {
 // for a dead keyboard. So whenever this is true, send a heartbeat.
 pub fn Sender.needs_keep_alive(self, now: Moment) -> Bool {
   claim result
-    == (not is_at_rest(@bars)
+    == (not is_at_rest(@bars, 1)
       and @bars.last() is some(last)
       and (now - last.at >= 100ms or last.at > now))
 
-  proof history.knows_what_is_down(@history, @bars)
+  proof history.knows_what_is_down(@history, @bars, 1)
 
   // If the clock has been set back, there's no telling how long it has been.
   @history.has_any_down()
@@ -127,8 +127,8 @@ pub fn Sender.confirm(edit self, message: [u8]) fails Damaged | NeverSent | Late
     }
   }
 
-  claim @history.journal.sums_up(@bars, @history.checkpoint) by {
-    history.journal_is_true(@history, @bars)
+  claim @history.journal.sums_up(@bars, 1, @history.checkpoint) by {
+    history.journal_is_true(@history, @bars, 1)
   }
 
   // Nothing else shrinks the journal, or ends the heartbeats.

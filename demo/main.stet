@@ -18,8 +18,8 @@ const keys: List<(Note, Text)> = [(67, "G"), (65, "F"), (64, "E"), (62, "D"), (6
 
 fn played_at(ms: Size) -> List<Event> {
   note = tune.get(ms / beat_ms) else return []
-  if ms % beat_ms == 0 { return [:press(note, 80)] }
-  if ms % beat_ms == beat_ms * 3 / 4 { [:release(note)] } else { [] }
+  if ms % beat_ms == 0 { return [Event(1, :press(note, 80))] }
+  if ms % beat_ms == beat_ms * 3 / 4 { [Event(1, :release(note))] } else { [] }
 }
 
 // A synthesizer that draws a piano roll.
@@ -27,7 +27,7 @@ type Roll { held: Set<Note> = Set(), columns: List<Set<Note>> = [] }
 
 fn Roll.play(edit self, events: [Event]) {
   for event in events {
-    match event {
+    match event.action {
       :press(note, _) => @held.add(note)
       :release(note) => _ = @held.swap_remove(note)
       else => {}

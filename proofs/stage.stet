@@ -15,13 +15,19 @@ spec fn agree(session: Session, start: [Bar], other_session: Session, whole: [Ba
 // The receiver is faithful to the score that it has seen, except that `silence` lets go of things.
 spec fn has_kept_up(receiver: Receiver, seen: [Bar]) -> Bool {
   opaque
-  seen.size == last_seen_of(receiver)
-    and every control: Control { has_kept_up_with(control, receiver, seen) }
+  seen.size == last_seen_of(receiver) and every channel: Channel, control: Control {
+    has_kept_up_with(channel, control, receiver, seen)
+  }
 }
 
-spec fn has_kept_up_with(control: Control, receiver: Receiver, seen: [Bar]) -> Bool {
+spec fn has_kept_up_with(
+  channel: Channel,
+  control: Control,
+  receiver: Receiver,
+  seen: [Bar],
+) -> Bool {
   at = panel_of(receiver).level(control)
-  played = level_in(seen, control)
+  played = level_in(seen, channel, control)
   match control {
     :key(_) => at == 0 or at == played
     :pedal(_) | :bend | :pressure =>
@@ -36,26 +42,26 @@ spec fn remembers_skips(receiver: Receiver, too_late: [Sent]) -> Bool {
   newest = newest_of(receiver)
   (every each in too_late { not is_newer(each, newest) })
     and (every each in too_late {
-      every note: Note {
-        if each.session() == newest.session and each.plays(note) {
+      every channel: Channel, note: Note {
+        if each.session() == newest.session and each.plays(channel, note) {
           each.score.size <= max(last_seen_of(receiver), skipped_of(receiver, note))
         }
       }
     })
-    and every note: Note {
+    and every channel: Channel, note: Note {
       skipped = skipped_of(receiver, note)
-      skipped == 0 or is_among(too_late, newest.session, skipped, note)
+      skipped == 0 or is_among(too_late, newest.session, skipped, channel, note)
     }
 }
 
 proof fn sounds_add_up(before: Panel, after: Panel, heard: [Event], sounds: [Event]) {
-  require before.follows(Panel(), heard), after.follows(before, sounds)
-  claim after.follows(Panel(), heard + sounds)
+  require before.follows(Panel(), heard, 1), after.follows(before, sounds, 1)
+  claim after.follows(Panel(), heard + sounds, 1)
 }
 
 proof fn keeping_up_is_faithful(receiver: Receiver, seen: [Bar], heard: [Event]) {
   require has_kept_up(receiver, seen), not wants_whole_state(receiver)
-  require panel_of(receiver).follows(Panel(), heard)
+  require panel_of(receiver).follows(Panel(), heard, 1)
   claim is_faithful(heard, seen)
 }
 
@@ -90,17 +96,21 @@ spec fn Delivery.is_real(self) -> Bool {
     and has_played(@before, @arrived.contents, @now, @after, @sounds)
 }
 
-spec fn Delivery.is_right_about(self, control: Control) -> Bool {
+spec fn Delivery.is_right_about(self, channel: Channel, control: Control) -> Bool {
   at = panel_of(@after).level(control)
-  has_kept_up_with(control, @after, @arrived.score)
-    and (if is_untouched(control, @before, @arrived) { at == panel_of(@before).level(control) })
-    and if control is :key(note) and is_due(note, @before, @too_late, @arrived, @now) { at == 127 }
+  has_kept_up_with(channel, control, @after, @arrived.score)
+    and (if is_untouched(channel, control, @before, @arrived) {
+      at == panel_of(@before).level(control)
+    })
+    and if control is :key(note) and is_due(channel, note, @before, @too_late, @arrived, @now) {
+      at == 127
+    }
 }
 
 proof fn playing_is_right(delivery: Delivery) {
   require delivery.is_real()
-  claim every control: Control { delivery.is_right_about(control) } by {
-    playing_is_right_about(control, delivery)
+  claim every channel: Channel, control: Control { delivery.is_right_about(channel, control) } by {
+    playing_is_right_about(channel, control, delivery)
   }
 
   claim has_kept_up(delivery.after, delivery.arrived.score)
@@ -108,15 +118,15 @@ proof fn playing_is_right(delivery: Delivery) {
 
 // Either the packet moves the control, or its journal has the last change, or that change was no
 // later than the checkpoint, and so the receiver had it already.
-proof fn playing_is_right_about(control: Control, delivery: Delivery) {
+proof fn playing_is_right_about(channel: Channel, control: Control, delivery: Delivery) {
   require delivery.is_real()
-  claim delivery.is_right_about(control) by { cases control }
+  claim delivery.is_right_about(channel, control) by { cases control }
 
   Delivery { before, seen, arrived, .. } = delivery
-  prove has_kept_up_with(control, before, seen)
-  if control is :key(note) { only_late_presses_are_skipped(note, delivery) }
+  prove has_kept_up_with(channel, control, before, seen)
+  if control is :key(note) { only_late_presses_are_skipped(channel, note, delivery) }
   if arrived.session() == newest_of(before).session {
-    score.quiet_bars_change_nothing(seen, arrived.score[..arrived.score.size - 1], control)
+    score.quiet_bars_change_nothing(seen, arrived.score[..arrived.score.size - 1], channel, control)
   }
 }
 
@@ -127,7 +137,7 @@ proof fn no_late_note_starts(delivery: Delivery) {
   spec arrived = delivery.arrived
   spec now = delivery.now
   claim every sound in delivery.sounds {
-    if sound is :press(note, _) {
+    if sound.action is :press(note, _) {
       arrived.contents.played.has(sound) and not is_past_delay_limit(before, arrived, now)
         or is_missed_in_time(sound, note, before, delivery.too_late, arrived, now)
     }
@@ -135,21 +145,22 @@ proof fn no_late_note_starts(delivery: Delivery) {
 }
 
 // A press that's newer than every late one of its key isn't taken for one of them.
-proof fn only_late_presses_are_skipped(note: Note, delivery: Delivery) {
+proof fn only_late_presses_are_skipped(channel: Channel, note: Note, delivery: Delivery) {
   require delivery.is_real()
 
   spec arrived = delivery.arrived
   spec earlier = arrived.score[..arrived.score.size - 1]
   spec skipped = skipped_of(delivery.before, note)
   claim if arrived.session() == newest_of(delivery.before).session
-      and last_change(earlier, :key(note)) is some(change) {
-    skipped < change.packet or is_among(delivery.too_late, arrived.session(), change.packet, note)
+      and last_change(earlier, channel, :key(note)) is some(change) {
+    skipped < change.packet
+      or is_among(delivery.too_late, arrived.session(), change.packet, channel, note)
   }
 
   if skipped > 0 and arrived.session() == newest_of(delivery.before).session {
     prove skipped <= earlier.size
-      and score.last_event(earlier[skipped - 1].played, :key(note)) is not none
-    score.nothing_follows_last_change(earlier, :key(note), skipped)
+      and score.last_action(earlier[skipped - 1].played, channel, :key(note)) is not none
+    score.nothing_follows_last_change(earlier, channel, :key(note), skipped)
   }
 }
 

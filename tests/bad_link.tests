@@ -1,7 +1,7 @@
 // Plays at random over a bad link, and watches for what a player would complain of. It knows
 // nothing of journals, and only compares a piano at each end.
 
-import notewire { Bend, Event, Level, Note, Pedal, Receiver, Sender }
+import notewire { Action, Bend, Event, Level, Note, Pedal, Receiver, Sender }
 import random
 import ../link { Conditions, Link }
 
@@ -16,7 +16,7 @@ data Piano {
   bend: Bend = 8192,
   pressure: Level = 0,
   // The events that would choose its sound again.
-  sound: List<Event> = [],
+  sound: List<Action> = [],
   pressed_at: Map<Note, Moment> = Map(),
 }
 
@@ -27,7 +27,7 @@ fn Piano.is_at_rest(self) -> Bool {
 }
 
 fn Piano.play(edit self, event: Event, now: Moment) {
-  match event {
+  match event.action {
     :press(note, _) => {
       @held.add(note)
       @ringing.add(note)
@@ -45,8 +45,8 @@ fn Piano.play(edit self, event: Event, now: Moment) {
     :bend(bend) => @bend = bend
     :pressure(level) => @pressure = level
     :program(_) => {
-      bank = [u8(0), 32].filter_map(knob => some(Event.knob(knob, try @knobs.get(knob))))
-      @sound = bank + [event]
+      bank = [u8(0), 32].filter_map(knob => some(Action.knob(knob, try @knobs.get(knob))))
+      @sound = bank + [event.action]
     }
   }
 
@@ -130,11 +130,11 @@ fn Stage.receive(edit self, packet: [u8]) {
   @arrived_at = @now
   sent = copy @sent[index]
   for event in sounds {
-    if event is :press(note, _) and not sent.played.has(event) {
+    if event.action is :press(note, _) and not sent.played.has(event) {
       expect @now - sent.keyboard.pressed_at[note] <= limit
     }
 
-    if event is :press(note, _) and @delay_limit is some(delay_limit) {
+    if event.action is :press(note, _) and @delay_limit is some(delay_limit) {
       expect @now - sent.keyboard.pressed_at[note] <= max(limit, delay_limit)
     }
 
@@ -142,7 +142,9 @@ fn Stage.receive(edit self, packet: [u8]) {
   }
 
   if outcome == :needs_whole_state {
-    expect sounds.all(event => event is :release(_) | :pedal(_, 0) | :bend(8192) | :pressure(0))
+    expect sounds.all(
+      event => event.action is :release(_) | :pedal(_, 0) | :bend(8192) | :pressure(0)
+    )
     @expect_nothing_stuck(sent.keyboard)
     return
   }
@@ -160,7 +162,7 @@ fn Stage.expect_match(self, keyboard: Piano) {
   @expect_nothing_stuck(keyboard)
   expect @synthesizer.pedals == keyboard.pedals
   expect @synthesizer.bend == keyboard.bend and @synthesizer.pressure == keyboard.pressure
-  expect keyboard.sound.all(event => @synthesizer.sound.has(event))
+  expect keyboard.sound.all(action => @synthesizer.sound.has(action))
   expect keyboard.knobs.all((knob, level) => @synthesizer.knobs.get(knob) == level)
 }
 
@@ -190,7 +192,7 @@ fn Stage.suffer(edit self, mishap: Mishap) {
 fn improvise(edit rng: random.Rng) -> Event {
   note = u8(60 + rng.below(8))
   level = u8(rng.below(128))
-  match rng.below(10) {
+  action: Action = match rng.below(10) {
     0 | 1 => :press(note, max(level, 1))
     2 | 3 => :release(note)
     4 => :pedal(Pedal.all[rng.below(3)], level)
@@ -200,6 +202,8 @@ fn improvise(edit rng: random.Rng) -> Event {
     8 => :program(level % 3)
     else => :knob(note, level)
   }
+
+  Event(1, action)
 }
 
 const bad = Conditions {
@@ -220,7 +224,7 @@ test "nothing sticks, and the link goes quiet when the playing stops" (seed: u64
     stage.tick(List.filled_by(rng.below(3), _ => improvise(edit rng)))
   }
 
-  stage.tick([:release(60)])
+  stage.tick([Event(1, :release(60))])
   for _ in 0..1000 { stage.tick([]) }
   expect not stage.sender.needs_heartbeat() and stage.repairs > 0
   stage.expect_match(stage.keyboard)

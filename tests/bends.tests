@@ -1,14 +1,14 @@
-import notewire { Event, Receiver, Sender }
+import notewire { Action, Receiver, Sender }
 import ./rig { Rig, c, e }
 
 test "a bend and a pressure arrive as they were played, however late" {
   var rig = Rig { receiver: Receiver(delay_limit: 10ms) }
   expect rig.receiver.bend() == 8192 and rig.receiver.pressure() == 0
-  played: List<Event> = [:bend(0), :pressure(127), :knob(1, 5), :bend(16_383)]
+  played: List<Action> = [:bend(0), :pressure(127), :knob(1, 5), :bend(16_383)]
   packet = rig.send(played)
   rig.now += each(0s, 1h)
   expect rig.receive(packet) == :in_order
-  expect rig.sounds == played
+  expect rig.sounds() == played
   expect rig.receiver.bend() == 16_383 and rig.receiver.pressure() == 127
 }
 
@@ -30,7 +30,7 @@ test "a bend or a pressure that came back to where it was is left alone" {
 
 test "the least bend or pressure is kept alive, times out, and comes back with the whole state" {
   (down, at_rest) = each(
-    (Event.bend(8191), Event.bend(8192)),
+    (Action.bend(8191), Action.bend(8192)),
     (:bend(8193), :bend(8192)),
     (:pressure(1), :pressure(0)),
   )
@@ -56,10 +56,10 @@ test "silence and a new session both end keys, pedals, bend and pressure, in tha
     rig.sender = Sender(session: 2)
     _ = rig.deliver([])
   } else {
-    rig.receiver.silence(edit rig.sounds)
+    rig.receiver.silence(edit rig.heard)
   }
 
-  expect rig.sounds == [:release(c), :pedal(:soft, 0), :bend(8192), :pressure(0)]
+  expect rig.sounds() == [:release(c), :pedal(:soft, 0), :bend(8192), :pressure(0)]
 }
 
 test "a packet that needs the whole state ends the bend that an old one left" {
@@ -70,7 +70,7 @@ test "a packet that needs the whole state ends the bend that an old one left" {
   rig.receiver = Receiver()
   _ = rig.receive(bent)
   expect rig.receive(rig.send([:press(e, 80)])) == :needs_whole_state
-  expect rig.sounds == [:bend(8192), :pressure(0)]
+  expect rig.sounds() == [:bend(8192), :pressure(0)]
   rig.confirm()
   expect rig.settle() == [:pressure(30), :press(e, 80)]
 }

@@ -1,11 +1,11 @@
-import notewire { Event }
+import notewire { Action }
 import ./rig { Rig, c, e }
 
 test "each kind of event arrives as it was played" {
   var rig = Rig {}
-  played: List<Event> = [:pedal(:soft, 127), :press(127, 1), :knob(127, 0), :release(127)]
+  played: List<Action> = [:pedal(:soft, 127), :press(127, 1), :knob(127, 0), :release(127)]
   expect rig.receive(rig.send(played)) == :in_order
-  expect rig.sounds == played
+  expect rig.sounds() == played
   expect rig.receiver.pedal(:soft) == 127 and rig.receiver.pedal(:sustain) == 0
   expect rig.receiver.knob(127) == 0 and rig.receiver.knob(0) is none
 }
@@ -17,12 +17,12 @@ test "a key's presses and releases alternate, whatever the keyboard sends" {
   expect rig.receiver.is_held(c) and not rig.receiver.is_held(e)
 }
 
-test "a duplicate makes no sound" (played: List<Event>) {
+test "a duplicate makes no sound" (played: List<Action>) {
   var rig = Rig {}
   packet = rig.send(played)
   expect rig.receive(packet) == :in_order
   expect rig.receive(packet) == :stale
-  expect rig.sounds.is_empty()
+  expect rig.sounds().is_empty()
 }
 
 test "a press that its release has overtaken makes no sound" {
@@ -30,7 +30,7 @@ test "a press that its release has overtaken makes no sound" {
   press = rig.send([:press(c, 80)])
   expect rig.deliver([:release(c)]) == []
   expect rig.receive(press) == :stale
-  expect rig.sounds.is_empty() and not rig.receiver.is_held(c)
+  expect rig.sounds().is_empty() and not rig.receiver.is_held(c)
 }
 
 test "a packet with a flipped bit or a missing end is refused, and the good one still plays" {
@@ -46,5 +46,5 @@ test "a packet with a flipped bit or a missing end is refused, and the good one 
   }
 
   expect rig.receive(packet) == :in_order
-  expect rig.sounds == [:press(c, 80)]
+  expect rig.sounds() == [:press(c, 80)]
 }

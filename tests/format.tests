@@ -1,7 +1,7 @@
 // Tests the bytes themselves, including those that no Sender would write.
 
 import crc
-import notewire { Event, Pedal, Receiver }
+import notewire { Action, Pedal, Receiver }
 import random
 import ./rig { Rig, c, e, g }
 
@@ -34,7 +34,7 @@ test "the format, worked by hand" {
   var rig = before_third()
   expect rig.send([:press(g, 70), :pedal(:soft, 5)]) == sealed(third)
   expect rig.receive(sealed(third)) == :repaired
-  expect rig.sounds == [
+  expect rig.sounds() == [
     :release(c),
     :knob(7, 99),
     :pedal(:sustain, 0),
@@ -53,7 +53,7 @@ test "a long session of keys, pedals and knobs keeps its bytes" {
   for _ in 0..3000 {
     rig.now += rng.below(30_000) * 1us
     packet = rig.send(List.filled_by(rng.below(4), _ => match rng.below(4) {
-      0 => Event.press(u8(rng.below(128)), u8(1 + rng.below(127)))
+      0 => Action.press(u8(rng.below(128)), u8(1 + rng.below(127)))
       1 => :release(u8(rng.below(128)))
       2 => :pedal(Pedal.all[rng.below(3)], u8(rng.below(128)))
       else => :knob(u8(rng.below(128)), u8(rng.below(128)))
@@ -76,7 +76,7 @@ fn expect_malformed(bytes: [u8]) {
   var rig = before_third()
   before = rig.receiver
   expect rig.receive(sealed(bytes)) fails :malformed
-  expect rig.sounds.is_empty() and rig.receiver == before
+  expect rig.sounds().is_empty() and rig.receiver == before
 }
 
 test "a packet that ends early or late is refused whole" {
@@ -134,7 +134,7 @@ test "no bytes with a good checksum crash either end" (changes: List<(u8, u8)>, 
   for (at, byte) in changes { bytes[Int(at) % bytes.size] = byte }
   before = rig.receiver
   _ = rig.receive(sealed(bytes + tail)) catch _ {
-    expect rig.sounds.is_empty() and rig.receiver == before
+    expect rig.sounds().is_empty() and rig.receiver == before
   }
 
   rig.sender.confirm(sealed(concat([[0xf5], tail]))) catch _ {}
@@ -142,15 +142,15 @@ test "no bytes with a good checksum crash either end" (changes: List<(u8, u8)>, 
 
 test "a full journal fits in one datagram after an hour's outage, and is all repaired" {
   var rig = Rig { receiver: Receiver(lateness_limit: 1h) }
-  knobs = List.filled_by(128, i => Event.knob(u8(i), u8(127 - i)))
-  pedals = Pedal.all.map(pedal => Event.pedal(pedal, 127))
-  presses = List.filled_by(128, i => Event.press(u8(i), u8(max(i, 1))))
-  rig.lose(pedals + Pedal.all.map(pedal => Event.pedal(pedal, 0)) + knobs + pedals + presses)
+  knobs = List.filled_by(128, i => Action.knob(u8(i), u8(127 - i)))
+  pedals = Pedal.all.map(pedal => Action.pedal(pedal, 127))
+  presses = List.filled_by(128, i => Action.press(u8(i), u8(max(i, 1))))
+  rig.lose(pedals + Pedal.all.map(pedal => Action.pedal(pedal, 0)) + knobs + pedals + presses)
   for _ in 0..20_000 { rig.lose([]) }
   rig.now += 1h
 
   packet = rig.send([])
   expect packet.size <= 1400
   expect rig.receive(packet) == :repaired
-  expect rig.sounds == knobs + pedals + presses
+  expect rig.sounds() == knobs + pedals + presses
 }

@@ -7,7 +7,7 @@ test "a lost release is made up by the next packet, however late that is" {
   rig.lose([:release(c)])
   rig.now += each(0s, 1000h)
   expect rig.receive(rig.send([:press(g, 70)])) == :repaired
-  expect rig.sounds == [:release(c), :press(g, 70)]
+  expect rig.sounds() == [:release(c), :press(g, 70)]
 }
 
 test "a missed note is started up to its limit, and not after" {
@@ -25,7 +25,7 @@ test "time on the link counts toward lateness" {
   packet = rig.send([:press(e, 90)])
   rig.now += 41ms
   expect rig.receive(packet) == :repaired
-  expect rig.sounds == [:press(e, 90)]
+  expect rig.sounds() == [:press(e, 90)]
 }
 
 test "a receiver whose clock is slow doesn't start a note that was late when it was sent" {
@@ -35,7 +35,7 @@ test "a receiver whose clock is slow doesn't start a note that was late when it 
   packet = rig.send([])
   rig.now -= 1h
   expect rig.receive(packet) == :repaired
-  expect rig.sounds.is_empty()
+  expect rig.sounds().is_empty()
 }
 
 test "lateness is exact between the ends of time" {
@@ -100,7 +100,7 @@ test "a missed note from before the clock was set back isn't started, but ends t
   rig.lose([:release(c), :press(c, 80)])
   rig.now = Moment.from_ms(50_000)
   expect rig.receive(rig.send([])) == :repaired
-  expect rig.sounds == [:release(c)]
+  expect rig.sounds() == [:release(c)]
 }
 
 test "a missed note may be dated with the packet that reports it, and not after" {
@@ -114,5 +114,5 @@ test "a missed note may be dated with the packet that reports it, and not after"
   // It's the packet's date that counts, even if both presses are in the past when it arrives.
   rig.now += each(0ms, 10ms)
   _ = rig.receive(packet)
-  expect rig.sounds == [:press(e, 80)]
+  expect rig.sounds() == [:press(e, 80)]
 }

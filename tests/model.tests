@@ -1,48 +1,48 @@
 // Compares the package with a plain version that needs no journal, since it can read the lost
 // packets themselves.
 
-import notewire { Bend, Event, Knob, Level, Note, Pedal, Program, Receiver }
+import notewire { Bend, Action, Knob, Level, Note, Pedal, Program, Receiver }
 import random
 import ./rig { Rig }
 
 const limit = 30ms
 
-data Sent { played: List<Event>, at: Moment }
+data Sent { played: List<Action>, at: Moment }
 
 data Model {
   delay_limit: Duration?,
   sent: List<Sent> = [],
   processed: Size = 0,
   // Everything that the synthesizer has been told.
-  heard: List<Event> = [],
+  heard: List<Action> = [],
 }
 
-fn key_of(event: Event) -> Note? {
+fn key_of(event: Action) -> Note? {
   if event is :press(note, _) | :release(note) { note } else { none }
 }
 
-fn is_held(events: [Event], note: Note) -> Bool {
+fn is_held(events: [Action], note: Note) -> Bool {
   events.last_where(event => key_of(event) == note) is some(:press(_, _))
 }
 
-fn knob_levels(events: [Event], knob: Knob) -> List<Level> {
+fn knob_levels(events: [Action], knob: Knob) -> List<Level> {
   events.filter_map(event => if event is :knob(k, level) and k == knob { level } else { none })
 }
 
-fn pedal_levels(events: [Event], pedal: Pedal) -> List<Level> {
+fn pedal_levels(events: [Action], pedal: Pedal) -> List<Level> {
   events.filter_map(event => if event is :pedal(p, level) and p == pedal { level } else { none })
 }
 
-fn last_bend(events: [Event]) -> Bend? {
+fn last_bend(events: [Action]) -> Bend? {
   events.filter_map(event => if event is :bend(bend) { bend } else { none }).last()
 }
 
-fn last_pressure(events: [Event]) -> Level? {
+fn last_pressure(events: [Action]) -> Level? {
   events.filter_map(event => if event is :pressure(level) { level } else { none }).last()
 }
 
 // The last program, and each bank knob that had been turned before it, with its level then.
-fn last_sound(events: [Event]) -> (Program, List<(Knob, Level)>)? {
+fn last_sound(events: [Action]) -> (Program, List<(Knob, Level)>)? {
   at = try events.find_last_where(event => event is :program(_))
   :program(program) = events[at] else panic("it was just found")
   (
@@ -51,7 +51,7 @@ fn last_sound(events: [Event]) -> (Program, List<(Knob, Level)>)? {
   )
 }
 
-fn Model.receive(edit self, index: Size, now: Moment) -> List<Event> {
+fn Model.receive(edit self, index: Size, now: Moment) -> List<Action> {
   if index < @processed { return [] }
   start = @heard.size
   own = copy @sent[index].played
@@ -67,7 +67,7 @@ fn Model.receive(edit self, index: Size, now: Moment) -> List<Event> {
   copy @heard[start..]
 }
 
-fn Model.correct(edit self, lost: [Sent], own: [Event], reported_at: Moment, now: Moment) {
+fn Model.correct(edit self, lost: [Sent], own: [Action], reported_at: Moment, now: Moment) {
   missed = lost.flat_map(sent => sent.played)
   var notes = missed.filter_map(key_of).sorted()
   notes.dedup()
@@ -156,7 +156,7 @@ type Step =
   | wait
   | set_clock_back
 
-fn Move.event(self) -> Event {
+fn Move.event(self) -> Action {
   match self {
     :press(note, velocity) => :press(note.value, max(velocity.value, 1))
     :release(note) => :release(note.value)
@@ -186,7 +186,7 @@ fn check_steps(steps: [Step]) {
         outcome = rig.receive(packets[index])
         expect (outcome == :stale) == (index < model.processed)
         expect (outcome == :in_order) == (index == model.processed)
-        expect rig.sounds == model.receive(index, rig.now)
+        expect rig.sounds() == model.receive(index, rig.now)
       }
       :write_confirmation => confirmations.push(rig.confirmation())
       :deliver_confirmation(pick) => if not confirmations.is_empty() {

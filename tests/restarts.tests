@@ -30,7 +30,7 @@ test "packets and confirmations from before a restart do nothing" {
   rig.sender.confirm(old_confirmation)
   expect rig.deliver([]) == [:release(c), :knob(1, 5)]
   expect rig.receive(old_packet) == :earlier_session
-  expect rig.sounds.is_empty()
+  expect rig.sounds().is_empty()
 }
 
 test "a keyboard that has been replaced refuses its successor's confirmations, and is unchanged" {
@@ -38,7 +38,7 @@ test "a keyboard that has been replaced refuses its successor's confirmations, a
   _ = rig.deliver([:press(c, 80)])
   _ = successor.deliver([])
   asks_for_whole_state = each(false, true)
-  if asks_for_whole_state { successor.receiver.silence(edit successor.sounds) }
+  if asks_for_whole_state { successor.receiver.silence(edit successor.heard) }
   expect rig.sender.confirm(successor.confirmation()) fails LaterSession { session: 2 }
   expect rig.journal_size() > 0 and rig.sender.needs_heartbeat()
 
@@ -55,7 +55,7 @@ test "a receiver that joins late asks for what has left the journal" {
 
   rig.receiver = Receiver()
   expect rig.receive(rig.send([:press(e, 80)])) == :needs_whole_state
-  expect rig.sounds.is_empty()
+  expect rig.sounds().is_empty()
   rig.confirm()
   expect rig.deliver([]) == [:knob(7, 99), :pedal(:sustain, 127), :press(e, 80)]
   rig.confirm()
@@ -85,8 +85,8 @@ test "a silenced receiver gets its pedals back, and still ignores duplicates" {
   _ = rig.receive(packet)
   rig.confirm()
 
-  rig.receiver.silence(edit rig.sounds)
-  expect rig.sounds == [:release(c), :pedal(:sustain, 0)]
+  rig.receiver.silence(edit rig.heard)
+  expect rig.sounds() == [:release(c), :pedal(:sustain, 0)]
   expect rig.receive(packet) == :stale
   rig.confirm()
   expect rig.deliver([]) == [:pedal(:sustain, 127)]
@@ -127,7 +127,7 @@ test "a late confirmation from before the restart doesn't call that off" {
 test "a newer packet ends that note, though no confirmation gets through" {
   var rig = with_old_press_played(keyboard_restarts: each(false, true))
   expect rig.receive(rig.send([:release(c)])) == :needs_whole_state
-  expect rig.sounds == [:release(c), :pedal(:sustain, 0)]
+  expect rig.sounds() == [:release(c), :pedal(:sustain, 0)]
 
   rig.confirm()
   expect rig.settle() == []
@@ -138,14 +138,14 @@ test "a packet that was dropped still outdates its duplicates, and the packets t
   _ = rig.deliver([])
   overtaken = rig.send([:press(c, 80)])
   rig.confirm()
-  if each(false, true) { rig.receiver = Receiver() } else { rig.receiver.silence(edit rig.sounds) }
+  if each(false, true) { rig.receiver = Receiver() } else { rig.receiver.silence(edit rig.heard) }
   dropped = rig.send([:release(c), :press(e, 80)])
   expect rig.receive(dropped) == :needs_whole_state
 
   rig.now += 5s
   for packet in [overtaken, dropped] {
     outcome = rig.receive(packet)
-    expect rig.sounds == [] and outcome == :stale
+    expect rig.sounds() == [] and outcome == :stale
   }
 
   rig.confirm()
@@ -160,7 +160,7 @@ test "a spare keyboard with a lower number is told which session is ahead of it"
   expect rig.confirm() fails LaterSession { session: 9 }
 
   var silenced = copy rig
-  silenced.receiver.silence(edit silenced.sounds)
+  silenced.receiver.silence(edit silenced.heard)
   expect silenced.confirm() fails LaterSession { session: 9 }
 
   rig.sender = Sender(session: 10)

@@ -1,6 +1,7 @@
-// Two ends of a link, for tests that carry each packet by hand.
+// Two ends of a link, for tests that carry each packet by hand. The calls that take or return
+// actions are for tests of channel 1 alone.
 
-import notewire { Event, Outcome, Receiver, Sender }
+import notewire { Action, Channel, Event, Outcome, Receiver, Sender }
 
 pub const c = 60
 pub const e = 64
@@ -10,32 +11,44 @@ pub data Rig {
   sender: Sender = Sender(session: 1),
   receiver: Receiver = Receiver(),
   now: Moment = Moment.epoch(),
-  sounds: List<Event> = [],
+  heard: List<Event> = [],
 }
 
-pub fn Rig.send(edit self, played: [Event]) -> List<u8> {
+pub fn on(channel: Channel, actions: [Action]) -> List<Event> {
+  actions.map(action => Event(channel, action))
+}
+
+// Returns what the synthesizer was last told.
+pub fn Rig.sounds(self) -> List<Action> {
+  expect @heard.all(event => event.channel == 1)
+  @heard.map(event => event.action)
+}
+
+pub fn Rig.send(edit self, played: [Action]) -> List<u8> { @send_events(on(1, played)) }
+
+pub fn Rig.send_events(edit self, played: [Event]) -> List<u8> {
   var packet = List<u8>()
   @sender.send(played, @now, edit packet)
   packet
 }
 
 pub fn Rig.receive(edit self, packet: [u8]) -> Outcome {
-  @receiver.receive(packet, @now, edit @sounds)
+  @receiver.receive(packet, @now, edit @heard)
 }
 
-pub fn Rig.lose(edit self, played: [Event]) { _ = @send(played) }
+pub fn Rig.lose(edit self, played: [Action]) { _ = @send(played) }
 
 // Sends a packet that arrives, and returns what the synthesizer is told.
-pub fn Rig.deliver(edit self, played: [Event]) -> List<Event> {
+pub fn Rig.deliver(edit self, played: [Action]) -> List<Action> {
   _ = @receive(@send(played))
-  @sounds
+  @sounds()
 }
 
 // Sets the clock, and returns what the synthesizer is told when the timeout is checked.
-pub fn Rig.check_timeout_at(edit self, ms: u32) -> List<Event> {
+pub fn Rig.check_timeout_at(edit self, ms: u32) -> List<Action> {
   @now = Moment.from_ms(ms)
-  @receiver.check_timeout(@now, edit @sounds)
-  @sounds
+  @receiver.check_timeout(@now, edit @heard)
+  @sounds()
 }
 
 pub fn Rig.confirmation(self) -> List<u8> {
@@ -47,8 +60,8 @@ pub fn Rig.confirmation(self) -> List<u8> {
 pub fn Rig.confirm(edit self) { @sender.confirm(@confirmation()) }
 
 // Sends the heartbeats that are needed over a good link, and returns what the synthesizer is told.
-pub fn Rig.settle(edit self) -> List<Event> {
-  var heard = List<Event>()
+pub fn Rig.settle(edit self) -> List<Action> {
+  var heard = List<Action>()
   for _ in 0..2 {
     if not @sender.needs_heartbeat() { break }
     heard.append(@deliver([]))

@@ -1,4 +1,4 @@
-import notewire { Event, Receiver, Sender }
+import notewire { Action, Receiver, Sender }
 import ./rig { Rig, c }
 
 test "a program arrives however late, and stays through silence and a new session" {
@@ -7,11 +7,11 @@ test "a program arrives however late, and stays through silence and a new sessio
   packet = rig.send([:program(127), :program(0), :program(0)])
   rig.now += 1h
   _ = rig.receive(packet)
-  expect rig.sounds == [:program(127), :program(0), :program(0)]
+  expect rig.sounds() == [:program(127), :program(0), :program(0)]
   expect not rig.sender.needs_keep_alive(rig.now)
 
-  rig.receiver.silence(edit rig.sounds)
-  expect rig.sounds == []
+  rig.receiver.silence(edit rig.heard)
+  expect rig.sounds() == []
   rig.sender = Sender(session: 2)
   expect rig.deliver([]) == [] and rig.receiver.program() == 0
 }
@@ -21,7 +21,7 @@ test "a lost sound is set with the bank that it was chosen in, and only if it di
   _ = rig.deliver([:knob(0, 1), :program(5)])
   rig.confirm()
   rig.now = Moment.from_ms(10)
-  change: List<Event> = [:knob(0, 2), :program(5), :knob(0, 3)]
+  change: List<Action> = [:knob(0, 2), :program(5), :knob(0, 3)]
   rig.lose([:press(c, 100), :pressure(30), :bend(9000), :knob(7, 90)] + change)
   rig.now = Moment.from_ms(20)
   expect rig.deliver([]) == change + [:knob(7, 90), :bend(9000), :pressure(30), :press(c, 100)]
@@ -71,7 +71,7 @@ test "a bank knob that only an earlier session turned is ignored" {
 
 test "the whole state gives a restarted synthesizer its sound, and then its bank knobs" {
   var rig = Rig {}
-  played: List<Event> = [:knob(0, 1), :knob(32, 2), :program(5), :knob(0, 3), :knob(32, 4)]
+  played: List<Action> = [:knob(0, 1), :knob(32, 2), :program(5), :knob(0, 3), :knob(32, 4)]
   _ = rig.deliver(played)
   rig.confirm()
   rig.receiver = Receiver()

@@ -6,19 +6,19 @@ test "a packet that's past the delay limit starts no note, and does all the rest
   in_time = rig.send([:press(c, 80)])
   rig.now = Moment.from_ms(200)
   _ = rig.receive(in_time)
-  expect rig.sounds == [:press(c, 80)]
+  expect rig.sounds() == [:press(c, 80)]
 
   rig.now = Moment.from_ms(300)
   late = rig.send([:press(c, 80), :press(e, 80), :pedal(:sustain, 127), :knob(1, 5)])
   rig.now = Moment.from_ms(501)
   expect rig.receive(late) == :in_order
-  expect rig.sounds == [:release(c), :pedal(:sustain, 127), :knob(1, 5)]
+  expect rig.sounds() == [:release(c), :pedal(:sustain, 127), :knob(1, 5)]
 
   rig.now = Moment.from_ms(502)
   rig.lose([])
   rig.now = Moment.from_ms(503)
   expect rig.receive(rig.send([])) == :repaired
-  expect rig.sounds == []
+  expect rig.sounds() == []
 }
 
 test "there's no delay limit unless it's given" {
@@ -26,7 +26,7 @@ test "there's no delay limit unless it's given" {
   packet = rig.send([:press(c, 80)])
   rig.now += 5s
   _ = rig.receive(packet)
-  expect rig.sounds == [:press(c, 80)]
+  expect rig.sounds() == [:press(c, 80)]
 }
 
 test "a late packet still repairs, by the limit for missed notes, and is confirmed" {
@@ -36,7 +36,7 @@ test "a late packet still repairs, by the limit for missed notes, and is confirm
   late = rig.send([:press(e, 80), :release(g)])
   rig.now += 11ms
   expect rig.receive(late) == :repaired
-  expect rig.sounds == [:press(c, 80), :release(g)]
+  expect rig.sounds() == [:press(c, 80), :release(g)]
   rig.confirm()
   expect not rig.sender.needs_heartbeat()
 

@@ -17,7 +17,7 @@ test "a keyboard that dies in the middle of a chord is silenced, and can come ba
   rig.confirm()
   rig.now = Moment.from_ms(1500)
   expect rig.receive(rig.send([])) == :repaired
-  expect rig.sounds == [:pedal(:sustain, 127)] and not rig.receiver.is_held(c)
+  expect rig.sounds() == [:pedal(:sustain, 127)] and not rig.receiver.is_held(c)
 }
 
 test "one keep-alive in five holds a note, and a rest needs none" {
@@ -37,7 +37,7 @@ test "one keep-alive in five holds a note, and a rest needs none" {
   expect rig.check_timeout_at(120_000) == []
   expect not rig.sender.needs_keep_alive(rig.now)
   expect rig.receive(rig.send([:press(62, 80)])) == :in_order
-  expect rig.sounds == [:press(62, 80)]
+  expect rig.sounds() == [:press(62, 80)]
 }
 
 test "a duplicate, a damaged packet and an earlier session's don't restart the wait" {
