@@ -11,10 +11,11 @@ part proofs/stage
 import ./core/confirmation { Confirmation }
 import ./core/events { Channel, Event, Note }
 import ./core/packet { Contents, Session }
-import ./core/panel { Panel, starts_no_note }
+import ./core/panel { starts_no_note }
+import ./core/panels { Panels }
 import ./core/receiver {
   Outcome, Receiver, arrival_of, delay_limit_of, has_dropped, has_played, last_seen_by,
-  last_seen_of, limit_of, newest_of, outcome_of, panel_of, skipped_of, timeout_of,
+  last_seen_of, limit_of, newest_of, outcome_of, panels_of, skipped_of, timeout_of,
   wants_whole_state,
 }
 import ./core/score { Bar, Control, change_after, last_change, level_after, level_in, rest_of }
@@ -37,7 +38,7 @@ pub type Stage {
   seen: ProofOnly<List<Bar>> = proof_only([]),
 }
   // The receiver's record is true of the synthesizer, and of what it has seen of the score.
-  claim panel_of(@receiver).follows(Panel(), @heard, 1)
+  claim panels_of(@receiver).follows(Panels {}, @heard)
   claim has_kept_up(@receiver, @seen)
   claim arrival_of(@receiver) == @arrived_at
   claim remembers_skips(@receiver, @too_late)
@@ -286,7 +287,7 @@ pub fn Stage.deliver(edit self, index: Size, now: Moment) -> Outcome {
   spec before = @receiver
   var receiver = @receiver, sounds = List<Event>()
   outcome = receiver.receive(@sent[index].bytes, now, edit sounds)
-  proof sounds_add_up(panel_of(before), panel_of(receiver), @heard, sounds)
+  proof sounds_add_up(panels_of(before), panels_of(receiver), @heard, sounds)
   @heard.extend(sounds)
   @receiver = receiver
   spec too_late = @too_late
@@ -400,7 +401,7 @@ pub fn Stage.silence(edit self) {
   spec before = @receiver
   var sounds = List<Event>()
   @receiver.silence(edit sounds)
-  proof sounds_add_up(panel_of(before), panel_of(@receiver), @heard, sounds)
+  proof sounds_add_up(panels_of(before), panels_of(@receiver), @heard, sounds)
   @heard.extend(sounds)
 }
 
@@ -417,7 +418,7 @@ pub fn Stage.check_timeout(edit self, now: Moment) {
   spec before = @receiver
   var sounds = List<Event>()
   @receiver.check_timeout(now, edit sounds)
-  proof sounds_add_up(panel_of(before), panel_of(@receiver), @heard, sounds)
+  proof sounds_add_up(panels_of(before), panels_of(@receiver), @heard, sounds)
   @heard.extend(sounds)
 }
 

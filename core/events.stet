@@ -1,7 +1,9 @@
 // What a player does, with MIDI's ranges.
 
+pub const channel_count = 16
+
 // Each channel has its own keys and controls.
-pub type Channel = u8 where 1 <= it <= 1
+pub type Channel = u8 where 1 <= it <= channel_count
 
 // A key's number. Middle C is 60.
 pub type Note = u8 where it <= 127
@@ -42,7 +44,7 @@ pub data Event { channel: Channel, action: Action }
 
 pub fn Event.new(channel: Channel, action: Action) -> Event { Event { channel, action } }
 
-// An event takes a label and two bytes:
+// An event takes a label and two bytes. The label's low four bits are the channel, less 1:
 //
 //             label  first          second
 //   press     0x00   0 note         0 velocity
@@ -67,20 +69,22 @@ pub fn encode(event: Event) -> (u8, u8) {
 }
 
 pub fn label_of(event: Event) -> u8 {
-  match event.action {
+  kind: u8 = match event.action {
     :press(_, _) | :release(_) | :knob(_, _) | :pedal(_, _) => 0x00
     :bend(_) => 0x10
     :pressure(_) => 0x20
     :program(_) => 0x30
   }
+
+  kind + (event.channel - 1)
 }
 
 pub fn decode(label: u8, first: u8, second: u8) -> Event? {
-  Event(1, try decode_action(label, first, second))
+  Event(label % 16 + 1, try decode_action(label - label % 16, first, second))
 }
 
-fn decode_action(label: u8, first: u8, second: u8) -> Action? {
-  match label {
+fn decode_action(kind: u8, first: u8, second: u8) -> Action? {
+  match kind {
     0x00 if first < 128 => {
       if second >= 128 { return none }
       if second == 0 { :release(first) } else { :press(first, second) }

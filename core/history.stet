@@ -1,5 +1,5 @@
-// The sender's journal, and what it takes to trim it or start it over: the packet in which each
-// control last changed.
+// The sender's journal of one channel, and what it takes to trim it or start it over: the packet in
+// which each control last changed.
 
 import ./bitmap { Bitmap, Member }
 import ./events { Action, Bend, Channel, Event, Knob, Level, Note, Pedal, center, is_down }
@@ -119,6 +119,26 @@ pub spec fn History.knows_same_as(self, other: History) -> Bool {
     and @selection() == other.selection()
 }
 
+// Whether it knows what `before` did, and what these events of a later packet do to the channel.
+pub spec fn History.adds(
+  self,
+  played: [Event],
+  channel: Channel,
+  header: Header,
+  before: History,
+) -> Bool {
+  (every control: Control {
+    @last_change(control)
+      == if score.last_action(played, channel, control) is some(action) {
+        some(score.change(action, header.sequence, header.sent_at))
+      } else {
+        before.last_change(control)
+      }
+  })
+    and (if before.has_no_lift_after(header.sequence) { @has_no_lift_after(header.sequence) })
+    and @selection() == score.selection_after(played, channel, before.selection())
+}
+
 pub spec fn History.has_no_lift_after(self, packet: Int) -> Bool {
   every i in 0..3 { @pedals[i].lifted_in <= packet }
 }
@@ -143,10 +163,11 @@ pub proof fn knows_what_is_down(history: History, played: [Bar], channel: Channe
   claim history.has_any_down() == not score.is_at_rest(played, channel)
 }
 
-pub fn History.new() -> History {
-  claim (every channel: Channel { result.remembers([], channel) }) and result.checkpoint == 0
+pub fn History.new(checkpoint: Sequence) -> History {
+  claim (every channel: Channel { result.remembers([], channel) })
+    and result.checkpoint == checkpoint
 
-  History {}
+  History { checkpoint }
 }
 
 pub fn History.has_any_down(self) -> Bool {
@@ -170,26 +191,8 @@ fn History.knob(self, knob: Knob) -> Level? {
   if @knob_changed_in[knob] > 0 { @journal.knobs[knob] } else { none }
 }
 
-// Adds the events of the next packet.
-pub fn History.record(edit self, played: [Event], header: Header) {
-  require header.sequence > @checkpoint
-  claim @checkpoint == old @checkpoint
-  claim every control: Control {
-    @last_change(control)
-      == if score.last_action(played, 1, control) is some(action) {
-        some(score.change(action, header.sequence, header.sent_at))
-      } else {
-        (old self).last_change(control)
-      }
-  }
-
-  claim if (old self).has_no_lift_after(header.sequence) { @has_no_lift_after(header.sequence) }
-  claim @selection() == score.selection_after(played, 1, (old self).selection())
-
-  for event in played { @record_action(event.action, header) }
-}
-
-fn History.record_action(edit self, action: Action, header: Header) {
+// Adds an action of the next packet.
+pub fn History.record(edit self, action: Action, header: Header) {
   require header.sequence > @checkpoint
   claim @checkpoint == old @checkpoint
   claim every control: Control {

@@ -1,4 +1,4 @@
-// What has changed on the keyboard after the last confirmed packet, and before the one that carries
+// What has changed on one channel after the last confirmed packet, and before the one that carries
 // it. It has only the latest change to each control, so it can't grow without limit.
 //
 // It's written as a byte of flags, and then the chapters that the flags name:
@@ -42,6 +42,8 @@ pub data Journal {
   pedals: [PedalMove?; 3] = [none; 3],
   tone: Tone = Tone {},
 }
+
+pub fn Journal.is_empty(self) -> Bool { @flags() == 0 }
 
 const released_flag: u8 = 0b001
 const pressed_flag: u8 = 0b010
@@ -141,23 +143,24 @@ pub fn Journal.write(self, header: Header, edit out: List<u8>) {
   @tone.write(edit out)
 }
 
-pub fn read(bytes: [u8], header: Header) -> Journal fails Damaged {
+pub fn read(edit input: Cursor, header: Header) -> Journal fails Damaged {
   claim every written: Journal {
-    if written.fits(header) and bytes == written.bytes(header) {
-      succeeds and result.says_same_as(written)
+    if written.fits(header) and (old input.rest).starts_with(written.bytes(header)) {
+      succeeds
+        and result.says_same_as(written)
+        and old input.rest == written.bytes(header) + input.rest
     }
   }
 
-  var input = cursor.new(bytes), journal = Journal {}
+  var journal = Journal {}
   journal.read_chapters(edit input, header) catch cursor.Error(_) { fail :malformed }
-  if not input.is_at_end() { fail :malformed }
   journal
 }
 
 fn Journal.read_chapters(edit self, edit input: Cursor, header: Header) {
   claim every written: Journal {
-    if written.fits(header) and old input.rest == written.bytes(header) {
-      succeeds and @says_same_as(written) and input.rest.size == 0
+    if written.fits(header) and (old input.rest).starts_with(written.bytes(header)) {
+      succeeds and @says_same_as(written) and old input.rest == written.bytes(header) + input.rest
     }
   }
 

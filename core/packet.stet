@@ -7,16 +7,18 @@
 //   varint    number of events
 //   2 each    the events (events.stet)
 //   1 each    their labels, if its kind is `labeled_packet`
-//   the rest  the journal (journal.stet)
+//   the rest  the journals (journals.stet)
 //
 // If every label is 0, they're left out, and its kind is `packet`.
 
 import cursor { Cursor }
 import leb128
 import ./bitmap { Bitmap }
-import ./events { Channel, Event, Note }
+import ./events { Channel, Event, Note, channel_count }
 import ./frame { Damaged, Kind }
+import ./history { History }
 import ./journal { Journal }
+import ./journals { Journals, journal_of }
 import ./score { Bar, last_action }
 
 // Packets are numbered from 1, so 0 stands for none. At a million a second, the numbers last for
@@ -43,18 +45,20 @@ pub type Packet {
 }
 
 // What a sender puts in a packet.
-pub data Contents { header: Header, played: List<Event>, journal: Journal }
+pub data Contents { header: Header, played: List<Event>, journals: List<Journal> }
 
-// Whether it has the score's last events, and a true journal of those before them.
+// Whether it has the score's last events, and true journals of those before them.
 pub spec fn Contents.ends(self, score: [Bar]) -> Bool {
   @header.sequence == score.size
     and score.last() == Bar { played: @played, at: @header.sent_at }
-    and @journal.sums_up(score[..score.size - 1], 1, @header.checkpoint)
-    and @journal.fits(@header)
+    and (every channel: Channel {
+      journal_of(@journals, channel).sums_up(score[..score.size - 1], channel, @header.checkpoint)
+    })
+    and journals.fit(@journals, @header)
 }
 
 pub spec fn Contents.is_written_in(self, message: [u8]) -> Bool {
-  message == @bytes() and @journal.fits(@header)
+  message == @bytes() and journals.fit(@journals, @header)
 }
 
 pub spec fn Contents.bytes(self) -> List<u8> {
@@ -63,7 +67,10 @@ pub spec fn Contents.bytes(self) -> List<u8> {
 }
 
 spec fn Contents.body(self) -> List<u8> {
-  @header.bytes() + events_bytes(@played) + labels_bytes(@played) + @journal.bytes(@header)
+  @header.bytes()
+    + events_bytes(@played)
+    + labels_bytes(@played)
+    + journals.bytes(@journals, @header)
 }
 
 // Whether this is what was written.
@@ -71,19 +78,20 @@ pub spec fn Packet.has(self, written: Contents) -> Bool {
   @header == written.header
     and @event_bytes == written.played.flat_map(event_bytes)
     and @labels == labels_bytes(written.played)
-    and @journal_bytes == written.journal.bytes(@header)
+    and @journal_bytes == journals.bytes(written.journals, @header)
 }
 
-pub fn write(header: Header, played: [Event], changes: Journal, edit out: List<u8>) {
-  proved require changes.fits(header)
-  claim out == Contents { header, played, journal: changes }.bytes()
+pub fn write(header: Header, played: [Event], histories: [History], edit out: List<u8>) {
+  spec changes = histories.map(each => each.journal)
+  proved require 1 <= histories.size <= channel_count and journals.fit(changes, header)
+  claim out == Contents { header, played, journals: changes }.bytes()
 
   is_labeled = played.any(event => events.label_of(event) != 0)
   frame.begin(kind_for(is_labeled), edit out)
   header.write(edit out)
   write_events(played, edit out)
   if is_labeled { write_labels(played, edit out) }
-  changes.write(header, edit out)
+  journals.write(histories, header, edit out)
   frame.seal(edit out)
 }
 
@@ -124,15 +132,7 @@ fn read_fields(body: [u8], is_labeled: Bool) -> Packet {
   Packet { header, event_bytes, labels, journal_bytes: input.rest }
 }
 
-pub fn Packet.journal(self) -> Journal fails Damaged {
-  claim every written: Contents {
-    if @has(written) and written.journal.fits(@header) {
-      succeeds and result.says_same_as(written.journal)
-    }
-  }
-
-  journal.read(@journal_bytes, @header)
-}
+pub fn Packet.journals(self) -> Journals fails Damaged { journals.read(@journal_bytes, @header) }
 
 // ## The header
 

@@ -2,10 +2,12 @@
 
 import ./bitmap { Bitmap }
 import ./confirmation { Confirmation }
-import ./events { Action, Bend, Event, Knob, Level, Note, Pedal, Program }
+import ./events { Action, Bend, Channel, Event, Knob, Level, Note, Pedal, Program, channel_count }
 import ./frame { Damaged }
+import ./journals { Journals, journal_of }
 import ./packet { Contents, Header, Packet, Sequence, Session }
-import ./panel { Panel, starts_no_note, tells_all }
+import ./panel { starts_no_note }
+import ./panels { Panels, tells_all }
 import ./repair { Gap }
 import ./score { Control, Selection, last_action, level_after, rest_of, selection_after }
 
@@ -22,6 +24,11 @@ pub type Outcome =
   // sounds only end whatever was held. Its next confirmation asks the sender for the rest.
   | needs_whole_state
 
+// A packet's number for each key of each channel.
+type Skips = [[Sequence; 128]; channel_count]
+
+const no_skips: Skips = [[0; 128]; channel_count]
+
 pub type Receiver {
   lateness_limit: Duration,
   timeout: Duration,
@@ -35,8 +42,8 @@ pub type Receiver {
   needs_whole_state: Bool = false,
   // For each key, the last packet of that session that played it, and was both dropped and past the
   // delay limit. The whole state will report that press, and it mustn't be taken for a missed one.
-  skipped_in: [Sequence; 128] = [0; 128],
-  panel: Panel = Panel(),
+  skipped_in: Skips = no_skips,
+  panels: Panels = Panels {},
 }
   claim @last_seen == @latest or @last_seen < @latest and @needs_whole_state
   // Other claims read the limits from here, so they have to stay as the caller gave them.
@@ -61,16 +68,24 @@ pub fn Receiver.new(
   Receiver { lateness_limit, timeout, delay_limit }
 }
 
-pub fn Receiver.is_held(self, note: Note) -> Bool { @panel.held.has(note) }
-pub fn Receiver.pedal(self, pedal: Pedal) -> Level { @panel.pedal(pedal) }
-pub fn Receiver.bend(self) -> Bend { @panel.bend }
-pub fn Receiver.pressure(self) -> Level { @panel.pressure }
+pub fn Receiver.is_held(self, channel: Channel, note: Note) -> Bool {
+  @panels.on(channel).held.has(note)
+}
+
+pub fn Receiver.pedal(self, channel: Channel, pedal: Pedal) -> Level {
+  @panels.on(channel).pedal(pedal)
+}
+
+pub fn Receiver.bend(self, channel: Channel) -> Bend { @panels.on(channel).bend }
+pub fn Receiver.pressure(self, channel: Channel) -> Level { @panels.on(channel).pressure }
 
 // Returns none until the knob has been turned.
-pub fn Receiver.knob(self, knob: Knob) -> Level? { @panel.knob(knob) }
+pub fn Receiver.knob(self, channel: Channel, knob: Knob) -> Level? {
+  @panels.on(channel).knob(knob)
+}
 
 // Returns none until one has been chosen.
-pub fn Receiver.program(self) -> Program? { @panel.patch?.program }
+pub fn Receiver.program(self, channel: Channel) -> Program? { @panels.on(channel).patch?.program }
 
 // Replaces what's in `sounds` with the events to give the synthesizer, in order. A list that's
 // passed again keeps its memory. `now` has to be on the same clock as the sender's times.
@@ -92,7 +107,8 @@ pub fn Receiver.receive(edit self, message: [u8], now: Moment, edit sounds: List
     every sound in sounds {
       if sound.action is :press(note, _) and not packet.read(message).has_event(sound) {
         result is :repaired
-          and now - packet.read(message).journal().strikes[note].at <= @lateness_limit
+          and packet.read(message).journals()[sound.channel - 1] is some(journal)
+          and now - journal.strikes[note].at <= @lateness_limit
       }
     }
   }
@@ -104,7 +120,7 @@ pub fn Receiver.receive(edit self, message: [u8], now: Moment, edit sounds: List
   }
 
   // The sounds bring the synthesizer to just the state that's recorded here.
-  claim @panel.follows(old @panel, sounds, 1)
+  claim @panels.follows(old @panels, sounds)
 
   // Whatever a sender writes is accepted, and has just the effect that the specs below give it.
   claim every sent: Contents {
@@ -126,7 +142,7 @@ pub fn Receiver.receive(edit self, message: [u8], now: Moment, edit sounds: List
   sounds.clear()
 
   // Each step below keeps this true. Starting from it makes the proof much quicker.
-  prove @panel.follows(old @panel, sounds, 1)
+  prove @panels.follows(old @panels, sounds)
   arrived = packet.read(message)
   header = arrived.header
   if header.session < @session { return :earlier_session }
@@ -137,8 +153,8 @@ pub fn Receiver.receive(edit self, message: [u8], now: Moment, edit sounds: List
   is_late = @delay_limit is some(limit) and now - header.sent_at > limit
   if header.checkpoint > (if @needs_whole_state { 0 } else { last_seen }) {
     // Anything may have been let go in the packets that the journal no longer covers.
-    if is_new_session { @end_session(edit sounds) } else { @panel.silence(1, edit sounds) }
-    if is_late { skip(arrived.keys(1), header.sequence, edit @skipped_in) }
+    if is_new_session { @end_session(edit sounds) } else { @panels.silence(edit sounds) }
+    if is_late { skip_keys(arrived, edit @skipped_in) }
     @session = header.session
     @latest = header.sequence
     @arrived_at = now
@@ -152,22 +168,12 @@ pub fn Receiver.receive(edit self, message: [u8], now: Moment, edit sounds: List
     if is_new_session { @end_session(edit sounds) }
   } else {
     // A journal that's malformed has to be found before anything changes.
-    journal = arrived.journal()
+    changes = arrived.journals()
     if is_new_session { @end_session(edit sounds) }
-    gap = Gap {
-      last_seen,
-      superseded: arrived.keys(1),
-      skipped_in: @skipped_in,
-      sent_at: header.sent_at,
-      // A packet can't arrive before it's sent, so a slow clock here mustn't make notes younger.
-      now: max(now, header.sent_at),
-      lateness_limit: @lateness_limit,
-    }
-
-    repair.repair(edit @panel, 1, journal, gap, edit sounds)
+    @repair(arrived, changes, last_seen, now, edit sounds)
   }
 
-  play_events(edit @panel, arrived, is_late, edit sounds)
+  play_events(edit @panels, arrived, is_late, edit sounds)
   @session = header.session
   @latest = header.sequence
   @arrived_at = now
@@ -176,40 +182,70 @@ pub fn Receiver.receive(edit self, message: [u8], now: Moment, edit sounds: List
   if is_next { :in_order } else { :repaired }
 }
 
-fn Receiver.end_session(edit self, edit sounds: List<Event>) {
-  @panel.silence(1, edit sounds)
-  @skipped_in = [0; 128]
-}
-
-fn skip(keys: Bitmap, sequence: Sequence, edit skipped_in: [Sequence; 128]) {
-  claim every note: Note {
-    skipped_in[note] == if keys.has(note) { sequence } else { (old skipped_in)[note] }
-  }
-
-  for note in copy keys {
-    invariant every other: Note {
-      (if _rest.has(other) { keys.has(other) })
-        and skipped_in[other]
-          == if keys.has(other) and not _rest.has(other) {
-            sequence
-          } else {
-            (old skipped_in)[other]
-          }
+fn Receiver.repair(
+  edit self,
+  arrived: Packet,
+  changes: Journals,
+  last_seen: Sequence,
+  now: Moment,
+  edit sounds: List<Event>,
+) {
+  for i in 0..channel_count {
+    journal = changes[i] else continue
+    channel = u8(i + 1)
+    gap = Gap {
+      last_seen,
+      superseded: arrived.keys(channel),
+      skipped_in: @skipped_in[i],
+      sent_at: arrived.header.sent_at,
+      // A packet can't arrive before it's sent, so a slow clock here mustn't make notes younger.
+      now: max(now, arrived.header.sent_at),
+      lateness_limit: @lateness_limit,
     }
 
-    skipped_in[note] = sequence
+    repair.repair(edit @panels.on(channel), channel, journal, gap, edit sounds)
   }
 }
 
-fn play_events(edit panel: Panel, arrived: Packet, is_late: Bool, edit sounds: List<Event>) {
-  claim every sent: Contents {
+fn Receiver.end_session(edit self, edit sounds: List<Event>) {
+  @panels.silence(edit sounds)
+  @skipped_in = no_skips
+}
+
+fn skip_keys(arrived: Packet, edit skipped_in: Skips) {
+  claim every sent: Contents, channel: Channel, note: Note {
     if arrived.has(sent) {
-      panel.selection() == selection_after(sent.played, 1, (old panel).selection())
-        and every control: Control {
-          panel.level(control)
-            == level_after_own(sent.played, is_late, control, (old panel).level(control))
+      skipped_in[channel - 1][note]
+        == if last_action(sent.played, channel, :key(note)) is none {
+          (old skipped_in)[channel - 1][note]
+        } else {
+          arrived.header.sequence
         }
     }
+  }
+
+  for i in 0..arrived.event_count() {
+    invariant every sent: Contents, channel: Channel, note: Note {
+      if arrived.has(sent) {
+        skipped_in[channel - 1][note]
+          == if last_action(sent.played[..i], channel, :key(note)) is none {
+            (old skipped_in)[channel - 1][note]
+          } else {
+            arrived.header.sequence
+          }
+      }
+    }
+
+    event = arrived.event(i)
+    if event.action is :press(note, _) | :release(note) {
+      skipped_in[event.channel - 1][note] = arrived.header.sequence
+    }
+  }
+}
+
+fn play_events(edit panels: Panels, arrived: Packet, is_late: Bool, edit sounds: List<Event>) {
+  claim every sent: Contents {
+    if arrived.has(sent) { has_played_own(old panels, sent.played, is_late, panels) }
   }
 
   claim every sound in sounds {
@@ -217,23 +253,19 @@ fn play_events(edit panel: Panel, arrived: Packet, is_late: Bool, edit sounds: L
   }
 
   claim if is_late { starts_no_note(old sounds, sounds) }
-  claim tells_all(1, old panel, old sounds, panel, sounds)
+  claim tells_all(old panels, old sounds, panels, sounds)
 
   for i in 0..arrived.event_count() {
     invariant every sent: Contents {
       if arrived.has(sent) {
-        panel.selection() == selection_after(sent.played[..i], 1, (old panel).selection())
-          and every control: Control {
-            panel.level(control)
-              == level_after_own(sent.played[..i], is_late, control, (old panel).level(control))
-          }
+        has_played_own(old panels, sent.played[..i], is_late, panels)
       }
     }
 
     // A press that's too late to start a note still ends the one that its key was playing.
     Event { channel, action } = arrived.event(i)
     played = if is_late and action is :press(note, _) { Action.release(note) } else { action }
-    panel.play(channel, played, edit sounds)
+    panels.on(channel).play(channel, played, edit sounds)
   }
 }
 
@@ -251,10 +283,10 @@ pub fn Receiver.write_confirmation(self, edit out: List<u8>) {
 // bend and end the pressure. It's for a link that has gone dead, where no packet will come to do
 // that. If the link comes back, the others are restored, but the notes that this ended stay ended.
 pub fn Receiver.silence(edit self, edit sounds: List<Event>) {
-  claim @panel.follows(old @panel, sounds, 1)
+  claim @panels.follows(old @panels, sounds)
 
   sounds.clear()
-  @panel.silence(1, edit sounds)
+  @panels.silence(edit sounds)
   @needs_whole_state = true
 }
 
@@ -262,9 +294,9 @@ pub fn Receiver.silence(edit self, edit sounds: List<Event>) {
 // packet has arrived for longer than the timeout, it does what `silence` does. Otherwise it empties
 // `sounds` and changes nothing, since a keyboard at rest has no need to send.
 pub fn Receiver.check_timeout(edit self, now: Moment, edit sounds: List<Event>) {
-  claim @panel.follows(old @panel, sounds, 1)
+  claim @panels.follows(old @panels, sounds)
 
-  if now - @arrived_at > @timeout and @panel.has_any_down() {
+  if now - @arrived_at > @timeout and @panels.has_any_down() {
     @silence(edit sounds)
   } else {
     sounds.clear()
@@ -279,13 +311,17 @@ spec fn Receiver.has_passed(self, header: Header) -> Bool {
 // ## For proofs
 // These aren't methods, so that they stay out of the package's interface.
 
-pub spec fn panel_of(receiver: Receiver) -> Panel { receiver.panel }
+pub spec fn panels_of(receiver: Receiver) -> Panels { receiver.panels }
 pub spec fn limit_of(receiver: Receiver) -> Duration { receiver.lateness_limit }
 pub spec fn delay_limit_of(receiver: Receiver) -> Duration? { receiver.delay_limit }
 pub spec fn timeout_of(receiver: Receiver) -> Duration { receiver.timeout }
 pub spec fn arrival_of(receiver: Receiver) -> Moment { receiver.arrived_at }
 pub spec fn last_seen_of(receiver: Receiver) -> Sequence { receiver.last_seen }
-pub spec fn skipped_of(receiver: Receiver, note: Note) -> Sequence { receiver.skipped_in[note] }
+
+pub spec fn skipped_of(receiver: Receiver, channel: Channel, note: Note) -> Sequence {
+  receiver.skipped_in[channel - 1][note]
+}
+
 pub spec fn wants_whole_state(receiver: Receiver) -> Bool { receiver.needs_whole_state }
 
 // The newest packet that has arrived.
@@ -304,8 +340,8 @@ pub spec fn last_seen_by(receiver: Receiver, header: Header) -> Sequence {
 }
 
 // The last dropped packet of this one's session that played each key, and was past the delay limit.
-spec fn skipped_before(receiver: Receiver, header: Header) -> [Sequence; 128] {
-  if header.session == receiver.session { receiver.skipped_in } else { [0; 128] }
+spec fn skipped_before(receiver: Receiver, header: Header) -> Skips {
+  if header.session == receiver.session { receiver.skipped_in } else { no_skips }
 }
 
 spec fn arrives_late(receiver: Receiver, header: Header, now: Moment) -> Bool {
@@ -342,20 +378,28 @@ pub spec fn has_played(
     arrived_at: now,
     last_seen: sent.header.sequence,
     skipped_in: skipped_before(before, sent.header),
-    panel: after.panel,
+    panels: after.panels,
   }
-    and (every control: Control {
-      after.panel.level(control)
-        == level_after_own(sent.played, is_late, control, caught_up(before, sent, now, control))
+    and (every channel: Channel, control: Control {
+      after.panels.on(channel).level(control) == level_after_own(
+        sent.played,
+        is_late,
+        channel,
+        control,
+        caught_up(before, sent, now, channel, control),
+      )
     })
-    and after.panel.selection()
-      == selection_after(sent.played, 1, caught_up_selection(before, sent))
+    and (every channel: Channel {
+      after.panels.on(channel).selection()
+        == selection_after(sent.played, channel, caught_up_selection(before, sent, channel))
+    })
     and every sound in sounds {
       if sound.action is :press(note, velocity) and (is_late or not sent.played.has(sound)) {
-        strike = sent.journal.strikes[note]
-        sent.journal.pressed.has(note)
+        journal = journal_of(sent.journals, sound.channel)
+        strike = journal.strikes[note]
+        journal.pressed.has(note)
           and strike.packet > last_seen_by(before, sent.header)
-          and strike.packet > skipped_before(before, sent.header)[note]
+          and strike.packet > skipped_before(before, sent.header)[sound.channel - 1][note]
           and strike.velocity == velocity
           and strike.at <= sent.header.sent_at
           and now - strike.at <= before.lateness_limit
@@ -382,47 +426,81 @@ pub spec fn has_dropped(
     last_seen: last_seen_by(before, header),
     needs_whole_state: true,
     skipped_in: after.skipped_in,
-    panel: after.panel,
+    panels: after.panels,
   }
-    and after.panel.is_silent()
-    and after.panel.knobs == before.panel.knobs
-    and after.panel.patch == before.panel.patch
+    and after.panels.is_silenced(before.panels)
     and starts_no_note([], sounds)
-    and every note: Note {
-      is_skipped =
-        arrives_late(before, header, now) and last_action(sent.played, 1, :key(note)) is not none
-      after.skipped_in[note]
-        == if is_skipped { header.sequence } else { skipped_before(before, header)[note] }
+    and every channel: Channel, note: Note {
+      is_skipped = arrives_late(before, header, now)
+        and last_action(sent.played, channel, :key(note)) is not none
+      after.skipped_in[channel - 1][note]
+        == if is_skipped {
+          header.sequence
+        } else {
+          skipped_before(before, header)[channel - 1][note]
+        }
+    }
+}
+
+spec fn has_played_own(before: Panels, played: [Event], is_late: Bool, after: Panels) -> Bool {
+  (every channel: Channel, control: Control {
+    after.on(channel).level(control)
+      == level_after_own(played, is_late, channel, control, before.on(channel).level(control))
+  })
+    and every channel: Channel {
+      after.on(channel).selection()
+        == selection_after(played, channel, before.on(channel).selection())
     }
 }
 
 // Where a packet's own events leave a control. If the packet is late, a key that they play is up.
-spec fn level_after_own(played: [Event], is_late: Bool, control: Control, before: Int?) -> Int? {
-  if is_late and control is :key(_) and last_action(played, 1, control) is not none { return 0 }
-  level_after(played, 1, control, before)
+spec fn level_after_own(
+  played: [Event],
+  is_late: Bool,
+  channel: Channel,
+  control: Control,
+  before: Int?,
+) -> Int? {
+  if is_late and control is :key(_) and last_action(played, channel, control) is not none {
+    return 0
+  }
+
+  level_after(played, channel, control, before)
 }
 
 // Where a control is after any repair, if the packet's own events leave it alone.
-spec fn caught_up(receiver: Receiver, sent: Contents, now: Moment, control: Control) -> Int? {
+spec fn caught_up(
+  receiver: Receiver,
+  sent: Contents,
+  now: Moment,
+  channel: Channel,
+  control: Control,
+) -> Int? {
   is_silenced = sent.header.session > receiver.session and rest_of(control) is not none
-  before = if is_silenced { rest_of(control) } else { receiver.panel.level(control) }
+  before = if is_silenced { rest_of(control) } else { receiver.panels.on(channel).level(control) }
   if outcome_of(receiver, sent.header) == :in_order { return before }
 
   gap = Gap {
     last_seen: last_seen_by(receiver, sent.header),
     superseded: Bitmap(),
-    skipped_in: skipped_before(receiver, sent.header),
+    skipped_in: skipped_before(receiver, sent.header)[channel - 1],
     sent_at: sent.header.sent_at,
     now: max(now, sent.header.sent_at),
     lateness_limit: receiver.lateness_limit,
   }
 
-  repair.level_after_repair(control, before, receiver.panel.patch, sent.journal, gap)
+  repair.level_after_repair(
+    control,
+    before,
+    receiver.panels.on(channel).patch,
+    journal_of(sent.journals, channel),
+    gap,
+  )
 }
 
 // The bank and the patch after any repair.
-spec fn caught_up_selection(receiver: Receiver, sent: Contents) -> Selection {
-  before = receiver.panel.selection()
+spec fn caught_up_selection(receiver: Receiver, sent: Contents, channel: Channel) -> Selection {
+  before = receiver.panels.on(channel).selection()
   if outcome_of(receiver, sent.header) == :in_order { return before }
-  repair.selection_after_repair(before, sent.journal)
+  repair.selection_after_repair(before, journal_of(sent.journals, channel))
 }

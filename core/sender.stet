@@ -1,9 +1,10 @@
 // The keyboard's end of the link.
 
 import ./confirmation { Confirmation }
-import ./events { Event }
+import ./events { Channel, Event }
 import ./frame { Damaged }
-import ./history { History }
+import ./histories { Histories }
+import ./journals { journal_of }
 import ./packet { Contents, Header, Sequence, Session }
 import ./score { Bar, is_at_rest, is_quiet_after }
 
@@ -18,12 +19,12 @@ pub type Sender {
   // Heartbeats are needed until a packet after this one is confirmed. Even the first packet has
   // news, since it ends the notes of the session before.
   news_after: Sequence = 0,
-  history: History = History(),
+  history: Histories = Histories(),
   // Everything that `send` has been given. It's only for proofs, and takes no memory.
   bars: ProofOnly<List<Bar>> = proof_only([]),
 }
   claim @history.checkpoint <= @latest and @news_after <= @latest
-  claim @bars.size == @latest and @history.remembers(@bars, 1)
+  claim @bars.size == @latest and @history.remembers(@bars)
   claim if @bars.last() is some(last) { last.at == @latest_sent_at }
   claim @last_played <= min(@latest, @news_after + 1) and is_quiet_after(@last_played, @bars)
 
@@ -78,8 +79,8 @@ pub fn Sender.send(edit self, played: [Event], now: Moment, edit out: List<u8>) 
   }
 
   // Every change in the journal was in an earlier packet, which is why writing it can't panic.
-  proof history.journal_fits(@history, @bars, 1, header)
-  packet.write(header, played, @history.journal, edit out)
+  proof histories.journals_fit(@history, @bars, header)
+  packet.write(header, played, @history.channels, edit out)
   @bars = proof_only(@bars + [Bar { played, at: now }])
   @history.record(played, header)
   if not played.is_empty() {
@@ -103,11 +104,11 @@ pub fn Sender.needs_heartbeat(self) -> Bool {
 // for a dead keyboard. So whenever this is true, send a heartbeat.
 pub fn Sender.needs_keep_alive(self, now: Moment) -> Bool {
   claim result
-    == (not is_at_rest(@bars, 1)
+    == ((any channel: Channel { not is_at_rest(@bars, channel) })
       and @bars.last() is some(last)
       and (now - last.at >= 100ms or last.at > now))
 
-  proof history.knows_what_is_down(@history, @bars, 1)
+  proof histories.knows_what_is_down(@history, @bars)
 
   // If the clock has been set back, there's no telling how long it has been.
   @history.has_any_down()
@@ -127,8 +128,10 @@ pub fn Sender.confirm(edit self, message: [u8]) fails Damaged | NeverSent | Late
     }
   }
 
-  claim @history.journal.sums_up(@bars, 1, @history.checkpoint) by {
-    history.journal_is_true(@history, @bars, 1)
+  claim every channel: Channel {
+    journal_of(@history.journals(), channel).sums_up(@bars, channel, @history.checkpoint)
+  } by {
+    histories.journals_are_true(@history, @bars)
   }
 
   // Nothing else shrinks the journal, or ends the heartbeats.
@@ -206,5 +209,5 @@ pub spec fn next_packet(sender: Sender, played: List<Event>, now: Moment) -> Con
     sent_at: now,
   }
 
-  Contents { header, played, journal: sender.history.journal }
+  Contents { header, played, journals: sender.history.journals() }
 }

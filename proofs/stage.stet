@@ -26,7 +26,7 @@ spec fn has_kept_up_with(
   receiver: Receiver,
   seen: [Bar],
 ) -> Bool {
-  at = panel_of(receiver).level(control)
+  at = panels_of(receiver).on(channel).level(control)
   played = level_in(seen, channel, control)
   match control {
     :key(_) => at == 0 or at == played
@@ -44,24 +44,24 @@ spec fn remembers_skips(receiver: Receiver, too_late: [Sent]) -> Bool {
     and (every each in too_late {
       every channel: Channel, note: Note {
         if each.session() == newest.session and each.plays(channel, note) {
-          each.score.size <= max(last_seen_of(receiver), skipped_of(receiver, note))
+          each.score.size <= max(last_seen_of(receiver), skipped_of(receiver, channel, note))
         }
       }
     })
     and every channel: Channel, note: Note {
-      skipped = skipped_of(receiver, note)
+      skipped = skipped_of(receiver, channel, note)
       skipped == 0 or is_among(too_late, newest.session, skipped, channel, note)
     }
 }
 
-proof fn sounds_add_up(before: Panel, after: Panel, heard: [Event], sounds: [Event]) {
-  require before.follows(Panel(), heard, 1), after.follows(before, sounds, 1)
-  claim after.follows(Panel(), heard + sounds, 1)
+proof fn sounds_add_up(before: Panels, after: Panels, heard: [Event], sounds: [Event]) {
+  require before.follows(Panels {}, heard), after.follows(before, sounds)
+  claim after.follows(Panels {}, heard + sounds)
 }
 
 proof fn keeping_up_is_faithful(receiver: Receiver, seen: [Bar], heard: [Event]) {
   require has_kept_up(receiver, seen), not wants_whole_state(receiver)
-  require panel_of(receiver).follows(Panel(), heard, 1)
+  require panels_of(receiver).follows(Panels {}, heard)
   claim is_faithful(heard, seen)
 }
 
@@ -97,10 +97,10 @@ spec fn Delivery.is_real(self) -> Bool {
 }
 
 spec fn Delivery.is_right_about(self, channel: Channel, control: Control) -> Bool {
-  at = panel_of(@after).level(control)
+  at = panels_of(@after).on(channel).level(control)
   has_kept_up_with(channel, control, @after, @arrived.score)
     and (if is_untouched(channel, control, @before, @arrived) {
-      at == panel_of(@before).level(control)
+      at == panels_of(@before).on(channel).level(control)
     })
     and if control is :key(note) and is_due(channel, note, @before, @too_late, @arrived, @now) {
       at == 127
@@ -150,7 +150,7 @@ proof fn only_late_presses_are_skipped(channel: Channel, note: Note, delivery: D
 
   spec arrived = delivery.arrived
   spec earlier = arrived.score[..arrived.score.size - 1]
-  spec skipped = skipped_of(delivery.before, note)
+  spec skipped = skipped_of(delivery.before, channel, note)
   claim if arrived.session() == newest_of(delivery.before).session
       and last_change(earlier, channel, :key(note)) is some(change) {
     skipped < change.packet

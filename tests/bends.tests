@@ -3,13 +3,13 @@ import ./rig { Rig, c, e }
 
 test "a bend and a pressure arrive as they were played, however late" {
   var rig = Rig { receiver: Receiver(delay_limit: 10ms) }
-  expect rig.receiver.bend() == 8192 and rig.receiver.pressure() == 0
+  expect rig.receiver.bend(1) == 8192 and rig.receiver.pressure(1) == 0
   played: List<Action> = [:bend(0), :pressure(127), :knob(1, 5), :bend(16_383)]
   packet = rig.send(played)
   rig.now += each(0s, 1h)
   expect rig.receive(packet) == :in_order
   expect rig.sounds() == played
-  expect rig.receiver.bend() == 16_383 and rig.receiver.pressure() == 127
+  expect rig.receiver.bend(1) == 16_383 and rig.receiver.pressure(1) == 127
 }
 
 test "a repair sets the bend and the pressure after the pedals, and before the notes" {

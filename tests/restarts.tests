@@ -8,7 +8,7 @@ test "a keyboard that restarts in the middle of a note ends it" {
   expect rig.sender.needs_heartbeat()
   for _ in 0..each(0, 3) { rig.lose([]) }
   expect rig.deliver([:press(e, 80)]) == [:release(c), :pedal(:sustain, 0), :press(e, 80)]
-  expect rig.receiver.knob(7) == 99
+  expect rig.receiver.knob(1, 7) == 99
 }
 
 test "a note that's missed just after a restart is repaired" {
@@ -76,7 +76,7 @@ test "a request for the whole state outlasts a confirmation that it overtook" {
     rig.confirm()
   }
 
-  expect rig.receiver.knob(7) == 99 and not rig.sender.needs_heartbeat()
+  expect rig.receiver.knob(1, 7) == 99 and not rig.sender.needs_heartbeat()
 }
 
 test "a silenced receiver gets its pedals back, and still ignores duplicates" {
@@ -106,7 +106,7 @@ fn with_old_press_played(keyboard_restarts: Bool) -> Rig {
   rig.receiver = Receiver()
   rig.now += 5s
   _ = rig.receive(press)
-  expect rig.receiver.is_held(c)
+  expect rig.receiver.is_held(1, c)
   rig
 }
 

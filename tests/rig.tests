@@ -44,6 +44,11 @@ pub fn Rig.deliver(edit self, played: [Action]) -> List<Action> {
   @sounds()
 }
 
+pub fn Rig.deliver_events(edit self, played: [Event]) -> List<Event> {
+  _ = @receive(@send_events(played))
+  @heard
+}
+
 // Sets the clock, and returns what the synthesizer is told when the timeout is checked.
 pub fn Rig.check_timeout_at(edit self, ms: u32) -> List<Action> {
   @now = Moment.from_ms(ms)

@@ -3,7 +3,7 @@ import ./rig { Rig, c }
 
 test "a program arrives however late, and stays through silence and a new session" {
   var rig = Rig { receiver: Receiver(delay_limit: 10ms) }
-  expect rig.receiver.program() is none
+  expect rig.receiver.program(1) is none
   packet = rig.send([:program(127), :program(0), :program(0)])
   rig.now += 1h
   _ = rig.receive(packet)
@@ -13,7 +13,7 @@ test "a program arrives however late, and stays through silence and a new sessio
   rig.receiver.silence(edit rig.heard)
   expect rig.sounds() == []
   rig.sender = Sender(session: 2)
-  expect rig.deliver([]) == [] and rig.receiver.program() == 0
+  expect rig.deliver([]) == [] and rig.receiver.program(1) == 0
 }
 
 test "a lost sound is set with the bank that it was chosen in, and only if it differs" {

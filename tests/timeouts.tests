@@ -11,13 +11,13 @@ test "a keyboard that dies in the middle of a chord is silenced, and can come ba
 
   expect rig.check_timeout_at(1000) == []
   expect rig.check_timeout_at(1001) == [:release(c), :pedal(:sustain, 0)]
-  expect rig.receiver.knob(7) == 90
+  expect rig.receiver.knob(1, 7) == 90
   expect rig.check_timeout_at(1002) == []
 
   rig.confirm()
   rig.now = Moment.from_ms(1500)
   expect rig.receive(rig.send([])) == :repaired
-  expect rig.sounds() == [:pedal(:sustain, 127)] and not rig.receiver.is_held(c)
+  expect rig.sounds() == [:pedal(:sustain, 127)] and not rig.receiver.is_held(1, c)
 }
 
 test "one keep-alive in five holds a note, and a rest needs none" {
