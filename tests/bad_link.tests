@@ -1,13 +1,16 @@
 // Plays at random over a bad link, and watches for what a player would complain of. It knows
-// nothing of journals, and only compares a piano at each end.
+// nothing of journals, and only compares a piano at each end. Several channels are played, and each
+// run has its pianos on one of them.
 
-import notewire { Action, Bend, Event, Level, Note, Pedal, Receiver, Sender }
+import notewire { Action, Bend, Channel, Event, Level, Note, Pedal, Receiver, Sender }
 import random
 import ../link { Conditions, Link }
 
 const limit = 20ms
+const channels: List<Channel> = [1, 2, 16]
 
 data Piano {
+  channel: Channel,
   held: Set<Note> = Set(),
   ringing: Set<Note> = Set(),
   caught_by_sostenuto: Set<Note> = Set(),
@@ -27,6 +30,7 @@ fn Piano.is_at_rest(self) -> Bool {
 }
 
 fn Piano.play(edit self, event: Event, now: Moment) {
+  if event.channel != @channel { return }
   match event.action {
     :press(note, _) => {
       @held.add(note)
@@ -65,8 +69,8 @@ data Stage {
   sender: Sender = Sender(0),
   delay_limit: Duration? = none,
   receiver: Receiver = Receiver(limit),
-  keyboard: Piano = Piano {},
-  synthesizer: Piano = Piano {},
+  keyboard: Piano,
+  synthesizer: Piano,
   sent: List<Sent> = [],
   processed: Size = 0,
   arrived_at: Moment = Moment.epoch(),
@@ -74,6 +78,16 @@ data Stage {
   // Keep-alives would hide a heartbeat that's missing, so most tests go without the timers.
   has_timers: Bool = false,
   now: Moment = Moment.epoch(),
+}
+
+fn Stage.new(edit rng: random.Rng) -> Stage {
+  piano = Piano { channel: channels[rng.below(channels.size)] }
+  Stage {
+    out: Link(bad, rng.next()),
+    back: Link(bad, rng.next()),
+    keyboard: piano,
+    synthesizer: piano,
+  }
 }
 
 fn Stage.tick(edit self, played: [Event]) {
@@ -130,6 +144,7 @@ fn Stage.receive(edit self, packet: [u8]) {
   @arrived_at = @now
   sent = copy @sent[index]
   for event in sounds {
+    if event.channel != @keyboard.channel { continue }
     if event.action is :press(note, _) and not sent.played.has(event) {
       expect @now - sent.keyboard.pressed_at[note] <= limit
     }
@@ -173,11 +188,11 @@ fn Stage.suffer(edit self, mishap: Mishap) {
     :keyboard_restarts => {
       @session += 1
       @sender = Sender(@session)
-      @keyboard = Piano {}
+      @keyboard = Piano { channel: @keyboard.channel }
     }
     :synthesizer_restarts => {
       @receiver = Receiver(limit, delay_limit: @delay_limit)
-      @synthesizer = Piano {}
+      @synthesizer = Piano { channel: @keyboard.channel }
       @processed = 0
     }
     :silenced => {
@@ -189,10 +204,20 @@ fn Stage.suffer(edit self, mishap: Mishap) {
   }
 }
 
-fn improvise(edit rng: random.Rng) -> Event {
+fn improvise(edit rng: random.Rng) -> List<Event> {
+  var played = List<Event>()
+  for channel in channels {
+    for _ in 0..rng.below(3) { played.push(Event(channel, random_action(edit rng))) }
+  }
+
+  rng.shuffle(edit played)
+  played
+}
+
+fn random_action(edit rng: random.Rng) -> Action {
   note = u8(60 + rng.below(8))
   level = u8(rng.below(128))
-  action: Action = match rng.below(10) {
+  match rng.below(10) {
     0 | 1 => :press(note, max(level, 1))
     2 | 3 => :release(note)
     4 => :pedal(Pedal.all[rng.below(3)], level)
@@ -202,8 +227,6 @@ fn improvise(edit rng: random.Rng) -> Event {
     8 => :program(level % 3)
     else => :knob(note, level)
   }
-
-  Event(1, action)
 }
 
 const bad = Conditions {
@@ -218,13 +241,13 @@ const bad = Conditions {
 test "nothing sticks, and the link goes quiet when the playing stops" (seed: u64) {
   has_mishaps = each(false, true)
   var rng = random.new(seed)
-  var stage = Stage { out: Link(bad, rng.next()), back: Link(bad, rng.next()) }
+  var stage = Stage(edit rng)
   for _ in 0..300 {
     if has_mishaps and rng.chance(0.02) { stage.suffer(Mishap.all[rng.below(3)]) }
-    stage.tick(List.filled_by(rng.below(3), _ => improvise(edit rng)))
+    stage.tick(improvise(edit rng))
   }
 
-  stage.tick([Event(1, :release(60))])
+  stage.tick([Event(stage.keyboard.channel, :release(60))])
   for _ in 0..1000 { stage.tick([]) }
   expect not stage.sender.needs_heartbeat() and stage.repairs > 0
   stage.expect_match(stage.keyboard)
@@ -232,11 +255,9 @@ test "nothing sticks, and the link goes quiet when the playing stops" (seed: u64
 
 test "nothing sticks when old packets turn up after the link has gone quiet" (seed: u64) {
   var rng = random.new(seed)
-  var stage = Stage { out: Link(bad, rng.next()), back: Link(bad, rng.next()) }
+  var stage = Stage(edit rng)
   for _ in 0..4 {
-    for _ in 0..10 {
-      stage.tick(List.filled_by(rng.below(3), _ => improvise(edit rng)))
-    }
+    for _ in 0..10 { stage.tick(improvise(edit rng)) }
 
     for _ in 0..200 { stage.tick([]) }
 
@@ -253,11 +274,11 @@ test "nothing sticks when old packets turn up after the link has gone quiet" (se
 
 test "nothing sounds on through an outage, and the pedals come back after it" (seed: u64) {
   var rng = random.new(seed)
-  var stage = Stage { out: Link(bad, rng.next()), back: Link(bad, rng.next()), has_timers: true }
+  var stage = Stage { ..Stage(edit rng), has_timers: true }
   for _ in 0..2 {
     for _ in 0..30 {
       if rng.chance(0.02) { stage.suffer(Mishap.all[rng.below(3)]) }
-      stage.tick(List.filled_by(rng.below(3), _ => improvise(edit rng)))
+      stage.tick(improvise(edit rng))
     }
 
     for _ in 0..rng.below(700) { stage.tick([]) }
@@ -277,8 +298,7 @@ test "with both limits, a radio that stalls starts no note late, and sticks none
   delay_limit = each(limit / 2, limit * 2)
   var rng = random.new(seed)
   var stage = Stage {
-    out: Link(bad, rng.next()),
-    back: Link(bad, rng.next()),
+    ..Stage(edit rng),
     delay_limit,
     receiver: Receiver(limit, delay_limit: delay_limit),
   }
@@ -287,7 +307,7 @@ test "with both limits, a radio that stalls starts no note late, and sticks none
     // Every 200 ms, it holds all that it's given for 100 ms.
     stage.out.conditions.delay = max(50 - tick % 100, 1) * 2ms
     if rng.chance(0.02) { stage.suffer(Mishap.all[rng.below(3)]) }
-    stage.tick(List.filled_by(rng.below(3), _ => improvise(edit rng)))
+    stage.tick(improvise(edit rng))
   }
 
   for _ in 0..1000 { stage.tick([]) }

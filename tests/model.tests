@@ -1,16 +1,16 @@
 // Compares the package with a plain version that needs no journal, since it can read the lost
 // packets themselves.
 
-import notewire { Bend, Action, Knob, Level, Note, Pedal, Program, Receiver }
+import notewire { Bend, Action, Channel, Event, Knob, Level, Note, Pedal, Program, Receiver }
 import random
-import ./rig { Rig }
+import ./rig { Rig, on }
 
 const limit = 30ms
 
 data Sent { played: List<Action>, at: Moment }
 
+// Each channel has a model of its own, which never learns what's played on another.
 data Model {
-  delay_limit: Duration?,
   sent: List<Sent> = [],
   processed: Size = 0,
   // Everything that the synthesizer has been told.
@@ -51,19 +51,19 @@ fn last_sound(events: [Action]) -> (Program, List<(Knob, Level)>)? {
   )
 }
 
-fn Model.receive(edit self, index: Size, now: Moment) -> List<Action> {
-  if index < @processed { return [] }
+// Returns what the synthesizer is told before this packet's own events.
+fn Model.catch_up(edit self, index: Size, now: Moment) -> List<Action> {
   start = @heard.size
-  own = copy @sent[index].played
-  @correct(copy @sent[@processed..index], own, @sent[index].at, now)
-  is_late = @delay_limit is some(most) and now - @sent[index].at > most
-  for event in own {
-    if key_of(event) is some(note) and is_held(@heard, note) { @heard.push(:release(note)) }
-    is_skipped = is_late and event is :press(_, _)
-    if event is not :release(_) and not is_skipped { @heard.push(event) }
-  }
-
+  @correct(copy @sent[@processed..index], copy @sent[index].played, @sent[index].at, now)
   @processed = index + 1
+  copy @heard[start..]
+}
+
+fn Model.play(edit self, event: Action, is_late: Bool) -> List<Action> {
+  start = @heard.size
+  if key_of(event) is some(note) and is_held(@heard, note) { @heard.push(:release(note)) }
+  is_skipped = is_late and event is :press(_, _)
+  if event is not :release(_) and not is_skipped { @heard.push(event) }
   copy @heard[start..]
 }
 
@@ -126,6 +126,43 @@ fn Model.correct(edit self, lost: [Sent], own: [Action], reported_at: Moment, no
   }
 }
 
+table Part | channel: Channel {
+  first    | 1
+  second   | 2
+  last     | 16
+}
+
+data Models {
+  delay_limit: Duration?,
+  sent: List<(List<Event>, Moment)> = [],
+  processed: Size = 0,
+  channels: Map<Channel, Model> = Map.of(Part.all, each => (each.channel, Model {})),
+}
+
+fn Models.send(edit self, played: [Event], at: Moment) {
+  @sent.push((played, at))
+  for channel, edit model in @channels {
+    own = played.filter(event => event.channel == channel)
+    model.sent.push(Sent { played: own.map(event => event.action), at })
+  }
+}
+
+fn Models.receive(edit self, index: Size, now: Moment) -> List<Event> {
+  if index < @processed { return [] }
+  @processed = index + 1
+  var heard = List<Event>()
+  for channel, edit model in @channels { heard.append(on(channel, model.catch_up(index, now))) }
+
+  (played, at) = @sent[index]
+  is_late = @delay_limit is some(most) and now - at > most
+  for event in played {
+    edit model = @channels.get(event.channel) else panic("only these are played")
+    heard.append(on(event.channel, model.play(event.action, is_late)))
+  }
+
+  heard
+}
+
 // There are only a few of each, so that steps often touch the same one. They're at the ends of a
 // bitmap's two words, and on each side of a pedal's half way.
 table Few    | value: u8 {
@@ -145,7 +182,7 @@ type Move =
   | bank(Bool, Few)
   | program(Bool)
 
-type Moves = List<Move> where it.size <= 4
+type Moves = List<(Part, Move)> where it.size <= 4
 
 // A number picks a message, counting back from the newest. Those that aren't picked are lost.
 type Step =
@@ -156,7 +193,7 @@ type Step =
   | wait
   | set_clock_back
 
-fn Move.event(self) -> Action {
+fn Move.action(self) -> Action {
   match self {
     :press(note, velocity) => :press(note.value, max(velocity.value, 1))
     :release(note) => :release(note.value)
@@ -170,23 +207,27 @@ fn Move.event(self) -> Action {
 }
 
 fn check_steps(steps: [Step]) {
+  // Moves meet more often if they're all on one channel.
+  is_split = each(false, true)
   delay_limit = each(none, some(limit - 15ms), some(limit + 15ms))
   var rig = Rig { receiver: Receiver(limit, delay_limit: delay_limit) }
-  var model = Model { delay_limit }
+  var model = Models { delay_limit }
   var packets = List<List<u8>>(), confirmations = List<List<u8>>()
   for step in steps {
     match step {
       :send(moves) => {
-        played = moves.map(move => move.event())
-        packets.push(rig.send(played))
-        model.sent.push(Sent { played, at: rig.now })
+        played = moves.map(
+          ((which, move)) => Event(if is_split { which.channel } else { 1 }, move.action())
+        )
+        packets.push(rig.send_events(played))
+        model.send(played, rig.now)
       }
       :deliver(pick) => if not packets.is_empty() {
         index = packets.size - 1 - Int(pick) % packets.size
         outcome = rig.receive(packets[index])
         expect (outcome == :stale) == (index < model.processed)
         expect (outcome == :in_order) == (index == model.processed)
-        expect rig.sounds() == model.receive(index, rig.now)
+        expect rig.heard == model.receive(index, rig.now)
       }
       :write_confirmation => confirmations.push(rig.confirmation())
       :deliver_confirmation(pick) => if not confirmations.is_empty() {
@@ -206,7 +247,8 @@ test "the synthesizer is told just what the plain version tells it" (steps: List
 test "the same, over long runs" (seed: u64) {
   var rng = random.new(seed)
   check_steps(List.filled_by(200, _ => match rng.below(8) {
-    0 | 1 | 2 => :send(List.filled_by(rng.below(4), _ => random_move(edit rng)))
+    0 | 1 | 2 =>
+      :send(List.filled_by(rng.below(4), _ => (Part.all[rng.below(3)], random_move(edit rng))))
     3 | 4 => :deliver(u8(rng.below(3)))
     5 => :write_confirmation
     6 => :deliver_confirmation(u8(rng.below(3)))
