@@ -1,9 +1,9 @@
 // Tests the bytes themselves, including those that no Sender would write.
 
 import crc
-import notewire { Action, Pedal, Receiver }
+import notewire { Action, Event, Pedal, Receiver }
 import random
-import ./rig { Rig, c, e, g }
+import ./rig { Rig, c, e, g, on }
 
 fn sealed(bytes: [u8]) -> List<u8> { concat([bytes, crc.crc32c(0, bytes).le_bytes()]) }
 
@@ -47,6 +47,39 @@ test "the format, worked by hand" {
   expect rig.confirmation() == sealed([0xf5, 1, 3])
 }
 
+// Another third packet, with labels and other channels' journals.
+const labeled = concat([
+  [0xf6, 1, 3, 2],
+  [100, 0, 0, 0, 0, 0, 0, 0],
+  [4, 67, 70, 0x01, 0x40, 32, 0, 5, 0],  // Press G, bend 8,193, pressure 32 and program 5,
+  [0x00, 0x1f, 0x21, 0x30],              // on channels 1, 16, 2 and 1.
+  [0],                                   // Channel 1's journal is empty.
+  [2, 0b10_000_100],                     // Channel 2's has knobs and a tone.
+  [0x11, 0x00, 0x01, 0x01, 3, 2],        // Knob 0 is at 3, and knob 32 at 2.
+  [0b11111, 0x28, 0x23, 30, 7, 1, 2],    // Bend 9,000, pressure 30, and program 7 of bank 1, 2.
+  [16, 0b10_000_000, 0b00100, 9],        // Channel 16's has just program 9.
+])
+
+test "the format with channels, worked by hand" {
+  var rig = Rig {}
+  _ = rig.deliver([])
+  rig.confirm()
+  lost = on(2, [:knob(0, 1), :knob(32, 2), :program(7), :knob(0, 3), :bend(9000), :pressure(30)])
+    + on(16, [:program(9)])
+  _ = rig.send_events(lost)
+  rig.now += 100us
+
+  played: List<Event> = [
+    Event(1, :press(g, 70)),
+    Event(16, :bend(8193)),
+    Event(2, :pressure(32)),
+    Event(1, :program(5)),
+  ]
+  expect rig.send_events(played) == sealed(labeled)
+  expect rig.receive(sealed(labeled)) == :repaired
+  expect rig.heard == lost + played
+}
+
 // The sum was taken from the version that had only these events, and no channels.
 test "a long session of keys, pedals and knobs keeps its bytes" {
   var rig = Rig {}, rng = random.new(1), sum = u32(0)
@@ -82,6 +115,13 @@ fn expect_malformed(bytes: [u8]) {
 test "a packet that ends early or late is refused whole" {
   for size in 1..third.size { expect_malformed(third[..size]) }
   expect_malformed(third + [0])
+
+  // A packet may end after any channel's journal.
+  for size in 1..labeled.size {
+    if size is not 26 | 41 { expect_malformed(labeled[..size]) }
+  }
+
+  expect_malformed(labeled + [0])
 }
 
 test "a packet with an impossible field is refused whole" {
@@ -112,6 +152,31 @@ test "a packet with an impossible field is refused whole" {
   expect_malformed(concat([third[..18], [0x00, 0x01, 0x01], third[21..]]))
 }
 
+test "so is one with an impossible label, channel or tone" {
+  for (at, byte) in [
+    (15, 128),       // Half of a bend out of range.
+    (16, 128),       // Its other half.
+    (17, 128),       // A pressure out of range.
+    (18, 1),         // A pressure with a second value.
+    (19, 128),       // A program out of range.
+    (21, 0x40),      // An unknown label.
+    (26, 1),         // A second journal for channel 1.
+    (34, 0b111111),  // An unknown part of a tone.
+    (36, 0x40),      // A bend out of range.
+    (39, 128),       // A bank out of range.
+    (41, 2),         // Channels out of order.
+    (41, 17),        // A channel out of range.
+    (43, 0b01000),   // A bank with no program.
+  ] {
+    var bytes = labeled
+    bytes[at] = u8(byte)
+    expect_malformed(bytes)
+  }
+
+  // Channel 1 isn't repaired either, if it's a later journal that's wrong.
+  expect_malformed(concat([third, [2, 0b1_000_000]]))
+}
+
 test "a new session's packet with a malformed journal doesn't end the old session's notes" {
   // It's the third packet of session 2, and its journal has an unknown chapter.
   expect_malformed(concat([[0xf4, 2, 3, 3], third[4..17], [0b1_000_000]]))
@@ -130,7 +195,7 @@ test "a malformed confirmation is refused, and trims nothing" {
 }
 
 test "no bytes with a good checksum crash either end" (changes: List<(u8, u8)>, tail: List<u8>) {
-  var rig = before_third(), bytes = third
+  var rig = before_third(), bytes = each(third, labeled)
   for (at, byte) in changes { bytes[Int(at) % bytes.size] = byte }
   before = rig.receiver
   _ = rig.receive(sealed(bytes + tail)) catch _ {
@@ -153,4 +218,23 @@ test "a full journal fits in one datagram after an hour's outage, and is all rep
   expect packet.size <= 1400
   expect rig.receive(packet) == :repaired
   expect rig.sounds() == knobs + pedals + presses
+}
+
+test "a full journal on every channel is all repaired" {
+  var rig = Rig { receiver: Receiver(lateness_limit: 1h) }
+  sound: List<Action> = [:knob(0, 1), :knob(32, 1), :program(5)]
+  knobs = List.filled_by(128, i => Action.knob(u8(i), 127))
+  pedals = Pedal.all.map(pedal => Action.pedal(pedal, 127))
+  lifts = pedals + Pedal.all.map(pedal => Action.pedal(pedal, 0))
+  presses = List.filled_by(128, i => Action.press(u8(i), 80))
+  repair = sound + knobs + pedals + [:bend(0), :pressure(1)] + presses
+  channels = List.filled_by(16, i => u8(i + 1))
+  _ = rig.send_events(channels.flat_map(channel => on(channel, lifts + repair)))
+  rig.now += 1h
+
+  // Each press takes 7 bytes here, and the rest of a channel's journal takes 177.
+  packet = rig.send([])
+  expect packet.size == 17 + 16 * (128 * 7 + 177) + 15
+  expect rig.receive(packet) == :repaired
+  expect rig.heard == channels.flat_map(channel => on(channel, repair))
 }
