@@ -9,6 +9,7 @@ must only panic explicitly
 
 import ./core/events
 import ./core/frame
+import ./core/midi
 import ./core/packet
 import ./core/receiver
 import ./core/sender
@@ -31,3 +32,7 @@ pub type Outcome = receiver.Outcome
 pub type Damaged = frame.Damaged
 pub type NeverSent = sender.NeverSent
 pub type LaterSession = sender.LaterSession
+
+// Replaces what's in `out` with the MIDI bytes of these events, each with its status byte. Knobs
+// 64, 66, 67 and those above 119 are left out, since a synthesizer wouldn't take them as knobs.
+pub fn write_midi(sounds: [Event], edit out: List<u8>) { midi.write(sounds, edit out) }
