@@ -1,4 +1,4 @@
-// Sends key, pedal and knob events over a link that loses, repeats and reorders packets.
+// Sends a MIDI keyboard's events over a link that loses, repeats and reorders packets.
 //
 // A Sender turns events into packets, and a Receiver turns packets into events for a synthesizer.
 // Neither reads a clock or touches the network, so the caller passes the time and moves the bytes.
@@ -32,6 +32,8 @@ pub type Outcome = receiver.Outcome
 pub type Damaged = frame.Damaged
 pub type NeverSent = sender.NeverSent
 pub type LaterSession = sender.LaterSession
+
+pub type MidiReader = midi.MidiReader
 
 // Replaces what's in `out` with the MIDI bytes of these events, each with its status byte. Knobs
 // 64, 66, 67 and those above 119 are left out, since a synthesizer wouldn't take them as knobs.

@@ -1,6 +1,7 @@
-// Turns events into the MIDI bytes that a synthesizer takes.
+// Turns a keyboard's MIDI bytes into events, and events into MIDI bytes for a synthesizer.
 
-import ./events { Event, Knob, Pedal }
+import ./events { Action, Channel, Event, Knob, Pedal }
+import ./panels { Panels }
 
 // The high four bits of a status byte. The low four are the channel, less 1.
 const note_off: u8 = 0x80
@@ -10,7 +11,94 @@ const program_change: u8 = 0xc0
 const channel_pressure: u8 = 0xd0
 const pitch_bend: u8 = 0xe0
 
+// Bytes from here up are messages by themselves, such as a clock's ticks, and may come anywhere.
+const real_time: u8 = 0xf8
+
+// Controllers from 120 up are commands, and not knobs.
+const first_command = 120
+const all_sound_off = 120
+const reset_all_controllers = 121
+const all_notes_off = 123
+
 const release_velocity: u8 = 64
+
+// ## Reading
+
+pub type MidiReader {
+  parser: Parser = Parser {},
+  // Where the events so far leave things, which is what the panic button has to undo.
+  keyboard: Panels = Panels {},
+}
+
+pub fn MidiReader.new() -> MidiReader { MidiReader {} }
+
+// Replaces what's in `played` with the events that these bytes complete. The bytes may start or
+// stop in the middle of a message.
+pub fn MidiReader.read(edit self, bytes: [u8], edit played: List<Event>) {
+  claim never panics
+
+  played.clear()
+  for byte in bytes { @read_byte(byte, edit played) }
+}
+
+fn MidiReader.read_byte(edit self, byte: u8, edit played: List<Event>) {
+  (channel, message) = @parser.push(byte) else return
+  edit panel = @keyboard.on(channel)
+  match message {
+    :action(action) => {
+      panel.set(action)
+      played.push(Event(channel, action))
+    }
+    :silence => panel.silence(channel, edit played)
+    :rest_controls => panel.rest_controls(channel, edit played)
+  }
+}
+
+type Data = u8 where it <= 127
+type Message = action(Action) | silence | rest_controls
+
+// The last status byte, and a data byte that's waiting for a second.
+data Parser { status: u8? = none, first: Data? = none }
+
+// Returns the message that this byte completes, unless it's one to drop.
+fn Parser.push(edit self, byte: u8) -> (Channel, Message)? {
+  if byte >= real_time { return none }
+  if byte >= 128 {
+    self = Parser { status: byte }
+    return none
+  }
+
+  status = try @status
+  channel = status % 16 + 1
+  kind = status - status % 16
+  if kind == program_change { return (channel, :action(:program(byte))) }
+  if kind == channel_pressure { return (channel, :action(:pressure(byte))) }
+
+  first = @first.take() else {
+    @first = byte
+    return none
+  }
+
+  (channel, try message_of(kind, first, byte))
+}
+
+fn message_of(kind: u8, first: Data, second: Data) -> Message? {
+  match kind {
+    midi.note_on if second > 0 => :action(:press(first, second))
+    midi.note_on | midi.note_off => :action(:release(first))
+    midi.pitch_bend => :action(:bend(u16(second) * 128 + first))
+    midi.control_change => match first {
+      midi.all_sound_off | midi.all_notes_off => :silence
+      midi.reset_all_controllers => :rest_controls
+      _ if is_knob(first) => :action(:knob(first, second))
+      else => :action(:pedal(try pedal_of(first), second))
+    }
+    // It's pressure on a single key, or the data that follows F0 to F7.
+    else => none
+  }
+}
+
+// ## Writing
 
 pub fn write(sounds: [Event], edit out: List<u8>) {
   out.clear()
@@ -30,7 +118,9 @@ fn write_event(event: Event, edit out: List<u8>) {
   }
 }
 
-fn is_knob(controller: Knob) -> Bool { controller < 120 and pedal_of(controller) is none }
+// ## Controllers
+
+fn is_knob(controller: Knob) -> Bool { controller < first_command and pedal_of(controller) is none }
 
 table pedal_of(controller: Knob) -> Pedal? {
   64   => :sustain

@@ -61,23 +61,23 @@ pub fn Panel.play(edit self, channel: Channel, action: Action, edit sounds: List
     sound.action is :release(_) or sound == Event(channel, action) or (old sounds).has(sound)
   }
 
+  if action is :press(note, _) and @held.has(note) { sounds.push(Event(channel, :release(note))) }
+  if action is :release(note) and not @held.has(note) { return }
+  @set(action)
+  sounds.push(Event(channel, action))
+}
+
+// Makes the change, and tells nobody.
+pub fn Panel.set(edit self, action: Action) {
   match action {
-    :press(note, _) => {
-      if @held.has(note) { sounds.push(Event(channel, :release(note))) }
-      @held.add(note)
-    }
-    :release(note) => {
-      if not @held.has(note) { return }
-      @held.remove(note)
-    }
+    :press(note, _) => @held.add(note)
+    :release(note) => @held.remove(note)
     :pedal(pedal, level) => @pedals[Int(pedal)] = level
     :knob(knob, level) => @knobs[knob] = level
     :bend(bend) => @bend = bend
     :pressure(level) => @pressure = level
     :program(program) => @patch = Patch { program, bank: @bank() }
   }
-
-  sounds.push(Event(channel, action))
 }
 
 // Lets go of all that's down. Knobs and the patch make no sound, so they stay where they are.
@@ -86,11 +86,27 @@ pub fn Panel.silence(edit self, channel: Channel, edit sounds: List<Event>) {
   claim starts_no_note(old sounds, sounds)
   claim tells_all(channel, old self, old sounds, self, sounds)
 
+  @release_keys(channel, edit sounds)
+  @rest_controls(channel, edit sounds)
+}
+
+fn Panel.release_keys(edit self, channel: Channel, edit sounds: List<Event>) {
+  claim self == Panel { ..old self, held: Bitmap() }
+  claim starts_no_note(old sounds, sounds)
+  claim tells_all(channel, old self, old sounds, self, sounds)
+
   for note in copy @held {
     invariant _rest == @held
 
     @play(channel, :release(note), edit sounds)
   }
+}
+
+// Lets go of all but the keys.
+pub fn Panel.rest_controls(edit self, channel: Channel, edit sounds: List<Event>) {
+  claim self == Panel { ..old self, pedals: [0; 3], bend: center, pressure: 0 }
+  claim starts_no_note(old sounds, sounds)
+  claim tells_all(channel, old self, old sounds, self, sounds)
 
   for pedal in Pedal.all {
     if @pedal(pedal) != 0 { @play(channel, :pedal(pedal, 0), edit sounds) }
