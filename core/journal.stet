@@ -133,7 +133,10 @@ pub fn Journal.write(self, header: Header, edit out: List<u8>) {
   proved require @fits(header)
   claim out == old out + @bytes(header)
 
-  out.push(@flags())
+  flags = @flags()
+  out.push(flags)
+  if flags == 0 { return }  // This is the usual case, on a good link.
+
   write_chapter(@released, edit out)
   write_chapter(@pressed, edit out)
   @write_strikes(header, edit out)
@@ -143,21 +146,7 @@ pub fn Journal.write(self, header: Header, edit out: List<u8>) {
   @tone.write(edit out)
 }
 
-pub fn read(edit input: Cursor, header: Header) -> Journal fails Damaged {
-  claim every written: Journal {
-    if written.fits(header) and (old input.rest).starts_with(written.bytes(header)) {
-      succeeds
-        and result.says_same_as(written)
-        and old input.rest == written.bytes(header) + input.rest
-    }
-  }
-
-  var journal = Journal {}
-  journal.read_chapters(edit input, header) catch cursor.Error(_) { fail :malformed }
-  journal
-}
-
-fn Journal.read_chapters(edit self, edit input: Cursor, header: Header) {
+pub fn Journal.read(edit self, edit input: Cursor, header: Header) {
   claim every written: Journal {
     if written.fits(header) and (old input.rest).starts_with(written.bytes(header)) {
       succeeds and @says_same_as(written) and old input.rest == written.bytes(header) + input.rest

@@ -11,7 +11,26 @@ import ./history { History }
 import ./journal { Journal }
 import ./packet { Header }
 
-pub type Journals = [Journal?; channel_count]
+// What a receiver reads. It stops at the last channel that has changes, and channel 1's is kept
+// apart, so that a repair of that alone allocates nothing.
+pub data Journals { first: Journal = Journal {}, others: List<Journal> = [] }
+  where others.size < channel_count
+
+pub fn Journals.count(self) -> Size { 1 + @others.size }
+
+pub fn Journals.on(self, channel: Channel) -> read Journal {
+  require channel <= @count()
+
+  if channel == 1 { @first } else { @others[channel - 2] }
+}
+
+pub spec fn Journals.of(self, channel: Channel) -> Journal {
+  if channel == 1 { @first } else { journal_of(@others, channel - 1) }
+}
+
+pub spec fn Journals.say_same_as(self, written: [Journal]) -> Bool {
+  every channel: Channel { @of(channel).says_same_as(journal_of(written, channel)) }
+}
 
 // A sender's list of journals may stop short, and the rest are then empty.
 pub spec fn journal_of(journals: [Journal], channel: Int) -> Journal {
@@ -36,7 +55,7 @@ spec fn bytes_from(channel: Int, journals: [Journal], header: Header) -> List<u8
   if changes.is_empty() { later } else { [u8(channel)] + changes.bytes(header) + later }
 }
 
-pub fn write(histories: [History], header: Header, edit out: List<u8>) {
+pub inline fn write(histories: [History], header: Header, edit out: List<u8>) {
   spec journals = histories.map(each => each.journal)
   proved require 1 <= histories.size <= channel_count and fit(journals, header)
   claim out == old out + bytes(journals, header)
@@ -50,14 +69,43 @@ pub fn write(histories: [History], header: Header, edit out: List<u8>) {
 }
 
 pub fn read(encoded: [u8], header: Header) -> Journals fails Damaged {
-  var input = cursor.new(encoded), found: Journals = [none; channel_count]
-  found[0] = journal.read(edit input, header)
-  for i in 1..channel_count {
-    if input.rest.first() != u8(i + 1) { continue }
-    _ = input.u8() catch _ { fail :malformed }
-    found[i] = journal.read(edit input, header)
+  claim every written: List<Journal> {
+    if fit(written, header) and encoded == bytes(written, header) {
+      succeeds and result.say_same_as(written)
+    }
   }
 
-  if not input.is_at_end() { fail :malformed }
+  var input = cursor.new(encoded), found = Journals {}
+  {
+    found.first.read(edit input, header)
+    if not input.is_at_end() { found.others = read_others(edit input, header) }
+  } catch cursor.Error(_) {
+    fail :malformed
+  }
+
   found
+}
+
+fn read_others(edit input: Cursor, header: Header) -> List<Journal> {
+  claim if succeeds { result.size < channel_count }
+
+  var others = List<Journal>()
+  while not input.is_at_end() {
+    channel = others.size + 2
+    if channel > channel_count { fail Damaged.malformed }
+    others.push(read_other(edit input, u8(channel), header))
+  }
+
+  others
+}
+
+// Returns an empty journal if this channel's isn't next.
+fn read_other(edit input: Cursor, channel: Channel, header: Header) -> Journal {
+  var changes = Journal {}
+  if input.rest.first() == channel {
+    _ = input.u8()
+    changes.read(edit input, header)
+  }
+
+  changes
 }

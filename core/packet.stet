@@ -81,7 +81,7 @@ pub spec fn Packet.has(self, written: Contents) -> Bool {
     and @journal_bytes == journals.bytes(written.journals, @header)
 }
 
-pub fn write(header: Header, played: [Event], histories: [History], edit out: List<u8>) {
+pub inline fn write(header: Header, played: [Event], histories: [History], edit out: List<u8>) {
   spec changes = histories.map(each => each.journal)
   proved require 1 <= histories.size <= channel_count and journals.fit(changes, header)
   claim out == Contents { header, played, journals: changes }.bytes()
@@ -132,7 +132,15 @@ fn read_fields(body: [u8], is_labeled: Bool) -> Packet {
   Packet { header, event_bytes, labels, journal_bytes: input.rest }
 }
 
-pub fn Packet.journals(self) -> Journals fails Damaged { journals.read(@journal_bytes, @header) }
+pub fn Packet.journals(self) -> Journals fails Damaged {
+  claim every written: Contents {
+    if @has(written) and journals.fit(written.journals, @header) {
+      succeeds and result.say_same_as(written.journals)
+    }
+  }
+
+  journals.read(@journal_bytes, @header)
+}
 
 // ## The header
 

@@ -107,8 +107,8 @@ pub fn Receiver.receive(edit self, message: [u8], now: Moment, edit sounds: List
     every sound in sounds {
       if sound.action is :press(note, _) and not packet.read(message).has_event(sound) {
         result is :repaired
-          and packet.read(message).journals()[sound.channel - 1] is some(journal)
-          and now - journal.strikes[note].at <= @lateness_limit
+          and now - packet.read(message).journals().of(sound.channel).strikes[note].at
+            <= @lateness_limit
       }
     }
   }
@@ -190,8 +190,7 @@ fn Receiver.repair(
   now: Moment,
   edit sounds: List<Event>,
 ) {
-  for i in 0..channel_count {
-    journal = changes[i] else continue
+  for i in 0..changes.count() {
     channel = u8(i + 1)
     gap = Gap {
       last_seen,
@@ -203,7 +202,7 @@ fn Receiver.repair(
       lateness_limit: @lateness_limit,
     }
 
-    repair.repair(edit @panels.on(channel), channel, journal, gap, edit sounds)
+    repair.repair(edit @panels.on(channel), channel, changes.on(channel), gap, edit sounds)
   }
 }
 
