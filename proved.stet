@@ -9,13 +9,14 @@
 part proofs/stage
 
 import ./core/confirmation { Confirmation }
-import ./core/events { Channel, Event, Note }
+import ./core/events { Channel, Event, Note, Pedal }
+import ./core/journals { journal_of }
 import ./core/packet { Contents, Session }
 import ./core/panel { starts_no_note }
 import ./core/panels { Panels }
 import ./core/receiver {
-  Outcome, Receiver, arrival_of, delay_limit_of, has_dropped, has_played, last_seen_by,
-  last_seen_of, limit_of, newest_of, outcome_of, panels_of, skipped_of, timeout_of,
+  Outcome, Receiver, arrival_of, caught_up, delay_limit_of, has_dropped, has_played, last_seen_by,
+  last_seen_of, level_after_own, limit_of, newest_of, outcome_of, panels_of, skipped_of, timeout_of,
   wants_whole_state,
 }
 import ./core/score { Bar, Control, change_after, last_change, level_after, level_in, rest_of }
@@ -288,7 +289,10 @@ pub fn Stage.deliver(edit self, index: Size, now: Moment) -> Outcome {
   var receiver = @receiver, sounds = List<Event>()
   outcome = receiver.receive(@sent[index].bytes, now, edit sounds)
   proof sounds_add_up(panels_of(before), panels_of(receiver), @heard, sounds)
+  proof panels_are_true(panels_of(before), @heard)
   @heard.extend(sounds)
+  proof panels_are_true(panels_of(receiver), @heard)
+  proof silence_is_heard(panels_of(receiver), @heard)
   @receiver = receiver
   spec too_late = @too_late
   if index >= @processed {
@@ -403,6 +407,7 @@ pub fn Stage.silence(edit self) {
   @receiver.silence(edit sounds)
   proof sounds_add_up(panels_of(before), panels_of(@receiver), @heard, sounds)
   @heard.extend(sounds)
+  proof silence_is_heard(panels_of(@receiver), @heard)
 }
 
 // The caller gives the receiver the time, whether or not the keyboard is still there.
@@ -417,9 +422,11 @@ pub fn Stage.check_timeout(edit self, now: Moment) {
 
   spec before = @receiver
   var sounds = List<Event>()
+  proof silence_is_heard(panels_of(before), @heard)
   @receiver.check_timeout(now, edit sounds)
   proof sounds_add_up(panels_of(before), panels_of(@receiver), @heard, sounds)
   @heard.extend(sounds)
+  proof silence_is_heard(panels_of(@receiver), @heard)
 }
 
 // A packet goes out and its confirmation comes back. Unlike a Stage's, these two ends may have had

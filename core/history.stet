@@ -161,6 +161,16 @@ pub proof fn journal_is_true(history: History, played: [Bar], channel: Channel) 
 pub proof fn knows_what_is_down(history: History, played: [Bar], channel: Channel) {
   require history.remembers(played, channel)
   claim history.has_any_down() == not score.is_at_rest(played, channel)
+
+  prove history.last_change(:bend) == score.last_change(played, channel, :bend)
+  prove history.last_change(:pressure) == score.last_change(played, channel, :pressure)
+  prove every note: Note {
+    history.held.has(note) == ((score.level_in(played, channel, :key(note)) else 0) != 0)
+  }
+
+  prove every pedal: Pedal {
+    history.pedals[Int(pedal)].level == (score.level_in(played, channel, :pedal(pedal)) else 0)
+  }
 }
 
 pub fn History.new(checkpoint: Sequence) -> History {

@@ -43,7 +43,11 @@ pub data Journal {
   tone: Tone = Tone {},
 }
 
-pub fn Journal.is_empty(self) -> Bool { @flags() == 0 }
+pub fn Journal.is_empty(self) -> Bool {
+  claim result == Journal {}.says_same_as(self)
+
+  @flags() == 0
+}
 
 const released_flag: u8 = 0b001
 const pressed_flag: u8 = 0b010
@@ -161,6 +165,18 @@ pub fn Journal.read(edit self, edit input: Cursor, header: Header) {
   if not @released.intersection(@pressed).is_empty() { fail Damaged.malformed }
   read_strikes(edit input, @pressed, header, edit @strikes)
 
+  prove every written: Journal {
+    if written.fits(header) and (old input.rest).starts_with(written.bytes(header)) {
+      flags == written.flags()
+        and input.rest
+          == chapter_bytes(written.turned)
+            + written.knobs_bytes(written.turned)
+            + written.pedals_bytes(header)
+            + written.tone.bytes()
+            + (old input.rest)[written.bytes(header).size..]
+    }
+  }
+
   @turned = read_chapter(edit input, is_there: flags & turned_flag != 0)
   read_knobs(edit input, @turned, edit @knobs)
   @pedals = read_pedals(edit input, flags, header)
@@ -181,11 +197,11 @@ fn Journal.flags(self) -> u8 {
   if not @released.is_empty() { flags |= released_flag }
   if not @pressed.is_empty() { flags |= pressed_flag }
   if not @turned.is_empty() { flags |= turned_flag }
-  if not @tone.is_empty() { flags |= tone_flag }
   for pedal in Pedal.all {
     if @pedals[Int(pedal)] is not none { flags |= pedal_flag(pedal) }
   }
 
+  if not @tone.is_empty() { flags |= tone_flag }
   flags
 }
 

@@ -48,6 +48,7 @@ pub spec fn bytes(journals: [Journal], header: Header) -> List<u8> {
 
 spec fn bytes_from(channel: Int, journals: [Journal], header: Header) -> List<u8> {
   decreases channel_count + 1 - channel
+  claim if result.first() is some(next) { next >= channel }
 
   if not (2 <= channel <= channel_count) { return [] }
   changes = journal_of(journals, channel)
@@ -62,10 +63,15 @@ pub inline fn write(histories: [History], header: Header, edit out: List<u8>) {
 
   histories[0].journal.write(header, edit out)
   for i in 1..histories.size {
+    invariant out + bytes_from(i + 1, journals, header) == old out + bytes(journals, header)
+
+    prove journal_of(journals, u8(i + 1)) == histories[i].journal
     if histories[i].journal.is_empty() { continue }
     out.push(u8(i + 1))
     histories[i].journal.write(header, edit out)
   }
+
+  proof nothing_follows(histories.size + 1, journals, header)
 }
 
 pub fn read(encoded: [u8], header: Header) -> Journals fails Damaged {
@@ -83,14 +89,32 @@ pub fn read(encoded: [u8], header: Header) -> Journals fails Damaged {
     fail :malformed
   }
 
+  prove every written: List<Journal> {
+    if fit(written, header) and encoded == bytes(written, header) { found.say_same_as(written) }
+  } by {
+    the_rest_are_empty(found.count() + 1, written, header)
+  }
+
   found
 }
 
 fn read_others(edit input: Cursor, header: Header) -> List<Journal> {
   claim if succeeds { result.size < channel_count }
+  claim every written: List<Journal> {
+    if fit(written, header) and old input.rest == bytes_from(2, written, header) {
+      succeeds and are_same(result, written) and bytes_from(result.size + 2, written, header) == []
+    }
+  }
 
   var others = List<Journal>()
   while not input.is_at_end() {
+    invariant others.size < channel_count
+    invariant every written: List<Journal> {
+      if fit(written, header) and old input.rest == bytes_from(2, written, header) {
+        are_same(others, written) and input.rest == bytes_from(others.size + 2, written, header)
+      }
+    }
+
     channel = others.size + 2
     if channel > channel_count { fail Damaged.malformed }
     others.push(read_other(edit input, u8(channel), header))
@@ -101,6 +125,15 @@ fn read_others(edit input: Cursor, header: Header) -> List<Journal> {
 
 // Returns an empty journal if this channel's isn't next.
 fn read_other(edit input: Cursor, channel: Channel, header: Header) -> Journal {
+  require channel >= 2
+  claim every written: List<Journal> {
+    if fit(written, header) and old input.rest == bytes_from(channel, written, header) {
+      succeeds
+        and result.says_same_as(journal_of(written, channel))
+        and input.rest == bytes_from(channel + 1, written, header)
+    }
+  }
+
   var changes = Journal {}
   if input.rest.first() == channel {
     _ = input.u8()
@@ -108,4 +141,28 @@ fn read_other(edit input: Cursor, channel: Channel, header: Header) -> Journal {
   }
 
   changes
+}
+
+spec fn are_same(others: [Journal], written: [Journal]) -> Bool {
+  every i, each in others { each.says_same_as(journal_of(written, i + 2)) }
+}
+
+proof fn the_rest_are_empty(from: Int, written: [Journal], header: Header) {
+  require from >= 2
+  decreases channel_count + 1 - from
+  claim every channel: Channel {
+    if channel >= from and bytes_from(from, written, header) == [] {
+      Journal {}.says_same_as(journal_of(written, channel))
+    }
+  }
+
+  if from <= channel_count { the_rest_are_empty(from + 1, written, header) }
+}
+
+proof fn nothing_follows(from: Int, journals: [Journal], header: Header) {
+  require from > journals.size
+  decreases channel_count + 1 - from
+  claim bytes_from(from, journals, header) == []
+
+  if from <= channel_count { nothing_follows(from + 1, journals, header) }
 }

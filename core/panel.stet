@@ -148,7 +148,8 @@ pub spec fn Panel.follows(self, start: Panel, sounds: [Event], channel: Channel)
   }
 }
 
-// Whether the sounds that were added make just the same changes as were made to the panel.
+// Whether the sounds that were added make just the same changes as were made to the panel, and
+// none to another channel.
 pub spec fn tells_all(
   channel: Channel,
   before: Panel,
@@ -156,7 +157,12 @@ pub spec fn tells_all(
   after: Panel,
   sounds: [Event],
 ) -> Bool {
-  every start: Panel {
+  (every start: Panel {
     if before.follows(start, told, channel) { after.follows(start, sounds, channel) }
-  }
+  })
+    and every other: Channel, start: Panel, same: Panel {
+      if other != channel and same.follows(start, told, other) {
+        same.follows(start, sounds, other)
+      }
+    }
 }

@@ -18,7 +18,11 @@ pub fn Panels.silence(edit self, edit sounds: List<Event>) {
   claim starts_no_note(old sounds, sounds)
   claim tells_all(old self, old sounds, self, sounds)
 
-  for i in 0..channel_count { @channels[i].silence(u8(i + 1), edit sounds) }
+  for i in 0..channel_count {
+    invariant tells_all(old self, old sounds, self, sounds)
+
+    @channels[i].silence(u8(i + 1), edit sounds)
+  }
 }
 
 pub spec fn Panels.is_silent(self) -> Bool {

@@ -4,11 +4,12 @@ import ./bitmap { Bitmap }
 import ./confirmation { Confirmation }
 import ./events { Action, Bend, Channel, Event, Knob, Level, Note, Pedal, Program, channel_count }
 import ./frame { Damaged }
+import ./journal { Journal }
 import ./journals { Journals, journal_of }
 import ./packet { Contents, Header, Packet, Sequence, Session }
-import ./panel { starts_no_note }
+import ./panel { Panel, starts_no_note }
 import ./panels { Panels, tells_all }
-import ./repair { Gap }
+import ./repair { Gap, may_give }
 import ./score { Control, Selection, last_action, level_after, rest_of, selection_after }
 
 pub type Outcome =
@@ -190,20 +191,91 @@ fn Receiver.repair(
   now: Moment,
   edit sounds: List<Event>,
 ) {
+  claim self == Receiver { ..old self, panels: @panels }
+  claim every sent: Contents, channel: Channel {
+    if arrived.has(sent) and changes.say_same_as(sent.journals) {
+      has_caught_up(
+        (old @panels).on(channel),
+        sent,
+        channel,
+        gap_on(old self, channel, arrived.header, last_seen, now),
+        @panels.on(channel),
+      )
+    }
+  }
+
+  claim every sound in sounds {
+    (old sounds).has(sound)
+      or may_give(
+        sound,
+        changes.of(sound.channel),
+        gap_on(old self, sound.channel, arrived.header, last_seen, now),
+      )
+  }
+
+  claim tells_all(old @panels, old sounds, @panels, sounds)
+
   for i in 0..changes.count() {
-    channel = u8(i + 1)
-    gap = Gap {
-      last_seen,
-      superseded: arrived.keys(channel),
-      skipped_in: @skipped_in[i],
-      sent_at: arrived.header.sent_at,
-      // A packet can't arrive before it's sent, so a slow clock here mustn't make notes younger.
-      now: max(now, arrived.header.sent_at),
-      lateness_limit: @lateness_limit,
+    invariant every sent: Contents, done: Channel {
+      if done <= i and arrived.has(sent) and changes.say_same_as(sent.journals) {
+        has_caught_up(
+          (old @panels).on(done),
+          sent,
+          done,
+          gap_on(old self, done, arrived.header, last_seen, now),
+          @panels.on(done),
+        )
+      }
     }
 
-    repair.repair(edit @panels.on(channel), channel, changes.on(channel), gap, edit sounds)
+    invariant every other: Channel { other <= i or @panels.on(other) == (old @panels).on(other) }
+    invariant tells_all(old @panels, old sounds, @panels, sounds)
+
+    channel = u8(i + 1)
+    @repair_channel(channel, arrived, changes.on(channel), last_seen, now, edit sounds)
   }
+}
+
+fn Receiver.repair_channel(
+  edit self,
+  channel: Channel,
+  arrived: Packet,
+  journal: Journal,
+  last_seen: Sequence,
+  now: Moment,
+  edit sounds: List<Event>,
+) {
+  spec plain = gap_on(old self, channel, arrived.header, last_seen, now)
+  claim self == Receiver { ..old self, panels: @panels }
+  claim every other: Channel {
+    other == channel or @panels.on(other) == (old @panels).on(other)
+  }
+
+  claim every sent: Contents {
+    if arrived.has(sent) and journal.says_same_as(journal_of(sent.journals, channel)) {
+      has_caught_up((old @panels).on(channel), sent, channel, plain, @panels.on(channel))
+    }
+  }
+
+  claim every sound in sounds {
+    if sound.action is :press(_, _) {
+      (old sounds).has(sound) or sound.channel == channel and may_give(sound, journal, plain)
+    }
+  }
+
+  claim tells_all(old @panels, old sounds, @panels, sounds)
+
+  gap = Gap {
+    last_seen,
+    superseded: arrived.keys(channel),
+    skipped_in: @skipped_in[channel - 1],
+    sent_at: arrived.header.sent_at,
+    // A packet can't arrive before it's sent, so a slow clock here mustn't make notes younger.
+    now: max(now, arrived.header.sent_at),
+    lateness_limit: @lateness_limit,
+  }
+
+  repair.repair(edit @panels.on(channel), channel, journal, gap, edit sounds)
 }
 
 fn Receiver.end_session(edit self, edit sounds: List<Event>) {
@@ -453,7 +525,7 @@ spec fn has_played_own(before: Panels, played: [Event], is_late: Bool, after: Pa
 }
 
 // Where a packet's own events leave a control. If the packet is late, a key that they play is up.
-spec fn level_after_own(
+pub spec fn level_after_own(
   played: [Event],
   is_late: Bool,
   channel: Channel,
@@ -467,8 +539,44 @@ spec fn level_after_own(
   level_after(played, channel, control, before)
 }
 
+// A channel's gap, as it bears on the keys that the packet's own events leave alone.
+spec fn gap_on(
+  receiver: Receiver,
+  channel: Channel,
+  header: Header,
+  last_seen: Sequence,
+  now: Moment,
+) -> Gap {
+  Gap {
+    last_seen,
+    superseded: Bitmap(),
+    skipped_in: receiver.skipped_in[channel - 1],
+    sent_at: header.sent_at,
+    now: max(now, header.sent_at),
+    lateness_limit: receiver.lateness_limit,
+  }
+}
+
+// Whether a channel has been repaired, apart from the keys that the packet's own events play.
+spec fn has_caught_up(
+  before: Panel,
+  sent: Contents,
+  channel: Channel,
+  gap: Gap,
+  after: Panel,
+) -> Bool {
+  opaque
+  journal = journal_of(sent.journals, channel)
+  after.selection() == repair.selection_after_repair(before.selection(), journal)
+    and every control: Control {
+      control is :key(_) and last_action(sent.played, channel, control) is not none
+        or after.level(control)
+          == repair.level_after_repair(control, before.level(control), before.patch, journal, gap)
+    }
+}
+
 // Where a control is after any repair, if the packet's own events leave it alone.
-spec fn caught_up(
+pub spec fn caught_up(
   receiver: Receiver,
   sent: Contents,
   now: Moment,

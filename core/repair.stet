@@ -289,6 +289,13 @@ pub spec fn is_due(note: Note, journal: Journal, gap: Gap) -> Bool {
     and gap.now.micros() - journal.strikes[note].at.micros() <= gap.lateness_limit.micros()
 }
 
+// Whether the event starts no note but one that's due.
+pub spec fn may_give(event: Event, journal: Journal, gap: Gap) -> Bool {
+  if event.action is :press(note, velocity) {
+    is_due(note, journal, gap) and velocity == journal.strikes[note].velocity
+  }
+}
+
 // The patch that a repair sets, if the synthesizer's differs.
 spec fn missed_patch(current: Patch?, journal: Journal) -> Patch? {
   chosen = journal.tone.patch else return none

@@ -69,6 +69,19 @@ pub spec fn Selection.after(self, action: Action) -> Selection {
   }
 }
 
+// Whether a synthesizer with the first patch has the one that the player chose, if there is one.
+pub spec fn has_chosen(current: Patch?, chosen: Patch?) -> Bool {
+  wanted = chosen else return true
+  current is some(has)
+    and has.program == wanted.program
+    and (if wanted.bank.coarse is some(level) { has.bank.coarse == level })
+    and if wanted.bank.fine is some(level) { has.bank.fine == level }
+}
+
+pub spec fn Selection.serves_as(self, chosen: Selection) -> Bool {
+  @bank.serves_as(chosen.bank) and has_chosen(@patch, chosen.patch)
+}
+
 pub spec fn selection_after(played: [Event], channel: Channel, before: Selection) -> Selection {
   last = played.last() else return before
   earlier = selection_after(played[..played.size - 1], channel, before)
@@ -181,4 +194,99 @@ pub proof fn nothing_follows_last_change(
   if packet < score.size {
     nothing_follows_last_change(score[..score.size - 1], channel, control, packet)
   }
+}
+
+// ## How a selection goes with the controls
+
+pub proof fn events_select(played: [Event], channel: Channel, before: Selection) {
+  spec after = selection_after(played, channel, before)
+  claim after.bank.coarse == level_after(played, channel, :knob(0), before.bank.coarse)
+  claim after.bank.fine == level_after(played, channel, :knob(32), before.bank.fine)
+  claim if last_action(played, channel, :program) is none {
+    after.patch == before.patch
+  } else {
+    after.patch is some(chosen)
+      and last_action(played, channel, :program) == Action.program(chosen.program)
+      and (if last_action(played, channel, :knob(0)) is none {
+        chosen.bank.coarse == before.bank.coarse
+      })
+      and if last_action(played, channel, :knob(32)) is none {
+        chosen.bank.fine == before.bank.fine
+      }
+  }
+
+  if played.size > 0 { events_select(played[..played.size - 1], channel, before) }
+}
+
+pub proof fn selection_has_the_levels(score: [Bar], channel: Channel) {
+  spec selection = selection_in(score, channel)
+  claim selection.bank.coarse == level_in(score, channel, :knob(0))
+  claim selection.bank.fine == level_in(score, channel, :knob(32))
+  claim selection.patch?.program == level_in(score, channel, :program)
+
+  if score.last() is some(bar) {
+    earlier = score[..score.size - 1]
+    selection_has_the_levels(earlier, channel)
+    events_select(bar.played, channel, selection_in(earlier, channel))
+  }
+}
+
+// If a journal has a patch but not a bank knob, that knob is still where the patch needs it.
+pub proof fn patch_has_the_bank(packet: Int, score: [Bar], channel: Channel) {
+  claim if patch_since(packet, score, channel) is some(chosen) {
+    (if change_after(packet, score, channel, :knob(0)) is none {
+      chosen.bank.coarse == level_in(score, channel, :knob(0))
+    })
+      and if change_after(packet, score, channel, :knob(32)) is none {
+        chosen.bank.fine == level_in(score, channel, :knob(32))
+      }
+  }
+
+  if score.last() is some(bar) {
+    earlier = score[..score.size - 1]
+    patch_has_the_bank(packet, earlier, channel)
+    selection_has_the_levels(earlier, channel)
+    events_select(bar.played, channel, selection_in(earlier, channel))
+  }
+}
+
+pub proof fn quiet_bars_keep_the_patch(start: [Bar], score: [Bar], channel: Channel) {
+  require start.is_prefix_of(score)
+  claim if change_after(start.size, score, channel, :program) is none {
+    selection_in(score, channel).patch == selection_in(start, channel).patch
+  }
+
+  if start.size < score.size {
+    earlier = score[..score.size - 1]
+    quiet_bars_keep_the_patch(start, earlier, channel)
+    events_select(score[earlier.size].played, channel, selection_in(earlier, channel))
+  }
+}
+
+pub proof fn same_events_select_alike(
+  played: [Event],
+  channel: Channel,
+  has: Selection,
+  chosen: Selection,
+) {
+  require has.serves_as(chosen)
+  claim selection_after(played, channel, has).serves_as(selection_after(played, channel, chosen))
+
+  if played.size > 0 {
+    same_events_select_alike(played[..played.size - 1], channel, has, chosen)
+  }
+}
+
+pub proof fn events_add_up(first: [Event], second: [Event], channel: Channel) {
+  claim every control: Control {
+    last_action(first + second, channel, control)
+      == (last_action(second, channel, control) else last_action(first, channel, control))
+  }
+
+  claim every before: Selection {
+    selection_after(first + second, channel, before)
+      == selection_after(second, channel, selection_after(first, channel, before))
+  }
+
+  if second.size > 0 { events_add_up(first, second[..second.size - 1], channel) }
 }

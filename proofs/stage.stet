@@ -57,12 +57,46 @@ spec fn remembers_skips(receiver: Receiver, too_late: [Sent]) -> Bool {
 proof fn sounds_add_up(before: Panels, after: Panels, heard: [Event], sounds: [Event]) {
   require before.follows(Panels {}, heard), after.follows(before, sounds)
   claim after.follows(Panels {}, heard + sounds)
+
+  prove every channel: Channel {
+    after.on(channel).follows(Panels {}.on(channel), heard + sounds, channel)
+  } by {
+    score.events_add_up(heard, sounds, channel)
+  }
+}
+
+proof fn panels_are_true(panels: Panels, heard: [Event]) {
+  require panels.follows(Panels {}, heard)
+  claim every channel: Channel, control: Control {
+    level(heard, channel, control) == panels.on(channel).level(control)
+  }
+}
+
+proof fn silence_is_heard(panels: Panels, heard: [Event]) {
+  require panels.follows(Panels {}, heard)
+  claim panels.is_silent() == has_nothing_down(heard)
+
+  panels_are_true(panels, heard)
+  prove every channel: Channel, note: Note {
+    panels.on(channel).held.has(note) == (level(heard, channel, :key(note)) != 0)
+  }
+
+  prove every channel: Channel, pedal: Pedal {
+    level(heard, channel, :pedal(pedal)) == panels.on(channel).pedal(pedal)
+  }
+
+  prove every channel: Channel { level(heard, channel, :bend) == panels.on(channel).bend }
+  prove every channel: Channel {
+    level(heard, channel, :pressure) == panels.on(channel).pressure
+  }
 }
 
 proof fn keeping_up_is_faithful(receiver: Receiver, seen: [Bar], heard: [Event]) {
   require has_kept_up(receiver, seen), not wants_whole_state(receiver)
   require panels_of(receiver).follows(Panels {}, heard)
   claim is_faithful(heard, seen)
+
+  panels_are_true(panels_of(receiver), heard)
 }
 
 proof fn heartbeats_change_nothing(heard: [Event], seen: [Bar], whole: [Bar]) {
@@ -73,6 +107,9 @@ proof fn heartbeats_change_nothing(heard: [Event], seen: [Bar], whole: [Bar]) {
     heartbeats_change_nothing(heard, seen, whole[..whole.size - 1])
   }
 }
+
+// What had been played before this packet.
+spec fn Sent.earlier(self) -> List<Bar> { @score[..@score.size - 1] }
 
 // A receiver that has kept up with `seen` takes a packet, and plays it.
 spec data Delivery {
@@ -122,11 +159,49 @@ proof fn playing_is_right_about(channel: Channel, control: Control, delivery: De
   require delivery.is_real()
   claim delivery.is_right_about(channel, control) by { cases control }
 
-  Delivery { before, seen, arrived, .. } = delivery
-  prove has_kept_up_with(channel, control, before, seen)
+  Delivery { before, arrived, now, after, .. } = delivery
+  repaired = caught_up(before, arrived.contents, now, channel, control)
+  is_late = is_past_delay_limit(before, arrived, now)
+  prove panels_of(after).on(channel).level(control)
+    == level_after_own(arrived.contents.played, is_late, channel, control, repaired)
+  repair_is_right_about(channel, control, delivery)
   if control is :key(note) { only_late_presses_are_skipped(channel, note, delivery) }
+  prove journal_of(arrived.contents.journals, channel)
+    .sums_up(arrived.earlier(), channel, arrived.contents.header.checkpoint)
+}
+
+proof fn repair_is_right_about(channel: Channel, control: Control, delivery: Delivery) {
+  require delivery.is_real()
+
+  spec before = delivery.before
+  spec arrived = delivery.arrived
+  spec at = caught_up(before, arrived.contents, delivery.now, channel, control)
+  spec played = level_in(arrived.earlier(), channel, control)
+  claim match control {
+    :key(_) => at == 0 or at == played
+    :pedal(_) | :bend | :pressure => at == (played else rest_of(control))
+    :knob(_) | :program => played is none or at == played
+  } by {
+    cases control
+  }
+
+  claim if is_untouched(channel, control, before, arrived) {
+    at == panels_of(before).on(channel).level(control)
+  } by {
+    cases control
+  }
+
+  checkpoint = arrived.contents.header.checkpoint
+  prove has_kept_up_with(channel, control, before, delivery.seen)
+  prove journal_of(arrived.contents.journals, channel)
+    .sums_up(arrived.earlier(), channel, checkpoint)
+  if control is :program { score.selection_has_the_levels(arrived.earlier(), channel) }
+  if control is :knob(_) {
+    score.patch_has_the_bank(checkpoint, arrived.earlier(), channel)
+  }
+
   if arrived.session() == newest_of(before).session {
-    score.quiet_bars_change_nothing(seen, arrived.score[..arrived.score.size - 1], channel, control)
+    score.quiet_bars_change_nothing(delivery.seen, arrived.earlier(), channel, control)
   }
 }
 
