@@ -14,12 +14,16 @@ import ./core/journals { journal_of }
 import ./core/packet { Contents, Session }
 import ./core/panel { starts_no_note }
 import ./core/panels { Panels }
+import ./core/patch { Patch }
 import ./core/receiver {
-  Outcome, Receiver, arrival_of, caught_up, delay_limit_of, has_dropped, has_played, last_seen_by,
-  last_seen_of, level_after_own, limit_of, newest_of, outcome_of, panels_of, skipped_of, timeout_of,
-  wants_whole_state,
+  Outcome, Receiver, arrival_of, caught_up, caught_up_selection, delay_limit_of, has_dropped,
+  has_played, last_seen_by, last_seen_of, level_after_own, limit_of, newest_of, outcome_of,
+  panels_of, skipped_of, timeout_of, wants_whole_state,
 }
-import ./core/score { Bar, Control, change_after, last_change, level_after, level_in, rest_of }
+import ./core/score {
+  Bar, Control, Selection, change_after, has_chosen, last_change, level_after, level_in, rest_of,
+  selection_after, selection_in,
+}
 import ./core/sender { LaterSession, Sender, checkpoint_of, next_packet, score_of, session_of }
 
 pub type Stage {
@@ -86,14 +90,19 @@ pub spec fn has_nothing_stuck(heard: [Event], score: [Bar]) -> Bool {
 }
 
 // The main promise: nothing is stuck, and every control but the keys is exactly where the player
-// left it. That leaves out a knob that has never been turned.
+// left it. So is each channel's patch. That leaves out a knob or a patch that the session has never
+// set.
 pub spec fn is_faithful(heard: [Event], score: [Bar]) -> Bool {
-  has_nothing_stuck(heard, score) and every channel: Channel, control: Control {
-    if control is not :key(_)
-        and (level_in(score, channel, control) else rest_of(control)) is some(left_at) {
-      level(heard, channel, control) == left_at
+  has_nothing_stuck(heard, score)
+    and (every channel: Channel {
+      has_chosen(patch_on(heard, channel), selection_in(score, channel).patch)
+    })
+    and every channel: Channel, control: Control {
+      if control is not :key(_)
+          and (level_in(score, channel, control) else rest_of(control)) is some(left_at) {
+        level(heard, channel, control) == left_at
+      }
     }
-  }
 }
 
 pub spec fn has_nothing_down(heard: [Event]) -> Bool {
@@ -111,6 +120,10 @@ pub spec fn level(heard: [Event], channel: Channel, control: Control) -> Int? {
   level_after(heard, channel, control, rest_of(control))
 }
 
+pub spec fn patch_on(heard: [Event], channel: Channel) -> Patch? {
+  selection_after(heard, channel, Selection {}).patch
+}
+
 spec fn is_untouched(
   channel: Channel,
   control: Control,
@@ -119,8 +132,25 @@ spec fn is_untouched(
 ) -> Bool {
   change_after(last_seen_by(receiver, arrived.contents.header), arrived.score, channel, control)
       is none
-    and (control is :knob(_)
-      or control is :key(_) and arrived.session() == newest_of(receiver).session)
+    and match control {
+      :knob(_) | :program => true
+      :key(_) => arrived.session() == newest_of(receiver).session
+      :pedal(_) | :bend | :pressure => carries_on(receiver, arrived)
+    }
+}
+
+// Whether the packet neither starts a session, nor has to bring back what was silenced.
+spec fn carries_on(receiver: Receiver, arrived: Sent) -> Bool {
+  arrived.session() == newest_of(receiver).session and not wants_whole_state(receiver)
+}
+
+// Whether all that has been played since this packet was on other channels.
+spec fn is_idle_after(packet: Int, score: [Bar], channel: Channel) -> Bool {
+  every i, bar in score {
+    if i >= packet {
+      every event in bar.played { event.channel != channel }
+    }
+  }
 }
 
 spec fn was_played_within(limit: Duration, now: Moment, event: Event, score: [Bar]) -> Bool {
@@ -228,13 +258,25 @@ pub fn Stage.deliver(edit self, index: Size, now: Moment) -> Outcome {
   // Nothing stays stuck once a newer packet has arrived, whatever the receiver makes of it.
   claim if index >= old @processed { has_nothing_stuck(@heard, arrived.score) }
 
-  // A key or knob that the player hasn't touched since the last packet is left alone, except that
-  // a new session ends the old one's notes, and so does needing the whole state.
+  // A control that the player hasn't touched since the last packet is left alone, except that a
+  // new session lets go of what's down, and so does needing the whole state.
   claim every channel: Channel, control: Control {
     if succeeds
         and result is not :needs_whole_state
         and is_untouched(channel, control, old @receiver, arrived) {
       level(@heard, channel, control) == level(old @heard, channel, control)
+    }
+  }
+
+  // Playing on one channel never changes another.
+  claim every channel: Channel {
+    if succeeds
+        and result is not :needs_whole_state
+        and carries_on(old @receiver, arrived)
+        and is_idle_after(last_seen_of(old @receiver), arrived.score, channel) {
+      patch_on(@heard, channel) == patch_on(old @heard, channel) and every control: Control {
+        level(@heard, channel, control) == level(old @heard, channel, control)
+      }
     }
   }
 
@@ -313,12 +355,14 @@ pub fn Stage.deliver(edit self, index: Size, now: Moment) -> Outcome {
     }
 
     proof playing_is_right(delivery)
+    proof idle_channels_are_untouched(before, arrived)
     proof no_late_note_starts(delivery)
     proof playing_remembers_skips(delivery)
     @seen = proof_only(arrived.score)
     proof keeping_up_is_faithful(receiver, @seen, @heard)
   } else {
     if outcome == :needs_whole_state {
+      proof silence_keeps_up(before, receiver, @seen)
       proof dropping_remembers_skips(Delivery {
         before,
         seen: @seen,
@@ -408,6 +452,7 @@ pub fn Stage.silence(edit self) {
   proof sounds_add_up(panels_of(before), panels_of(@receiver), @heard, sounds)
   @heard.extend(sounds)
   proof silence_is_heard(panels_of(@receiver), @heard)
+  proof silence_keeps_up(before, @receiver, @seen)
 }
 
 // The caller gives the receiver the time, whether or not the keyboard is still there.
@@ -427,6 +472,7 @@ pub fn Stage.check_timeout(edit self, now: Moment) {
   proof sounds_add_up(panels_of(before), panels_of(@receiver), @heard, sounds)
   @heard.extend(sounds)
   proof silence_is_heard(panels_of(@receiver), @heard)
+  proof silence_keeps_up(before, @receiver, @seen)
 }
 
 // A packet goes out and its confirmation comes back. Unlike a Stage's, these two ends may have had

@@ -606,7 +606,7 @@ pub spec fn caught_up(
 }
 
 // The bank and the patch after any repair.
-spec fn caught_up_selection(receiver: Receiver, sent: Contents, channel: Channel) -> Selection {
+pub spec fn caught_up_selection(receiver: Receiver, sent: Contents, channel: Channel) -> Selection {
   before = receiver.panels.on(channel).selection()
   if outcome_of(receiver, sent.header) == :in_order { return before }
   repair.selection_after_repair(before, journal_of(sent.journals, channel))

@@ -15,9 +15,13 @@ spec fn agree(session: Session, start: [Bar], other_session: Session, whole: [Ba
 // The receiver is faithful to the score that it has seen, except that `silence` lets go of things.
 spec fn has_kept_up(receiver: Receiver, seen: [Bar]) -> Bool {
   opaque
-  seen.size == last_seen_of(receiver) and every channel: Channel, control: Control {
-    has_kept_up_with(channel, control, receiver, seen)
-  }
+  seen.size == last_seen_of(receiver)
+    and (every channel: Channel {
+      has_chosen(panels_of(receiver).on(channel).patch, selection_in(seen, channel).patch)
+    })
+    and every channel: Channel, control: Control {
+      has_kept_up_with(channel, control, receiver, seen)
+    }
 }
 
 spec fn has_kept_up_with(
@@ -67,6 +71,7 @@ proof fn sounds_add_up(before: Panels, after: Panels, heard: [Event], sounds: [E
 
 proof fn panels_are_true(panels: Panels, heard: [Event]) {
   require panels.follows(Panels {}, heard)
+  claim every channel: Channel { patch_on(heard, channel) == panels.on(channel).patch }
   claim every channel: Channel, control: Control {
     level(heard, channel, control) == panels.on(channel).level(control)
   }
@@ -144,10 +149,22 @@ spec fn Delivery.is_right_about(self, channel: Channel, control: Control) -> Boo
     }
 }
 
+spec fn Delivery.has_right_patch(self, channel: Channel) -> Bool {
+  current = panels_of(@after).on(channel).patch
+  has_chosen(current, selection_in(@arrived.score, channel).patch)
+    and if is_untouched(channel, :program, @before, @arrived) {
+      current == panels_of(@before).on(channel).patch
+    }
+}
+
 proof fn playing_is_right(delivery: Delivery) {
   require delivery.is_real()
   claim every channel: Channel, control: Control { delivery.is_right_about(channel, control) } by {
     playing_is_right_about(channel, control, delivery)
+  }
+
+  claim every channel: Channel { delivery.has_right_patch(channel) } by {
+    patch_is_right(channel, delivery)
   }
 
   claim has_kept_up(delivery.after, delivery.arrived.score)
@@ -202,6 +219,74 @@ proof fn repair_is_right_about(channel: Channel, control: Control, delivery: Del
 
   if arrived.session() == newest_of(before).session {
     score.quiet_bars_change_nothing(delivery.seen, arrived.earlier(), channel, control)
+  }
+}
+
+// After the repair, the synthesizer has the player's bank and patch. So the packet's own events
+// choose the same patch at both ends.
+proof fn patch_is_right(channel: Channel, delivery: Delivery) {
+  require delivery.is_real()
+  claim delivery.has_right_patch(channel)
+
+  Delivery { before, arrived, after, .. } = delivery
+  played = arrived.contents.played
+  repaired = caught_up_selection(before, arrived.contents, channel)
+  prove panels_of(after).on(channel).selection() == selection_after(played, channel, repaired)
+  repaired_patch_is_right(channel, delivery)
+  score.same_events_select_alike(
+    played,
+    channel,
+    repaired,
+    selection_in(arrived.earlier(), channel),
+  )
+  score.events_select(played, channel, repaired)
+}
+
+proof fn repaired_patch_is_right(channel: Channel, delivery: Delivery) {
+  require delivery.is_real()
+
+  spec before = delivery.before
+  spec arrived = delivery.arrived
+  spec repaired = caught_up_selection(before, arrived.contents, channel)
+  spec chosen = selection_in(arrived.earlier(), channel)
+  claim repaired.bank.serves_as(chosen.bank) by {
+    repair_is_right_about(channel, :knob(0), delivery)
+    repair_is_right_about(channel, :knob(32), delivery)
+    prove repaired.bank.coarse
+      == caught_up(before, arrived.contents, delivery.now, channel, :knob(0))
+    prove repaired.bank.fine
+      == caught_up(before, arrived.contents, delivery.now, channel, :knob(32))
+  }
+
+  claim has_chosen(repaired.patch, chosen.patch)
+  claim if is_untouched(channel, :program, before, arrived) {
+    repaired.patch == panels_of(before).on(channel).patch
+  }
+
+  checkpoint = arrived.contents.header.checkpoint
+  prove has_chosen(panels_of(before).on(channel).patch, selection_in(delivery.seen, channel).patch)
+  prove journal_of(arrived.contents.journals, channel).tone.patch
+    == score.patch_since(checkpoint, arrived.earlier(), channel)
+  score.selection_has_the_levels(arrived.earlier(), channel)
+  if arrived.session() == newest_of(before).session {
+    score.quiet_bars_keep_the_patch(delivery.seen, arrived.earlier(), channel)
+  }
+}
+
+proof fn idle_channels_are_untouched(receiver: Receiver, arrived: Sent) {
+  claim every channel: Channel, control: Control {
+    if carries_on(receiver, arrived)
+        and is_idle_after(last_seen_of(receiver), arrived.score, channel) {
+      is_untouched(channel, control, receiver, arrived)
+    }
+  }
+}
+
+proof fn silence_keeps_up(before: Receiver, after: Receiver, seen: [Bar]) {
+  require has_kept_up(before, seen)
+  claim if panels_of(after).is_silenced(panels_of(before)) and wants_whole_state(after) {
+    (if last_seen_of(after) == seen.size { has_kept_up(after, seen) })
+      and if last_seen_of(after) == 0 { has_kept_up(after, []) }
   }
 }
 
