@@ -290,6 +290,10 @@ pub fn Stage.deliver(edit self, index: Size, now: Moment) -> Outcome {
     }
   }
 
+  // A repair sets a channel's patch, bend, pressure and other controls before it starts its notes.
+  // Only the packet's own events may move them afterward.
+  claim score.notes_come_last(@heard[old @heard.size..], except: arrived.contents.played)
+
   // With both limits, the player made each press that's heard no longer ago than the greater.
   claim every sound in @heard[old @heard.size..] {
     if sound.action is :press(_, _) and delay_limit_of(old @receiver) is some(delay_limit) {

@@ -4,7 +4,7 @@
 import ./bitmap { Bitmap }
 import ./events { Action, Bend, Channel, Event, Knob, Level, Note, Pedal, center }
 import ./patch { Bank, Patch, coarse_bank_knob, fine_bank_knob }
-import ./score { Control, Selection, level_after, selection_after }
+import ./score { Control, Selection, level_after, notes_come_last, selection_after }
 
 pub type Panel {
   pub readonly held: Bitmap = Bitmap(),
@@ -59,6 +59,13 @@ pub fn Panel.play(edit self, channel: Channel, action: Action, edit sounds: List
   claim @selection() == (old self).selection().after(action)
   claim every sound in sounds {
     sound.action is :release(_) or sound == Event(channel, action) or (old sounds).has(sound)
+  }
+
+  claim every except: List<Event> {
+    if notes_come_last(old sounds, except)
+        and (score.control_of(action) is :key(_) or except.has(Event(channel, action))) {
+      notes_come_last(sounds, except)
+    }
   }
 
   if action is :press(note, _) and @held.has(note) { sounds.push(Event(channel, :release(note))) }
@@ -127,6 +134,10 @@ pub spec fn starts_no_note(before: [Event], after: [Event]) -> Bool {
   every sound in after { sound.action is not :press(_, _) or before.has(sound) }
 }
 
+pub spec fn only_adds_to(channel: Channel, before: [Event], after: [Event]) -> Bool {
+  before.is_prefix_of(after) and every i in before.size..after.size { after[i].channel == channel }
+}
+
 pub spec fn Panel.level(self, control: Control) -> Int? {
   match control {
     :key(note) => if @held.has(note) { 127 } else { 0 }
@@ -157,9 +168,10 @@ pub spec fn tells_all(
   after: Panel,
   sounds: [Event],
 ) -> Bool {
-  (every start: Panel {
-    if before.follows(start, told, channel) { after.follows(start, sounds, channel) }
-  })
+  only_adds_to(channel, told, sounds)
+    and (every start: Panel {
+      if before.follows(start, told, channel) { after.follows(start, sounds, channel) }
+    })
     and every other: Channel, start: Panel, same: Panel {
       if other != channel and same.follows(start, told, other) {
         same.follows(start, sounds, other)

@@ -10,7 +10,10 @@ import ./packet { Contents, Header, Packet, Sequence, Session }
 import ./panel { Panel, starts_no_note }
 import ./panels { Panels, tells_all }
 import ./repair { Gap, may_give }
-import ./score { Control, Selection, last_action, level_after, rest_of, selection_after }
+import ./score {
+  Control, Selection, last_action, level_after, notes_come_last, rest_of, selection_after,
+  starts_a_note,
+}
 
 pub type Outcome =
   // The packet was the next one, and its events were played.
@@ -130,7 +133,7 @@ pub fn Receiver.receive(edit self, message: [u8], now: Moment, edit sounds: List
 
   claim every sent: Contents {
     if sent.is_written_in(message) and succeeds and result is :in_order | :repaired {
-      has_played(old self, sent, now, self, sounds)
+      has_played(old self, sent, now, self, sounds) and notes_come_last(sounds, sent.played)
     }
   }
 
@@ -214,8 +217,14 @@ fn Receiver.repair(
   }
 
   claim tells_all(old @panels, old sounds, @panels, sounds)
+  claim if starts_no_note([], old sounds) { notes_come_last(sounds, []) }
 
   for i in 0..changes.count() {
+    invariant if starts_no_note([], old sounds) {
+      notes_come_last(sounds, [])
+        and every other: Channel { other <= i or not starts_a_note(sounds, other) }
+    }
+
     invariant every sent: Contents, done: Channel {
       if done <= i and arrived.has(sent) and changes.say_same_as(sent.journals) {
         has_caught_up(
@@ -264,6 +273,9 @@ fn Receiver.repair_channel(
   }
 
   claim tells_all(old @panels, old sounds, @panels, sounds)
+  claim if notes_come_last(old sounds, []) and not starts_a_note(old sounds, channel) {
+    notes_come_last(sounds, [])
+  }
 
   gap = Gap {
     last_seen,
@@ -321,6 +333,12 @@ fn play_events(edit panels: Panels, arrived: Packet, is_late: Bool, edit sounds:
 
   claim every sound in sounds {
     sound.action is :release(_) or arrived.has_event(sound) or (old sounds).has(sound)
+  }
+
+  claim every sent: Contents {
+    if arrived.has(sent) and notes_come_last(old sounds, []) {
+      notes_come_last(sounds, sent.played)
+    }
   }
 
   claim if is_late { starts_no_note(old sounds, sounds) }

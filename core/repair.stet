@@ -6,7 +6,7 @@ import ./journal { Journal }
 import ./packet { Sequence }
 import ./panel { Panel, starts_no_note, tells_all }
 import ./patch { Bank, Patch, coarse_bank_knob, fine_bank_knob }
-import ./score { Control, Selection }
+import ./score { Control, Selection, notes_come_last, starts_a_note }
 import ./tone { Tone }
 
 pub data Gap {
@@ -61,12 +61,19 @@ pub fn repair(
   }
 
   claim tells_all(channel, old panel, old sounds, panel, sounds)
+  claim if notes_come_last(old sounds, []) and not starts_a_note(old sounds, channel) {
+    notes_come_last(sounds, [])
+  }
 
   release_keys(edit panel, channel, journal, gap, edit sounds)
   set_patch(edit panel, channel, journal, edit sounds)
   turn_knobs(edit panel, channel, journal, edit sounds)
   move_pedals(edit panel, channel, journal, gap, edit sounds)
   set_bend_and_pressure(edit panel, channel, journal.tone, edit sounds)
+  prove if notes_come_last(old sounds, []) and not starts_a_note(old sounds, channel) {
+    not starts_a_note(sounds, channel) and notes_come_last(sounds, [])
+  }
+
   start_notes(edit panel, channel, journal, gap, edit sounds)
 }
 
@@ -251,6 +258,7 @@ fn start_notes(
   claim panel.knobs == old panel.knobs and panel.pedals == old panel.pedals
   claim panel.bend == old panel.bend and panel.pressure == old panel.pressure
   claim panel.patch == old panel.patch
+  claim if notes_come_last(old sounds, []) { notes_come_last(sounds, []) }
 
   for note in copy journal.pressed {
     invariant every other: Note {

@@ -57,6 +57,22 @@ pub spec fn level_after(played: [Event], channel: Channel, control: Control, bef
   if last_action(played, channel, control) is some(action) { level_of(action) } else { before }
 }
 
+pub spec fn starts_a_note(sounds: [Event], channel: Channel) -> Bool {
+  any sound in sounds { sound.channel == channel and sound.action is :press(_, _) }
+}
+
+// Whether each channel's controls are all set before its first note starts, but for these events.
+pub spec fn notes_come_last(sounds: [Event], except: [Event]) -> Bool {
+  opaque
+  every j, later in sounds {
+    every i in 0..j {
+      if sounds[i].action is :press(_, _) and sounds[i].channel == later.channel {
+        control_of(later.action) is :key(_) or except.has(later)
+      }
+    }
+  }
+}
+
 // The patch that has been chosen, and the bank that the next one will come from.
 pub data Selection { bank: Bank = Bank {}, patch: Patch? = none }
 
