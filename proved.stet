@@ -11,6 +11,7 @@ part proofs/stage
 import ./core/confirmation { Confirmation }
 import ./core/events { Channel, Event, Note, Pedal }
 import ./core/journals { journal_of }
+import ./core/midi { MidiReader, Reading, reading }
 import ./core/packet { Contents, Session }
 import ./core/panel { starts_no_note }
 import ./core/panels { Panels }
@@ -502,4 +503,23 @@ pub fn exchange(
   synthesizer.write_confirmation(edit message)
   keyboard.confirm(message)
   outcome
+}
+
+// However MIDI bytes are split up, the events are the same, and so is the reader afterward.
+pub fn reads_pieces_as_one(start: MidiReader, pieces: [List<u8>], whole: [u8]) -> Bool {
+  proved require whole == pieces.flat_map(piece => piece)
+  claim result
+
+  var reader = start, played = List<Event>(), latest = List<Event>()
+  for i, piece in pieces {
+    invariant Reading { reader, played } == reading(start, pieces[..i].flat_map(each => each))
+
+    proof midi.readings_add_up(start, pieces[..i].flat_map(each => each), piece)
+    reader.read(piece, edit latest)
+    played.extend(latest)
+  }
+
+  var at_once = copy start
+  at_once.read(whole, edit latest)
+  played == latest and reader == at_once
 }

@@ -1,6 +1,7 @@
 // Turns a keyboard's MIDI bytes into events, and events into MIDI bytes for a synthesizer.
 
 import ./events { Action, Channel, Event, Knob, Pedal }
+import ./panel { Panel, releases }
 import ./panels { Panels }
 
 // The high four bits of a status byte. The low four are the channel, less 1.
@@ -36,12 +37,16 @@ pub fn MidiReader.new() -> MidiReader { MidiReader {} }
 // stop in the middle of a message.
 pub fn MidiReader.read(edit self, bytes: [u8], edit played: List<Event>) {
   claim never panics
+  claim Reading { reader: self, played } == reading(old self, bytes)
 
   played.clear()
   for byte in bytes { @read_byte(byte, edit played) }
 }
 
 fn MidiReader.read_byte(edit self, byte: u8, edit played: List<Event>) {
+  spec next = reading_byte(old self, byte)
+  claim self == next.reader and played == old played + next.played
+
   (channel, message) = @parser.push(byte) else return
   edit panel = @keyboard.on(channel)
   match message {
@@ -101,6 +106,8 @@ fn message_of(kind: u8, first: Data, second: Data) -> Message? {
 // ## Writing
 
 pub fn write(sounds: [Event], edit out: List<u8>) {
+  claim never panics
+
   out.clear()
   for event in sounds { write_event(event, edit out) }
 }
@@ -136,3 +143,54 @@ table controller_of(pedal: Pedal) -> Knob {
 }
 
 claim every pedal: Pedal { pedal_of(controller_of(pedal)) == pedal }
+
+// ## For proofs
+
+// The events that some bytes give, and the reader that they leave.
+pub spec data Reading { reader: MidiReader, played: List<Event> }
+
+pub spec fn reading(start: MidiReader, bytes: [u8]) -> Reading {
+  last = bytes.last() else return Reading { reader: start, played: [] }
+  earlier = reading(start, bytes[..bytes.size - 1])
+  earlier.then(reading_byte(earlier.reader, last))
+}
+
+pub spec fn Reading.then(self, next: Reading) -> Reading {
+  Reading { reader: next.reader, played: @played + next.played }
+}
+
+// This uses the real parser, so it doesn't say that the parser follows MIDI.
+spec fn reading_byte(start: MidiReader, byte: u8) -> Reading {
+  opaque
+  var parser = start.parser, channels = start.keyboard.channels
+  (channel, message) = parser.push(byte)
+    else return Reading { reader: MidiReader { ..start, parser }, played: [] }
+  before = channels[channel - 1]
+  channels[channel - 1] = panel_after(message, before)
+  played: List<Event> = match message {
+    :action(action) => [Event(channel, action)]
+    :silence => releases(channel, before.held) + before.rests(channel)
+    :rest_controls => before.rests(channel)
+  }
+
+  Reading { reader: MidiReader { parser, keyboard: Panels { channels } }, played }
+}
+
+spec fn panel_after(message: Message, before: Panel) -> Panel {
+  match message {
+    :action(action) => {
+      var after = before
+      after.set(action)
+      after
+    }
+    :silence => before.with_keys_up().with_controls_at_rest()
+    :rest_controls => before.with_controls_at_rest()
+  }
+}
+
+pub proof fn readings_add_up(start: MidiReader, first: [u8], second: [u8]) {
+  spec earlier = reading(start, first)
+  claim reading(start, first + second) == earlier.then(reading(earlier.reader, second))
+
+  if second.size > 0 { readings_add_up(start, first, second[..second.size - 1]) }
+}

@@ -90,6 +90,8 @@ pub fn Panel.set(edit self, action: Action) {
 // Lets go of all that's down. Knobs and the patch make no sound, so they stay where they are.
 pub fn Panel.silence(edit self, channel: Channel, edit sounds: List<Event>) {
   claim @is_silent() and @knobs == old @knobs and @patch == old @patch
+  claim self == (old self).with_keys_up().with_controls_at_rest()
+  claim sounds == old sounds + releases(channel, old @held) + (old self).rests(channel)
   claim starts_no_note(old sounds, sounds)
   claim tells_all(channel, old self, old sounds, self, sounds)
 
@@ -98,12 +100,14 @@ pub fn Panel.silence(edit self, channel: Channel, edit sounds: List<Event>) {
 }
 
 fn Panel.release_keys(edit self, channel: Channel, edit sounds: List<Event>) {
-  claim self == Panel { ..old self, held: Bitmap() }
+  claim self == (old self).with_keys_up()
+  claim sounds == old sounds + releases(channel, old @held)
   claim starts_no_note(old sounds, sounds)
   claim tells_all(channel, old self, old sounds, self, sounds)
 
   for note in copy @held {
     invariant _rest == @held
+    invariant sounds + releases(channel, _rest) == old sounds + releases(channel, old @held)
 
     @play(channel, :release(note), edit sounds)
   }
@@ -111,7 +115,8 @@ fn Panel.release_keys(edit self, channel: Channel, edit sounds: List<Event>) {
 
 // Lets go of all but the keys.
 pub fn Panel.rest_controls(edit self, channel: Channel, edit sounds: List<Event>) {
-  claim self == Panel { ..old self, pedals: [0; 3], bend: center, pressure: 0 }
+  claim self == (old self).with_controls_at_rest()
+  claim sounds == old sounds + (old self).rests(channel)
   claim starts_no_note(old sounds, sounds)
   claim tells_all(channel, old self, old sounds, self, sounds)
 
@@ -121,6 +126,31 @@ pub fn Panel.rest_controls(edit self, channel: Channel, edit sounds: List<Event>
 
   if @bend != center { @play(channel, :bend(center), edit sounds) }
   if @pressure != 0 { @play(channel, :pressure(0), edit sounds) }
+}
+
+pub spec fn Panel.with_keys_up(self) -> Panel { Panel { ..self, held: Bitmap() } }
+
+pub spec fn Panel.with_controls_at_rest(self) -> Panel {
+  Panel { ..self, pedals: [0; 3], bend: 8192, pressure: 0 }
+}
+
+pub spec fn releases(channel: Channel, keys: Bitmap) -> List<Event> {
+  opaque
+  keys.remaining().map(note => Event(channel, :release(note)))
+}
+
+// The events that let go of all but the keys.
+pub spec fn Panel.rests(self, channel: Channel) -> List<Event> {
+  opaque
+  unless(@pedal(:sustain) == 0, Event(channel, :pedal(:sustain, 0)))
+    + unless(@pedal(:sostenuto) == 0, Event(channel, :pedal(:sostenuto, 0)))
+    + unless(@pedal(:soft) == 0, Event(channel, :pedal(:soft, 0)))
+    + unless(@bend == 8192, Event(channel, :bend(8192)))
+    + unless(@pressure == 0, Event(channel, :pressure(0)))
+}
+
+spec fn unless(is_needless: Bool, event: Event) -> List<Event> {
+  if is_needless { [] } else { [event] }
 }
 
 pub spec fn Panel.is_silent(self) -> Bool {
