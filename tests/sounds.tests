@@ -55,6 +55,13 @@ test "a bank knob that's turned after the program doesn't choose a sound" {
   expect rig.deliver([]) == [:knob(0, 2), :knob(32, 2)]
 }
 
+test "the same program is a new sound once a bank knob has been turned for the first time" {
+  var rig = Rig {}
+  _ = rig.deliver([:program(0), :knob(0, 127)])
+  rig.lose([:program(0)])
+  expect rig.deliver([]) == [:program(0)]
+}
+
 test "a bank knob that only an earlier session turned is ignored" {
   var rig = Rig {}
   _ = rig.deliver([:knob(0, 1), :knob(32, 2), :program(5), :knob(0, 3)])
