@@ -1,5 +1,5 @@
 # notewire
-Sends a keyboard's key, pedal and knob events over a link that loses, repeats and reorders packets, without leaving notes stuck. Each packet carries a journal of what has changed since the last confirmed one. After a gap, the receiver compares that with its own state and makes the smallest correction, with no wait for a retransmission. Notes that are too late to sound right are skipped.
+Sends a MIDI keyboard's keys, pedals, knobs, pitch bend, pressure and changes of sound, on 16 channels, over a link that loses, repeats and reorders packets, without leaving notes stuck. Each packet carries a journal of what has changed since the last confirmed one. After a gap, the receiver compares that with its own state and makes the smallest correction, with no wait for a retransmission. Notes that are too late to sound right are skipped.
 
 ## Using it
 Add the package with `stet add DIR music/notewire`, where DIR is this folder. It reads no clock and opens no socket, so you pass the time and carry the bytes.
@@ -8,7 +8,7 @@ Add the package with `stet add DIR music/notewire`, where DIR is this folder. It
 import music/notewire { Event, Receiver, Sender }
 
 fn play(sounds: [Event]) {
-  if not sounds.is_empty() { Console.print("{sounds}") }
+  if not sounds.is_empty() { Console.print("{sounds.map(event => event.action)}") }
 }
 
 fn main() {
@@ -17,11 +17,11 @@ fn main() {
   var packet = List<u8>(), confirmation = List<u8>(), sounds = List<Event>()
   var now = Clock.now()
 
-  sender.send([:press(60, 100), :press(64, 100)], now, edit packet)
+  sender.send([Event(1, :press(60, 100)), Event(1, :press(64, 100))], now, edit packet)
   _ = receiver.receive(packet, now, edit sounds)
   play(sounds)  // [press(60, 100), press(64, 100)]
 
-  sender.send([:release(60)], now, edit packet)  // This packet is lost.
+  sender.send([Event(1, :release(60))], now, edit packet)  // This packet is lost.
 
   // Each end does its part every few milliseconds, for as long as it runs.
   for tick in 0..1000 {
@@ -44,29 +44,74 @@ fn main() {
 }
 ```
 
-An `Event` is `:press(note, velocity)`, `:release(note)`, `:pedal(pedal, level)` or `:knob(knob, level)`, with MIDI's ranges. The pedals are `:sustain`, `:sostenuto` and `:soft`. A call that fills a list replaces what was in it, and reuses its memory.
+An `Event(channel, action)` is on a channel from 1 to 16, and each channel has its own keys and controls. The action is `:press(note, velocity)`, `:release(note)`, `:pedal(pedal, level)`, `:knob(knob, level)`, `:bend(bend)`, `:pressure(level)` or `:program(program)`, with MIDI's ranges. The pedals are `:sustain`, `:sostenuto` and `:soft`. A bend is from 0 to 16,383, and centered at 8,192. A held key, a pedal above 0, an off-center bend and any pressure all count as *down*. A call that fills a list replaces what was in it, and reuses its memory.
 
 | Call | When |
 |-|-|
 | `Sender(session)` | The keyboard starts. **The number has to be greater each time,** so save a count of starts. The receiver then ends the last session's notes. A number that's used again can stick a note, and a lower one isn't heard (see below). |
 | `sender.send(events, now, edit packet)` | Something is played. |
 | `sender.needs_heartbeat()` | While it's true, send a packet with no events every few milliseconds. **Only a later packet can repair a loss.** |
-| `sender.needs_keep_alive(now)` | When it's true, send a packet with no events too, **or the timeout will end a long chord.** It's true if a key is held or a pedal is above 0, and the last packet was sent 100 ms ago or more, or later than `now`. |
+| `sender.needs_keep_alive(now)` | When it's true, send a packet with no events too, **or the timeout will end a long chord.** It's true if anything is down on any channel, and the last packet was sent 100 ms ago or more, or later than `now`. |
 | `sender.confirm(message)` | A confirmation arrives. The journal shrinks. If it fails, with `Damaged`, `LaterSession` or `NeverSent`, nothing changes. |
 | `Receiver(lateness_limit, timeout, delay_limit)` | The synthesizer starts. If you leave them out, the limit for missed notes is 40 ms, the timeout is 1 s, and there's no delay limit. |
 | `receiver.receive(packet, now, edit sounds)` | A packet arrives. Play `sounds` in order, whatever the result. That says whether it was in order, repaired or dropped. |
 | `receiver.write_confirmation(edit message)` | After each packet, **and every 100 ms or so while none arrives,** since that's how a quiet keyboard learns that the receiver has restarted. After starting or `silence`, it asks for the keyboard's whole state. Until that comes, packets are dropped as `:needs_whole_state`, and only end what's sounding. |
-| `receiver.check_timeout(now, edit sounds)` | Every few milliseconds, **or a keyboard that dies will drone.** If a key is held or a pedal is above 0, and more than the timeout has passed since a newer packet arrived, it does what `silence` does. Otherwise it does nothing. Stale, damaged and earlier sessions' packets don't restart the wait. |
-| `receiver.silence(edit sounds)` | You've decided that the link is dead. It releases every key and pedal. If the keyboard comes back, so do its pedals, but not those notes. |
-| `receiver.is_held(note)`, `pedal(pedal)`, `knob(knob)` | You want the synthesizer's state. |
+| `receiver.check_timeout(now, edit sounds)` | Every few milliseconds, **or a keyboard that dies will drone.** If anything is down, and more than the timeout has passed since a newer packet arrived, it does what `silence` does. Otherwise it does nothing. Stale, damaged and earlier sessions' packets don't restart the wait. |
+| `receiver.silence(edit sounds)` | You've decided that the link is dead. It lets go of all that's down, channel by channel. Knobs and sounds stay. If the keyboard comes back, so do its pedals, bend and pressure, but not those notes. |
+| `receiver.is_held(channel, note)`, `pedal(channel, pedal)`, `knob(channel, knob)`, `bend(channel)`, `pressure(channel)`, `program(channel)` | You want the synthesizer's state. A knob or a program is none until it's first set. |
+
+A *sound* is a program together with the levels that the bank knobs, 0 and 32, had when it was chosen. A bank knob that the session hadn't turned by then is ignored. If the synthesizer's sound differs, a repair puts those knobs there and gives the program, and then puts the knobs where you left them.
 
 **If your radio can stall, give a delay limit,** as in `Receiver(delay_limit: 200ms)`, or its backlog is played however late. A packet that arrives more than that long after it was sent starts none of its own notes, then or later, though each such press still ends the note that its key was playing. The rest of the packet counts as usual, and missed notes keep their own limit.
 
 **Give both ends times on the same clock,** since time on the link counts toward lateness. If the receiver's clock is ahead, more missed notes are skipped, and if it's ahead by more than the delay limit, so is every packet's own. If it's behind, that much of the link's delay goes uncounted. If the sender's clock is set back, a missed press that's dated after the packet that reports it isn't started, though it still ends its key's old note. **A smaller step back can go unnoticed:** if the clock has passed the press's date again by the time that packet is sent, the note just looks that much younger. So does a packet that's on its way when the receiver's clock is set back.
 
-A packet's releases, pedals and knobs never depend on the time. The timeout goes only by the times that the receiver is given, so setting its clock back delays the timeout, and setting it forward can end a chord.
+Only presses depend on the time, and nothing else is ever too late. The timeout goes only by the times that the receiver is given, so setting its clock back delays the timeout, and setting it forward can end a chord.
 
-A checksum catches damage, but not forgery, so use a link that only your keyboard can write to. The format is described at the top of frame.stet, packet.stet, journal.stet and confirmation.stet, in core/.
+A checksum catches damage, but not forgery, so use a link that only your keyboard can write to. The format is described at the top of frame.stet, packet.stet, journals.stet, journal.stet, tone.stet and confirmation.stet, and in events.stet, all in core/. A session with only keys, pedals and knobs on channel 1 has the same bytes as in the version before channels. For anything more, both ends need this one.
+
+## From MIDI to MIDI
+A `MidiReader` turns a keyboard's bytes into events, in pieces of any size, and `write_midi` turns the receiver's events into bytes for a synthesizer. A real program also needs the heartbeats, confirmations and timeout above.
+
+```stet
+import codec
+import music/notewire { Event, MidiReader, Receiver, Sender, write_midi }
+
+fn main() {
+  var reader = MidiReader(), sender = Sender(session: 1), receiver = Receiver()
+  var played = List<Event>(), sounds = List<Event>()
+  var packet = List<u8>(), to_synthesizer = List<u8>()
+
+  from_keyboard: List<List<u8>> = [
+    [0xc1, 0x05, 0x91, 0x3c],  // Program 5 on channel 2, and part of a press.
+    [0x64],  // The rest of the press.
+    [0xe1, 0x00, 0x50],  // A bend, whose packet is lost.
+    [0x91, 0x3c, 0x00],  // The release.
+  ]
+
+  for i, piece in from_keyboard {
+    reader.read(piece, edit played)
+    if played.is_empty() { continue }
+    sender.send(played, Clock.now(), edit packet)
+    if i == 2 { continue }
+
+    _ = receiver.receive(packet, Clock.now(), edit sounds)
+    write_midi(sounds, edit to_synthesizer)
+    Console.print(codec.hex(to_synthesizer))  // c105, then 913c64, and then e10050813c40
+  }
+}
+```
+
+**Reading** follows running status. A note-off, or a note-on with velocity 0, is a release. Controllers 64, 66 and 67 are the sustain, sostenuto and soft pedals, and the others below 120 are knobs. Controllers 120 and 123, the panic button, become the events that let go of all that's down on their channel, going by what that reader has read. 121 does the same, but leaves the keys. These are dropped:
+- Controllers 122 and 124 to 127.
+- Bytes F8 to FF, such as the clock and active sensing. They don't disturb a message that they're inside.
+- F0 to F7 and their data, such as system exclusive. They end running status.
+- Pressure on single keys, and a note-off's velocity.
+- Data with no status, and a message that's cut short by another status.
+
+**Writing** gives each event its status byte, and a release is a note-off with velocity 64. Knobs 64, 66, 67 and those above 119 are dropped, since a synthesizer wouldn't take them as knobs.
+
+**Parameter numbers (RPN and NRPN) travel as plain knobs, so a repair can get them wrong.** It gives only each knob's last level, from the lowest knob up. So a value (knob 6) comes before the knobs that say what it's for (98 to 101), and may set another parameter.
 
 ## When a session number is taken
 A receiver that has heard session 9 drops the packets of a spare keyboard on session 3. The spare's `confirm` then fails with `LaterSession { session: 9 }`, even if the confirmation asks for the whole state. If it fails with `NeverSent`, the receiver has confirmed a packet that this sender hasn't sent, so its number has been used before. To recover from either, start a sender with a greater number:
@@ -93,7 +138,7 @@ fn confirm_or_restart(edit sender: Sender, edit session: Session, confirmation: 
 }
 ```
 
-The new sender starts with nothing down, so send it the pedals and knobs again. Switch the other keyboard off, or the two will keep taking the receiver from each other.
+The new sender starts with nothing down, so send it the controls and sounds again. Switch the other keyboard off, or the two will keep taking the receiver from each other.
 
 **A reused number isn't always noticed.** `NeverSent` only comes while the new run has sent fewer packets than the receiver had from the old one, and only if a confirmation gets back by then. Otherwise its first changes are lost, and the old run's notes can stay held, with no warning. So still save a count.
 
@@ -119,27 +164,34 @@ Part of what it draws:
       C ................................###.###.............................
 
 ## Size and speed
-A packet with one event and an empty journal usually takes 20 to 26 bytes. With every key, pedal and knob unconfirmed for an hour, a heartbeat is still under 1,400, or under 1,500 if one was sent every millisecond. In bench/main.stet, sending, receiving and confirming a packet takes about 60 ns, and a packet with every key and knob in its journal averages about 1.5 µs.
+A packet with one event and an empty journal usually takes 20 to 27 bytes. With everything on one channel unconfirmed for an hour, a heartbeat is still under 1,400, or under 1,500 if one was sent every millisecond.
+
+**The largest journal is 39,935 bytes:** 2,495 for each channel, and a byte to name each but the first. That takes the oldest presses that the format can date. With everything on all 16 channels unconfirmed for an hour, at a packet every millisecond, it's 23,423. A packet is never split, so **your link has to carry it whole,** and it can be more than one datagram. A journal only shrinks once a packet gets through.
+
+In bench/main.stet, sending, receiving and confirming a packet takes about 65 ns, and a packet with one channel's every key and knob in its journal averages about 1 µs. A receiver takes about 21 KB, and a sender about 5 KB for each channel up to the highest that it has played. A repair allocates memory only if the journal has a channel other than 1.
 
 ## What's proved
-These are proved of the real `send`, `receive`, `write_confirmation` and `confirm`, through the bytes that they write (proved.stet). They compare the events given to the synthesizer with those given to `send`. They hold however packets are lost, repeated, delayed or reordered, whatever bytes come back as confirmations, and across `silence`, timeouts and restarts of either end.
+These are proved of the real `send`, `receive`, `write_confirmation` and `confirm`, through the bytes that they write (proved.stet). They compare the events given to the synthesizer with those given to `send`. They hold on every channel, however packets are lost, repeated, delayed or reordered, whatever bytes come back as confirmations, and across `silence`, timeouts and restarts of either end.
 
-- **Nothing sticks.** Once a newer packet has arrived, no key or pedal is down that the player had let go of by then. If it's played, the pedals are exactly where the player left them, and so is each knob that the session has turned.
+- **Nothing sticks.** Once a newer packet has arrived, nothing is down that the player had let go of by then. If it's played, the pedals, bend and pressure are exactly where the player left them, and so is each knob that the session has turned, and the sound if it has chosen one.
+- **Notes start with the right sound.** Once a packet has started a note on a channel, the only controls or programs that it gives that channel are among its own events. So a repair sets the sound, bend and pressure first.
+- **Playing on one channel never changes another.** If nothing has been played on a channel since the last packet that the receiver played, the next leaves it just as it was, unless that starts a session or the receiver needs the whole state.
 - **No missed note starts late.** It only starts within the limit, counted from the time that `send` was given for its press, and never if that's after the time of the packet that reports it.
 - **A stalled packet's notes never start.** If a newer packet arrives past the delay limit, neither it nor a later repair by that receiver starts its presses. So with both limits, no note starts later than the greater of them after its press.
-- **No good note is dropped.** Once a packet has been played, a key that was pressed since the last one and is still down is held, unless its packet was past the delay limit, or it was missed and is too late or dated after the packet. Keys and knobs that the player didn't touch stay as they were, except that a new session ends the old one's notes, and so does needing the whole state.
+- **No good note is dropped.** Once a packet has been played, a key that was pressed since the last one and is still down is held, unless its packet was past the delay limit, or it was missed and is too late or dated after the packet. Keys and controls that the player didn't touch end up as they were, except that a new session lets go of what's down, and so does needing the whole state, until that brings the controls back.
 - **Duplicates are silent.** A packet makes no sound if it has arrived before, or a newer one has. A receiver that has restarted is a new one, and may play an old packet.
 - **A good packet is never refused as damaged.** A newer one is played unless the receiver needs the whole state, and one that has the whole state is always played.
 - **Quiet means up to date.** If the sender needs no heartbeat just after taking the receiver's current confirmation, then nothing is stuck, as above. From any state, one confirmation and two confirmed heartbeats get there.
-- **A dead keyboard doesn't drone.** Every key and pedal is up after `silence`, and after `check_timeout` is given a time that's more than the timeout after the newest packet first arrived. Until then, or if nothing is down, `check_timeout` makes no sound and changes nothing.
+- **A dead keyboard doesn't drone.** Nothing is down after `silence`, and after `check_timeout` is given a time that's more than the timeout after the newest packet first arrived. Until then, or if nothing is down, `check_timeout` makes no sound and changes nothing.
 
 And of each call by itself:
 - No bytes can make `receive` or `confirm` panic, and `send` only panics after 2^56 packets.
 - A message that's refused as damaged makes no sound and changes nothing, and nor does a duplicate or overtaken packet.
-- The journal has the last change to each key, pedal and knob since the checkpoint, and no others. A confirmation of a later packet moves the checkpoint up to it, and so drops those changes.
+- The journal has the last change to each key, control and sound since the checkpoint, and no others. A confirmation of a later packet moves the checkpoint up to it, and so drops those changes.
 - Playing anything calls for heartbeats, and only a confirmation that covers the last change ends them.
 - A keyboard whose packet is dropped as `:earlier_session` is told so by the receiver's next confirmation, with the session to beat. That holds of any sender and receiver, whatever their numbers.
 - A keep-alive is due just when the table above says, going by the events and times that `send` was given.
+- However MIDI bytes are split up, a reader gives the same events. No bytes can make it panic, and no events can make `write_midi` panic.
 
 Where the proofs stop:
 - A packet that arrives has to be one that a sender wrote, or else be refused. Damage that gets past the checksum, or a forged packet, can stick a note.
@@ -150,7 +202,9 @@ Where the proofs stop:
 
 ## What's only tested
 - That the bytes are those of the documented format, that the checksum catches damage, that malformed messages are refused, and the sizes of packets. Only reading back what was written is proved.
-- That the events given out are the smallest correction, in the right order, and include all of a packet's own but its late presses. The proofs say where they leave the synthesizer, and which notes may start. They're compared with a plain version that reads the lost packets.
+- That the events given out are the smallest correction, in the right order, and include all of a packet's own but its late presses. The proofs say where they leave the synthesizer, which notes may start, and that those come after the controls. They're compared with a plain version that reads the lost packets.
+- That MIDI bytes are read and written as described above, including the panic button.
+- That a session of keys, pedals and knobs on channel 1 keeps its old bytes.
 - That loss alone never makes a receiver need the whole state.
 - That a lost lift of a pedal is made up, so that no note rings on under it, and that the link goes quiet while it's still losing messages. These are tried on a model piano over the simulated link.
-- That keep-alives hold a long note over a link that loses most of them, and that the timeout leaves the knobs alone. When a keep-alive is due, and when the timeout acts, are proved.
+- That keep-alives hold a long note over a link that loses most of them, and that the timeout leaves the knobs and sounds alone. When a keep-alive is due, and when the timeout acts, are proved.
