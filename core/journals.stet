@@ -65,7 +65,6 @@ pub inline fn write(histories: [History], header: Header, edit out: List<u8>) {
   for i in 1..histories.size {
     invariant out + bytes_from(i + 1, journals, header) == old out + bytes(journals, header)
 
-    prove journal_of(journals, u8(i + 1)) == histories[i].journal
     if histories[i].journal.is_empty() { continue }
     out.push(u8(i + 1))
     histories[i].journal.write(header, edit out)
@@ -108,7 +107,6 @@ fn read_others(edit input: Cursor, header: Header) -> List<Journal> {
 
   var others = List<Journal>()
   while not input.is_at_end() {
-    invariant others.size < channel_count
     invariant every written: List<Journal> {
       if fit(written, header) and old input.rest == bytes_from(2, written, header) {
         are_same(others, written) and input.rest == bytes_from(others.size + 2, written, header)

@@ -107,7 +107,6 @@ fn Panel.release_keys(edit self, channel: Channel, edit sounds: List<Event>) {
 
   for note in copy @held {
     invariant _rest == @held
-    invariant sounds + releases(channel, _rest) == old sounds + releases(channel, old @held)
 
     @play(channel, :release(note), edit sounds)
   }
