@@ -168,7 +168,7 @@ A packet with one event and an empty journal usually takes 20 to 27 bytes. With 
 
 **The largest journal is 39,935 bytes:** 2,495 for each channel, and a byte to name each but the first. That takes the oldest presses that the format can date. With everything on all 16 channels unconfirmed for an hour, at a packet every millisecond, it's 23,423. A packet is never split, so **your link has to carry it whole,** and it can be more than one datagram. A journal only shrinks once a packet gets through.
 
-In bench/main.stet, sending, receiving and confirming a packet takes about 65 ns, and a packet with one channel's every key and knob in its journal averages about 1 µs. A receiver takes about 21 KB, and a sender about 5 KB for each channel up to the highest that it has played. A repair allocates memory only if the journal has a channel other than 1.
+In bench/main.stet, sending, receiving and confirming a packet takes about 65 ns, and a packet with one channel's every key and knob in its journal averages about 1 µs. A receiver takes about 21 KB, and a sender about 5 KB for each channel up to the highest that it has played. Apart from growing your list, `receive` allocates memory only after a gap, and if the journal has a channel other than 1.
 
 ## What's proved
 These are proved of the real `send`, `receive`, `write_confirmation` and `confirm`, through the bytes that they write (proved.stet). They compare the events given to the synthesizer with those given to `send`. They hold on every channel, however packets are lost, repeated, delayed or reordered, whatever bytes come back as confirmations, and across `silence`, timeouts and restarts of either end.
