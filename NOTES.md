@@ -1,12 +1,13 @@
 # Notes
 
 ## Open questions about the spec
-- **What if a journal outgrows the link's largest message?** One channel's fits in a datagram, but those of several busy channels may not after a long outage. The ticket only asks for the size, so a packet is never split or cut short, and carrying it is left to the caller. On a link that drops large packets, nothing would be heard again until a new session. The timeout still ends what's down.
+- **What if a shift changes while a key is down?** The ticket adds the new shift to the release, which would leave the note stuck and break rule 1. So the rule wins there: the note sounds on, and its key's release ends it, whatever the shift is by then. A second press that lands on another note ends the old one first.
+- **Should the release of a key that's sounding no note be left out?** That's a key whose press was left out or never given, or whose note has been ended or taken by another key. It can't stick a note, so it's shifted as the ticket says. But after a change of shift, it can land on a note that another key is holding, and cut that short.
 
 ## Rules that must always hold
 Each holds on every channel. "Down" covers a held key, a pedal above 0, an off-center bend and any pressure.
 
-1. Once a newer packet has arrived, no key that I let go of is still held.
+1. Once a newer packet has arrived, no key that I let go of is still held, however the shift has changed since I pressed it.
 2. Once a newer packet has been played, the pedals and knobs are exactly where I left them.
 3. A missed note that's past its lateness limit is never started, and nor is one that's dated after the packet that reports it.
 4. A packet that's a duplicate, overtaken or damaged makes no sound and changes nothing.
@@ -21,12 +22,16 @@ Each holds on every channel. "Down" covers a held key, a pedal above 0, an off-c
 13. Playing on one channel never changes another.
 14. However MIDI bytes are split up, the events are the same, and no bytes cause a crash.
 15. A session with only keys, pedals and knobs, on channel 1, has the bytes that it had before there were channels.
+16. A shift only moves keys, and only those of its own channel.
+17. A session that never sets a shift has the bytes that it had before there were shifts.
 
 ## Other rules
 - Both ends share a clock for lateness, since time on the link counts. Keeping two machines' clocks in step is left to the caller.
 - A restarted receiver may play an old packet, since it remembers nothing and can't tell it from a first packet on a slow link. If the player has let go of its notes, the next newer packet or the timeout ends them.
 - No note has a limit of its own. The limits are the receiver's, and are counted from each note's press.
 - A stream carries 16 channels, which share its session, packets and timeout. Each has 128 keys, three pedals, 128 knobs, a bend, a pressure and a sound. A packet's own events keep their order across channels.
+- If a change of shift puts two keys on one note, the later press strikes it again and takes it over. That key's release ends it, even if the earlier key is still down.
+- A second press that's left out for landing outside 0 to 127 leaves its key's note sounding, until the release.
 - Only a press can be too late.
 - Setting the receiver's clock back delays the timeout.
 - A note that's exactly at its limit is still started, and so are those of a packet that's exactly at the delay limit.
