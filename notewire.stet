@@ -13,6 +13,7 @@ import ./core/midi
 import ./core/packet
 import ./core/receiver
 import ./core/sender
+import ./core/transposer
 
 pub type Channel = events.Channel
 pub type Note = events.Note
@@ -26,6 +27,7 @@ pub type Action = events.Action
 pub type Event = events.Event
 
 pub type Session = packet.Session
+pub type Shift = transposer.Shift
 pub type Sender = sender.Sender
 pub type Receiver = receiver.Receiver
 pub type Outcome = receiver.Outcome

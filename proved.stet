@@ -25,7 +25,9 @@ import ./core/score {
   Bar, Control, Selection, change_after, has_chosen, last_change, level_after, level_in, rest_of,
   selection_after, selection_in,
 }
-import ./core/sender { LaterSession, Sender, checkpoint_of, next_packet, score_of, session_of }
+import ./core/sender {
+  LaterSession, Sender, checkpoint_of, last_sent_by, next_packet, score_of, session_of,
+}
 
 pub type Stage {
   sender: Sender,
@@ -244,7 +246,7 @@ pub fn Stage.send(edit self, played: [Event], now: Moment) {
   @sender.send(played, now, edit bytes)
   @sent.push(Sent {
     bytes,
-    contents: proof_only(next_packet(before, played, now)),
+    contents: proof_only(next_packet(before, last_sent_by(@sender), now)),
     score: proof_only(score_of(@sender)),
   })
 }

@@ -7,6 +7,7 @@ import ./histories { Histories }
 import ./journals { journal_of }
 import ./packet { Contents, Header, Sequence, Session }
 import ./score { Bar, is_at_rest, is_quiet_after }
+import ./transposer { Shift, Transposer }
 
 const keep_alive_interval = 100ms
 
@@ -20,7 +21,11 @@ pub type Sender {
   // news, since it ends the notes of the session before.
   news_after: Sequence = 0,
   history: Histories = Histories(),
-  // Everything that `send` has been given. It's only for proofs, and takes no memory.
+  // There's none until a shift is set, so a session without one sends its events as they are.
+  transposer: Transposer? = none,
+  // What the transposer last gave, which is only kept for its memory.
+  moved: List<Event> = [],
+  // The events of every packet, as shifted. It's only for proofs, and takes no memory.
   bars: ProofOnly<List<Bar>> = proof_only([]),
 }
   claim @history.checkpoint <= @latest and @news_after <= @latest
@@ -54,19 +59,31 @@ pub fn Sender.new(session: Session) -> Sender {
   Sender { session }
 }
 
+// How many semitones `send` adds to the channel's keys. It's 0 in a new sender.
+pub fn Sender.shift(self, channel: Channel) -> Shift {
+  if @transposer is some(moving) { moving.shift(channel) } else { 0 }
+}
+
+// Replaces the channel's shift, from the next packet. It sends nothing, and calls for no heartbeat.
+pub fn Sender.set_shift(edit self, channel: Channel, shift: Shift) {
+  if @transposer is none { @transposer = Transposer() }
+  if edit @transposer is some(moving) { moving.set_shift(channel, shift) }
+}
+
 // Replaces what's in `out` with the next packet, which has the events that were played at `now`.
-// A list that's passed again keeps its memory. A packet with no events is a heartbeat.
+// Their keys are shifted, and those that land outside 0 to 127 are left out. A list that's passed
+// again keeps its memory. A packet with no events is a heartbeat.
 pub fn Sender.send(edit self, played: [Event], now: Moment, edit out: List<u8>) {
   claim never panics except [run_out_of_numbers]
 
-  // The packet has these events and a true journal, including the time of each press.
-  spec sent = next_packet(old self, played, now)
-  claim @bars == old @bars + [Bar { played, at: now }]
-  claim out == sent.bytes() and sent.ends(@bars)
+  // The packet has the shifted events and a true journal, including the time of each press.
+  claim @bars == old @bars + [Bar { played: last_sent_by(self), at: now }]
+  claim out == next_packet(old self, last_sent_by(self), now).bytes()
+  claim next_packet(old self, last_sent_by(self), now).ends(@bars)
   claim @session == old @session and @history.checkpoint == old @history.checkpoint
 
-  // Every event calls for heartbeats, and sending never ends them. Confirming this packet would.
-  claim @needs_heartbeat() == (not played.is_empty() or (old self).needs_heartbeat())
+  // Each of them calls for heartbeats, and sending never ends those. Confirming this packet would.
+  claim @needs_heartbeat() == (not last_sent_by(self).is_empty() or (old self).needs_heartbeat())
   claim @news_after < @latest
 
   @latest = Sequence.of(@latest + 1) else run_out_of_numbers()
@@ -78,12 +95,15 @@ pub fn Sender.send(edit self, played: [Event], now: Moment, edit out: List<u8>) 
     sent_at: now,
   }
 
+  if @transposer is some(moving) { moving.transpose(played, edit @moved) }
+  shifted = if @transposer is none { played } else { @moved[..] }
+
   // Every change in the journal was in an earlier packet, which is why writing it can't panic.
   proof histories.journals_fit(@history, @bars, header)
-  packet.write(header, played, @history.channels, edit out)
-  @bars = proof_only(@bars + [Bar { played, at: now }])
-  @history.record(played, header)
-  if not played.is_empty() {
+  packet.write(header, shifted, @history.channels, edit out)
+  @bars = proof_only(@bars + [Bar { played: shifted, at: now }])
+  @history.record(shifted, header)
+  if not shifted.is_empty() {
     @last_played = @latest
     @news_after = @latest - 1
   }
@@ -198,6 +218,10 @@ pub fn Sender.confirm(edit self, message: [u8]) fails Damaged | NeverSent | Late
 pub spec fn session_of(sender: Sender) -> Session { sender.session }
 pub spec fn checkpoint_of(sender: Sender) -> Sequence { sender.history.checkpoint }
 pub spec fn score_of(sender: Sender) -> List<Bar> { sender.bars }
+
+pub spec fn last_sent_by(sender: Sender) -> List<Event> {
+  if sender.bars.last() is some(bar) { bar.played } else { [] }
+}
 
 pub spec fn next_packet(sender: Sender, played: List<Event>, now: Moment) -> Contents {
   require sender.latest < Size.largest()

@@ -1,0 +1,88 @@
+import notewire { Action, Event, MidiReader, Sender, Shift, write_midi }
+import ./rig { Rig, on }
+
+test "a shift moves presses and releases, and a new one replaces it" {
+  var rig = Rig {}
+  rig.sender.set_shift(1, 2)
+  expect rig.deliver([:press(60, 90)]) == [:press(62, 90)]
+  expect rig.receiver.is_held(1, 62) and not rig.receiver.is_held(1, 60)
+  rig.now = Moment.from_ms(10)
+  expect rig.deliver([:release(60)]) == [:release(62)]
+
+  rig.sender.set_shift(1, -12)
+  expect rig.sender.shift(1) == -12
+  rig.now = Moment.from_ms(20)
+  expect rig.deliver([:press(60, 100)]) == [:press(48, 100)]
+}
+
+test "a shift only moves keys, and only those of its own channel" {
+  var rig = Rig {}
+  rig.sender.set_shift(2, -12)
+  others = on(10, [:press(36, 100)])
+    + on(2, [:pedal(:sustain, 127), :knob(7, 90), :bend(9000), :program(5)])
+  expect rig.deliver_events(on(2, [:press(60, 100)]) + others) == on(2, [:press(48, 100)]) + others
+  expect rig.sender.shift(10) == 0
+}
+
+test "a key that lands outside 0 to 127 is left out" {
+  var rig = Rig {}
+  rig.sender.set_shift(1, 48)
+  expect rig.deliver([:press(79, 100), :press(80, 100)]) == [:press(127, 100)]
+  rig.now = Moment.from_ms(10)
+  expect rig.deliver([:release(79), :release(80)]) == [:release(127)]
+
+  rig.sender.set_shift(1, -48)
+  rig.now = Moment.from_ms(20)
+  expect rig.deliver([:press(47, 100), :press(48, 100)]) == [:press(0, 100)]
+}
+
+test "a shift is from -48 to 48" { expect Shift.of(-49) is none and Shift.of(49) is none }
+
+test "neither a shift nor a key that's left out calls for a heartbeat" {
+  var rig = Rig {}
+  _ = rig.deliver([])
+  rig.confirm()
+  rig.sender.set_shift(1, 12)
+  expect not rig.sender.needs_heartbeat()
+
+  rig.now = Moment.from_ms(10)
+  expect rig.deliver([:press(120, 100)]) == []
+  expect not rig.sender.needs_heartbeat() and not rig.sender.needs_keep_alive(Moment.from_ms(200))
+}
+
+test "a repair has the shifted notes" {
+  var rig = Rig {}
+  rig.sender.set_shift(1, 5)
+  expect rig.deliver([:press(60, 100)]) == [:press(65, 100)]
+  rig.now = Moment.from_ms(10)
+  rig.lose([:release(60), :press(64, 100)])
+
+  (ms, count) = each((50, 2), (51, 1))
+  rig.now = Moment.from_ms(ms)
+  repair: List<Action> = [:release(65), :press(69, 100)]
+  expect rig.deliver([]) == repair[..count]
+}
+
+// Returns the bytes that the synthesizer is given for these from the keyboard.
+fn relay(bytes: [u8], edit reader: MidiReader, edit rig: Rig) -> List<u8> {
+  var played = List<Event>(), written = List<u8>()
+  reader.read(bytes, edit played)
+  write_midi(rig.deliver_events(played), edit written)
+  written
+}
+
+test "the panic button ends a shifted note" {
+  var rig = Rig {}, reader = MidiReader()
+  rig.sender.set_shift(1, 7)
+  expect relay([0x90, 0x3c, 0x64], edit reader, edit rig) == [0x90, 0x43, 0x64]
+  rig.now = Moment.from_ms(10)
+  expect relay([0xb0, 0x7b, 0x00], edit reader, edit rig) == [0x80, 0x43, 0x40]
+}
+
+test "a new sender has no shift" {
+  var rig = Rig {}
+  rig.sender.set_shift(16, 3)
+  rig.sender = Sender(session: 2)
+  expect rig.sender.shift(16) == 0
+  expect rig.deliver_events(on(16, [:press(60, 100)])) == on(16, [:press(60, 100)])
+}
