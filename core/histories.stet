@@ -1,5 +1,6 @@
 // The sender's history of every channel, with one checkpoint for them all.
 
+import ./bitmap { Bitmap }
 import ./events { Channel, Event, channel_count }
 import ./history { History }
 import ./journal { Journal }
@@ -61,6 +62,10 @@ pub fn Histories.has_any_down(self) -> Bool {
   claim result == any channel: Channel { @on(channel).has_any_down() }
 
   @channels.any(each => each.has_any_down())
+}
+
+pub fn Histories.held(self, channel: Channel) -> Bitmap {
+  if channel <= @channels.size { @channels[channel - 1].held } else { Bitmap() }
 }
 
 // Adds the events of the next packet.

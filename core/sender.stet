@@ -65,8 +65,9 @@ pub fn Sender.shift(self, channel: Channel) -> Shift {
 }
 
 // Replaces the channel's shift, from the next packet. It sends nothing, and calls for no heartbeat.
+// A key that's down keeps its note, and its release ends that note.
 pub fn Sender.set_shift(edit self, channel: Channel, shift: Shift) {
-  if @transposer is none { @transposer = Transposer() }
+  if @transposer is none { @transposer = Transposer(@history) }
   if edit @transposer is some(moving) { moving.set_shift(channel, shift) }
 }
 
@@ -95,7 +96,7 @@ pub fn Sender.send(edit self, played: [Event], now: Moment, edit out: List<u8>) 
     sent_at: now,
   }
 
-  if @transposer is some(moving) { moving.transpose(played, edit @moved) }
+  if edit @transposer is some(moving) { moving.transpose(played, edit @moved) }
   shifted = if @transposer is none { played } else { @moved[..] }
 
   // Every change in the journal was in an earlier packet, which is why writing it can't panic.

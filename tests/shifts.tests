@@ -86,3 +86,81 @@ test "a new sender has no shift" {
   expect rig.sender.shift(16) == 0
   expect rig.deliver_events(on(16, [:press(60, 100)])) == on(16, [:press(60, 100)])
 }
+
+// ## Keys that are down when the shift changes
+
+test "a release ends the note that its press started" {
+  // The first is a sender that has never had a shift. At 48, the release would land above 127.
+  (before, after) = each((0, 2), (0, 48), (5, 0), (-48, 48), (27, -48))
+  channel = each(u8(1), 16)
+  note = u8(100 + before)
+  var rig = Rig {}
+  if before != 0 { rig.sender.set_shift(channel, before) }
+  expect rig.deliver_events(on(channel, [:press(100, 90)])) == on(channel, [:press(note, 90)])
+  rig.confirm()
+
+  rig.sender.set_shift(channel, after)
+  expect not rig.sender.needs_heartbeat() and rig.deliver_events([]) == []
+  expect rig.receiver.is_held(channel, note) and rig.sender.needs_keep_alive(rig.now + 100ms)
+
+  release = rig.send_events(on(channel, [:release(100)]))
+  is_lost = each(false, true)
+  _ = rig.receive(if is_lost { rig.send([]) } else { release })
+  expect rig.heard == on(channel, [:release(note)])
+  expect not rig.sender.needs_keep_alive(rig.now + 100ms)
+}
+
+test "it doesn't end the note that its key would play now" {
+  var rig = Rig {}
+  _ = rig.deliver([:press(60, 100), :press(62, 100)])
+  rig.sender.set_shift(1, 2)
+  expect rig.deliver([:release(60)]) == [:release(60)]
+  expect rig.deliver([:press(60, 100)]) == [:release(62), :press(62, 100)]
+}
+
+test "a key that was pressed before any channel had a shift is remembered" {
+  var rig = Rig {}
+  _ = rig.deliver([:press(60, 100), :press(64, 100)])
+  rig.sender.set_shift(2, 12)
+  expect rig.deliver([:release(64), :press(67, 100)]) == [:release(64), :press(67, 100)]
+  rig.sender.set_shift(1, -1)
+  expect rig.deliver([:release(60), :release(67)]) == [:release(60), :release(67)]
+}
+
+test "a second press ends its key's old note, unless it's left out" {
+  var rig = Rig {}
+  _ = rig.deliver([:press(100, 90)])
+  rig.sender.set_shift(1, 2)
+  expect rig.deliver([:press(100, 80)]) == [:release(100), :press(102, 80)]
+  rig.sender.set_shift(1, 48)
+  expect rig.deliver([:press(100, 70)]) == []
+  expect rig.deliver([:release(100)]) == [:release(102)]
+}
+
+test "when two keys land on one note, it belongs to the later" {
+  var rig = Rig {}
+  _ = rig.deliver([:press(62, 90)])
+  rig.sender.set_shift(1, 2)
+  expect rig.deliver([:press(60, 80)]) == [:release(62), :press(62, 80)]
+  if each(false, true) { expect rig.deliver([:release(62)]) == [] }
+  expect rig.deliver([:release(60)]) == [:release(62)]
+  expect not rig.sender.needs_keep_alive(rig.now + 100ms)
+}
+
+test "the release of a key that holds no note is shifted like any other" {
+  var rig = Rig {}
+  rig.sender.set_shift(1, 48)
+  expect rig.deliver([:press(32, 100), :press(80, 100)]) == [:press(80, 100)]
+  rig.sender.set_shift(1, 0)
+  expect rig.deliver([:release(80)]) == [:release(80)]
+  expect rig.deliver([:release(32)]) == []
+}
+
+test "the panic button ends notes from before and after a change of shift" {
+  var rig = Rig {}, reader = MidiReader()
+  _ = relay([0x90, 60, 100], edit reader, edit rig)
+  rig.sender.set_shift(1, 7)
+  _ = relay([0x90, 64, 100], edit reader, edit rig)
+  rig.sender.set_shift(1, -12)
+  expect relay([0xb0, 123, 0], edit reader, edit rig) == [0x80, 60, 64, 0x80, 71, 64]
+}
