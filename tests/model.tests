@@ -1,7 +1,7 @@
 // Compares the package with a plain version that needs no journal, since it can read the lost
 // packets themselves.
 
-import notewire { Bend, Action, Channel, Event, Knob, Level, Note, Pedal, Program, Receiver }
+import notewire { Bend, Action, Channel, Event, Knob, Level, Note, Pedal, Program, Receiver, Shift }
 import random
 import ./rig { Rig, on }
 
@@ -126,6 +126,34 @@ fn Model.correct(edit self, lost: [Sent], own: [Action], reported_at: Moment, no
   }
 }
 
+// The sender's shifts, and each note that's sounding with the key that started it.
+data Shifts { of: Map<Channel, Int> = Map(), sounding: List<Sounding> = [] }
+
+data Sounding { channel: Channel, key: Note, note: Note }
+
+fn Shifts.apply(edit self, event: Event) -> List<Event> {
+  channel = event.channel
+  key = key_of(event.action) else return [event]
+  landing = Note.of(key + (@of.get(channel) else 0))
+  own = @sounding.first_where(each => each.channel == channel and each.key == key)?.note
+  if event.action is :press(_, velocity) {
+    note = landing else return []
+    @sounding.retain(each => each.channel != channel or each.key != key and each.note != note)
+    @sounding.push(Sounding { channel, key, note })
+    ended = if own is some(earlier) and earlier != note {
+      on(channel, [:release(earlier)])
+    } else {
+      []
+    }
+
+    return ended + [Event(channel, :press(note, velocity))]
+  }
+
+  note = own else landing else return []
+  @sounding.retain(each => each.channel != channel or each.note != note)
+  [Event(channel, :release(note))]
+}
+
 table Part | channel: Channel {
   first    | 1
   second   | 2
@@ -172,6 +200,14 @@ table Few    | value: u8 {
   highest    | 127
 }
 
+// A semitone puts a key on its neighbor's note, or off the end.
+table Interval | shift: Shift {
+  down         | -1
+  level        | 0
+  up           | 1
+  furthest     | 48
+}
+
 type Move =
   | press(Few, Few)
   | release(Few)
@@ -192,6 +228,7 @@ type Step =
   | deliver_confirmation(u8)
   | wait
   | set_clock_back
+  | set_shift(Part, Interval)
 
 fn Move.action(self) -> Action {
   match self {
@@ -211,7 +248,7 @@ fn check_steps(steps: [Step]) {
   is_split = each(false, true)
   delay_limit = each(none, some(limit - 15ms), some(limit + 15ms))
   var rig = Rig { receiver: Receiver(limit, delay_limit: delay_limit) }
-  var model = Models { delay_limit }
+  var model = Models { delay_limit }, shifts = Shifts {}
   var packets = List<List<u8>>(), confirmations = List<List<u8>>()
   for step in steps {
     match step {
@@ -220,7 +257,9 @@ fn check_steps(steps: [Step]) {
           ((which, move)) => Event(if is_split { which.channel } else { 1 }, move.action())
         )
         packets.push(rig.send_events(played))
-        model.send(played, rig.now)
+        var shifted = List<Event>()
+        for event in played { shifted.append(shifts.apply(event)) }
+        model.send(shifted, rig.now)
       }
       :deliver(pick) => if not packets.is_empty() {
         index = packets.size - 1 - Int(pick) % packets.size
@@ -235,6 +274,11 @@ fn check_steps(steps: [Step]) {
       }
       :wait => rig.now += 15ms
       :set_clock_back => rig.now -= 30ms
+      :set_shift(which, interval) => {
+        channel = if is_split { which.channel } else { 1 }
+        rig.sender.set_shift(channel, interval.shift)
+        shifts.of[channel] = interval.shift
+      }
     }
   }
 }
@@ -246,14 +290,27 @@ test "the synthesizer is told just what the plain version tells it" (steps: List
 // Generated lists are mostly too short for a confirmation, a gap and a repair to meet.
 test "the same, over long runs" (seed: u64) {
   var rng = random.new(seed)
-  check_steps(List.filled_by(200, _ => match rng.below(8) {
+  check_steps(List.filled_by(200, _ => random_step(edit rng)))
+}
+
+test "the same, with shifts that keep changing" (seed: u64) {
+  var rng = random.new(seed)
+  check_steps(List.filled_by(200, _ => if rng.chance(0.1) {
+    Step.set_shift(Part.all[rng.below(3)], Interval.all[rng.below(4)])
+  } else {
+    random_step(edit rng)
+  }))
+}
+
+fn random_step(edit rng: random.Rng) -> Step {
+  match rng.below(8) {
     0 | 1 | 2 =>
       :send(List.filled_by(rng.below(4), _ => (Part.all[rng.below(3)], random_move(edit rng))))
     3 | 4 => :deliver(u8(rng.below(3)))
     5 => :write_confirmation
     6 => :deliver_confirmation(u8(rng.below(3)))
     else => if rng.chance(0.2) { :set_clock_back } else { :wait }
-  }))
+  }
 }
 
 fn random_move(edit rng: random.Rng) -> Move {

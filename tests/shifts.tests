@@ -1,4 +1,5 @@
-import notewire { Action, Event, MidiReader, Sender, Shift, write_midi }
+import notewire { Action, Event, MidiReader, Note, Sender, Shift, write_midi }
+import random
 import ./rig { Rig, on }
 
 test "a shift moves presses and releases, and a new one replaces it" {
@@ -163,4 +164,45 @@ test "the panic button ends notes from before and after a change of shift" {
   _ = relay([0x90, 64, 100], edit reader, edit rig)
   rig.sender.set_shift(1, -12)
   expect relay([0xb0, 123, 0], edit reader, edit rig) == [0x80, 60, 64, 0x80, 71, 64]
+}
+
+// This doesn't ask which note a key plays, so it shares nothing with the rule for that.
+test "however the shift changes, no more notes are held than keys are down" (seed: u64) {
+  var rig = Rig {}, rng = random.new(seed), down = Set<Note>()
+  lowest = each(0, 61, 122)
+  for _ in 0..300 {
+    if rng.chance(0.1) {
+      rig.sender.set_shift(1, if rng.chance(0.2) { rng.below(97) - 48 } else { rng.below(7) - 3 })
+    }
+
+    var played = List<Action>()
+    for _ in 0..rng.below(4) {
+      key = u8(lowest + rng.below(6))
+      is_press = rng.chance(0.4)
+      if is_press { down.add(key) } else { down.retain(other => other != key) }
+      played.push(if is_press { :press(key, 100) } else { :release(key) })
+    }
+
+    packet = rig.send(played)
+    if rng.chance(0.3) { continue }
+    _ = rig.receive(packet)
+    if rng.chance(0.5) { rig.confirm() }
+    expect held_count(rig) <= down.size
+  }
+
+  _ = rig.deliver(down.map(key => Action.release(key)))
+  expect held_count(rig) == 0 and not rig.sender.needs_keep_alive(rig.now + 100ms)
+}
+
+fn held_count(rig: Rig) -> Int {
+  List.filled_by(128, i => u8(i)).count(note => rig.receiver.is_held(1, note))
+}
+
+test "shifts of 0 change no packet" (before: List<Event>, after: List<Event>) {
+  var plain = Rig {}, shifted = Rig {}
+  expect shifted.send_events(before) == plain.send_events(before)
+  shifted.sender.set_shift(1, 12)
+  shifted.sender.set_shift(1, 0)
+  expect shifted.send_events(after) == plain.send_events(after)
+  expect shifted.send([]) == plain.send([])
 }
