@@ -4,12 +4,14 @@
 // can happen, and they may be called in any order, so its claims hold after any run. The promises
 // are the claims of `deliver`, `report`, `settle`, `silence` and `check_timeout`. They compare the
 // events that the synthesizer has heard with the score (core/score.stet), which is what `send` was
-// given.
+// given, after any shifts. `Sender.send` claims how those move it, and `deliver` also goes by the
+// keys that the player really has down (core/given.stet).
 
 part proofs/stage
 
 import ./core/confirmation { Confirmation }
 import ./core/events { Channel, Event, Note, Pedal }
+import ./core/given { Given, accounts_for, has_a_key_down }
 import ./core/journals { journal_of }
 import ./core/midi { MidiReader, Reading, reading }
 import ./core/packet { Contents, Session }
@@ -26,8 +28,9 @@ import ./core/score {
   selection_after, selection_in,
 }
 import ./core/sender {
-  LaterSession, Sender, checkpoint_of, last_sent_by, next_packet, score_of, session_of,
+  LaterSession, Sender, calls_of, checkpoint_of, last_sent_by, next_packet, score_of, session_of,
 }
+import ./core/transposer { Shift }
 
 pub type Stage {
   sender: Sender,
@@ -70,8 +73,14 @@ pub type Stage {
   }
 
 // A packet, and what had been played in its session when it was sent.
-pub type Sent { bytes: List<u8>, contents: ProofOnly<Contents>, score: ProofOnly<List<Bar>> }
+pub type Sent {
+  bytes: List<u8>,
+  contents: ProofOnly<Contents>,
+  score: ProofOnly<List<Bar>>,
+  calls: ProofOnly<List<Given>>,
+}
   claim @contents.is_written_in(@bytes) and @contents.ends(@score)
+  claim accounts_for(@calls, @score)
 
 spec fn Sent.session(self) -> Session { @contents.header.session }
 
@@ -106,6 +115,13 @@ pub spec fn is_faithful(heard: [Event], score: [Bar]) -> Bool {
         level(heard, channel, control) == left_at
       }
     }
+}
+
+pub spec fn has_keys_down_for(heard: [Event], calls: [Given]) -> Bool {
+  opaque
+  every channel: Channel, note: Note {
+    if is_held(heard, channel, note) { has_a_key_down(calls, channel, note) }
+  }
 }
 
 pub spec fn has_nothing_down(heard: [Event]) -> Bool {
@@ -248,7 +264,12 @@ pub fn Stage.send(edit self, played: [Event], now: Moment) {
     bytes,
     contents: proof_only(next_packet(before, last_sent_by(@sender), now)),
     score: proof_only(score_of(@sender)),
+    calls: proof_only(calls_of(@sender)),
   })
+}
+
+pub fn Stage.set_shift(edit self, channel: Channel, shift: Shift) {
+  @sender.set_shift(channel, shift)
 }
 
 // Any packet may arrive, at any time and any number of times. One that never does is lost.
@@ -260,6 +281,11 @@ pub fn Stage.deliver(edit self, index: Size, now: Moment) -> Outcome {
 
   // Nothing stays stuck once a newer packet has arrived, whatever the receiver makes of it.
   claim if index >= old @processed { has_nothing_stuck(@heard, arrived.score) }
+
+  // However the shifts have changed, each held note is under a key that the player still had down.
+  claim if index >= old @processed { has_keys_down_for(@heard, arrived.calls) } by {
+    held_notes_have_keys(@heard, arrived)
+  }
 
   // A control that the player hasn't touched since the last packet is left alone, except that a
   // new session lets go of what's down, and so does needing the whole state.

@@ -16,3 +16,15 @@ test "a stage goes through a loss, a restart and a very late packet" {
   stage.settle(start + 5s)
   expect stage.heard == [Event(1, :press(60, 80)), Event(1, :release(60))]
 }
+
+test "a stage's shift can change while a key is down" {
+  start = Moment.epoch()
+  var stage = Stage(session: 1, lateness_limit: 40ms)
+  stage.set_shift(1, 2)
+  stage.send([Event(1, :press(60, 80))], start)
+  expect stage.deliver(0, start) == :in_order
+  stage.set_shift(1, 5)
+  stage.send([Event(1, :release(60))], start)
+  stage.settle(start)
+  expect stage.heard == [Event(1, :press(62, 80)), Event(1, :release(62))]
+}

@@ -1,8 +1,11 @@
 // The keyboard's end of the link.
 
 import ./confirmation { Confirmation }
-import ./events { Channel, Event }
+import ./events { Channel, Event, Note, channel_count }
 import ./frame { Damaged }
+import ./given {
+  Given, Shifts, accounts_for, all_shifted, is_steady, note_under, only_on, without_releases,
+}
 import ./histories { Histories }
 import ./journals { journal_of }
 import ./packet { Contents, Header, Sequence, Session }
@@ -25,13 +28,16 @@ pub type Sender {
   transposer: Transposer? = none,
   // What the transposer last gave, which is only kept for its memory.
   moved: List<Event> = [],
-  // The events of every packet, as shifted. It's only for proofs, and takes no memory.
+  // Everything that `send` has been given, and the events that it sent for those. They're only for
+  // proofs, and take no memory.
+  calls: ProofOnly<List<Given>> = proof_only([]),
   bars: ProofOnly<List<Bar>> = proof_only([]),
 }
   claim @history.checkpoint <= @latest and @news_after <= @latest
   claim @bars.size == @latest and @history.remembers(@bars)
   claim if @bars.last() is some(last) { last.at == @latest_sent_at }
   claim @last_played <= min(@latest, @news_after + 1) and is_quiet_after(@last_played, @bars)
+  claim knows_its_keys(@transposer, @history, @calls)
 
 // A confirmation named a packet that this sender hasn't sent. Its session was probably used before.
 pub data NeverSent { sequence: Sequence }
@@ -55,20 +61,31 @@ pub LaterSession is Shown {
 // keyboard can start twice in a second, or its clock can be reset.
 pub fn Sender.new(session: Session) -> Sender {
   claim result.session == session and result.bars == [] and result.needs_heartbeat()
+  claim result.calls == [] and result.transposer is none
+  claim every channel: Channel { result.shift(channel) == 0 }
 
   Sender { session }
 }
 
 // How many semitones `send` adds to the channel's keys. It's 0 in a new sender.
 pub fn Sender.shift(self, channel: Channel) -> Shift {
-  if @transposer is some(moving) { moving.shift(channel) } else { 0 }
+  claim result == shifts_of(self)[channel - 1]
+
+  if @transposer is some(moving) { moving.shifts[channel - 1] } else { 0 }
 }
 
 // Replaces the channel's shift, from the next packet. It sends nothing, and calls for no heartbeat.
 // A key that's down keeps its note, and its release ends that note.
 pub fn Sender.set_shift(edit self, channel: Channel, shift: Shift) {
+  claim never panics
+  claim every other: Channel {
+    @shift(other) == if other == channel { shift } else { (old self).shift(other) }
+  }
+
+  claim identical(self, Sender { ..old self, transposer: @transposer })
+
   if @transposer is none { @transposer = Transposer(@history) }
-  if edit @transposer is some(moving) { moving.set_shift(channel, shift) }
+  if edit @transposer is some(moving) { moving.shifts[channel - 1] = shift }
 }
 
 // Replaces what's in `out` with the next packet, which has the events that were played at `now`.
@@ -76,6 +93,28 @@ pub fn Sender.set_shift(edit self, channel: Channel, shift: Shift) {
 // again keeps its memory. A packet with no events is a heartbeat.
 pub fn Sender.send(edit self, played: [Event], now: Moment, edit out: List<u8>) {
   claim never panics except [run_out_of_numbers]
+
+  // All but the releases are shifted as asked, in order. So are those, on any channel with no key
+  // down from another shift.
+  spec plain = all_shifted(played, shifts_of(old self))
+  claim without_releases(last_sent_by(self)) == without_releases(plain)
+  claim every channel: Channel {
+    if is_steady(old @calls, channel, (old self).shift(channel)) {
+      only_on(channel, last_sent_by(self)) == only_on(channel, plain)
+    }
+  }
+
+  claim if (every channel: Channel { is_steady(old @calls, channel, (old self).shift(channel)) }) {
+    last_sent_by(self) == plain
+  }
+
+  // Until a shift is set, the events are sent just as they're given.
+  claim if old @transposer is none { @transposer is none and last_sent_by(self) == played }
+  claim shifts_of(self) == shifts_of(old self)
+
+  // No note is left held once its key has been let go, whatever the shifts were.
+  claim @calls == old @calls + [Given { played, shifts: shifts_of(self) }]
+  claim accounts_for(@calls, @bars)
 
   // The packet has the shifted events and a true journal, including the time of each press.
   claim @bars == old @bars + [Bar { played: last_sent_by(self), at: now }]
@@ -87,6 +126,7 @@ pub fn Sender.send(edit self, played: [Event], now: Moment, edit out: List<u8>) 
   claim @needs_heartbeat() == (not last_sent_by(self).is_empty() or (old self).needs_heartbeat())
   claim @news_after < @latest
 
+  spec before = self
   @latest = Sequence.of(@latest + 1) else run_out_of_numbers()
   @latest_sent_at = now
   header = Header {
@@ -102,12 +142,17 @@ pub fn Sender.send(edit self, played: [Event], now: Moment, edit out: List<u8>) 
   // Every change in the journal was in an earlier packet, which is why writing it can't panic.
   proof histories.journals_fit(@history, @bars, header)
   packet.write(header, shifted, @history.channels, edit out)
+  @calls = proof_only(@calls + [Given { played, shifts: shifts_of(before) }])
   @bars = proof_only(@bars + [Bar { played: shifted, at: now }])
   @history.record(shifted, header)
   if not shifted.is_empty() {
     @last_played = @latest
     @news_after = @latest - 1
   }
+
+  proof keys_stay_known(before, played, shifted, header, @transposer, @history)
+  proof known_keys_account_for_notes(@transposer, @history, @calls, @bars)
+  proof steady_keys_are_known(before)
 }
 
 fn run_out_of_numbers() -> never { panic("a session has at most 2^56 packets") }
@@ -141,6 +186,7 @@ pub fn Sender.confirm(edit self, message: [u8]) fails Damaged | NeverSent | Late
   claim never panics
   claim if fails { identical(self, old self) }
   claim @session == old @session and @bars == old @bars
+  claim @calls == old @calls and identical(@transposer, old @transposer)
 
   // A confirmation moves the checkpoint, and the journal is left with just the changes after that.
   claim every sent: Confirmation {
@@ -220,6 +266,25 @@ pub spec fn session_of(sender: Sender) -> Session { sender.session }
 pub spec fn checkpoint_of(sender: Sender) -> Sequence { sender.history.checkpoint }
 pub spec fn score_of(sender: Sender) -> List<Bar> { sender.bars }
 
+pub spec fn calls_of(sender: Sender) -> List<Given> { sender.calls }
+
+pub spec fn shifts_of(sender: Sender) -> Shifts {
+  if sender.transposer is some(moving) { moving.shifts } else { [0; channel_count] }
+}
+
+// Whether each held note is under a key that's down, and any transposer knows which.
+spec fn knows_its_keys(transposer: Transposer?, history: Histories, calls: [Given]) -> Bool {
+  opaque
+  every channel: Channel, note: Note {
+    holder = if transposer is some(moving) { moving.holder(channel, note) } else { some(note) }
+    if history.held(channel).has(note) {
+      holder is some(key) and note_under(calls, channel, key) == note
+    } else {
+      transposer is none or holder is none
+    }
+  }
+}
+
 pub spec fn last_sent_by(sender: Sender) -> List<Event> {
   if sender.bars.last() is some(bar) { bar.played } else { [] }
 }
@@ -235,4 +300,66 @@ pub spec fn next_packet(sender: Sender, played: List<Event>, now: Moment) -> Con
   }
 
   Contents { header, played, journals: sender.history.journals() }
+}
+
+proof fn keys_stay_known(
+  before: Sender,
+  played: [Event],
+  shifted: [Event],
+  header: Header,
+  transposer: Transposer?,
+  history: Histories,
+) {
+  require every channel: Channel {
+    history.on(channel).adds(shifted, channel, header, before.history.on(channel))
+  }
+
+  require if before.transposer is some(earlier) {
+    transposer is some(later) and later.follows(earlier, played, shifted)
+  } else {
+    transposer is none and shifted == played
+  }
+
+  claim knows_its_keys(
+    transposer,
+    history,
+    before.calls + [Given { played, shifts: shifts_of(before) }],
+  )
+
+  prove every channel: Channel, note: Note {
+    history.held(channel).has(note)
+      == if score.last_action(shifted, channel, :key(note)) is some(action) {
+        action is :press(_, _)
+      } else {
+        before.history.held(channel).has(note)
+      }
+  } by {
+    prove history.held(channel).has(note)
+      == (history.on(channel).last_change(:key(note))?.action is some(:press(_, _)))
+    prove before.history.held(channel).has(note)
+      == (before.history.on(channel).last_change(:key(note))?.action is some(:press(_, _)))
+  }
+}
+
+proof fn known_keys_account_for_notes(
+  transposer: Transposer?,
+  history: Histories,
+  calls: [Given],
+  bars: [Bar],
+) {
+  require knows_its_keys(transposer, history, calls), history.remembers(bars)
+  claim accounts_for(calls, bars)
+
+  prove every channel: Channel, note: Note {
+    if score.level_in(bars, channel, :key(note)) == 127 { history.held(channel).has(note) }
+  }
+}
+
+proof fn steady_keys_are_known(sender: Sender) {
+  claim every channel: Channel {
+    if sender.transposer is some(moving)
+        and is_steady(sender.calls, channel, sender.shift(channel)) {
+      moving.is_steady(channel)
+    }
+  }
 }

@@ -3,46 +3,77 @@
 
 import ./bitmap { Bitmap }
 import ./events { Channel, Event, Note, channel_count }
+import ./given { Shifts, all_shifted, last_stroke, only_on, shifted, without_releases }
 import ./histories { Histories }
+import ./score { last_action }
 
 // How far a channel's keys are moved, in semitones.
 pub type Shift = Int where -48 <= it <= 48
 
-pub type Transposer { keyboards: List<Keyboard> } where keyboards.size == channel_count
+pub type Transposer { pub shifts: Shifts = [0; channel_count], keyboards: List<Keyboard> }
+  where keyboards.size == channel_count
 
 // It carries on from a history that had no shifts.
 pub fn Transposer.new(history: Histories) -> Transposer {
+  claim result.shifts == [0; channel_count]
+  claim every channel: Channel, note: Note {
+    result.holder(channel, note) == if history.held(channel).has(note) { some(note) } else { none }
+  }
+
   Transposer { keyboards: List.filled_by(channel_count, i => Keyboard(history.held(u8(i + 1)))) }
-}
-
-pub fn Transposer.shift(self, channel: Channel) -> Shift { @keyboards[channel - 1].shift }
-
-pub fn Transposer.set_shift(edit self, channel: Channel, shift: Shift) {
-  @keyboards[channel - 1].shift = shift
 }
 
 // Replaces what's in `moved` with the events to send for these.
 pub fn Transposer.transpose(edit self, played: [Event], edit moved: List<Event>) {
+  claim @shifts == old @shifts
+  claim @follows(old self, played, moved)
+  claim (old self).shifts_rightly(played, moved)
+
   moved.clear()
-  for event in played { @keyboards[event.channel - 1].play(event, edit moved) }
+  for i, event in played {
+    invariant @shifts == old @shifts
+    invariant @follows(old self, played[..i], moved)
+    invariant (old self).shifts_rightly(played[..i], moved)
+    invariant every channel: Channel {
+      if (old self).is_steady(channel) { @is_steady(channel) }
+    }
+
+    spec earlier = moved
+    @keyboards[event.channel - 1].play(event, @shifts[event.channel - 1], edit moved)
+    prove moved == earlier + moved[earlier.size..]
+    prove (old self).shifts_rightly([event], moved[earlier.size..])
+    proof shifts_add_up(old self, played[..i], earlier, [event], moved[earlier.size..])
+    prove played[..i + 1] == played[..i] + [event]
+  }
 }
 
 // One channel's keys. The shift may change while one is down, so it has to remember its note.
 type Keyboard {
-  shift: Shift = 0,
   // The note that each key last started, which may have ended since.
-  last_notes: [Note; 128],
+  last_notes: [Note; 128] = [0; 128],
   // The key that's holding each note.
-  holders: [Note?; 128],
+  holders: [Note?; 128] = [none; 128],
 }
+  claim every note: Note {
+    if @holders[note] is some(key) { @last_notes[key] == note }
+  }
 
 fn Keyboard.new(held: Bitmap) -> Keyboard {
-  var keyboard = Keyboard { last_notes: [0; 128], holders: [none; 128] }
-  for note in copy held { keyboard.hold(note, note) }
+  claim every note: Note {
+    result.holders[note] == if held.has(note) { some(note) } else { none }
+  }
+
+  var keyboard = Keyboard {}
+  for note in Note(0)..=127 {
+    if held.has(note) { keyboard.hold(note, note) }
+  }
+
   keyboard
 }
 
 fn Keyboard.hold(edit self, key: Note, note: Note) {
+  proved require (@note_held_by(key) else note) == note
+
   @last_notes[key] = note
   @holders[note] = key
 }
@@ -51,10 +82,10 @@ fn Keyboard.note_held_by(self, key: Note) -> Note? {
   if @holders[@last_notes[key]] == key { @last_notes[key] } else { none }
 }
 
-fn Keyboard.play(edit self, event: Event, edit moved: List<Event>) {
+fn Keyboard.play(edit self, event: Event, shift: Shift, edit moved: List<Event>) {
   match event.action {
     :press(key, velocity) => {
-      note = Note.of(key + @shift) else return
+      note = Note.of(key + shift) else return
 
       // A key only holds one note, since it will only be released once.
       if @note_held_by(key) is some(earlier) and earlier != note {
@@ -66,10 +97,68 @@ fn Keyboard.play(edit self, event: Event, edit moved: List<Event>) {
       moved.push(Event(event.channel, :press(note, velocity)))
     }
     :release(key) => {
-      note = (@note_held_by(key) else Note.of(key + @shift)) else return
+      note = @note_held_by(key) else Note.of(key + shift) else return
       @holders[note] = none
       moved.push(Event(event.channel, :release(note)))
     }
     else => moved.push(event)
   }
+}
+
+// ## For proofs
+
+pub spec fn Transposer.holder(self, channel: Channel, note: Note) -> Note? {
+  @keyboards[channel - 1].holders[note]
+}
+
+// Whether each note that `moved` leaves held has a holder, and each holder is a key that `played`
+// leaves down on that note.
+pub spec fn Transposer.follows(self, before: Transposer, played: [Event], moved: [Event]) -> Bool {
+  (every channel: Channel, note: Note {
+    (@holder(channel, note) is not none)
+      == if last_action(moved, channel, :key(note)) is some(action) {
+        action is :press(_, _)
+      } else {
+        before.holder(channel, note) is not none
+      }
+  })
+    and every channel: Channel, note: Note {
+      shift = before.shifts[channel - 1]
+      if @holder(channel, note) is some(key) {
+        if last_stroke(played, channel, key, shift) is some(action) {
+          action is :press(_, _) and note == key + shift
+        } else {
+          before.holder(channel, note) == key
+        }
+      }
+    }
+}
+
+// Whether each of the channel's notes is where its key would land now.
+pub spec fn Transposer.is_steady(self, channel: Channel) -> Bool {
+  every note: Note {
+    if @holder(channel, note) is some(key) { note == key + @shifts[channel - 1] }
+  }
+}
+
+// Whether all but the releases are shifted as asked, and so are those on a steady channel.
+pub spec fn Transposer.shifts_rightly(self, played: [Event], moved: [Event]) -> Bool {
+  opaque
+  plain = all_shifted(played, @shifts)
+  without_releases(moved) == without_releases(plain)
+    and (every channel: Channel {
+      if @is_steady(channel) { only_on(channel, moved) == only_on(channel, plain) }
+    })
+    and if (every channel: Channel { @is_steady(channel) }) { moved == plain }
+}
+
+proof fn shifts_add_up(
+  start: Transposer,
+  played: [Event],
+  moved: [Event],
+  more: [Event],
+  more_moved: [Event],
+) {
+  require start.shifts_rightly(played, moved), start.shifts_rightly(more, more_moved)
+  claim start.shifts_rightly(played + more, moved + more_moved)
 }

@@ -104,6 +104,15 @@ proof fn keeping_up_is_faithful(receiver: Receiver, seen: [Bar], heard: [Event])
   panels_are_true(panels_of(receiver), heard)
 }
 
+proof fn held_notes_have_keys(heard: [Event], arrived: Sent) {
+  require has_nothing_stuck(heard, arrived.score)
+  claim has_keys_down_for(heard, arrived.calls)
+
+  prove every channel: Channel, note: Note {
+    if is_held(heard, channel, note) { level_in(arrived.score, channel, :key(note)) == 127 }
+  }
+}
+
 proof fn heartbeats_change_nothing(heard: [Event], seen: [Bar], whole: [Bar]) {
   require is_faithful(heard, seen), seen.is_prefix_of(whole), score.is_quiet_after(seen.size, whole)
   claim is_faithful(heard, whole)

@@ -1,0 +1,83 @@
+// What the player gave `send`, before any shift, for claims to compare the code with. None of it is
+// built, and it knows nothing of how a transposer remembers notes.
+
+import ./events { Action, Channel, Event, Note, channel_count }
+import ./score { Bar, level_in }
+import ./transposer { Shift }
+
+pub type Shifts = [Shift; channel_count]
+
+// One call's events, and each channel's shift at the time.
+pub data Given { played: List<Event>, shifts: Shifts }
+
+// The event with the shift added to its key, unless that lands outside 0 to 127.
+pub spec fn shifted(event: Event, shift: Shift) -> Event? {
+  match event.action {
+    :press(key, _) | :release(key) if not (0 <= key + shift <= 127) => none
+    :press(key, velocity) => Event(event.channel, :press(u8(key + shift), velocity))
+    :release(key) => Event(event.channel, :release(u8(key + shift)))
+    else => event
+  }
+}
+
+pub spec fn all_shifted(played: [Event], shifts: Shifts) -> List<Event> {
+  claim if shifts == [0; channel_count] { result == played }
+
+  played.filter_map(event => shifted(event, shifts[event.channel - 1]))
+}
+
+pub spec fn only_on(channel: Channel, played: [Event]) -> List<Event> {
+  played.filter(event => event.channel == channel)
+}
+
+pub spec fn without_releases(played: [Event]) -> List<Event> {
+  played.filter(event => event.action is not :release(_))
+}
+
+// The key's last release or press, ignoring a press that's left out.
+pub spec fn last_stroke(played: [Event], channel: Channel, key: Note, shift: Shift) -> Action? {
+  claim if shift == 0 { result == score.last_action(played, channel, :key(key)) }
+
+  last = played.last() else return none
+  counts = match last.action {
+    :press(pressed, _) => pressed == key and 0 <= key + shift <= 127
+    :release(released) => released == key
+    else => false
+  }
+
+  if last.channel == channel and counts {
+    last.action
+  } else {
+    last_stroke(played[..played.size - 1], channel, key, shift)
+  }
+}
+
+// The note that a key landed on when it was pressed, unless the player has let go of it since.
+pub spec fn note_under(calls: [Given], channel: Channel, key: Note) -> Int? {
+  last = calls.last() else return none
+  shift = last.shifts[channel - 1]
+  match last_stroke(last.played, channel, key, shift) {
+    some(:press(_, _)) => key + shift
+    some(_) => none
+    none => note_under(calls[..calls.size - 1], channel, key)
+  }
+}
+
+pub spec fn has_a_key_down(calls: [Given], channel: Channel, note: Note) -> Bool {
+  any key: Note { note_under(calls, channel, key) == note }
+}
+
+// Whether each note that the score leaves held was started by a key that's still down.
+pub spec fn accounts_for(calls: [Given], score: [Bar]) -> Bool {
+  opaque
+  every channel: Channel, note: Note {
+    if level_in(score, channel, :key(note)) == 127 { has_a_key_down(calls, channel, note) }
+  }
+}
+
+// Whether each of the channel's keys that's down was pressed at this shift.
+pub spec fn is_steady(calls: [Given], channel: Channel, shift: Shift) -> Bool {
+  every key: Note {
+    if note_under(calls, channel, key) is some(note) { note == key + shift }
+  }
+}
