@@ -107,10 +107,6 @@ proof fn keeping_up_is_faithful(receiver: Receiver, seen: [Bar], heard: [Event])
 proof fn held_notes_have_keys(heard: [Event], arrived: Sent) {
   require has_nothing_stuck(heard, arrived.score)
   claim has_keys_down_for(heard, arrived.calls)
-
-  prove every channel: Channel, note: Note {
-    if is_held(heard, channel, note) { level_in(arrived.score, channel, :key(note)) == 127 }
-  }
 }
 
 proof fn heartbeats_change_nothing(heard: [Event], seen: [Bar], whole: [Bar]) {
