@@ -166,7 +166,9 @@ Part of what it draws:
 ## Size and speed
 A packet with one event and an empty journal usually takes 20 to 27 bytes. With everything on one channel unconfirmed for an hour, a heartbeat is still under 1,400, or under 1,500 if one was sent every millisecond.
 
-**The largest journal is 39,935 bytes:** 2,495 for each channel, and a byte to name each but the first. That takes the oldest presses that the format can date. With everything on all 16 channels unconfirmed for an hour, at a packet every millisecond, it's 23,423. A packet is never split, so **your link has to carry it whole,** and it can be more than one datagram. A journal only shrinks once a packet gets through.
+**The largest journal is 39,935 bytes:** 2,495 for each channel, and a byte to name each but the first. That takes the oldest presses that the format can date. With everything on all 16 channels unconfirmed for an hour, at a packet every millisecond, it's 23,423. A packet is never split, so **your link has to carry it whole,** and it can be more than one datagram.
+
+**On a link that drops large packets,** one that's only too large for its own events is a loss like any other. But if the journal is too large, so are the packets after it, heartbeats included, since its changes stay in it until a packet gets through. Nothing more is heard, the timeout ends what's down, and `needs_heartbeat` stays true with no error. That can follow an outage, or a timeout, `silence` or restart of the receiver, which asks for everything that the session has touched. To recover, start a sender with a greater session number, set its shifts, and send the controls and sounds again, a few at a time.
 
 In bench/main.stet, sending, receiving and confirming a packet takes about 65 ns, and a packet with one channel's every key and knob in its journal averages about 1 µs. A receiver takes about 21 KB, and a sender about 5 KB for each channel up to the highest that it has played. Apart from growing your list, `receive` allocates memory only after a gap, and if the journal has a channel other than 1.
 
