@@ -50,6 +50,7 @@ An `Event(channel, action)` is on a channel from 1 to 16, and each channel has i
 |-|-|
 | `Sender(session)` | The keyboard starts. **The number has to be greater each time,** so save a count of starts. The receiver then ends the last session's notes. A number that's used again can stick a note, and a lower one isn't heard (see below). |
 | `sender.send(events, now, edit packet)` | Something is played. |
+| `sender.set_shift(channel, shift)`, `shift(channel)` | You want to transpose a channel, or to know how far it's transposed (see below). |
 | `sender.needs_heartbeat()` | While it's true, send a packet with no events every few milliseconds. **Only a later packet can repair a loss.** |
 | `sender.needs_keep_alive(now)` | When it's true, send a packet with no events too, **or the timeout will end a long chord.** It's true if anything is down on any channel, and the last packet was sent 100 ms ago or more, or later than `now`. |
 | `sender.confirm(message)` | A confirmation arrives. The journal shrinks. If it fails, with `Damaged`, `LaterSession` or `NeverSent`, nothing changes. |
@@ -69,6 +70,36 @@ A *sound* is a program together with the levels that the bank knobs, 0 and 32, h
 Only presses depend on the time, and nothing else is ever too late. The timeout goes only by the times that the receiver is given, so setting its clock back delays the timeout, and setting it forward can end a chord.
 
 A checksum catches damage, but not forgery, so use a link that only your keyboard can write to. The format is described at the top of frame.stet, packet.stet, journals.stet, journal.stet, tone.stet and confirmation.stet, and in events.stet, all in core/. A session with only keys, pedals and knobs on channel 1 has the same bytes as in the version before channels. For anything more, both ends need this one.
+
+## Transposing
+Each channel has a `Shift`, from -48 to 48 semitones, which is 0 in a new sender. The sender adds it to the key of each press and release, and leaves out any that lands outside 0 to 127. A new shift replaces the old one from the next packet. Setting it sends nothing, and calls for no heartbeat.
+
+```stet
+import music/notewire { Event, Receiver, Sender }
+
+fn play(event: Event, edit sender: Sender, edit receiver: Receiver) {
+  var packet = List<u8>(), sounds = List<Event>()
+  sender.send([event], Clock.now(), edit packet)
+  _ = receiver.receive(packet, Clock.now(), edit sounds)
+  Console.print("{sounds.map(sound => sound.action)}")
+}
+
+fn main() {
+  var sender = Sender(session: 1), receiver = Receiver()
+  sender.set_shift(1, 2)  // Up a tone, for the singer.
+  sender.set_shift(2, -12)  // The left hand is on channel 2, and goes down an octave.
+  play(Event(1, :press(60, 90)), edit sender, edit receiver)  // [press(62, 90)]
+  play(Event(2, :press(48, 90)), edit sender, edit receiver)  // [press(36, 90)]
+
+  sender.set_shift(1, sender.shift(1) + 1)  // Up a semitone more, with a key still down.
+  play(Event(1, :release(60)), edit sender, edit receiver)  // [release(62)]
+  play(Event(1, :press(60, 90)), edit sender, edit receiver)  // [press(63, 90)]
+}
+```
+
+**A key that's down when the shift changes keeps its note,** and its release ends that note, so nothing sticks. A second press of that key that lands on another note ends the old one first. If another key lands on that note, it strikes it again and takes it over. The release of a key that holds no note is shifted like any other, so after a change of shift it can cut short another key's note.
+
+The receiver knows nothing of shifts, and needn't be updated for them. It plays, repairs and reports the shifted notes.
 
 ## From MIDI to MIDI
 A `MidiReader` turns a keyboard's bytes into events, in pieces of any size, and `write_midi` turns the receiver's events into bytes for a synthesizer. A real program also needs the heartbeats, confirmations and timeout above.
@@ -138,7 +169,7 @@ fn confirm_or_restart(edit sender: Sender, edit session: Session, confirmation: 
 }
 ```
 
-The new sender starts with nothing down, so send it the controls and sounds again. Switch the other keyboard off, or the two will keep taking the receiver from each other.
+The new sender starts with nothing down and no shifts, so set those, and send it the controls and sounds again. Switch the other keyboard off, or the two will keep taking the receiver from each other.
 
 **A reused number isn't always noticed.** `NeverSent` only comes while the new run has sent fewer packets than the receiver had from the old one, and only if a confirmation gets back by then. Otherwise its first changes are lost, and the old run's notes can stay held, with no warning. So still save a count.
 
@@ -170,12 +201,13 @@ A packet with one event and an empty journal usually takes 20 to 27 bytes. With 
 
 **On a link that drops large packets,** one that's only too large for its own events is a loss like any other. But if the journal is too large, so are the packets after it, heartbeats included, since its changes stay in it until a packet gets through. Nothing more is heard, the timeout ends what's down, and `needs_heartbeat` stays true with no error. That can follow an outage, or a timeout, `silence` or restart of the receiver, which asks for everything that the session has touched. To recover, start a sender with a greater session number, set its shifts, and send the controls and sounds again, a few at a time.
 
-In bench/main.stet, sending, receiving and confirming a packet takes about 65 ns, and a packet with one channel's every key and knob in its journal averages about 1 µs. A receiver takes about 21 KB, and a sender about 5 KB for each channel up to the highest that it has played. Apart from growing your list, `receive` allocates memory only after a gap, and if the journal has a channel other than 1.
+In bench/main.stet, sending, receiving and confirming a packet takes about 65 ns, and a packet with one channel's every key and knob in its journal averages about 1 µs. A receiver takes about 21 KB, and a sender about 5 KB for each channel up to the highest that it has played. Once a shift is set, it takes 6 KB more, and room for a copy of a packet's events. Apart from growing your list, `receive` allocates memory only after a gap, and if the journal has a channel other than 1.
 
 ## What's proved
-These are proved of the real `send`, `receive`, `write_confirmation` and `confirm`, through the bytes that they write (proved.stet). They compare the events given to the synthesizer with those given to `send`. They hold on every channel, however packets are lost, repeated, delayed or reordered, whatever bytes come back as confirmations, and across `silence`, timeouts and restarts of either end.
+These are proved of the real `send`, `receive`, `write_confirmation` and `confirm`, through the bytes that they write (proved.stet). They compare the events given to the synthesizer with those given to `send`, as shifted. They hold on every channel, however the shifts change, however packets are lost, repeated, delayed or reordered, whatever bytes come back as confirmations, and across `silence`, timeouts and restarts of either end.
 
 - **Nothing sticks.** Once a newer packet has arrived, nothing is down that the player had let go of by then. If it's played, the pedals, bend and pressure are exactly where the player left them, and so is each knob that the session has turned, and the sound if it has chosen one.
+- **A change of shift sticks no note.** Once a newer packet has arrived, each held note is where a key that the player still had down landed when it was pressed.
 - **Notes start with the right sound.** Once a packet has started a note on a channel, the only controls or programs that it gives that channel are among its own events. So a repair sets the sound, bend and pressure first.
 - **Playing on one channel never changes another.** If nothing has been played on a channel since the last packet that the receiver played, the next leaves it just as it was, unless that starts a session or the receiver needs the whole state.
 - **No missed note starts late.** It only starts within the limit, counted from the time that `send` was given for its press, and never if that's after the time of the packet that reports it.
@@ -190,9 +222,11 @@ And of each call by itself:
 - No bytes can make `receive` or `confirm` panic, and `send` only panics after 2^56 packets.
 - A message that's refused as damaged makes no sound and changes nothing, and nor does a duplicate or overtaken packet.
 - The journal has the last change to each key, control and sound since the checkpoint, and no others. A confirmation of a later packet moves the checkpoint up to it, and so drops those changes.
-- Playing anything calls for heartbeats, and only a confirmation that covers the last change ends them.
+- Playing anything that isn't left out calls for heartbeats, and only a confirmation that covers the last change ends them.
+- A shift only moves keys, and only those of its own channel. Apart from releases, a packet has just the events given to `send`, in order. Each press is moved by its channel's shift, or left out if that's off the end. On a channel that has no key down from a different shift, so are the releases, in their places among its events.
+- A shift is 0 in a new sender, and only `set_shift` changes it, which changes no other channel's, and nothing about the journal or the heartbeats. Until one is set, a packet has exactly the events given to `send`.
 - A keyboard whose packet is dropped as `:earlier_session` is told so by the receiver's next confirmation, with the session to beat. That holds of any sender and receiver, whatever their numbers.
-- A keep-alive is due just when the table above says, going by the events and times that `send` was given.
+- A keep-alive is due just when the table above says, going by the shifted events and the times that `send` was given.
 - However MIDI bytes are split up, a reader gives the same events. No bytes can make it panic, and no events can make `write_midi` panic.
 
 Where the proofs stop:
@@ -207,6 +241,8 @@ Where the proofs stop:
 - That the events given out are the smallest correction, in the right order, and include all of a packet's own but its late presses. The proofs say where they leave the synthesizer, which notes may start, and that those come after the controls. They're compared with a plain version that reads the lost packets.
 - That MIDI bytes are read and written as described above, including the panic button.
 - That a session of keys, pedals and knobs on channel 1 keeps its old bytes.
+- Which releases are sent while a key is down from a different shift, as described under Transposing. It's proved that they leave no note stuck, but not that they end no other.
+- What happens on a link that drops large packets.
 - That loss alone never makes a receiver need the whole state.
 - That a lost lift of a pedal is made up, so that no note rings on under it, and that the link goes quiet while it's still losing messages. These are tried on a model piano over the simulated link.
 - That keep-alives hold a long note over a link that loses most of them, and that the timeout leaves the knobs and sounds alone. When a keep-alive is due, and when the timeout acts, are proved.

@@ -4,8 +4,8 @@
 // can happen, and they may be called in any order, so its claims hold after any run. The promises
 // are the claims of `deliver`, `report`, `settle`, `silence` and `check_timeout`. They compare the
 // events that the synthesizer has heard with the score (core/score.stet), which is what `send` was
-// given, after any shifts. `Sender.send` claims how those move it, and `deliver` also goes by the
-// keys that the player really has down (core/given.stet).
+// given, after any shifts. What a shift does is claimed by `Sender.send`, and `deliver` also
+// compares the held notes with the keys that the player has down (core/given.stet).
 
 part proofs/stage
 

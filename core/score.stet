@@ -104,7 +104,8 @@ pub spec fn selection_after(played: [Event], channel: Channel, before: Selection
   if last.channel == channel { earlier.after(last.action) } else { earlier }
 }
 
-// What one call of `send` was given. A score is a list of these, one for each packet of a session.
+// What one call of `send` was given, after any shifts. A score is a list of these, one for each
+// packet of a session.
 pub data Bar { played: List<Event>, at: Moment }
 
 // Whether every packet after this one was a heartbeat.

@@ -302,6 +302,7 @@ pub spec fn next_packet(sender: Sender, played: List<Event>, now: Moment) -> Con
   Contents { header, played, journals: sender.history.journals() }
 }
 
+// The history and the transposer see the same notes start and end, so they go on agreeing.
 proof fn keys_stay_known(
   before: Sender,
   played: [Event],
