@@ -204,32 +204,37 @@ A packet with one event and an empty journal usually takes 20 to 27 bytes. With 
 In bench/main.stet, sending, receiving and confirming a packet takes about 65 ns, and a packet with one channel's every key and knob in its journal averages about 1 µs. A receiver takes about 21 KB, and a sender about 5 KB for each channel up to the highest that it has played. Once a shift is set, it takes 6 KB more, and room for a copy of a packet's events. Apart from growing your list, `receive` allocates memory only after a gap, and if the journal has a channel other than 1.
 
 ## What's proved
-These are proved of the real `send`, `receive`, `write_confirmation` and `confirm`, through the bytes that they write (proved.stet). They compare the events given to the synthesizer with those given to `send`, as shifted. They hold on every channel, however the shifts change, however packets are lost, repeated, delayed or reordered, whatever bytes come back as confirmations, and across `silence`, timeouts and restarts of either end.
+These are proved of the real `send`, `receive`, `write_confirmation` and `confirm`, through the bytes that they write (proved.stet). They compare the events given to the synthesizer with those that were sent, after any shift. They hold on every channel, however packets are lost, repeated, delayed or reordered, and whatever bytes come back as confirmations. They also hold across `silence`, timeouts, a restart of the keyboard, and a restart of the receiver together with its synthesizer.
 
-- **Nothing sticks.** Once a newer packet has arrived, nothing is down that the player had let go of by then. If it's played, the pedals, bend and pressure are exactly where the player left them, and so is each knob that the session has turned, and the sound if it has chosen one.
-- **A change of shift sticks no note.** Once a newer packet has arrived, each held note is where a key that the player still had down landed when it was pressed.
-- **Notes start with the right sound.** Once a packet has started a note on a channel, the only controls or programs that it gives that channel are among its own events. So a repair sets the sound, bend and pressure first.
-- **Playing on one channel never changes another.** If nothing has been played on a channel since the last packet that the receiver played, the next leaves it just as it was, unless that starts a session or the receiver needs the whole state.
-- **No missed note starts late.** It only starts within the limit, counted from the time that `send` was given for its press, and never if that's after the time of the packet that reports it.
+A packet is *newer* if it was sent after all those that the receiver has had. A newer one is *played* unless it's dropped as `:needs_whole_state`.
+
+- **Nothing sticks.** Once a newer packet has arrived, nothing is down that the player had let go of when it was sent. If it's played, the pedals, bend and pressure are exactly where the player left them, and so is each knob that the session has turned, and the sound if it has chosen one.
+- **A change of shift sticks no note.** Once a newer packet has arrived, each held note belongs to a key that the player still had down, however the shifts have changed.
+- **A repair sets a channel's sound and controls before it starts that channel's notes.** So a missed note gets the latest sound, even one that was chosen just after its press.
+- **Playing on one channel never changes another.** If nothing has been played on a channel since the last packet that the receiver played, the next packet leaves that channel as it was. The exceptions are a new session, and a receiver that needs the whole state.
+- **No missed note starts late.** It only starts within the lateness limit, counted from the time that `send` was given for its press. It never starts if it's dated after the packet that reports it.
 - **A stalled packet's notes never start.** If a newer packet arrives past the delay limit, neither it nor a later repair by that receiver starts its presses. So with both limits, no note starts later than the greater of them after its press.
-- **No good note is dropped.** Once a packet has been played, a key that was pressed since the last one and is still down is held, unless its packet was past the delay limit, or it was missed and is too late or dated after the packet. Keys and controls that the player didn't touch end up as they were, except that a new session lets go of what's down, and so does needing the whole state, until that brings the controls back.
+- **A note that's still down and in time sounds.** Once a packet has been played, each note that was pressed since the last played packet, and not released, is held, unless one of the two rules above forbids it. A missed note that's already over isn't played.
+- **What wasn't touched stays as it was.** That goes for notes and controls. But a new session lets go of what's down, and so does needing the whole state, which then brings back only the controls.
 - **Duplicates are silent.** A packet makes no sound if it has arrived before, or a newer one has. A receiver that has restarted is a new one, and may play an old packet.
-- **A good packet is never refused as damaged.** A newer one is played unless the receiver needs the whole state, and one that has the whole state is always played.
+- **A good packet is never refused as damaged,** and a newer one that has the whole state is always played.
 - **Quiet means up to date.** If the sender needs no heartbeat just after taking the receiver's current confirmation, then nothing is stuck, as above. From any state, one confirmation and two confirmed heartbeats get there.
 - **A dead keyboard doesn't drone.** Nothing is down after `silence`, and after `check_timeout` is given a time that's more than the timeout after the newest packet first arrived. Until then, or if nothing is down, `check_timeout` makes no sound and changes nothing.
 
 And of each call by itself:
 - No bytes can make `receive` or `confirm` panic, and `send` only panics after 2^56 packets.
 - A message that's refused as damaged makes no sound and changes nothing, and nor does a duplicate or overtaken packet.
-- The journal has the last change to each key, control and sound since the checkpoint, and no others. A confirmation of a later packet moves the checkpoint up to it, and so drops those changes.
+- The journal has the last change to each key, control and sound since the last confirmed packet, and no others, so a confirmation shrinks it. A request for the whole state puts them all back.
 - Playing anything that isn't left out calls for heartbeats, and only a confirmation that covers the last change ends them.
-- A shift only moves keys, and only those of its own channel. Apart from releases, a packet has just the events given to `send`, in order. Each press is moved by its channel's shift, or left out if that's off the end. On a channel that has no key down from a different shift, so are the releases, in their places among its events.
-- A shift is 0 in a new sender, and only `set_shift` changes it, which changes no other channel's, and nothing about the journal or the heartbeats. Until one is set, a packet has exactly the events given to `send`.
+- A shift only moves keys, and only those of its own channel. Each press is moved by its channel's shift, or left out if it lands outside 0 to 127. Controls and programs are sent as given, and the order is kept. Releases are proved to be shifted in the same way only while their channel has no key down from a different shift.
+- A shift is 0 in a new sender, and only `set_shift` changes it. That call leaves the other channels, the journal and the heartbeats alone. Until a shift is set, a packet has exactly the events given to `send`.
 - A keyboard whose packet is dropped as `:earlier_session` is told so by the receiver's next confirmation, with the session to beat. That holds of any sender and receiver, whatever their numbers.
 - A keep-alive is due just when the table above says, going by the shifted events and the times that `send` was given.
 - However MIDI bytes are split up, a reader gives the same events. No bytes can make it panic, and no events can make `write_midi` panic.
 
 Where the proofs stop:
+- **A new receiver assumes that nothing is down at the synthesizer.** If the receiver restarts and the synthesizer doesn't, what was down can stay down, with no warning. A release, the panic button and the timeout all fail to end such a note. So reset the synthesizer yourself whenever you start a receiver.
+- **A change of shift can cut short a note whose key is still down,** as Transposing describes. The rules above go by the releases that were sent, so they allow that.
 - A packet that arrives has to be one that a sender wrote, or else be refused. Damage that gets past the checksum, or a forged packet, can stick a note.
 - Each session's number has to be greater than the last, and you have to play all of `sounds`.
 - Lateness is by the times that you pass, so it's only as good as your clocks.
@@ -241,8 +246,8 @@ Where the proofs stop:
 - That the events given out are the smallest correction, in the right order, and include all of a packet's own but its late presses. The proofs say where they leave the synthesizer, which notes may start, and that those come after the controls. They're compared with a plain version that reads the lost packets.
 - That MIDI bytes are read and written as described above, including the panic button.
 - That a session of keys, pedals and knobs on channel 1 keeps its old bytes.
-- Which releases are sent while a key is down from a different shift, as described under Transposing. It's proved that they leave no note stuck, but not that they end no other.
+- Which releases are sent while a key is down from a different shift, as described under Transposing. It's only proved that they leave no note stuck.
 - What happens on a link that drops large packets.
-- That loss alone never makes a receiver need the whole state.
+- That loss alone never makes a receiver need the whole state, unless it lasts past the timeout.
 - That a lost lift of a pedal is made up, so that no note rings on under it, and that the link goes quiet while it's still losing messages. These are tried on a model piano over the simulated link.
 - That keep-alives hold a long note over a link that loses most of them, and that the timeout leaves the knobs and sounds alone. When a keep-alive is due, and when the timeout acts, are proved.
