@@ -30,3 +30,31 @@ README.md or NOTES.md names each of these. I saw them all, and they're worst fir
 - README.md's three programs, and the demo with 501 seeds.
 
 I didn't try a link that drops large packets, beyond reading its tests.
+
+## 2027-01-07, of 50ecadf
+A second review of the same code, which looks where the first didn't. **No new bug.** The first review's bug is still open. Bytes, sessions and limits are as above. Both ends do their part every 5 ms, with heartbeats, keep-alives, confirmations and the timeout.
+
+### Known gaps that could hurt a player, for the owner to decide
+Each follows from a rule in README.md or NOTES.md, and most of those come from a ticket, so I don't count them as bugs. They're worst first. I saw the bytes, but had no real instrument, so what one makes of them is by MIDI's conventions.
+
+1. **A MIDI keyboard that's unplugged mid-note drones while the sender runs.** Read `FE 90 3C 64 FE`, and then nothing. Ten minutes later note 60 was still held, since the keep-alives go on. On a cable, the synthesizer would end it about 300 ms after the active sensing (`FE`) stopped. Rule 9's "However the keyboard goes away" is only true if the sender goes with it.
+2. **On a link with small packets, one outage mutes the keyboard until a new session.** Let the link drop packets over 250 bytes. Give each of 16 channels a sound and five knobs, a channel to a packet: `Bn 00 00 20 00 Cn 05 Bn 07 64 0A 40 0B 7F 5B 28 5D 00`. Hold a note through an outage of 1.1 s. The whole state is about 330 bytes, and none of the next 1,200 notes, over ten minutes, was heard. There was no error. A limit of 512 was enough. At 32 bytes, a lost chord of three notes is never repaired, since its heartbeat takes 37. The owner has settled that packets aren't split, but the tests only show this with 2,048 knobs, and ordinary use can reach it.
+3. **After a timeout, nothing is heard until a confirmation gets back.** Hold a note through an outage of 1.1 s, and then mend only the keyboard's direction. Every packet arrived, but none of a minute's 120 notes was heard, though the journal covered the whole gap.
+4. **MIDI's resets don't do what they do on a cable.**
+   - After `B0 0B 00 B0 01 7F` (no expression, full modulation), "reset all controllers", `B0 79 00`, gives nothing. So the channel stays silent.
+   - With 60 held, controllers 124 to 127, `FF` and the General MIDI reset all give nothing, and the note was still held ten minutes later.
+   - With the sustain pedal down, `80 3C 40 B0 7B 00` gives `80 3C 40 B0 40 00`. A keyboard that sends "all notes off" whenever its last key comes up loses its sustain, under the player's foot.
+5. **The whole state doesn't bring back a bend range, even with no loss.** Play `B0 65 00 B0 64 00 B0 06 0C B0 65 7F B0 64 7F`, and restart the receiver with its synthesizer. It's given `B0 06 0C B0 64 7F B0 65 7F`, which doesn't set the range, so later bends are the wrong size. Likewise, a second data increment, `B0 60 00`, gets no repair if it's lost.
+6. **A repair's order matters on some instruments.**
+   - Lose sostenuto down and then sustain down, and the repair is the other way round, `B0 40 7F B0 42 7F`. On a piano whose sostenuto catches every raised damper, as a grand's does, all notes then ring until it's lifted. NOTES.md's "a pedal never catches one that it shouldn't" takes it to catch only held keys.
+   - Lose press 64 and then press 60, and the repair is `90 3C 64 90 40 64`. A synthesizer that plays only the latest note is left on 64, and not 60.
+7. **A timeout that's shorter than a keep-alive is accepted.** With `Receiver(timeout: 90ms)` on a perfect link, a held note ends, and a held pedal is lifted and pressed ten times a second. Only the comment on `Receiver.new` warns of it.
+
+### Tried, with nothing wrong
+- Against the real earlier versions, from before shifts (ef5ba12) and before channels (0c16be9), added to one program. In 900 runs over a bad link with timeouts, 815,000 packets arrived. The senders' bytes matched wherever rules 15 and 17 say, even after a shift was set and put back to 0. The old receivers gave the same sounds, and ef5ba12's did so with changing shifts too.
+- README.md's `confirm_or_restart`, in 1,000 runs with a lower or a reused session, under loss, damage, duplicates and 300 ms of jitter. Each ended up heard, with the old note ended, after at most one restart.
+- Links that drop packets over 27 to 1,200 bytes behave as README.md says, and a new session recovers. A stale request for a whole state that's too large does no lasting harm.
+- Every way to flip one, two or three bits of a 29-byte packet was refused. So were packets cut at either end, padded with zeros or joined, and a message echoed to its own end.
+- 914,000 known events on 16 channels, disguised with running status, clock bytes, system messages and broken messages, were read and written back exactly. So was that output, when read again.
+- The simulated link's rates of loss, bursts, duplicates and damage, and its longest delay.
+- A packet of a million events on 16 channels, with a shift and after a gap, took 44 ms. The benchmark's times match README.md's, and `stet release` passes on a copy.
