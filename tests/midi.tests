@@ -1,16 +1,5 @@
-import codec
-import notewire { Action, Event, MidiReader, write_midi }
-import ./rig { Rig, on }
-
-fn hex(text: Str) -> List<u8> {
-  codec.from_hex(text.replace(" ", "")) else panic("it isn't hex")
-}
-
-fn written(events: [Event]) -> List<u8> {
-  var bytes: List<u8> = [0xff]  // This has to be replaced.
-  write_midi(events, edit bytes)
-  bytes
-}
+import notewire { Action, Event, MidiReader }
+import ./rig { Rig, hex, on, written }
 
 test "each event is written with its status byte" {
   events = on(1, [:press(60, 100), :release(60)])

@@ -1,13 +1,15 @@
 // Two ends of a link, for tests that carry each packet by hand. The calls that take or return
 // actions are for tests of channel 1 alone.
 
-import notewire { Action, Channel, Event, Outcome, Receiver, Sender }
+import codec
+import notewire { Action, Channel, Event, MidiReader, Outcome, Receiver, Sender, write_midi }
 
 pub const c = 60
 pub const e = 64
 pub const g = 67
 
 pub data Rig {
+  reader: MidiReader = MidiReader(),
   sender: Sender = Sender(session: 1),
   receiver: Receiver = Receiver(),
   now: Moment = Moment.epoch(),
@@ -81,4 +83,30 @@ pub fn Rig.settle(edit self) -> List<Action> {
 pub fn Rig.journal_size(self) -> Int {
   var same = copy self, fresh = Rig {}
   same.send([]).size - fresh.send([]).size
+}
+
+// ## From MIDI to MIDI
+
+pub fn hex(text: Str) -> List<u8> {
+  codec.from_hex(text.replace(" ", "")) else panic("it isn't hex")
+}
+
+pub fn written(events: [Event]) -> List<u8> {
+  var bytes: List<u8> = [0xff]  // This has to be replaced.
+  write_midi(events, edit bytes)
+  bytes
+}
+
+// Returns the bytes that the synthesizer is given for these from the keyboard.
+pub fn Rig.play(edit self, bytes: [u8]) -> List<u8> {
+  var played = List<Event>()
+  @reader.read(bytes, edit played)
+  @relay(played)
+}
+
+// The packet arrives at once, and is confirmed.
+pub fn Rig.relay(edit self, played: [Event]) -> List<u8> {
+  sounds = @deliver_events(played)
+  @confirm()
+  written(sounds)
 }

@@ -1,4 +1,4 @@
-import notewire { Action, Event, MidiReader, Note, Sender, Shift, write_midi }
+import notewire { Action, Event, Note, Sender, Shift }
 import random
 import ./rig { Rig, on }
 
@@ -64,20 +64,12 @@ test "a repair has the shifted notes" {
   expect rig.deliver([]) == repair[..count]
 }
 
-// Returns the bytes that the synthesizer is given for these from the keyboard.
-fn relay(bytes: [u8], edit reader: MidiReader, edit rig: Rig) -> List<u8> {
-  var played = List<Event>(), written = List<u8>()
-  reader.read(bytes, edit played)
-  write_midi(rig.deliver_events(played), edit written)
-  written
-}
-
 test "the panic button ends a shifted note" {
-  var rig = Rig {}, reader = MidiReader()
+  var rig = Rig {}
   rig.sender.set_shift(1, 7)
-  expect relay([0x90, 0x3c, 0x64], edit reader, edit rig) == [0x90, 0x43, 0x64]
+  expect rig.play([0x90, 0x3c, 0x64]) == [0x90, 0x43, 0x64]
   rig.now = Moment.from_ms(10)
-  expect relay([0xb0, 0x7b, 0x00], edit reader, edit rig) == [0x80, 0x43, 0x40]
+  expect rig.play([0xb0, 0x7b, 0x00]) == [0x80, 0x43, 0x40]
 }
 
 test "a new sender has no shift" {
@@ -158,12 +150,12 @@ test "the release of a key that holds no note is shifted like any other" {
 }
 
 test "the panic button ends notes from before and after a change of shift" {
-  var rig = Rig {}, reader = MidiReader()
-  _ = relay([0x90, 60, 100], edit reader, edit rig)
+  var rig = Rig {}
+  _ = rig.play([0x90, 60, 100])
   rig.sender.set_shift(1, 7)
-  _ = relay([0x90, 64, 100], edit reader, edit rig)
+  _ = rig.play([0x90, 64, 100])
   rig.sender.set_shift(1, -12)
-  expect relay([0xb0, 123, 0], edit reader, edit rig) == [0x80, 60, 64, 0x80, 71, 64]
+  expect rig.play([0xb0, 123, 0]) == [0x80, 60, 64, 0x80, 71, 64]
 }
 
 // This doesn't ask which note a key plays, so it shares nothing with the rule for that.
