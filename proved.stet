@@ -37,7 +37,8 @@ pub type Stage {
   receiver: Receiver,
   // Every packet of every session, since any of them may still arrive.
   pub readonly sent: List<Sent> = [],
-  // Everything that the synthesizer has been told since it started.
+  // Everything that the synthesizer had been told by the time this receiver was ready, and since.
+  pub readonly heard_earlier: List<Event> = [],
   pub readonly heard: List<Event> = [],
   // The newest packet that has reached it is the last of this many.
   pub readonly processed: Size = 0,
@@ -48,6 +49,9 @@ pub type Stage {
   // The score of the newest packet's session, as far as the last one that the receiver played.
   seen: ProofOnly<List<Bar>> = proof_only([]),
 }
+  // No earlier receiver has left anything down, so the promises needn't mention what it played (see
+  // `past_at_rest_is_harmless`).
+  claim has_nothing_down(@heard_earlier)
   // The receiver's record is true of the synthesizer, and of what it has seen of the score.
   claim panels_of(@receiver).follows(Panels {}, @heard)
   claim has_kept_up(@receiver, @seen)
@@ -470,10 +474,49 @@ pub fn Stage.restart_synthesizer(
 ) {
   @receiver = Receiver(lateness_limit, timeout, delay_limit)
   @arrived_at = Moment.epoch()
+  @heard_earlier = []
   @heard = []
   @processed = 0
   @too_late = proof_only([])
   @seen = proof_only([])
+}
+
+// The receiving program restarts, and the synthesizer keeps whatever it had down.
+pub fn Stage.restart_receiver(
+  edit self,
+  lateness_limit: Duration,
+  timeout: Duration = 1s,
+  delay_limit: Duration? = none,
+) {
+  past = @heard_earlier + @heard
+  @restart_synthesizer(lateness_limit, timeout, delay_limit)
+  var sounds = List<Event>()
+  @receiver.silence(edit sounds)
+  @heard_earlier = past + sounds
+}
+
+// What's promised of `heard` also holds of a synthesizer with any past that left nothing down.
+pub proof fn past_at_rest_is_harmless(past: [Event], heard: [Event], played: [Bar]) {
+  require has_nothing_down(past)
+  claim every channel: Channel, control: Control {
+    if level(heard, channel, control) is some(at) { level(past + heard, channel, control) == at }
+  } by {
+    score.events_add_up(past, heard, channel)
+  }
+
+  claim if is_faithful(heard, played) { is_faithful(past + heard, played) }
+
+  prove every channel: Channel {
+    has_chosen(patch_on(past + heard, channel), patch_on(heard, channel))
+  } by {
+    score.events_add_up(past, heard, channel)
+    score.same_events_select_alike(
+      heard,
+      channel,
+      selection_after(past, channel, Selection {}),
+      Selection {},
+    )
+  }
 }
 
 pub fn Stage.silence(edit self) {
