@@ -24,6 +24,7 @@ Each holds on every channel. "Down" covers a held key, a pedal above 0, an off-c
 15. A session with only keys, pedals and knobs, on channel 1, has the bytes that it had before there were channels.
 16. A shift only moves keys, and only those of its own channel.
 17. A session that never sets a shift has the bytes that it had before there were shifts.
+18. After a full reset, nothing is down at the synthesizer, whatever was down before.
 
 ## Other rules
 - Both ends share a clock for lateness, since time on the link counts. Keeping two machines' clocks in step is left to the caller.
@@ -36,7 +37,7 @@ Each holds on every channel. "Down" covers a held key, a pedal above 0, an off-c
 - Setting the receiver's clock back delays the timeout.
 - A note that's exactly at its limit is still started, and so are those of a packet that's exactly at the delay limit.
 - A missed note isn't started if it's already over, even if it's the repairing packet that ends it.
-- The synthesizer's presses and releases of a key always alternate: a second press gets a release first, and a release of a key that isn't held is dropped.
+- The synthesizer's presses and releases of a key always alternate: a second press gets a release first, and a release of a key that isn't held is dropped. Only a full reset releases keys that aren't held.
 - A repair goes channel by channel, from the lowest. On each it releases keys, sets the sound, sets knobs, lifts pedals, sets pedals, sets the bend, sets the pressure and starts notes, in that order. So a note that was released in a gap may be cut short, and a sostenuto pedal that went down in a gap doesn't catch a missed note. But a pedal never catches one that it shouldn't.
 - If the sustain or sostenuto pedal was lifted and pressed again in a gap, the repair lifts it to 0 and presses it again. A pedal is down from 64.
 - Pedals and pressure start at 0, and the bend at 8,192. A knob has no level until it's first turned, and there's no program until one is chosen.

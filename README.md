@@ -17,6 +17,9 @@ fn main() {
   var packet = List<u8>(), confirmation = List<u8>(), sounds = List<Event>()
   var now = Clock.now()
 
+  receiver.full_reset(edit sounds)  // The synthesizer may have been left holding notes.
+  play(sounds)  // [release(0), release(1), …]
+
   sender.send([Event(1, :press(60, 100)), Event(1, :press(64, 100))], now, edit packet)
   _ = receiver.receive(packet, now, edit sounds)
   play(sounds)  // [press(60, 100), press(64, 100)]
@@ -54,12 +57,15 @@ An `Event(channel, action)` is on a channel from 1 to 16, and each channel has i
 | `sender.needs_heartbeat()` | While it's true, send a packet with no events every few milliseconds. **Only a later packet can repair a loss.** |
 | `sender.needs_keep_alive(now)` | When it's true, send a packet with no events too, **or the timeout will end a long chord.** It's true if anything is down on any channel, and the last packet was sent 100 ms ago or more, or later than `now`. |
 | `sender.confirm(message)` | A confirmation arrives. The journal shrinks. If it fails, with `Damaged`, `LaterSession` or `NeverSent`, nothing changes. |
-| `Receiver(lateness_limit, timeout, delay_limit)` | The synthesizer starts. If you leave them out, the limit for missed notes is 40 ms, the timeout is 1 s, and there's no delay limit. |
+| `Receiver(lateness_limit, timeout, delay_limit)` | The receiving program starts. If you leave them out, the limit for missed notes is 40 ms, the timeout is 1 s, and there's no delay limit. |
+| `receiver.full_reset(edit sounds)` | **Whenever a receiver starts, or what an earlier one left down will stick,** and at any other time that you like (see below). |
 | `receiver.receive(packet, now, edit sounds)` | A packet arrives. Play `sounds` in order, whatever the result. That says whether it was in order, repaired or dropped. |
 | `receiver.write_confirmation(edit message)` | After each packet, **and every 100 ms or so while none arrives,** since that's how a quiet keyboard learns that the receiver has restarted. After starting or `silence`, it asks for the keyboard's whole state. Until that comes, packets are dropped as `:needs_whole_state`, and only end what's sounding. |
 | `receiver.check_timeout(now, edit sounds)` | Every few milliseconds, **or a keyboard that dies will drone.** If anything is down, and more than the timeout has passed since a newer packet arrived, it does what `silence` does. Otherwise it does nothing. Stale, damaged and earlier sessions' packets don't restart the wait. |
 | `receiver.silence(edit sounds)` | You've decided that the link is dead. It lets go of all that's down, channel by channel. Knobs and sounds stay. If the keyboard comes back, so do its pedals, bend and pressure, but not those notes. |
 | `receiver.is_held(channel, note)`, `pedal(channel, pedal)`, `knob(channel, knob)`, `bend(channel)`, `pressure(channel)`, `program(channel)` | You want the synthesizer's state. A knob or a program is none until it's first set. |
+
+**Do a full reset whenever a receiver starts,** since a new one can't know what the synthesizer has down. It never happens unasked. Whatever the receiver believes is down, it gives these for each channel, from 1 to 16: releases of keys 0 to 127, sustain, sostenuto and soft at 0, the bend centered, and pressure 0. Otherwise it's just like `silence`. That's 2,128 events, or 6,368 bytes of MIDI, which take **about 2 seconds on a MIDI cable** (2.04 s at 31,250 baud). Let them go out before you start receiving, or the first notes will wait behind them.
 
 A *sound* is a program together with the levels that the bank knobs, 0 and 32, had when it was chosen. A bank knob that the session hadn't turned by then is ignored. If the synthesizer's sound differs, a repair puts those knobs there and gives the program, and then puts the knobs where you left them.
 
@@ -112,6 +118,10 @@ fn main() {
   var reader = MidiReader(), sender = Sender(session: 1), receiver = Receiver()
   var played = List<Event>(), sounds = List<Event>()
   var packet = List<u8>(), to_synthesizer = List<u8>()
+
+  receiver.full_reset(edit sounds)
+  write_midi(sounds, edit to_synthesizer)
+  Console.print(codec.hex(to_synthesizer))  // 800040800140…
 
   from_keyboard: List<List<u8>> = [
     [0xc1, 0x05, 0x91, 0x3c],  // Program 5 on channel 2, and part of a press.
@@ -204,7 +214,7 @@ A packet with one event and an empty journal usually takes 20 to 27 bytes. With 
 In bench/main.stet, sending, receiving and confirming a packet takes about 65 ns, and a packet with one channel's every key and knob in its journal averages about 1 µs. A receiver takes about 21 KB, and a sender about 5 KB for each channel up to the highest that it has played. Once a shift is set, it takes 6 KB more, and room for a copy of a packet's events. Apart from growing your list, `receive` allocates memory only after a gap, and if the journal has a channel other than 1.
 
 ## What's proved
-These are proved of the real `send`, `receive`, `write_confirmation` and `confirm`, through the bytes that they write (proved.stet). They compare the events given to the synthesizer with those that were sent, after any shift. They hold on every channel, however packets are lost, repeated, delayed or reordered, and whatever bytes come back as confirmations. They also hold across `silence`, timeouts, a restart of the keyboard, and a restart of the receiver together with its synthesizer.
+These are proved of the real `send`, `receive`, `write_confirmation` and `confirm`, through the bytes that they write (proved.stet). They compare the events given to the synthesizer with those that were sent, after any shift. They hold on every channel, however packets are lost, repeated, delayed or reordered, and whatever bytes come back as confirmations. They also hold across `silence`, full resets, timeouts, a restart of the keyboard, and a restart of the receiver, either with a full reset or together with its synthesizer.
 
 A packet is *newer* if it was sent after all those that the receiver has had. A newer one is *played* unless it's dropped as `:needs_whole_state`.
 
@@ -220,6 +230,7 @@ A packet is *newer* if it was sent after all those that the receiver has had. A 
 - **A good packet is never refused as damaged,** and a newer one that has the whole state is always played.
 - **Quiet means up to date.** If the sender needs no heartbeat just after taking the receiver's current confirmation, then nothing is stuck, as above. From any state, one confirmation and two confirmed heartbeats get there.
 - **A dead keyboard doesn't drone.** Nothing is down after `silence`, and after `check_timeout` is given a time that's more than the timeout after the newest packet first arrived. Until then, or if nothing is down, `check_timeout` makes no sound and changes nothing.
+- **After a full reset, nothing is down at the synthesizer,** whatever was down before.
 
 And of each call by itself:
 - No bytes can make `receive` or `confirm` panic, and `send` only panics after 2^56 packets.
@@ -233,7 +244,7 @@ And of each call by itself:
 - However MIDI bytes are split up, a reader gives the same events. No bytes can make it panic, and no events can make `write_midi` panic.
 
 Where the proofs stop:
-- **A new receiver assumes that nothing is down at the synthesizer.** If the receiver restarts and the synthesizer doesn't, what was down can stay down, with no warning. A release, the panic button and the timeout all fail to end such a note. So reset the synthesizer yourself whenever you start a receiver.
+- **A new receiver assumes that nothing is down at the synthesizer.** If the receiver restarts and the synthesizer doesn't, what was down can stay down, with no warning. A release, the panic button and the timeout all fail to end such a note. So do a full reset whenever you start a receiver.
 - **A change of shift can cut short a note whose key is still down,** as Transposing describes. The rules above go by the releases that were sent, so they allow that.
 - A packet that arrives has to be one that a sender wrote, or else be refused. Damage that gets past the checksum, or a forged packet, can stick a note.
 - Each session's number has to be greater than the last, and you have to play all of `sounds`.

@@ -491,7 +491,9 @@ pub fn Stage.restart_receiver(
   past = @heard_earlier + @heard
   @restart_synthesizer(lateness_limit, timeout, delay_limit)
   var sounds = List<Event>()
-  @receiver.silence(edit sounds)
+  @receiver.full_reset(edit sounds)
+  proof reset_is_heard(past, sounds)
+  proof silence_keeps_panels_new(panels_of(@receiver))
   @heard_earlier = past + sounds
 }
 
@@ -525,6 +527,18 @@ pub fn Stage.silence(edit self) {
   spec before = @receiver
   var sounds = List<Event>()
   @receiver.silence(edit sounds)
+  proof sounds_add_up(panels_of(before), panels_of(@receiver), @heard, sounds)
+  @heard.extend(sounds)
+  proof silence_is_heard(panels_of(@receiver), @heard)
+  proof silence_keeps_up(before, @receiver, @seen)
+}
+
+pub fn Stage.full_reset(edit self) {
+  claim has_nothing_down(@heard)
+
+  spec before = @receiver
+  var sounds = List<Event>()
+  @receiver.full_reset(edit sounds)
   proof sounds_add_up(panels_of(before), panels_of(@receiver), @heard, sounds)
   @heard.extend(sounds)
   proof silence_is_heard(panels_of(@receiver), @heard)

@@ -28,3 +28,15 @@ test "a stage's shift can change while a key is down" {
   stage.settle(start)
   expect stage.heard == [Event(1, :press(62, 80)), Event(1, :release(62))]
 }
+
+test "a stage's receiver can restart while its synthesizer holds a note" {
+  start = Moment.epoch()
+  var stage = Stage(session: 1, lateness_limit: 40ms)
+  stage.send([Event(1, :press(60, 80)), Event(1, :bend(0))], start)
+  stage.settle(start)
+  stage.restart_receiver(40ms)
+  stage.settle(start + 1s)
+  expect stage.heard_earlier.has(Event(1, :press(60, 80)))
+  expect stage.heard_earlier.has(Event(1, :release(60)))
+  expect stage.heard == [Event(1, :bend(0))]
+}

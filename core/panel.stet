@@ -127,6 +127,19 @@ pub fn Panel.rest_controls(edit self, channel: Channel, edit sounds: List<Event>
   if @pressure != 0 { @play(channel, :pressure(0), edit sounds) }
 }
 
+// Makes the next `silence` let go of everything, for when this may not be true of the synthesizer.
+pub fn Panel.assume_all_down(edit self) {
+  claim @has_all_down() and @knobs == old @knobs and @patch == old @patch
+
+  self = Panel { ..self, held: Bitmap.full(), pedals: [127; 3], bend: 0, pressure: 127 }
+}
+
+pub spec fn Panel.has_all_down(self) -> Bool {
+  every control: Control {
+    if score.rest_of(control) is some(rest) { @level(control) != rest }
+  }
+}
+
 pub spec fn Panel.with_keys_up(self) -> Panel { Panel { ..self, held: Bitmap() } }
 
 pub spec fn Panel.with_controls_at_rest(self) -> Panel {

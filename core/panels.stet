@@ -2,6 +2,7 @@
 
 import ./events { Channel, Event, channel_count }
 import ./panel { Panel, starts_no_note }
+import ./score { lets_go_of_everything }
 
 pub data Panels { channels: [Panel; channel_count] = [Panel(); channel_count] }
 
@@ -23,6 +24,19 @@ pub fn Panels.silence(edit self, edit sounds: List<Event>) {
 
     @channels[i].silence(u8(i + 1), edit sounds)
   }
+}
+
+// The same, without leaving out what seems to be at rest already. It replaces what's in `sounds`.
+pub fn Panels.full_reset(edit self, edit sounds: List<Event>) {
+  claim @is_silenced(old self) and @follows(old self, sounds)
+  claim lets_go_of_everything(sounds)
+
+  for edit each in @channels { each.assume_all_down() }
+  spec assumed = self
+  sounds.clear()
+  prove @follows(assumed, sounds)
+  @silence(edit sounds)
+  prove @follows(assumed, sounds)
 }
 
 pub spec fn Panels.is_silent(self) -> Bool {

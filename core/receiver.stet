@@ -379,6 +379,17 @@ pub fn Receiver.silence(edit self, edit sounds: List<Event>) {
   @needs_whole_state = true
 }
 
+// Does what `silence` does, but whatever it believes is down, it lets go of every key, pedal, bend
+// and pressure. Call it whenever a receiver starts, since the synthesizer may still have what an
+// earlier one left down. Its 2,128 events take about 2 s on a MIDI cable.
+pub fn Receiver.full_reset(edit self, edit sounds: List<Event>) {
+  claim @panels.follows(old @panels, sounds)
+  claim score.lets_go_of_everything(sounds)
+
+  @panels.full_reset(edit sounds)
+  @needs_whole_state = true
+}
+
 // Call this every few milliseconds, and play `sounds`. If anything is down, and no newer
 // packet has arrived for longer than the timeout, it does what `silence` does. Otherwise it empties
 // `sounds` and changes nothing, since a keyboard at rest has no need to send.

@@ -57,6 +57,15 @@ pub spec fn level_after(played: [Event], channel: Channel, control: Control, bef
   if last_action(played, channel, control) is some(action) { level_of(action) } else { before }
 }
 
+// Whether these events put every key, pedal, bend and pressure at rest, wherever it was.
+pub spec fn lets_go_of_everything(sounds: [Event]) -> Bool {
+  every channel: Channel, control: Control {
+    if rest_of(control) is some(rest) {
+      last_action(sounds, channel, control) is some(action) and level_of(action) == rest
+    }
+  }
+}
+
 pub spec fn starts_a_note(sounds: [Event], channel: Channel) -> Bool {
   any sound in sounds { sound.channel == channel and sound.action is :press(_, _) }
 }
