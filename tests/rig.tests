@@ -110,3 +110,13 @@ pub fn Rig.relay(edit self, played: [Event]) -> List<u8> {
   @confirm()
   written(sounds)
 }
+
+// Sets the clock, and does all that README.md says to do every few milliseconds. Returns the bytes
+// that the synthesizer is given.
+pub fn Rig.tick_at(edit self, ms: Int) -> List<u8> {
+  @now = Moment.from_ms(ms)
+  var told = List<u8>()
+  if @sender.needs_heartbeat() or @sender.needs_keep_alive(@now) { told = @relay([]) }
+  @receiver.check_timeout(@now, edit @heard)
+  told + written(@heard)
+}
