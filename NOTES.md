@@ -15,7 +15,7 @@ Each holds on every channel. "Down" covers a held key, a pedal above 0, an off-c
 6. The journal has only what's unconfirmed, so it shrinks as confirmations return.
 7. No bytes from the link can crash either end.
 8. Heartbeats go on until the last change is confirmed, and start again if a confirmation shows that the receiver is behind. So if they stay stopped after the receiver has been heard from, nothing is left sounding that I let go of.
-9. However the keyboard goes away, nothing is still down once I've given `check_timeout` a time past the timeout.
+9. However the sender goes away, nothing is still down once I've given the receiver's `check_timeout` a time past the timeout.
 10. The timeout never ends a note while newer packets keep arriving within it.
 11. With both limits given, no note starts later than the greater of them after its press.
 12. Once a newer packet has been played, every channel's bend, pressure and chosen sound are exactly as I left them, and a repair sets them before it starts that channel's notes.
@@ -25,6 +25,7 @@ Each holds on every channel. "Down" covers a held key, a pedal above 0, an off-c
 16. A shift only moves keys, and only those of its own channel.
 17. A session that never sets a shift has the bytes that it had before there were shifts.
 18. After a full reset, nothing is down at the synthesizer, whatever was down before.
+19. If a keyboard that sends active sensing goes quiet, nothing that the MIDI reader gave is still down after a check past the 330 ms.
 
 ## Other rules
 - Both ends share a clock for lateness, since time on the link counts. Keeping two machines' clocks in step is left to the caller.
@@ -34,7 +35,7 @@ Each holds on every channel. "Down" covers a held key, a pedal above 0, an off-c
 - If a change of shift puts two keys on one note, the later press strikes it again and takes it over. That key's release ends it, even if the earlier key is still down.
 - A second press that's left out for landing outside 0 to 127 leaves its key's note sounding, until the release.
 - Only a press can be too late.
-- Setting the receiver's clock back delays the timeout.
+- Setting the receiver's clock back delays the timeout, and the same goes for the MIDI reader's.
 - A note that's exactly at its limit is still started, and so are those of a packet that's exactly at the delay limit.
 - A missed note isn't started if it's already over, even if it's the repairing packet that ends it.
 - The synthesizer's presses and releases of a key always alternate: a second press gets a release first, and a release of a key that isn't held is dropped. Only a full reset releases keys that aren't held.

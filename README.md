@@ -108,7 +108,7 @@ fn main() {
 The receiver knows nothing of shifts, and needn't be updated for them. It plays, repairs and reports the shifted notes.
 
 ## From MIDI to MIDI
-A `MidiReader` turns a keyboard's bytes into events, in pieces of any size, and `write_midi` turns the receiver's events into bytes for a synthesizer. A real program also needs the heartbeats, confirmations and timeout above.
+A `MidiReader` turns a keyboard's bytes into events, in pieces of any size, and `write_midi` turns the receiver's events into bytes for a synthesizer. A real program also needs the heartbeats, confirmations and timeout above, and the check for an unplugged keyboard below.
 
 ```stet
 import codec
@@ -131,7 +131,7 @@ fn main() {
   ]
 
   for i, piece in from_keyboard {
-    reader.read(piece, edit played)
+    reader.read_at(piece, Clock.now(), edit played)
     if played.is_empty() { continue }
     sender.send(played, Clock.now(), edit packet)
     if i == 2 { continue }
@@ -145,7 +145,7 @@ fn main() {
 
 **Reading** follows running status. A note-off, or a note-on with velocity 0, is a release. Controllers 64, 66 and 67 are the sustain, sostenuto and soft pedals, and the others below 120 are knobs. Controllers 120 and 123, the panic button, become the events that let go of all that's down on their channel, going by what that reader has read. 121 does the same, but leaves the keys. These are dropped:
 - Controllers 122 and 124 to 127.
-- Bytes F8 to FF, such as the clock and active sensing. They don't disturb a message that they're inside.
+- Bytes F8 to FF, such as the clock and active sensing (but see below). They don't disturb a message that they're inside.
 - F0 to F7 and their data, such as system exclusive. They end running status.
 - Pressure on single keys, and a note-off's velocity.
 - Data with no status, and a message that's cut short by another status.
@@ -153,6 +153,29 @@ fn main() {
 **Writing** gives each event its status byte, and a release is a note-off with velocity 64. Knobs 64, 66, 67 and those above 119 are dropped, since a synthesizer wouldn't take them as knobs.
 
 **Parameter numbers (RPN and NRPN) travel as plain knobs, so a repair can get them wrong.** It gives only each knob's last level, from the lowest knob up. So a value (knob 6) comes before the knobs that say what it's for (98 to 101), and may set another parameter.
+
+## When the keyboard is unplugged
+Many keyboards send active sensing, `FE`, whenever they have nothing else to send. Tell the reader when its bytes came with `read_at`, and call its `check_timeout` every few milliseconds, **or an unplugged keyboard will drone** for as long as the sender runs. Read any bytes that are waiting first, and send a check's events like any others.
+
+```stet
+import music/notewire { Event, MidiReader }
+
+fn main() {
+  var reader = MidiReader(), played = List<Event>()
+  start = Clock.now()
+  reader.read_at([0xfe, 0x90, 0x3c, 0x64], start, edit played)
+  Console.print("{played.map(event => event.action)}")  // [press(60, 100)]
+
+  reader.check_timeout(start + 331ms, edit played)
+  Console.print("{played.map(event => event.action)}")  // [release(60)]
+}
+```
+
+Once the reader has read `FE`, a check more than 330 ms after the last byte gives the events that put every channel at rest, from the lowest, going by what it has read. It then forgets running status and any half-read message, and stops watching until the next `FE`. Any byte restarts the wait, even a dropped one.
+
+Only a check lets go, so a program with no times can use `reader.read(bytes, edit played)` alone. If you mix the two, bytes with no time count from the next time that the reader is given.
+
+**A keyboard that never sends `FE` can still drone,** since nothing tells its silence from a long note.
 
 ## When a session number is taken
 A receiver that has heard session 9 drops the packets of a spare keyboard on session 3. The spare's `confirm` then fails with `LaterSession { session: 9 }`, even if the confirmation asks for the whole state. If it fails with `NeverSent`, the receiver has confirmed a packet that this sender hasn't sent, so its number has been used before. To recover from either, start a sender with a greater number:

@@ -15,6 +15,10 @@ const pitch_bend: u8 = 0xe0
 // Bytes from here up are messages by themselves, such as a clock's ticks, and may come anywhere.
 const real_time: u8 = 0xf8
 
+// A keyboard that has sent this promises a byte at least every 300 ms.
+const active_sensing: u8 = 0xfe
+const sensing_timeout = 330ms
+
 // Controllers from 120 up are commands, and not knobs.
 const first_command = 120
 const all_sound_off = 120
@@ -27,6 +31,7 @@ const release_velocity: u8 = 64
 
 pub type MidiReader {
   parser: Parser = Parser {},
+  watch: Watch = :off,
   // Where the events so far leave things, which is what the panic button has to undo.
   keyboard: Panels = Panels {},
 }
@@ -43,10 +48,36 @@ pub fn MidiReader.read(edit self, bytes: [u8], edit played: List<Event>) {
   for byte in bytes { @read_byte(byte, edit played) }
 }
 
+// The same, for bytes that came at `now`, which is what `check_timeout` counts from.
+pub fn MidiReader.read_at(edit self, bytes: [u8], now: Moment, edit played: List<Event>) {
+  claim never panics
+  claim played == reading(old self, bytes).played
+
+  @read(bytes, edit played)
+  @watch = @watch.dated(now)
+}
+
+// Call this every few milliseconds, and send `played`. If the keyboard has sent active sensing, and
+// its last byte came more than 330 ms ago, it replaces what's in `played` with the events that put
+// every channel at rest. It then forgets running status and any half-read message, and stops
+// watching until there's active sensing again. Otherwise it empties `played`.
+pub fn MidiReader.check_timeout(edit self, now: Moment, edit played: List<Event>) {
+  claim never panics
+
+  played.clear()
+  @watch = @watch.dated(now)
+  if @watch is :since(last_byte_at) and now - last_byte_at > sensing_timeout {
+    @keyboard.silence(edit played)
+    @parser = Parser {}
+    @watch = :off
+  }
+}
+
 fn MidiReader.read_byte(edit self, byte: u8, edit played: List<Event>) {
   spec next = reading_byte(old self, byte)
   claim self == next.reader and played == old played + next.played
 
+  @watch = @watch.after(byte)
   (channel, message) = @parser.push(byte) else return
   edit panel = @keyboard.on(channel)
   match message {
@@ -57,6 +88,18 @@ fn MidiReader.read_byte(edit self, byte: u8, edit played: List<Event>) {
     :silence => panel.silence(channel, edit played)
     :rest_controls => panel.rest_controls(channel, edit played)
   }
+}
+
+// Whether the keyboard is expected to keep sending, and if so, when its last byte came.
+type Watch = off | undated | since(Moment)
+
+fn Watch.after(self, byte: u8) -> Watch {
+  if self is :off and byte != active_sensing { :off } else { :undated }
+}
+
+// A byte that was read with no time takes the next one given, so a note is never ended early.
+fn Watch.dated(self, now: Moment) -> Watch {
+  if self is :undated { :since(now) } else { self }
 }
 
 type Data = u8 where it <= 127
@@ -163,8 +206,9 @@ pub spec fn Reading.then(self, next: Reading) -> Reading {
 spec fn reading_byte(start: MidiReader, byte: u8) -> Reading {
   opaque
   var parser = start.parser, channels = start.keyboard.channels
+  watch = start.watch.after(byte)
   (channel, message) = parser.push(byte)
-    else return Reading { reader: MidiReader { ..start, parser }, played: [] }
+    else return Reading { reader: MidiReader { ..start, parser, watch }, played: [] }
   before = channels[channel - 1]
   channels[channel - 1] = panel_after(message, before)
   played: List<Event> = match message {
@@ -173,7 +217,7 @@ spec fn reading_byte(start: MidiReader, byte: u8) -> Reading {
     :rest_controls => before.rests(channel)
   }
 
-  Reading { reader: MidiReader { parser, keyboard: Panels { channels } }, played }
+  Reading { reader: MidiReader { parser, watch, keyboard: Panels { channels } }, played }
 }
 
 spec fn panel_after(message: Message, before: Panel) -> Panel {

@@ -100,7 +100,7 @@ pub fn written(events: [Event]) -> List<u8> {
 // Returns the bytes that the synthesizer is given for these from the keyboard.
 pub fn Rig.play(edit self, bytes: [u8]) -> List<u8> {
   var played = List<Event>()
-  @reader.read(bytes, edit played)
+  @reader.read_at(bytes, @now, edit played)
   @relay(played)
 }
 
@@ -115,8 +115,12 @@ pub fn Rig.relay(edit self, played: [Event]) -> List<u8> {
 // that the synthesizer is given.
 pub fn Rig.tick_at(edit self, ms: Int) -> List<u8> {
   @now = Moment.from_ms(ms)
-  var told = List<u8>()
-  if @sender.needs_heartbeat() or @sender.needs_keep_alive(@now) { told = @relay([]) }
+  var told = List<u8>(), played = on(1, [:program(0)])  // This has to be replaced.
+  @reader.check_timeout(@now, edit played)
+  if not played.is_empty() or @sender.needs_heartbeat() or @sender.needs_keep_alive(@now) {
+    told = @relay(played)
+  }
+
   @receiver.check_timeout(@now, edit @heard)
   told + written(@heard)
 }
