@@ -252,8 +252,11 @@ A packet is *newer* if it was sent after all those that the receiver has had. A 
 - **Duplicates are silent.** A packet makes no sound if it has arrived before, or a newer one has. A receiver that has restarted is a new one, and may play an old packet.
 - **A good packet is never refused as damaged,** and a newer one that has the whole state is always played.
 - **Quiet means up to date.** If the sender needs no heartbeat just after taking the receiver's current confirmation, then nothing is stuck, as above. From any state, one confirmation and two confirmed heartbeats get there.
-- **A dead keyboard doesn't drone.** Nothing is down after `silence`, and after `check_timeout` is given a time that's more than the timeout after the newest packet first arrived. Until then, or if nothing is down, `check_timeout` makes no sound and changes nothing.
+- **A dead sender doesn't drone.** Nothing is down after `silence`, and after the receiver's `check_timeout` is given a time that's more than the timeout after the newest packet first arrived. Until then, or if nothing is down, `check_timeout` makes no sound and changes nothing.
 - **After a full reset, nothing is down at the synthesizer,** whatever was down before.
+
+Of a MIDI reader that's told when all its bytes came:
+- **An unplugged keyboard that sent active sensing doesn't drone.** If `FE` has come since the reader last let go, nothing that it gave is still down after a check more than 330 ms after the last byte. Any other check gives nothing and changes nothing.
 
 And of each call by itself:
 - No bytes can make `receive` or `confirm` panic, and `send` only panics after 2^56 packets.

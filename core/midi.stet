@@ -2,7 +2,7 @@
 
 import ./events { Action, Channel, Event, Knob, Pedal }
 import ./panel { Panel, releases }
-import ./panels { Panels }
+import ./panels { Panels, tells_all }
 
 // The high four bits of a status byte. The low four are the channel, less 1.
 const note_off: u8 = 0x80
@@ -43,9 +43,16 @@ pub fn MidiReader.new() -> MidiReader { MidiReader {} }
 pub fn MidiReader.read(edit self, bytes: [u8], edit played: List<Event>) {
   claim never panics
   claim Reading { reader: self, played } == reading(old self, bytes)
+  claim @keyboard.follows(old @keyboard, played)
+  claim @watch == (old @watch).after_all(bytes)
 
   played.clear()
-  for byte in bytes { @read_byte(byte, edit played) }
+  for i, byte in bytes {
+    invariant @keyboard.follows(old @keyboard, played)
+    invariant @watch == (old @watch).after_all(bytes[..i])
+
+    @read_byte(byte, edit played)
+  }
 }
 
 // The same, for bytes that came at `now`, which is what `check_timeout` counts from.
@@ -63,6 +70,7 @@ pub fn MidiReader.read_at(edit self, bytes: [u8], now: Moment, edit played: List
 // watching until there's active sensing again. Otherwise it empties `played`.
 pub fn MidiReader.check_timeout(edit self, now: Moment, edit played: List<Event>) {
   claim never panics
+  claim @keyboard.follows(old @keyboard, played)
 
   played.clear()
   @watch = @watch.dated(now)
@@ -76,15 +84,14 @@ pub fn MidiReader.check_timeout(edit self, now: Moment, edit played: List<Event>
 fn MidiReader.read_byte(edit self, byte: u8, edit played: List<Event>) {
   spec next = reading_byte(old self, byte)
   claim self == next.reader and played == old played + next.played
+  claim tells_all(old @keyboard, old played, @keyboard, played)
+  claim @watch == (old @watch).after(byte)
 
   @watch = @watch.after(byte)
   (channel, message) = @parser.push(byte) else return
   edit panel = @keyboard.on(channel)
   match message {
-    :action(action) => {
-      panel.set(action)
-      played.push(Event(channel, action))
-    }
+    :action(action) => panel.pass_on(channel, action, edit played)
     :silence => panel.silence(channel, edit played)
     :rest_controls => panel.rest_controls(channel, edit played)
   }
@@ -188,6 +195,16 @@ table controller_of(pedal: Pedal) -> Knob {
 claim every pedal: Pedal { pedal_of(controller_of(pedal)) == pedal }
 
 // ## For proofs
+
+pub spec fn keyboard_of(reader: MidiReader) -> Panels { reader.keyboard }
+
+pub spec fn watches_from(reader: MidiReader, last_byte_at: Moment?) -> Bool {
+  reader.watch == if last_byte_at is some(at) { Watch.since(at) } else { Watch.off }
+}
+
+spec fn Watch.after_all(self, bytes: [u8]) -> Watch {
+  if bytes.is_empty() or self is :off and not bytes.has(active_sensing) { self } else { :undated }
+}
 
 // The events that some bytes give, and the reader that they leave.
 pub spec data Reading { reader: MidiReader, played: List<Event> }

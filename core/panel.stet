@@ -74,6 +74,14 @@ pub fn Panel.play(edit self, channel: Channel, action: Action, edit sounds: List
   sounds.push(Event(channel, action))
 }
 
+// The same, but it gives every press and release just as it comes.
+pub fn Panel.pass_on(edit self, channel: Channel, action: Action, edit sounds: List<Event>) {
+  claim tells_all(channel, old self, old sounds, self, sounds)
+
+  @set(action)
+  sounds.push(Event(channel, action))
+}
+
 // Makes the change, and tells nobody.
 pub fn Panel.set(edit self, action: Action) {
   match action {
