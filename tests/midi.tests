@@ -117,3 +117,16 @@ test "a panic that's lost on the link still reaches the synthesizer" {
   _ = rig.send_events(read(edit reader, hex("B2 7B 00")))
   expect written(rig.deliver_events([])) == hex("82 3C 40 82 40 40 E2 00 40")
 }
+
+test "all notes off leaves the pedal down" {
+  var rig = Rig {}
+  _ = rig.play(hex("B0 40 7F 90 3C 64"))
+  expect rig.play(hex("80 3C 40 B0 7B 00")) == hex("80 3C 40")
+}
+
+test "controllers 123 to 127 only release the keys, and 120 lets go of the rest" {
+  var rig = Rig {}
+  _ = rig.play(hex("B0 40 7F E0 00 60 90 3C 64"))
+  expect rig.play([0xb0, u8(each(123..128)), 0]) == hex("80 3C 40")
+  expect rig.play(hex("B0 78 00")) == hex("B0 40 00 E0 00 40")
+}
