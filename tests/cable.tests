@@ -22,6 +22,7 @@ fn Part.control(edit self, controller: u8, level: u8) {
     64 | 66 | 67 => _ = @pedals.swap_remove(controller)
     120 => self = Part {}
     121 => self = Part { keys: @keys }
+    123..=127 => @keys = Set()
     else => {}
   }
 }
@@ -63,14 +64,15 @@ fn random_message(edit rng: random.Rng) -> List<u8> {
   low = pick(edit rng, [0, 1, 15])
   key = pick(edit rng, [0, 63, 64, 127])
   level = pick(edit rng, [0, 1, 64, 127])
-  match rng.below(10) {
+  match rng.below(11) {
     0 | 1 => [0x90 + low, key, 100]
     2 => [0x80 + low, key, level]
     3 | 4 => [0xb0 + low, pick(edit rng, pedals), level]
-    5 => [0xb0 + low, pick(edit rng, [120, 121]), level]
+    5 => [0xb0 + low, u8(120 + rng.below(8)), level]
     6 => [0xd0 + low, level]
     7 => [0xe0 + low, 0, level]
     8 => [pick(edit rng, [sensing, clock])]
+    9 => [0xb0 + low, u8(rng.below(128)), level]
     else => []
   }
 }
