@@ -143,8 +143,13 @@ fn main() {
 }
 ```
 
-**Reading** follows running status. A note-off, or a note-on with velocity 0, is a release. Controllers 64, 66 and 67 are the sustain, sostenuto and soft pedals, and the others below 120 are knobs. Controllers 120 and 123, the panic button, become the events that let go of all that's down on their channel, going by what that reader has read. 121 does the same, but leaves the keys. These are dropped:
-- Controllers 122 and 124 to 127.
+**Reading** follows running status. A note-off, or a note-on with velocity 0, is a release. Controllers 64, 66 and 67 are the sustain, sostenuto and soft pedals, and the others below 120 are knobs. Those from 120 up are commands, which become events on their own channel, going by what that reader has read:
+- 120, "all sound off", lets go of all that's down.
+- 121, "reset all controllers", does the same, but leaves the keys.
+- 123, "all notes off", only releases the held keys, so a pedal that's down stays down. So do 124 to 127.
+
+These are dropped:
+- Controller 122, and the changes of mode that 124 to 127 ask for.
 - Bytes F8 to FF, such as the clock and active sensing (but see below). They don't disturb a message that they're inside.
 - F0 to F7 and their data, such as system exclusive. They end running status.
 - Pressure on single keys, and a note-off's velocity.

@@ -23,6 +23,8 @@ const sensing_timeout = 330ms
 const first_command = 120
 const all_sound_off = 120
 const reset_all_controllers = 121
+
+// Those after this one change the synthesizer's mode, and also mean all notes off.
 const all_notes_off = 123
 
 const release_velocity: u8 = 64
@@ -32,7 +34,7 @@ const release_velocity: u8 = 64
 pub type MidiReader {
   parser: Parser = Parser {},
   watch: Watch = :off,
-  // Where the events so far leave things, which is what the panic button has to undo.
+  // Where the events so far leave things, which is what a command or a timeout has to undo.
   keyboard: Panels = Panels {},
 }
 
@@ -93,6 +95,7 @@ fn MidiReader.read_byte(edit self, byte: u8, edit played: List<Event>) {
   match message {
     :action(action) => panel.pass_on(channel, action, edit played)
     :silence => panel.silence(channel, edit played)
+    :release_keys => panel.release_keys(channel, edit played)
     :rest_controls => panel.rest_controls(channel, edit played)
   }
 }
@@ -110,7 +113,7 @@ fn Watch.dated(self, now: Moment) -> Watch {
 }
 
 type Data = u8 where it <= 127
-type Message = action(Action) | silence | rest_controls
+type Message = action(Action) | silence | release_keys | rest_controls
 
 // The last status byte, and a data byte that's waiting for a second.
 data Parser { status: u8? = none, first: Data? = none }
@@ -143,8 +146,9 @@ fn message_of(kind: u8, first: Data, second: Data) -> Message? {
     midi.note_on | midi.note_off => :action(:release(first))
     midi.pitch_bend => :action(:bend(u16(second) * 128 + first))
     midi.control_change => match first {
-      midi.all_sound_off | midi.all_notes_off => :silence
+      midi.all_sound_off => :silence
       midi.reset_all_controllers => :rest_controls
+      _ if first >= all_notes_off => :release_keys
       _ if is_knob(first) => :action(:knob(first, second))
       else => :action(:pedal(try pedal_of(first), second))
     }
@@ -231,6 +235,7 @@ spec fn reading_byte(start: MidiReader, byte: u8) -> Reading {
   played: List<Event> = match message {
     :action(action) => [Event(channel, action)]
     :silence => releases(channel, before.held) + before.rests(channel)
+    :release_keys => releases(channel, before.held)
     :rest_controls => before.rests(channel)
   }
 
@@ -245,6 +250,7 @@ spec fn panel_after(message: Message, before: Panel) -> Panel {
       after
     }
     :silence => before.with_keys_up().with_controls_at_rest()
+    :release_keys => before.with_keys_up()
     :rest_controls => before.with_controls_at_rest()
   }
 }

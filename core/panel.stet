@@ -107,7 +107,7 @@ pub fn Panel.silence(edit self, channel: Channel, edit sounds: List<Event>) {
   @rest_controls(channel, edit sounds)
 }
 
-fn Panel.release_keys(edit self, channel: Channel, edit sounds: List<Event>) {
+pub fn Panel.release_keys(edit self, channel: Channel, edit sounds: List<Event>) {
   claim self == (old self).with_keys_up()
   claim sounds == old sounds + releases(channel, old @held)
   claim starts_no_note(old sounds, sounds)

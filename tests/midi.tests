@@ -88,14 +88,15 @@ test "the panic button puts its own channel at rest, once" {
   keys = on(1, [:release(60), :release(64)])
   controls = on(1, [:pedal(:sustain, 0), :bend(8192)])
   (command, expected) = each(
-    ("B0 7B 00", keys + controls),
+    ("B0 7B 00", keys),
+    ("B0 7E 01", keys),
     ("B0 78 7F", keys + controls),
     ("B0 79 00", controls),
     ("B0 7A 00", List<Event>()),
   )
   expect feed(edit reader, hex(command)) == expected
   expect feed(edit reader, hex(command)) == []
-  expect feed(edit reader, hex("D1 05 B1 7B 00"))
+  expect feed(edit reader, hex("D1 05 B1 78 00"))
     == on(2, [:pressure(5), :release(60), :pressure(0)])
 }
 
@@ -114,7 +115,7 @@ test "a panic that's lost on the link still reaches the synthesizer" {
   var rig = Rig {}, reader = MidiReader()
   chord = read(edit reader, hex("92 3C 64 40 64 E2 00 50"))
   expect written(rig.deliver_events(chord)) == hex("92 3C 64 92 40 64 E2 00 50")
-  _ = rig.send_events(read(edit reader, hex("B2 7B 00")))
+  _ = rig.send_events(read(edit reader, hex("B2 78 00")))
   expect written(rig.deliver_events([])) == hex("82 3C 40 82 40 40 E2 00 40")
 }
 
