@@ -1,6 +1,6 @@
 import notewire { Action, Event, Note, Sender, Shift }
 import random
-import ./rig { Rig, on }
+import ./rig { Rig, hex, on }
 
 test "a shift moves presses and releases, and a new one replaces it" {
   var rig = Rig {}
@@ -147,6 +147,25 @@ test "the release of a key that holds no note is shifted like any other" {
   rig.sender.set_shift(1, 0)
   expect rig.deliver([:release(80)]) == [:release(80)]
   expect rig.deliver([:release(32)]) == []
+}
+
+test "letting go of a key whose note was taken over leaves the other keys' notes" {
+  var rig = Rig {}
+  _ = rig.play(hex("90 3E 64 90 40 64"))
+  rig.sender.set_shift(1, 2)
+  expect rig.play(hex("90 3C 64")) == hex("80 3E 40 90 3E 64")
+  expect rig.play(hex("80 3E 40")) == []
+  expect rig.play(hex("80 40 40")) == hex("80 40 40")
+  expect rig.play(hex("80 3C 40")) == hex("80 3E 40")
+}
+
+test "so does letting go of a key whose press was left out" {
+  var rig = Rig {}
+  rig.sender.set_shift(1, 48)
+  expect rig.play(hex("90 64 64 90 34 64")) == hex("90 64 64")
+  rig.sender.set_shift(1, 0)
+  expect rig.play(hex("80 64 40")) == []
+  expect rig.play(hex("80 34 40")) == hex("80 64 40")
 }
 
 test "the panic button ends notes from before and after a change of shift" {
