@@ -75,9 +75,62 @@ pub spec fn accounts_for(calls: [Given], score: [Bar]) -> Bool {
   }
 }
 
+// The key that holds a note after these events. It's the last whose press landed there, until the
+// player lets go of it or presses it onto another note. No other key's release makes a difference.
+pub spec fn holder_after(
+  played: [Event],
+  channel: Channel,
+  note: Note,
+  shift: Shift,
+  before: Note?,
+) -> Note? {
+  last = played.last() else return before
+  holder = holder_after(played[..played.size - 1], channel, note, shift, before)
+  if last.channel != channel { return holder }
+  match last.action {
+    :press(key, _) if key + shift == note => key
+    :press(key, _) if holder == key and 0 <= key + shift <= 127 => none
+    :release(key) if holder == key => none
+    else => holder
+  }
+}
+
+pub spec fn holder_in(calls: [Given], channel: Channel, note: Note) -> Note? {
+  last = calls.last() else return none
+  before = holder_in(calls[..calls.size - 1], channel, note)
+  holder_after(last.played, channel, note, last.shifts[channel - 1], before)
+}
+
+// Whether the score leaves each note held for as long as a key holds it.
+pub spec fn cuts_no_note(calls: [Given], score: [Bar]) -> Bool {
+  opaque
+  every channel: Channel, note: Note {
+    if holder_in(calls, channel, note) is not none { level_in(score, channel, :key(note)) == 127 }
+  }
+}
+
 // Whether each of the channel's keys that's down was pressed at this shift.
 pub spec fn is_steady(calls: [Given], channel: Channel, shift: Shift) -> Bool {
   every key: Note {
     if note_under(calls, channel, key) is some(note) { note == key + shift }
+  }
+}
+
+pub proof fn unshifted_keys_hold_their_own(
+  played: [Event],
+  channel: Channel,
+  note: Note,
+  before: Note?,
+) {
+  require (before else note) == note
+  claim holder_after(played, channel, note, 0, before)
+    == match score.last_action(played, channel, :key(note)) {
+      some(:press(_, _)) => some(note)
+      some(_) => none
+      none => before
+    }
+
+  if played.size > 0 {
+    unshifted_keys_hold_their_own(played[..played.size - 1], channel, note, before)
   }
 }

@@ -4,7 +4,8 @@ import ./confirmation { Confirmation }
 import ./events { Channel, Event, Note, channel_count }
 import ./frame { Damaged }
 import ./given {
-  Given, Shifts, accounts_for, all_shifted, is_steady, note_under, only_on, without_releases,
+  Given, Shifts, accounts_for, all_shifted, cuts_no_note, holder_in, is_steady, note_under, only_on,
+  without_releases,
 }
 import ./histories { Histories }
 import ./journals { journal_of }
@@ -115,6 +116,9 @@ pub fn Sender.send(edit self, played: [Event], now: Moment, edit out: List<u8>) 
   // No note is left held once its key has been let go, whatever the shifts were.
   claim @calls == old @calls + [Given { played, shifts: shifts_of(self) }]
   claim accounts_for(@calls, @bars)
+
+  // Nor is a note ended while a key holds it.
+  claim cuts_no_note(@calls, @bars)
 
   // The packet has the shifted events and a true journal, including the time of each press.
   claim @bars == old @bars + [Bar { played: last_sent_by(self), at: now }]
@@ -272,15 +276,17 @@ pub spec fn shifts_of(sender: Sender) -> Shifts {
   if sender.transposer is some(moving) { moving.shifts } else { [0; channel_count] }
 }
 
-// Whether each held note is under a key that's down, and any transposer knows which.
+// Whether the held notes are just those that a key holds, and any transposer knows which key.
 spec fn knows_its_keys(transposer: Transposer?, history: Histories, calls: [Given]) -> Bool {
   opaque
   every channel: Channel, note: Note {
     holder = if transposer is some(moving) { moving.holder(channel, note) } else { some(note) }
     if history.held(channel).has(note) {
-      holder is some(key) and note_under(calls, channel, key) == note
+      holder is some(key)
+        and note_under(calls, channel, key) == note
+        and holder_in(calls, channel, note) == key
     } else {
-      transposer is none or holder is none
+      (transposer is none or holder is none) and holder_in(calls, channel, note) is none
     }
   }
 }
@@ -316,7 +322,9 @@ proof fn keys_stay_known(
   }
 
   require if before.transposer is some(earlier) {
-    transposer is some(later) and later.follows(earlier, played, shifted)
+    transposer is some(later)
+      and later.follows(earlier, played, shifted)
+      and later.keeps_holders(earlier, played)
   } else {
     transposer is none and shifted == played
   }
@@ -340,6 +348,20 @@ proof fn keys_stay_known(
     prove before.history.held(channel).has(note)
       == (before.history.on(channel).last_change(:key(note))?.action is some(:press(_, _)))
   }
+
+  if transposer is none {
+    prove every channel: Channel, note: Note {
+      given.holder_after(played, channel, note, 0, holder_in(before.calls, channel, note))
+        == if history.held(channel).has(note) { some(note) } else { none }
+    } by {
+      given.unshifted_keys_hold_their_own(
+        played,
+        channel,
+        note,
+        holder_in(before.calls, channel, note),
+      )
+    }
+  }
 }
 
 proof fn known_keys_account_for_notes(
@@ -349,10 +371,10 @@ proof fn known_keys_account_for_notes(
   bars: [Bar],
 ) {
   require knows_its_keys(transposer, history, calls), history.remembers(bars)
-  claim accounts_for(calls, bars)
+  claim accounts_for(calls, bars) and cuts_no_note(calls, bars)
 
   prove every channel: Channel, note: Note {
-    if score.level_in(bars, channel, :key(note)) == 127 { history.held(channel).has(note) }
+    (score.level_in(bars, channel, :key(note)) == 127) == history.held(channel).has(note)
   }
 }
 

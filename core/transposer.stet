@@ -3,7 +3,9 @@
 
 import ./bitmap { Bitmap }
 import ./events { Channel, Event, Note, channel_count }
-import ./given { Shifts, all_shifted, last_stroke, only_on, shifted, without_releases }
+import ./given {
+  Shifts, all_shifted, holder_after, last_stroke, only_on, shifted, without_releases,
+}
 import ./histories { Histories }
 import ./score { last_action }
 
@@ -27,12 +29,14 @@ pub fn Transposer.new(history: Histories) -> Transposer {
 pub fn Transposer.transpose(edit self, played: [Event], edit moved: List<Event>) {
   claim @shifts == old @shifts
   claim @follows(old self, played, moved)
+  claim @keeps_holders(old self, played)
   claim (old self).shifts_rightly(played, moved)
 
   moved.clear()
   for i, event in played {
     invariant @shifts == old @shifts
     invariant @follows(old self, played[..i], moved)
+    invariant @keeps_holders(old self, played[..i])
     invariant (old self).shifts_rightly(played[..i], moved)
     invariant every channel: Channel {
       if (old self).is_steady(channel) { @is_steady(channel) }
@@ -132,6 +136,19 @@ pub spec fn Transposer.follows(self, before: Transposer, played: [Event], moved:
         }
       }
     }
+}
+
+// Whether each note's holder is the one that the player would name.
+pub spec fn Transposer.keeps_holders(self, before: Transposer, played: [Event]) -> Bool {
+  every channel: Channel, note: Note {
+    @holder(channel, note) == holder_after(
+      played,
+      channel,
+      note,
+      before.shifts[channel - 1],
+      before.holder(channel, note),
+    )
+  }
 }
 
 // Whether each of the channel's notes is where its key would land now.
