@@ -1,8 +1,7 @@
 # Notes
 
 ## Open questions about the spec
-- **What if a shift changes while a key is down?** The ticket adds the new shift to the release, which would leave the note stuck and break rule 1. So the rule wins there: the note sounds on, and its key's release ends it, whatever the shift is by then. A second press that lands on another note ends the old one first.
-- **Should the release of a key that's sounding no note be left out?** That's a key whose press was left out or never given, or whose note has been ended or taken by another key. It can't stick a note, so it's shifted as the ticket says. But after a change of shift, it can land on a note that another key is holding, and cut that short.
+None.
 
 ## Rules that must always hold
 Each holds on every channel. "Down" covers a held key, a pedal above 0, an off-center bend and any pressure.
@@ -26,6 +25,7 @@ Each holds on every channel. "Down" covers a held key, a pedal above 0, an off-c
 17. A session that never sets a shift has the bytes that it had before there were shifts.
 18. After a full reset, nothing is down at the synthesizer, whatever was down before.
 19. If a keyboard that sends active sensing goes quiet, nothing that the MIDI reader gave is still down after a check past the 330 ms.
+20. Letting go of a key never ends a note that another key holds, however the shift has changed.
 
 ## Other rules
 - Both ends share a clock for lateness, since time on the link counts. Keeping two machines' clocks in step is left to the caller.

@@ -103,7 +103,7 @@ fn main() {
 }
 ```
 
-**A key that's down when the shift changes keeps its note,** and its release ends that note, so nothing sticks. A second press of that key that lands on another note ends the old one first. If another key lands on that note, it strikes it again and takes it over. The release of a key that holds no note is shifted like any other, so after a change of shift it can cut short another key's note.
+**A key that's down when the shift changes keeps its note,** and its release ends that note, so nothing sticks. A second press of that key that lands on another note ends the old one first. If another key lands on that note, it strikes it again and takes it over. The release of a key that holds no note is shifted like any other, but it's left out if another key holds the note that it would land on.
 
 The receiver knows nothing of shifts, and needn't be updated for them. It plays, repairs and reports the shifted notes.
 
@@ -269,6 +269,7 @@ And of each call by itself:
 - The journal has the last change to each key, control and sound since the last confirmed packet, and no others, so a confirmation shrinks it. A request for the whole state puts them all back.
 - Playing anything that isn't left out calls for heartbeats, and only a confirmation that covers the last change ends them.
 - A shift only moves keys, and only those of its own channel. Each press is moved by its channel's shift, or left out if it lands outside 0 to 127. Controls and programs are sent as given, and the order is kept. Releases are proved to be shifted in the same way only while their channel has no key down from a different shift.
+- **Letting go of a key never ends a note that another key holds,** however the shift has changed. The events that `send` has sent leave a note held until its own key is let go or pressed onto another note. A note belongs to the last key that landed on it, so that key's release ends it even if an earlier one is still down.
 - A shift is 0 in a new sender, and only `set_shift` changes it. That call leaves the other channels, the journal and the heartbeats alone. Until a shift is set, a packet has exactly the events given to `send`.
 - A keyboard whose packet is dropped as `:earlier_session` is told so by the receiver's next confirmation, with the session to beat. That holds of any sender and receiver, whatever their numbers.
 - A keep-alive is due just when the table above says, going by the shifted events and the times that `send` was given.
@@ -276,7 +277,6 @@ And of each call by itself:
 
 Where the proofs stop:
 - **A new receiver assumes that nothing is down at the synthesizer.** If the receiver restarts and the synthesizer doesn't, what was down can stay down, with no warning. A release, the panic button and the timeout all fail to end such a note. So do a full reset whenever you start a receiver.
-- **A change of shift can cut short a note whose key is still down,** as Transposing describes. The rules above go by the releases that were sent, so they allow that.
 - A packet that arrives has to be one that a sender wrote, or else be refused. Damage that gets past the checksum, or a forged packet, can stick a note.
 - Each session's number has to be greater than the last, and you have to play all of `sounds`.
 - Lateness is by the times that you pass, so it's only as good as your clocks.
@@ -288,7 +288,7 @@ Where the proofs stop:
 - That the events given out are the smallest correction, in the right order, and include all of a packet's own but its late presses. The proofs say where they leave the synthesizer, which notes may start, and that those come after the controls. They're compared with a plain version that reads the lost packets.
 - That MIDI bytes are read and written as described above, including the panic button.
 - That a session of keys, pedals and knobs on channel 1 keeps its old bytes.
-- Which releases are sent while a key is down from a different shift, as described under Transposing. It's only proved that they leave no note stuck.
+- Which releases are sent while a key is down from a different shift, as described under Transposing. It's only proved that they leave no note stuck, and end none that another key holds.
 - What happens on a link that drops large packets.
 - That loss alone never makes a receiver need the whole state, unless it lasts past the timeout.
 - That a lost lift of a pedal is made up, so that no note rings on under it, and that the link goes quiet while it's still losing messages. These are tried on a model piano over the simulated link.

@@ -90,8 +90,9 @@ pub fn Sender.set_shift(edit self, channel: Channel, shift: Shift) {
 }
 
 // Replaces what's in `out` with the next packet, which has the events that were played at `now`.
-// Their keys are shifted, and those that land outside 0 to 127 are left out. A list that's passed
-// again keeps its memory. A packet with no events is a heartbeat.
+// Their keys are shifted, and those that land outside 0 to 127 are left out, as is a release that
+// lands on another key's note. A list that's passed again keeps its memory. A packet with no events
+// is a heartbeat.
 pub fn Sender.send(edit self, played: [Event], now: Moment, edit out: List<u8>) {
   claim never panics except [run_out_of_numbers]
 

@@ -102,6 +102,9 @@ fn Keyboard.play(edit self, event: Event, shift: Shift, edit moved: List<Event>)
     }
     :release(key) => {
       note = @note_held_by(key) else Note.of(key + shift) else return
+
+      // After a change of shift, a key that holds no note can land on another key's.
+      if @holders[note] is some(holder) and holder != key { return }
       @holders[note] = none
       moved.push(Event(event.channel, :release(note)))
     }

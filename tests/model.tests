@@ -150,6 +150,10 @@ fn Shifts.apply(edit self, event: Event) -> List<Event> {
   }
 
   note = own else landing else return []
+  if own is none and @sounding.any(each => each.channel == channel and each.note == note) {
+    return []
+  }
+
   @sounding.retain(each => each.channel != channel or each.note != note)
   [Event(channel, :release(note))]
 }

@@ -140,13 +140,12 @@ test "when two keys land on one note, it belongs to the later" {
   expect not rig.sender.needs_keep_alive(rig.now + 100ms)
 }
 
-test "the release of a key that holds no note is shifted like any other" {
-  var rig = Rig {}
-  rig.sender.set_shift(1, 48)
-  expect rig.deliver([:press(32, 100), :press(80, 100)]) == [:press(80, 100)]
-  rig.sender.set_shift(1, 0)
-  expect rig.deliver([:release(80)]) == [:release(80)]
-  expect rig.deliver([:release(32)]) == []
+test "the release of a key that holds no note is shifted, unless it lands on a held note" {
+  var rig = Rig {}, plain = Rig {}
+  held = [Event(1, :press(64, 100)), Event(2, :press(62, 100))]
+  expect rig.send_events(held) == plain.send_events(held)
+  rig.sender.set_shift(1, 2)
+  expect rig.send([:release(60), :release(62)]) == plain.send([:release(62)])
 }
 
 test "letting go of a key whose note was taken over leaves the other keys' notes" {
