@@ -131,3 +131,10 @@ test "controllers 123 to 127 only release the keys, and 120 lets go of the rest"
   expect rig.play([0xb0, u8(each(123..128)), 0]) == hex("80 3C 40")
   expect rig.play(hex("B0 78 00")) == hex("B0 40 00 E0 00 40")
 }
+
+test "reset all controllers puts modulation and expression back, once" {
+  var rig = Rig {}
+  _ = rig.play(hex("B0 0B 00 B0 01 7F B0 07 5A B0 40 7F 90 3C 64"))
+  expect rig.play(hex("B0 79 00")) == hex("B0 40 00 B0 01 00 B0 0B 7F")
+  expect rig.play(hex("B0 79 00")) == [] and rig.play(hex("B1 79 00")) == []
+}
