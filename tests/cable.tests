@@ -8,20 +8,28 @@ const sensing: u8 = 0xfe
 const clock: u8 = 0xf8
 const pedals: List<u8> = [64, 66, 67]
 
+// Modulation and expression.
+const knob_defaults: List<(u8, u8)> = [(1, 0), (11, 127)]
+
 data Part {
   keys: Set<u8> = Set(),
   // Those that are above 0.
   pedals: Map<u8, u8> = Map(),
   bend: (u8, u8) = (0, 64),
   pressure: u8 = 0,
+  knobs: Map<u8, u8> = Map.of_pairs(knob_defaults),
 }
 
 fn Part.control(edit self, controller: u8, level: u8) {
   match controller {
     64 | 66 | 67 if level > 0 => @pedals[controller] = level
     64 | 66 | 67 => _ = @pedals.swap_remove(controller)
-    120 => self = Part {}
-    121 => self = Part { keys: @keys }
+    0..=119 => @knobs[controller] = level
+    120 => self = Part { knobs: @knobs }
+    121 => {
+      self = Part { keys: @keys, knobs: @knobs }
+      for (knob, start) in knob_defaults { @knobs[knob] = start }
+    }
     123..=127 => @keys = Set()
     else => {}
   }
@@ -64,7 +72,7 @@ fn random_message(edit rng: random.Rng) -> List<u8> {
   low = pick(edit rng, [0, 1, 15])
   key = pick(edit rng, [0, 63, 64, 127])
   level = pick(edit rng, [0, 1, 64, 127])
-  match rng.below(11) {
+  match rng.below(12) {
     0 | 1 => [0x90 + low, key, 100]
     2 => [0x80 + low, key, level]
     3 | 4 => [0xb0 + low, pick(edit rng, pedals), level]
@@ -73,6 +81,7 @@ fn random_message(edit rng: random.Rng) -> List<u8> {
     7 => [0xe0 + low, 0, level]
     8 => [pick(edit rng, [sensing, clock])]
     9 => [0xb0 + low, u8(rng.below(128)), level]
+    10 => [0xb0 + low, pick(edit rng, [1, 7, 11]), level]
     else => []
   }
 }
