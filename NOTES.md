@@ -50,5 +50,5 @@ Each holds on every channel. "Down" covers a held key, a pedal above 0, an off-c
 - A receiver that has heard a session ignores lower ones until it restarts, even after `silence` or a timeout.
 - A confirmation from an earlier session, or one that lacks changes that were already confirmed, leaves the journal alone. It calls for heartbeats until a new packet is confirmed, even if it was only overtaken.
 - A journal is only decoded after a gap, so a malformed one in the very next packet goes unnoticed.
-- MIDI's controller 120 puts its channel at rest, going by what that reader has read, and 121 does so but for the keys. 123 to 127 only release its held keys, from the lowest. Their values are ignored.
+- The values of MIDI's controllers 120 to 127 are ignored. Those that release keys do so from the lowest, and 121 leaves knob 1 or 11 alone if that reader has never read it on that channel.
 - The MIDI reader gives every note-on and note-off as it comes, even a second press or the release of a key that isn't held. It's the receiver that makes them alternate.

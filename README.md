@@ -145,7 +145,7 @@ fn main() {
 
 **Reading** follows running status. A note-off, or a note-on with velocity 0, is a release. Controllers 64, 66 and 67 are the sustain, sostenuto and soft pedals, and the others below 120 are knobs. Those from 120 up are commands, which become events on their own channel, going by what that reader has read:
 - 120, "all sound off", lets go of all that's down.
-- 121, "reset all controllers", does the same, but leaves the keys.
+- 121, "reset all controllers", does the same, but leaves the keys. It then sets modulation (knob 1) to 0 and expression (knob 11) to 127, each only if that reader last left it at another level.
 - 123, "all notes off", only releases the held keys, so a pedal that's down stays down. So do 124 to 127.
 
 These are dropped:

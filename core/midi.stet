@@ -1,6 +1,6 @@
 // Turns a keyboard's MIDI bytes into events, and events into MIDI bytes for a synthesizer.
 
-import ./events { Action, Channel, Event, Knob, Pedal }
+import ./events { Action, Channel, Event, Knob, Level, Pedal }
 import ./panel { Panel, releases }
 import ./panels { Panels, tells_all }
 
@@ -26,6 +26,9 @@ const reset_all_controllers = 121
 
 // Those after this one change the synthesizer's mode, and also mean all notes off.
 const all_notes_off = 123
+
+const modulation: Knob = 1
+const expression: Knob = 11
 
 const release_velocity: u8 = 64
 
@@ -96,7 +99,27 @@ fn MidiReader.read_byte(edit self, byte: u8, edit played: List<Event>) {
     :action(action) => panel.pass_on(channel, action, edit played)
     :silence => panel.silence(channel, edit played)
     :release_keys => panel.release_keys(channel, edit played)
-    :rest_controls => panel.rest_controls(channel, edit played)
+    :reset_controls => {
+      panel.rest_controls(channel, edit played)
+      put_back(edit panel, channel, modulation, 0, edit played)
+      put_back(edit panel, channel, expression, 127, edit played)
+    }
+  }
+}
+
+// A knob that has never been turned is left alone.
+fn put_back(
+  edit panel: Panel,
+  channel: Channel,
+  knob: Knob,
+  level: Level,
+  edit played: List<Event>,
+) {
+  claim panel == with_knob_back(old panel, knob, level)
+  claim played == old played + turns_back(old panel, channel, knob, level)
+
+  if panel.knob(knob) is some(left_at) and left_at != level {
+    panel.pass_on(channel, :knob(knob, level), edit played)
   }
 }
 
@@ -113,7 +136,7 @@ fn Watch.dated(self, now: Moment) -> Watch {
 }
 
 type Data = u8 where it <= 127
-type Message = action(Action) | silence | release_keys | rest_controls
+type Message = action(Action) | silence | release_keys | reset_controls
 
 // The last status byte, and a data byte that's waiting for a second.
 data Parser { status: u8? = none, first: Data? = none }
@@ -147,7 +170,7 @@ fn message_of(kind: u8, first: Data, second: Data) -> Message? {
     midi.pitch_bend => :action(:bend(u16(second) * 128 + first))
     midi.control_change => match first {
       midi.all_sound_off => :silence
-      midi.reset_all_controllers => :rest_controls
+      midi.reset_all_controllers => :reset_controls
       _ if first >= all_notes_off => :release_keys
       _ if is_knob(first) => :action(:knob(first, second))
       else => :action(:pedal(try pedal_of(first), second))
@@ -236,7 +259,9 @@ spec fn reading_byte(start: MidiReader, byte: u8) -> Reading {
     :action(action) => [Event(channel, action)]
     :silence => releases(channel, before.held) + before.rests(channel)
     :release_keys => releases(channel, before.held)
-    :rest_controls => before.rests(channel)
+    :reset_controls => before.rests(channel)
+      + turns_back(before, channel, 1, 0)
+      + turns_back(before, channel, 11, 127)
   }
 
   Reading { reader: MidiReader { parser, watch, keyboard: Panels { channels } }, played }
@@ -251,8 +276,18 @@ spec fn panel_after(message: Message, before: Panel) -> Panel {
     }
     :silence => before.with_keys_up().with_controls_at_rest()
     :release_keys => before.with_keys_up()
-    :rest_controls => before.with_controls_at_rest()
+    :reset_controls => with_knob_back(with_knob_back(before.with_controls_at_rest(), 1, 0), 11, 127)
   }
+}
+
+spec fn turns_back(before: Panel, channel: Channel, knob: Knob, level: Level) -> List<Event> {
+  if (before.knob(knob) else level) == level { [] } else { [Event(channel, :knob(knob, level))] }
+}
+
+spec fn with_knob_back(before: Panel, knob: Knob, level: Level) -> Panel {
+  var after = before
+  if (before.knob(knob) else level) != level { after.set(:knob(knob, level)) }
+  after
 }
 
 pub proof fn readings_add_up(start: MidiReader, first: [u8], second: [u8]) {

@@ -138,3 +138,16 @@ test "reset all controllers puts modulation and expression back, once" {
   expect rig.play(hex("B0 79 00")) == hex("B0 40 00 B0 01 00 B0 0B 7F")
   expect rig.play(hex("B0 79 00")) == [] and rig.play(hex("B1 79 00")) == []
 }
+
+test "it only moves those that were left at another level on its own channel" {
+  (before, expected) = each(
+    ("BF 01 01", "BF 01 00"),
+    ("BF 0B 7E", "BF 0B 7F"),
+    ("BF 01 05 01 00 0B 05 0B 7F", ""),
+    ("B0 01 05 0B 05", ""),
+    ("BF 0B 05 01 05 DF 05", "DF 00 BF 01 00 BF 0B 7F"),
+  )
+  var rig = Rig {}
+  _ = rig.play(hex(before))
+  expect rig.play(hex("BF 79 00")) == hex(expected)
+}
