@@ -181,7 +181,7 @@ fn Stage.expect_match(self, keyboard: Piano) {
   expect keyboard.knobs.all((knob, level) => @synthesizer.knobs.get(knob) == level)
 }
 
-type Mishap = keyboard_restarts | synthesizer_restarts | silenced
+type Mishap = keyboard_restarts | synthesizer_restarts | receiver_restarts | silenced
 
 fn Stage.suffer(edit self, mishap: Mishap) {
   match mishap {
@@ -194,6 +194,14 @@ fn Stage.suffer(edit self, mishap: Mishap) {
       @receiver = Receiver(limit, delay_limit: @delay_limit)
       @synthesizer = Piano { channel: @keyboard.channel }
       @processed = 0
+    }
+    :receiver_restarts => {
+      @receiver = Receiver(limit, delay_limit: @delay_limit)
+      @processed = 0
+      var sounds = List<Event>()
+      @receiver.full_reset(edit sounds)
+      for event in sounds { @synthesizer.play(event, @now) }
+      expect @synthesizer.is_at_rest()
     }
     :silenced => {
       var sounds = List<Event>()
@@ -243,7 +251,7 @@ test "nothing sticks, and the link goes quiet when the playing stops" (seed: u64
   var rng = random.new(seed)
   var stage = Stage(edit rng)
   for _ in 0..300 {
-    if has_mishaps and rng.chance(0.02) { stage.suffer(Mishap.all[rng.below(3)]) }
+    if has_mishaps and rng.chance(0.02) { stage.suffer(Mishap.all[rng.below(Mishap.all.size)]) }
     stage.tick(improvise(edit rng))
   }
 
@@ -261,7 +269,7 @@ test "nothing sticks when old packets turn up after the link has gone quiet" (se
 
     for _ in 0..200 { stage.tick([]) }
 
-    stage.suffer(Mishap.all[rng.below(3)])
+    stage.suffer(Mishap.all[rng.below(Mishap.all.size)])
     for _ in 0..3 {
       stage.out.send(stage.sent[rng.below(stage.sent.size)].packet, stage.now)
     }
@@ -277,7 +285,7 @@ test "nothing sounds on through an outage, and the pedals come back after it" (s
   var stage = Stage { ..Stage(edit rng), has_timers: true }
   for _ in 0..2 {
     for _ in 0..30 {
-      if rng.chance(0.02) { stage.suffer(Mishap.all[rng.below(3)]) }
+      if rng.chance(0.02) { stage.suffer(Mishap.all[rng.below(Mishap.all.size)]) }
       stage.tick(improvise(edit rng))
     }
 
@@ -306,7 +314,7 @@ test "with both limits, a radio that stalls starts no note late, and sticks none
   for tick in 0..300 {
     // Every 200 ms, it holds all that it's given for 100 ms.
     stage.out.conditions.delay = max(50 - tick % 100, 1) * 2ms
-    if rng.chance(0.02) { stage.suffer(Mishap.all[rng.below(3)]) }
+    if rng.chance(0.02) { stage.suffer(Mishap.all[rng.below(Mishap.all.size)]) }
     stage.tick(improvise(edit rng))
   }
 
