@@ -39,7 +39,7 @@ Each holds on every channel. "Down" covers a held key, a pedal above 0, an off-c
 - A note that's exactly at its limit is still started, and so are those of a packet that's exactly at the delay limit.
 - A missed note isn't started if it's already over, even if it's the repairing packet that ends it.
 - The synthesizer's presses and releases of a key always alternate: a second press gets a release first, and a release of a key that isn't held is dropped. Only a full reset releases keys that aren't held.
-- A repair goes channel by channel, from the lowest. On each it releases keys, sets the sound, sets knobs, lifts pedals, sets pedals, sets the bend, sets the pressure and starts notes, in that order. So a note that was released in a gap may be cut short, and a sostenuto pedal that went down in a gap doesn't catch a missed note. But a pedal never catches one that it shouldn't.
+- A repair goes channel by channel, from the lowest. On each it releases keys, sets the sound, sets knobs, lifts pedals, sets pedals, sets the bend, sets the pressure and starts notes, in that order. So a note that was released in a gap may be cut short, and a sostenuto pedal that went down in a gap doesn't catch a missed note. But a pedal never catches one that it shouldn't, so long as the sostenuto only catches held keys.
 - If the sustain or sostenuto pedal was lifted and pressed again in a gap, the repair lifts it to 0 and presses it again. A pedal is down from 64.
 - Pedals and pressure start at 0, and the bend at 8,192. A knob has no level until it's first turned, and there's no program until one is chosen.
 - A sound is a program with the levels that knobs 0 and 32 had when it was chosen, ignoring one that the session hadn't turned by then. If the synthesizer's differs, a repair moves those knobs that aren't there already, and then gives the program.

@@ -60,8 +60,8 @@ An `Event(channel, action)` is on a channel from 1 to 16, and each channel has i
 | `Receiver(lateness_limit, timeout, delay_limit)` | The receiving program starts. If you leave them out, the limit for missed notes is 40 ms, the timeout is 1 s, and there's no delay limit. |
 | `receiver.full_reset(edit sounds)` | **Whenever a receiver starts, or what an earlier one left down will stick,** and at any other time that you like (see below). |
 | `receiver.receive(packet, now, edit sounds)` | A packet arrives. Play `sounds` in order, whatever the result. That says whether it was in order, repaired or dropped. |
-| `receiver.write_confirmation(edit message)` | After each packet, **and every 100 ms or so while none arrives,** since that's how a quiet keyboard learns that the receiver has restarted. After starting or `silence`, it asks for the keyboard's whole state. Until that comes, packets are dropped as `:needs_whole_state`, and only end what's sounding. |
-| `receiver.check_timeout(now, edit sounds)` | Every few milliseconds, **or a keyboard that dies will drone.** If anything is down, and more than the timeout has passed since a newer packet arrived, it does what `silence` does. Otherwise it does nothing. Stale, damaged and earlier sessions' packets don't restart the wait. |
+| `receiver.write_confirmation(edit message)` | After each packet, **and every 100 ms or so while none arrives,** since that's how a quiet keyboard learns that the receiver has restarted. After starting, `silence` or `full_reset`, it asks for the keyboard's whole state. Until that comes, packets are dropped as `:needs_whole_state`, and only end what's sounding. |
+| `receiver.check_timeout(now, edit sounds)` | Every few milliseconds, **or a sender that dies will drone.** If anything is down, and more than the timeout has passed since a newer packet arrived, it does what `silence` does. Otherwise it does nothing. Stale, damaged and earlier sessions' packets don't restart the wait. |
 | `receiver.silence(edit sounds)` | You've decided that the link is dead. It lets go of all that's down, channel by channel. Knobs and sounds stay. If the keyboard comes back, so do its pedals, bend and pressure, but not those notes. |
 | `receiver.is_held(channel, note)`, `pedal(channel, pedal)`, `knob(channel, knob)`, `bend(channel)`, `pressure(channel)`, `program(channel)` | You want the synthesizer's state. A knob or a program is none until it's first set. |
 
@@ -143,7 +143,7 @@ fn main() {
 }
 ```
 
-**Reading** follows running status. A note-off, or a note-on with velocity 0, is a release. Controllers 64, 66 and 67 are the sustain, sostenuto and soft pedals, and the others below 120 are knobs. Those from 120 up are commands, which become events on their own channel, going by what that reader has read:
+**Reading** follows running status. A note-off, or a note-on with velocity 0, is a release. Controllers 64, 66 and 67 are the sustain, sostenuto and soft pedals, and the others below 120 are knobs. Those from 120 up are commands, such as a panic button sends. They become events on their own channel, going by what that reader has read:
 - 120, "all sound off", lets go of all that's down.
 - 121, "reset all controllers", does the same, but leaves the keys. It then sets modulation (knob 1) to 0 and expression (knob 11) to 127, each only if that reader last left it at another level.
 - 123, "all notes off", only releases the held keys, so a pedal that's down stays down. So do 124 to 127.
@@ -237,9 +237,19 @@ A packet with one event and an empty journal usually takes 20 to 27 bytes. With 
 
 **The largest journal is 39,935 bytes:** 2,495 for each channel, and a byte to name each but the first. That takes the oldest presses that the format can date. With everything on all 16 channels unconfirmed for an hour, at a packet every millisecond, it's 23,423. A packet is never split, so **your link has to carry it whole,** and it can be more than one datagram.
 
-**On a link that drops large packets,** one that's only too large for its own events is a loss like any other. But if the journal is too large, so are the packets after it, heartbeats included, since its changes stay in it until a packet gets through. Nothing more is heard, the timeout ends what's down, and `needs_heartbeat` stays true with no error. That can follow an outage, or a timeout, `silence` or restart of the receiver, which asks for everything that the session has touched. To recover, start a sender with a greater session number, set its shifts, and send the controls and sounds again, a few at a time.
+**On a link that drops large packets,** one that's only too large for its own events is a loss like any other. But if the journal is too large, so are the packets after it, heartbeats included, since its changes stay in it until a packet gets through. Nothing more is heard, the timeout ends what's down, and `needs_heartbeat` stays true with no error. That can follow an outage, or a timeout, `silence`, full reset or restart of the receiver, which asks for everything that the session has touched. To recover, start a sender with a greater session number, set its shifts, and send the controls and sounds again, a few at a time.
 
 In bench/main.stet, sending, receiving and confirming a packet takes about 65 ns, and a packet with one channel's every key and knob in its journal averages about 1 µs. A receiver takes about 21 KB, and a sender about 5 KB for each channel up to the highest that it has played. Once a shift is set, it takes 6 KB more, and room for a copy of a packet's events. Apart from growing your list, `receive` allocates memory only after a gap, and if the journal has a channel other than 1.
+
+## Other limits
+- **A repair can change the music.** A lost note that's already released is never heard, even if the sustain pedal would have held it. If a pedal press and then a release are both lost, the release comes first, which cuts the note.
+- **A repair's order isn't the player's.** Missed notes start from the lowest, so a synthesizer that plays one at a time may be left on the wrong one. Sustain goes down before sostenuto, so on a piano whose sostenuto catches every raised damper, all notes can ring until it's lifted.
+- **Ordinary playing can outgrow a link with small packets.** A sound and five knobs on each of 16 channels make a whole state of about 330 bytes. On a link limited to 250, one timeout then mutes the keyboard until a new session.
+- **After a timeout, nothing is heard until a confirmation gets back,** even if every packet arrives. The same goes for `silence` and a full reset.
+- **A receiver's timeout can be set too short.** If it's under the 100 ms between keep-alives, held notes end even on a perfect link, and a held pedal is lifted and pressed over and over.
+- **The whole state doesn't bring back a parameter,** such as the bend range, even with no loss. Nor is a repeated data increment or decrement (knobs 96 and 97) repaired.
+- **System reset (`FF`) and the General MIDI reset are dropped,** so they end no note.
+- **A reused session number can mute the keyboard for minutes,** until it has sent as many packets as the old run. After a timeout, no confirmation fails with `NeverSent` to say so.
 
 ## What's proved
 These are proved of the real `send`, `receive`, `write_confirmation` and `confirm`, through the bytes that they write (proved.stet). They compare the events given to the synthesizer with those that were sent, after any shift. They hold on every channel, however packets are lost, repeated, delayed or reordered, and whatever bytes come back as confirmations. They also hold across `silence`, full resets, timeouts, a restart of the keyboard, and a restart of the receiver, either with a full reset or together with its synthesizer.
@@ -286,7 +296,9 @@ Where the proofs stop:
 ## What's only tested
 - That the bytes are those of the documented format, that the checksum catches damage, that malformed messages are refused, and the sizes of packets. Only reading back what was written is proved.
 - That the events given out are the smallest correction, in the right order, and include all of a packet's own but its late presses. The proofs say where they leave the synthesizer, which notes may start, and that those come after the controls. They're compared with a plain version that reads the lost packets.
-- That MIDI bytes are read and written as described above, including the panic button.
+- That MIDI bytes are read and written as described above, including controllers 120 to 127. They're compared with a model instrument on a cable.
+- Just which events a full reset or the reader's check gives, and in what order, and that the check forgets a half-read message. It's proved that they leave nothing down.
+- What a check does after bytes that were read with no time.
 - That a session of keys, pedals and knobs on channel 1 keeps its old bytes.
 - Which releases are sent while a key is down from a different shift, as described under Transposing. It's only proved that they leave no note stuck, and end none that another key holds.
 - What happens on a link that drops large packets.

@@ -2,10 +2,12 @@
 //
 // A Stage is a Sender and a Receiver with the worst of links between them. Its methods are all that
 // can happen, and they may be called in any order, so its claims hold after any run. The promises
-// are the claims of `deliver`, `report`, `settle`, `silence` and `check_timeout`. They compare the
-// events that the synthesizer has heard with the score (core/score.stet), which is what `send` was
-// given, after any shifts. What a shift does is claimed by `Sender.send`, and `deliver` also
-// compares the held notes with the keys that the player has down (core/given.stet).
+// are the claims of `deliver`, `report`, `settle`, `silence`, `full_reset` and `check_timeout`.
+// They compare the events that the synthesizer has heard with the score (core/score.stet), which is
+// what `send` was given, after any shifts. What a shift does is claimed by `Sender.send`, and
+// `deliver` also compares the held notes with the keys that the player has down (core/given.stet).
+//
+// An Input does the same for a MidiReader.
 
 part proofs/stage
 
