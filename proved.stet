@@ -504,8 +504,6 @@ pub proof fn past_at_rest_is_harmless(past: [Event], heard: [Event], played: [Ba
   require has_nothing_down(past)
   claim every channel: Channel, control: Control {
     if level(heard, channel, control) is some(at) { level(past + heard, channel, control) == at }
-  } by {
-    score.events_add_up(past, heard, channel)
   }
 
   claim if is_faithful(heard, played) { is_faithful(past + heard, played) }
@@ -563,7 +561,6 @@ pub fn Stage.check_timeout(edit self, now: Moment) {
   @receiver.check_timeout(now, edit sounds)
   proof sounds_add_up(panels_of(before), panels_of(@receiver), @heard, sounds)
   @heard.extend(sounds)
-  proof silence_is_heard(panels_of(@receiver), @heard)
   proof silence_keeps_up(before, @receiver, @seen)
 }
 

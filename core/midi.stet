@@ -52,12 +52,7 @@ pub fn MidiReader.read(edit self, bytes: [u8], edit played: List<Event>) {
   claim @watch == (old @watch).after_all(bytes)
 
   played.clear()
-  for i, byte in bytes {
-    invariant @keyboard.follows(old @keyboard, played)
-    invariant @watch == (old @watch).after_all(bytes[..i])
-
-    @read_byte(byte, edit played)
-  }
+  for byte in bytes { @read_byte(byte, edit played) }
 }
 
 // The same, for bytes that came at `now`, which is what `check_timeout` counts from.

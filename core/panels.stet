@@ -19,11 +19,7 @@ pub fn Panels.silence(edit self, edit sounds: List<Event>) {
   claim starts_no_note(old sounds, sounds)
   claim tells_all(old self, old sounds, self, sounds)
 
-  for i in 0..channel_count {
-    invariant tells_all(old self, old sounds, self, sounds)
-
-    @channels[i].silence(u8(i + 1), edit sounds)
-  }
+  for i in 0..channel_count { @channels[i].silence(u8(i + 1), edit sounds) }
 }
 
 // The same, without leaving out what seems to be at rest already. It replaces what's in `sounds`.
@@ -34,8 +30,9 @@ pub fn Panels.full_reset(edit self, edit sounds: List<Event>) {
   for edit each in @channels { each.assume_all_down() }
   spec assumed = self
   sounds.clear()
-  prove @follows(assumed, sounds)
   @silence(edit sounds)
+
+  // Everything went from down to at rest, so the sounds must have an event for each.
   prove @follows(assumed, sounds)
 }
 

@@ -99,12 +99,6 @@ proof fn silence_is_heard(panels: Panels, heard: [Event]) {
 proof fn reset_is_heard(past: [Event], sounds: [Event]) {
   require score.lets_go_of_everything(sounds)
   claim has_nothing_down(past + sounds)
-
-  prove every channel: Channel, control: Control {
-    if rest_of(control) is some(rest) { level(past + sounds, channel, control) == rest }
-  } by {
-    score.events_add_up(past, sounds, channel)
-  }
 }
 
 proof fn silence_keeps_panels_new(panels: Panels) {
@@ -113,8 +107,6 @@ proof fn silence_keeps_panels_new(panels: Panels) {
 
   prove every channel: Channel, control: Control {
     panels.on(channel).level(control) == Panels {}.on(channel).level(control)
-  } by {
-    cases control
   }
 }
 
