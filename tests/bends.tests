@@ -39,13 +39,16 @@ test "the least bend or pressure is kept alive, times out, and comes back with t
   _ = rig.deliver([down])
   rig.confirm()
   expect rig.sender.needs_keep_alive(rig.now + 100ms)
-  expect rig.check_timeout_at(1000) == []
-  expect rig.check_timeout_at(1001) == [at_rest]
+  rig.now = Moment.from_ms(1000)
+  expect rig.check_timeout() == []
+  rig.now = Moment.from_ms(1001)
+  expect rig.check_timeout() == [at_rest]
   rig.confirm()
-  expect rig.settle() == [down]
+  expect rig.settle_and_confirm() == [down]
 
   _ = rig.deliver([at_rest])
-  expect rig.check_timeout_at(9000) == []
+  rig.now = Moment.from_ms(9000)
+  expect rig.check_timeout() == []
   expect not rig.sender.needs_keep_alive(rig.now)
 }
 
@@ -72,5 +75,5 @@ test "a packet that needs the whole state ends the bend that an old one left" {
   expect rig.receive(rig.send([:press(e, 80)])) == :needs_whole_state
   expect rig.sounds() == [:bend(8192), :pressure(0)]
   rig.confirm()
-  expect rig.settle() == [:pressure(30), :press(e, 80)]
+  expect rig.settle_and_confirm() == [:pressure(30), :press(e, 80)]
 }

@@ -2,7 +2,7 @@
 // stay alike. The instrument follows MIDI's own rules, and shares no code with the reader.
 
 import random
-import ./rig { Rig }
+import ./rig { Rig, written }
 
 const sensing: u8 = 0xfe
 const clock: u8 = 0xf8
@@ -93,12 +93,13 @@ test "an instrument behind the link does what one on a cable does" (seed: u64) {
     if rng.chance(0.8) {
       message = random_message(edit rng)
       on_cable.hear(message)
-      behind_link.hear(rig.play(message))
+      behind_link.hear(rig.deliver_midi_and_confirm(message))
     } else {
       pause = [1, 165, 330, 331][rng.below(4)]
       ms += pause
       on_cable.wait(pause)
-      behind_link.hear(rig.tick_at(ms))
+      rig.now = Moment.from_ms(ms)
+      behind_link.hear(written(rig.tick_and_confirm()))
     }
 
     for i in 0..16 { expect behind_link.parts[i] == on_cable.parts[i] }

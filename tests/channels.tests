@@ -1,12 +1,12 @@
 import notewire { Action, Event, Receiver, Sender }
-import ./rig { Rig, c, e, on }
+import ./rig { Rig, c, e, on, wanting_whole_state }
 
 test "events keep their order across channels, and a repair goes from the lowest" {
   var rig = Rig {}
   played = [Event(2, :press(c, 100)), Event(1, :press(c, 100)), Event(2, :pedal(:sustain, 127))]
   expect rig.deliver_events(played) == played
   rig.now = Moment.from_ms(10)
-  _ = rig.send_events([Event(16, :press(36, 100)), Event(2, :release(c)), Event(1, :bend(0))])
+  rig.lose_events([Event(16, :press(36, 100)), Event(2, :release(c)), Event(1, :bend(0))])
 
   (ms, count) = each((50, 3), (51, 2))
   rig.now = Moment.from_ms(ms)
@@ -21,7 +21,8 @@ test "nothing stays bent on any channel, and the programs stay" {
   rig.confirm()
   expect rig.sender.needs_keep_alive(Moment.from_ms(100))
   at_rest: List<Event> = [Event(2, :pressure(0)), Event(3, :bend(8192))]
-  rig.receiver.check_timeout(Moment.from_ms(1001), edit rig.heard)
+  rig.now = Moment.from_ms(1001)
+  rig.receiver.check_timeout(rig.now, edit rig.heard)
   expect rig.heard == at_rest
 
   rig.confirm()
@@ -92,15 +93,12 @@ test "a channel that's first played after a confirmation comes back with the who
 
 test "a packet's own release doesn't call off the same missed key on another channel" {
   var rig = Rig {}
-  _ = rig.send_events([Event(1, :press(c, 80)), Event(2, :press(c, 80))])
+  rig.lose_events([Event(1, :press(c, 80)), Event(2, :press(c, 80))])
   expect rig.deliver_events(on(1, [:release(c)])) == on(2, [:press(c, 80)])
 }
 
 test "nor does a late press that was dropped" {
-  var rig = Rig {}
-  _ = rig.deliver([])
-  rig.confirm()
-  rig.receiver = Receiver(lateness_limit: 40ms, delay_limit: 10ms)
+  var rig = wanting_whole_state()
   rig.lose([:press(c, 80)])
   late = rig.send_events(on(2, [:press(c, 80)]))
   rig.now += 11ms

@@ -66,7 +66,7 @@ test "the format with channels, worked by hand" {
   rig.confirm()
   lost = on(2, [:knob(0, 1), :knob(32, 2), :program(7), :knob(0, 3), :bend(9000), :pressure(30)])
     + on(16, [:program(9)])
-  _ = rig.send_events(lost)
+  rig.lose_events(lost)
   rig.now += 100us
 
   played: List<Event> = [
@@ -229,7 +229,7 @@ test "a full journal on every channel is all repaired" {
   presses = List.filled_by(128, i => Action.press(u8(i), 80))
   repair = sound + knobs + pedals + [:bend(0), :pressure(1)] + presses
   channels = List.filled_by(16, i => u8(i + 1))
-  _ = rig.send_events(channels.flat_map(channel => on(channel, lifts + repair)))
+  rig.lose_events(channels.flat_map(channel => on(channel, lifts + repair)))
   rig.now += 1h
 
   // Each press takes 7 bytes here, and the rest of a channel's journal takes 177.

@@ -3,7 +3,7 @@ import ./rig { Rig, hex, on, written }
 
 test "a receiver that restarts without its synthesizer leaves nothing stuck" {
   var rig = Rig {}
-  _ = rig.play(hex("90 3C 64 B0 40 7F E0 00 60"))
+  _ = rig.deliver_midi_and_confirm(hex("90 3C 64 B0 40 7F E0 00 60"))
   rig.now = Moment.from_ms(100)
   rig.receiver = Receiver()
   rig.receiver.full_reset(edit rig.heard)
@@ -11,7 +11,7 @@ test "a receiver that restarts without its synthesizer leaves nothing stuck" {
   var told = written(rig.heard)
   rig.confirm()
   rig.lose([:release(60), :pedal(:sustain, 0), :bend(8192)])
-  told += rig.relay([])
+  told += rig.deliver_midi_and_confirm([])
   expect told.contains(hex(each("80 3C 40", "B0 40 00", "E0 00 40")))
 }
 
@@ -29,7 +29,7 @@ fn every_rest() -> List<Event> {
 
 test "a new receiver's full reset lets go of everything, and then the controls come back" {
   var rig = Rig {}
-  _ = rig.play(hex("90 3C 64 B0 40 7F E0 00 60"))
+  _ = rig.deliver_midi_and_confirm(hex("90 3C 64 B0 40 7F E0 00 60"))
   rig.now = Moment.from_ms(100)
   rig.receiver = Receiver()
   rig.receiver.full_reset(edit rig.heard)
@@ -42,12 +42,12 @@ test "a new receiver's full reset lets go of everything, and then the controls c
 
   rig.confirm()
   rig.now = Moment.from_ms(105)
-  expect rig.relay([]) == hex("B0 40 7F E0 00 60")
+  expect rig.deliver_midi_and_confirm([]) == hex("B0 40 7F E0 00 60")
 }
 
 test "a full reset is the same whatever is down, and leaves the knobs" {
   var rig = Rig {}
-  _ = rig.play(hex("90 3C 64 B0 07 5A"))
+  _ = rig.deliver_midi_and_confirm(hex("90 3C 64 B0 07 5A"))
   rig.receiver.full_reset(edit rig.heard)
   expect rig.heard == every_rest()
   expect not rig.receiver.is_held(1, 60) and rig.receiver.knob(1, 7) == 90
@@ -56,7 +56,7 @@ test "a full reset is the same whatever is down, and leaves the knobs" {
   expect rig.journal_size() == 0
   rig.confirm()
   expect rig.journal_size() > 0 and rig.sender.needs_heartbeat()
-  expect rig.settle() == []
+  expect rig.settle_and_confirm() == []
 }
 
 test "otherwise it's just like silence" (before: List<Event>, after: List<Event>) {
@@ -71,6 +71,9 @@ test "otherwise it's just like silence" (before: List<Event>, after: List<Event>
 
   expect reset.confirmation() == silenced.confirmation()
   expect reset.receive(first) == :stale
-  expect reset.relay(after) == silenced.relay(after)
-  expect reset.relay([]) == silenced.relay([])
+  for played in [after, []] {
+    expect reset.deliver_events(played) == silenced.deliver_events(played)
+    reset.confirm()
+    silenced.confirm()
+  }
 }

@@ -10,17 +10,7 @@ fn run(edit rig: Rig, first: [Event]) -> List<Event> {
   var heard = List<Event>()
   for tick in 0..400 {
     rig.now += 5ms
-    if tick == 0 or rig.sender.needs_heartbeat() or rig.sender.needs_keep_alive(rig.now) {
-      packet = rig.send_events(if tick == 0 { first } else { [] })
-      if packet.size <= largest {
-        _ = rig.receive(packet)
-        heard.extend(rig.heard)
-      }
-    }
-
-    rig.receiver.check_timeout(rig.now, edit rig.heard)
-    heard.extend(rig.heard)
-    rig.confirm()
+    heard.append(rig.tick_and_confirm(if tick == 0 { first } else { [] }, largest))
   }
 
   heard

@@ -115,28 +115,29 @@ test "a panic that's lost on the link still reaches the synthesizer" {
   var rig = Rig {}, reader = MidiReader()
   chord = read(edit reader, hex("92 3C 64 40 64 E2 00 50"))
   expect written(rig.deliver_events(chord)) == hex("92 3C 64 92 40 64 E2 00 50")
-  _ = rig.send_events(read(edit reader, hex("B2 78 00")))
+  rig.lose_events(read(edit reader, hex("B2 78 00")))
   expect written(rig.deliver_events([])) == hex("82 3C 40 82 40 40 E2 00 40")
 }
 
 test "all notes off leaves the pedal down" {
   var rig = Rig {}
-  _ = rig.play(hex("B0 40 7F 90 3C 64"))
-  expect rig.play(hex("80 3C 40 B0 7B 00")) == hex("80 3C 40")
+  _ = rig.deliver_midi_and_confirm(hex("B0 40 7F 90 3C 64"))
+  expect rig.deliver_midi_and_confirm(hex("80 3C 40 B0 7B 00")) == hex("80 3C 40")
 }
 
 test "controllers 123 to 127 only release the keys, and 120 lets go of the rest" {
   var rig = Rig {}
-  _ = rig.play(hex("B0 40 7F E0 00 60 90 3C 64"))
-  expect rig.play([0xb0, u8(each(123..128)), 0]) == hex("80 3C 40")
-  expect rig.play(hex("B0 78 00")) == hex("B0 40 00 E0 00 40")
+  _ = rig.deliver_midi_and_confirm(hex("B0 40 7F E0 00 60 90 3C 64"))
+  expect rig.deliver_midi_and_confirm([0xb0, u8(each(123..128)), 0]) == hex("80 3C 40")
+  expect rig.deliver_midi_and_confirm(hex("B0 78 00")) == hex("B0 40 00 E0 00 40")
 }
 
 test "reset all controllers puts modulation and expression back, once" {
   var rig = Rig {}
-  _ = rig.play(hex("B0 0B 00 B0 01 7F B0 07 5A B0 40 7F 90 3C 64"))
-  expect rig.play(hex("B0 79 00")) == hex("B0 40 00 B0 01 00 B0 0B 7F")
-  expect rig.play(hex("B0 79 00")) == [] and rig.play(hex("B1 79 00")) == []
+  _ = rig.deliver_midi_and_confirm(hex("B0 0B 00 B0 01 7F B0 07 5A B0 40 7F 90 3C 64"))
+  expect rig.deliver_midi_and_confirm(hex("B0 79 00")) == hex("B0 40 00 B0 01 00 B0 0B 7F")
+  expect rig.deliver_midi_and_confirm(hex("B0 79 00")) == []
+    and rig.deliver_midi_and_confirm(hex("B1 79 00")) == []
 }
 
 test "it only moves those that were left at another level on its own channel" {
@@ -148,6 +149,6 @@ test "it only moves those that were left at another level on its own channel" {
     ("BF 0B 05 01 05 DF 05", "DF 00 BF 01 00 BF 0B 7F"),
   )
   var rig = Rig {}
-  _ = rig.play(hex(before))
-  expect rig.play(hex("BF 79 00")) == hex(expected)
+  _ = rig.deliver_midi_and_confirm(hex(before))
+  expect rig.deliver_midi_and_confirm(hex("BF 79 00")) == hex(expected)
 }

@@ -113,7 +113,7 @@ fn with_old_press_played(keyboard_restarts: Bool) -> Rig {
 test "a note that an old packet starts in a restarted receiver is ended" {
   var rig = with_old_press_played(keyboard_restarts: each(false, true))
   rig.confirm()
-  expect rig.settle() == [:release(c), :pedal(:sustain, 0)]
+  expect rig.settle_and_confirm() == [:release(c), :pedal(:sustain, 0)]
 }
 
 test "a late confirmation from before the restart doesn't call that off" {
@@ -121,7 +121,7 @@ test "a late confirmation from before the restart doesn't call that off" {
   for _ in 0..2 { _ = before.deliver([]) }
   rig.confirm()
   rig.sender.confirm(before.confirmation())
-  expect rig.settle() == [:release(c), :pedal(:sustain, 0)]
+  expect rig.settle_and_confirm() == [:release(c), :pedal(:sustain, 0)]
 }
 
 test "a newer packet ends that note, though no confirmation gets through" {
@@ -130,7 +130,7 @@ test "a newer packet ends that note, though no confirmation gets through" {
   expect rig.sounds() == [:release(c), :pedal(:sustain, 0)]
 
   rig.confirm()
-  expect rig.settle() == []
+  expect rig.settle_and_confirm() == []
 }
 
 test "a packet that was dropped still outdates its duplicates, and the packets that it overtook" {
@@ -149,7 +149,7 @@ test "a packet that was dropped still outdates its duplicates, and the packets t
   }
 
   rig.confirm()
-  expect rig.settle() == []
+  expect rig.settle_and_confirm() == []
 }
 
 test "a spare keyboard with a lower number is told which session is ahead of it" {

@@ -67,9 +67,9 @@ test "a repair has the shifted notes" {
 test "the panic button ends a shifted note" {
   var rig = Rig {}
   rig.sender.set_shift(1, 7)
-  expect rig.play([0x90, 0x3c, 0x64]) == [0x90, 0x43, 0x64]
+  expect rig.deliver_midi_and_confirm([0x90, 0x3c, 0x64]) == [0x90, 0x43, 0x64]
   rig.now = Moment.from_ms(10)
-  expect rig.play([0xb0, 0x7b, 0x00]) == [0x80, 0x43, 0x40]
+  expect rig.deliver_midi_and_confirm([0xb0, 0x7b, 0x00]) == [0x80, 0x43, 0x40]
 }
 
 test "a new sender has no shift" {
@@ -150,30 +150,30 @@ test "the release of a key that holds no note is shifted, unless it lands on a h
 
 test "letting go of a key whose note was taken over leaves the other keys' notes" {
   var rig = Rig {}
-  _ = rig.play(hex("90 3E 64 90 40 64"))
+  _ = rig.deliver_midi_and_confirm(hex("90 3E 64 90 40 64"))
   rig.sender.set_shift(1, 2)
-  expect rig.play(hex("90 3C 64")) == hex("80 3E 40 90 3E 64")
-  expect rig.play(hex("80 3E 40")) == []
-  expect rig.play(hex("80 40 40")) == hex("80 40 40")
-  expect rig.play(hex("80 3C 40")) == hex("80 3E 40")
+  expect rig.deliver_midi_and_confirm(hex("90 3C 64")) == hex("80 3E 40 90 3E 64")
+  expect rig.deliver_midi_and_confirm(hex("80 3E 40")) == []
+  expect rig.deliver_midi_and_confirm(hex("80 40 40")) == hex("80 40 40")
+  expect rig.deliver_midi_and_confirm(hex("80 3C 40")) == hex("80 3E 40")
 }
 
 test "so does letting go of a key whose press was left out" {
   var rig = Rig {}
   rig.sender.set_shift(1, 48)
-  expect rig.play(hex("90 64 64 90 34 64")) == hex("90 64 64")
+  expect rig.deliver_midi_and_confirm(hex("90 64 64 90 34 64")) == hex("90 64 64")
   rig.sender.set_shift(1, 0)
-  expect rig.play(hex("80 64 40")) == []
-  expect rig.play(hex("80 34 40")) == hex("80 64 40")
+  expect rig.deliver_midi_and_confirm(hex("80 64 40")) == []
+  expect rig.deliver_midi_and_confirm(hex("80 34 40")) == hex("80 64 40")
 }
 
 test "the panic button ends notes from before and after a change of shift" {
   var rig = Rig {}
-  _ = rig.play([0x90, 60, 100])
+  _ = rig.deliver_midi_and_confirm([0x90, 60, 100])
   rig.sender.set_shift(1, 7)
-  _ = rig.play([0x90, 64, 100])
+  _ = rig.deliver_midi_and_confirm([0x90, 64, 100])
   rig.sender.set_shift(1, -12)
-  expect rig.play([0xb0, 123, 0]) == [0x80, 60, 64, 0x80, 71, 64]
+  expect rig.deliver_midi_and_confirm([0xb0, 123, 0]) == [0x80, 60, 64, 0x80, 71, 64]
 }
 
 // This doesn't ask which note a key plays, so it shares nothing with the rule for that.

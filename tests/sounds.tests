@@ -83,5 +83,5 @@ test "the whole state gives a restarted synthesizer its sound, and then its bank
   rig.confirm()
   rig.receiver = Receiver()
   rig.confirm()
-  expect rig.settle() == played
+  expect rig.settle_and_confirm() == played
 }

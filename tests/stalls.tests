@@ -1,5 +1,5 @@
 import notewire { Receiver, Sender }
-import ./rig { Rig, c, e, g }
+import ./rig { Rig, c, e, g, wanting_whole_state }
 
 test "a packet that's past the delay limit starts no note, and does all the rest" {
   var rig = Rig { receiver: Receiver(delay_limit: 200ms) }
@@ -44,16 +44,6 @@ test "a late packet still repairs, by the limit for missed notes, and is confirm
   expect rig.deliver([]) == []
 }
 
-// Returns a rig whose receiver will drop packets until it has asked for the whole state. A packet
-// can be too late for it while a missed note of the same age is in time.
-fn wanting_whole_state() -> Rig {
-  var rig = Rig {}
-  _ = rig.deliver([])
-  rig.confirm()
-  rig.receiver = Receiver(lateness_limit: 40ms, delay_limit: 10ms)
-  rig
-}
-
 test "the whole state doesn't start the notes of a late packet that was dropped" {
   var rig = wanting_whole_state()
   rig.lose([:press(48, 80)])
@@ -92,5 +82,5 @@ test "a late packet has no bearing on the next session's packet of the same numb
   rig.lose([:press(c, 90)])
   heard = rig.deliver([])
   rig.confirm()
-  expect heard + rig.settle() == [:press(c, 90)]
+  expect heard + rig.settle_and_confirm() == [:press(c, 90)]
 }

@@ -9,10 +9,13 @@ test "a keyboard that dies in the middle of a chord is silenced, and can come ba
   expect not rig.sender.needs_keep_alive(Moment.from_ms(99))
   expect rig.sender.needs_keep_alive(Moment.from_ms(100))
 
-  expect rig.check_timeout_at(1000) == []
-  expect rig.check_timeout_at(1001) == [:release(c), :pedal(:sustain, 0)]
+  rig.now = Moment.from_ms(1000)
+  expect rig.check_timeout() == []
+  rig.now = Moment.from_ms(1001)
+  expect rig.check_timeout() == [:release(c), :pedal(:sustain, 0)]
   expect rig.receiver.knob(1, 7) == 90
-  expect rig.check_timeout_at(1002) == []
+  rig.now = Moment.from_ms(1002)
+  expect rig.check_timeout() == []
 
   rig.confirm()
   rig.now = Moment.from_ms(1500)
@@ -24,7 +27,8 @@ test "one keep-alive in five holds a note, and a rest needs none" {
   var rig = Rig {}, keep_alives = 0
   _ = rig.deliver([:press(c, 80)])
   for ms in 10..=60_000 by 10 {
-    expect rig.check_timeout_at(u32(ms)) == []
+    rig.now = Moment.from_ms(ms)
+    expect rig.check_timeout() == []
     if not rig.sender.needs_keep_alive(rig.now) { continue }
     keep_alives += 1
     if keep_alives % 5 == 0 { expect rig.deliver([]) == [] } else { rig.lose([]) }
@@ -34,7 +38,8 @@ test "one keep-alive in five holds a note, and a rest needs none" {
   expect rig.deliver([:release(c)]) == [:release(c)]
   rig.confirm()
 
-  expect rig.check_timeout_at(120_000) == []
+  rig.now = Moment.from_ms(120_000)
+  expect rig.check_timeout() == []
   expect not rig.sender.needs_keep_alive(rig.now)
   expect rig.receive(rig.send([:press(62, 80)])) == :in_order
   expect rig.sounds() == [:press(62, 80)]
@@ -49,7 +54,8 @@ test "a duplicate, a damaged packet and an earlier session's don't restart the w
   rig.now = Moment.from_ms(950)
   expect rig.receive(rig.send([])[1..]) fails :bad_checksum
   expect rig.receive(earlier.send([])) == :earlier_session
-  expect rig.check_timeout_at(1001) == [:release(c)]
+  rig.now = Moment.from_ms(1001)
+  expect rig.check_timeout() == [:release(c)]
 }
 
 test "a pedal that's barely pressed is kept alive, and times out when the caller says" {
@@ -57,8 +63,10 @@ test "a pedal that's barely pressed is kept alive, and times out when the caller
   var rig = Rig { receiver: Receiver(timeout: 250ms) }
   _ = rig.deliver([:pedal(pedal, 1)])
   expect rig.sender.needs_keep_alive(rig.now + 100ms)
-  expect rig.check_timeout_at(250) == []
-  expect rig.check_timeout_at(251) == [:pedal(pedal, 0)]
+  rig.now = Moment.from_ms(250)
+  expect rig.check_timeout() == []
+  rig.now = Moment.from_ms(251)
+  expect rig.check_timeout() == [:pedal(pedal, 0)]
 }
 
 test "the wait is by the receiver's clock, whatever the sender's says" {
@@ -66,8 +74,10 @@ test "the wait is by the receiver's clock, whatever the sender's says" {
   packet = rig.send([:press(c, 80)])
   rig.now = Moment.epoch()
   _ = rig.receive(packet)
-  expect rig.check_timeout_at(1000) == []
-  expect rig.check_timeout_at(1001) == [:release(c)]
+  rig.now = Moment.from_ms(1000)
+  expect rig.check_timeout() == []
+  rig.now = Moment.from_ms(1001)
+  expect rig.check_timeout() == [:release(c)]
 }
 
 test "when the clock is set back, a keep-alive is due at once, and the wait starts from it" {
@@ -76,9 +86,12 @@ test "when the clock is set back, a keep-alive is due at once, and the wait star
   expect not rig.sender.needs_keep_alive(rig.now)
   expect rig.sender.needs_keep_alive(rig.now - 1us)
 
-  expect rig.check_timeout_at(40_000) == []
+  rig.now = Moment.from_ms(40_000)
+  expect rig.check_timeout() == []
   expect rig.deliver([]) == []
   expect not rig.sender.needs_keep_alive(rig.now)
-  expect rig.check_timeout_at(41_000) == []
-  expect rig.check_timeout_at(41_001) == [:release(e)]
+  rig.now = Moment.from_ms(41_000)
+  expect rig.check_timeout() == []
+  rig.now = Moment.from_ms(41_001)
+  expect rig.check_timeout() == [:release(e)]
 }
