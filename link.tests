@@ -18,7 +18,7 @@ test "a good link keeps the order, and takes just its delay" {
   expect link.next(start + 1h) is none
 }
 
-test "each fault happens about as often as it's asked to" {
+test "each fault of the link happens about as often as it's asked to" {
   expect carry(Conditions {}) == numbers()
   expect carry(Conditions { loss: 1.0 }).is_empty()
   expect 750 <= carry(Conditions { loss: 0.2 }).size <= 850

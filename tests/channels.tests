@@ -97,7 +97,7 @@ test "a packet's own release doesn't call off the same missed key on another cha
   expect rig.deliver_events(on(1, [:release(c)])) == on(2, [:press(c, 80)])
 }
 
-test "nor does a late press that was dropped" {
+test "a late press that was dropped doesn't call off the same missed key on another channel" {
   var rig = wanting_whole_state()
   rig.lose([:press(c, 80)])
   late = rig.send_events(on(2, [:press(c, 80)]))

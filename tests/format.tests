@@ -152,7 +152,7 @@ test "a packet with an impossible field is refused whole" {
   expect_malformed(concat([third[..18], [0x00, 0x01, 0x01], third[21..]]))
 }
 
-test "so is one with an impossible label, channel or tone" {
+test "a packet with an impossible label, channel or tone is refused whole" {
   for (at, byte) in [
     (15, 128),       // Half of a bend out of range.
     (16, 128),       // Its other half.

@@ -59,7 +59,10 @@ test "a full reset is the same whatever is down, and leaves the knobs" {
   expect rig.settle_and_confirm() == []
 }
 
-test "otherwise it's just like silence" (before: List<Event>, after: List<Event>) {
+test "a full reset leaves a receiver just as silence does" (
+  before: List<Event>,
+  after: List<Event>,
+) {
   var reset = Rig {}
   first = reset.send_events(before)
   _ = reset.receive(first)

@@ -84,7 +84,7 @@ test "a missed note that's already over isn't played" {
   expect rig.deliver([:release(e), :press(g, 99)]) == [:press(g, 99)]
 }
 
-test "the limit is 40 ms unless it's given" {
+test "the lateness limit is 40 ms unless it's given" {
   var rig = Rig {}
   rig.lose([:press(c, 80)])
   rig.now += 1us

@@ -37,7 +37,7 @@ test "a journal that's too large stops everything until a new session, and nothi
   expect run(edit rig, on(1, [:press(64, 80)])) == on(1, [:press(64, 80)])
 }
 
-test "so does a whole state that's too large, though nothing was lost" {
+test "a whole state that's too large stops everything, though nothing was lost" {
   var rig = Rig {}
   for i in 1..=16 { expect run(edit rig, every_knob(u8(i))) == every_knob(u8(i)) }
   rig.receiver = Receiver()

@@ -140,7 +140,7 @@ test "reset all controllers puts modulation and expression back, once" {
     and rig.deliver_midi_and_confirm(hex("B1 79 00")) == []
 }
 
-test "it only moves those that were left at another level on its own channel" {
+test "reset all controllers only moves knobs that were left at another level on its own channel" {
   (before, expected) = each(
     ("BF 01 01", "BF 01 00"),
     ("BF 0B 7E", "BF 0B 7F"),

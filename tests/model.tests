@@ -292,12 +292,12 @@ test "the synthesizer is told just what the plain version tells it" (steps: List
 }
 
 // Generated lists are mostly too short for a confirmation, a gap and a repair to meet.
-test "the same, over long runs" (seed: u64) {
+test "the synthesizer matches the plain version's over long runs" (seed: u64) {
   var rng = random.new(seed)
   check_steps(List.filled_by(200, _ => random_step(edit rng)))
 }
 
-test "the same, with shifts that keep changing" (seed: u64) {
+test "the synthesizer matches the plain version's while the shifts keep changing" (seed: u64) {
   var rng = random.new(seed)
   check_steps(List.filled_by(200, _ => if rng.chance(0.1) {
     Step.set_shift(Part.all[rng.below(3)], Interval.all[rng.below(4)])

@@ -116,7 +116,7 @@ test "a note that an old packet starts in a restarted receiver is ended" {
   expect rig.settle_and_confirm() == [:release(c), :pedal(:sustain, 0)]
 }
 
-test "a late confirmation from before the restart doesn't call that off" {
+test "a late confirmation doesn't leave an old packet's note held in a restarted receiver" {
   var rig = with_old_press_played(keyboard_restarts: false), before = Rig {}
   for _ in 0..2 { _ = before.deliver([]) }
   rig.confirm()
@@ -124,7 +124,7 @@ test "a late confirmation from before the restart doesn't call that off" {
   expect rig.settle_and_confirm() == [:release(c), :pedal(:sustain, 0)]
 }
 
-test "a newer packet ends that note, though no confirmation gets through" {
+test "a newer packet ends an old packet's note in a restarted receiver, with no confirmation" {
   var rig = with_old_press_played(keyboard_restarts: each(false, true))
   expect rig.receive(rig.send([:release(c)])) == :needs_whole_state
   expect rig.sounds() == [:release(c), :pedal(:sustain, 0)]
@@ -167,7 +167,7 @@ test "a spare keyboard with a lower number is told which session is ahead of it"
   expect rig.deliver([:press(62, 80)]) == [:release(c), :press(62, 80)]
 }
 
-test "a keyboard that reuses its number may be told, and is heard with the next one" {
+test "a keyboard that reuses its session number may be told, and is heard with the next one" {
   var rig = Rig {}
   _ = rig.deliver([:press(c, 80)])
   _ = rig.deliver([])

@@ -33,7 +33,7 @@ test "the reader lets go after 330 ms with no byte, and then waits for active se
   expect written(rig.tick_and_confirm()) == hex("80 3E 40")
 }
 
-test "only a check lets go" {
+test "a late byte ends no note, since only the reader's check lets go" {
   var rig = Rig {}
   _ = rig.deliver_midi_and_confirm(hex("FE 90 3C 64"))
   rig.now = Moment.from_ms(500)
@@ -44,7 +44,7 @@ test "only a check lets go" {
   expect written(rig.tick_and_confirm()) == hex("80 3C 40")
 }
 
-test "any byte restarts the wait, and only active sensing starts it" {
+test "any byte restarts the reader's wait, and only active sensing starts it" {
   byte = u8(each(0..256))
   is_watched = each(false, true)
   var rig = Rig {}
@@ -58,7 +58,7 @@ test "any byte restarts the wait, and only active sensing starts it" {
     == if is_watched or byte == 0xfe { hex("80 3C 40") } else { [] }
 }
 
-test "channels are put at rest from the lowest, and keep their knobs and sounds" {
+test "the reader's check puts channels at rest from the lowest, and leaves knobs and sounds" {
   var rig = Rig {}
   _ = rig.deliver_midi_and_confirm(
     hex("FE 9F 3C 64 D0 05 E0 00 00 B0 43 01 01 7F 0B 00 C0 05 90 40 64 3C 64")
@@ -69,7 +69,7 @@ test "channels are put at rest from the lowest, and keep their knobs and sounds"
     == hex("80 3C 40 80 40 40 B0 43 00 E0 00 40 D0 00 8F 3C 40")
 }
 
-test "a half-read message is forgotten, even with nothing down, but not before the wait is over" {
+test "the reader forgets a half-read message once its wait is over, even with nothing down" {
   (ms, expected) = each((330, "90 3C 64 90 3E 64"), (331, ""))
   var rig = Rig {}
   _ = rig.deliver_midi_and_confirm(hex("FE 90 3C"))

@@ -82,7 +82,7 @@ test "a new sender has no shift" {
 
 // ## Keys that are down when the shift changes
 
-test "a release ends the note that its press started" {
+test "after a change of shift, a release ends the note that its press started" {
   // The first is a sender that has never had a shift. At 48, the release would land above 127.
   (before, after) = each((0, 2), (0, 48), (5, 0), (-48, 48), (27, -48))
   channel = each(u8(1), 16)
@@ -103,7 +103,7 @@ test "a release ends the note that its press started" {
   expect not rig.sender.needs_keep_alive(rig.now + 100ms)
 }
 
-test "it doesn't end the note that its key would play now" {
+test "after a change of shift, a release doesn't end the note that its key would play now" {
   var rig = Rig {}
   _ = rig.deliver([:press(60, 100), :press(62, 100)])
   rig.sender.set_shift(1, 2)
@@ -158,7 +158,7 @@ test "letting go of a key whose note was taken over leaves the other keys' notes
   expect rig.deliver_midi_and_confirm(hex("80 3C 40")) == hex("80 3E 40")
 }
 
-test "so does letting go of a key whose press was left out" {
+test "letting go of a key whose press was left out leaves the other keys' notes" {
   var rig = Rig {}
   rig.sender.set_shift(1, 48)
   expect rig.deliver_midi_and_confirm(hex("90 64 64 90 34 64")) == hex("90 64 64")

@@ -1,7 +1,7 @@
 import notewire { Receiver, Sender }
 import ./rig { Rig, c, e, g, wanting_whole_state }
 
-test "a packet that's past the delay limit starts no note, and does all the rest" {
+test "a packet that's past the delay limit starts no note, and plays its other events" {
   var rig = Rig { receiver: Receiver(delay_limit: 200ms) }
   in_time = rig.send([:press(c, 80)])
   rig.now = Moment.from_ms(200)

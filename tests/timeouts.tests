@@ -45,7 +45,7 @@ test "one keep-alive in five holds a note, and a rest needs none" {
   expect rig.sounds() == [:press(62, 80)]
 }
 
-test "a duplicate, a damaged packet and an earlier session's don't restart the wait" {
+test "a duplicate, a damaged packet and an earlier session's don't put off the timeout" {
   var rig = Rig {}, earlier = Rig { sender: Sender(session: 0) }
   packet = rig.send([:press(c, 80)])
   _ = rig.receive(packet)
@@ -69,7 +69,7 @@ test "a pedal that's barely pressed is kept alive, and times out when the caller
   expect rig.check_timeout() == [:pedal(pedal, 0)]
 }
 
-test "the wait is by the receiver's clock, whatever the sender's says" {
+test "the timeout goes by the receiver's clock, whatever the sender's says" {
   var rig = Rig { now: Moment.epoch() + each(-1h, 1h) }
   packet = rig.send([:press(c, 80)])
   rig.now = Moment.epoch()
@@ -80,7 +80,7 @@ test "the wait is by the receiver's clock, whatever the sender's says" {
   expect rig.check_timeout() == [:release(c)]
 }
 
-test "when the clock is set back, a keep-alive is due at once, and the wait starts from it" {
+test "when the clock is set back, a keep-alive is due at once, and the timeout counts from it" {
   var rig = Rig { now: Moment.from_ms(100_000) }
   _ = rig.deliver([:press(e, 80)])
   expect not rig.sender.needs_keep_alive(rig.now)
