@@ -1,5 +1,5 @@
 import notewire { Pedal }
-import ./rig { Rig, c, e }
+import ./rig { Rig, c, e, hex }
 
 test "a lost sweep of a knob is repaired by one event" {
   var rig = Rig {}
@@ -70,4 +70,12 @@ test "a pedal that wasn't down isn't journaled as lifted" {
   var rig = Rig {}
   rig.lose([:pedal(:sustain, 63), :pedal(:sustain, 0)])
   expect rig.journal_size() == 1
+}
+
+// This is a limit that README.md warns of.
+test "a repair gives a parameter's value before its number" {
+  var rig = Rig {}
+  _ = rig.deliver_midi_and_confirm(hex("B0 65 00 B0 64 02 B0 06 40"))
+  rig.lose_midi(hex("B0 65 00 B0 64 00 B0 06 0C"))
+  expect rig.deliver_midi([]) == hex("B0 06 0C B0 64 00")
 }

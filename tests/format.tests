@@ -3,7 +3,7 @@
 import crc
 import notewire { Action, Event, Pedal, Receiver }
 import random
-import ./rig { Rig, c, e, g, on }
+import ./rig { Rig, c, e, g, hex, on, written }
 
 fn sealed(bytes: [u8]) -> List<u8> { concat([bytes, crc.crc32c(0, bytes).le_bytes()]) }
 
@@ -237,4 +237,12 @@ test "a full journal on every channel is all repaired" {
   expect packet.size == 17 + 16 * (128 * 7 + 177) + 15
   expect rig.receive(packet) == :repaired
   expect rig.heard == channels.flat_map(channel => on(channel, repair))
+}
+
+test "a malformed journal is only refused after a gap" {
+  var rig = Rig {}
+  rest = hex("00 00 00 00 00 00 00 00 01 3C 64 40")
+  expect rig.receive(sealed(hex("F4 01 02 02") + rest)) fails :malformed
+  expect rig.receive(sealed(hex("F4 01 01 01") + rest)) == :in_order
+  expect written(rig.heard) == hex("90 3C 64")
 }

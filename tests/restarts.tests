@@ -1,5 +1,5 @@
 import notewire { LaterSession, NeverSent, Receiver, Sender }
-import ./rig { Rig, c, e }
+import ./rig { Rig, c, e, hex, written }
 
 test "a keyboard that restarts in the middle of a note ends it" {
   var rig = Rig {}
@@ -177,4 +177,19 @@ test "a keyboard that reuses its session number may be told, and is heard with t
 
   rig.sender = Sender(session: 2)
   expect rig.deliver([:press(e, 80)]) == [:release(c), :press(e, 80)]
+}
+
+test "an earlier session is still ignored after a timeout, and after a full reset" {
+  var rig = Rig { sender: Sender(session: 9) }
+  _ = rig.deliver_midi_and_confirm(hex("90 3C 64"))
+  rig.now = Moment.from_ms(1001)
+  _ = rig.check_timeout()
+  expect written(rig.heard) == hex("80 3C 40")
+
+  rig.sender = Sender(session: 3)
+  for is_reset in [false, true] {
+    if is_reset { rig.receiver.full_reset(edit rig.heard) }
+    expect rig.receive(rig.send_midi(hex("90 3E 64"))) == :earlier_session and rig.heard == []
+    expect rig.confirm() fails LaterSession { session: 9 }
+  }
 }

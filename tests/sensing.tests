@@ -101,3 +101,17 @@ test "setting the reader's clock back ends no note" {
   rig.now = Moment.from_ms(431)
   expect written(rig.tick_and_confirm()) == hex("80 3C 40")
 }
+
+test "an unplugged keyboard's note ends though the shift has changed and the packet is lost" {
+  var rig = Rig {}, played = List<Event>()
+  rig.sender.set_shift(1, 5)
+  expect rig.deliver_midi_and_confirm(hex("FE 90 3C 64 B0 40 7F")) == hex("90 41 64 B0 40 7F")
+  rig.sender.set_shift(1, -3)
+
+  rig.now = Moment.from_ms(331)
+  rig.reader.check_timeout(rig.now, edit played)
+  rig.lose_events(played)
+  rig.now = Moment.from_ms(336)
+  expect rig.deliver_midi_and_confirm([]) == hex("80 41 40 B0 40 00")
+  expect not rig.sender.needs_keep_alive(Moment.from_ms(1000))
+}

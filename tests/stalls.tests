@@ -1,5 +1,5 @@
 import notewire { Receiver, Sender }
-import ./rig { Rig, c, e, g, wanting_whole_state }
+import ./rig { Rig, c, e, g, hex, wanting_whole_state, written }
 
 test "a packet that's past the delay limit starts no note, and plays its other events" {
   var rig = Rig { receiver: Receiver(delay_limit: 200ms) }
@@ -83,4 +83,20 @@ test "a late packet has no bearing on the next session's packet of the same numb
   heard = rig.deliver([])
   rig.confirm()
   expect heard + rig.settle_and_confirm() == [:press(c, 90)]
+}
+
+test "a stale packet that's past the delay limit ends no note, and doesn't put off the timeout" {
+  var rig = Rig { receiver: Receiver(delay_limit: 10ms) }
+  held_up = rig.send_midi(hex("90 3C 64"))
+  rig.now = Moment.from_ms(20)
+  expect rig.deliver_midi_and_confirm([]) == hex("90 3C 64")
+  rig.now = Moment.from_ms(30)
+  expect rig.receive(held_up) == :stale and rig.receiver.is_held(1, 60)
+  rig.confirm()
+
+  rig.now = Moment.from_ms(1020)
+  expect rig.check_timeout() == []
+  rig.now = Moment.from_ms(1021)
+  _ = rig.check_timeout()
+  expect written(rig.heard) == hex("80 3C 40")
 }

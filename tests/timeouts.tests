@@ -1,5 +1,5 @@
 import notewire { Pedal, Receiver, Sender }
-import ./rig { Rig, c, e }
+import ./rig { Rig, c, e, hex, written }
 
 test "a keyboard that dies in the middle of a chord is silenced, and can come back" {
   var rig = Rig {}
@@ -94,4 +94,21 @@ test "when the clock is set back, a keep-alive is due at once, and the timeout c
   expect rig.check_timeout() == []
   rig.now = Moment.from_ms(41_001)
   expect rig.check_timeout() == [:release(e)]
+}
+
+test "after a timeout, nothing is heard until a confirmation gets back" {
+  var rig = Rig {}
+  _ = rig.deliver_midi_and_confirm(hex("90 3C 64"))
+  rig.now = Moment.from_ms(1001)
+  _ = rig.check_timeout()
+  expect written(rig.heard) == hex("80 3C 40")
+
+  for (ms, press) in [(1010, "90 3E 64"), (1100, "90 40 64")] {
+    rig.now = Moment.from_ms(ms)
+    expect rig.receive(rig.send_midi(hex(press))) == :needs_whole_state and rig.heard == []
+  }
+
+  rig.confirm()
+  rig.now = Moment.from_ms(1105)
+  expect rig.deliver_midi([]) == hex("90 40 64")
 }
