@@ -15,14 +15,14 @@ import ./core/confirmation { Confirmation }
 import ./core/events { Channel, Event, Note, Pedal }
 import ./core/given { Given, accounts_for, has_a_key_down }
 import ./core/journals { journal_of }
-import ./core/midi { MidiReader, Reading, keyboard_of, reading, watches_from }
+import ./core/midi { MidiReader, Reading, reading, watches_from }
 import ./core/packet { Contents, Session }
 import ./core/panel { starts_no_note }
 import ./core/panels { Panels }
 import ./core/patch { Patch }
 import ./core/receiver {
   Outcome, Receiver, arrival_of, caught_up, caught_up_selection, delay_limit_of, has_dropped,
-  has_played, last_seen_by, last_seen_of, level_after_own, limit_of, newest_of, outcome_of,
+  has_played, last_played_by, last_played_of, level_after_own, limit_of, newest_of, outcome_of,
   panels_of, skipped_of, timeout_of, wants_whole_state,
 }
 import ./core/score {
@@ -30,7 +30,7 @@ import ./core/score {
   selection_after, selection_in,
 }
 import ./core/sender {
-  LaterSession, Sender, calls_of, checkpoint_of, last_sent_by, next_packet, score_of, session_of,
+  LaterSession, Sender, calls_of, checkpoint_of, last_events_of, next_packet, score_of, session_of,
 }
 import ./core/transposer { Shift }
 
@@ -38,7 +38,7 @@ pub type Stage {
   sender: Sender,
   receiver: Receiver,
   // Every packet of every session, since any of them may still arrive.
-  pub readonly sent: List<Sent> = [],
+  pub readonly sent: List<SentPacket> = [],
   // Everything that the synthesizer had been told by the time this receiver was ready, and since.
   pub readonly heard_earlier: List<Event> = [],
   pub readonly heard: List<Event> = [],
@@ -47,27 +47,27 @@ pub type Stage {
   // When that packet first arrived.
   pub readonly arrived_at: Moment = Moment.epoch(),
   // The packets that were past the delay limit when they arrived as the newest.
-  too_late: ProofOnly<List<Sent>> = proof_only([]),
+  too_late: ProofOnly<List<SentPacket>> = proof_only([]),
   // The score of the newest packet's session, as far as the last one that the receiver played.
-  seen: ProofOnly<List<Bar>> = proof_only([]),
+  applied: ProofOnly<List<Bar>> = proof_only([]),
 }
   // No earlier receiver has left anything down, so the promises needn't mention what it played (see
   // `past_at_rest_is_harmless`).
   claim has_nothing_down(@heard_earlier)
-  // The receiver's record is true of the synthesizer, and of what it has seen of the score.
+  // The receiver's record is true of the synthesizer, and of the score that it has applied.
   claim panels_of(@receiver).follows(Panels {}, @heard)
-  claim has_kept_up(@receiver, @seen)
+  claim has_kept_up(@receiver, @applied)
   claim arrival_of(@receiver) == @arrived_at
   claim remembers_skips(@receiver, @too_late)
   claim every each in @too_late { @sent.has(each) }
   // The rest say that the packets and both ends are all at points along one performance.
-  claim comes_before(newest_of(@receiver).session, @seen, session_of(@sender), score_of(@sender))
+  claim comes_before(newest_of(@receiver).session, @applied, session_of(@sender), score_of(@sender))
   claim if newest_of(@receiver).session == session_of(@sender) {
     newest_of(@receiver).sequence <= score_of(@sender).size
   }
   claim every each in @sent {
     comes_before(each.session(), each.score, session_of(@sender), score_of(@sender))
-      and agree(newest_of(@receiver).session, @seen, each.session(), each.score)
+      and agree(newest_of(@receiver).session, @applied, each.session(), each.score)
   }
   claim @processed <= @sent.size
   claim every i, each in @sent { (i < @processed) == not is_newer(each, newest_of(@receiver)) }
@@ -79,7 +79,7 @@ pub type Stage {
   }
 
 // A packet, and what had been played in its session when it was sent.
-pub type Sent {
+pub type SentPacket {
   bytes: List<u8>,
   contents: ProofOnly<Contents>,
   score: ProofOnly<List<Bar>>,
@@ -88,13 +88,13 @@ pub type Sent {
   claim @contents.is_written_in(@bytes) and @contents.ends(@score)
   claim accounts_for(@calls, @score)
 
-spec fn Sent.session(self) -> Session { @contents.header.session }
+spec fn SentPacket.session(self) -> Session { @contents.header.session }
 
-spec fn Sent.name(self) -> Confirmation {
+spec fn SentPacket.name(self) -> Confirmation {
   Confirmation { session: @session(), sequence: @contents.header.sequence }
 }
 
-spec fn is_newer(packet: Sent, than: Confirmation) -> Bool {
+spec fn is_newer(packet: SentPacket, than: Confirmation) -> Bool {
   packet.session() > than.session
     or packet.session() == than.session and packet.score.size > than.sequence
 }
@@ -153,9 +153,9 @@ spec fn is_untouched(
   channel: Channel,
   control: Control,
   receiver: Receiver,
-  arrived: Sent,
+  arrived: SentPacket,
 ) -> Bool {
-  change_after(last_seen_by(receiver, arrived.contents.header), arrived.score, channel, control)
+  change_after(last_played_by(receiver, arrived.contents.header), arrived.score, channel, control)
       is none
     and match control {
       :knob(_) | :program => true
@@ -165,7 +165,7 @@ spec fn is_untouched(
 }
 
 // Whether the packet neither starts a session, nor has to bring back what was silenced.
-spec fn carries_on(receiver: Receiver, arrived: Sent) -> Bool {
+spec fn carries_on(receiver: Receiver, arrived: SentPacket) -> Bool {
   arrived.session() == newest_of(receiver).session and not wants_whole_state(receiver)
 }
 
@@ -182,22 +182,22 @@ spec fn was_played_within(limit: Duration, now: Moment, event: Event, score: [Ba
   any bar in score { bar.played.has(event) and now - bar.at <= limit }
 }
 
-spec fn is_past_delay_limit(receiver: Receiver, arrived: Sent, now: Moment) -> Bool {
+spec fn is_past_delay_limit(receiver: Receiver, arrived: SentPacket, now: Moment) -> Bool {
   delay_limit_of(receiver) is some(limit) and now - arrived.contents.header.sent_at > limit
 }
 
 spec fn too_late_after(
-  earlier: [Sent],
+  earlier: [SentPacket],
   receiver: Receiver,
-  arrived: Sent,
+  arrived: SentPacket,
   now: Moment,
-) -> List<Sent> {
+) -> List<SentPacket> {
   if is_past_delay_limit(receiver, arrived, now) { earlier + [arrived] } else { earlier }
 }
 
 // Whether one of these is the packet with that name, and plays that key.
 spec fn is_among(
-  packets: [Sent],
+  packets: [SentPacket],
   session: Session,
   sequence: Int,
   channel: Channel,
@@ -208,7 +208,7 @@ spec fn is_among(
   }
 }
 
-spec fn Sent.plays(self, channel: Channel, note: Note) -> Bool {
+spec fn SentPacket.plays(self, channel: Channel, note: Note) -> Bool {
   score.last_action(@contents.played, channel, :key(note)) is not none
 }
 
@@ -219,13 +219,13 @@ spec fn is_missed_in_time(
   press: Event,
   note: Note,
   receiver: Receiver,
-  too_late: [Sent],
-  arrived: Sent,
+  too_late: [SentPacket],
+  arrived: SentPacket,
   now: Moment,
 ) -> Bool {
   channel = press.channel
   earlier = arrived.score[..arrived.score.size - 1]
-  change_after(last_seen_by(receiver, arrived.contents.header), earlier, channel, :key(note))
+  change_after(last_played_by(receiver, arrived.contents.header), earlier, channel, :key(note))
       is some(missed)
     and missed.action == press.action
     and not is_among(too_late, arrived.session(), missed.packet, channel, note)
@@ -237,12 +237,12 @@ spec fn is_due(
   channel: Channel,
   note: Note,
   receiver: Receiver,
-  too_late: [Sent],
-  arrived: Sent,
+  too_late: [SentPacket],
+  arrived: SentPacket,
   now: Moment,
 ) -> Bool {
   header = arrived.contents.header
-  change_after(last_seen_by(receiver, header), arrived.score, channel, :key(note)) is some(change)
+  change_after(last_played_by(receiver, header), arrived.score, channel, :key(note)) is some(change)
     and change.pressed_at is some(at)
     and if change.packet == header.sequence {
       not is_past_delay_limit(receiver, arrived, now)
@@ -266,9 +266,9 @@ pub fn Stage.send(edit self, played: [Event], now: Moment) {
   spec before = @sender
   var bytes = List<u8>()
   @sender.send(played, now, edit bytes)
-  @sent.push(Sent {
+  @sent.push(SentPacket {
     bytes,
-    contents: proof_only(next_packet(before, last_sent_by(@sender), now)),
+    contents: proof_only(next_packet(before, last_events_of(@sender), now)),
     score: proof_only(score_of(@sender)),
     calls: proof_only(calls_of(@sender)),
   })
@@ -308,7 +308,7 @@ pub fn Stage.deliver(edit self, index: Size, now: Moment) -> Outcome {
     if succeeds
         and result is not :needs_whole_state
         and carries_on(old @receiver, arrived)
-        and is_idle_after(last_seen_of(old @receiver), arrived.score, channel) {
+        and is_idle_after(last_played_of(old @receiver), arrived.score, channel) {
       patch_on(@heard, channel) == patch_on(old @heard, channel) and every control: Control {
         level(@heard, channel, control) == level(old @heard, channel, control)
       }
@@ -385,7 +385,7 @@ pub fn Stage.deliver(edit self, index: Size, now: Moment) -> Outcome {
   if outcome is :in_order | :repaired {
     spec delivery = Delivery {
       before,
-      seen: @seen,
+      applied: @applied,
       too_late,
       arrived,
       now,
@@ -397,14 +397,14 @@ pub fn Stage.deliver(edit self, index: Size, now: Moment) -> Outcome {
     proof idle_channels_are_untouched(before, arrived)
     proof no_late_note_starts(delivery)
     proof playing_remembers_skips(delivery)
-    @seen = proof_only(arrived.score)
-    proof keeping_up_is_faithful(receiver, @seen, @heard)
+    @applied = proof_only(arrived.score)
+    proof keeping_up_is_faithful(receiver, @applied, @heard)
   } else {
     if outcome == :needs_whole_state {
-      proof silence_keeps_up(before, receiver, @seen)
+      proof silence_keeps_up(before, receiver, @applied)
       proof dropping_remembers_skips(Delivery {
         before,
-        seen: @seen,
+        applied: @applied,
         too_late,
         arrived,
         now,
@@ -413,7 +413,7 @@ pub fn Stage.deliver(edit self, index: Size, now: Moment) -> Outcome {
       })
     }
 
-    @seen = proof_only(if arrived.session() > newest_of(before).session { [] } else { @seen })
+    @applied = proof_only(if arrived.session() > newest_of(before).session { [] } else { @applied })
   }
 
   outcome
@@ -435,8 +435,8 @@ pub fn Stage.report(edit self) {
   @receiver.write_confirmation(edit message)
   @sender.confirm(message)
   if not @sender.needs_heartbeat() {
-    proof keeping_up_is_faithful(@receiver, @seen, @heard)
-    proof heartbeats_change_nothing(@heard, @seen, score_of(@sender))
+    proof keeping_up_is_faithful(@receiver, @applied, @heard)
+    proof heartbeats_change_nothing(@heard, @applied, score_of(@sender))
   }
 }
 
@@ -462,7 +462,7 @@ fn Stage.beat(edit self, now: Moment) {
   @report()
 }
 
-pub fn Stage.restart_keyboard(edit self, session: Session) {
+pub fn Stage.restart_sender(edit self, session: Session) {
   proved require session > session_of(@sender)
 
   @sender = Sender(session)
@@ -480,7 +480,7 @@ pub fn Stage.restart_synthesizer(
   @heard = []
   @processed = 0
   @too_late = proof_only([])
-  @seen = proof_only([])
+  @applied = proof_only([])
 }
 
 // The receiving program restarts, and the synthesizer keeps whatever it had down.
@@ -530,7 +530,7 @@ pub fn Stage.silence(edit self) {
   proof sounds_add_up(panels_of(before), panels_of(@receiver), @heard, sounds)
   @heard.extend(sounds)
   proof silence_is_heard(panels_of(@receiver), @heard)
-  proof silence_keeps_up(before, @receiver, @seen)
+  proof silence_keeps_up(before, @receiver, @applied)
 }
 
 pub fn Stage.full_reset(edit self) {
@@ -542,7 +542,7 @@ pub fn Stage.full_reset(edit self) {
   proof sounds_add_up(panels_of(before), panels_of(@receiver), @heard, sounds)
   @heard.extend(sounds)
   proof silence_is_heard(panels_of(@receiver), @heard)
-  proof silence_keeps_up(before, @receiver, @seen)
+  proof silence_keeps_up(before, @receiver, @applied)
 }
 
 // The caller gives the receiver the time, whether or not the keyboard is still there.
@@ -561,31 +561,31 @@ pub fn Stage.check_timeout(edit self, now: Moment) {
   @receiver.check_timeout(now, edit sounds)
   proof sounds_add_up(panels_of(before), panels_of(@receiver), @heard, sounds)
   @heard.extend(sounds)
-  proof silence_keeps_up(before, @receiver, @seen)
+  proof silence_keeps_up(before, @receiver, @applied)
 }
 
 // A packet goes out and its confirmation comes back. Unlike a Stage's, these two ends may have had
 // any past, as when a spare keyboard is switched on.
 pub fn exchange(
-  edit keyboard: Sender,
-  edit synthesizer: Receiver,
+  edit sender: Sender,
+  edit receiver: Receiver,
   played: [Event],
   now: Moment,
 ) -> Outcome {
-  // A keyboard that's ignored for its number is told so, with the number that it has to beat.
-  spec ahead = newest_of(old synthesizer).session
+  // A sender that's ignored for its number is told so, with the number that it has to beat.
+  spec ahead = newest_of(old receiver).session
   claim if succeeds { result != :earlier_session }
-  claim if session_of(old keyboard) < ahead {
+  claim if session_of(old sender) < ahead {
     fails LaterSession { session } and session == ahead
   } else {
     never fails LaterSession
   }
 
   var message = List<u8>(), sounds = List<Event>()
-  keyboard.send(played, now, edit message)
-  outcome = synthesizer.receive(message, now, edit sounds)
-  synthesizer.write_confirmation(edit message)
-  keyboard.confirm(message)
+  sender.send(played, now, edit message)
+  outcome = receiver.receive(message, now, edit sounds)
+  receiver.write_confirmation(edit message)
+  sender.confirm(message)
   outcome
 }
 
@@ -616,7 +616,7 @@ pub type Input {
   // Whether FE has come since a check last found the keyboard gone.
   is_sensing: Bool = false,
 }
-  claim keyboard_of(@reader).follows(Panels {}, @played)
+  claim midi.panels_of(@reader).follows(Panels {}, @played)
   claim watches_from(@reader, if @is_sensing { @last_byte_at } else { none })
 
 pub fn Input.new() -> Input { Input {} }
@@ -625,7 +625,7 @@ pub fn Input.read_at(edit self, bytes: [u8], now: Moment) {
   spec before = @reader
   var latest = List<Event>()
   @reader.read_at(bytes, now, edit latest)
-  proof sounds_add_up(keyboard_of(before), keyboard_of(@reader), @played, latest)
+  proof sounds_add_up(midi.panels_of(before), midi.panels_of(@reader), @played, latest)
   @played.extend(latest)
   if not bytes.is_empty() { @last_byte_at = now }
   if bytes.has(0xfe) { @is_sensing = true }
@@ -639,9 +639,9 @@ pub fn Input.check_timeout(edit self, now: Moment) {
   if @has_gone(now) { @is_sensing = false }
   var latest = List<Event>()
   @reader.check_timeout(now, edit latest)
-  proof sounds_add_up(keyboard_of(before), keyboard_of(@reader), @played, latest)
+  proof sounds_add_up(midi.panels_of(before), midi.panels_of(@reader), @played, latest)
   @played.extend(latest)
-  proof silence_is_heard(keyboard_of(@reader), @played)
+  proof silence_is_heard(midi.panels_of(@reader), @played)
 }
 
 fn Input.has_gone(self, now: Moment) -> Bool { @is_sensing and now - @last_byte_at > 330ms }

@@ -20,8 +20,9 @@ pub type Knob = u8 where it <= 127
 // The position of a pedal or a knob, or how hard the keys are leaned on.
 pub type Level = u8 where it <= 127
 
-// As in MIDI, a pedal counts as down from half way.
-pub fn is_down(level: Level) -> Bool { level >= 64 }
+// As in MIDI, a pedal takes effect from half way. It counts as down, and so has to be put at rest,
+// at any level above 0.
+pub fn is_engaged(level: Level) -> Bool { level >= 64 }
 
 // The position of the pitch wheel.
 pub type Bend = u16 where it <= 16_383

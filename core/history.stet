@@ -2,7 +2,7 @@
 // which each control last changed.
 
 import ./bitmap { Bitmap, Member }
-import ./events { Action, Bend, Channel, Event, Knob, Level, Note, Pedal, center, is_down }
+import ./events { Action, Bend, Channel, Event, Knob, Level, Note, Pedal, center, is_engaged }
 import ./journal { Journal, PedalMove, Strike }
 import ./packet { Header, Sequence }
 import ./patch { Bank, Patch, coarse_bank_knob, fine_bank_knob }
@@ -238,7 +238,7 @@ pub fn History.record(edit self, action: Action, header: Header) {
     }
     :pedal(pedal, level) => {
       edit past = @pedals[Int(pedal)]
-      if pedal.holds_notes and is_down(past.level) and not is_down(level) {
+      if pedal.holds_notes and is_engaged(past.level) and not is_engaged(level) {
         past.lifted_in = header.sequence
       }
 

@@ -38,7 +38,7 @@ pub type MidiReader {
   parser: Parser = Parser {},
   watch: Watch = :off,
   // Where the events so far leave things, which is what a command or a timeout has to undo.
-  keyboard: Panels = Panels {},
+  panels: Panels = Panels {},
 }
 
 pub fn MidiReader.new() -> MidiReader { MidiReader {} }
@@ -48,7 +48,7 @@ pub fn MidiReader.new() -> MidiReader { MidiReader {} }
 pub fn MidiReader.read(edit self, bytes: [u8], edit played: List<Event>) {
   claim never panics
   claim Reading { reader: self, played } == reading(old self, bytes)
-  claim @keyboard.follows(old @keyboard, played)
+  claim @panels.follows(old @panels, played)
   claim @watch == (old @watch).after_all(bytes)
 
   played.clear()
@@ -70,12 +70,12 @@ pub fn MidiReader.read_at(edit self, bytes: [u8], now: Moment, edit played: List
 // watching until there's active sensing again. Otherwise it empties `played`.
 pub fn MidiReader.check_timeout(edit self, now: Moment, edit played: List<Event>) {
   claim never panics
-  claim @keyboard.follows(old @keyboard, played)
+  claim @panels.follows(old @panels, played)
 
   played.clear()
   @watch = @watch.dated(now)
   if @watch is :since(last_byte_at) and now - last_byte_at > sensing_timeout {
-    @keyboard.silence(edit played)
+    @panels.silence(edit played)
     @parser = Parser {}
     @watch = :off
   }
@@ -84,12 +84,12 @@ pub fn MidiReader.check_timeout(edit self, now: Moment, edit played: List<Event>
 fn MidiReader.read_byte(edit self, byte: u8, edit played: List<Event>) {
   spec next = reading_byte(old self, byte)
   claim self == next.reader and played == old played + next.played
-  claim tells_all(old @keyboard, old played, @keyboard, played)
+  claim tells_all(old @panels, old played, @panels, played)
   claim @watch == (old @watch).after(byte)
 
   @watch = @watch.after(byte)
   (channel, message) = @parser.push(byte) else return
-  edit panel = @keyboard.on(channel)
+  edit panel = @panels.on(channel)
   match message {
     :action(action) => panel.pass_on(channel, action, edit played)
     :silence => panel.silence(channel, edit played)
@@ -218,7 +218,7 @@ claim every pedal: Pedal { pedal_of(controller_of(pedal)) == pedal }
 
 // ## For proofs
 
-pub spec fn keyboard_of(reader: MidiReader) -> Panels { reader.keyboard }
+pub spec fn panels_of(reader: MidiReader) -> Panels { reader.panels }
 
 pub spec fn watches_from(reader: MidiReader, last_byte_at: Moment?) -> Bool {
   reader.watch == if last_byte_at is some(at) { Watch.since(at) } else { Watch.off }
@@ -244,7 +244,7 @@ pub spec fn Reading.then(self, next: Reading) -> Reading {
 // This uses the real parser, so it doesn't say that the parser follows MIDI.
 spec fn reading_byte(start: MidiReader, byte: u8) -> Reading {
   opaque
-  var parser = start.parser, channels = start.keyboard.channels
+  var parser = start.parser, channels = start.panels.channels
   watch = start.watch.after(byte)
   (channel, message) = parser.push(byte)
     else return Reading { reader: MidiReader { ..start, parser, watch }, played: [] }
@@ -259,7 +259,7 @@ spec fn reading_byte(start: MidiReader, byte: u8) -> Reading {
       + turns_back(before, channel, 11, 127)
   }
 
-  Reading { reader: MidiReader { parser, watch, keyboard: Panels { channels } }, played }
+  Reading { reader: MidiReader { parser, watch, panels: Panels { channels } }, played }
 }
 
 spec fn panel_after(message: Message, before: Panel) -> Panel {

@@ -1,5 +1,6 @@
-// One channel's keys and controls as the synthesizer has them. Every event that a receiver gives
-// out passes through here, so the two can't disagree.
+// One channel's keys and controls, as a stream of events has left them. A receiver's panels say
+// what the synthesizer has been told, and a MIDI reader's say what the keyboard has played. Every
+// event that either gives out passes through here, so its panels can't disagree with its events.
 
 import ./bitmap { Bitmap }
 import ./events { Action, Bend, Channel, Event, Knob, Level, Note, Pedal, center }
@@ -9,7 +10,7 @@ import ./score { Control, Selection, level_after, notes_come_last, selection_aft
 pub type Panel {
   pub readonly held: Bitmap = Bitmap(),
   pub readonly pedals: [Level; 3] = [0; 3],
-  // A synthesizer has its own starting value for each knob, so none is assumed.
+  // An instrument has its own starting value for each knob, so none is assumed.
   pub readonly knobs: [Level?; 128] = [none; 128],
   pub readonly bend: Bend = center,
   pub readonly pressure: Level = 0,
@@ -44,7 +45,7 @@ pub fn Panel.play(edit self, channel: Channel, action: Action, edit sounds: List
     :program(program) => @patch?.program == program
   }
 
-  // The synthesizer is told of every change, and no other note is started.
+  // Every change is given out, and no other note is started.
   claim identical(self, old self) or sounds.last() == Event(channel, action)
   claim tells_all(channel, old self, old sounds, self, sounds)
   claim every control: Control {
@@ -201,7 +202,7 @@ pub spec fn Panel.level(self, control: Control) -> Int? {
 
 pub spec fn Panel.selection(self) -> Selection { Selection { bank: @bank(), patch: @patch } }
 
-// Whether a synthesizer that was as `start` is, and was then told these sounds, would be like this.
+// Whether these events would take a channel from `start` to this.
 pub spec fn Panel.follows(self, start: Panel, sounds: [Event], channel: Channel) -> Bool {
   opaque
   @selection() == selection_after(sounds, channel, start.selection()) and every control: Control {

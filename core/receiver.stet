@@ -39,17 +39,17 @@ pub type Receiver {
   delay_limit: Duration?,
   // These three say which is the newest packet that has arrived, and when it did.
   session: Session = 0,
-  latest: Sequence = 0,
+  last_arrived: Sequence = 0,
   arrived_at: Moment = Moment.epoch(),
   // The last packet of that session that was played, or 0.
-  last_seen: Sequence = 0,
+  last_played: Sequence = 0,
   needs_whole_state: Bool = false,
   // For each key, the last packet of that session that played it, and was both dropped and past the
   // delay limit. The whole state will report that press, and it mustn't be taken for a missed one.
   skipped_in: Skips = no_skips,
   panels: Panels = Panels {},
 }
-  claim @last_seen == @latest or @last_seen < @latest and @needs_whole_state
+  claim @last_played == @last_arrived or @last_played < @last_arrived and @needs_whole_state
   // Other claims read the limits from here, so they have to stay as the caller gave them.
   claim every method {
     @lateness_limit == old @lateness_limit
@@ -151,37 +151,37 @@ pub fn Receiver.receive(edit self, message: [u8], now: Moment, edit sounds: List
   header = arrived.header
   if header.session < @session { return :earlier_session }
   is_new_session = header.session > @session
-  if not is_new_session and header.sequence <= @latest { return :stale }
+  if not is_new_session and header.sequence <= @last_arrived { return :stale }
 
-  last_seen = if is_new_session { 0 } else { @last_seen }
+  last_played = if is_new_session { 0 } else { @last_played }
   is_late = @delay_limit is some(limit) and now - header.sent_at > limit
-  if header.checkpoint > (if @needs_whole_state { 0 } else { last_seen }) {
+  if header.checkpoint > (if @needs_whole_state { 0 } else { last_played }) {
     // Anything may have been let go in the packets that the journal no longer covers.
     if is_new_session { @end_session(edit sounds) } else { @panels.silence(edit sounds) }
     if is_late { skip_keys(arrived, edit @skipped_in) }
     @session = header.session
-    @latest = header.sequence
+    @last_arrived = header.sequence
     @arrived_at = now
-    @last_seen = last_seen
+    @last_played = last_played
     @needs_whole_state = true
     return :needs_whole_state
   }
 
-  is_next = header.sequence == last_seen + 1 and not @needs_whole_state
+  is_next = header.sequence == last_played + 1 and not @needs_whole_state
   if is_next {
     if is_new_session { @end_session(edit sounds) }
   } else {
     // A journal that's malformed has to be found before anything changes.
     changes = arrived.journals()
     if is_new_session { @end_session(edit sounds) }
-    @repair(arrived, changes, last_seen, now, edit sounds)
+    @repair(arrived, changes, last_played, now, edit sounds)
   }
 
   play_events(edit @panels, arrived, is_late, edit sounds)
   @session = header.session
-  @latest = header.sequence
+  @last_arrived = header.sequence
   @arrived_at = now
-  @last_seen = header.sequence
+  @last_played = header.sequence
   @needs_whole_state = false
   if is_next { :in_order } else { :repaired }
 }
@@ -190,7 +190,7 @@ fn Receiver.repair(
   edit self,
   arrived: Packet,
   changes: Journals,
-  last_seen: Sequence,
+  last_played: Sequence,
   now: Moment,
   edit sounds: List<Event>,
 ) {
@@ -201,7 +201,7 @@ fn Receiver.repair(
         (old @panels).on(channel),
         sent,
         channel,
-        gap_on(old self, channel, arrived.header, last_seen, now),
+        gap_on(old self, channel, arrived.header, last_played, now),
         @panels.on(channel),
       )
     }
@@ -212,7 +212,7 @@ fn Receiver.repair(
       or may_give(
         sound,
         changes.of(sound.channel),
-        gap_on(old self, sound.channel, arrived.header, last_seen, now),
+        gap_on(old self, sound.channel, arrived.header, last_played, now),
       )
   }
 
@@ -231,7 +231,7 @@ fn Receiver.repair(
           (old @panels).on(done),
           sent,
           done,
-          gap_on(old self, done, arrived.header, last_seen, now),
+          gap_on(old self, done, arrived.header, last_played, now),
           @panels.on(done),
         )
       }
@@ -241,7 +241,7 @@ fn Receiver.repair(
     invariant tells_all(old @panels, old sounds, @panels, sounds)
 
     channel = u8(i + 1)
-    @repair_channel(channel, arrived, changes.on(channel), last_seen, now, edit sounds)
+    @repair_channel(channel, arrived, changes.on(channel), last_played, now, edit sounds)
   }
 }
 
@@ -250,11 +250,11 @@ fn Receiver.repair_channel(
   channel: Channel,
   arrived: Packet,
   journal: Journal,
-  last_seen: Sequence,
+  last_played: Sequence,
   now: Moment,
   edit sounds: List<Event>,
 ) {
-  spec plain = gap_on(old self, channel, arrived.header, last_seen, now)
+  spec plain = gap_on(old self, channel, arrived.header, last_played, now)
   claim self == Receiver { ..old self, panels: @panels }
   claim every other: Channel {
     other == channel or @panels.on(other) == (old @panels).on(other)
@@ -278,7 +278,7 @@ fn Receiver.repair_channel(
   }
 
   gap = Gap {
-    last_seen,
+    last_played,
     superseded: arrived.keys(channel),
     skipped_in: @skipped_in[channel - 1],
     sent_at: arrived.header.sent_at,
@@ -364,7 +364,7 @@ fn play_events(edit panels: Panels, arrived: Packet, is_late: Bool, edit sounds:
 pub fn Receiver.write_confirmation(self, edit out: List<u8>) {
   claim out == confirmation_of(self).bytes()
 
-  sequence = if @needs_whole_state { 0 } else { @latest }
+  sequence = if @needs_whole_state { 0 } else { @last_arrived }
   Confirmation { session: @session, sequence }.write(edit out)
 }
 
@@ -405,7 +405,7 @@ pub fn Receiver.check_timeout(edit self, now: Moment, edit sounds: List<Event>) 
 
 // Whether this packet, or one that was sent after it, has arrived.
 spec fn Receiver.has_passed(self, header: Header) -> Bool {
-  header.session < @session or header.session == @session and header.sequence <= @latest
+  header.session < @session or header.session == @session and header.sequence <= @last_arrived
 }
 
 // ## For proofs
@@ -416,7 +416,7 @@ pub spec fn limit_of(receiver: Receiver) -> Duration { receiver.lateness_limit }
 pub spec fn delay_limit_of(receiver: Receiver) -> Duration? { receiver.delay_limit }
 pub spec fn timeout_of(receiver: Receiver) -> Duration { receiver.timeout }
 pub spec fn arrival_of(receiver: Receiver) -> Moment { receiver.arrived_at }
-pub spec fn last_seen_of(receiver: Receiver) -> Sequence { receiver.last_seen }
+pub spec fn last_played_of(receiver: Receiver) -> Sequence { receiver.last_played }
 
 pub spec fn skipped_of(receiver: Receiver, channel: Channel, note: Note) -> Sequence {
   receiver.skipped_in[channel - 1][note]
@@ -426,7 +426,7 @@ pub spec fn wants_whole_state(receiver: Receiver) -> Bool { receiver.needs_whole
 
 // The newest packet that has arrived.
 pub spec fn newest_of(receiver: Receiver) -> Confirmation {
-  Confirmation { session: receiver.session, sequence: receiver.latest }
+  Confirmation { session: receiver.session, sequence: receiver.last_arrived }
 }
 
 pub spec fn confirmation_of(receiver: Receiver) -> Confirmation {
@@ -435,8 +435,8 @@ pub spec fn confirmation_of(receiver: Receiver) -> Confirmation {
 }
 
 // The last packet of this one's session that was played, or 0.
-pub spec fn last_seen_by(receiver: Receiver, header: Header) -> Sequence {
-  if header.session == receiver.session { receiver.last_seen } else { 0 }
+pub spec fn last_played_by(receiver: Receiver, header: Header) -> Sequence {
+  if header.session == receiver.session { receiver.last_played } else { 0 }
 }
 
 // The last dropped packet of this one's session that played each key, and was past the delay limit.
@@ -449,15 +449,15 @@ spec fn arrives_late(receiver: Receiver, header: Header, now: Moment) -> Bool {
 }
 
 pub spec fn outcome_of(receiver: Receiver, header: Header) -> Outcome {
-  last_seen = last_seen_by(receiver, header)
+  last_played = last_played_by(receiver, header)
   if header.session < receiver.session { return :earlier_session }
   if receiver.has_passed(header) { return :stale }
   if receiver.needs_whole_state {
     return if header.checkpoint == 0 { :repaired } else { :needs_whole_state }
   }
 
-  if header.checkpoint > last_seen { return :needs_whole_state }
-  if header.sequence == last_seen + 1 { :in_order } else { :repaired }
+  if header.checkpoint > last_played { return :needs_whole_state }
+  if header.sequence == last_played + 1 { :in_order } else { :repaired }
 }
 
 // Whether `after` and `sounds` are what comes of playing the packet.
@@ -474,9 +474,9 @@ pub spec fn has_played(
     timeout: before.timeout,
     delay_limit: before.delay_limit,
     session: sent.header.session,
-    latest: sent.header.sequence,
+    last_arrived: sent.header.sequence,
     arrived_at: now,
-    last_seen: sent.header.sequence,
+    last_played: sent.header.sequence,
     skipped_in: skipped_before(before, sent.header),
     panels: after.panels,
   }
@@ -498,7 +498,7 @@ pub spec fn has_played(
         journal = journal_of(sent.journals, sound.channel)
         strike = journal.strikes[note]
         journal.pressed.has(note)
-          and strike.packet > last_seen_by(before, sent.header)
+          and strike.packet > last_played_by(before, sent.header)
           and strike.packet > skipped_before(before, sent.header)[sound.channel - 1][note]
           and strike.velocity == velocity
           and strike.at <= sent.header.sent_at
@@ -521,9 +521,9 @@ pub spec fn has_dropped(
     timeout: before.timeout,
     delay_limit: before.delay_limit,
     session: header.session,
-    latest: header.sequence,
+    last_arrived: header.sequence,
     arrived_at: now,
-    last_seen: last_seen_by(before, header),
+    last_played: last_played_by(before, header),
     needs_whole_state: true,
     skipped_in: after.skipped_in,
     panels: after.panels,
@@ -573,11 +573,11 @@ spec fn gap_on(
   receiver: Receiver,
   channel: Channel,
   header: Header,
-  last_seen: Sequence,
+  last_played: Sequence,
   now: Moment,
 ) -> Gap {
   Gap {
-    last_seen,
+    last_played,
     superseded: Bitmap(),
     skipped_in: receiver.skipped_in[channel - 1],
     sent_at: header.sent_at,
@@ -617,7 +617,7 @@ pub spec fn caught_up(
   if outcome_of(receiver, sent.header) == :in_order { return before }
 
   gap = Gap {
-    last_seen: last_seen_by(receiver, sent.header),
+    last_played: last_played_by(receiver, sent.header),
     superseded: Bitmap(),
     skipped_in: skipped_before(receiver, sent.header)[channel - 1],
     sent_at: sent.header.sent_at,

@@ -1,7 +1,7 @@
 // The smallest correction that brings a receiver up to date after a gap.
 
 import ./bitmap { Bitmap }
-import ./events { Channel, Event, Knob, Level, Note, Pedal, is_down }
+import ./events { Channel, Event, Knob, Level, Note, Pedal, is_engaged }
 import ./journal { Journal }
 import ./packet { Sequence }
 import ./panel { Panel, starts_no_note, tells_all }
@@ -11,7 +11,7 @@ import ./tone { Tone }
 
 pub data Gap {
   // The last packet that was played before it.
-  last_seen: Sequence,
+  last_played: Sequence,
   // The packet that ends it presses or releases these keys itself.
   superseded: Bitmap,
   // For each key, the last dropped packet that played it and was past the delay limit, or 0.
@@ -106,7 +106,7 @@ fn release_keys(
       }
     }
 
-    was_struck_again = journal.pressed.has(note) and journal.strikes[note].packet > gap.last_seen
+    was_struck_again = journal.pressed.has(note) and journal.strikes[note].packet > gap.last_played
     if journal.released.has(note) or was_struck_again {
       panel.play(channel, :release(note), edit sounds)
     }
@@ -195,11 +195,11 @@ fn move_pedals(
 
   for pedal in Pedal.all {
     move = journal.pedals[Int(pedal)] else continue
-    missed_a_lift = move.lifted_in is some(lifted_in) and lifted_in > gap.last_seen
-    if missed_a_lift and is_down(panel.pedal(pedal)) {
+    missed_a_lift = move.lifted_in is some(lifted_in) and lifted_in > gap.last_played
+    if missed_a_lift and is_engaged(panel.pedal(pedal)) {
       panel.play(
         channel,
-        :pedal(pedal, if is_down(move.level) { 0 } else { move.level }),
+        :pedal(pedal, if is_engaged(move.level) { 0 } else { move.level }),
         edit sounds,
       )
     }
@@ -271,7 +271,7 @@ fn start_notes(
     }
 
     strike = journal.strikes[note]
-    was_missed = strike.packet > gap.last_seen and strike.packet > gap.skipped_in[note]
+    was_missed = strike.packet > gap.last_played and strike.packet > gap.skipped_in[note]
     is_in_time = strike.at <= gap.sent_at and gap.now - strike.at <= gap.lateness_limit
     if was_missed and is_in_time and not gap.superseded.has(note) {
       panel.play(channel, :press(note, strike.velocity), edit sounds)
@@ -280,7 +280,7 @@ fn start_notes(
 }
 
 spec fn was_pressed_in(gap: Gap, note: Note, journal: Journal) -> Bool {
-  journal.pressed.has(note) and journal.strikes[note].packet > gap.last_seen
+  journal.pressed.has(note) and journal.strikes[note].packet > gap.last_played
 }
 
 // Whether the note that a key was playing before the gap is over.

@@ -17,10 +17,10 @@ const keep_alive_interval = 100ms
 
 pub type Sender {
   session: Session,
-  latest: Sequence = 0,
-  latest_sent_at: Moment = Moment.epoch(),
+  last_sent: Sequence = 0,
+  last_sent_at: Moment = Moment.epoch(),
   // The last packet that had events.
-  last_played: Sequence = 0,
+  last_with_events: Sequence = 0,
   // Heartbeats are needed until a packet after this one is confirmed. Even the first packet has
   // news, since it ends the notes of the session before.
   news_after: Sequence = 0,
@@ -34,10 +34,11 @@ pub type Sender {
   calls: ProofOnly<List<Given>> = proof_only([]),
   bars: ProofOnly<List<Bar>> = proof_only([]),
 }
-  claim @history.checkpoint <= @latest and @news_after <= @latest
-  claim @bars.size == @latest and @history.remembers(@bars)
-  claim if @bars.last() is some(last) { last.at == @latest_sent_at }
-  claim @last_played <= min(@latest, @news_after + 1) and is_quiet_after(@last_played, @bars)
+  claim @history.checkpoint <= @last_sent and @news_after <= @last_sent
+  claim @bars.size == @last_sent and @history.remembers(@bars)
+  claim if @bars.last() is some(last) { last.at == @last_sent_at }
+  claim @last_with_events <= min(@last_sent, @news_after + 1)
+    and is_quiet_after(@last_with_events, @bars)
   claim knows_its_keys(@transposer, @history, @calls)
 
 // A confirmation named a packet that this sender hasn't sent. Its session was probably used before.
@@ -99,19 +100,19 @@ pub fn Sender.send(edit self, played: [Event], now: Moment, edit out: List<u8>) 
   // All but the releases are shifted as asked, in order. So are those, on any channel with no key
   // down from another shift.
   spec plain = all_shifted(played, shifts_of(old self))
-  claim without_releases(last_sent_by(self)) == without_releases(plain)
+  claim without_releases(last_events_of(self)) == without_releases(plain)
   claim every channel: Channel {
     if is_steady(old @calls, channel, (old self).shift(channel)) {
-      only_on(channel, last_sent_by(self)) == only_on(channel, plain)
+      only_on(channel, last_events_of(self)) == only_on(channel, plain)
     }
   }
 
   claim if (every channel: Channel { is_steady(old @calls, channel, (old self).shift(channel)) }) {
-    last_sent_by(self) == plain
+    last_events_of(self) == plain
   }
 
   // Until a shift is set, the events are sent just as they're given.
-  claim if old @transposer is none { @transposer is none and last_sent_by(self) == played }
+  claim if old @transposer is none { @transposer is none and last_events_of(self) == played }
   claim shifts_of(self) == shifts_of(old self)
 
   // No note is left held once its key has been let go, whatever the shifts were.
@@ -122,21 +123,21 @@ pub fn Sender.send(edit self, played: [Event], now: Moment, edit out: List<u8>) 
   claim cuts_no_note(@calls, @bars)
 
   // The packet has the shifted events and a true journal, including the time of each press.
-  claim @bars == old @bars + [Bar { played: last_sent_by(self), at: now }]
-  claim out == next_packet(old self, last_sent_by(self), now).bytes()
-  claim next_packet(old self, last_sent_by(self), now).ends(@bars)
+  claim @bars == old @bars + [Bar { played: last_events_of(self), at: now }]
+  claim out == next_packet(old self, last_events_of(self), now).bytes()
+  claim next_packet(old self, last_events_of(self), now).ends(@bars)
   claim @session == old @session and @history.checkpoint == old @history.checkpoint
 
   // Each of them calls for heartbeats, and sending never ends those. Confirming this packet would.
-  claim @needs_heartbeat() == (not last_sent_by(self).is_empty() or (old self).needs_heartbeat())
-  claim @news_after < @latest
+  claim @needs_heartbeat() == (not last_events_of(self).is_empty() or (old self).needs_heartbeat())
+  claim @news_after < @last_sent
 
   spec before = self
-  @latest = Sequence.of(@latest + 1) else run_out_of_numbers()
-  @latest_sent_at = now
+  @last_sent = Sequence.of(@last_sent + 1) else run_out_of_numbers()
+  @last_sent_at = now
   header = Header {
     session: @session,
-    sequence: @latest,
+    sequence: @last_sent,
     checkpoint: @history.checkpoint,
     sent_at: now,
   }
@@ -151,8 +152,8 @@ pub fn Sender.send(edit self, played: [Event], now: Moment, edit out: List<u8>) 
   @bars = proof_only(@bars + [Bar { played: shifted, at: now }])
   @history.record(shifted, header)
   if not shifted.is_empty() {
-    @last_played = @latest
-    @news_after = @latest - 1
+    @last_with_events = @last_sent
+    @news_after = @last_sent - 1
   }
 
   proof keys_stay_known(before, played, shifted, header, @transposer, @history)
@@ -182,8 +183,7 @@ pub fn Sender.needs_keep_alive(self, now: Moment) -> Bool {
   proof histories.knows_what_is_down(@history, @bars)
 
   // If the clock has been set back, there's no telling how long it has been.
-  @history.has_any_down()
-    and (now - @latest_sent_at >= keep_alive_interval or now < @latest_sent_at)
+  @history.has_any_down() and (now - @last_sent_at >= keep_alive_interval or now < @last_sent_at)
 }
 
 // Takes what `Receiver.write_confirmation` wrote. Confirmations may be lost, repeated or reordered.
@@ -195,7 +195,7 @@ pub fn Sender.confirm(edit self, message: [u8]) fails Damaged | NeverSent | Late
 
   // A confirmation moves the checkpoint, and the journal is left with just the changes after that.
   claim every sent: Confirmation {
-    if message == sent.bytes() and sent.session == @session and 1 <= sent.sequence <= @latest {
+    if message == sent.bytes() and sent.session == @session and 1 <= sent.sequence <= @last_sent {
       succeeds and @history.checkpoint == max(old @history.checkpoint, sent.sequence)
     }
   }
@@ -223,8 +223,8 @@ pub fn Sender.confirm(edit self, message: [u8]) fails Damaged | NeverSent | Late
   }
 
   // They stop when the newest packet is confirmed, if it was sent after they were called for.
-  claim if message == Confirmation { session: @session, sequence: @latest }.bytes()
-      and old @news_after < @latest {
+  claim if message == Confirmation { session: @session, sequence: @last_sent }.bytes()
+      and old @news_after < @last_sent {
     not @needs_heartbeat()
   }
 
@@ -251,17 +251,17 @@ pub fn Sender.confirm(edit self, message: [u8]) fails Damaged | NeverSent | Late
   if session > @session { fail LaterSession { session } }
   if sequence == 0 {
     @history.rewind()
-    @news_after = @latest
+    @news_after = @last_sent
     return
   }
 
-  if session == @session and sequence > @latest { fail NeverSent { sequence } }
+  if session == @session and sequence > @last_sent { fail NeverSent { sequence } }
 
   // The receiver seems to have lost changes that it had confirmed. Usually this confirmation was
   // just overtaken. But a receiver that has restarted can't tell an old packet from a new one, and
   // may be holding its notes, so it has to be heard from again.
-  has_gone_back = session < @session or sequence < min(@history.checkpoint, @last_played)
-  if has_gone_back { @news_after = @latest } else { @history.trim(sequence) }
+  has_gone_back = session < @session or sequence < min(@history.checkpoint, @last_with_events)
+  if has_gone_back { @news_after = @last_sent } else { @history.trim(sequence) }
 }
 
 // ## For proofs
@@ -292,16 +292,16 @@ spec fn knows_its_keys(transposer: Transposer?, history: Histories, calls: [Give
   }
 }
 
-pub spec fn last_sent_by(sender: Sender) -> List<Event> {
+pub spec fn last_events_of(sender: Sender) -> List<Event> {
   if sender.bars.last() is some(bar) { bar.played } else { [] }
 }
 
 pub spec fn next_packet(sender: Sender, played: List<Event>, now: Moment) -> Contents {
-  require sender.latest < Size.largest()
+  require sender.last_sent < Size.largest()
 
   header = Header {
     session: sender.session,
-    sequence: sender.latest + 1,
+    sequence: sender.last_sent + 1,
     checkpoint: sender.history.checkpoint,
     sent_at: now,
   }

@@ -12,8 +12,8 @@ import ./score { last_action }
 // How far a channel's keys are moved, in semitones.
 pub type Shift = Int where -48 <= it <= 48
 
-pub type Transposer { pub shifts: Shifts = [0; channel_count], keyboards: List<Keyboard> }
-  where keyboards.size == channel_count
+pub type Transposer { pub shifts: Shifts = [0; channel_count], channels: List<HeldNotes> }
+  where channels.size == channel_count
 
 // It carries on from a history that had no shifts.
 pub fn Transposer.new(history: Histories) -> Transposer {
@@ -22,7 +22,7 @@ pub fn Transposer.new(history: Histories) -> Transposer {
     result.holder(channel, note) == if history.held(channel).has(note) { some(note) } else { none }
   }
 
-  Transposer { keyboards: List.filled_by(channel_count, i => Keyboard(history.held(u8(i + 1)))) }
+  Transposer { channels: List.filled_by(channel_count, i => HeldNotes(history.held(u8(i + 1)))) }
 }
 
 // Replaces what's in `moved` with the events to send for these.
@@ -43,7 +43,7 @@ pub fn Transposer.transpose(edit self, played: [Event], edit moved: List<Event>)
     }
 
     spec earlier = moved
-    @keyboards[event.channel - 1].play(event, @shifts[event.channel - 1], edit moved)
+    @channels[event.channel - 1].play(event, @shifts[event.channel - 1], edit moved)
     prove moved == earlier + moved[earlier.size..]
     prove (old self).shifts_rightly([event], moved[earlier.size..])
     proof shifts_add_up(old self, played[..i], earlier, [event], moved[earlier.size..])
@@ -51,8 +51,9 @@ pub fn Transposer.transpose(edit self, played: [Event], edit moved: List<Event>)
   }
 }
 
-// One channel's keys. The shift may change while one is down, so it has to remember its note.
-type Keyboard {
+// Which key holds each of a channel's notes. The shift may change while a key is down, so its note
+// has to be remembered.
+type HeldNotes {
   // The note that each key last started, which may have ended since.
   last_notes: [Note; 128] = [0; 128],
   // The key that's holding each note.
@@ -62,31 +63,31 @@ type Keyboard {
     if @holders[note] is some(key) { @last_notes[key] == note }
   }
 
-fn Keyboard.new(held: Bitmap) -> Keyboard {
+fn HeldNotes.new(held: Bitmap) -> HeldNotes {
   claim every note: Note {
     result.holders[note] == if held.has(note) { some(note) } else { none }
   }
 
-  var keyboard = Keyboard {}
+  var notes = HeldNotes {}
   for note in Note(0)..=127 {
-    if held.has(note) { keyboard.hold(note, note) }
+    if held.has(note) { notes.hold(note, note) }
   }
 
-  keyboard
+  notes
 }
 
-fn Keyboard.hold(edit self, key: Note, note: Note) {
+fn HeldNotes.hold(edit self, key: Note, note: Note) {
   proved require (@note_held_by(key) else note) == note
 
   @last_notes[key] = note
   @holders[note] = key
 }
 
-fn Keyboard.note_held_by(self, key: Note) -> Note? {
+fn HeldNotes.note_held_by(self, key: Note) -> Note? {
   if @holders[@last_notes[key]] == key { @last_notes[key] } else { none }
 }
 
-fn Keyboard.play(edit self, event: Event, shift: Shift, edit moved: List<Event>) {
+fn HeldNotes.play(edit self, event: Event, shift: Shift, edit moved: List<Event>) {
   match event.action {
     :press(key, velocity) => {
       note = Note.of(key + shift) else return
@@ -115,7 +116,7 @@ fn Keyboard.play(edit self, event: Event, shift: Shift, edit moved: List<Event>)
 // ## For proofs
 
 pub spec fn Transposer.holder(self, channel: Channel, note: Note) -> Note? {
-  @keyboards[channel - 1].holders[note]
+  @channels[channel - 1].holders[note]
 }
 
 // Whether each note that `moved` leaves held has a holder, and each holder is a key that `played`

@@ -12,15 +12,15 @@ spec fn agree(session: Session, start: [Bar], other_session: Session, whole: [Ba
   if session == other_session and start.size <= whole.size { start.is_prefix_of(whole) }
 }
 
-// The receiver is faithful to the score that it has seen, except that `silence` lets go of things.
-spec fn has_kept_up(receiver: Receiver, seen: [Bar]) -> Bool {
+// The receiver is faithful to the score that it has applied, but for what `silence` lets go of.
+spec fn has_kept_up(receiver: Receiver, applied: [Bar]) -> Bool {
   opaque
-  seen.size == last_seen_of(receiver)
+  applied.size == last_played_of(receiver)
     and (every channel: Channel {
-      has_chosen(panels_of(receiver).on(channel).patch, selection_in(seen, channel).patch)
+      has_chosen(panels_of(receiver).on(channel).patch, selection_in(applied, channel).patch)
     })
     and every channel: Channel, control: Control {
-      has_kept_up_with(channel, control, receiver, seen)
+      has_kept_up_with(channel, control, receiver, applied)
     }
 }
 
@@ -28,10 +28,10 @@ spec fn has_kept_up_with(
   channel: Channel,
   control: Control,
   receiver: Receiver,
-  seen: [Bar],
+  applied: [Bar],
 ) -> Bool {
   at = panels_of(receiver).on(channel).level(control)
-  played = level_in(seen, channel, control)
+  played = level_in(applied, channel, control)
   match control {
     :key(_) => at == 0 or at == played
     :pedal(_) | :bend | :pressure =>
@@ -41,14 +41,14 @@ spec fn has_kept_up_with(
 }
 
 // The receiver knows each key's last press that came too late, unless it has played a packet since.
-spec fn remembers_skips(receiver: Receiver, too_late: [Sent]) -> Bool {
+spec fn remembers_skips(receiver: Receiver, too_late: [SentPacket]) -> Bool {
   opaque
   newest = newest_of(receiver)
   (every each in too_late { not is_newer(each, newest) })
     and (every each in too_late {
       every channel: Channel, note: Note {
         if each.session() == newest.session and each.plays(channel, note) {
-          each.score.size <= max(last_seen_of(receiver), skipped_of(receiver, channel, note))
+          each.score.size <= max(last_played_of(receiver), skipped_of(receiver, channel, note))
         }
       }
     })
@@ -110,45 +110,47 @@ proof fn silence_keeps_panels_new(panels: Panels) {
   }
 }
 
-proof fn keeping_up_is_faithful(receiver: Receiver, seen: [Bar], heard: [Event]) {
-  require has_kept_up(receiver, seen), not wants_whole_state(receiver)
+proof fn keeping_up_is_faithful(receiver: Receiver, applied: [Bar], heard: [Event]) {
+  require has_kept_up(receiver, applied), not wants_whole_state(receiver)
   require panels_of(receiver).follows(Panels {}, heard)
-  claim is_faithful(heard, seen)
+  claim is_faithful(heard, applied)
 
   panels_are_true(panels_of(receiver), heard)
 }
 
-proof fn held_notes_have_keys(heard: [Event], arrived: Sent) {
+proof fn held_notes_have_keys(heard: [Event], arrived: SentPacket) {
   require has_nothing_stuck(heard, arrived.score)
   claim has_keys_down_for(heard, arrived.calls)
 }
 
-proof fn heartbeats_change_nothing(heard: [Event], seen: [Bar], whole: [Bar]) {
-  require is_faithful(heard, seen), seen.is_prefix_of(whole), score.is_quiet_after(seen.size, whole)
+proof fn heartbeats_change_nothing(heard: [Event], applied: [Bar], whole: [Bar]) {
+  require is_faithful(heard, applied),
+    applied.is_prefix_of(whole),
+    score.is_quiet_after(applied.size, whole)
   claim is_faithful(heard, whole)
 
-  if seen.size < whole.size {
-    heartbeats_change_nothing(heard, seen, whole[..whole.size - 1])
+  if applied.size < whole.size {
+    heartbeats_change_nothing(heard, applied, whole[..whole.size - 1])
   }
 }
 
 // What had been played before this packet.
-spec fn Sent.earlier(self) -> List<Bar> { @score[..@score.size - 1] }
+spec fn SentPacket.earlier(self) -> List<Bar> { @score[..@score.size - 1] }
 
-// A receiver that has kept up with `seen` takes a packet, and plays it.
+// A receiver that has kept up with `applied` takes a packet, and plays it.
 spec data Delivery {
   before: Receiver,
-  seen: List<Bar>,
-  too_late: List<Sent>,
-  arrived: Sent,
+  applied: List<Bar>,
+  too_late: List<SentPacket>,
+  arrived: SentPacket,
   now: Moment,
   after: Receiver,
   sounds: List<Event>,
 }
 
 spec fn Delivery.is_real(self) -> Bool {
-  has_kept_up(@before, @seen)
-    and agree(newest_of(@before).session, @seen, @arrived.session(), @arrived.score)
+  has_kept_up(@before, @applied)
+    and agree(newest_of(@before).session, @applied, @arrived.session(), @arrived.score)
     and remembers_skips(@before, @too_late)
     and (every each in @too_late {
       agree(each.session(), each.score, @arrived.session(), @arrived.score)
@@ -228,7 +230,7 @@ proof fn repair_is_right_about(channel: Channel, control: Control, delivery: Del
   }
 
   checkpoint = arrived.contents.header.checkpoint
-  prove has_kept_up_with(channel, control, before, delivery.seen)
+  prove has_kept_up_with(channel, control, before, delivery.applied)
   prove journal_of(arrived.contents.journals, channel)
     .sums_up(arrived.earlier(), channel, checkpoint)
   if control is :program { score.selection_has_the_levels(arrived.earlier(), channel) }
@@ -237,7 +239,7 @@ proof fn repair_is_right_about(channel: Channel, control: Control, delivery: Del
   }
 
   if arrived.session() == newest_of(before).session {
-    score.quiet_bars_change_nothing(delivery.seen, arrived.earlier(), channel, control)
+    score.quiet_bars_change_nothing(delivery.applied, arrived.earlier(), channel, control)
   }
 }
 
@@ -282,29 +284,32 @@ proof fn repaired_patch_is_right(channel: Channel, delivery: Delivery) {
   }
 
   checkpoint = arrived.contents.header.checkpoint
-  prove has_chosen(panels_of(before).on(channel).patch, selection_in(delivery.seen, channel).patch)
+  prove has_chosen(
+    panels_of(before).on(channel).patch,
+    selection_in(delivery.applied, channel).patch,
+  )
   prove journal_of(arrived.contents.journals, channel).tone.patch
     == score.patch_since(checkpoint, arrived.earlier(), channel)
   score.selection_has_the_levels(arrived.earlier(), channel)
   if arrived.session() == newest_of(before).session {
-    score.quiet_bars_keep_the_patch(delivery.seen, arrived.earlier(), channel)
+    score.quiet_bars_keep_the_patch(delivery.applied, arrived.earlier(), channel)
   }
 }
 
-proof fn idle_channels_are_untouched(receiver: Receiver, arrived: Sent) {
+proof fn idle_channels_are_untouched(receiver: Receiver, arrived: SentPacket) {
   claim every channel: Channel, control: Control {
     if carries_on(receiver, arrived)
-        and is_idle_after(last_seen_of(receiver), arrived.score, channel) {
+        and is_idle_after(last_played_of(receiver), arrived.score, channel) {
       is_untouched(channel, control, receiver, arrived)
     }
   }
 }
 
-proof fn silence_keeps_up(before: Receiver, after: Receiver, seen: [Bar]) {
-  require has_kept_up(before, seen)
+proof fn silence_keeps_up(before: Receiver, after: Receiver, applied: [Bar]) {
+  require has_kept_up(before, applied)
   claim if panels_of(after).is_silenced(panels_of(before)) and wants_whole_state(after) {
-    (if last_seen_of(after) == seen.size { has_kept_up(after, seen) })
-      and if last_seen_of(after) == 0 { has_kept_up(after, []) }
+    (if last_played_of(after) == applied.size { has_kept_up(after, applied) })
+      and if last_played_of(after) == 0 { has_kept_up(after, []) }
   }
 }
 

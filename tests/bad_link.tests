@@ -23,7 +23,7 @@ data Piano {
   pressed_at: Map<Note, Moment> = Map(),
 }
 
-fn Piano.is_down(self, pedal: Pedal) -> Bool { @pedals[Int(pedal)] >= 64 }
+fn Piano.is_engaged(self, pedal: Pedal) -> Bool { @pedals[Int(pedal)] >= 64 }
 
 fn Piano.is_at_rest(self) -> Bool {
   @ringing.is_empty() and @pedals == [0; 3] and @bend == 8192 and @pressure == 0
@@ -39,7 +39,7 @@ fn Piano.play(edit self, event: Event, now: Moment) {
     }
     :release(note) => @held.retain(each => each != note)
     :pedal(pedal, level) => {
-      if pedal == :sostenuto and @is_down(pedal) != (level >= 64) {
+      if pedal == :sostenuto and @is_engaged(pedal) != (level >= 64) {
         @caught_by_sostenuto = if level >= 64 { @held } else { Set() }
       }
 
@@ -54,15 +54,15 @@ fn Piano.play(edit self, event: Event, now: Moment) {
     }
   }
 
-  if not @is_down(:sustain) {
+  if not @is_engaged(:sustain) {
     @ringing = @ringing.intersection(@held.union(@caught_by_sostenuto))
   }
 }
 
 // A packet, and the keyboard as it was just after sending it.
-data Sent { packet: List<u8>, played: List<Event>, keyboard: Piano }
+data Snapshot { packet: List<u8>, played: List<Event>, keyboard: Piano }
 
-data Stage {
+data Rehearsal {
   out: Link,
   back: Link,
   session: u32 = 0,
@@ -71,7 +71,7 @@ data Stage {
   receiver: Receiver = Receiver(limit),
   keyboard: Piano,
   synthesizer: Piano,
-  sent: List<Sent> = [],
+  sent: List<Snapshot> = [],
   processed: Size = 0,
   arrived_at: Moment = Moment.epoch(),
   repairs: Size = 0,
@@ -80,9 +80,9 @@ data Stage {
   now: Moment = Moment.epoch(),
 }
 
-fn Stage.new(edit rng: random.Rng) -> Stage {
+fn Rehearsal.new(edit rng: random.Rng) -> Rehearsal {
   piano = Piano { channel: channels[rng.below(channels.size)] }
-  Stage {
+  Rehearsal {
     out: Link(bad, rng.next()),
     back: Link(bad, rng.next()),
     keyboard: piano,
@@ -90,7 +90,7 @@ fn Stage.new(edit rng: random.Rng) -> Stage {
   }
 }
 
-fn Stage.tick(edit self, played: [Event]) {
+fn Rehearsal.tick(edit self, played: [Event]) {
   @now += 2ms
   keeps_alive = @has_timers and @sender.needs_keep_alive(@now)
   if not played.is_empty() or @sender.needs_heartbeat() or keeps_alive {
@@ -98,7 +98,7 @@ fn Stage.tick(edit self, played: [Event]) {
     @sender.send(played, @now, edit packet)
     for event in played { @keyboard.play(event, @now) }
     @out.send(packet, @now)
-    @sent.push(Sent { packet, played, keyboard: @keyboard })
+    @sent.push(Snapshot { packet, played, keyboard: @keyboard })
   }
 
   while @out.next(@now) is some(packet) {
@@ -113,20 +113,20 @@ fn Stage.tick(edit self, played: [Event]) {
   }
 }
 
-fn Stage.check_timeout(edit self) {
+fn Rehearsal.check_timeout(edit self) {
   var sounds = List<Event>()
   @receiver.check_timeout(@now, edit sounds)
   for event in sounds { @synthesizer.play(event, @now) }
   if @now - @arrived_at > 1s { expect @synthesizer.is_at_rest() } else { expect sounds.is_empty() }
 }
 
-fn Stage.send_confirmation(edit self) {
+fn Rehearsal.send_confirmation(edit self) {
   var message = List<u8>()
   @receiver.write_confirmation(edit message)
   @back.send(message, @now)
 }
 
-fn Stage.receive(edit self, packet: [u8]) {
+fn Rehearsal.receive(edit self, packet: [u8]) {
   var sounds = List<Event>()
   outcome = @receiver.receive(packet, @now, edit sounds) catch :bad_checksum {
     expect sounds.is_empty() and not @sent.any(sent => sent.packet == packet)
@@ -168,12 +168,12 @@ fn Stage.receive(edit self, packet: [u8]) {
   if outcome == :repaired { @repairs += 1 }
 }
 
-fn Stage.expect_nothing_stuck(self, keyboard: Piano) {
+fn Rehearsal.expect_nothing_stuck(self, keyboard: Piano) {
   expect keyboard.held.has_all(@synthesizer.held)
   expect keyboard.ringing.has_all(@synthesizer.ringing)
 }
 
-fn Stage.expect_match(self, keyboard: Piano) {
+fn Rehearsal.expect_match(self, keyboard: Piano) {
   @expect_nothing_stuck(keyboard)
   expect @synthesizer.pedals == keyboard.pedals
   expect @synthesizer.bend == keyboard.bend and @synthesizer.pressure == keyboard.pressure
@@ -183,7 +183,7 @@ fn Stage.expect_match(self, keyboard: Piano) {
 
 type Mishap = keyboard_restarts | synthesizer_restarts | receiver_restarts | silenced
 
-fn Stage.suffer(edit self, mishap: Mishap) {
+fn Rehearsal.suffer(edit self, mishap: Mishap) {
   match mishap {
     :keyboard_restarts => {
       @session += 1
@@ -249,75 +249,75 @@ const bad = Conditions {
 test "nothing sticks, and the link goes quiet when the playing stops" (seed: u64) {
   has_mishaps = each(false, true)
   var rng = random.new(seed)
-  var stage = Stage(edit rng)
+  var rehearsal = Rehearsal(edit rng)
   for _ in 0..300 {
-    if has_mishaps and rng.chance(0.02) { stage.suffer(Mishap.all[rng.below(Mishap.all.size)]) }
-    stage.tick(improvise(edit rng))
+    if has_mishaps and rng.chance(0.02) { rehearsal.suffer(Mishap.all[rng.below(Mishap.all.size)]) }
+    rehearsal.tick(improvise(edit rng))
   }
 
-  stage.tick([Event(stage.keyboard.channel, :release(60))])
-  for _ in 0..1000 { stage.tick([]) }
-  expect not stage.sender.needs_heartbeat() and stage.repairs > 0
-  stage.expect_match(stage.keyboard)
+  rehearsal.tick([Event(rehearsal.keyboard.channel, :release(60))])
+  for _ in 0..1000 { rehearsal.tick([]) }
+  expect not rehearsal.sender.needs_heartbeat() and rehearsal.repairs > 0
+  rehearsal.expect_match(rehearsal.keyboard)
 }
 
 test "nothing sticks when old packets turn up after the link has gone quiet" (seed: u64) {
   var rng = random.new(seed)
-  var stage = Stage(edit rng)
+  var rehearsal = Rehearsal(edit rng)
   for _ in 0..4 {
-    for _ in 0..10 { stage.tick(improvise(edit rng)) }
+    for _ in 0..10 { rehearsal.tick(improvise(edit rng)) }
 
-    for _ in 0..200 { stage.tick([]) }
+    for _ in 0..200 { rehearsal.tick([]) }
 
-    stage.suffer(Mishap.all[rng.below(Mishap.all.size)])
+    rehearsal.suffer(Mishap.all[rng.below(Mishap.all.size)])
     for _ in 0..3 {
-      stage.out.send(stage.sent[rng.below(stage.sent.size)].packet, stage.now)
+      rehearsal.out.send(rehearsal.sent[rng.below(rehearsal.sent.size)].packet, rehearsal.now)
     }
 
-    for _ in 0..3000 { stage.tick([]) }
-    expect not stage.sender.needs_heartbeat()
-    stage.expect_match(stage.keyboard)
+    for _ in 0..3000 { rehearsal.tick([]) }
+    expect not rehearsal.sender.needs_heartbeat()
+    rehearsal.expect_match(rehearsal.keyboard)
   }
 }
 
 test "nothing sounds on through an outage, and the pedals come back after it" (seed: u64) {
   var rng = random.new(seed)
-  var stage = Stage { ..Stage(edit rng), has_timers: true }
+  var rehearsal = Rehearsal { ..Rehearsal(edit rng), has_timers: true }
   for _ in 0..2 {
     for _ in 0..30 {
-      if rng.chance(0.02) { stage.suffer(Mishap.all[rng.below(Mishap.all.size)]) }
-      stage.tick(improvise(edit rng))
+      if rng.chance(0.02) { rehearsal.suffer(Mishap.all[rng.below(Mishap.all.size)]) }
+      rehearsal.tick(improvise(edit rng))
     }
 
-    for _ in 0..rng.below(700) { stage.tick([]) }
+    for _ in 0..rng.below(700) { rehearsal.tick([]) }
 
-    stage.out.conditions = Conditions { loss: 1.0 }
-    for _ in 0..550 { stage.tick([]) }
-    expect stage.synthesizer.is_at_rest()
+    rehearsal.out.conditions = Conditions { loss: 1.0 }
+    for _ in 0..550 { rehearsal.tick([]) }
+    expect rehearsal.synthesizer.is_at_rest()
 
-    stage.out.conditions = Conditions {}
-    for _ in 0..1000 { stage.tick([]) }
-    stage.expect_match(stage.keyboard)
-    stage.out.conditions = bad
+    rehearsal.out.conditions = Conditions {}
+    for _ in 0..1000 { rehearsal.tick([]) }
+    rehearsal.expect_match(rehearsal.keyboard)
+    rehearsal.out.conditions = bad
   }
 }
 
 test "with both limits, a radio that stalls starts no note late, and sticks none" (seed: u64) {
   delay_limit = each(limit / 2, limit * 2)
   var rng = random.new(seed)
-  var stage = Stage {
-    ..Stage(edit rng),
+  var rehearsal = Rehearsal {
+    ..Rehearsal(edit rng),
     delay_limit,
     receiver: Receiver(limit, delay_limit: delay_limit),
   }
 
   for tick in 0..300 {
     // Every 200 ms, it holds all that it's given for 100 ms.
-    stage.out.conditions.delay = max(50 - tick % 100, 1) * 2ms
-    if rng.chance(0.02) { stage.suffer(Mishap.all[rng.below(Mishap.all.size)]) }
-    stage.tick(improvise(edit rng))
+    rehearsal.out.conditions.delay = max(50 - tick % 100, 1) * 2ms
+    if rng.chance(0.02) { rehearsal.suffer(Mishap.all[rng.below(Mishap.all.size)]) }
+    rehearsal.tick(improvise(edit rng))
   }
 
-  for _ in 0..1000 { stage.tick([]) }
-  stage.expect_match(stage.keyboard)
+  for _ in 0..1000 { rehearsal.tick([]) }
+  rehearsal.expect_match(rehearsal.keyboard)
 }

@@ -66,7 +66,7 @@ test "one pedal doesn't catch the notes that the other let go of in the gap" {
   expect rig.deliver([]) == [:pedal(first, 0), :pedal(second, 127)]
 }
 
-test "a pedal that wasn't down isn't journaled as lifted" {
+test "a pedal that wasn't engaged isn't journaled as lifted" {
   var rig = Rig {}
   rig.lose([:pedal(:sustain, 63), :pedal(:sustain, 0)])
   expect rig.journal_size() == 1

@@ -7,11 +7,12 @@ import ./rig { Rig, on }
 
 const limit = 30ms
 
-data Sent { played: List<Action>, at: Moment }
+// What one packet plays on a channel, and when it was sent.
+data Batch { played: List<Action>, at: Moment }
 
 // Each channel has a model of its own, which never learns what's played on another.
 data Model {
-  sent: List<Sent> = [],
+  sent: List<Batch> = [],
   processed: Size = 0,
   // Everything that the synthesizer has been told.
   heard: List<Action> = [],
@@ -67,7 +68,7 @@ fn Model.play(edit self, event: Action, is_late: Bool) -> List<Action> {
   copy @heard[start..]
 }
 
-fn Model.correct(edit self, lost: [Sent], own: [Action], reported_at: Moment, now: Moment) {
+fn Model.correct(edit self, lost: [Batch], own: [Action], reported_at: Moment, now: Moment) {
   missed = lost.flat_map(sent => sent.played)
   var notes = missed.filter_map(key_of).sorted()
   notes.dedup()
@@ -175,7 +176,7 @@ fn Models.send(edit self, played: [Event], at: Moment) {
   @sent.push((played, at))
   for channel, edit model in @channels {
     own = played.filter(event => event.channel == channel)
-    model.sent.push(Sent { played: own.map(event => event.action), at })
+    model.sent.push(Batch { played: own.map(event => event.action), at })
   }
 }
 
