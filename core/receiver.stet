@@ -2,13 +2,14 @@
 
 import ./bitmap { Bitmap }
 import ./confirmation { Confirmation }
-import ./events { Action, Bend, Channel, Event, Knob, Level, Note, Pedal, Program, channel_count }
+import ./events { Action, Bend, Channel, Event, Knob, Level, Note, Pedal, Program }
 import ./frame { Damaged }
 import ./journal { Journal }
 import ./journals { Journals, journal_of }
 import ./packet { Contents, Header, Packet, Sequence, Session }
 import ./panel { Panel, starts_no_note }
 import ./panels { Panels, tells_all }
+import ./progress { Progress }
 import ./repair { Gap, may_give }
 import ./score {
   Control, Selection, last_action, level_after, notes_come_last, rest_of, selection_after,
@@ -28,28 +29,18 @@ pub type Outcome =
   // sounds only end whatever was held. Its next confirmation asks the sender for the rest.
   | needs_whole_state
 
-// A packet's number for each key of each channel.
-type Skips = [[Sequence; 128]; channel_count]
-
-const no_skips: Skips = [[0; 128]; channel_count]
-
 pub type Receiver {
   lateness_limit: Duration,
   timeout: Duration,
   delay_limit: Duration?,
-  // These three say which is the newest packet that has arrived, and when it did.
-  session: Session = 0,
-  last_arrived: Sequence = 0,
+  // The latest session that it has heard, and when that session's newest packet arrived.
+  progress: Progress = Progress { session: 0 },
   arrived_at: Moment = Moment.epoch(),
-  // The last packet of that session that was played, or 0.
-  last_played: Sequence = 0,
   needs_whole_state: Bool = false,
-  // For each key, the last packet of that session that played it, and was both dropped and past the
-  // delay limit. The whole state will report that press, and it mustn't be taken for a missed one.
-  skipped_in: Skips = no_skips,
   panels: Panels = Panels {},
 }
-  claim @last_played == @last_arrived or @last_played < @last_arrived and @needs_whole_state
+  claim @progress.last_played == @progress.last_arrived
+    or @progress.last_played < @progress.last_arrived and @needs_whole_state
   // Other claims read the limits from here, so they have to stay as the caller gave them.
   claim every method {
     @lateness_limit == old @lateness_limit
@@ -149,51 +140,76 @@ pub fn Receiver.receive(edit self, message: [u8], now: Moment, edit sounds: List
   prove @panels.follows(old @panels, sounds)
   arrived = packet.read(message)
   header = arrived.header
-  if header.session < @session { return :earlier_session }
-  is_new_session = header.session > @session
-  if not is_new_session and header.sequence <= @last_arrived { return :stale }
+  outcome = @outcome_for(header)
+  if outcome is :stale | :earlier_session { return outcome }
 
-  last_played = if is_new_session { 0 } else { @last_played }
+  // A journal that's malformed has to be found before anything changes.
+  missed = if outcome == :repaired { some(arrived.journals()) } else { none }
+  if header.session > @progress.session { @start_session(header.session, edit sounds) }
+  if missed is some(changes) { @repair(arrived, changes, now, edit sounds) }
+
   is_late = @delay_limit is some(limit) and now - header.sent_at > limit
-  if header.checkpoint > (if @needs_whole_state { 0 } else { last_played }) {
-    // Anything may have been let go in the packets that the journal no longer covers.
-    if is_new_session { @end_session(edit sounds) } else { @panels.silence(edit sounds) }
-    if is_late { skip_keys(arrived, edit @skipped_in) }
-    @session = header.session
-    @last_arrived = header.sequence
-    @arrived_at = now
-    @last_played = last_played
-    @needs_whole_state = true
-    return :needs_whole_state
-  }
-
-  is_next = header.sequence == last_played + 1 and not @needs_whole_state
-  if is_next {
-    if is_new_session { @end_session(edit sounds) }
+  if outcome == :needs_whole_state {
+    @drop_events(arrived, is_late, edit sounds)
   } else {
-    // A journal that's malformed has to be found before anything changes.
-    changes = arrived.journals()
-    if is_new_session { @end_session(edit sounds) }
-    @repair(arrived, changes, last_played, now, edit sounds)
+    play_events(edit @panels, arrived, is_late, edit sounds)
   }
 
-  play_events(edit @panels, arrived, is_late, edit sounds)
-  @session = header.session
-  @last_arrived = header.sequence
+  @note_arrival(header, now, was_played: outcome != :needs_whole_state)
+  outcome
+}
+
+// Decides what becomes of a packet.
+fn Receiver.outcome_for(self, header: Header) -> Outcome {
+  claim result == outcome_of(self, header)
+
+  if header.session < @progress.session { return :earlier_session }
+  is_new_session = header.session > @progress.session
+  if not is_new_session and header.sequence <= @progress.last_arrived { return :stale }
+
+  // The journal has to cover everything after this packet.
+  up_to_date_at = if is_new_session or @needs_whole_state { 0 } else { @progress.last_played }
+  if header.checkpoint > up_to_date_at { return :needs_whole_state }
+  if header.sequence == up_to_date_at + 1 and not @needs_whole_state {
+    :in_order
+  } else {
+    :repaired
+  }
+}
+
+fn Receiver.start_session(edit self, session: Session, edit sounds: List<Event>) {
+  @panels.silence(edit sounds)
+  @progress = Progress { session }
+}
+
+// Anything may have been let go in the packets that the journal no longer covers.
+inline fn Receiver.drop_events(
+  edit self,
+  arrived: Packet,
+  is_late: Bool,
+  edit sounds: List<Event>,
+) {
+  @panels.silence(edit sounds)
+  if is_late { @progress.skipped.add(arrived) }
+}
+
+inline fn Receiver.note_arrival(edit self, header: Header, now: Moment, was_played: Bool) {
+  proved require header.sequence > @progress.last_arrived
+
+  @progress.last_arrived = header.sequence
+  if was_played { @progress.last_played = header.sequence }
   @arrived_at = now
-  @last_played = header.sequence
-  @needs_whole_state = false
-  if is_next { :in_order } else { :repaired }
+  @needs_whole_state = not was_played
 }
 
 fn Receiver.repair(
   edit self,
   arrived: Packet,
   changes: Journals,
-  last_played: Sequence,
   now: Moment,
   edit sounds: List<Event>,
 ) {
+  proved require arrived.header.session == @progress.session
   claim self == Receiver { ..old self, panels: @panels }
   claim every sent: Contents, channel: Channel {
     if arrived.has(sent) and changes.say_same_as(sent.journals) {
@@ -201,7 +217,7 @@ fn Receiver.repair(
         (old @panels).on(channel),
         sent,
         channel,
-        gap_on(old self, channel, arrived.header, last_played, now),
+        gap_on(old self, channel, arrived.header, now),
         @panels.on(channel),
       )
     }
@@ -212,7 +228,7 @@ fn Receiver.repair(
       or may_give(
         sound,
         changes.of(sound.channel),
-        gap_on(old self, sound.channel, arrived.header, last_played, now),
+        gap_on(old self, sound.channel, arrived.header, now),
       )
   }
 
@@ -231,7 +247,7 @@ fn Receiver.repair(
           (old @panels).on(done),
           sent,
           done,
-          gap_on(old self, done, arrived.header, last_played, now),
+          gap_on(old self, done, arrived.header, now),
           @panels.on(done),
         )
       }
@@ -241,7 +257,7 @@ fn Receiver.repair(
     invariant tells_all(old @panels, old sounds, @panels, sounds)
 
     channel = u8(i + 1)
-    @repair_channel(channel, arrived, changes.on(channel), last_played, now, edit sounds)
+    @repair_channel(channel, arrived, changes.on(channel), now, edit sounds)
   }
 }
 
@@ -250,11 +266,11 @@ fn Receiver.repair_channel(
   channel: Channel,
   arrived: Packet,
   journal: Journal,
-  last_played: Sequence,
   now: Moment,
   edit sounds: List<Event>,
 ) {
-  spec plain = gap_on(old self, channel, arrived.header, last_played, now)
+  proved require arrived.header.session == @progress.session
+  spec plain = gap_on(old self, channel, arrived.header, now)
   claim self == Receiver { ..old self, panels: @panels }
   claim every other: Channel {
     other == channel or @panels.on(other) == (old @panels).on(other)
@@ -278,9 +294,9 @@ fn Receiver.repair_channel(
   }
 
   gap = Gap {
-    last_played,
+    last_played: @progress.last_played,
     superseded: arrived.keys(channel),
-    skipped_in: @skipped_in[channel - 1],
+    skipped_in: @progress.skipped.on(channel),
     sent_at: arrived.header.sent_at,
     // A packet can't arrive before it's sent, so a slow clock here mustn't make notes younger.
     now: max(now, arrived.header.sent_at),
@@ -288,42 +304,6 @@ fn Receiver.repair_channel(
   }
 
   repair.repair(edit @panels.on(channel), channel, journal, gap, edit sounds)
-}
-
-fn Receiver.end_session(edit self, edit sounds: List<Event>) {
-  @panels.silence(edit sounds)
-  @skipped_in = no_skips
-}
-
-fn skip_keys(arrived: Packet, edit skipped_in: Skips) {
-  claim every sent: Contents, channel: Channel, note: Note {
-    if arrived.has(sent) {
-      skipped_in[channel - 1][note]
-        == if last_action(sent.played, channel, :key(note)) is none {
-          (old skipped_in)[channel - 1][note]
-        } else {
-          arrived.header.sequence
-        }
-    }
-  }
-
-  for i in 0..arrived.event_count() {
-    invariant every sent: Contents, channel: Channel, note: Note {
-      if arrived.has(sent) {
-        skipped_in[channel - 1][note]
-          == if last_action(sent.played[..i], channel, :key(note)) is none {
-            (old skipped_in)[channel - 1][note]
-          } else {
-            arrived.header.sequence
-          }
-      }
-    }
-
-    event = arrived.event(i)
-    if event.action is :press(note, _) | :release(note) {
-      skipped_in[event.channel - 1][note] = arrived.header.sequence
-    }
-  }
 }
 
 fn play_events(edit panels: Panels, arrived: Packet, is_late: Bool, edit sounds: List<Event>) {
@@ -364,8 +344,8 @@ fn play_events(edit panels: Panels, arrived: Packet, is_late: Bool, edit sounds:
 pub fn Receiver.write_confirmation(self, edit out: List<u8>) {
   claim out == confirmation_of(self).bytes()
 
-  sequence = if @needs_whole_state { 0 } else { @last_arrived }
-  Confirmation { session: @session, sequence }.write(edit out)
+  sequence = if @needs_whole_state { 0 } else { @progress.last_arrived }
+  Confirmation { session: @progress.session, sequence }.write(edit out)
 }
 
 // Replaces what's in `sounds` with the events that release every key, lift every pedal, center the
@@ -405,7 +385,8 @@ pub fn Receiver.check_timeout(edit self, now: Moment, edit sounds: List<Event>) 
 
 // Whether this packet, or one that was sent after it, has arrived.
 spec fn Receiver.has_passed(self, header: Header) -> Bool {
-  header.session < @session or header.session == @session and header.sequence <= @last_arrived
+  header.session < @progress.session
+    or header.session == @progress.session and header.sequence <= @progress.last_arrived
 }
 
 // ## For proofs
@@ -416,17 +397,17 @@ pub spec fn limit_of(receiver: Receiver) -> Duration { receiver.lateness_limit }
 pub spec fn delay_limit_of(receiver: Receiver) -> Duration? { receiver.delay_limit }
 pub spec fn timeout_of(receiver: Receiver) -> Duration { receiver.timeout }
 pub spec fn arrival_of(receiver: Receiver) -> Moment { receiver.arrived_at }
-pub spec fn last_played_of(receiver: Receiver) -> Sequence { receiver.last_played }
+pub spec fn last_played_of(receiver: Receiver) -> Sequence { receiver.progress.last_played }
 
 pub spec fn skipped_of(receiver: Receiver, channel: Channel, note: Note) -> Sequence {
-  receiver.skipped_in[channel - 1][note]
+  receiver.progress.skipped.on(channel)[note]
 }
 
 pub spec fn wants_whole_state(receiver: Receiver) -> Bool { receiver.needs_whole_state }
 
 // The newest packet that has arrived.
 pub spec fn newest_of(receiver: Receiver) -> Confirmation {
-  Confirmation { session: receiver.session, sequence: receiver.last_arrived }
+  Confirmation { session: receiver.progress.session, sequence: receiver.progress.last_arrived }
 }
 
 pub spec fn confirmation_of(receiver: Receiver) -> Confirmation {
@@ -434,14 +415,14 @@ pub spec fn confirmation_of(receiver: Receiver) -> Confirmation {
   if receiver.needs_whole_state { Confirmation { ..newest, sequence: 0 } } else { newest }
 }
 
-// The last packet of this one's session that was played, or 0.
-pub spec fn last_played_by(receiver: Receiver, header: Header) -> Sequence {
-  if header.session == receiver.session { receiver.last_played } else { 0 }
+// What the receiver knows of this packet's session.
+spec fn progress_in(receiver: Receiver, header: Header) -> Progress {
+  session = header.session
+  if session == receiver.progress.session { receiver.progress } else { Progress { session } }
 }
 
-// The last dropped packet of this one's session that played each key, and was past the delay limit.
-spec fn skipped_before(receiver: Receiver, header: Header) -> Skips {
-  if header.session == receiver.session { receiver.skipped_in } else { no_skips }
+pub spec fn last_played_by(receiver: Receiver, header: Header) -> Sequence {
+  progress_in(receiver, header).last_played
 }
 
 spec fn arrives_late(receiver: Receiver, header: Header, now: Moment) -> Bool {
@@ -450,7 +431,7 @@ spec fn arrives_late(receiver: Receiver, header: Header, now: Moment) -> Bool {
 
 pub spec fn outcome_of(receiver: Receiver, header: Header) -> Outcome {
   last_played = last_played_by(receiver, header)
-  if header.session < receiver.session { return :earlier_session }
+  if header.session < receiver.progress.session { return :earlier_session }
   if receiver.has_passed(header) { return :stale }
   if receiver.needs_whole_state {
     return if header.checkpoint == 0 { :repaired } else { :needs_whole_state }
@@ -469,15 +450,13 @@ pub spec fn has_played(
   sounds: [Event],
 ) -> Bool {
   is_late = arrives_late(before, sent.header, now)
+  known = progress_in(before, sent.header)
+  sequence = sent.header.sequence
   after == Receiver {
-    lateness_limit: before.lateness_limit,
-    timeout: before.timeout,
-    delay_limit: before.delay_limit,
-    session: sent.header.session,
-    last_arrived: sent.header.sequence,
+    ..before,
+    progress: Progress { ..known, last_arrived: sequence, last_played: sequence },
     arrived_at: now,
-    last_played: sent.header.sequence,
-    skipped_in: skipped_before(before, sent.header),
+    needs_whole_state: false,
     panels: after.panels,
   }
     and (every channel: Channel, control: Control {
@@ -498,8 +477,8 @@ pub spec fn has_played(
         journal = journal_of(sent.journals, sound.channel)
         strike = journal.strikes[note]
         journal.pressed.has(note)
-          and strike.packet > last_played_by(before, sent.header)
-          and strike.packet > skipped_before(before, sent.header)[sound.channel - 1][note]
+          and strike.packet > known.last_played
+          and strike.packet > known.skipped.on(sound.channel)[note]
           and strike.velocity == velocity
           and strike.at <= sent.header.sent_at
           and now - strike.at <= before.lateness_limit
@@ -516,29 +495,21 @@ pub spec fn has_dropped(
   sounds: [Event],
 ) -> Bool {
   header = sent.header
+  known = progress_in(before, header)
+  skipped = after.progress.skipped
   after == Receiver {
-    lateness_limit: before.lateness_limit,
-    timeout: before.timeout,
-    delay_limit: before.delay_limit,
-    session: header.session,
-    last_arrived: header.sequence,
+    ..before,
+    progress: Progress { ..known, last_arrived: header.sequence, skipped },
     arrived_at: now,
-    last_played: last_played_by(before, header),
     needs_whole_state: true,
-    skipped_in: after.skipped_in,
     panels: after.panels,
   }
     and after.panels.is_silenced(before.panels)
     and starts_no_note([], sounds)
-    and every channel: Channel, note: Note {
-      is_skipped = arrives_late(before, header, now)
-        and last_action(sent.played, channel, :key(note)) is not none
-      after.skipped_in[channel - 1][note]
-        == if is_skipped {
-          header.sequence
-        } else {
-          skipped_before(before, header)[channel - 1][note]
-        }
+    and if arrives_late(before, header, now) {
+      skipped.adds(sent.played, header.sequence, known.skipped)
+    } else {
+      skipped == known.skipped
     }
 }
 
@@ -569,17 +540,12 @@ pub spec fn level_after_own(
 }
 
 // A channel's gap, as it bears on the keys that the packet's own events leave alone.
-spec fn gap_on(
-  receiver: Receiver,
-  channel: Channel,
-  header: Header,
-  last_played: Sequence,
-  now: Moment,
-) -> Gap {
+spec fn gap_on(receiver: Receiver, channel: Channel, header: Header, now: Moment) -> Gap {
+  known = progress_in(receiver, header)
   Gap {
-    last_played,
+    last_played: known.last_played,
     superseded: Bitmap(),
-    skipped_in: receiver.skipped_in[channel - 1],
+    skipped_in: known.skipped.on(channel),
     sent_at: header.sent_at,
     now: max(now, header.sent_at),
     lateness_limit: receiver.lateness_limit,
@@ -612,25 +578,16 @@ pub spec fn caught_up(
   channel: Channel,
   control: Control,
 ) -> Int? {
-  is_silenced = sent.header.session > receiver.session and rest_of(control) is not none
+  is_silenced = sent.header.session > receiver.progress.session and rest_of(control) is not none
   before = if is_silenced { rest_of(control) } else { receiver.panels.on(channel).level(control) }
   if outcome_of(receiver, sent.header) == :in_order { return before }
-
-  gap = Gap {
-    last_played: last_played_by(receiver, sent.header),
-    superseded: Bitmap(),
-    skipped_in: skipped_before(receiver, sent.header)[channel - 1],
-    sent_at: sent.header.sent_at,
-    now: max(now, sent.header.sent_at),
-    lateness_limit: receiver.lateness_limit,
-  }
 
   repair.level_after_repair(
     control,
     before,
     receiver.panels.on(channel).patch,
     journal_of(sent.journals, channel),
-    gap,
+    gap_on(receiver, channel, sent.header, now),
   )
 }
 
