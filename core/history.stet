@@ -1,5 +1,11 @@
-// The sender's journal of one channel, and what it takes to trim it or start it over: the packet in
-// which each control last changed.
+// The last change to each of a channel's keys and controls, and the packet that it was in. The
+// journal shows those after the checkpoint, and is kept up to date so that `send` needn't build it.
+//
+// No value is forgotten when it's confirmed, since the whole state may be asked for. The pedals and
+// the tone are small, so they have records here, which the journal copies. The strikes and the
+// knobs' levels are kept only in the journal's own tables, for speed: a second copy would be 3 KB
+// more for each channel to set up, and to copy back for the whole state. So `trim` only takes them
+// out of the journal's bitmaps, and its claim shows that their entries are left as they were.
 
 import ./bitmap { Bitmap, Member }
 import ./events { Action, Bend, Channel, Event, Knob, Level, Note, Pedal, center, is_engaged }
@@ -10,10 +16,13 @@ import ./score { Bar, Change, Control, Selection }
 import ./tone { Tone }
 
 pub type History {
+  // Its tables have the strike of every held key and the level of every knob that has been turned,
+  // whether or not they're confirmed.
   pub readonly journal: Journal = Journal {},
   // The journal has the changes that came after this packet.
   pub readonly checkpoint: Sequence = 0,
   pub readonly held: Bitmap = Bitmap(),
+  // These are 0 for one that has never changed.
   pub readonly key_changed_in: [Sequence; 128] = [0; 128],
   pub readonly knob_changed_in: [Sequence; 128] = [0; 128],
   pub readonly pedals: [PedalHistory; 3] = [PedalHistory {}; 3],
@@ -278,7 +287,7 @@ pub fn History.trim(edit self, confirmed: Sequence) {
   @journal.tone = @tone.changes_after(confirmed)
 }
 
-// Puts back everything that has been trimmed.
+// Puts back everything that has been trimmed. The strikes and the knobs' levels never left.
 pub fn History.rewind(edit self) {
   claim @checkpoint == 0
   claim @knows_same_as(old self)

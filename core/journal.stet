@@ -12,7 +12,10 @@
 //   bits 3, 4 and 5, for the sustain, sostenuto and soft pedals:
 //            1 byte         level, plus 128 if the pedal has been lifted
 //            varint         if it has, how many packets ago it last was
+//   bit 6  always 0, or the journal is malformed
 //   bit 7  the bend, the pressure and the patch (tone.stet)
+//
+// Bit 6 is simply spare. Moving the tone down to it would break the link with ends already in use.
 
 import cursor { Cursor }
 import leb128
@@ -31,13 +34,15 @@ pub data Strike { velocity: Velocity = 1, packet: Sequence = 0, at: Moment = Mom
 // pedal was holding.
 pub data PedalMove { level: Level, lifted_in: Sequence? }
 
+// The bitmaps say which entries of the two tables are part of the journal. The others are never
+// written or read as part of it, but a sender's History keeps confirmed values there.
 pub data Journal {
   released: Bitmap = Bitmap(),
   pressed: Bitmap = Bitmap(),
-  // Only those of the pressed keys mean anything.
+  // One for each key in `pressed`.
   strikes: [Strike; 128] = [Strike {}; 128],
   turned: Bitmap = Bitmap(),
-  // Only those of the turned knobs mean anything.
+  // One for each knob in `turned`.
   knobs: [Level; 128] = [0; 128],
   pedals: [PedalMove?; 3] = [none; 3],
   tone: Tone = Tone {},
@@ -102,7 +107,7 @@ pub spec fn Journal.fits(self, header: Header) -> Bool {
   }) and every i in 0..3 { move_fits(@pedals[i], header) }
 }
 
-// Whether they're equal in every part that means anything.
+// Whether they're equal, but for the entries that their bitmaps leave out.
 pub spec fn Journal.says_same_as(self, other: Journal) -> Bool {
   @released == other.released
     and @pressed == other.pressed

@@ -56,6 +56,8 @@ spec fn bytes_from(channel: Int, journals: [Journal], header: Header) -> List<u8
   if changes.is_empty() { later } else { [u8(channel)] + changes.bytes(header) + later }
 }
 
+// It only uses each history's journal. It takes the histories for speed, since a list of their
+// journals would copy 3 KB a channel for every packet, which nearly doubles a packet's time.
 pub inline fn write(histories: [History], header: Header, edit out: List<u8>) {
   spec journals = histories.map(each => each.journal)
   proved require 1 <= histories.size <= channel_count and fit(journals, header)

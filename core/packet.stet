@@ -81,6 +81,7 @@ pub spec fn Packet.has(self, written: Contents) -> Bool {
     and @journal_bytes == journals.bytes(written.journals, @header)
 }
 
+// It takes whole histories so that their journals aren't copied (see `journals.write`).
 pub inline fn write(header: Header, played: [Event], histories: [History], edit out: List<u8>) {
   spec changes = histories.map(each => each.journal)
   proved require 1 <= histories.size <= channel_count and journals.fit(changes, header)
