@@ -116,6 +116,38 @@ pub spec fn is_steady(calls: [Given], channel: Channel, shift: Shift) -> Bool {
   }
 }
 
+// A note's holder is a key that's still down, and that landed on it.
+pub proof fn holder_is_down(calls: [Given], channel: Channel, note: Note) {
+  claim if holder_in(calls, channel, note) is some(key) { note_under(calls, channel, key) == note }
+
+  if calls.last() is some(last) {
+    earlier = calls[..calls.size - 1]
+    holder_is_down(earlier, channel, note)
+    before = holder_in(earlier, channel, note)
+    holder_stays_down(last.played, channel, note, last.shifts[channel - 1], before)
+  }
+}
+
+proof fn holder_stays_down(
+  played: [Event],
+  channel: Channel,
+  note: Note,
+  shift: Shift,
+  before: Note?,
+) {
+  claim if holder_after(played, channel, note, shift, before) is some(key) {
+    if last_stroke(played, channel, key, shift) is some(action) {
+      action is :press(_, _) and note == key + shift
+    } else {
+      before == key
+    }
+  }
+
+  if played.size > 0 {
+    holder_stays_down(played[..played.size - 1], channel, note, shift, before)
+  }
+}
+
 pub proof fn unshifted_keys_hold_their_own(
   played: [Event],
   channel: Channel,

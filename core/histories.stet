@@ -1,12 +1,12 @@
 // The sender's history of every channel, with one checkpoint for them all.
 
 import ./bitmap { Bitmap }
-import ./events { Channel, Event, channel_count }
+import ./events { Channel, Event, Note, channel_count }
 import ./history { History }
 import ./journal { Journal }
 import ./journals { journal_of }
 import ./packet { Header, Sequence }
-import ./score { Bar, Control }
+import ./score { Bar }
 
 pub type Histories {
   pub readonly checkpoint: Sequence = 0,
@@ -49,6 +49,13 @@ pub proof fn knows_what_is_down(histories: Histories, played: [Bar]) {
     histories.on(channel).has_any_down() == not score.is_at_rest(played, channel)
   } by {
     history.knows_what_is_down(histories.on(channel), played, channel)
+  }
+}
+
+pub proof fn knows_what_is_held(histories: Histories, played: [Bar]) {
+  require histories.remembers(played)
+  claim every channel: Channel, note: Note {
+    histories.held(channel).has(note) == (score.level_in(played, channel, :key(note)) == 127)
   }
 }
 

@@ -1,17 +1,16 @@
 // The keyboard's end of the link.
 
 import ./confirmation { Confirmation }
-import ./events { Channel, Event, Note, channel_count }
+import ./events { Channel, Event }
 import ./frame { Damaged }
 import ./given {
-  Given, Shifts, accounts_for, all_shifted, cuts_no_note, holder_in, is_steady, note_under, only_on,
-  without_releases,
+  Given, accounts_for, all_shifted, cuts_no_note, is_steady, only_on, without_releases,
 }
 import ./histories { Histories }
 import ./journals { journal_of }
 import ./packet { Contents, Header, Sequence, Session }
 import ./score { Bar, is_at_rest, is_quiet_after }
-import ./transposer { Shift, Transposer }
+import ./transposer { Shift, Transposer, knows_holders, shifts_in }
 
 const keep_alive_interval = 100ms
 
@@ -39,7 +38,7 @@ pub type Sender {
   claim if @bars.last() is some(last) { last.at == @last_sent_at }
   claim @last_with_events <= min(@last_sent, @news_after + 1)
     and is_quiet_after(@last_with_events, @bars)
-  claim knows_its_keys(@transposer, @history, @calls)
+  claim knows_holders(@transposer, @calls, @bars)
 
 // A confirmation named a packet that this sender hasn't sent. Its session was probably used before.
 pub data NeverSent { sequence: Sequence }
@@ -71,7 +70,7 @@ pub fn Sender.new(session: Session) -> Sender {
 
 // How many semitones `send` adds to the channel's keys. It's 0 in a new sender.
 pub fn Sender.shift(self, channel: Channel) -> Shift {
-  claim result == shifts_of(self)[channel - 1]
+  claim result == shifts_in(@transposer)[channel - 1]
 
   if @transposer is some(moving) { moving.shifts[channel - 1] } else { 0 }
 }
@@ -86,6 +85,7 @@ pub fn Sender.set_shift(edit self, channel: Channel, shift: Shift) {
 
   claim identical(self, Sender { ..old self, transposer: @transposer })
 
+  proof histories.knows_what_is_held(@history, @bars)
   if @transposer is none { @transposer = Transposer(@history) }
   if edit @transposer is some(moving) { moving.shifts[channel - 1] = shift }
 }
@@ -99,7 +99,7 @@ pub fn Sender.send(edit self, played: [Event], now: Moment, edit out: List<u8>) 
 
   // All but the releases are shifted as asked, in order. So are those, on any channel with no key
   // down from another shift.
-  spec plain = all_shifted(played, shifts_of(old self))
+  spec plain = all_shifted(played, shifts_in(old @transposer))
   claim without_releases(last_events_of(self)) == without_releases(plain)
   claim every channel: Channel {
     if is_steady(old @calls, channel, (old self).shift(channel)) {
@@ -113,10 +113,10 @@ pub fn Sender.send(edit self, played: [Event], now: Moment, edit out: List<u8>) 
 
   // Until a shift is set, the events are sent just as they're given.
   claim if old @transposer is none { @transposer is none and last_events_of(self) == played }
-  claim shifts_of(self) == shifts_of(old self)
+  claim shifts_in(@transposer) == shifts_in(old @transposer)
 
   // No note is left held once its key has been let go, whatever the shifts were.
-  claim @calls == old @calls + [Given { played, shifts: shifts_of(self) }]
+  claim @calls == old @calls + [Given { played, shifts: shifts_in(@transposer) }]
   claim accounts_for(@calls, @bars)
 
   // Nor is a note ended while a key holds it.
@@ -148,7 +148,7 @@ pub fn Sender.send(edit self, played: [Event], now: Moment, edit out: List<u8>) 
   // Every change in the journal was in an earlier packet, which is why writing it can't panic.
   proof histories.journals_fit(@history, @bars, header)
   packet.write(header, shifted, @history.channels, edit out)
-  @calls = proof_only(@calls + [Given { played, shifts: shifts_of(before) }])
+  @calls = proof_only(@calls + [Given { played, shifts: shifts_in(before.transposer) }])
   @bars = proof_only(@bars + [Bar { played: shifted, at: now }])
   @history.record(shifted, header)
   if not shifted.is_empty() {
@@ -156,9 +156,12 @@ pub fn Sender.send(edit self, played: [Event], now: Moment, edit out: List<u8>) 
     @news_after = @last_sent - 1
   }
 
-  proof keys_stay_known(before, played, shifted, header, @transposer, @history)
-  proof known_keys_account_for_notes(@transposer, @history, @calls, @bars)
-  proof steady_keys_are_known(before)
+  spec sent = Bar { played: shifted, at: now }
+  proof transposer.holders_stay_known(
+    before.transposer, before.calls, before.bars, played, sent, @transposer,
+  )
+  proof transposer.holders_account_for_notes(@transposer, @calls, @bars)
+  proof transposer.holders_account_for_notes(before.transposer, before.calls, before.bars)
 }
 
 fn run_out_of_numbers() -> never { panic("a session has at most 2^56 packets") }
@@ -273,25 +276,6 @@ pub spec fn score_of(sender: Sender) -> List<Bar> { sender.bars }
 
 pub spec fn calls_of(sender: Sender) -> List<Given> { sender.calls }
 
-pub spec fn shifts_of(sender: Sender) -> Shifts {
-  if sender.transposer is some(moving) { moving.shifts } else { [0; channel_count] }
-}
-
-// Whether the held notes are just those that a key holds, and any transposer knows which key.
-spec fn knows_its_keys(transposer: Transposer?, history: Histories, calls: [Given]) -> Bool {
-  opaque
-  every channel: Channel, note: Note {
-    holder = if transposer is some(moving) { moving.holder(channel, note) } else { some(note) }
-    if history.held(channel).has(note) {
-      holder is some(key)
-        and note_under(calls, channel, key) == note
-        and holder_in(calls, channel, note) == key
-    } else {
-      (transposer is none or holder is none) and holder_in(calls, channel, note) is none
-    }
-  }
-}
-
 pub spec fn last_events_of(sender: Sender) -> List<Event> {
   if sender.bars.last() is some(bar) { bar.played } else { [] }
 }
@@ -307,83 +291,4 @@ pub spec fn next_packet(sender: Sender, played: List<Event>, now: Moment) -> Con
   }
 
   Contents { header, played, journals: sender.history.journals() }
-}
-
-// The history and the transposer see the same notes start and end, so they go on agreeing.
-proof fn keys_stay_known(
-  before: Sender,
-  played: [Event],
-  shifted: [Event],
-  header: Header,
-  transposer: Transposer?,
-  history: Histories,
-) {
-  require every channel: Channel {
-    history.on(channel).adds(shifted, channel, header, before.history.on(channel))
-  }
-
-  require if before.transposer is some(earlier) {
-    transposer is some(later)
-      and later.follows(earlier, played, shifted)
-      and later.keeps_holders(earlier, played)
-  } else {
-    transposer is none and shifted == played
-  }
-
-  claim knows_its_keys(
-    transposer,
-    history,
-    before.calls + [Given { played, shifts: shifts_of(before) }],
-  )
-
-  prove every channel: Channel, note: Note {
-    history.held(channel).has(note)
-      == if score.last_action(shifted, channel, :key(note)) is some(action) {
-        action is :press(_, _)
-      } else {
-        before.history.held(channel).has(note)
-      }
-  } by {
-    prove history.held(channel).has(note)
-      == (history.on(channel).last_change(:key(note))?.action is some(:press(_, _)))
-    prove before.history.held(channel).has(note)
-      == (before.history.on(channel).last_change(:key(note))?.action is some(:press(_, _)))
-  }
-
-  if transposer is none {
-    prove every channel: Channel, note: Note {
-      given.holder_after(played, channel, note, 0, holder_in(before.calls, channel, note))
-        == if history.held(channel).has(note) { some(note) } else { none }
-    } by {
-      given.unshifted_keys_hold_their_own(
-        played,
-        channel,
-        note,
-        holder_in(before.calls, channel, note),
-      )
-    }
-  }
-}
-
-proof fn known_keys_account_for_notes(
-  transposer: Transposer?,
-  history: Histories,
-  calls: [Given],
-  bars: [Bar],
-) {
-  require knows_its_keys(transposer, history, calls), history.remembers(bars)
-  claim accounts_for(calls, bars) and cuts_no_note(calls, bars)
-
-  prove every channel: Channel, note: Note {
-    (score.level_in(bars, channel, :key(note)) == 127) == history.held(channel).has(note)
-  }
-}
-
-proof fn steady_keys_are_known(sender: Sender) {
-  claim every channel: Channel {
-    if sender.transposer is some(moving)
-        and is_steady(sender.calls, channel, sender.shift(channel)) {
-      moving.is_steady(channel)
-    }
-  }
 }

@@ -4,10 +4,11 @@
 import ./bitmap { Bitmap }
 import ./events { Channel, Event, Note, channel_count }
 import ./given {
-  Shifts, all_shifted, holder_after, last_stroke, only_on, shifted, without_releases,
+  Given, Shifts, accounts_for, all_shifted, cuts_no_note, holder_after, holder_in, only_on,
+  without_releases,
 }
 import ./histories { Histories }
-import ./score { last_action }
+import ./score { Bar, last_action, level_in }
 
 // How far a channel's keys are moved, in semitones.
 pub type Shift = Int where -48 <= it <= 48
@@ -28,14 +29,14 @@ pub fn Transposer.new(history: Histories) -> Transposer {
 // Replaces what's in `moved` with the events to send for these.
 pub fn Transposer.transpose(edit self, played: [Event], edit moved: List<Event>) {
   claim @shifts == old @shifts
-  claim @follows(old self, played, moved)
+  claim @holds_just_what_sounds(old self, moved)
   claim @keeps_holders(old self, played)
   claim (old self).shifts_rightly(played, moved)
 
   moved.clear()
   for i, event in played {
     invariant @shifts == old @shifts
-    invariant @follows(old self, played[..i], moved)
+    invariant @holds_just_what_sounds(old self, moved)
     invariant @keeps_holders(old self, played[..i])
     invariant (old self).shifts_rightly(played[..i], moved)
     invariant every channel: Channel {
@@ -119,27 +120,16 @@ pub spec fn Transposer.holder(self, channel: Channel, note: Note) -> Note? {
   @channels[channel - 1].holders[note]
 }
 
-// Whether each note that `moved` leaves held has a holder, and each holder is a key that `played`
-// leaves down on that note.
-pub spec fn Transposer.follows(self, before: Transposer, played: [Event], moved: [Event]) -> Bool {
-  (every channel: Channel, note: Note {
+// Whether the notes that have a holder are just those that `moved` leaves held.
+pub spec fn Transposer.holds_just_what_sounds(self, before: Transposer, moved: [Event]) -> Bool {
+  every channel: Channel, note: Note {
     (@holder(channel, note) is not none)
       == if last_action(moved, channel, :key(note)) is some(action) {
         action is :press(_, _)
       } else {
         before.holder(channel, note) is not none
       }
-  })
-    and every channel: Channel, note: Note {
-      shift = before.shifts[channel - 1]
-      if @holder(channel, note) is some(key) {
-        if last_stroke(played, channel, key, shift) is some(action) {
-          action is :press(_, _) and note == key + shift
-        } else {
-          before.holder(channel, note) == key
-        }
-      }
-    }
+  }
 }
 
 // Whether each note's holder is the one that the player would name.
@@ -182,4 +172,72 @@ proof fn shifts_add_up(
 ) {
   require start.shifts_rightly(played, moved), start.shifts_rightly(more, more_moved)
   claim start.shifts_rightly(played + more, moved + more_moved)
+}
+
+// ## Which key holds each note, over a whole session
+// A sender has no transposer until a shift is set, and until then each key holds its own note.
+
+pub spec fn shifts_in(transposer: Transposer?) -> Shifts {
+  if transposer is some(moving) { moving.shifts } else { [0; channel_count] }
+}
+
+// Whether the score leaves just those notes held that a key holds, and any transposer knows which.
+pub spec fn knows_holders(transposer: Transposer?, calls: [Given], score: [Bar]) -> Bool {
+  opaque
+  every channel: Channel, note: Note {
+    holder = holder_in(calls, channel, note)
+    (holder is not none) == (level_in(score, channel, :key(note)) == 127)
+      and if transposer is some(moving) {
+        moving.holder(channel, note) == holder
+      } else {
+        (holder else note) == note
+      }
+  }
+}
+
+pub proof fn holders_stay_known(
+  before: Transposer?,
+  calls: [Given],
+  score: [Bar],
+  played: [Event],
+  sent: Bar,
+  after: Transposer?,
+) {
+  require knows_holders(before, calls, score)
+  require if before is some(earlier) {
+    after is some(later)
+      and later.holds_just_what_sounds(earlier, sent.played)
+      and later.keeps_holders(earlier, played)
+  } else {
+    after is none and sent.played == played
+  }
+
+  claim knows_holders(after, calls + [Given { played, shifts: shifts_in(before) }], score + [sent])
+
+  if before is none {
+    prove every channel: Channel, note: Note {
+      holder_after(played, channel, note, 0, holder_in(calls, channel, note))
+        == if level_in(score + [sent], channel, :key(note)) == 127 { some(note) } else { none }
+    } by {
+      given.unshifted_keys_hold_their_own(played, channel, note, holder_in(calls, channel, note))
+    }
+  }
+}
+
+pub proof fn holders_account_for_notes(transposer: Transposer?, calls: [Given], score: [Bar]) {
+  require knows_holders(transposer, calls, score)
+  claim accounts_for(calls, score) and cuts_no_note(calls, score)
+  claim every channel: Channel {
+    if transposer is some(moving) and given.is_steady(calls, channel, moving.shifts[channel - 1]) {
+      moving.is_steady(channel)
+    }
+  }
+
+  prove every channel: Channel, note: Note {
+    if holder_in(calls, channel, note) is some(key) {
+      given.note_under(calls, channel, key) == note
+    }
+  } by {
+    given.holder_is_down(calls, channel, note)
+  }
 }
