@@ -1,6 +1,6 @@
 // Why a Stage's claims hold.
 
-part of proved
+part of stage
 
 // Whether the first is an earlier point in the keyboard's life than the second, or the same one.
 spec fn comes_before(session: Session, start: [Bar], later_session: Session, whole: [Bar]) -> Bool {
@@ -56,49 +56,6 @@ spec fn remembers_skips(receiver: Receiver, too_late: [SentPacket]) -> Bool {
       skipped = skipped_of(receiver, channel, note)
       skipped == 0 or is_among(too_late, newest.session, skipped, channel, note)
     }
-}
-
-proof fn sounds_add_up(before: Panels, after: Panels, heard: [Event], sounds: [Event]) {
-  require before.follows(Panels {}, heard), after.follows(before, sounds)
-  claim after.follows(Panels {}, heard + sounds)
-
-  prove every channel: Channel {
-    after.on(channel).follows(Panels {}.on(channel), heard + sounds, channel)
-  } by {
-    score.events_add_up(heard, sounds, channel)
-  }
-}
-
-proof fn panels_are_true(panels: Panels, heard: [Event]) {
-  require panels.follows(Panels {}, heard)
-  claim every channel: Channel { patch_on(heard, channel) == panels.on(channel).patch }
-  claim every channel: Channel, control: Control {
-    level(heard, channel, control) == panels.on(channel).level(control)
-  }
-}
-
-proof fn silence_is_heard(panels: Panels, heard: [Event]) {
-  require panels.follows(Panels {}, heard)
-  claim panels.is_silent() == has_nothing_down(heard)
-
-  panels_are_true(panels, heard)
-  prove every channel: Channel, note: Note {
-    panels.on(channel).held.has(note) == (level(heard, channel, :key(note)) != 0)
-  }
-
-  prove every channel: Channel, pedal: Pedal {
-    level(heard, channel, :pedal(pedal)) == panels.on(channel).pedal(pedal)
-  }
-
-  prove every channel: Channel { level(heard, channel, :bend) == panels.on(channel).bend }
-  prove every channel: Channel {
-    level(heard, channel, :pressure) == panels.on(channel).pressure
-  }
-}
-
-proof fn reset_is_heard(past: [Event], sounds: [Event]) {
-  require score.lets_go_of_everything(sounds)
-  claim has_nothing_down(past + sounds)
 }
 
 proof fn silence_keeps_panels_new(panels: Panels) {
