@@ -405,6 +405,12 @@ pub spec fn skipped_of(receiver: Receiver, channel: Channel, note: Note) -> Sequ
 
 pub spec fn wants_whole_state(receiver: Receiver) -> Bool { receiver.needs_whole_state }
 
+// Whether it's `before` with nothing down, and in need of the whole state.
+pub spec fn is_silenced(receiver: Receiver, before: Receiver) -> Bool {
+  receiver == Receiver { ..before, needs_whole_state: true, panels: receiver.panels }
+    and receiver.panels.is_silenced(before.panels)
+}
+
 // The newest packet that has arrived.
 pub spec fn newest_of(receiver: Receiver) -> Confirmation {
   Confirmation { session: receiver.progress.session, sequence: receiver.progress.last_arrived }

@@ -3,7 +3,7 @@
 import ../core/events { Event }
 import ../core/midi { MidiReader, Reading, panels_of, reading, watches_from }
 import ../core/panels { Panels }
-import ./synthesizer { has_nothing_down, silence_is_heard, sounds_add_up }
+import ./synthesizer { has_nothing_down, sounds_are_heard }
 
 // However MIDI bytes are split up, the events are the same, and so is the reader afterward.
 pub fn reads_pieces_as_one(start: MidiReader, pieces: [List<u8>], whole: [u8]) -> Bool {
@@ -41,7 +41,7 @@ pub fn Input.read_at(edit self, bytes: [u8], now: Moment) {
   spec before = @reader
   var latest = List<Event>()
   @reader.read_at(bytes, now, edit latest)
-  proof sounds_add_up(panels_of(before), panels_of(@reader), @played, latest)
+  proof sounds_are_heard(panels_of(before), panels_of(@reader), @played, latest)
   @played.extend(latest)
   if not bytes.is_empty() { @last_byte_at = now }
   if bytes.has(0xfe) { @is_sensing = true }
@@ -55,9 +55,8 @@ pub fn Input.check_timeout(edit self, now: Moment) {
   if @has_gone(now) { @is_sensing = false }
   var latest = List<Event>()
   @reader.check_timeout(now, edit latest)
-  proof sounds_add_up(panels_of(before), panels_of(@reader), @played, latest)
+  proof sounds_are_heard(panels_of(before), panels_of(@reader), @played, latest)
   @played.extend(latest)
-  proof silence_is_heard(panels_of(@reader), @played)
 }
 
 fn Input.has_gone(self, now: Moment) -> Bool { @is_sensing and now - @last_byte_at > 330ms }

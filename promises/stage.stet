@@ -4,8 +4,9 @@
 // They compare the events that the synthesizer has heard with the score (core/score.stet), which is
 // what `send` was given, after any shifts. What a shift does is claimed by `Sender.send`, and
 // `deliver` also compares the held notes with the keys that the player has down (core/given.stet).
+// terms.stet defines their terms, and proofs/stage.stet says why they hold.
 
-part proofs/stage
+part terms, proofs/stage
 
 import ../core/confirmation { Confirmation }
 import ../core/events { Channel, Event, Note, Pedal }
@@ -16,8 +17,8 @@ import ../core/panel { starts_no_note }
 import ../core/panels { Panels }
 import ../core/receiver {
   Outcome, Receiver, arrival_of, caught_up, caught_up_selection, delay_limit_of, has_dropped,
-  has_played, last_played_by, last_played_of, level_after_own, limit_of, newest_of, outcome_of,
-  panels_of, skipped_of, timeout_of, wants_whole_state,
+  has_played, is_silenced, last_played_by, last_played_of, level_after_own, limit_of, newest_of,
+  outcome_of, panels_of, skipped_of, timeout_of, wants_whole_state,
 }
 import ../core/score {
   Bar, Control, Selection, change_after, has_chosen, last_change, level_after, level_in, rest_of,
@@ -28,8 +29,7 @@ import ../core/sender {
 }
 import ../core/transposer { Shift }
 import ./synthesizer {
-  has_nothing_down, is_held, level, panels_are_true, patch_on, reset_is_heard, silence_is_heard,
-  sounds_add_up,
+  has_nothing_down, is_held, level, panels_are_true, patch_on, reset_is_heard, sounds_are_heard,
 }
 
 pub type Stage {
@@ -97,141 +97,6 @@ spec fn is_newer(packet: SentPacket, than: Confirmation) -> Bool {
     or packet.session() == than.session and packet.score.size > than.sequence
 }
 
-// Each key, pedal, bend and pressure is at rest, or where the player left it.
-pub spec fn has_nothing_stuck(heard: [Event], score: [Bar]) -> Bool {
-  every channel: Channel, control: Control {
-    at = level(heard, channel, control)
-    if rest_of(control) is some(rest) { at == rest or at == level_in(score, channel, control) }
-  }
-}
-
-// The main promise: nothing is stuck, and every control but the keys is exactly where the player
-// left it. So is each channel's patch. That leaves out a knob or a patch that the session has never
-// set.
-pub spec fn is_faithful(heard: [Event], score: [Bar]) -> Bool {
-  has_nothing_stuck(heard, score)
-    and (every channel: Channel {
-      has_chosen(patch_on(heard, channel), selection_in(score, channel).patch)
-    })
-    and every channel: Channel, control: Control {
-      if control is not :key(_)
-          and (level_in(score, channel, control) else rest_of(control)) is some(left_at) {
-        level(heard, channel, control) == left_at
-      }
-    }
-}
-
-pub spec fn has_keys_down_for(heard: [Event], calls: [Given]) -> Bool {
-  opaque
-  every channel: Channel, note: Note {
-    if is_held(heard, channel, note) { has_a_key_down(calls, channel, note) }
-  }
-}
-
-spec fn is_untouched(
-  channel: Channel,
-  control: Control,
-  receiver: Receiver,
-  arrived: SentPacket,
-) -> Bool {
-  change_after(last_played_by(receiver, arrived.contents.header), arrived.score, channel, control)
-      is none
-    and match control {
-      :knob(_) | :program => true
-      :key(_) => arrived.session() == newest_of(receiver).session
-      :pedal(_) | :bend | :pressure => carries_on(receiver, arrived)
-    }
-}
-
-// Whether the packet neither starts a session, nor has to bring back what was silenced.
-spec fn carries_on(receiver: Receiver, arrived: SentPacket) -> Bool {
-  arrived.session() == newest_of(receiver).session and not wants_whole_state(receiver)
-}
-
-// Whether all that has been played since this packet was on other channels.
-spec fn is_idle_after(packet: Int, score: [Bar], channel: Channel) -> Bool {
-  every i, bar in score {
-    if i >= packet {
-      every event in bar.played { event.channel != channel }
-    }
-  }
-}
-
-spec fn was_played_within(limit: Duration, now: Moment, event: Event, score: [Bar]) -> Bool {
-  any bar in score { bar.played.has(event) and now - bar.at <= limit }
-}
-
-spec fn is_past_delay_limit(receiver: Receiver, arrived: SentPacket, now: Moment) -> Bool {
-  delay_limit_of(receiver) is some(limit) and now - arrived.contents.header.sent_at > limit
-}
-
-spec fn too_late_after(
-  earlier: [SentPacket],
-  receiver: Receiver,
-  arrived: SentPacket,
-  now: Moment,
-) -> List<SentPacket> {
-  if is_past_delay_limit(receiver, arrived, now) { earlier + [arrived] } else { earlier }
-}
-
-// Whether one of these is the packet with that name, and plays that key.
-spec fn is_among(
-  packets: [SentPacket],
-  session: Session,
-  sequence: Int,
-  channel: Channel,
-  note: Note,
-) -> Bool {
-  any each in packets {
-    each.session() == session and each.score.size == sequence and each.plays(channel, note)
-  }
-}
-
-spec fn SentPacket.plays(self, channel: Channel, note: Note) -> Bool {
-  score.last_action(@contents.played, channel, :key(note)) is not none
-}
-
-// Whether this press was the last thing to happen to its key before the packet, the receiver hadn't
-// played it or had it too late, and it's within the limit. If it's dated after the packet, the
-// clock has been set back, and it could be any age.
-spec fn is_missed_in_time(
-  press: Event,
-  note: Note,
-  receiver: Receiver,
-  too_late: [SentPacket],
-  arrived: SentPacket,
-  now: Moment,
-) -> Bool {
-  channel = press.channel
-  earlier = arrived.score[..arrived.score.size - 1]
-  change_after(last_played_by(receiver, arrived.contents.header), earlier, channel, :key(note))
-      is some(missed)
-    and missed.action == press.action
-    and not is_among(too_late, arrived.session(), missed.packet, channel, note)
-    and earlier[missed.packet - 1].at <= arrived.contents.header.sent_at
-    and now - earlier[missed.packet - 1].at <= limit_of(receiver)
-}
-
-spec fn is_due(
-  channel: Channel,
-  note: Note,
-  receiver: Receiver,
-  too_late: [SentPacket],
-  arrived: SentPacket,
-  now: Moment,
-) -> Bool {
-  header = arrived.contents.header
-  change_after(last_played_by(receiver, header), arrived.score, channel, :key(note)) is some(change)
-    and change.pressed_at is some(at)
-    and if change.packet == header.sequence {
-      not is_past_delay_limit(receiver, arrived, now)
-    } else {
-      at <= header.sent_at
-        and max(now, header.sent_at) - at <= limit_of(receiver)
-        and not is_among(too_late, arrived.session(), change.packet, channel, note)
-    }
-}
-
 pub fn Stage.new(
   session: Session,
   lateness_limit: Duration,
@@ -261,138 +126,76 @@ pub fn Stage.set_shift(edit self, channel: Channel, shift: Shift) {
 pub fn Stage.deliver(edit self, index: Size, now: Moment) -> Outcome {
   require index < @sent.size
   spec arrived = (old @sent)[index]
+  spec is_newest = index >= old @processed
+
+  // A good packet is never refused, and the synthesizer is only ever told more.
   claim succeeds
-  claim if succeeds and result is :in_order | :repaired { is_faithful(@heard, arrived.score) }
-
-  // Nothing stays stuck once a newer packet has arrived, whatever the receiver makes of it.
-  claim if index >= old @processed { has_nothing_stuck(@heard, arrived.score) }
-
-  // However the shifts have changed, each held note is under a key that the player still had down.
-  claim if index >= old @processed { has_keys_down_for(@heard, arrived.calls) } by {
-    held_notes_have_keys(@heard, arrived)
-  }
-
-  // A control that the player hasn't touched since the last packet is left alone, except that a
-  // new session lets go of what's down, and so does needing the whole state.
-  claim every channel: Channel, control: Control {
-    if succeeds
-        and result is not :needs_whole_state
-        and is_untouched(channel, control, old @receiver, arrived) {
-      level(@heard, channel, control) == level(old @heard, channel, control)
-    }
-  }
-
-  // Playing on one channel never changes another.
-  claim every channel: Channel {
-    if succeeds
-        and result is not :needs_whole_state
-        and carries_on(old @receiver, arrived)
-        and is_idle_after(last_played_of(old @receiver), arrived.score, channel) {
-      patch_on(@heard, channel) == patch_on(old @heard, channel) and every control: Control {
-        level(@heard, channel, control) == level(old @heard, channel, control)
-      }
-    }
-  }
-
-  // A note is only started if it's one of the packet's own and the packet is in time, or it was
-  // missed and is still in time by the moment that the player really pressed it.
   claim (old @heard).is_prefix_of(@heard)
-  claim every sound in @heard[old @heard.size..] {
-    if sound.action is :press(note, _) {
-      arrived.contents.played.has(sound) and not is_past_delay_limit(old @receiver, arrived, now)
-        or is_missed_in_time(sound, note, old @receiver, old @too_late, arrived, now)
-    }
-  }
 
-  // A repair sets a channel's patch, bend, pressure and other controls before it starts its notes.
-  // Only the packet's own events may move them afterward.
-  claim score.notes_come_last(@heard[old @heard.size..], except: arrived.contents.played)
-
-  // With both limits, the player made each press that's heard no longer ago than the greater.
-  claim every sound in @heard[old @heard.size..] {
-    if sound.action is :press(_, _) and delay_limit_of(old @receiver) is some(delay_limit) {
-      was_played_within(max(delay_limit, limit_of(old @receiver)), now, sound, arrived.score)
-    }
-  }
-
-  // A key that was pressed since the last packet and is still down sounds, unless it's too late.
-  claim if succeeds and result is :in_order | :repaired {
-    every channel: Channel, note: Note {
-      if is_due(channel, note, old @receiver, old @too_late, arrived, now) {
-        is_held(@heard, channel, note)
-      }
-    }
-  }
-
-  // A packet makes no sound if it has arrived before, or a newer one has. All others count.
-  claim if succeeds {
-    (result is :stale | :earlier_session) == (index < old @processed)
-      and @processed == max(old @processed, index + 1)
-      and if result is :stale | :earlier_session { @heard == old @heard }
-  }
-
-  // One that can't be played only lets go of what's down.
-  claim if succeeds and result is :needs_whole_state {
-    starts_no_note([], @heard[old @heard.size..]) and every channel: Channel, control: Control {
-      if rest_of(control) is none {
-        level(@heard, channel, control) == level(old @heard, channel, control)
-      }
-    }
-  }
-
-  // A newer packet with the whole state is always played. `outcome_of` covers the others.
-  claim if index >= old @processed and arrived.contents.header.checkpoint == 0 {
+  // A packet is stale just if it has arrived before, or a newer one has. A newer one with the whole
+  // state is always played, and `outcome_of` covers the others.
+  claim if succeeds { (result is :stale | :earlier_session) == not is_newest }
+  claim @processed == max(old @processed, index + 1)
+  claim if is_newest and arrived.contents.header.checkpoint == 0 {
     succeeds and result is :in_order | :repaired
   }
 
-  spec before = @receiver
-  var receiver = @receiver, sounds = List<Event>()
-  outcome = receiver.receive(@sent[index].bytes, now, edit sounds)
-  proof sounds_add_up(panels_of(before), panels_of(receiver), @heard, sounds)
-  proof panels_are_true(panels_of(before), @heard)
-  @heard.extend(sounds)
-  proof panels_are_true(panels_of(receiver), @heard)
-  proof silence_is_heard(panels_of(receiver), @heard)
-  @receiver = receiver
-  spec too_late = @too_late
-  if index >= @processed {
-    @arrived_at = now
-    @too_late = proof_only(too_late_after(too_late, before, arrived, now))
+  // Nothing stays stuck once a newer packet has arrived, whatever the receiver makes of it, and
+  // however the shifts have changed.
+  claim if is_newest { has_nothing_stuck(@heard, arrived.score) }
+  claim if is_newest { has_keys_down_for(@heard, arrived.calls) } by {
+    held_notes_have_keys(@heard, arrived)
   }
 
-  @processed = max(@processed, index + 1)
+  claim if succeeds {
+    match result {
+      :stale | :earlier_session => @heard == old @heard
+      :needs_whole_state => @has_only_let_go(old self)
+      :in_order | :repaired =>
+        is_faithful(@heard, arrived.score) and @holds_due_notes(old self, arrived, now)
+    }
+  }
+
+  claim if succeeds and result is not :needs_whole_state {
+    @leaves_untouched_controls(old self, arrived) and @leaves_idle_channels(old self, arrived)
+  }
+
+  claim @starts_no_late_note(old self, arrived, now)
+  claim @keeps_to_both_limits(old self, arrived, now)
+
+  // A repair sets a channel's patch, bend, pressure and other controls before it starts its notes.
+  // Only the packet's own events may move them afterward.
+  claim score.notes_come_last(@heard_since(old self), except: arrived.contents.played)
+
+  var receiver = @receiver, sounds = List<Event>()
+  outcome = receiver.receive(@sent[index].bytes, now, edit sounds)
+  spec delivery = Delivery {
+    before: @receiver,
+    applied: @applied,
+    too_late: @too_late,
+    arrived,
+    now,
+    after: receiver,
+    sounds,
+  }
+
+  proof sounds_are_heard(panels_of(@receiver), panels_of(receiver), @heard, sounds)
+  proof idle_channels_are_untouched(@receiver, arrived)
   if outcome is :in_order | :repaired {
-    spec delivery = Delivery {
-      before,
-      applied: @applied,
-      too_late,
-      arrived,
-      now,
-      after: receiver,
-      sounds,
-    }
+    proof playing_keeps_promises(delivery, @heard + sounds)
+  }
 
-    proof playing_is_right(delivery)
-    proof idle_channels_are_untouched(before, arrived)
-    proof no_late_note_starts(delivery)
-    proof playing_remembers_skips(delivery)
-    @applied = proof_only(arrived.score)
-    proof keeping_up_is_faithful(receiver, @applied, @heard)
-  } else {
-    if outcome == :needs_whole_state {
-      proof silence_keeps_up(before, receiver, @applied)
-      proof dropping_remembers_skips(Delivery {
-        before,
-        applied: @applied,
-        too_late,
-        arrived,
-        now,
-        after: receiver,
-        sounds,
-      })
-    }
+  if outcome == :needs_whole_state {
+    proof dropping_keeps_up(delivery)
+  }
 
-    @applied = proof_only(if arrived.session() > newest_of(before).session { [] } else { @applied })
+  @receiver = receiver
+  @heard.extend(sounds)
+  if index >= @processed {
+    @processed = index + 1
+    @arrived_at = now
+    @too_late = proof_only(delivery.too_late_after())
+    @applied = proof_only(delivery.applied_after())
   }
 
   outcome
@@ -503,25 +306,17 @@ pub proof fn past_at_rest_is_harmless(past: [Event], heard: [Event], played: [Ba
 pub fn Stage.silence(edit self) {
   claim has_nothing_down(@heard)
 
-  spec before = @receiver
-  var sounds = List<Event>()
-  @receiver.silence(edit sounds)
-  proof sounds_add_up(panels_of(before), panels_of(@receiver), @heard, sounds)
-  @heard.extend(sounds)
-  proof silence_is_heard(panels_of(@receiver), @heard)
-  proof silence_keeps_up(before, @receiver, @applied)
+  var receiver = @receiver, sounds = List<Event>()
+  receiver.silence(edit sounds)
+  @hear_letting_go(receiver, sounds)
 }
 
 pub fn Stage.full_reset(edit self) {
   claim has_nothing_down(@heard)
 
-  spec before = @receiver
-  var sounds = List<Event>()
-  @receiver.full_reset(edit sounds)
-  proof sounds_add_up(panels_of(before), panels_of(@receiver), @heard, sounds)
-  @heard.extend(sounds)
-  proof silence_is_heard(panels_of(@receiver), @heard)
-  proof silence_keeps_up(before, @receiver, @applied)
+  var receiver = @receiver, sounds = List<Event>()
+  receiver.full_reset(edit sounds)
+  @hear_letting_go(receiver, sounds)
 }
 
 // The caller gives the receiver the time, whether or not the keyboard is still there.
@@ -534,11 +329,18 @@ pub fn Stage.check_timeout(edit self, now: Moment) {
   // No note is ended while newer packets keep arriving, and a rest of any length is harmless.
   claim if not has_waited or has_nothing_down(old @heard) { identical(self, old self) }
 
-  spec before = @receiver
-  var sounds = List<Event>()
-  proof silence_is_heard(panels_of(before), @heard)
-  @receiver.check_timeout(now, edit sounds)
-  proof sounds_add_up(panels_of(before), panels_of(@receiver), @heard, sounds)
+  var receiver = @receiver, sounds = List<Event>()
+  receiver.check_timeout(now, edit sounds)
+  @hear_letting_go(receiver, sounds)
+}
+
+// Takes on a receiver that has let go of everything or done nothing, and plays its sounds.
+fn Stage.hear_letting_go(edit self, take receiver: Receiver, sounds: [Event]) {
+  proved require receiver == @receiver or is_silenced(receiver, @receiver)
+  proved require panels_of(receiver).follows(panels_of(@receiver), sounds)
+
+  proof sounds_are_heard(panels_of(@receiver), panels_of(receiver), @heard, sounds)
+  proof silence_keeps_up(@receiver, receiver, @applied)
+  @receiver = receiver
   @heard.extend(sounds)
-  proof silence_keeps_up(before, @receiver, @applied)
 }

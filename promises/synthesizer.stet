@@ -27,7 +27,28 @@ pub spec fn patch_on(heard: [Event], channel: Channel) -> Patch? {
 
 // ## Panels that follow the events are true of the synthesizer
 
-pub proof fn sounds_add_up(before: Panels, after: Panels, heard: [Event], sounds: [Event]) {
+// Whether the panels show just what the synthesizer has.
+pub spec fn matches(heard: [Event], panels: Panels) -> Bool {
+  (every channel: Channel { patch_on(heard, channel) == panels.on(channel).patch })
+    and (every channel: Channel, control: Control {
+      level(heard, channel, control) == panels.on(channel).level(control)
+    })
+    and panels.is_silent() == has_nothing_down(heard)
+}
+
+pub proof fn sounds_are_heard(before: Panels, after: Panels, heard: [Event], sounds: [Event]) {
+  require before.follows(Panels {}, heard), after.follows(before, sounds)
+  claim after.follows(Panels {}, heard + sounds)
+  claim matches(heard, before) and matches(heard + sounds, after)
+
+  sounds_add_up(before, after, heard, sounds)
+  panels_are_true(before, heard)
+  silence_is_heard(before, heard)
+  panels_are_true(after, heard + sounds)
+  silence_is_heard(after, heard + sounds)
+}
+
+proof fn sounds_add_up(before: Panels, after: Panels, heard: [Event], sounds: [Event]) {
   require before.follows(Panels {}, heard), after.follows(before, sounds)
   claim after.follows(Panels {}, heard + sounds)
 
@@ -46,7 +67,7 @@ pub proof fn panels_are_true(panels: Panels, heard: [Event]) {
   }
 }
 
-pub proof fn silence_is_heard(panels: Panels, heard: [Event]) {
+proof fn silence_is_heard(panels: Panels, heard: [Event]) {
   require panels.follows(Panels {}, heard)
   claim panels.is_silent() == has_nothing_down(heard)
 

@@ -94,7 +94,7 @@ proof fn heartbeats_change_nothing(heard: [Event], applied: [Bar], whole: [Bar])
 // What had been played before this packet.
 spec fn SentPacket.earlier(self) -> List<Bar> { @score[..@score.size - 1] }
 
-// A receiver that has kept up with `applied` takes a packet, and plays it.
+// A receiver that has kept up with `applied` takes a packet.
 spec data Delivery {
   before: Receiver,
   applied: List<Bar>,
@@ -105,14 +105,30 @@ spec data Delivery {
   sounds: List<Event>,
 }
 
-spec fn Delivery.is_real(self) -> Bool {
+spec fn Delivery.outcome(self) -> Outcome { outcome_of(@before, @arrived.contents.header) }
+
+// These two are what a Stage keeps, if the packet is a newer one.
+spec fn Delivery.too_late_after(self) -> List<SentPacket> {
+  if is_past_delay_limit(@before, @arrived, @now) { @too_late + [@arrived] } else { @too_late }
+}
+
+spec fn Delivery.applied_after(self) -> List<Bar> {
+  if @outcome() is :in_order | :repaired { return @arrived.score }
+  if @arrived.session() > newest_of(@before).session { [] } else { @applied }
+}
+
+spec fn Delivery.starts_well(self) -> Bool {
   has_kept_up(@before, @applied)
     and agree(newest_of(@before).session, @applied, @arrived.session(), @arrived.score)
     and remembers_skips(@before, @too_late)
     and (every each in @too_late {
       agree(each.session(), each.score, @arrived.session(), @arrived.score)
     })
-    and outcome_of(@before, @arrived.contents.header) is :in_order | :repaired
+}
+
+spec fn Delivery.is_played(self) -> Bool {
+  @starts_well()
+    and @outcome() is :in_order | :repaired
     and has_played(@before, @arrived.contents, @now, @after, @sounds)
 }
 
@@ -135,8 +151,32 @@ spec fn Delivery.has_right_patch(self, channel: Channel) -> Bool {
     }
 }
 
+spec fn Delivery.has_no_late_note(self) -> Bool {
+  every sound in @sounds {
+    if sound.action is :press(note, _) {
+      @arrived.contents.played.has(sound) and not is_past_delay_limit(@before, @arrived, @now)
+        or is_missed_in_time(sound, note, @before, @too_late, @arrived, @now)
+    }
+  }
+}
+
+proof fn playing_keeps_promises(delivery: Delivery, heard: [Event]) {
+  require delivery.is_played(), panels_of(delivery.after).follows(Panels {}, heard)
+  claim has_kept_up(delivery.after, delivery.arrived.score)
+  claim is_faithful(heard, delivery.arrived.score)
+  claim every channel: Channel, control: Control { delivery.is_right_about(channel, control) }
+  claim every channel: Channel { delivery.has_right_patch(channel) }
+  claim delivery.has_no_late_note()
+  claim remembers_skips(delivery.after, delivery.too_late_after())
+
+  playing_is_right(delivery)
+  no_late_note_starts(delivery)
+  playing_remembers_skips(delivery)
+  keeping_up_is_faithful(delivery.after, delivery.arrived.score, heard)
+}
+
 proof fn playing_is_right(delivery: Delivery) {
-  require delivery.is_real()
+  require delivery.is_played()
   claim every channel: Channel, control: Control { delivery.is_right_about(channel, control) } by {
     playing_is_right_about(channel, control, delivery)
   }
@@ -151,7 +191,7 @@ proof fn playing_is_right(delivery: Delivery) {
 // Either the packet moves the control, or its journal has the last change, or that change was no
 // later than the checkpoint, and so the receiver had it already.
 proof fn playing_is_right_about(channel: Channel, control: Control, delivery: Delivery) {
-  require delivery.is_real()
+  require delivery.is_played()
   claim delivery.is_right_about(channel, control) by { cases control }
 
   Delivery { before, arrived, now, after, .. } = delivery
@@ -166,7 +206,7 @@ proof fn playing_is_right_about(channel: Channel, control: Control, delivery: De
 }
 
 proof fn repair_is_right_about(channel: Channel, control: Control, delivery: Delivery) {
-  require delivery.is_real()
+  require delivery.is_played()
 
   spec before = delivery.before
   spec arrived = delivery.arrived
@@ -203,7 +243,7 @@ proof fn repair_is_right_about(channel: Channel, control: Control, delivery: Del
 // After the repair, the synthesizer has the player's bank and patch. So the packet's own events
 // choose the same patch at both ends.
 proof fn patch_is_right(channel: Channel, delivery: Delivery) {
-  require delivery.is_real()
+  require delivery.is_played()
   claim delivery.has_right_patch(channel)
 
   Delivery { before, arrived, after, .. } = delivery
@@ -220,7 +260,7 @@ proof fn patch_is_right(channel: Channel, delivery: Delivery) {
 }
 
 proof fn repaired_patch_is_right(channel: Channel, delivery: Delivery) {
-  require delivery.is_real()
+  require delivery.is_played()
 
   spec before = delivery.before
   spec arrived = delivery.arrived
@@ -271,22 +311,14 @@ proof fn silence_keeps_up(before: Receiver, after: Receiver, applied: [Bar]) {
 }
 
 proof fn no_late_note_starts(delivery: Delivery) {
-  require delivery.is_real()
+  require delivery.is_played()
 
-  spec before = delivery.before
-  spec arrived = delivery.arrived
-  spec now = delivery.now
-  claim every sound in delivery.sounds {
-    if sound.action is :press(note, _) {
-      arrived.contents.played.has(sound) and not is_past_delay_limit(before, arrived, now)
-        or is_missed_in_time(sound, note, before, delivery.too_late, arrived, now)
-    }
-  }
+  claim delivery.has_no_late_note()
 }
 
 // A press that's newer than every late one of its key isn't taken for one of them.
 proof fn only_late_presses_are_skipped(channel: Channel, note: Note, delivery: Delivery) {
-  require delivery.is_real()
+  require delivery.is_played()
 
   spec arrived = delivery.arrived
   spec earlier = arrived.score[..arrived.score.size - 1]
@@ -305,22 +337,19 @@ proof fn only_late_presses_are_skipped(channel: Channel, note: Note, delivery: D
 }
 
 proof fn playing_remembers_skips(delivery: Delivery) {
-  require delivery.is_real()
-  claim remembers_skips(
-    delivery.after,
-    too_late_after(delivery.too_late, delivery.before, delivery.arrived, delivery.now),
-  )
+  require delivery.is_played()
+  claim remembers_skips(delivery.after, delivery.too_late_after())
 }
 
-proof fn dropping_remembers_skips(delivery: Delivery) {
+proof fn dropping_keeps_up(delivery: Delivery) {
   spec before = delivery.before
   spec arrived = delivery.arrived
 
-  require remembers_skips(before, delivery.too_late), is_newer(arrived, newest_of(before))
+  require delivery.starts_well(), delivery.outcome() == :needs_whole_state
   require has_dropped(before, arrived.contents, delivery.now, delivery.after, delivery.sounds)
 
-  claim remembers_skips(
-    delivery.after,
-    too_late_after(delivery.too_late, before, arrived, delivery.now),
-  )
+  claim has_kept_up(delivery.after, delivery.applied_after())
+  claim remembers_skips(delivery.after, delivery.too_late_after())
+
+  silence_keeps_up(before, delivery.after, delivery.applied)
 }
