@@ -139,8 +139,8 @@ pub fn Rig.settle_and_confirm(edit self) -> List<Action> {
   heard
 }
 
-// Does all that README.md says to do every few milliseconds, and returns what the synthesizer is
-// told. It sends `played` too. The link only loses a packet that's larger than `largest`.
+// Does all that README.md's example does every few milliseconds, and returns what the synthesizer
+// is told. It sends `played` too. The link only loses a packet that's larger than `largest`.
 pub fn Rig.tick_and_confirm(
   edit self,
   played: [Event] = [],
