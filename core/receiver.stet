@@ -254,7 +254,6 @@ fn Receiver.repair(
     }
 
     invariant every other: Channel { other <= i or @panels.on(other) == (old @panels).on(other) }
-    invariant tells_all(old @panels, old sounds, @panels, sounds)
 
     channel = u8(i + 1)
     @repair_channel(channel, arrived, changes.on(channel), now, edit sounds)

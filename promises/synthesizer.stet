@@ -45,7 +45,7 @@ pub proof fn sounds_are_heard(before: Panels, after: Panels, heard: [Event], sou
   panels_are_true(before, heard)
   silence_is_heard(before, heard)
   panels_are_true(after, heard + sounds)
-  silence_is_heard(after, heard + sounds)
+  silence_is_heard(after, heard + sounds)  // The same two lemmas apply before and after.
 }
 
 proof fn sounds_add_up(before: Panels, after: Panels, heard: [Event], sounds: [Event]) {
